@@ -1,0 +1,22 @@
+// The locations and the contract types that a company has.
+
+// A form shows the message that follows each `where`.
+pub type CategoryName = Text
+  where not it.is_blank() and it.char_count() <= 40, "Enter a name of up to 40 characters."
+
+pub table Kind | noun: Str       | plural: Str {
+  location     | "location"      | "locations"
+  contract     | "contract type" | "contract types"
+}
+
+// One location, or one contract type.
+pub data Category { key id: Text, name: CategoryName }
+
+pub data Company { locations: List<Category> = [], contracts: List<Category> = [] }
+
+pub fn Company.categories(self, kind: Kind) -> [Category] {
+  match kind {
+    :location => @locations
+    :contract => @contracts
+  }
+}

@@ -1,0 +1,64 @@
+// The owner's lists of locations and contract types.
+import calls { Edit, Seen }
+import unicode
+import server/backend { Tx, User }
+import ../share/company { Category, CategoryName, Company, Kind }
+import ./access
+import ./state { State }
+
+export query list(user: User, db: State) -> Company {
+  access.permit(user.role, :manage)
+  db.company()
+}
+
+export mutation add(edit db: State, edit tx: Tx, kind: Kind, name: CategoryName) {
+  access.permit(tx.role, :manage)
+  id = tx.new_id()
+  put(edit db, kind, Category { id, name: free_name(db, kind, id, name) })
+}
+
+export mutation rename(
+  edit db: State,
+  edit tx: Tx,
+  kind: Kind,
+  id: Text,
+  name: Edit<CategoryName>,
+) -> CategoryName {
+  access.permit(tx.role, :manage)
+  new_name = free_name(db, kind, id, name.over(saved(db, kind, id).name))
+  put(edit db, kind, Category { id, name: new_name })
+  new_name
+}
+
+export mutation remove(edit db: State, edit tx: Tx, kind: Kind, seen: Seen<Category>) {
+  access.permit(tx.role, :manage)
+  category = saved(db, kind, seen.value.id)
+  seen.check_unchanged(category)
+  match kind {
+    :location => db.locations.remove(category.id)
+    :contract => db.contracts.remove(category.id)
+  }
+}
+
+fn saved(db: State, kind: Kind, id: Str) -> Category {
+  db.company().categories(kind).first_where(it => it.id == id)
+    else fail calls.not_found("That {kind.noun} has been removed.")
+}
+
+fn put(edit db: State, kind: Kind, category: Category) {
+  match kind {
+    :location => db.locations.put(category.id, category.name)
+    :contract => db.contracts.put(category.id, category.name)
+  }
+}
+
+// Returns the name without the spaces around it, and refuses one that another in its list has.
+fn free_name(db: State, kind: Kind, id: Str, typed: Str) -> CategoryName {
+  name = CategoryName.of(unicode.trim(typed)) else fail calls.invalid("Enter a name.")
+  key = unicode.name_key(name)
+  if db.company().categories(kind).any(it => it.id != id and unicode.name_key(it.name) == key) {
+    fail calls.invalid("There's already a {kind.noun} called {name}.")
+  }
+
+  name
+}
