@@ -1,0 +1,78 @@
+// Decides whether a handbook gives everyone exactly one passage on each topic. Service has no upper
+// limit, so this tries one year from each band, and it's proved that this answers for every year.
+import ./company { Company }
+import ./handbook { Handbook, Topic, max_years }
+
+// A band is a stretch of service in which none of a topic's passages begins or ends.
+fn starts_band(topic: Topic, years: Int) -> Bool {
+  years == 0
+    or topic.passages.any(
+      it => it.conditions.min_years == years or it.conditions.under_years == years
+    )
+}
+
+// The first year of each band, in order.
+pub fn band_starts(topic: Topic) -> List<Int> {
+  claim every years: Int { result.has(years) == starts_band(topic, years) }
+
+  var starts = List<Int>()
+  for years in 0..=max_years {
+    if starts_band(topic, years) { starts.push(years) }
+  }
+
+  starts
+}
+
+// The brief's rule, for one topic.
+pub spec fn gives_everyone_one(topic: Topic, company: Company) -> Bool {
+  every location in company.locations {
+    every contract in company.contracts {
+      every years: Int {
+        years < 0 or topic.count_for(location.id, contract.id, years) == 1
+      }
+    }
+  }
+}
+
+pub fn is_covered(topic: Topic, company: Company) -> Bool {
+  claim result == gives_everyone_one(topic, company)
+
+  starts = band_starts(topic)
+  company.locations.all(location => {
+    company.contracts.all(contract => covers_career(topic, location.id, contract.id, starts))
+  })
+}
+
+fn covers_career(topic: Topic, location: Str, contract: Str, starts: [Int]) -> Bool {
+  proved require every years: Int { starts.has(years) == starts_band(topic, years) }
+  claim result == every years: Int { years < 0 or topic.count_for(location, contract, years) == 1 }
+
+  if starts.any(years => topic.count_for(location, contract, years) != 1) { return false }
+  prove every years: Int { years < 0 or topic.count_for(location, contract, years) == 1 } by {
+    if years >= 0 { band_start_decides(topic, location, contract, years) }
+  }
+
+  true
+}
+
+// A year that doesn't start a band gets the same passages as the year before it.
+proof fn band_start_decides(topic: Topic, location: Str, contract: Str, years: Int) {
+  require years >= 0
+  require every start: Int {
+    not starts_band(topic, start) or topic.count_for(location, contract, start) == 1
+  }
+
+  decreases years
+  claim topic.count_for(location, contract, years) == 1
+
+  if not starts_band(topic, years) { band_start_decides(topic, location, contract, years - 1) }
+}
+
+// A handbook that's for nobody, or says nothing, would pass the brief's rule, so it's refused too.
+pub fn is_publishable(draft: Handbook) -> Bool {
+  claim result
+    == (not draft.is_empty()
+      and every topic in draft.topics { gives_everyone_one(topic, draft.company) })
+
+  not draft.is_empty() and draft.topics.all(topic => is_covered(topic, draft.company))
+}

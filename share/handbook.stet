@@ -1,0 +1,69 @@
+// What a handbook is made of, and who each passage is for.
+import ./company { Company }
+
+// The most service that a condition can name. People may serve for longer.
+pub const max_years = 60
+
+pub type Years = Int where 0 <= it <= max_years, "Enter a whole number of years, from 0 to 60."
+
+pub type Title = Text
+  where not it.is_blank() and it.char_count() <= 80, "Enter a title of up to 80 characters."
+
+pub type PassageText = Text
+  where not it.is_blank() and it.char_count() <= 10_000, "Write up to 10,000 characters."
+
+// All that decides which passages someone gets. `location` and `contract` are ids, and `years` is
+// their whole years of service.
+pub data Audience { location: Text, contract: Text, years: Int }
+
+pub type Mode = any | only | except
+
+// The locations, or the contract types, that a passage is for.
+pub data Scope { mode: Mode = :any, ids: List<Text> = [] }
+
+pub data Conditions {
+  locations: Scope = Scope {},
+  contracts: Scope = Scope {},
+  min_years: Years = 0,
+  under_years: Years? = none,
+}
+
+pub data Passage { key id: Text, conditions: Conditions, text: PassageText }
+
+// Its passages are alternatives, of which each person should get one.
+pub data Topic { key id: Text, title: Title, passages: List<Passage> = [] }
+
+pub data Handbook { company: Company, topics: List<Topic> }
+
+pub fn Scope.includes(self, id: Str) -> Bool {
+  match @mode {
+    :any => true
+    :only => @ids.has(id)
+    :except => not @ids.has(id)
+  }
+}
+
+pub fn Conditions.includes(self, location: Str, contract: Str, years: Int) -> Bool {
+  // The proofs about coverage and reading all call this, so only this claim would notice a slip.
+  claim result
+    == (is_in_scope(location, @locations)
+      and is_in_scope(contract, @contracts)
+      and years >= @min_years
+      and not (@under_years is some(limit) and years >= limit))
+
+  has_service = @min_years <= years and (@under_years is not some(end) or years < end)
+  has_service and @locations.includes(location) and @contracts.includes(contract)
+}
+
+spec fn is_in_scope(id: Str, scope: Scope) -> Bool {
+  scope.mode is :any or (any named in scope.ids { named == id }) == (scope.mode is :only)
+}
+
+// How many of the topic's passages are for these people.
+pub fn Topic.count_for(self, location: Str, contract: Str, years: Int) -> Int {
+  @passages.count(passage => passage.conditions.includes(location, contract, years))
+}
+
+pub fn Handbook.is_empty(self) -> Bool {
+  @topics.is_empty() or @company.locations.is_empty() or @company.contracts.is_empty()
+}
