@@ -20,3 +20,7 @@ pub fn Company.categories(self, kind: Kind) -> [Category] {
     :contract => @contracts
   }
 }
+
+pub fn name_in(categories: [Category], id: Str) -> Text {
+  categories.first_where(it => it.id == id)?.name else "(removed)"
+}

@@ -64,6 +64,16 @@ pub fn Topic.count_for(self, location: Str, contract: Str, years: Int) -> Int {
   @passages.count(passage => passage.conditions.includes(location, contract, years))
 }
 
+// Where those passages are in the topic.
+pub fn Topic.places_for(self, location: Str, contract: Str, years: Int) -> List<Int> {
+  var places = List<Int>()
+  for place, passage in @passages {
+    if passage.conditions.includes(location, contract, years) { places.push(place) }
+  }
+
+  places
+}
+
 pub fn Handbook.is_empty(self) -> Bool {
   @topics.is_empty() or @company.locations.is_empty() or @company.contracts.is_empty()
 }
