@@ -25,3 +25,8 @@
 .sign-in-again > .row { order: -1 }
 .sign-in-again::backdrop { background: var(--background) }
 fieldset[name=code] { display: contents }
+
+.back { display: inline-flex; align-items: center; gap: .25rem; font-size: .875rem; text-decoration: none }
+.topic-name { display: grid; flex: 1; min-width: 0 }
+.topic-name > a { color: inherit; font-weight: 600; text-decoration: none; overflow-wrap: anywhere }
+.topic-name > a:hover { text-decoration: underline }

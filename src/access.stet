@@ -1,8 +1,12 @@
 // Who may see and do what. Queries and mutations ask these functions, and don't test the user
 // themselves.
 import calls
+import server/backend { Tx, User }
+import server/private_rows { Private }
+import ../share/handbook { Handbook }
 import ./roles
 import ./roles { Role }
+import ./state { DraftTopic, State }
 
 // What someone may do besides reading their own handbook.
 pub table Action | refusal: Str {
@@ -26,4 +30,42 @@ pub fn permit(rank: Int, action: Action) {
   claim succeeds == (rank >= Role.owner.rank() or (action is :write and rank >= Role.writer.rank()))
 
   if not may(roles.with_rank(rank), action) { fail calls.forbidden(action.refusal) }
+}
+
+// ## The draft
+
+// The draft's rows belong to the writers as a group.
+const writers = "writers"
+
+// This is the only way to look inside the draft (see main.stet).
+pub fn open_draft(user: User, stored: Private<DraftTopic>) -> DraftTopic {
+  claim if succeeds { user.role >= Role.writer.rank() }
+
+  permit(user.role, :write)
+  stored.read(private_rows.read_as(writers)) else panic("the draft belongs to the writers")
+}
+
+pub fn draft_topic(db: State, user: User, id: Str) -> DraftTopic {
+  permit(user.role, :write)
+  open_draft(user, db.draft.get(id) else fail calls.not_found("That topic has been deleted."))
+}
+
+// They're in the handbook's order.
+pub fn draft_topics(db: State, user: User) -> List<DraftTopic> {
+  permit(user.role, :write)
+  db.draft.all().values().map(stored => open_draft(user, stored)).sorted_by(it => it.position)
+}
+
+pub fn draft(db: State, user: User) -> Handbook {
+  Handbook { company: db.company(), topics: draft_topics(db, user).map(it => it.topic) }
+}
+
+pub fn save_draft_topic(edit db: State, tx: Tx, saved: DraftTopic) {
+  permit(tx.role, :write)
+  db.draft.put(saved.topic.id, Private(writers, saved))
+}
+
+pub fn remove_draft_topic(edit db: State, tx: Tx, id: Str) {
+  permit(tx.role, :write)
+  db.draft.remove(id)
 }

@@ -28,6 +28,7 @@ test "only an owner can tell what someone's email address is" with scenarios {
 }
 
 const only_for_owners: List<Text> = ["/_calls/people/*", "/_calls/categories/*"]
+const only_for_writers: List<Text> = ["/_calls/topics/*"]
 
 // This is called for each of two users, on one server.
 fn set_up_users(name: Str) -> Customer {
@@ -39,7 +40,7 @@ fn set_up_users(name: Str) -> Customer {
   Customer {
     people: [employee],
     staff: [copy owner, copy writer],
-    staff_only: only_for_owners,
+    staff_only: only_for_owners + only_for_writers,
     refused: [(signed_out, "/_calls/account/me"), (writer, only_for_owners.join(" "))],
     leavers: [(leaver, owner.new_call(Server.people.set_disabled(leaver_id, true)))],
   }

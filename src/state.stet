@@ -1,19 +1,26 @@
 // What the server saves, and the rules that it follows. Rows are held in memory, and each change is
 // synced to a log on disk before the reply is sent.
 import server/members
+import server/private_rows { Private }
 import server/saved_state
 import server/store
 import ../share/company { Category, CategoryName, Company }
+import ../share/handbook { Topic }
 import ./roles { Role }
 
 // A form shows the message that follows each `where`.
 pub type UserName = Text
   where not it.is_blank() and it.char_count() <= 100, "Enter a name of up to 100 characters."
 
+// A topic as the writers have it now. `editor_id` is whoever changed it last.
+pub data DraftTopic { topic: Topic, position: Int, editor_id: Text, edited_at: Moment }
+
+// Only access.stet can look inside a `Private` row.
 pub type State {
-  pub names: store.Table<Text, UserName> = store.Table(),          // by user id
-  pub locations: store.Table<Text, CategoryName> = store.Table(),  // by id
-  pub contracts: store.Table<Text, CategoryName> = store.Table(),  // by id
+  pub names: store.Table<Text, UserName> = store.Table(),             // by user id
+  pub locations: store.Table<Text, CategoryName> = store.Table(),     // by id
+  pub contracts: store.Table<Text, CategoryName> = store.Table(),     // by id
+  pub draft: store.Table<Text, Private<DraftTopic>> = store.Table(),  // by the topic's id
 }
 
 pub State is store.Tables
@@ -47,7 +54,7 @@ pub State is saved_state.Stored {
   // nothing is saved. Each `proved require` shows that no mutation can break its rule.
   fn rules(before: State, after: State, edit tx: saved_state.Tx) {
     // A new table won't compile until it's listed here.
-    State { names, locations, contracts } = after
+    State { names, locations, contracts, draft } = after
     is_owner = tx.role >= Role.owner.rank()
 
     only_own_name = names.all_changes(before.names, (member_id, _, _) => member_id == tx.user_id)
@@ -58,5 +65,9 @@ pub State is saved_state.Stored {
     kept_company =
       tx.keeps_rule("only an owner changes the locations and contract types", owner_keeps_company)
     proved require kept_company
+
+    writer_keeps_draft = draft.all_changes(before.draft, (_, _, _) => tx.role >= Role.writer.rank())
+    kept_draft = tx.keeps_rule("only a writer or an owner changes the draft", writer_keeps_draft)
+    proved require kept_draft
   }
 }

@@ -1,5 +1,6 @@
 // These tests break each rule in `State.rules` on purpose. The mutations never do, so nothing else
 // would notice if a rule were weakened or removed.
+import ../share/handbook { Conditions, topic_with }
 
 fn sample_state() -> State {
   var sample = State {}
@@ -27,4 +28,12 @@ test "only an owner changes the locations and contract types" {
   role = each(Role.employee, Role.writer, Role.owner)
   expect is_allowed(role, db => db.locations.put("x", "X")) == (role is :owner)
   expect is_allowed(role, db => db.contracts.put("x", "X")) == (role is :owner)
+}
+
+test "only a writer or an owner changes the draft" {
+  role = each(Role.employee, Role.writer, Role.owner)
+  topic = topic_with([Conditions {}])
+  saved = DraftTopic { topic, position: 0, editor_id: "someone", edited_at: Moment.epoch() }
+  expect is_allowed(role, db => db.draft.put("leave", Private("writers", saved)))
+    == (role is not :employee)
 }

@@ -5,10 +5,12 @@ import site
 import ./layout { Doorway }
 import ./account_screen
 import ./company_screen
+import ./draft_screen
 import ./handbook_screen
 import ./people_screen
 import ./reset_screens
 import ./sign_in { SignInForm }
+import ./topic_screen
 
 // The page's settings, which an ordinary app leaves as they are.
 const config = site.Config {}

@@ -45,6 +45,9 @@ pub view Shell(children: view()) in Layout {
       <a class="brand" href="/"><Icon name={icons.book_open_text}/>"The Handbook"</a>
       <nav aria-label="Main">
         <NavLink section="" href="/"><Icon name={icons.book_open}/>"My handbook"</NavLink>
+        if @me.may.has(:write) {
+          <NavLink section="draft" href="/draft"><Icon name={icons.pen_line}/>"Draft"</NavLink>
+        }
         if @me.may.has(:manage) {
           <NavLink section="people" href="/people"><Icon name={icons.users}/>"People"</NavLink>
           <NavLink section="company" href="/company">

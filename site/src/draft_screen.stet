@@ -1,0 +1,72 @@
+// The draft's topics, in the order in which employees will read them.
+import router
+import extra/sortable { Sortable }
+import ../../share/handbook { Topic }
+import ../../src/topics
+import ./layout { Shell }
+
+view DraftScreen() at "/draft" in Shell {
+  live draft = await Server.topics.draft()
+
+  <title>"Draft"</title>
+  <header>
+    <hgroup>
+      <h1>"Draft"</h1>
+      <p>"Employees see none of this until it's published."</p>
+    </hgroup>
+  </header>
+  <section>
+    <h2>"Topics"</h2>
+    <TopicList all_topics={@draft.topics}/>
+    <NewTopicForm/>
+  </section>
+}
+
+view TopicList(all_topics: [Topic]) {
+  // A topic stays where it was dropped while the move is being saved.
+  live shown =
+    with_moves(all_topics, Server.topics.move.pending.map(it => (it.args.id, it.args.before)))
+
+  if @shown.is_empty() { <p class="empty">"There are no topics yet."</p> }
+  <Sortable
+    items={@shown}
+    id={topic => topic.id}
+    name={topic => topic.title}
+    label="Topics"
+    class="topics"
+    by_handle_only
+    on.move={Server.topics.move(value.id, value.before)}
+  >
+    view row(topic) {
+      <div class="topic-name">
+        <a href="/draft/{topic.id}">{topic.title}</a>
+        <small class="muted">{topic.passages.size.with_noun("passage", "passages")}</small>
+      </div>
+    }
+  </Sortable>
+}
+
+// Each move has a topic's id, and that of the topic that it goes before.
+fn with_moves(all_topics: [Topic], moves: [(Text, Text?)]) -> List<Topic> {
+  var ordered: List<Topic> = copy all_topics
+  for (id, before) in moves {
+    moved = ordered.remove(ordered.find_where(it => it.id == id) else continue)
+    ordered.insert(ordered.find_where(it => it.id == before) else ordered.size, moved)
+  }
+
+  ordered
+}
+
+view NewTopicForm() {
+  <form
+    class="row"
+    on.submit={
+      id = await Server.topics.add(form)
+      form.reset()
+      router.push("/draft/{id}")
+    }
+  >
+    <div><input name="title" aria-label="New topic" placeholder="New topic" required/></div>
+    <button>"Add topic"</button>
+  </form>
+}

@@ -1,0 +1,76 @@
+// One topic of the draft.
+import calls
+import editing { Draft }
+import icons { Icon }
+import router
+import widgets/dialog
+import widgets/menus
+import widgets/relative_time { RelativeTime }
+import ../../share/handbook { Topic }
+import ../../src/topics
+import ./layout { Field, Shell }
+
+view TopicScreen(id: Text) at "/draft/{id}" in Shell {
+  live page = await Server.topics.one(id)
+  live topic = @page.topic
+
+  <title>{@topic.title}</title>
+  <header>
+    <hgroup>
+      <a class="back" href="/draft"><Icon name={icons.arrow_left}/>"All topics"</a>
+      <h1>{@topic.title}</h1>
+      <p>"Edited by {@page.editor}, " <RelativeTime at={@page.edited_at} is_past={true}/></p>
+    </hgroup>
+    <TopicMenu topic={@topic}/>
+  </header>
+}
+
+view TopicMenu(topic: Topic) {
+  live decision = calls.deciding_on(topic)
+  var is_renaming = false
+
+  action remove() {
+    skip if running
+
+    detail = "Its passages go with it. Employees keep it until the next edition is published."
+    if await dialog.confirm(
+      "Delete {topic.title}?",
+      detail: detail,
+      accept: "Delete",
+      is_destructive: true,
+    ) {
+      await Server.topics.remove(@decision.seen)
+      router.replace("/draft")
+    }
+  }
+
+  <menus.Menu aria-label="More" class="icon">
+    view label() { <Icon name={icons.ellipsis}/> }
+    <menus.MenuItem on.click={@is_renaming = true}>"Rename topic"</menus.MenuItem>
+    <menus.MenuItem on.click={remove()}>"Delete topic"</menus.MenuItem>
+  </menus.Menu>
+  if @is_renaming {
+    <RenameDialog topic={topic} on.close={@is_renaming = false}/>
+  }
+}
+
+view RenameDialog(topic: Topic, on.close) {
+  var draft = Draft.of(topic.title)
+
+  <dialog.Dialog aria-label="Rename this topic" on.close={on.close()}>
+    <form
+      edits={edit @draft}
+      key={topic.id}
+      on.submit={
+        await Server.topics.rename(topic.id, form)
+        on.close()
+      }
+    >
+      <Field label="Title" value={edit @draft} required autofocus/>
+      <footer>
+        <button type="button" on.click={on.close()}>"Cancel"</button>
+        <button class="primary">"Save"</button>
+      </footer>
+    </form>
+  </dialog.Dialog>
+}
