@@ -1,5 +1,5 @@
 // What a handbook is made of, and who each passage is for.
-import ./company { Company }
+import ./company { Company, Kind }
 
 // The most service that a condition can name. People may serve for longer.
 pub const max_years = 60
@@ -72,6 +72,14 @@ pub fn Topic.places_for(self, location: Str, contract: Str, years: Int) -> List<
   }
 
   places
+}
+
+// The ids of the locations or the contract types that its passages name.
+pub fn Topic.named(self, kind: Kind) -> List<Text> {
+  @passages.flat_map(passage => match kind {
+    :location => copy passage.conditions.locations.ids
+    :contract => copy passage.conditions.contracts.ids
+  })
 }
 
 pub fn Handbook.is_empty(self) -> Bool {

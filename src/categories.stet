@@ -30,13 +30,22 @@ export mutation rename(
   new_name
 }
 
-export mutation remove(edit db: State, edit tx: Tx, kind: Kind, seen: Seen<Category>) {
+export mutation remove(user: User, edit db: State, edit tx: Tx, kind: Kind, seen: Seen<Category>) {
   access.permit(tx.role, :manage)
   category = saved(db, kind, seen.value.id)
   seen.check_unchanged(category)
+  check_unused(db, user, kind, category)
   match kind {
     :location => db.locations.remove(category.id)
     :contract => db.contracts.remove(category.id)
+  }
+}
+
+fn check_unused(db: State, user: User, kind: Kind, category: Category) {
+  for topic in access.draft(db, user).topics {
+    if topic.named(kind).has(category.id) {
+      fail calls.invalid("A passage on {topic.title} names {category.name}. Change that first.")
+    }
   }
 }
 

@@ -1,9 +1,16 @@
 import test_tabs { css }
-import server/scenarios
+import server/scenarios { TestClient }
 import ./account { signed_in }
 import ./main { play }
 
 with scenarios
+
+// Adds Berlin and Leeds, and Full-time and Part-time.
+pub fn set_up_company(owner: TestClient) -> Company {
+  for name in ["Berlin", "Leeds"] { owner.send(Server.categories.add(:location, name)) }
+  for name in ["Full-time", "Part-time"] { owner.send(Server.categories.add(:contract, name)) }
+  owner.send(Server.categories.list())
+}
 
 test "an owner adds, renames and removes locations and contract types" with test_tabs {
   play(() => {

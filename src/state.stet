@@ -70,4 +70,35 @@ pub State is saved_state.Stored {
     kept_draft = tx.keeps_rule("only a writer or an owner changes the draft", writer_keeps_draft)
     proved require kept_draft
   }
+
+  // These run after every change too, and on the saved rows when a new release starts.
+  fn invariants(before: State, after: State, edit checks: saved_state.Checks) {
+    State { locations, contracts, draft, .. } = after
+    none_removed = locations.all_changes(before.locations, (id, _, _) => locations.has(id))
+      and contracts.all_changes(before.contracts, (id, _, _) => contracts.has(id))
+
+    // While no location or contract type goes, only the rows that changed have to be tested.
+    topics = if none_removed { changed_rows(before.draft, draft) } else { draft.all().values() }
+    draft_fits = topics.all(stored => {
+      saved = stored.read(private_rows.read_as(stored.owner)) else return false
+      saved.topic.named(:location).all(id => locations.has(id))
+        and saved.topic.named(:contract).all(id => contracts.has(id))
+    })
+
+    checks.guard_rule("the draft names only locations and contract types that exist", draft_fits)
+  }
+}
+
+// The rows that were added or edited.
+fn changed_rows<T: Equal + Copy + Owned>(
+  before: store.Table<Text, T>,
+  after: store.Table<Text, T>,
+) -> List<T> {
+  var rows = List<T>()
+  _ = after.all_changes(before, (_, _, new_row) => {
+    if new_row is some(row) { rows.push(row) }
+    true
+  })
+
+  rows
 }

@@ -1,12 +1,19 @@
 // These tests break each rule in `State.rules` on purpose. The mutations never do, so nothing else
 // would notice if a rule were weakened or removed.
-import ../share/handbook { Conditions, topic_with }
+import ../share/handbook { Conditions, only, topic_with }
 
 fn sample_state() -> State {
   var sample = State {}
   sample.locations.put("berlin", "Berlin")
   sample.contracts.put("full", "Full-time")
+  sample.locations.put("oslo", "Oslo")
+  sample.draft.put("leave", draft_topic(Conditions { locations: only(["berlin"]) }))
   sample
+}
+
+fn draft_topic(conditions: Conditions) -> Private<DraftTopic> {
+  topic = topic_with([conditions])
+  Private("writers", DraftTopic { topic, position: 0, editor_id: "", edited_at: Moment.epoch() })
 }
 
 // Returns whether the rules let someone make this edit to the sample.
@@ -32,8 +39,13 @@ test "only an owner changes the locations and contract types" {
 
 test "only a writer or an owner changes the draft" {
   role = each(Role.employee, Role.writer, Role.owner)
-  topic = topic_with([Conditions {}])
-  saved = DraftTopic { topic, position: 0, editor_id: "someone", edited_at: Moment.epoch() }
-  expect is_allowed(role, db => db.draft.put("leave", Private("writers", saved)))
+  expect is_allowed(role, db => db.draft.put("leave", draft_topic(Conditions {})))
     == (role is not :employee)
+}
+
+test "the draft names only locations and contract types that exist" {
+  expect is_allowed(:owner, db => db.locations.remove("oslo"))
+  expect not is_allowed(:owner, db => db.locations.remove("berlin"))
+  unknown = draft_topic(Conditions { contracts: only(["unknown"]) })
+  expect not is_allowed(:writer, db => db.draft.put("leave", unknown))
 }

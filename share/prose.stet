@@ -1,0 +1,37 @@
+// A passage's text. Each line is a paragraph, or a bullet if it begins with "- ".
+import unicode
+
+pub type Block = paragraph(Text) | bullets(List<Text>)
+
+pub fn blocks(text: Str) -> List<Block> {
+  var found = List<Block>()
+  for typed in text.lines() {
+    line = unicode.trim(typed).words().list().join(" ")
+    if line.is_empty() { continue }
+    if line.strip_prefix("- ") is not some(item) {
+      found.push(:paragraph(line))
+    } else if edit found.last() is some(:bullets(items)) {
+      items.push(item)
+    } else {
+      found.push(:bullets([item]))
+    }
+  }
+
+  found
+}
+
+// Texts are saved in this form, so that two which look the same are equal. Otherwise a stray space
+// would flag a passage as changed for everyone who gets it.
+pub fn tidy(text: Str) -> Text {
+  written = blocks(unicode.nfc(text)).map(block => match block {
+    :paragraph(words) => words
+    :bullets(items) => items.map(item => "- {item}").join("\n")
+  })
+
+  written.join("\n\n")
+}
+
+expect tidy("  One  two \r\nThree\n\n\n-  a\n\n- b\n") == "One two\n\nThree\n\n- a\n- b"
+expect blocks("-5 degrees\n- a") == [:paragraph("-5 degrees"), :bullets(["a"])]
+
+test "tidying a text again changes nothing" (text: Text) { expect tidy(tidy(text)) == tidy(text) }

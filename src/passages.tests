@@ -1,0 +1,113 @@
+import tasks
+import server/scenarios { TestClient }
+import ../share/handbook { all_but, only }
+import ./account { signed_in }
+import ./categories { set_up_company }
+import ./main { play }
+import ./people { invited }
+
+with scenarios
+
+pub fn write(writer: TestClient, topic_id: Str, text: Str, conditions: Conditions = Conditions {}) {
+  writer.send(Server.passages.add(topic_id, Content { conditions, text }))
+}
+
+pub fn passages_of(writer: TestClient, topic_id: Str) -> List<Passage> {
+  writer.send(Server.topics.one(topic_id)).topic.passages
+}
+
+pub fn rewriting(topic_id: Str, seen: Passage, text: Str) -> calls.ExportCall<Content> {
+  Passage { id, conditions, .. } = seen
+  change = Edit.of(Content { conditions, text: seen.text }, Content { conditions, text })
+  Server.passages.update(topic_id, id, change)
+}
+
+test "a passage is saved with tidy text, and its locations in the company's order" {
+  play(() => {
+    owner = signed_in("owner")
+    [berlin, leeds] = set_up_company(owner).locations.map(it => it.id) else never
+    leave = owner.send(Server.topics.add("Leave"))
+    conditions = Conditions {
+      locations: only([leeds, berlin, leeds]),
+      contracts: Scope { mode: :any, ids: ["left over"] },
+    }
+
+    write(owner, leave, " 25  days ", conditions: conditions)
+    [saved] = passages_of(owner, leave) else never
+    expect saved.text == "25 days"
+    expect saved.conditions == Conditions { locations: only([berlin, leeds]) }
+  })
+}
+
+test "conditions that make no sense are refused, with the reason" {
+  play(() => {
+    owner = signed_in("owner")
+    leave = owner.send(Server.topics.add("Leave"))
+    refusals = [
+      (
+        Conditions { min_years: 3, under_years: 3 },
+        "Nobody has at least 3 and under 3 years of service.",
+      ),
+      (Conditions { locations: only([]) }, "Choose at least one location."),
+      (
+        Conditions { contracts: all_but(["gone"]) },
+        "One of those contract types has been removed.",
+      ),
+    ]
+    for (conditions, reason) in refusals {
+      expect write(owner, leave, "25 days", conditions: conditions) fails e and e.message == reason
+    }
+
+    expect passages_of(owner, leave).is_empty()
+  })
+}
+
+test "of three writers who save one passage at once, one succeeds and the others are told" {
+  play(() => {
+    writers = ["wen", "xi", "yu"].map(name => invited(name, :writer).0)
+    leave = writers[0].send(Server.topics.add("Leave"))
+    write(writers[0], leave, "25 days")
+    seen = copy passages_of(writers[0], leave)[0]
+    replies = tasks.map_index(3, i => writers[i].post_call(rewriting(leave, seen, "{i} days")))
+    expect replies.count(it => it.status() == 200) == 1
+    winner = replies.find_where(it => it.status() == 200) else never
+    expect passages_of(writers[0], leave)[0].text == "{winner} days"
+  })
+}
+
+test "passages that are added to a topic at once are all kept" {
+  play(() => {
+    writers = ["wen", "xi", "yu"].map(name => invited(name, :writer).0)
+    leave = writers[0].send(Server.topics.add("Leave"))
+    _ = tasks.map_index(3, i => write(writers[i], leave, "{i}"))
+    expect passages_of(writers[0], leave).map(it => Text(it.text)).sorted() == ["0", "1", "2"]
+  })
+}
+
+test "nobody deletes a passage, or its topic, that has changed since they saw it" {
+  play(() => {
+    owner = signed_in("owner")
+    leave = owner.send(Server.topics.add("Leave"))
+    write(owner, leave, "25 days")
+    seen = owner.send(Server.topics.one(leave)).topic
+    _ = owner.send(rewriting(leave, seen.passages[0], "30 days"))
+    expect owner.send(Server.passages.remove(leave, Seen.of(seen.passages[0]))) fails e
+      and e.code == "changed_elsewhere"
+    expect owner.send(Server.topics.remove(Seen.of(seen))) fails e and e.code == "changed_elsewhere"
+
+    owner.send(Server.passages.remove(leave, Seen.of(passages_of(owner, leave)[0])))
+    expect owner.send(rewriting(leave, seen.passages[0], "28 days")) fails e
+      and e.message == "That passage has been deleted."
+  })
+}
+
+test "a location can't be removed while a passage names it" {
+  play(() => {
+    owner = signed_in("owner")
+    berlin = copy set_up_company(owner).locations[0]
+    leave = owner.send(Server.topics.add("Leave"))
+    write(owner, leave, "25 days", conditions: Conditions { locations: all_but([berlin.id]) })
+    expect owner.send(Server.categories.remove(:location, Seen.of(berlin))) fails e
+      and e.message == "A passage on Leave names Berlin. Change that first."
+  })
+}
