@@ -30,3 +30,40 @@ fieldset[name=code] { display: contents }
 .topic-name { display: grid; flex: 1; min-width: 0 }
 .topic-name > a { color: inherit; font-weight: 600; text-decoration: none; overflow-wrap: anywhere }
 .topic-name > a:hover { text-decoration: underline }
+
+/* The handbook's own text. */
+.prose { font: 1.0625rem/1.6 var(--font-book); overflow-wrap: anywhere }
+.prose > * { margin: 0 }
+.prose > * + * { margin-top: .75em }
+.prose ul { padding-inline-start: 1.25em; list-style: disc }
+
+.audience { display: flex; flex-wrap: wrap; gap: .25rem 1rem; margin: 0; padding: 0; list-style: none; font-size: .875rem }
+.audience li { display: flex; gap: .35rem }
+.audience svg { flex: none; margin-top: .2em; color: var(--muted-foreground) }
+
+/* Passages are told apart by cool colors, which leaves red and amber for problems. */
+.tint-0 { --hue: 255 }
+.tint-1 { --hue: 160 }
+.tint-2 { --hue: 305 }
+.tint-3 { --hue: 210 }
+.tint-4 { --hue: 125 }
+[class*="tint-"] {
+  background: light-dark(oklch(91% .055 var(--hue)), oklch(36% .07 var(--hue)));
+  color: light-dark(oklch(34% .09 var(--hue)), oklch(93% .04 var(--hue)));
+}
+.letter { display: inline-grid; flex: none; place-items: center; min-width: 1.75rem; height: 1.75rem; border-radius: .4rem; font-weight: 700 }
+
+.passages { display: grid; grid-template-columns: repeat(auto-fill, minmax(min(26rem, 100%), 1fr)); gap: 1rem }
+.passage { display: grid; align-content: start; gap: .75rem }
+.passage > header { display: flex; align-items: center; gap: .25rem }
+.passage > header .audience { flex: 1; margin-inline-start: .5rem }
+
+.passage-form { max-width: none }
+.passage-fields { display: grid; grid-template-columns: 20rem 1fr; gap: 1rem }
+.passage-fields textarea { flex: 1; min-height: 14rem; max-height: none }
+.scope-fields { --gap: .5rem }
+.service-fields { display: grid; grid-template-columns: 1fr 1fr; gap: .75rem }
+
+@media (max-width: 60rem) {
+  .passage-fields { grid-template-columns: minmax(0, 1fr) }
+}

@@ -1,4 +1,5 @@
 import tasks
+import test_tabs { BrowserTab, css, role }
 import server/scenarios { TestClient }
 import ../share/handbook { all_but, only }
 import ./account { signed_in }
@@ -109,5 +110,79 @@ test "a location can't be removed while a passage names it" {
     write(owner, leave, "25 days", conditions: Conditions { locations: all_but([berlin.id]) })
     expect owner.send(Server.categories.remove(:location, Seen.of(berlin))) fails e
       and e.message == "A passage on Leave names Berlin. Change that first."
+  })
+}
+
+// ## Through the page
+
+fn choose(tab: BrowserTab, label: Str, mode: Str, name: Str) {
+  tab.type(label, mode)
+  tab.type("Choose a {label.lower_ascii()}", name)
+  tab.click(role(:option, name: name))
+}
+
+test "a writer adds a passage, edits it and deletes it" with test_tabs {
+  play(() => {
+    owner = signed_in("owner")
+    _ = set_up_company(owner)
+    tab = invited("wen", :writer).0.open_tab("/draft/{owner.send(Server.topics.add("Leave"))}")
+    tab.click("Add a passage")
+    choose(tab, "Location", "except", "Leeds")
+    choose(tab, "Contract", "only", "Part-time")
+    tab.type("At least", "2")
+    tab.type("And under", "2")
+    tab.type("Text", "You get:\n- 25 days\n- Your birthday")
+    tab.click("Save to the draft")
+    expect tab.texts(css(".service-fields .field-error"))
+      == ["Nobody has at least 2 and under 2 years of service."]
+
+    tab.type("And under", "5")
+    tab.click("Save to the draft")
+    expect tab.texts(css(".passage .audience li"))
+      == ["Everywhere except Leeds", "Part-time", "2 to under 5 years"]
+    expect tab.texts(css(".prose p, .prose li")) == ["You get:", "25 days", "Your birthday"]
+
+    tab.click("Edit passage A")
+    tab.type("Location", "any")
+    tab.type("And under", "")
+    tab.click("Save to the draft")
+    expect tab.texts(css(".passage .audience li")) == ["Everywhere", "Part-time", "2 years or more"]
+
+    tab.click("Delete passage A")
+    tab.click("Delete")
+    expect tab.count(css(".passage")) == 0
+  })
+}
+
+test "a writer is asked before their text replaces another's" with test_tabs {
+  play(() => {
+    owner = signed_in("owner")
+    leave = owner.send(Server.topics.add("Leave"))
+    write(owner, leave, "25 days")
+    tab = invited("wen", :writer).0.open_tab("/draft/{leave}")
+    tab.click("Edit passage A")
+    tab.type("Text", "26 days")
+    _ = owner.send(rewriting(leave, passages_of(owner, leave)[0], "30 days"))
+    tab.click("Save to the draft")
+    expect passages_of(owner, leave)[0].text == "30 days"
+    tab.click("Keep mine")
+    tab.click("Save to the draft")
+    expect passages_of(owner, leave)[0].text == "26 days"
+  })
+}
+
+test "a passage is added once, whatever the network does" with test_tabs {
+  play(() => {
+    owner = signed_in("owner")
+    leave = owner.send(Server.topics.add("Leave"))
+    tab = owner.open_tab("/draft/{leave}/new")
+    tab.type("Text", "25 days")
+    tab.set_network(each(:lost_request(1), :lost_reply(1), :repeat(5s)))
+    tab.click("Save to the draft")
+    scenarios.wait(45s)
+    expect passages_of(owner, leave).size == 1
+
+    tab.click("Add a passage")
+    expect tab.value("Text") == ""
   })
 }

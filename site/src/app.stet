@@ -7,6 +7,7 @@ import ./account_screen
 import ./company_screen
 import ./draft_screen
 import ./handbook_screen
+import ./passage_screens
 import ./people_screen
 import ./reset_screens
 import ./sign_in { SignInForm }

@@ -6,9 +6,13 @@ import router
 import widgets/dialog
 import widgets/menus
 import widgets/relative_time { RelativeTime }
-import ../../share/handbook { Topic }
+import ../../share/company { Company }
+import ../../share/handbook { Passage, Topic }
+import ../../share/wording
+import ../../src/passages
 import ../../src/topics
 import ./layout { Field, Shell }
+import ./passage_parts { AudienceLine, Letter, Prose }
 
 view TopicScreen(id: Text) at "/draft/{id}" in Shell {
   live page = await Server.topics.one(id)
@@ -21,8 +25,51 @@ view TopicScreen(id: Text) at "/draft/{id}" in Shell {
       <h1>{@topic.title}</h1>
       <p>"Edited by {@page.editor}, " <RelativeTime at={@page.edited_at} is_past={true}/></p>
     </hgroup>
+    <a class="button primary" href="/draft/{id}/new"><Icon name={icons.plus}/>"Add a passage"</a>
     <TopicMenu topic={@topic}/>
   </header>
+  <section>
+    <h2>"Passages"</h2>
+    if @topic.passages.is_empty() {
+      <p class="empty">"There are no passages yet. Write one for each group that needs its own."</p>
+    }
+    <div class="passages">
+      for place, passage in @topic.passages {
+        <PassageCard topic_id={id} place={place} passage={passage} lists={@page.company}/>
+      }
+    </div>
+  </section>
+}
+
+view PassageCard(topic_id: Str, place: Int, passage: Passage, lists: Company) {
+  live name = "passage {wording.letter(place)}"
+  live decision = calls.deciding_on(passage)
+
+  <article class="card passage">
+    <header>
+      <Letter place={place}/>
+      <AudienceLine parts={wording.conditions(passage.conditions, lists)}/>
+      <a
+        class="button ghost icon"
+        aria-label="Edit {@name}"
+        href="/draft/{topic_id}/passages/{passage.id}"
+      >
+        <Icon name={icons.pencil}/>
+      </a>
+      <button
+        class="ghost icon"
+        aria-label="Delete {@name}"
+        on.click={
+          if await dialog.confirm("Delete {@name}?", accept: "Delete", is_destructive: true) {
+            await Server.passages.remove(topic_id, @decision.seen)
+          }
+        }
+      >
+        <Icon name={icons.trash}/>
+      </button>
+    </header>
+    <Prose text={passage.text}/>
+  </article>
 }
 
 view TopicMenu(topic: Topic) {
