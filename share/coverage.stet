@@ -71,8 +71,8 @@ proof fn band_start_decides(topic: Topic, location: Str, contract: Str, years: I
 // A handbook that's for nobody, or says nothing, would pass the brief's rule, so it's refused too.
 pub fn is_publishable(draft: Handbook) -> Bool {
   claim result
-    == (not draft.is_empty()
+    == (not draft.lacks_basics()
       and every topic in draft.topics { gives_everyone_one(topic, draft.company) })
 
-  not draft.is_empty() and draft.topics.all(topic => is_covered(topic, draft.company))
+  not draft.lacks_basics() and draft.topics.all(topic => is_covered(topic, draft.company))
 }

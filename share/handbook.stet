@@ -82,6 +82,9 @@ pub fn Topic.named(self, kind: Kind) -> List<Text> {
   })
 }
 
-pub fn Handbook.is_empty(self) -> Bool {
+pub fn Handbook.lacks_basics(self) -> Bool {
   @topics.is_empty() or @company.locations.is_empty() or @company.contracts.is_empty()
 }
+
+// Whether nobody has begun on it.
+pub fn Handbook.is_blank(self) -> Bool { @topics.is_empty() and @company == Company {} }

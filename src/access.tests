@@ -27,7 +27,7 @@ test "only an owner can tell what someone's email address is" with scenarios {
   })
 }
 
-const only_for_owners: List<Text> = ["/_calls/people/*", "/_calls/categories/*"]
+const only_for_owners: List<Text> = ["/_calls/people/*", "/_calls/categories/*", "/_calls/sample/*"]
 const only_for_writers: List<Text> = ["/_calls/topics/*", "/_calls/passages/*"]
 
 // This is called for each of two users, on one server.

@@ -7,6 +7,7 @@ import ./categories
 import ./passages
 import ./people
 import ./reset
+import ./sample
 import ./state { database }
 import ./topics
 
@@ -24,6 +25,7 @@ pub fn add(edit router: backend.Router) {
   passages.add_routes(edit router)
   people.add_routes(edit router)
   reset.add_routes(edit router)
+  sample.add_routes(edit router)
   topics.add_routes(edit router)
   backend.add_sign_out(edit router, database)
   router.background(() => account_mail.send_codes(database))

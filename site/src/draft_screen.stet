@@ -2,11 +2,14 @@
 import router
 import extra/sortable { Sortable }
 import ../../share/handbook { Topic }
+import ../../src/account
+import ../../src/sample
 import ../../src/topics
 import ./layout { Shell }
 
 view DraftScreen() at "/draft" in Shell {
   live draft = await Server.topics.draft()
+  live me = await Server.account.me()
 
   <title>"Draft"</title>
   <header>
@@ -15,11 +18,25 @@ view DraftScreen() at "/draft" in Shell {
       <p>"Employees see none of this until it's published."</p>
     </hgroup>
   </header>
+  if @draft.is_blank() and @me.may.has(:manage) { <GettingStarted/> }
   <section>
     <h2>"Topics"</h2>
     <TopicList all_topics={@draft.topics}/>
     <NewTopicForm/>
   </section>
+}
+
+view GettingStarted() {
+  <div class="card stack">
+    <h2>"Start your handbook"</h2>
+    <p>
+      "List your locations and contract types, then add a topic such as Annual leave. Or try the app on a sample, which has one gap and one contradiction to mend."
+    </p>
+    <div class="row">
+      <a class="button primary" href="/company">"List your locations"</a>
+      <button on.click={await Server.sample.load()}>"Load a sample handbook"</button>
+    </div>
+  </div>
 }
 
 view TopicList(all_topics: [Topic]) {
