@@ -82,9 +82,7 @@ pub fn Topic.named(self, kind: Kind) -> List<Text> {
   })
 }
 
-pub fn Handbook.lacks_basics(self) -> Bool {
-  @topics.is_empty() or @company.locations.is_empty() or @company.contracts.is_empty()
-}
+pub fn Handbook.lacks_basics(self) -> Bool { @topics.is_empty() or @company.has_nobody() }
 
 // Whether nobody has begun on it.
 pub fn Handbook.is_blank(self) -> Bool { @topics.is_empty() and @company == Company {} }

@@ -6,6 +6,10 @@ import ./handbook { Audience, Topic }
 // Whole years of service, from `from` up to but not including `under`.
 pub data Service { from: Int, under: Int? }
 
+pub fn Service.includes(self, years: Int) -> Bool {
+  @from <= years and (@under is not some(end) or years < end)
+}
+
 // A part of a career in which someone gets the same passages. They go by their place in the topic.
 pub data Stretch { service: Service, passages: List<Int> }
 

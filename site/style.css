@@ -55,7 +55,7 @@ fieldset[name=code] { display: contents }
 
 .passages { display: grid; grid-template-columns: repeat(auto-fill, minmax(min(26rem, 100%), 1fr)); gap: 1rem }
 .passage { display: grid; align-content: start; gap: .75rem }
-.passage > header { display: flex; align-items: center; gap: .25rem }
+.passage > header { display: flex; align-items: center; gap: .25rem; margin: 0 }
 .passage > header .audience { flex: 1; margin-inline-start: .5rem }
 
 .passage-form { max-width: none }
@@ -67,3 +67,20 @@ fieldset[name=code] { display: contents }
 @media (max-width: 60rem) {
   .passage-fields { grid-template-columns: minmax(0, 1fr) }
 }
+
+/* The coverage map. A problem has a pattern as well as a color. */
+.coverage table { table-layout: fixed }
+.career { display: flex; gap: 2px; width: 100%; min-width: 12rem }
+.stretch { display: grid; flex-basis: 0; justify-items: center; min-width: max-content; padding: .3rem .4rem; border-radius: .3rem; line-height: 1.2 }
+.stretch small { font-size: .75rem; color: inherit }
+.gap { --tone: light-dark(#b3261e, #ff9d94) }
+.contradiction { --tone: light-dark(#855400, #f5c35c) }
+.stretch.gap { background: none; color: var(--tone); outline: 2px dashed; outline-offset: -2px }
+.stretch.contradiction {
+  background: repeating-linear-gradient(135deg, #f5b7304d 0 6px, #f5b7301a 6px 12px);
+  color: var(--tone); outline: 2px solid; outline-offset: -2px;
+}
+
+.verdict { --gap: .25rem; justify-content: end }
+.problem { display: grid; gap: .5rem; padding: .9rem 1rem; border-color: color-mix(in srgb, var(--tone) 45%, transparent) }
+.problem h3 { font: 600 1rem var(--font-sans); color: var(--tone) }

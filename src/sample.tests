@@ -1,8 +1,20 @@
 import test_tabs { css }
-import server/scenarios
+import server/scenarios { TestClient }
 import ./account { signed_in }
 import ./main { play }
 import ./people { invited }
+
+// Returns the owner, who has loaded the sample.
+pub fn owner_of_sample() -> TestClient {
+  owner = signed_in("owner")
+  owner.send(Server.sample.load())
+  owner
+}
+
+pub fn topic_called(writer: TestClient, title: Str) -> Topic {
+  writer.send(Server.topics.draft()).topics.first_where(it => it.title == title)
+    else panic("there's no such topic")
+}
 
 test "an owner can load the sample, but only into a blank handbook" with scenarios, test_tabs {
   play(() => {

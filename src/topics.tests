@@ -1,7 +1,9 @@
-import test_tabs { css }
+import test_tabs { css, role }
 import server/scenarios { TestClient, anonymous, kill, start }
 import ./main { play }
 import ./people { invited }
+import ./sample { owner_of_sample }
+import ./categories
 
 with scenarios
 
@@ -76,5 +78,76 @@ test "an employee who goes to the draft's address is told why they can't see it"
     expect ann.open_tab("/draft")
       .is_visible("Only the handbook's writers and owners can see or change the draft.")
     expect anonymous().send(Server.topics.draft()) fails e and e.kind is :signed_out
+  })
+}
+
+// ## Gaps and contradictions
+
+test "the draft's report has each group with a problem, and an example" with test_tabs {
+  play(() => {
+    tab = owner_of_sample().open_tab("/draft")
+    expect tab.texts(css(".topics .verdict"))
+      == ["1 gap", "Covered", "1 contradiction", "Covered", "Covered"]
+    expect tab.texts(css(".problem h3")) == ["Gap in Annual leave", "Contradiction in Expenses"]
+    expect tab.texts(css(".problem li"))
+      == ["Austin", "Any contract", "3 to under 5 years", "Berlin", "Fixed-term", "Any service"]
+    expect tab.texts(css(".problem p")) == [
+      "For example, someone in Austin (Full-time) with 3 years of service would get no passage.",
+      "For example, someone in Berlin (Fixed-term) in their first year would get both B and D.",
+    ]
+  })
+}
+
+test "a topic's map shows each career, for each location and contract" with test_tabs {
+  play(() => {
+    tab = owner_of_sample().open_tab("/draft")
+    tab.click("Expenses")
+    expect tab.texts(css(".coverage thead th"))
+      == ["Location", "Full-time", "Part-time", "Fixed-term"]
+    expect tab.texts(css(".stretch b")) == ["A", "A", "D", "B", "B", "B+D", "C", "C", "D"]
+    expect tab.texts(css(".stretch.contradiction")) == ["B+D 0+"]
+
+    tab.click("All topics")
+    tab.click("Annual leave")
+    expect tab.texts(css(".coverage tr > :last-child .stretch"))
+      == ["A 0–1", "B 2+", "C 0+", "D 0–2", "None 3–4", "E 5+"]
+    expect tab.count(css(".stretch.gap")) == 3
+  })
+}
+
+test "a writer mends both problems from the report, and sees the effect before saving"
+    with test_tabs {
+  play(() => {
+    _ = owner_of_sample()
+    tab = invited("wen", :writer).0.open_tab("/draft")
+    tab.click("Write their passage")
+    expect tab.value("At least") == "3" and tab.value("And under") == "5"
+    expect tab.texts(css(".verdict")) == ["Covered"]
+    tab.type("And under", "6")
+    expect tab.texts(css(".stretch.contradiction")) == ["E+F 5", "E+F 5", "E+F 5"]
+    tab.type("And under", "5")
+    tab.type("Text", "You have 18 days.")
+    tab.click("Save to the draft")
+
+    tab.click("All topics")
+    tab.click("Edit D")
+    tab.type("Location", "except")
+    tab.type("Choose a location", "Berlin")
+    tab.click(role(:option, name: "Berlin"))
+    expect tab.texts(css(".verdict")) == ["Covered"]
+    tab.click("Save to the draft")
+    tab.click("All topics")
+    expect tab.is_visible("There are none. Everyone gets exactly one passage on every topic.")
+  })
+}
+
+test "a new location shows up as a gap wherever passages name the others" with test_tabs {
+  play(() => {
+    owner = owner_of_sample()
+    owner.send(Server.categories.add(:location, "Oslo"))
+    tab = owner.open_tab("/draft")
+    expect tab.texts(css(".topics .verdict .badge"))
+      == ["2 gaps", "Covered", "1 gap", "1 contradiction", "Covered", "Covered"]
+    expect tab.is_visible("Full-time or Part-time")
   })
 }

@@ -1,11 +1,14 @@
 // The draft's topics, in the order in which employees will read them.
 import router
 import extra/sortable { Sortable }
-import ../../share/handbook { Topic }
+import ../../share/company { Company }
+import ../../share/handbook { Handbook, Topic }
+import ../../share/problems
 import ../../src/account
 import ../../src/sample
 import ../../src/topics
 import ./layout { Shell }
+import ./problem_list { ProblemBadges, ProblemCard }
 
 view DraftScreen() at "/draft" in Shell {
   live draft = await Server.topics.draft()
@@ -19,11 +22,34 @@ view DraftScreen() at "/draft" in Shell {
     </hgroup>
   </header>
   if @draft.is_blank() and @me.may.has(:manage) { <GettingStarted/> }
-  <section>
-    <h2>"Topics"</h2>
-    <TopicList all_topics={@draft.topics}/>
-    <NewTopicForm/>
-  </section>
+  <div class="columns">
+    <section>
+      <h2>"Topics"</h2>
+      <TopicList all_topics={@draft.topics} lists={@draft.company}/>
+      <NewTopicForm/>
+    </section>
+    <section>
+      <h2>"Gaps and contradictions"</h2>
+      <Report draft={@draft}/>
+    </section>
+  </div>
+}
+
+view Report(draft: Handbook) {
+  live found = draft.topics.map(topic => problems.find(topic, draft.company))
+
+  if draft.lacks_basics() {
+    <p class="empty">
+      "There's nothing to check until there's a topic, a location and a contract type."
+    </p>
+  } else if @found.all(it => it.is_empty()) {
+    <p class="alert success">"There are none. Everyone gets exactly one passage on every topic."</p>
+  }
+  for place, topic in draft.topics {
+    for i, problem in @found[place] key i {
+      <ProblemCard topic={topic} problem={problem} lists={draft.company}/>
+    }
+  }
 }
 
 view GettingStarted() {
@@ -39,7 +65,7 @@ view GettingStarted() {
   </div>
 }
 
-view TopicList(all_topics: [Topic]) {
+view TopicList(all_topics: [Topic], lists: Company) {
   // A topic stays where it was dropped while the move is being saved.
   live shown =
     with_moves(all_topics, Server.topics.move.pending.map(it => (it.args.id, it.args.before)))
@@ -59,6 +85,7 @@ view TopicList(all_topics: [Topic]) {
         <a href="/draft/{topic.id}">{topic.title}</a>
         <small class="muted">{topic.passages.size.with_noun("passage", "passages")}</small>
       </div>
+      <ProblemBadges found={problems.find(topic, lists)} lists={lists}/>
     }
   </Sortable>
 }

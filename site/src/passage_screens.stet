@@ -4,19 +4,35 @@ import editing { Draft }
 import icons { Icon }
 import router
 import ../../share/company { Company }
-import ../../share/handbook { Passage, Topic }
+import ../../share/handbook { Conditions, Passage, Scope, Topic, Years }
+import ../../share/problems
 import ../../share/wording
 import ../../src/passages { Content }
 import ../../src/topics { TopicPage }
 import ./condition_fields { ConditionFields }
+import ./coverage_map { CoverageMap }
 import ./layout { Shell }
+import ./problem_list { ProblemBadges }
 
-view NewPassage(id: Text) at "/draft/{id}/new" in Shell {
+// The query string has the conditions to start from, with commas between the ids.
+view NewPassage(
+  id: Text,
+  locations: Text = "",
+  contracts: Text = "",
+  from: Years = 0,
+  under: Years? = none,
+) at "/draft/{id}/new" in Shell {
   live page = await Server.topics.one(id)
-  var draft =
-    Draft<Content>.blank().preset((edit new) => new.conditions.set(handbook.Conditions {}))
+  live suggested = Conditions {
+    locations: scope_of(locations),
+    contracts: scope_of(contracts),
+    min_years: from,
+    under_years: under,
+  }
 
-  <Heading topic={@page.topic} title="New passage"/>
+  var draft = Draft<Content>.blank().preset((edit new) => new.conditions.set(@suggested))
+
+  <Heading topic={@page.topic} title="New passage {wording.letter(@page.topic.passages.size)}"/>
   <form
     class="passage-form"
     edits={edit @draft}
@@ -35,6 +51,15 @@ view NewPassage(id: Text) at "/draft/{id}/new" in Shell {
       }
     />
   </form>
+  <Outlook page={@page} passage_id="" conditions={@draft.conditions.value()}/>
+}
+
+fn scope_of(ids: Str) -> Scope {
+  if ids.is_empty() {
+    Scope {}
+  } else {
+    Scope { mode: :only, ids: ids.split(',').list().map(id => Text(id)) }
+  }
 }
 
 view EditPassage(id: Text, passage_id: Text) at "/draft/{id}/passages/{passage_id}" in Shell {
@@ -69,6 +94,34 @@ view EditForm(page: TopicPage, passage: Passage) {
       }
     />
   </form>
+  <Outlook page={page} passage_id={passage.id} conditions={@draft.conditions.value()}/>
+}
+
+// The topic's coverage as it would be with the conditions in the form.
+view Outlook(page: TopicPage, passage_id: Str, conditions: Conditions?) {
+  live topic = conditions.map(typed => with_conditions(page.topic, passage_id, typed))
+
+  if @topic is some(topic) {
+    <section>
+      <header>
+        <h2>"Who would get what"</h2>
+        <ProblemBadges found={problems.find(topic, page.company)} lists={page.company}/>
+      </header>
+      <CoverageMap topic={topic} lists={page.company}/>
+    </section>
+  }
+}
+
+// Adds a passage if the topic has none with this id.
+fn with_conditions(saved: Topic, id: Str, conditions: Conditions) -> Topic {
+  var topic = saved
+  if edit topic.passages.first_where(it => it.id == id) is some(passage) {
+    passage.conditions = conditions
+  } else {
+    topic.passages.push(Passage { id, conditions, text: "(not saved yet)" })
+  }
+
+  topic
 }
 
 view Heading(topic: Topic, title: Str) {

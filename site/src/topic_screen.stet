@@ -8,15 +8,19 @@ import widgets/menus
 import widgets/relative_time { RelativeTime }
 import ../../share/company { Company }
 import ../../share/handbook { Passage, Topic }
+import ../../share/problems
 import ../../share/wording
 import ../../src/passages
 import ../../src/topics
+import ./coverage_map { CoverageMap }
 import ./layout { Field, Shell }
 import ./passage_parts { AudienceLine, Letter, Prose }
+import ./problem_list { ProblemBadges, ProblemCard }
 
 view TopicScreen(id: Text) at "/draft/{id}" in Shell {
   live page = await Server.topics.one(id)
   live topic = @page.topic
+  live found = problems.find(@topic, @page.company)
 
   <title>{@topic.title}</title>
   <header>
@@ -28,6 +32,19 @@ view TopicScreen(id: Text) at "/draft/{id}" in Shell {
     <a class="button primary" href="/draft/{id}/new"><Icon name={icons.plus}/>"Add a passage"</a>
     <TopicMenu topic={@topic}/>
   </header>
+  <section>
+    <header>
+      <hgroup>
+        <h2>"Who gets what"</h2>
+        <p>"The small numbers are whole years of service."</p>
+      </hgroup>
+      <ProblemBadges found={@found} lists={@page.company}/>
+    </header>
+    <CoverageMap topic={@topic} lists={@page.company}/>
+    for i, problem in @found key i {
+      <ProblemCard topic={@topic} problem={problem} lists={@page.company}/>
+    }
+  </section>
   <section>
     <h2>"Passages"</h2>
     if @topic.passages.is_empty() {
