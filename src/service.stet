@@ -1,0 +1,21 @@
+// Length of service. Someone who started on February 29 has their anniversary on March 1 in the
+// years that have no such day.
+import time { Date }
+
+// Whole years, which are 0 before someone has started too.
+pub fn years(started_on: Date, today: Date) -> Int {
+  // It's how many of their anniversaries have come.
+  claim result >= 0
+  claim every count in 1..10_000 {
+    if anniversary(started_on, count) is some(day) { (result >= count) == (day <= today) }
+  }
+
+  has_had_this_years = (today.month, today.day) >= (started_on.month, started_on.day)
+  max(0, today.year - started_on.year - if has_had_this_years { 0 } else { 1 })
+}
+
+// The day on which they've served `count` years. It's none after the year 9999.
+pub fn anniversary(started_on: Date, count: Int) -> Date? {
+  year = started_on.year + count
+  Date.of(year, started_on.month, started_on.day) else Date.of(year, 3, 1)
+}
