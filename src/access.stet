@@ -6,7 +6,7 @@ import server/private_rows { Private }
 import ../share/handbook { Handbook }
 import ./roles
 import ./roles { Role }
-import ./state { DraftTopic, State }
+import ./state { DraftTopic, Employee, State }
 
 // What someone may do besides reading their own handbook.
 pub table Action | refusal: Str {
@@ -68,4 +68,35 @@ pub fn save_draft_topic(edit db: State, tx: Tx, saved: DraftTopic) {
 pub fn remove_draft_topic(edit db: State, tx: Tx, id: Str) {
   permit(tx.role, :write)
   db.draft.remove(id)
+}
+
+// ## Employees
+
+// This is the only way to look inside a row that's about one person (see main.stet).
+pub fn open_personal<T: Copy + Owned>(user: User, stored: Private<T>) -> T {
+  claim if succeeds { stored.owner == user.id or user.role >= Role.owner.rank() }
+
+  if stored.owner != user.id { permit(user.role, :manage) }
+  stored.read(private_rows.read_as(stored.owner)) else panic("its owner can read any row")
+}
+
+pub fn employee(db: State, user: User, id: Str) -> Employee? {
+  if id != user.id { permit(user.role, :manage) }
+  open_personal(user, try db.employees.get(id))
+}
+
+// Each comes with their user id.
+pub fn all_employees(db: State, user: User) -> List<(Text, Employee)> {
+  permit(user.role, :manage)
+  db.employees.all().to_list().map(((id, stored)) => (id, open_personal(user, stored)))
+}
+
+pub fn save_employee(edit db: State, tx: Tx, id: Str, saved: Employee) {
+  permit(tx.role, :manage)
+  db.employees.put(id, Private(id, saved))
+}
+
+pub fn remove_employee(edit db: State, tx: Tx, id: Str) {
+  permit(tx.role, :manage)
+  db.employees.remove(id)
 }

@@ -2,6 +2,7 @@ import server/access_test { Customer }
 import server/scenarios { anonymous }
 import server/two_worlds
 import ./account { signed_in }
+import ./employees { Details }
 import ./main { play }
 import ./people { invited }
 
@@ -18,16 +19,20 @@ test "only an owner can tell what someone's email address is" with scenarios {
   set_time_limit(5m)
   two_worlds.run(play, worlds => {
     (owner, (bo, _)) = (signed_in("owner"), invited("bo", :writer))
+    ann = Details { name: "Ann", employment: none }
     _ = worlds.secretly_either(
       owner: owner,
       outsiders: [bo, anonymous()],
-      () => owner.post_call(Server.people.invite("Ann", "ann@example.com", :employee)),
-      () => owner.post_call(Server.people.invite("Ann", "amy@example.com", :employee)),
+      () => owner.post_call(Server.people.invite(ann, "ann@example.com", :employee)),
+      () => owner.post_call(Server.people.invite(ann, "amy@example.com", :employee)),
     )
   })
 }
 
-const only_for_owners: List<Text> = ["/_calls/people/*", "/_calls/categories/*", "/_calls/sample/*"]
+const only_for_owners: List<Text> = [
+  "/_calls/people/*", "/_calls/employees/*", "/_calls/categories/*", "/_calls/sample/*",
+]
+
 const only_for_writers: List<Text> = ["/_calls/topics/*", "/_calls/passages/*"]
 
 // This is called for each of two users, on one server.

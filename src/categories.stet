@@ -4,6 +4,7 @@ import unicode
 import server/backend { Tx, User }
 import ../share/company { Category, CategoryName, Company, Kind }
 import ./access
+import ./account
 import ./state { State }
 
 export query list(user: User, db: State) -> Company {
@@ -42,6 +43,13 @@ export mutation remove(user: User, edit db: State, edit tx: Tx, kind: Kind, seen
 }
 
 fn check_unused(db: State, user: User, kind: Kind, category: Category) {
+  for (id, employee) in access.all_employees(db, user) {
+    if category.id == employee.employment.location or category.id == employee.employment.contract {
+      name = account.name_of(db, id)
+      fail calls.invalid("{category.name} is {name}'s {kind.noun}. Change their details first.")
+    }
+  }
+
   for topic in access.draft(db, user).topics {
     if topic.named(kind).has(category.id) {
       fail calls.invalid("A passage on {topic.title} names {category.name}. Change that first.")

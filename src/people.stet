@@ -3,12 +3,13 @@
 //
 // Nothing here sets a password or an address, since whoever can do that can sign in as anyone, and
 // read what's private to them. People choose their own passwords, by a link that's mailed to them.
-import server/backend { After, Staff, Tx }
+import server/backend { After, Staff, Tx, User }
 import server/members
 import server/password_reset
-import ./account
-import ./account { UserName }
+import ./access
 import ./account_mail
+import ./employees
+import ./employees { Details }
 import ./roles
 import ./roles { Role }
 import ./state { database, State }
@@ -27,41 +28,47 @@ pub fn add_first_owner() {
 
 pub data Person {
   key id: Text,
-  name: Text,
+  details: Details,
   email: Text,
   role: Role,
   is_invited: Bool,
   is_disabled: Bool,
-  may_change: Bool,
+  is_me: Bool,
 }
 
 export query list(staff: Staff) -> List<Person> {
+  db = database.state()
   database.members().list().items.map(member => Person {
     id: member.id,
-    name: account.name_of(database.state(), member.id),
+    details: employees.details_of(db, User.of_staff(staff), member.id),
     email: member.name,
     role: roles.with_rank(member.role),
     is_invited: member.invited,
     is_disabled: member.disabled,
-    may_change: member.id != staff.id,
+    is_me: member.id == staff.id,
   })
 }
 
 // Adds a member, and mails them a link. Until they've used it, inviting them again sends a new one.
 // Checking the mail settings needs a port, which a transaction can't use. So this returns `After`,
 // and Invitation's `save` is the transaction.
-export mutation invite(_: Staff, name: UserName, email: Text, role: Role) -> After<Invitation, ()> {
+export mutation invite(
+  _: Staff,
+  details: Details,
+  email: Text,
+  role: Role,
+) -> After<Invitation, ()> {
   account_mail.check_can_send()
-  After(Invitation { name, email, role })
+  After(Invitation { details, email, role })
 }
 
-data Invitation { name: UserName, email: Text, role: Role }
+data Invitation { details: Details, email: Text, role: Role }
 
 Invitation is backend.Change {
   fn save(self, staff: Staff, edit db: State, edit tx: Tx) {
     member = password_reset.invite(edit tx, @email, members.as_staff(staff), database)
     members.set_role(edit tx, member.id, @role.rank(), members.as_staff(staff), database)
-    db.names.put(member.id, @name)
+    employees.record(edit db, tx, member.id, @details)
   }
 }
 
@@ -69,10 +76,12 @@ Invitation is backend.Change {
 export mutation withdraw(staff: Staff, edit db: State, edit tx: Tx, id: Text) {
   members.withdraw_invitation(edit tx, id, members.as_staff(staff), database)
   db.names.remove(id)
+  access.remove_employee(edit db, tx, id)
 }
 
 export mutation set_role(staff: Staff, edit _db: State, edit tx: Tx, id: Text, role: Role) {
   members.set_role(edit tx, id, role.rank(), members.as_staff(staff), database)
+  tx.withhold_stored_responses(id)  // A writer's may have some of the draft in them.
 }
 
 // For someone who has left. They're signed out and can't sign in, and their rows stay.

@@ -1,5 +1,6 @@
 import test_tabs { open_tab }
 import server/scenarios { TestClient, anonymous, checkpoint }
+import ../share/employment { Employment }
 import ./account { mailed_code, signed_in }
 import ./main { play }
 import ./people
@@ -7,9 +8,13 @@ import ./reset
 import ./roles { Role }
 
 // Returns someone whom the owner has invited, and their account's id.
-pub fn invited(name: Str, role: Role = :employee) -> (TestClient, Text) {
+pub fn invited(
+  name: Str,
+  role: Role = :employee,
+  employment: Employment? = none,
+) -> (TestClient, Text) {
   (owner, since) = (signed_in("owner"), checkpoint())
-  owner.send(Server.people.invite(name, "{name}@example.com", role))
+  owner.send(Server.people.invite(Details { name, employment }, "{name}@example.com", role))
   anonymous().send(Server.reset.set_password(mailed_code(name, since), "a-password"))
   (signed_in(name), id_of(owner, name))
 }
@@ -40,7 +45,8 @@ test "an owner invites a writer, demotes them, and disables them" with scenarios
 test "only an owner can list, invite or change people" with scenarios {
   play(() => {
     ((ann, ann_id), (_, bo_id)) = (invited("ann", each(:employee, :writer)), invited("bo"))
-    inviting = Server.people.invite("cy", "cy@example.com", :employee)
+    inviting =
+      Server.people.invite(Details { name: "cy", employment: none }, "cy@example.com", :employee)
     expect ann.send(inviting) fails e and e.kind is :forbidden
     expect ann.send(Server.people.list()) fails e and e.kind is :forbidden
     expect ann.send(Server.people.set_role(ann_id, :owner)) fails e and e.kind is :forbidden

@@ -5,6 +5,7 @@ import server/private_rows { Private }
 import server/saved_state
 import server/store
 import ../share/company { Category, CategoryName, Company }
+import ../share/employment { Employment }
 import ../share/handbook { Topic }
 import ./roles { Role }
 
@@ -15,12 +16,15 @@ pub type UserName = Text
 // A topic as the writers have it now. `editor_id` is whoever changed it last.
 pub data DraftTopic { topic: Topic, position: Int, editor_id: Text, edited_at: Moment }
 
+pub data Employee { employment: Employment }
+
 // Only access.stet can look inside a `Private` row.
 pub type State {
-  pub names: store.Table<Text, UserName> = store.Table(),             // by user id
-  pub locations: store.Table<Text, CategoryName> = store.Table(),     // by id
-  pub contracts: store.Table<Text, CategoryName> = store.Table(),     // by id
-  pub draft: store.Table<Text, Private<DraftTopic>> = store.Table(),  // by the topic's id
+  pub names: store.Table<Text, UserName> = store.Table(),               // by user id
+  pub locations: store.Table<Text, CategoryName> = store.Table(),       // by id
+  pub contracts: store.Table<Text, CategoryName> = store.Table(),       // by id
+  pub draft: store.Table<Text, Private<DraftTopic>> = store.Table(),    // by the topic's id
+  pub employees: store.Table<Text, Private<Employee>> = store.Table(),  // by user id
 }
 
 pub State is store.Tables
@@ -54,7 +58,7 @@ pub State is saved_state.Stored {
   // nothing is saved. Each `proved require` shows that no mutation can break its rule.
   fn rules(before: State, after: State, edit tx: saved_state.Tx) {
     // A new table won't compile until it's listed here.
-    State { names, locations, contracts, draft } = after
+    State { names, locations, contracts, draft, employees } = after
     is_owner = tx.role >= Role.owner.rank()
 
     only_own_name = names.all_changes(before.names, (member_id, _, _) => member_id == tx.user_id)
@@ -69,11 +73,15 @@ pub State is saved_state.Stored {
     writer_keeps_draft = draft.all_changes(before.draft, (_, _, _) => tx.role >= Role.writer.rank())
     kept_draft = tx.keeps_rule("only a writer or an owner changes the draft", writer_keeps_draft)
     proved require kept_draft
+
+    owner_keeps_details = employees.all_changes(before.employees, (_, _, _) => is_owner)
+    kept_details = tx.keeps_rule("only an owner changes someone's details", owner_keeps_details)
+    proved require kept_details
   }
 
   // These run after every change too, and on the saved rows when a new release starts.
   fn invariants(before: State, after: State, edit checks: saved_state.Checks) {
-    State { locations, contracts, draft, .. } = after
+    State { locations, contracts, draft, employees, .. } = after
     none_removed = locations.all_changes(before.locations, (id, _, _) => locations.has(id))
       and contracts.all_changes(before.contracts, (id, _, _) => contracts.has(id))
 
@@ -86,6 +94,19 @@ pub State is saved_state.Stored {
     })
 
     checks.guard_rule("the draft names only locations and contract types that exist", draft_fits)
+
+    people = if none_removed {
+      changed_rows(before.employees, employees)
+    } else {
+      employees.all().values()
+    }
+
+    people_fit = people.all(stored => {
+      saved = stored.read(private_rows.read_as(stored.owner)) else return false
+      locations.has(saved.employment.location) and contracts.has(saved.employment.contract)
+    })
+
+    checks.guard_rule("everyone's location and contract type exist", people_fit)
   }
 }
 

@@ -1,5 +1,6 @@
 // These tests break each rule in `State.rules` on purpose. The mutations never do, so nothing else
 // would notice if a rule were weakened or removed.
+import time
 import ../share/handbook { Conditions, only, topic_with }
 
 fn sample_state() -> State {
@@ -8,7 +9,13 @@ fn sample_state() -> State {
   sample.contracts.put("full", "Full-time")
   sample.locations.put("oslo", "Oslo")
   sample.draft.put("leave", draft_topic(Conditions { locations: only(["berlin"]) }))
+  sample.employees.put("ann", employee_in("berlin"))
   sample
+}
+
+fn employee_in(location: Str) -> Private<Employee> {
+  employment = Employment { location, contract: "full", started_on: time.date(Moment.epoch()) }
+  Private("ann", Employee { employment })
 }
 
 fn draft_topic(conditions: Conditions) -> Private<DraftTopic> {
@@ -45,7 +52,22 @@ test "only a writer or an owner changes the draft" {
 
 test "the draft names only locations and contract types that exist" {
   expect is_allowed(:owner, db => db.locations.remove("oslo"))
-  expect not is_allowed(:owner, db => db.locations.remove("berlin"))
+  expect not is_allowed(:owner, db => {
+    db.employees.remove("ann")
+    db.locations.remove("berlin")
+  })
+
   unknown = draft_topic(Conditions { contracts: only(["unknown"]) })
   expect not is_allowed(:writer, db => db.draft.put("leave", unknown))
+}
+
+test "only an owner changes someone's details" {
+  role = each(Role.employee, Role.writer, Role.owner)
+  expect is_allowed(role, "ann", db => db.employees.put("ann", employee_in("oslo")))
+    == (role is :owner)
+}
+
+test "everyone's location and contract type exist" {
+  expect not is_allowed(:owner, db => db.contracts.remove("full"))
+  expect not is_allowed(:owner, db => db.employees.put("ann", employee_in("unknown")))
 }

@@ -37,13 +37,13 @@ view PeopleScreen() at "/people" in Shell {
 view PersonRow(person: Person) {
   <li tabindex="-1">
     <div>
-      "{person.name} ({person.email})"
+      "{person.details.name} ({person.email})"
       <small>
         {person.role.name}
         if person.is_invited { ", invited" }
       </small>
     </div>
-    if person.may_change {
+    if not person.is_me {
       for role in Role.all.filter(it => it != person.role) key role {
         <button
           aria-label="Make {person.email} {role.name}"

@@ -1,0 +1,41 @@
+// The owner's records of where each person works, on what contract, and since when.
+import calls { Edit }
+import server/backend { Staff, Tx, User }
+import ../share/employment { Employment }
+import ./access
+import ./account { UserName }
+import ./state { Employee, State }
+
+// Someone with no employment, such as an outside writer, has no handbook of their own.
+pub data Details { name: UserName, employment: Employment? }
+
+pub fn details_of(db: State, user: User, id: Str) -> Details {
+  name = db.names.get(id) else fail calls.not_found("That person has been removed.")
+  Details { name, employment: access.employee(db, user, id)?.employment }
+}
+
+export mutation update(
+  staff: Staff,
+  edit db: State,
+  edit tx: Tx,
+  id: Text,
+  change: Edit<Details>,
+) -> Details {
+  details = change.over(details_of(db, User.of_staff(staff), id))
+  record(edit db, tx, id, details)
+  details
+}
+
+pub fn record(edit db: State, tx: Tx, id: Str, details: Details) {
+  db.names.put(id, details.name)
+  employment = details.employment else return access.remove_employee(edit db, tx, id)
+  if not db.locations.has(employment.location) {
+    fail calls.invalid("Choose one of the company's locations.")
+  }
+
+  if not db.contracts.has(employment.contract) {
+    fail calls.invalid("Choose one of the company's contract types.")
+  }
+
+  access.save_employee(edit db, tx, id, Employee { employment })
+}
