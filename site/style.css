@@ -84,3 +84,9 @@ fieldset[name=code] { display: contents }
 .verdict { --gap: .25rem; justify-content: end }
 .problem { display: grid; gap: .5rem; padding: .9rem 1rem; border-color: color-mix(in srgb, var(--tone) 45%, transparent) }
 .problem h3 { font: 600 1rem var(--font-sans); color: var(--tone) }
+
+.person { display: flex; align-items: center; gap: .6rem; text-align: start }
+.person > span:last-child { display: grid }
+.person:hover b { text-decoration: underline }
+.employment-fields { display: grid; grid-template-columns: 1fr 1fr; gap: .75rem }
+.account-buttons { margin-top: 1.25rem; padding-top: 1.25rem; border-top: 1px solid var(--border) }

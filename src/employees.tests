@@ -1,4 +1,5 @@
 import calls { Seen }
+import test_tabs { css }
 import time { Date }
 import server/scenarios { TestClient }
 import ../share/company { Category }
@@ -84,5 +85,35 @@ test "withdrawing an invitation removes the person's details" {
     invitee = owner.send(Server.people.list()).first_where(it => it.is_invited) else never
     owner.send(Server.people.withdraw(invitee.id))
     owner.send(Server.categories.remove(:location, Seen.of(leeds)))
+    expect owner.send(Server.people.list()).size == 1
+  })
+}
+
+test "the owner records someone's details as they invite them, and changes them later"
+    with test_tabs {
+  play(() => {
+    owner = signed_in("owner")
+    lists = set_up_company(owner)
+    tab = owner.open_tab("/people")
+    tab.click("Invite someone")
+    tab.type("Email", "ann@example.com")
+    tab.type("Name", "Ann")
+    tab.type(css(".employment-fields > :nth-child(1) select"), lists.locations[1].id)
+    tab.type(css(".employment-fields > :nth-child(2) select"), lists.contracts[1].id)
+    tab.type("Start date", "1024-03-02")
+    tab.click("Invite")
+    expect tab.is_visible("Enter a date from 1900 to 2200.")
+    tab.type("Start date", "2024-03-02")
+    tab.click("Invite")
+
+    // Her third anniversary is tomorrow.
+    cells = css(".people tbody tr:first-child > :not(:first-child)")
+    expect tab.texts(cells)
+      == ["Employee", "Leeds", "Part-time", "Mar 2, 2024", "2 years", "Invited"]
+
+    tab.click("Edit Ann")
+    tab.type("Start date", "2024-03-01")
+    tab.click("Save")
+    expect tab.texts(cells)[4] == "3 years"
   })
 }

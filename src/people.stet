@@ -3,7 +3,9 @@
 //
 // Nothing here sets a password or an address, since whoever can do that can sign in as anyone, and
 // read what's private to them. People choose their own passwords, by a link that's mailed to them.
-import server/backend { After, Staff, Tx, User }
+import calls
+import time
+import server/backend { After, Now, Staff, Tx, User }
 import server/members
 import server/password_reset
 import ./access
@@ -12,6 +14,7 @@ import ./employees
 import ./employees { Details }
 import ./roles
 import ./roles { Role }
+import ./service
 import ./state { database, State }
 
 // If the role went to whoever joined first, a stranger could take over a new server. If no owner
@@ -29,6 +32,7 @@ pub fn add_first_owner() {
 pub data Person {
   key id: Text,
   details: Details,
+  years: Int?,  // of service
   email: Text,
   role: Role,
   is_invited: Bool,
@@ -36,16 +40,20 @@ pub data Person {
   is_me: Bool,
 }
 
-export query list(staff: Staff) -> List<Person> {
+export query list(staff: Staff, now: Now) -> List<Person> {
   db = database.state()
-  database.members().list().items.map(member => Person {
-    id: member.id,
-    details: employees.details_of(db, User.of_staff(staff), member.id),
-    email: member.name,
-    role: roles.with_rank(member.role),
-    is_invited: member.invited,
-    is_disabled: member.disabled,
-    is_me: member.id == staff.id,
+  database.members().list().items.map(member => {
+    details = employees.details_of(db, User.of_staff(staff), member.id)
+    Person {
+      id: member.id,
+      details,
+      years: details.employment.map(it => service.years(it.started_on, time.date(now))),
+      email: member.name,
+      role: roles.with_rank(member.role),
+      is_invited: member.invited,
+      is_disabled: member.disabled,
+      is_me: member.id == staff.id,
+    }
   })
 }
 
@@ -69,6 +77,21 @@ Invitation is backend.Change {
     member = password_reset.invite(edit tx, @email, members.as_staff(staff), database)
     members.set_role(edit tx, member.id, @role.rank(), members.as_staff(staff), database)
     employees.record(edit db, tx, member.id, @details)
+  }
+}
+
+// For someone whose link has expired or been lost. Their role and their details stay as they are.
+export mutation invite_again(_: Staff, id: Text) -> After<Reminder, ()> {
+  account_mail.check_can_send()
+  After(Reminder { id })
+}
+
+data Reminder { id: Text }
+
+Reminder is backend.Change {
+  fn save(self, staff: Staff, edit _db: State, edit tx: Tx) {
+    member = tx.members.get(@id) else fail calls.not_found("That invitation has been withdrawn.")
+    _ = password_reset.invite(edit tx, member.name, members.as_staff(staff), database)
   }
 }
 

@@ -1,5 +1,5 @@
-import test_tabs { open_tab }
-import server/scenarios { TestClient, anonymous, checkpoint }
+import test_tabs { css, open_tab }
+import server/scenarios { TestClient, anonymous, checkpoint, wait }
 import ../share/employment { Employment }
 import ./account { mailed_code, signed_in }
 import ./main { play }
@@ -27,17 +27,19 @@ fn id_of(owner: TestClient, name: Str) -> Text {
 test "an owner invites a writer, demotes them, and disables them" with scenarios, test_tabs {
   play(() => {
     (office, since) = (signed_in("owner").open_tab("/people"), checkpoint())
-    office.type("Their name", "ann")
-    office.type("Their email", "ann@example.com")
-    office.type("Their role", "writer")
+    office.click("Invite someone")
+    office.type("Name", "ann")
+    office.type("Email", "ann@example.com")
+    office.type(css("select[name=role]"), "writer")
     office.click("Invite")
     anonymous().send(Server.reset.set_password(mailed_code("ann", since), "a-password"))
 
     ann = signed_in("ann")
     expect ann.send(Server.account.me()).may == [:write]
-    office.click("Make ann@example.com employee")
+    office.click("Edit ann")
+    office.click(css(".segmented button", text: "Employee"))
     expect ann.send(Server.account.me()).may.is_empty()
-    office.click("Disable ann@example.com")
+    office.click("Disable account")
     expect ann.send(Server.account.me()) fails e and e.kind is :signed_out
   })
 }
@@ -60,5 +62,23 @@ test "an owner can disable another, even the first, but not themselves" with sce
     ann.send(Server.people.set_disabled(id_of(ann, "owner"), true))
     expect first.send(Server.people.list()) fails e and e.kind is :signed_out
     expect ann.send(Server.people.set_disabled(ann_id, true)) fails e and e.kind is :forbidden
+  })
+}
+
+test "an invitation that has expired can be sent again" with scenarios, test_tabs {
+  play(() => {
+    (owner, first) = (signed_in("owner"), checkpoint())
+    owner.send(
+      Server.people.invite(Details { name: "ann", employment: none }, "ann@example.com", :writer)
+    )
+    old_code = mailed_code("ann", first)
+    wait(8 * scenarios.day)
+    expect anonymous().send(Server.reset.set_password(old_code, "a-password")) fails _
+
+    (office, second) = (signed_in("owner").open_tab("/people"), checkpoint())
+    office.click("Edit ann")
+    office.click("Send a new link")
+    anonymous().send(Server.reset.set_password(mailed_code("ann", second), "a-password"))
+    expect signed_in("ann").send(Server.account.me()).may == [:write]
   })
 }

@@ -1,10 +1,10 @@
 // Each account has one role, which is saved as its rank (`user.role`). An export that takes `Staff`
 // in place of `User` refuses anyone but an owner.
 
-pub table Role | label: Str {
-  employee     | "Employee"
-  writer       | "Writer"
-  owner        | "Owner"
+pub table Role | label: Str | summary: Str {
+  employee     | "Employee" | "reads their own handbook"
+  writer       | "Writer"   | "also edits the draft"
+  owner        | "Owner"    | "also manages people and publishes"
 }
 
 // The gap is for roles that are added later, since a saved rank can't change its meaning.

@@ -1,72 +1,106 @@
-// The owner's list of accounts. For anyone else the query is refused, and they get the error page.
+// The owner's list of people. For anyone else the query is refused, and they get the error page.
+import avatar { Avatar }
+import fields
+import icons { Icon }
+import locale
+import time { Date }
+import extra/data_table
+import ../../share/company
+import ../../share/company { Company }
+import ../../share/wording
+import ../../src/categories
 import ../../src/people { Person }
-import ../../src/roles { Role }
-import ./layout { Field, Shell }
+import ./layout { Shell }
+import ./person_dialogs { InviteDialog, PersonDialog }
+
+data PersonRow {
+  id: Text,
+  name: Text,
+  email: Text,
+  role: Text,
+  location: Text?,
+  contract: Text?,
+  started_on: Date?,
+  years: Int?,
+  status: Text,
+}
+
+PersonRow is fields.Fields
 
 view PeopleScreen() at "/people" in Shell {
   live everyone = await Server.people.list()
+  live lists = await Server.categories.list()
+  var is_inviting = false
+  var open_id: Text? = none
 
   <title>"People"</title>
-  <h1>"People"</h1>
-  <ul class="list">
-    for person in @everyone { <PersonRow person={person}/> }
-  </ul>
-  <h2>"Invite someone"</h2>
-  <form
-    class="card"
-    on.submit={
-      await Server.people.invite(form)
-      form.reset()
-    }
-  >
-    <Field label="Their name" name="name" required autocomplete="off"/>
-    <Field label="Their email" name="email" type="email" required autocomplete="off"/>
-    <label>
-      "Their role"
-      <select name="role">
-        for role in Role.all key role {
-          <option value={role}>{role.name}</option>
-        }
-      </select>
-    </label>
-    <p class="muted">"An owner can demote or disable any other owner, including you."</p>
-    <button class="primary">"Invite"</button>
-  </form>
+  <header>
+    <hgroup>
+      <h1>"People"</h1>
+      <p>"Each person's location, contract and start date decide which passages they get."</p>
+    </hgroup>
+    <button class="primary" on.click={@is_inviting = true}>
+      <Icon name={icons.user_plus}/>
+      "Invite someone"
+    </button>
+  </header>
+  <PeopleTable rows={@everyone.map(person => row_for(person, @lists))} on.open={@open_id = value}/>
+  if @is_inviting {
+    <InviteDialog lists={@lists} on.close={@is_inviting = false}/>
+  }
+  if @everyone.first_where(it => it.id == @open_id) is some(person) {
+    <PersonDialog person={person} lists={@lists} on.close={@open_id = none}/>
+  }
 }
 
-view PersonRow(person: Person) {
-  <li tabindex="-1">
-    <div>
-      "{person.details.name} ({person.email})"
-      <small>
-        {person.role.name}
-        if person.is_invited { ", invited" }
-      </small>
-    </div>
-    if not person.is_me {
-      for role in Role.all.filter(it => it != person.role) key role {
-        <button
-          aria-label="Make {person.email} {role.name}"
-          on.click={await Server.people.set_role(person.id, role)}
+view PeopleTable(rows: List<PersonRow>, on.open: Text) {
+  live columns = [
+    data_table.column("name", "Name", also_shows: ["email"]),
+    data_table.column("role", "Role", filter: true),
+    data_table.column("location", "Location", filter: true),
+    data_table.column("contract", "Contract", filter: true),
+    data_table.column("started_on", "Started"),
+    data_table.column("years", "Service"),
+    data_table.column("status", "Status", filter: true),
+  ]
+  live table = data_table.table(rows, row => row.id, @columns, default_sort: "name")
+
+  <data_table.DataTable table={@table} label="People" class="people">
+    view cell(row, field) {
+      match field {
+        "name" => <button
+          class="plain person"
+          aria-label="Edit {row.name}"
+          on.click={on.open(row.id)}
         >
-          "Make {role.name}"
+          <Avatar name={row.name}/>
+          <span><b>{row.name}</b> <small class="muted">{row.email}</small></span>
         </button>
-      }
-      verb = if person.is_disabled { "Enable" } else { "Disable" }
-      <button
-        aria-label="{verb} {person.email}"
-        on.click={await Server.people.set_disabled(person.id, not person.is_disabled)}
-      >
-        {verb}
-      </button>
-      if person.is_invited {
-        <button
-          aria-label="Delete {person.email}"
-          on.click={await Server.people.withdraw(person.id)}
-        >
-          "Delete"
-        </button>
+        "started_on" => if row.started_on is some(day) { {locale.date(day)} }
+        "years" => if row.years is some(years) { {wording.years(years)} }
+        else => "{@table.cell_text(row, field)}"
       }
     }
-  </li>
+  </data_table.DataTable>
+}
+
+fn row_for(person: Person, lists: Company) -> PersonRow {
+  employment = person.details.employment
+  PersonRow {
+    id: person.id,
+    name: person.details.name,
+    email: person.email,
+    role: person.role.label,
+    location: employment.map(it => company.name_in(lists.locations, it.location)),
+    contract: employment.map(it => company.name_in(lists.contracts, it.contract)),
+    started_on: employment.map(it => it.started_on),
+    years: person.years,
+    status: if person.is_disabled {
+      "Disabled"
+    } else if person.is_invited {
+      "Invited"
+    } else {
+      "Active"
+    },
+  }
 }
