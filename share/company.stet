@@ -24,6 +24,10 @@ pub fn Company.categories(self, kind: Kind) -> [Category] {
 // Everyone has both a location and a contract, so it takes one of each to describe anyone.
 pub fn Company.has_nobody(self) -> Bool { @locations.is_empty() or @contracts.is_empty() }
 
+pub fn Company.has(self, location: Str, contract: Str) -> Bool {
+  @locations.any(it => it.id == location) and @contracts.any(it => it.id == contract)
+}
+
 pub fn name_in(categories: [Category], id: Str) -> Text {
   categories.first_where(it => it.id == id)?.name else "(removed)"
 }

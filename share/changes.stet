@@ -1,0 +1,62 @@
+// What differs between two versions that one person reads. Only their text counts, so a change to a
+// passage's conditions, to a heading or to the order of the topics isn't one.
+import ./handbook { Title }
+import ./versions { Section }
+
+// `before` is none for a new topic, and `after` for one that has gone.
+pub data Change { key id: Text, title: Title, before: Text?, after: Text? }
+
+// A topic keeps its id when it's renamed, and its title when it's deleted and written again.
+fn is_same_topic(earlier: Section, later: Section, before: [Section], after: [Section]) -> Bool {
+  earlier.id == later.id
+    or (earlier.title == later.title
+      and not after.any(it => it.id == earlier.id)
+      and not before.any(it => it.id == later.id))
+}
+
+pub fn between(before: [Section], after: [Section]) -> List<Change> {
+  // Nothing is flagged unless its text differs.
+  claim every change in result { change.before != change.after }
+  claim every change in result {
+    every earlier in before { earlier.id != change.id or change.after != earlier.text }
+  }
+
+  // Nothing at all is flagged if each topic says what it did, in any order and under any title.
+  claim if (every a in after {
+    any b in before { a.id == b.id and a.text == b.text }
+  })
+      and (every b in before {
+        any a in after { a.id == b.id }
+      }) {
+    result.is_empty()
+  }
+
+  // Text that they haven't had on a topic is always flagged, and so is a topic that has gone.
+  claim every later in after {
+    (any b in before {
+      b.text == later.text and (b.id == later.id or b.title == later.title)
+    }) or any change in result { change.id == later.id and change.after == later.text }
+  }
+
+  claim every earlier in before {
+    (any a in after { a.id == earlier.id or a.title == earlier.title })
+      or any change in result { change.id == earlier.id and change.after is none }
+  }
+
+  after.filter_map(later => rewording(later, before, after))
+    + before.filter_map(earlier => removal(earlier, before, after))
+}
+
+fn rewording(later: Section, before: [Section], after: [Section]) -> Change? {
+  if before.any(it => it.text == later.text and is_same_topic(it, later, before, after)) {
+    return none
+  }
+
+  earlier = before.first_where(it => is_same_topic(it, later, before, after))
+  Change { id: later.id, title: later.title, before: earlier?.text, after: later.text }
+}
+
+fn removal(earlier: Section, before: [Section], after: [Section]) -> Change? {
+  if after.any(it => is_same_topic(earlier, it, before, after)) { return none }
+  Change { id: earlier.id, title: earlier.title, before: earlier.text, after: none }
+}
