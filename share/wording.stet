@@ -6,8 +6,13 @@ import ./problems { Problem, Service }
 
 // Writers know a passage by its place in its topic: A to Z, then AA, AB and so on.
 pub fn letter(place: Int) -> Text {
-  last: Text = "{Char(u8(65 + place % 26))}"
-  if place < 26 { last } else { letter(place / 26 - 1) + last }
+  var letters = "", left = place
+  while left >= 0 {
+    letters = "{Char(u8(65 + left % 26))}{letters}"
+    left = left / 26 - 1
+  }
+
+  letters
 }
 
 // Gives "A", "A and B" or "A, B and C".

@@ -70,6 +70,14 @@ pub fn remove_draft_topic(edit db: State, tx: Tx, id: Str) {
   db.draft.remove(id)
 }
 
+// ## Editions
+// A whole edition has everyone's passages, so it's only for writers and owners.
+
+pub fn latest_handbook(db: State, user: User) -> Handbook? {
+  permit(user.role, :write)
+  db.editions.get(db.editions.size())?.handbook
+}
+
 // ## Employees
 
 // This is the only way to look inside a row that's about one person (see main.stet).

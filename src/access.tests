@@ -31,9 +31,12 @@ test "only an owner can tell what someone's email address is" with scenarios {
 
 const only_for_owners: List<Text> = [
   "/_calls/people/*", "/_calls/employees/*", "/_calls/categories/*", "/_calls/sample/*",
+  "/_calls/publishing/publish",
 ]
 
-const only_for_writers: List<Text> = ["/_calls/topics/*", "/_calls/passages/*"]
+const only_for_writers: List<Text> = [
+  "/_calls/topics/*", "/_calls/passages/*", "/_calls/publishing/*",
+]
 
 // This is called for each of two users, on one server.
 fn set_up_users(name: Str) -> Customer {

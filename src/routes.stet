@@ -7,6 +7,7 @@ import ./categories
 import ./employees
 import ./passages
 import ./people
+import ./publishing
 import ./reset
 import ./sample
 import ./state { database }
@@ -26,6 +27,7 @@ pub fn add(edit router: backend.Router) {
   employees.add_routes(edit router)
   passages.add_routes(edit router)
   people.add_routes(edit router)
+  publishing.add_routes(edit router)
   reset.add_routes(edit router)
   sample.add_routes(edit router)
   topics.add_routes(edit router)

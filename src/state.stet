@@ -5,8 +5,9 @@ import server/private_rows { Private }
 import server/saved_state
 import server/store
 import ../share/company { Category, CategoryName, Company }
+import ../share/coverage
 import ../share/employment { Employment }
-import ../share/handbook { Topic }
+import ../share/handbook { Handbook, Topic }
 import ./roles { Role }
 
 // A form shows the message that follows each `where`.
@@ -15,6 +16,11 @@ pub type UserName = Text
 
 // A topic as the writers have it now. `editor_id` is whoever changed it last.
 pub data DraftTopic { topic: Topic, position: Int, editor_id: Text, edited_at: Moment }
+
+pub type EditionNote = Text where it.char_count() <= 300, "Keep the note to 300 characters."
+
+// An edition has its own copy of all that it was checked with, so later edits can't reach it.
+pub data Edition { handbook: Handbook, note: EditionNote, publisher_id: Text, published_at: Moment }
 
 pub data Employee { employment: Employment }
 
@@ -25,6 +31,10 @@ pub type State {
   pub contracts: store.Table<Text, CategoryName> = store.Table(),       // by id
   pub draft: store.Table<Text, Private<DraftTopic>> = store.Table(),    // by the topic's id
   pub employees: store.Table<Text, Private<Employee>> = store.Table(),  // by user id
+  pub editions: store.Table<Int, Edition> = store.Table(),              // numbered from 1
+
+  // This goes up with each change to what would be published.
+  pub readonly draft_revision: Int = 0,
 }
 
 pub State is store.Tables
@@ -54,11 +64,18 @@ pub State is saved_state.Stored {
   keeps_jobs = true
   staff_role = Role.owner.rank()  // The lowest rank for an export that takes `Staff`.
 
+  fn add_to_change(before: State, edit after: State, edit _tx: saved_state.Tx) {
+    is_same = after.draft.all_changes(before.draft, (_, _, _) => false)
+      and after.locations.all_changes(before.locations, (_, _, _) => false)
+      and after.contracts.all_changes(before.contracts, (_, _, _) => false)
+    if not is_same { after.draft_revision += 1 }
+  }
+
   // This runs after every change, whichever mutation, job or sign-up made it. If a rule is broken,
   // nothing is saved. Each `proved require` shows that no mutation can break its rule.
   fn rules(before: State, after: State, edit tx: saved_state.Tx) {
     // A new table won't compile until it's listed here.
-    State { names, locations, contracts, draft, employees } = after
+    State { names, locations, contracts, draft, employees, editions, draft_revision: _ } = after
     is_owner = tx.role >= Role.owner.rank()
 
     only_own_name = names.all_changes(before.names, (member_id, _, _) => member_id == tx.user_id)
@@ -77,6 +94,21 @@ pub State is saved_state.Stored {
     owner_keeps_details = employees.all_changes(before.employees, (_, _, _) => is_owner)
     kept_details = tx.keeps_rule("only an owner changes someone's details", owner_keeps_details)
     proved require kept_details
+
+    owner_adds_editions =
+      editions.all_changes(before.editions, (_, earlier, _) => is_owner and earlier is none)
+    kept_editions =
+      tx.keeps_rule("only an owner publishes, and an edition never changes", owner_adds_editions)
+    proved require kept_editions
+
+    covers_everyone = editions.all_new_values(
+      before.editions,
+      edition => edition.handbook,
+      book => book.company == after.company() and coverage.is_publishable(book),
+    )
+    kept_coverage =
+      tx.keeps_rule("an edition gives everyone exactly one passage on each topic", covers_everyone)
+    proved require kept_coverage
   }
 
   // These run after every change too, and on the saved rows when a new release starts.

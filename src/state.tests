@@ -10,7 +10,13 @@ fn sample_state() -> State {
   sample.locations.put("oslo", "Oslo")
   sample.draft.put("leave", draft_topic(Conditions { locations: only(["berlin"]) }))
   sample.employees.put("ann", employee_in("berlin"))
+  sample.editions.put(1, edition_of(sample.company(), [Conditions {}]))
   sample
+}
+
+fn edition_of(lists: Company, all_conditions: [Conditions]) -> Edition {
+  book = Handbook { company: lists, topics: [topic_with(all_conditions)] }
+  Edition { handbook: book, note: "", publisher_id: "", published_at: Moment.epoch() }
 }
 
 fn employee_in(location: Str) -> Private<Employee> {
@@ -70,4 +76,25 @@ test "only an owner changes someone's details" {
 test "everyone's location and contract type exist" {
   expect not is_allowed(:owner, db => db.contracts.remove("full"))
   expect not is_allowed(:owner, db => db.employees.put("ann", employee_in("unknown")))
+}
+
+test "only an owner publishes, and an edition never changes" {
+  sound = Edition { ..edition_of(sample_state().company(), [Conditions {}]), note: "Another" }
+  expect is_allowed(:owner, db => db.editions.put(2, sound))
+  expect not is_allowed(:writer, db => db.editions.put(2, sound))
+  expect not is_allowed(:owner, db => db.editions.put(1, sound))
+  expect not is_allowed(:owner, db => db.editions.remove(1))
+}
+
+test "an edition gives everyone exactly one passage on each topic" {
+  lists = sample_state().company()
+  just_berlin = Company { ..lists, locations: lists.locations.filter(it => it.id == "berlin") }
+  unsound = [
+    edition_of(lists, [Conditions { min_years: 1 }]),
+    edition_of(lists, [Conditions {}, Conditions { min_years: 40 }]),
+    edition_of(just_berlin, [Conditions {}]),
+  ]
+  for edition in unsound {
+    expect not is_allowed(:owner, db => db.editions.put(2, edition))
+  }
 }

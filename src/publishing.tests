@@ -1,0 +1,118 @@
+import tasks
+import server/scenarios { TestClient, kill, start }
+import ./account { signed_in }
+import ./categories { set_up_company }
+import ./main { play }
+import ./passages { rewriting, write }
+import ./people { invited }
+import ./sample { mend_sample, owner_of_sample, topic_called }
+import ./topics
+
+with scenarios
+
+fn publishing_now(writer: TestClient) -> calls.ExportCall<Int> {
+  Server.publishing.publish(Seen.of(writer.send(Server.publishing.review()).draft_revision), "")
+}
+
+pub fn publish_draft(owner: TestClient) { _ = owner.send(publishing_now(owner)) }
+
+// Returns the owner, who has mended the sample and published it.
+pub fn owner_of_first_edition() -> TestClient {
+  owner = owner_of_sample()
+  mend_sample(owner)
+  publish_draft(owner)
+  owner
+}
+
+// Changes one passage of the draft, by its topic's title and its place.
+pub fn revise(writer: TestClient, title: Str, place: Int, text: Str) {
+  topic = topic_called(writer, title)
+  _ = writer.send(rewriting(topic.id, topic.passages[place], text))
+}
+
+fn edition_count(writer: TestClient) -> Int { writer.send(Server.publishing.history()).size }
+
+test "a draft with a gap or a contradiction is refused, with an example" {
+  play(() => {
+    owner = owner_of_sample()
+    expect publish_draft(owner) fails e
+      and e.message
+        == "Annual leave doesn't give everyone exactly one passage. For example, someone in Austin (Full-time) with 3 years of service would get no passage."
+
+    owner.send(Server.topics.remove(Seen.of(topic_called(owner, "Annual leave"))))
+    expect publish_draft(owner) fails e and e.message.ends_with("would get both B and D.")
+    expect edition_count(owner) == 0
+  })
+}
+
+test "an empty draft is refused, and so is a topic with no passages" {
+  play(() => {
+    owner = signed_in("owner")
+    expect publish_draft(owner) fails e and e.message.contains("at least one location")
+    _ = set_up_company(owner)
+    expect publish_draft(owner) fails e and e.message == "It needs at least one topic."
+    leave = owner.send(Server.topics.add("Leave"))
+    expect publish_draft(owner) fails e and e.message.contains("would get no passage")
+    write(owner, leave, "25 days")
+    expect owner.send(publishing_now(owner)) == 1
+  })
+}
+
+test "a writer can't publish" {
+  play(() => {
+    mend_sample(owner_of_sample())
+    (wen, _) = invited("wen", :writer)
+    expect publish_draft(wen) fails e and e.message == "Only the handbook's owner can do that."
+  })
+}
+
+test "nothing is published that was saved after the owner looked" {
+  play(() => {
+    owner = owner_of_sample()
+    mend_sample(owner)
+    as_reviewed = publishing_now(owner)
+    match each(0..3) {
+      0 => revise(invited("wen", :writer).0, "Speaking up", 0, "Don't.")
+      1 => owner.send(Server.topics.move(topic_called(owner, "Annual leave").id, none))
+      else => owner.send(Server.categories.add(:contract, "Seasonal"))
+    }
+
+    expect owner.send(as_reviewed) fails e and e.message == changed_meanwhile
+    expect edition_count(owner) == 0
+  })
+}
+
+test "two owners who publish at once make one edition" {
+  play(() => {
+    owners = [owner_of_sample(), invited("olu", :owner).0]
+    mend_sample(owners[0])
+    call = publishing_now(owners[0])
+    replies = tasks.map_index(2, i => owners[i].post_call(call))
+    expect replies.count(it => it.status() == 200) == 1
+    expect replies.any(it => it.contains("Nothing has changed since the last edition."))
+    expect edition_count(owners[0]) == 1
+  })
+}
+
+test "an edition is published once, even if the server crashes or its disk fails" {
+  play(() => {
+    owner = owner_of_sample()
+    mend_sample(owner)
+    (same_call, call) = (owner.with_header("idempotency-key", "k1"), publishing_now(owner))
+    _ = simulate(() => same_call.post_call(call))
+    expect same_call.send(call) == 1
+    expect edition_count(owner) == 1
+  })
+}
+
+test "an edition stays as it was through later edits and a restart" {
+  play(() => {
+    owner = owner_of_first_edition()
+    first = owner.send(Server.topics.draft())
+    revise(owner, "Speaking up", 0, "Don't.")
+    owner.send(Server.categories.add(:location, "Oslo"))
+    kill()
+    start([])
+    expect owner.send(Server.publishing.review()).published == first
+  })
+}
