@@ -90,3 +90,8 @@ fieldset[name=code] { display: contents }
 .person:hover b { text-decoration: underline }
 .employment-fields { display: grid; grid-template-columns: 1fr 1fr; gap: .75rem }
 .account-buttons { margin-top: 1.25rem; padding-top: 1.25rem; border-top: 1px solid var(--border) }
+
+.readiness { --gap: .6rem }
+.readiness h2 { display: flex; align-items: center; gap: .5rem; font-size: 1.15rem }
+.readiness form { max-width: 36rem; margin-top: .5rem }
+.text-diff { font: 1.0625rem/1.6 var(--font-book) }

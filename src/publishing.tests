@@ -1,4 +1,5 @@
 import tasks
+import test_tabs { css }
 import server/scenarios { TestClient, kill, start }
 import ./account { signed_in }
 import ./categories { set_up_company }
@@ -114,5 +115,56 @@ test "an edition stays as it was through later edits and a restart" {
     kill()
     start([])
     expect owner.send(Server.publishing.review()).published == first
+  })
+}
+
+// ## Through the page
+
+test "the owner is offered Publish only once the draft is sound" with test_tabs {
+  play(() => {
+    owner = owner_of_sample()
+    tab = owner.open_tab("/publish")
+    expect tab.is_visible("Edition 1 isn't ready") and not tab.is_visible("Publish edition 1")
+
+    mend_sample(owner)
+    writers_tab = invited("wen", :writer).0.open_tab("/publish")
+    expect writers_tab.is_visible("Edition 1 is ready")
+    expect not writers_tab.is_visible("Publish edition 1")
+
+    tab.reload()
+    tab.type(css("input[name=note]"), "At last")
+    tab.click("Publish edition 1")
+    expect tab.is_visible("Edition 1 is up to date")
+    expect tab.has_text(css(".editions li"), "Edition 1: At last")
+    expect tab.texts(css(".editions small")) == ["Mar 1, 2027, by Handbook owner"]
+  })
+}
+
+test "the review shows just the passages that have changed" with test_tabs {
+  play(() => {
+    owner = owner_of_first_edition()
+    revise(owner, "Annual leave", 5, "You have 19 days.")
+    owner.send(Server.topics.remove(Seen.of(topic_called(owner, "Speaking up"))))
+    tab = owner.open_tab("/publish")
+    expect tab.texts(css(".draft-change > h3")) == ["Outline", "Annual leave", "Speaking up"]
+    leave = ".draft-change:nth-of-type(2)"
+    expect tab.texts(css("{leave} del")) == ["18"] and tab.texts(css("{leave} ins")) == ["19"]
+    expect tab.has_text(css(leave), "Austin · Any contract · 3 to under 5 years")
+    expect not tab.has_text(css(leave), "London")
+  })
+}
+
+test "Publish is stopped once if the draft changes under the owner's eyes" with test_tabs {
+  play(() => {
+    owner = owner_of_sample()
+    mend_sample(owner)
+    tab = owner.open_tab("/publish")
+    tab.hide()
+    revise(invited("wen", :writer).0, "Speaking up", 0, "Don't.")
+    tab.show()
+    tab.click("Publish edition 1")
+    expect tab.has_text(css("main"), "this has changed since") and edition_count(owner) == 0
+    tab.click("Publish edition 1")
+    expect edition_count(owner) == 1
   })
 }

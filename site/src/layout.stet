@@ -50,6 +50,7 @@ pub view Shell(children: view()) in Layout {
         <NavLink section="" href="/"><Icon name={icons.book_open}/>"My handbook"</NavLink>
         if @me.may.has(:write) {
           <NavLink section="draft" href="/draft"><Icon name={icons.pen_line}/>"Draft"</NavLink>
+          <NavLink section="publish" href="/publish"><Icon name={icons.send}/>"Publish"</NavLink>
         }
         if @me.may.has(:manage) {
           <NavLink section="people" href="/people"><Icon name={icons.users}/>"People"</NavLink>
