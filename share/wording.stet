@@ -23,6 +23,11 @@ pub fn listed(words: [Text], joiner: Str = "and") -> Text {
 
 pub fn years(count: Int) -> Text { count.with_noun("year", "years") }
 
+// How long one person has served.
+pub fn tenure(count: Int) -> Text {
+  if count == 0 { "First year" } else { "{years(count)} of service" }
+}
+
 pub fn service(span: Service) -> Text {
   match (span.from, span.under) {
     (0, none) => "Any service"
@@ -75,14 +80,14 @@ pub fn example(problem: Problem, lists: Company) -> Text {
   "For example, {someone(problem.example(), lists)} would get {outcome}."
 }
 
-pub fn someone(audience: Audience, lists: Company) -> Text {
+fn someone(audience: Audience, lists: Company) -> Text {
   location = company.name_in(lists.locations, audience.location)
   contract = company.name_in(lists.contracts, audience.contract)
-  tenure: Text = if audience.years == 0 {
+  served: Text = if audience.years == 0 {
     "in their first year"
   } else {
-    "with {years(audience.years)} of service"
+    "with {tenure(audience.years)}"
   }
 
-  "someone in {location} ({contract}) {tenure}"
+  "someone in {location} ({contract}) {served}"
 }

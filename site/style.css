@@ -95,3 +95,29 @@ fieldset[name=code] { display: contents }
 .readiness h2 { display: flex; align-items: center; gap: .5rem; font-size: 1.15rem }
 .readiness form { max-width: 36rem; margin-top: .5rem }
 .text-diff { font: 1.0625rem/1.6 var(--font-book) }
+
+/* Someone's own handbook, with its contents beside it. */
+.book { display: grid; grid-template-columns: minmax(0, 44rem) 15rem; gap: 2.5rem; align-items: start }
+.book > aside { position: sticky; top: 1.5rem; display: grid; gap: .75rem }
+.book nav { display: grid; max-height: 80vh; overflow: auto }
+.book nav a { display: flex; justify-content: space-between; align-items: center; gap: .5rem; padding: .35rem .75rem; border-inline-start: 2px solid var(--border); color: inherit; text-decoration: none }
+.book nav a:hover { border-color: var(--primary); color: var(--primary-text) }
+.pages { display: grid; gap: 2rem; padding: clamp(1.25rem, 4vw, 2.75rem); border: 1px solid var(--border); border-radius: var(--radius); background: var(--card) }
+.pages > article { display: grid; gap: .75rem; scroll-margin-top: 5rem }
+.pages > article + article { padding-top: 2rem; border-top: 1px solid var(--border) }
+.pages header { display: flex; flex-wrap: wrap; align-items: center; gap: .75rem; margin: 0 }
+.pages h2 { font: 600 1.45rem var(--font-book); overflow-wrap: anywhere }
+
+@media (max-width: 60rem) {
+  .book { grid-template-columns: minmax(0, 1fr); gap: 1rem }
+  .book > aside { position: static; order: -1; grid-template-columns: minmax(0, 1fr) }
+  .book nav { display: flex; gap: .5rem; white-space: nowrap }
+  .book nav a { border: 1px solid var(--border); border-radius: 1rem }
+}
+
+@media print {
+  .book { display: block }
+  .book > aside { display: none }
+  .pages { padding: 0; border: 0 }
+  .pages > article { break-inside: avoid }
+}

@@ -75,7 +75,7 @@ pub fn remove_draft_topic(edit db: State, tx: Tx, id: Str) {
 
 pub fn latest_handbook(db: State, user: User) -> Handbook? {
   permit(user.role, :write)
-  db.editions.get(db.editions.size())?.handbook
+  db.editions.get(db.latest_edition())?.handbook
 }
 
 // ## Employees

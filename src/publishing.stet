@@ -32,7 +32,7 @@ export mutation publish(
   seen.check_unchanged(db.draft_revision, message: changed_meanwhile)
   draft = access.draft(db, user)
   if refusal(draft, access.latest_handbook(db, user)) is some(reason) { fail calls.invalid(reason) }
-  number = db.editions.size() + 1
+  number = db.latest_edition() + 1
   edition = Edition { handbook: draft, note, publisher_id: tx.user_id, published_at: tx.now }
   db.editions.insert(number, edition)
   number

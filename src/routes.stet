@@ -8,6 +8,7 @@ import ./employees
 import ./passages
 import ./people
 import ./publishing
+import ./reading
 import ./reset
 import ./sample
 import ./state { database }
@@ -28,6 +29,7 @@ pub fn add(edit router: backend.Router) {
   passages.add_routes(edit router)
   people.add_routes(edit router)
   publishing.add_routes(edit router)
+  reading.add_routes(edit router)
   reset.add_routes(edit router)
   sample.add_routes(edit router)
   topics.add_routes(edit router)

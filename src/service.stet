@@ -1,6 +1,8 @@
 // Length of service. Someone who started on February 29 has their anniversary on March 1 in the
 // years that have no such day.
 import time { Date }
+import ../share/employment { Employment }
+import ../share/handbook { Audience }
 
 // Whole years, which are 0 before someone has started too.
 pub fn years(started_on: Date, today: Date) -> Int {
@@ -18,4 +20,9 @@ pub fn years(started_on: Date, today: Date) -> Int {
 pub fn anniversary(started_on: Date, count: Int) -> Date? {
   year = started_on.year + count
   Date.of(year, started_on.month, started_on.day) else Date.of(year, 3, 1)
+}
+
+pub fn audience_on(employment: Employment, day: Date) -> Audience {
+  Employment { location, contract, started_on } = employment
+  Audience { location, contract, years: years(started_on, day) }
 }

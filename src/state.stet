@@ -7,7 +7,9 @@ import server/store
 import ../share/company { Category, CategoryName, Company }
 import ../share/coverage
 import ../share/employment { Employment }
-import ../share/handbook { Handbook, Topic }
+import ../share/handbook { Audience, Handbook, Topic }
+import ../share/versions
+import ../share/versions { Section }
 import ./roles { Role }
 
 // A form shows the message that follows each `where`.
@@ -46,6 +48,14 @@ pub fn State.company(self) -> Company {
 
 fn categories_in(names: store.Table<Text, CategoryName>) -> List<Category> {
   names.all().to_list().map(((id, name)) => Category { id, name })
+}
+
+// The newest edition's number, which is 0 until there is one.
+pub fn State.latest_edition(self) -> Int { @editions.size() }
+
+// What one audience reads in an edition.
+pub fn State.version_in(self, edition: Int, audience: Audience) -> List<Section>? {
+  try @editions.read(edition, saved => versions.version_for(saved.handbook, audience))
 }
 
 pub const database = saved_state.Database<State>.new()

@@ -1,0 +1,46 @@
+// An employee's own handbook, which always comes from the latest edition.
+import time
+import time { Date }
+import server/backend { Now, User }
+import ../share/company
+import ../share/versions { Section }
+import ./access
+import ./service
+import ./state { State }
+
+// The employee's details, in words.
+pub data Profile { location: Text, contract: Text, started_on: Date, years: Int }
+
+pub data OwnVersion { profile: Profile, edition: Int, sections: List<Section> }
+
+// Why someone has nothing to read.
+pub table Obstacle | message: Str {
+  unpublished      | "The handbook hasn't been published yet."
+  no_details       | "Your location, contract and start date haven't been recorded yet, so there's no version for you."
+  not_covered      | "Your location or contract type is newer than the latest edition. You'll get your handbook with the next one."
+}
+
+pub type OwnHandbook = ready(OwnVersion) | waiting(Obstacle)
+
+export query mine(user: User, db: State, now: Now) -> OwnHandbook {
+  claim never uses access.open_draft
+
+  own_handbook(db, user, time.date(now))
+}
+
+fn own_handbook(db: State, user: User, today: Date) -> OwnHandbook {
+  edition = db.latest_edition()
+  if edition == 0 { return :waiting(:unpublished) }
+  employment = access.employee(db, user, user.id)?.employment else return :waiting(:no_details)
+  audience = service.audience_on(employment, today)
+  sections = db.version_in(edition, audience) else return :waiting(:not_covered)
+  lists = db.company()
+  profile = Profile {
+    location: company.name_in(lists.locations, employment.location),
+    contract: company.name_in(lists.contracts, employment.contract),
+    started_on: employment.started_on,
+    years: audience.years,
+  }
+
+  :ready(OwnVersion { profile, edition, sections })
+}
