@@ -6,7 +6,7 @@ import server/private_rows { Private }
 import ../share/handbook { Handbook }
 import ./roles
 import ./roles { Role }
-import ./state { DraftTopic, Employee, State }
+import ./state { Bookmark, DraftTopic, Employee, State }
 
 // What someone may do besides reading their own handbook.
 pub table Action | refusal: Str {
@@ -107,4 +107,19 @@ pub fn save_employee(edit db: State, tx: Tx, id: Str, saved: Employee) {
 pub fn remove_employee(edit db: State, tx: Tx, id: Str) {
   permit(tx.role, :manage)
   db.employees.remove(id)
+  db.bookmarks.remove(id)
+}
+
+pub fn bookmark(db: State, user: User, id: Str) -> Bookmark? {
+  if id != user.id { permit(user.role, :manage) }
+  open_personal(user, try db.bookmarks.get(id))
+}
+
+pub fn add_bookmark(edit db: State, tx: Tx, id: Str, first: Bookmark) {
+  permit(tx.role, :manage)
+  db.bookmarks.insert(id, Private(id, first))
+}
+
+pub fn move_own_bookmark(edit db: State, tx: Tx, place: Bookmark) {
+  db.bookmarks.put(tx.user_id, Private(tx.user_id, place))
 }

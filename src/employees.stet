@@ -4,6 +4,7 @@ import server/backend { Staff, Tx, User }
 import ../share/employment { Employment }
 import ./access
 import ./account { UserName }
+import ./flags
 import ./state { Employee, State }
 
 // Someone with no employment, such as an outside writer, has no handbook of their own.
@@ -38,4 +39,5 @@ pub fn record(edit db: State, tx: Tx, id: Str, details: Details) {
   }
 
   access.save_employee(edit db, tx, id, Employee { employment })
+  flags.start_bookmark(edit db, tx, id, employment)
 }

@@ -7,6 +7,7 @@ import ../share/problems
 import ../share/wording
 import ./access
 import ./account
+import ./flags
 import ./state { Edition, State }
 
 pub type EditionNote = state.EditionNote
@@ -35,6 +36,10 @@ export mutation publish(
   number = db.latest_edition() + 1
   edition = Edition { handbook: draft, note, publisher_id: tx.user_id, published_at: tx.now }
   db.editions.insert(number, edition)
+  for (id, employee) in access.all_employees(db, user) {
+    flags.start_bookmark(edit db, tx, id, employee.employment)
+  }
+
   number
 }
 

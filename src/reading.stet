@@ -1,17 +1,20 @@
 // An employee's own handbook, which always comes from the latest edition.
+import calls { Seen }
 import time
 import time { Date }
-import server/backend { Now, User }
+import server/backend { Now, Tx, User }
 import ../share/company
 import ../share/versions { Section }
 import ./access
+import ./flags
+import ./flags { Flag }
 import ./service
-import ./state { State }
+import ./state { Bookmark, State }
 
 // The employee's details, in words.
 pub data Profile { location: Text, contract: Text, started_on: Date, years: Int }
 
-pub data OwnVersion { profile: Profile, edition: Int, sections: List<Section> }
+pub data OwnVersion { profile: Profile, edition: Int, sections: List<Section>, flags: List<Flag> }
 
 // Why someone has nothing to read.
 pub table Obstacle | message: Str {
@@ -42,5 +45,20 @@ fn own_handbook(db: State, user: User, today: Date) -> OwnHandbook {
     years: audience.years,
   }
 
-  :ready(OwnVersion { profile, edition, sections })
+  unread = own_flags(db, user, Bookmark { edition, audience })
+  :ready(OwnVersion { profile, edition, sections, flags: unread })
+}
+
+fn own_flags(db: State, user: User, current: Bookmark) -> List<Flag> {
+  flags.between(db, access.bookmark(db, user, user.id) else current, current)
+}
+
+// `seen` has the flags that they were shown, so one that has come since can't be cleared unread.
+export mutation mark_read(user: User, edit db: State, edit tx: Tx, seen: Seen<List<Flag>>) {
+  employee = access.employee(db, user, user.id) else return
+  current = flags.place_on(db, employee.employment, time.date(tx.now)) else return
+  unread = own_flags(db, user, current)
+  if unread.is_empty() { return }
+  seen.check_unchanged(unread, message: "Your handbook has changed again. Have another look first.")
+  access.move_own_bookmark(edit db, tx, current)
 }

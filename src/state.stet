@@ -26,6 +26,9 @@ pub data Edition { handbook: Handbook, note: EditionNote, publisher_id: Text, pu
 
 pub data Employee { employment: Employment }
 
+// A version that someone has read. Editions never change, so this is enough to get its text again.
+pub data Bookmark { edition: Int, audience: Audience }
+
 // Only access.stet can look inside a `Private` row.
 pub type State {
   pub names: store.Table<Text, UserName> = store.Table(),               // by user id
@@ -33,6 +36,7 @@ pub type State {
   pub contracts: store.Table<Text, CategoryName> = store.Table(),       // by id
   pub draft: store.Table<Text, Private<DraftTopic>> = store.Table(),    // by the topic's id
   pub employees: store.Table<Text, Private<Employee>> = store.Table(),  // by user id
+  pub bookmarks: store.Table<Text, Private<Bookmark>> = store.Table(),  // by user id
   pub editions: store.Table<Int, Edition> = store.Table(),              // numbered from 1
 
   // This goes up with each change to what would be published.
@@ -85,7 +89,17 @@ pub State is saved_state.Stored {
   // nothing is saved. Each `proved require` shows that no mutation can break its rule.
   fn rules(before: State, after: State, edit tx: saved_state.Tx) {
     // A new table won't compile until it's listed here.
-    State { names, locations, contracts, draft, employees, editions, draft_revision: _ } = after
+    State {
+      names,
+      locations,
+      contracts,
+      draft,
+      employees,
+      bookmarks,
+      editions,
+      draft_revision: _,
+    } = after
+
     is_owner = tx.role >= Role.owner.rank()
 
     only_own_name = names.all_changes(before.names, (member_id, _, _) => member_id == tx.user_id)
@@ -104,6 +118,14 @@ pub State is saved_state.Stored {
     owner_keeps_details = employees.all_changes(before.employees, (_, _, _) => is_owner)
     kept_details = tx.keeps_rule("only an owner changes someone's details", owner_keeps_details)
     proved require kept_details
+
+    // An owner's changes add and remove bookmarks, as people get a handbook or stop having one.
+    only_own_bookmark = bookmarks.all_changes(before.bookmarks, (id, earlier, later) => {
+      id == tx.user_id or (is_owner and (earlier is none or later is none))
+    })
+
+    kept_bookmarks = tx.keeps_rule("nobody marks someone else's changes as read", only_own_bookmark)
+    proved require kept_bookmarks
 
     owner_adds_editions =
       editions.all_changes(before.editions, (_, earlier, _) => is_owner and earlier is none)

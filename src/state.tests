@@ -11,7 +11,15 @@ fn sample_state() -> State {
   sample.draft.put("leave", draft_topic(Conditions { locations: only(["berlin"]) }))
   sample.employees.put("ann", employee_in("berlin"))
   sample.editions.put(1, edition_of(sample.company(), [Conditions {}]))
+  sample.bookmarks.put("ann", bookmark_at(1))
   sample
+}
+
+fn bookmark_at(years: Int) -> Private<Bookmark> {
+  Private("ann", Bookmark {
+    edition: 1,
+    audience: Audience { location: "berlin", contract: "full", years },
+  })
 }
 
 fn edition_of(lists: Company, all_conditions: [Conditions]) -> Edition {
@@ -97,4 +105,10 @@ test "an edition gives everyone exactly one passage on each topic" {
   for edition in unsound {
     expect not is_allowed(:owner, db => db.editions.put(2, edition))
   }
+}
+
+test "nobody marks someone else's changes as read" {
+  expect is_allowed(:employee, "ann", db => db.bookmarks.put("ann", bookmark_at(2)))
+  expect not is_allowed(each(Role.all), "bo", db => db.bookmarks.put("ann", bookmark_at(2)))
+  expect not is_allowed(:writer, "bo", db => db.bookmarks.remove("ann"))
 }
