@@ -121,3 +121,14 @@ fieldset[name=code] { display: contents }
   .pages { padding: 0; border: 0 }
   .pages > article { break-inside: avoid }
 }
+
+/* What has changed for someone. */
+.notice { display: flex; flex-wrap: wrap; align-items: center; gap: .75rem 1.25rem; max-width: 61.5rem; padding: 1rem 1.25rem; border-radius: var(--radius); background: color-mix(in srgb, var(--primary) 11%, var(--card)) }
+.notice > div { flex: 1 1 16rem }
+.dot { flex: none; width: .5rem; height: .5rem; border-radius: 50%; background: var(--primary-text) }
+.count { margin-inline-start: auto; padding: 0 .45em; border-radius: 1em; background: var(--primary); color: var(--primary-foreground); font-size: .75rem; font-weight: 700 }
+.removed h2 { color: var(--muted-foreground) }
+
+@media print {
+  .notice { display: none }
+}

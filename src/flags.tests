@@ -1,5 +1,6 @@
 import calls { Edit, Seen }
-import server/scenarios { TestClient, kill, start, wait }
+import test_tabs { css }
+import server/scenarios { TestClient, becomes_true, kill, start, wait }
 import ../share/handbook { Conditions }
 import ./employees { change_employment, employment_at, hired }
 import ./main { play }
@@ -133,5 +134,30 @@ test "someone whose contract type is new gets their first version with no flags"
     revise(owner, "Annual leave", 2, "You have 31 days.")
     publish_draft(owner)
     expect flagged(ann) == ["Annual leave: revision"]
+  })
+}
+
+test "an open page shows a new edition's changes, which the employee marks as read" with test_tabs {
+  play(() => {
+    owner = owner_of_first_edition()
+    tab = hired("ann", "Austin", "Full-time", "2023-01-01").0.open_tab("/")
+    expect tab.count(css(".notice, .count, .dot")) == 0
+
+    revise(owner, "Annual leave", 5, "You have 19 days.")
+    revise(owner, "Expenses", 0, "This is only for London.")
+    owner.send(Server.topics.remove(Seen.of(topic_called(owner, "Speaking up"))))
+    write(owner, owner.send(Server.topics.add("Pets")), "Dogs are welcome.")
+    publish_draft(owner)
+    expect becomes_true(15s, () => tab.is_visible("3 topics have changed for you"))
+    expect tab.is_visible("Annual leave, Pets and Speaking up") and tab.has_text(css(".count"), "3")
+    expect tab.texts(css(".pages .badge")) == ["Revised", "New", "No longer in the handbook"]
+    expect tab.texts(css("aside a:has(.dot)")) == ["Annual leave", "Pets"]
+    expect tab.texts(css("article:first-child del")) == ["18"]
+    expect tab.texts(css("article:first-child ins")) == ["19"]
+
+    tab.click("Show changes")
+    expect tab.is_visible("You have 19 days.")
+    tab.click("Mark as read")
+    expect tab.count(css(".notice, .count, .dot, .pages .badge")) == 0
   })
 }

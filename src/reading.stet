@@ -31,6 +31,10 @@ export query mine(user: User, db: State, now: Now) -> OwnHandbook {
   own_handbook(db, user, time.date(now))
 }
 
+export query flag_count(user: User, db: State, now: Now) -> Int {
+  if own_handbook(db, user, time.date(now)) is :ready(version) { version.flags.size } else { 0 }
+}
+
 fn own_handbook(db: State, user: User, today: Date) -> OwnHandbook {
   edition = db.latest_edition()
   if edition == 0 { return :waiting(:unpublished) }

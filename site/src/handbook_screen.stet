@@ -1,12 +1,16 @@
 // An employee's own version of the handbook.
+import calls
 import icons { Icon }
 import text_search
+import ../../share/changes { Change }
 import ../../share/versions { Section }
 import ../../share/wording
 import ../../src/account
+import ../../src/flags { Flag }
 import ../../src/reading { Obstacle, OwnVersion }
 import ./layout { Shell }
 import ./passage_parts { AudienceLine, Prose }
+import ./text_diff { TextDiff, paragraphs }
 
 view MyHandbook(edit search: Text = "") at "/" in Shell {
   live mine = await Server.reading.mine()
@@ -21,6 +25,8 @@ view MyHandbook(edit search: Text = "") at "/" in Shell {
 view Book(version: OwnVersion, edit search: Text) {
   live profile = version.profile
   live shown = version.sections.filter(section => matches(section, @search))
+  live removals = version.flags.filter(it => it.change.after is none and @search.is_blank())
+  var shows_changes = true
 
   <header>
     <hgroup>
@@ -29,25 +35,79 @@ view Book(version: OwnVersion, edit search: Text) {
     </hgroup>
     <span class="badge">"Edition {version.edition}"</span>
   </header>
+  if not version.flags.is_empty() {
+    <Notice unread={version.flags} shows_changes={edit @shows_changes}/>
+  }
   <div class="book">
     <div class="pages">
       if @shown.is_empty() {
         <p class="empty">"Nothing in your handbook matches “{@search}”."</p>
       }
       for section in @shown {
-        <article id="topic-{section.id}">
-          <header><h2>{section.title}</h2></header>
-          <Prose text={section.text}/>
-        </article>
+        flag = version.flags.first_where(it => it.change.id == section.id)
+        <TopicPage section={section} flag={flag} shows_changes={@shows_changes}/>
       }
+      for flag in @removals key flag.change.id { <RemovedTopic change={flag.change}/> }
     </div>
     <aside>
       <input type="search" aria-label="Search" placeholder="Search" value={edit @search}/>
       <nav aria-label="Contents">
-        for section in @shown { <a href="#topic-{section.id}">{section.title}</a> }
+        for section in @shown {
+          <a href="#topic-{section.id}">
+            {section.title}
+            if version.flags.any(it => it.change.id == section.id) {
+              <span class="dot" role="img" aria-label="Changed"></span>
+            }
+          </a>
+        }
       </nav>
     </aside>
   </div>
+}
+
+view Notice(unread: List<Flag>, edit shows_changes: Bool) {
+  live decision = calls.deciding_on(unread)
+  live titles = unread.map(it => Text(it.change.title))
+
+  <div class="notice">
+    <div>
+      <h2>"{unread.size.with_noun("topic has", "topics have")} changed for you"</h2>
+      <p>{wording.listed(@titles)}</p>
+    </div>
+    <label>
+      <input type="checkbox" role="switch" checked={edit @shows_changes}/> "Show changes"
+    </label>
+    <button class="primary" on.click={await Server.reading.mark_read(@decision.seen)}>
+      "Mark as read"
+    </button>
+  </div>
+}
+
+view TopicPage(section: Section, flag: Flag?, shows_changes: Bool) {
+  <article id="topic-{section.id}">
+    <header>
+      <h2>{section.title}</h2>
+      if flag is some(Flag { change, cause }) {
+        <span class="badge primary">
+          if change.before is none { "New" } else { {cause.label} }
+        </span>
+      }
+    </header>
+    if shows_changes and flag?.change.before is some(earlier) {
+      <TextDiff before={paragraphs(earlier)} after={paragraphs(section.text)}/>
+    } else {
+      <Prose text={section.text}/>
+    }
+  </article>
+}
+
+view RemovedTopic(change: Change) {
+  <article class="removed">
+    <header>
+      <h2>{change.title}</h2> <span class="badge danger">"No longer in the handbook"</span>
+    </header>
+    <TextDiff before={paragraphs(change.before else "")} after={[]}/>
+  </article>
 }
 
 fn matches(section: Section, search: Str) -> Bool {

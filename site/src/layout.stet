@@ -7,6 +7,7 @@ import widgets/dialog
 import widgets/toasts
 import widgets/tooltips
 import ../../src/account
+import ../../src/reading
 import ./sign_in { SignInAgain }
 
 // Goes around every screen.
@@ -39,6 +40,7 @@ pub view Doorway(children: view()) in Layout {
 // Goes around the screens that need an account.
 pub view Shell(children: view()) in Layout {
   live me = await Server.account.me()
+  live flag_count = await Server.reading.flag_count()
 
   // Shows what other people have done meanwhile.
   task live { await Server.follow_changes() }
@@ -47,7 +49,13 @@ pub view Shell(children: view()) in Layout {
     <header>
       <a class="brand" href="/"><Icon name={icons.book_open_text}/>"The Handbook"</a>
       <nav aria-label="Main">
-        <NavLink section="" href="/"><Icon name={icons.book_open}/>"My handbook"</NavLink>
+        <NavLink section="" href="/">
+          <Icon name={icons.book_open}/>
+          "My handbook"
+          if @flag_count > 0 {
+            <span class="count">"{@flag_count}" <span class="sr-only">" changed"</span></span>
+          }
+        </NavLink>
         if @me.may.has(:write) {
           <NavLink section="draft" href="/draft"><Icon name={icons.pen_line}/>"Draft"</NavLink>
           <NavLink section="publish" href="/publish"><Icon name={icons.send}/>"Publish"</NavLink>
