@@ -132,3 +132,12 @@ fieldset[name=code] { display: contents }
 @media print {
   .notice { display: none }
 }
+
+/* The next anniversary, with each passage as it is and as it will be. */
+.milestone { display: flex; align-items: center; gap: 1.25rem }
+.milestone > b { display: grid; flex: none; place-items: center; width: 4.5rem; height: 4.5rem; border-radius: 50%; background: var(--primary); color: var(--primary-foreground); font: 600 2.25rem var(--font-book) }
+.milestone h2 { font: 600 1.45rem var(--font-book) }
+.then-and-now { display: grid; grid-template-columns: repeat(auto-fit, minmax(min(18rem, 100%), 1fr)); gap: 1rem 2rem }
+.then-and-now h4 { margin-bottom: .5rem; color: var(--muted-foreground); font: 600 .8125rem var(--font-sans) }
+.then-and-now > :last-child h4 { color: var(--primary-text) }
+.upcoming h3 { font: 600 1.25rem var(--font-book) }

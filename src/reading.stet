@@ -4,6 +4,7 @@ import time
 import time { Date }
 import server/backend { Now, Tx, User }
 import ../share/company
+import ../share/handbook { Audience }
 import ../share/versions { Section }
 import ./access
 import ./flags
@@ -12,7 +13,7 @@ import ./service
 import ./state { Bookmark, State }
 
 // The employee's details, in words.
-pub data Profile { location: Text, contract: Text, started_on: Date, years: Int }
+pub data Profile { location: Text, contract: Text, years: Int }
 
 pub data OwnVersion { profile: Profile, edition: Int, sections: List<Section>, flags: List<Flag> }
 
@@ -35,17 +36,27 @@ export query flag_count(user: User, db: State, now: Now) -> Int {
   if own_handbook(db, user, time.date(now)) is :ready(version) { version.flags.size } else { 0 }
 }
 
-fn own_handbook(db: State, user: User, today: Date) -> OwnHandbook {
-  edition = db.latest_edition()
-  if edition == 0 { return :waiting(:unpublished) }
-  employment = access.employee(db, user, user.id)?.employment else return :waiting(:no_details)
+// Someone whom the latest edition has a version for.
+pub data Reader { audience: Audience, started_on: Date, sections: List<Section> }
+
+// Fails with an Obstacle if it has none for this user.
+pub fn reader_on(db: State, user: User, today: Date) -> Reader {
+  if db.latest_edition() == 0 { fail Obstacle.unpublished }
+  employment = access.employee(db, user, user.id)?.employment else fail Obstacle.no_details
   audience = service.audience_on(employment, today)
-  sections = db.version_in(edition, audience) else return :waiting(:not_covered)
-  lists = db.company()
+  sections = db.version_in(db.latest_edition(), audience) else fail Obstacle.not_covered
+  Reader { audience, started_on: employment.started_on, sections }
+}
+
+fn own_handbook(db: State, user: User, today: Date) -> OwnHandbook {
+  Reader { audience, sections, .. } = reader_on(db, user, today) catch Obstacle(obstacle) {
+    return :waiting(obstacle)
+  }
+
+  (edition, lists) = (db.latest_edition(), db.company())
   profile = Profile {
-    location: company.name_in(lists.locations, employment.location),
-    contract: company.name_in(lists.contracts, employment.contract),
-    started_on: employment.started_on,
+    location: company.name_in(lists.locations, audience.location),
+    contract: company.name_in(lists.contracts, audience.contract),
     years: audience.years,
   }
 

@@ -3,6 +3,7 @@ import server/backend
 import server/http
 import ./account
 import ./account_mail
+import ./anniversaries
 import ./categories
 import ./employees
 import ./passages
@@ -24,6 +25,7 @@ pub fn config() -> http.Config {
 // A file's add_routes serves its queries and mutations.
 pub fn add(edit router: backend.Router) {
   account.add_routes(edit router)
+  anniversaries.add_routes(edit router)
   categories.add_routes(edit router)
   employees.add_routes(edit router)
   passages.add_routes(edit router)

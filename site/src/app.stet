@@ -4,6 +4,7 @@ import calls { CallError }
 import site
 import ./layout { Doorway }
 import ./account_screen
+import ./anniversary_screen
 import ./company_screen
 import ./draft_screen
 import ./handbook_screen

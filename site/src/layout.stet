@@ -56,6 +56,9 @@ pub view Shell(children: view()) in Layout {
             <span class="count">"{@flag_count}" <span class="sr-only">" changed"</span></span>
           }
         </NavLink>
+        <NavLink section="anniversary" href="/anniversary">
+          <Icon name={icons.cake}/>"Anniversary"
+        </NavLink>
         if @me.may.has(:write) {
           <NavLink section="draft" href="/draft"><Icon name={icons.pen_line}/>"Draft"</NavLink>
           <NavLink section="publish" href="/publish"><Icon name={icons.send}/>"Publish"</NavLink>
