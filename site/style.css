@@ -141,3 +141,9 @@ fieldset[name=code] { display: contents }
 .then-and-now h4 { margin-bottom: .5rem; color: var(--muted-foreground); font: 600 .8125rem var(--font-sans) }
 .then-and-now > :last-child h4 { color: var(--primary-text) }
 .upcoming h3 { font: 600 1.25rem var(--font-book) }
+
+.lettered { display: flex; gap: 1rem }
+
+@media (max-width: 60rem) {
+  .book > .audience-fields { grid-template-columns: 1fr 1fr }
+}

@@ -6,7 +6,7 @@ import server/private_rows { Private }
 import ../share/handbook { Handbook }
 import ./roles
 import ./roles { Role }
-import ./state { Bookmark, DraftTopic, Employee, State }
+import ./state { Bookmark, DraftTopic, Edition, Employee, State }
 
 // What someone may do besides reading their own handbook.
 pub table Action | refusal: Str {
@@ -76,6 +76,11 @@ pub fn remove_draft_topic(edit db: State, tx: Tx, id: Str) {
 pub fn latest_handbook(db: State, user: User) -> Handbook? {
   permit(user.role, :write)
   db.editions.get(db.latest_edition())?.handbook
+}
+
+pub fn edition(db: State, user: User, number: Int) -> Edition {
+  permit(user.role, :write)
+  db.editions.get(number) else fail calls.not_found("There's no edition {number}.")
 }
 
 // ## Employees

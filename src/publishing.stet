@@ -81,3 +81,8 @@ export query history(user: User, db: State) -> List<PastEdition> {
     }
   })
 }
+
+// Gives the draft for the number 0.
+export query edition_or_draft(user: User, db: State, number: Int) -> Handbook {
+  if number == 0 { access.draft(db, user) } else { access.edition(db, user, number).handbook }
+}

@@ -168,3 +168,34 @@ test "Publish is stopped once if the draft changes under the owner's eyes" with 
     expect edition_count(owner) == 1
   })
 }
+
+test "a writer reads the draft as the example of each problem would" with test_tabs {
+  play(() => {
+    _ = owner_of_sample()
+    tab = invited("wen", :writer).0.open_tab("/draft")
+    tab.click(css(".problem.gap a", text: "Read as them"))
+    expect tab.texts(css(".pages .badge")) == ["Gap"] and tab.value("Years of service") == "3"
+    expect tab.texts(css(".letter")) == ["A", "C", "A", "A"]
+    tab.type("Years of service", "5")
+    expect tab.texts(css(".letter")) == ["E", "A", "C", "B", "A"]
+
+    tab.visit("/draft")
+    tab.click(css(".problem.contradiction a", text: "Read as them"))
+    expect tab.texts(css(".pages .badge")) == ["Contradiction"]
+    expect tab.texts(css(".letter")) == ["C", "A", "B", "D", "C", "A"]
+  })
+}
+
+test "a writer reads an earlier edition as it was" with test_tabs {
+  play(() => {
+    owner = owner_of_first_edition()
+    revise(owner, "Annual leave", 2, "You have 31 days.")
+    publish_draft(owner)
+    tab = owner.open_tab("/publish")
+    tab.click("Edition 1")
+    tab.type("Location", owner.send(Server.topics.draft()).company.locations[1].id)
+    expect tab.has_text(css(".pages"), "You have 30 days")
+    tab.type("Version", "2")
+    expect tab.is_visible("You have 31 days.")
+  })
+}

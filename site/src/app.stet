@@ -10,6 +10,7 @@ import ./draft_screen
 import ./handbook_screen
 import ./passage_screens
 import ./people_screen
+import ./preview_screen
 import ./publish_screen
 import ./reset_screens
 import ./sign_in { SignInForm }

@@ -61,6 +61,7 @@ pub view Shell(children: view()) in Layout {
         </NavLink>
         if @me.may.has(:write) {
           <NavLink section="draft" href="/draft"><Icon name={icons.pen_line}/>"Draft"</NavLink>
+          <NavLink section="preview" href="/preview"><Icon name={icons.eye}/>"Preview"</NavLink>
           <NavLink section="publish" href="/publish"><Icon name={icons.send}/>"Publish"</NavLink>
         }
         if @me.may.has(:manage) {

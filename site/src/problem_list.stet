@@ -2,7 +2,7 @@
 import icons { Icon }
 import ../../share/company { Category, Company }
 import ../../share/problems { Problem }
-import ../../share/handbook { Topic }
+import ../../share/handbook { Audience, Topic }
 import ../../share/wording
 import ./passage_parts { AudienceLine }
 
@@ -46,8 +46,13 @@ pub view ProblemCard(topic: Topic, problem: Problem, lists: Company) {
           "Edit {wording.letter(place)}"
         </a>
       }
+      <a class="button small ghost" href={address_to_preview(problem.example())}>"Read as them"</a>
     </div>
   </div>
+}
+
+fn address_to_preview(example: Audience) -> Href {
+  "/preview?location={example.location}&contract={example.contract}&years={example.years}"
 }
 
 // The form for a new passage, with just the conditions that close this gap.

@@ -74,7 +74,7 @@ view Readiness(review: Review, number: Int, may_publish: Bool) {
 view EditionRow(edition: PastEdition, is_current: Bool) {
   <li>
     <div>
-      <b>"Edition {edition.number}"</b>
+      <a href="/preview?edition={edition.number}">"Edition {edition.number}"</a>
       if not edition.note.is_blank() { ": {edition.note}" }
       <small>"{locale.moment_date(edition.published_at)}, by {edition.publisher}"</small>
     </div>
