@@ -147,3 +147,6 @@ fieldset[name=code] { display: contents }
 @media (max-width: 60rem) {
   .book > .audience-fields { grid-template-columns: 1fr 1fr }
 }
+
+.impact { display: grid; gap: .4rem }
+.impact ul { margin: 0; padding-inline-start: 1.25em; list-style: disc }

@@ -31,7 +31,7 @@ test "only an owner can tell what someone's email address is" with scenarios {
 
 const only_for_owners: List<Text> = [
   "/_calls/people/*", "/_calls/employees/*", "/_calls/categories/*", "/_calls/sample/*",
-  "/_calls/publishing/publish",
+  "/_calls/readership/*", "/_calls/publishing/publish",
 ]
 
 const only_for_writers: List<Text> = [

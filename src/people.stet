@@ -12,6 +12,8 @@ import ./access
 import ./account_mail
 import ./employees
 import ./employees { Details }
+import ./readership
+import ./readership { Standing }
 import ./roles
 import ./roles { Role }
 import ./service
@@ -33,6 +35,7 @@ pub data Person {
   key id: Text,
   details: Details,
   years: Int?,  // of service
+  standing: Standing,
   email: Text,
   role: Role,
   is_invited: Bool,
@@ -41,13 +44,14 @@ pub data Person {
 }
 
 export query list(staff: Staff, now: Now) -> List<Person> {
-  db = database.state()
+  (db, user, today) = (database.state(), User.of_staff(staff), time.date(now))
   database.members().list().items.map(member => {
-    details = employees.details_of(db, User.of_staff(staff), member.id)
+    details = employees.details_of(db, user, member.id)
     Person {
       id: member.id,
       details,
-      years: details.employment.map(it => service.years(it.started_on, time.date(now))),
+      years: details.employment.map(it => service.years(it.started_on, today)),
+      standing: readership.standing(db, user, member.id, today),
       email: member.name,
       role: roles.with_rank(member.role),
       is_invited: member.invited,

@@ -9,6 +9,7 @@ import ./employees
 import ./passages
 import ./people
 import ./publishing
+import ./readership
 import ./reading
 import ./reset
 import ./sample
@@ -31,6 +32,7 @@ pub fn add(edit router: backend.Router) {
   passages.add_routes(edit router)
   people.add_routes(edit router)
   publishing.add_routes(edit router)
+  readership.add_routes(edit router)
   reading.add_routes(edit router)
   reset.add_routes(edit router)
   sample.add_routes(edit router)

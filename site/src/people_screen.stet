@@ -4,6 +4,7 @@ import fields
 import icons { Icon }
 import locale
 import time { Date }
+import extra/data_table { FilterOption }
 import extra/data_table
 import ../../share/company
 import ../../share/company { Company }
@@ -12,6 +13,16 @@ import ../../src/categories
 import ../../src/people { Person }
 import ./layout { Shell }
 import ./person_dialogs { InviteDialog, PersonDialog }
+
+table Status  | label: Str            | tone: Literal {
+  not_covered | "Not in this edition" | "danger"
+  unread      | "Unread changes"      | "primary"
+  no_details  | "No details"          | "warning"
+  up_to_date  | "Up to date"          | "success"
+  unpublished | "Nothing published"   | "muted"
+  invited     | "Invited"             | "muted"
+  disabled    | "Disabled"            | "muted"
+}
 
 data PersonRow {
   id: Text,
@@ -22,7 +33,7 @@ data PersonRow {
   contract: Text?,
   started_on: Date?,
   years: Int?,
-  status: Text,
+  status: Status,
 }
 
 PersonRow is fields.Fields
@@ -61,7 +72,10 @@ view PeopleTable(rows: List<PersonRow>, on.open: Text) {
     data_table.column("contract", "Contract", filter: true),
     data_table.column("started_on", "Started"),
     data_table.column("years", "Service"),
-    data_table.column("status", "Status", filter: true),
+    data_table.column("status", "Status", options: Status.all.map(it => FilterOption {
+      value: it.name,
+      label: it.label,
+    })),
   ]
   live table = data_table.table(rows, row => row.id, @columns, default_sort: "name")
 
@@ -78,6 +92,7 @@ view PeopleTable(rows: List<PersonRow>, on.open: Text) {
         </button>
         "started_on" => if row.started_on is some(day) { {locale.date(day)} }
         "years" => if row.years is some(years) { {wording.years(years)} }
+        "status" => <span class="status {row.status.tone}">{row.status.label}</span>
         else => "{@table.cell_text(row, field)}"
       }
     }
@@ -95,12 +110,18 @@ fn row_for(person: Person, lists: Company) -> PersonRow {
     contract: employment.map(it => company.name_in(lists.contracts, it.contract)),
     started_on: employment.map(it => it.started_on),
     years: person.years,
-    status: if person.is_disabled {
-      "Disabled"
-    } else if person.is_invited {
-      "Invited"
-    } else {
-      "Active"
-    },
+    status: status_of(person),
+  }
+}
+
+fn status_of(person: Person) -> Status {
+  if person.is_disabled { return :disabled }
+  if person.is_invited and person.standing is not :not_covered { return :invited }
+  match person.standing {
+    :no_details => :no_details
+    :unpublished => :unpublished
+    :not_covered => :not_covered
+    :unread(0) => :up_to_date
+    :unread(_) => :unread
   }
 }

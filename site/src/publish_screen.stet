@@ -6,6 +6,7 @@ import widgets/toasts
 import ../../src/account
 import ../../src/publishing { PastEdition, Review }
 import ./draft_changes { DraftChanges }
+import ./impact { ImpactSummary }
 import ./layout { Field, Shell }
 
 view PublishScreen() at "/publish" in Shell {
@@ -51,6 +52,7 @@ view Readiness(review: Review, number: Int, may_publish: Bool) {
       <h2 class="success"><Icon name={icons.circle_check}/>"Edition {number} is ready"</h2>
       <p>"No location, contract type or length of service has a gap or a contradiction."</p>
       if may_publish {
+        <ImpactSummary/>
         <form
           on.submit={
             published = await Server.publishing.publish(@decision.seen, form)

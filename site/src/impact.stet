@@ -1,0 +1,40 @@
+// Tells the owner whose handbook would change if they published now.
+import ../../share/wording
+import ../../src/readership
+
+pub view ImpactSummary() {
+  live found = Server.readership.impact()
+
+  if @found is some(impact) {
+    <div class="impact">
+      if impact.first_time > 0 {
+        <p>"{people(impact.first_time)} will get a handbook for the first time."</p>
+      }
+      if impact.readers == 0 {
+        <p>"Nobody will get it until you " <a href="/people">"record their details"</a> "."</p>
+      } else if impact.readers > impact.first_time {
+        <p>
+          "The text changes for {impact.changed} of {people(impact.readers - impact.first_time)} with a handbook."
+        </p>
+      }
+      <ul>
+        for title, names in impact.names_by_topic {
+          <li><b>"{title}:"</b> " {first_few(names)}"</li>
+        }
+      </ul>
+    </div>
+  }
+}
+
+fn people(count: Int) -> Text { count.with_noun("person", "people") }
+
+const names_shown = 6
+
+fn first_few(names: [Text]) -> Text {
+  sorted = names.sorted()
+  if sorted.size <= names_shown + 1 { return wording.listed(sorted) }
+  "{sorted[..names_shown].join(", ")} and {sorted.size - names_shown} others"
+}
+
+expect first_few(["B", "A"]) == "A and B"
+expect first_few(["A", "B", "C", "D", "E", "F", "G", "H"]) == "A, B, C, D, E, F and 2 others"

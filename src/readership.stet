@@ -1,0 +1,69 @@
+// What the owner is told about the handbook's readers.
+import time
+import time { Date }
+import server/backend { Now, Staff, User }
+import ../share/changes
+import ../share/changes { Change }
+import ../share/handbook { Audience, Handbook }
+import ../share/versions
+import ./access
+import ./account
+import ./flags
+import ./service
+import ./state { database, State }
+
+// `unread` counts the topics that are flagged for them, which may be none.
+pub type Standing = no_details | unpublished | not_covered | unread(Int)
+
+pub fn standing(db: State, user: User, id: Str, today: Date) -> Standing {
+  employee = access.employee(db, user, id) else return :no_details
+  if db.latest_edition() == 0 { return :unpublished }
+  current = flags.place_on(db, employee.employment, today) else return :not_covered
+  :unread(flags.between(db, access.bookmark(db, user, id) else current, current).size)
+}
+
+// What publishing the draft today would do. It leaves out disabled accounts.
+pub data Impact {
+  readers: Int = 0,
+  first_time: Int = 0,  // those who have no version now
+  changed: Int = 0,     // those whose text would differ
+  names_by_topic: Map<Text, List<Text>> = Map(),
+}
+
+export query impact(staff: Staff, now: Now) -> Impact {
+  (db, user) = (database.state(), User.of_staff(staff))
+  draft = access.draft(db, user)
+  var found = Impact {}
+  for audience, names in names_by_audience(db, user, time.date(now)) {
+    found.readers += names.size
+    theirs = changes_for(db, draft, audience) else {
+      found.first_time += names.size
+      continue
+    }
+
+    if not theirs.is_empty() { found.changed += names.size }
+    for change in theirs {
+      found.names_by_topic.get_or_insert(change.title, []).extend(names)
+    }
+  }
+
+  found
+}
+
+fn names_by_audience(db: State, user: User, today: Date) -> Map<Audience, List<Text>> {
+  var names = Map<Audience, List<Text>>()
+  for (id, employee) in access.all_employees(db, user) {
+    if database.members().get(id)?.disabled == true { continue }
+    audience = service.audience_on(employee.employment, today)
+    names.get_or_insert(audience, []).push(account.name_of(db, id))
+  }
+
+  names
+}
+
+// Returns none if they have no version now. A draft with a gap for them would change nothing, since
+// it can't be published.
+fn changes_for(db: State, draft: Handbook, audience: Audience) -> List<Change>? {
+  before = try db.version_in(db.latest_edition(), audience)
+  changes.between(before, versions.version_for(draft, audience) else before)
+}
