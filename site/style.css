@@ -38,6 +38,7 @@ fieldset[name=code] { display: contents }
 .prose ul { padding-inline-start: 1.25em; list-style: disc }
 
 .audience { display: flex; flex-wrap: wrap; gap: .25rem 1rem; margin: 0; padding: 0; list-style: none; font-size: .875rem }
+h1 + .audience { margin-top: .5rem; color: var(--muted-foreground) }
 .audience li { display: flex; gap: .35rem }
 .audience svg { flex: none; margin-top: .2em; color: var(--muted-foreground) }
 
@@ -150,3 +151,8 @@ fieldset[name=code] { display: contents }
 
 .impact { display: grid; gap: .4rem }
 .impact ul { margin: 0; padding-inline-start: 1.25em; list-style: disc }
+
+@media (max-width: 45rem) {
+  nav a:has(.count) { position: relative }
+  .count { position: absolute; top: .25rem; inset-inline-start: calc(50% + .5rem) }
+}

@@ -57,6 +57,9 @@ test "the screen has the date, each passage now and then, and what comes later" 
     expect tab.has_text(css(".then-and-now > :last-child"), "You have 18 days")
     expect tab.has_text(css(".later li"), "Annual leave and Sabbaticals")
     expect tab.texts(css(".later small")) == ["At 5 years, on April 10, 2029"]
+    tab.click("Mark the differences")
+    expect tab.has_text(css(".upcoming"), "paid leave") and tab.count(css(".then-and-now")) == 0
+    expect tab.texts(css(".upcoming ins")).join(" ").contains("18")
 
     unchanged = hired("bo", "Berlin", "Fixed-term", "2024-04-10").0.open_tab("/anniversary")
     expect unchanged.is_visible("Your handbook stays just as it is.")

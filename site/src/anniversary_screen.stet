@@ -6,6 +6,7 @@ import ../../src/anniversaries { Milestone, Preview }
 import ./handbook_screen { NothingToRead }
 import ./layout { Shell }
 import ./passage_parts { Prose }
+import ./text_diff { TextDiff, paragraphs }
 
 view AnniversaryScreen() at "/anniversary" in Shell {
   live mine = await Server.anniversaries.mine()
@@ -20,6 +21,7 @@ view AnniversaryScreen() at "/anniversary" in Shell {
 view NextAnniversary(preview: Preview) {
   live next = preview.next
   live wait: Text = if preview.days_left == 1 { "tomorrow" } else { "in {preview.days_left} days" }
+  var marks_words = false
 
   <header>
     <hgroup>
@@ -37,22 +39,40 @@ view NextAnniversary(preview: Preview) {
     </div>
   </div>
   <section>
-    <h2>"What changes that day"</h2>
+    <header>
+      <h2>"What changes that day"</h2>
+      if not preview.changes.is_empty() {
+        <label>
+          <input type="checkbox" role="switch" checked={edit @marks_words}/> "Mark the differences"
+        </label>
+      }
+    </header>
     if preview.changes.is_empty() { <p class="empty">"Your handbook stays just as it is."</p> }
     for change in preview.changes {
-      <UpcomingChange change={change} from={locale.date(@next.day, style: :long)}/>
+      <UpcomingChange
+        change={change}
+        from={locale.date(@next.day, style: :long)}
+        marks_words={@marks_words}
+      />
     }
   </section>
   if not preview.later.is_empty() { <FurtherAhead later={preview.later}/> }
 }
 
-view UpcomingChange(change: Change, from: Str) {
+view UpcomingChange(change: Change, from: Str, marks_words: Bool) {
   <article class="card stack upcoming">
     <h3>{change.title}</h3>
-    <div class="then-and-now">
-      <div><h4>"Now"</h4> <Prose text={change.before else ""}/></div>
-      <div><h4>"From {from}"</h4> <Prose text={change.after else ""}/></div>
-    </div>
+    if marks_words {
+      <TextDiff
+        before={paragraphs(change.before else "")}
+        after={paragraphs(change.after else "")}
+      />
+    } else {
+      <div class="then-and-now">
+        <div><h4>"Now"</h4> <Prose text={change.before else ""}/></div>
+        <div><h4>"From {from}"</h4> <Prose text={change.after else ""}/></div>
+      </div>
+    }
   </article>
 }
 

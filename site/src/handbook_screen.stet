@@ -33,7 +33,6 @@ view Book(version: OwnVersion, edit search: Text) {
       <h1>"My handbook"</h1>
       <AudienceLine parts={[@profile.location, @profile.contract, wording.tenure(@profile.years)]}/>
     </hgroup>
-    <span class="badge">"Edition {version.edition}"</span>
   </header>
   if not version.flags.is_empty() {
     <Notice unread={version.flags} shows_changes={edit @shows_changes}/>
@@ -61,6 +60,7 @@ view Book(version: OwnVersion, edit search: Text) {
           </a>
         }
       </nav>
+      <small class="muted wide-only">"Edition {version.edition}"</small>
     </aside>
   </div>
 }

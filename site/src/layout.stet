@@ -51,7 +51,7 @@ pub view Shell(children: view()) in Layout {
       <nav aria-label="Main">
         <NavLink section="" href="/">
           <Icon name={icons.book_open}/>
-          "My handbook"
+          "Handbook"
           if @flag_count > 0 {
             <span class="count">"{@flag_count}" <span class="sr-only">" changed"</span></span>
           }

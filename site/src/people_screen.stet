@@ -91,7 +91,9 @@ view PeopleTable(rows: List<PersonRow>, on.open: Text) {
           <span><b>{row.name}</b> <small class="muted">{row.email}</small></span>
         </button>
         "started_on" => if row.started_on is some(day) { {locale.date(day)} }
-        "years" => if row.years is some(years) { {wording.years(years)} }
+        "years" => if row.years is some(years) {
+          if years == 0 { "Under 1 year" } else { {wording.years(years)} }
+        }
         "status" => <span class="status {row.status.tone}">{row.status.label}</span>
         else => "{@table.cell_text(row, field)}"
       }

@@ -105,6 +105,7 @@ view CategoryField(label: Str, edit id: Draft<Text>, categories: [Category]) {
 
 view AccountButtons(person: Person) {
   <div class="stack account-buttons">
+    <hgroup><h3>"Account"</h3> <p>"These take effect at once."</p></hgroup>
     <div class="row">
       <div class="segmented" role="group" aria-label="Role">
         for role in Role.all {
