@@ -61,7 +61,7 @@ export query list(staff: Staff, now: Now) -> List<Person> {
   })
 }
 
-// Adds a member, and mails them a link. Until they've used it, inviting them again sends a new one.
+// Adds a member, and mails them a link.
 // Checking the mail settings needs a port, which a transaction can't use. So this returns `After`,
 // and Invitation's `save` is the transaction.
 export mutation invite(
@@ -79,6 +79,15 @@ data Invitation { details: Details, email: Text, role: Role }
 Invitation is backend.Change {
   fn save(self, staff: Staff, edit db: State, edit tx: Tx) {
     member = password_reset.invite(edit tx, @email, members.as_staff(staff), database)
+
+    // A second invitation would replace the details and the role that were given with the first.
+    if db.names.has(member.id) {
+      fail calls.invalid(
+        "They've already been invited. Open their row to send a new link.",
+        field: "email",
+      )
+    }
+
     members.set_role(edit tx, member.id, @role.rank(), members.as_staff(staff), database)
     employees.record(edit db, tx, member.id, @details)
   }

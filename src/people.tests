@@ -82,3 +82,17 @@ test "an invitation that has expired can be sent again" with scenarios, test_tab
     expect signed_in("ann").send(Server.account.me()).may == [:write]
   })
 }
+
+test "inviting an address again changes nothing, and the owner is told" with scenarios {
+  play(() => {
+    owner = signed_in("owner")
+    details = Details { name: "Ann", employment: none }
+    owner.send(Server.people.invite(details, "ann@example.com", :writer))
+    before = owner.send(Server.people.list())
+    expect owner.send(Server.people.invite(details, "ANN@example.com", :employee)) fails e
+      and e.message.starts_with("They've already been invited.")
+    expect owner.send(Server.people.invite(details, "owner@example.com", :employee)) fails e
+      and e.message == "That name or email address already has an account."
+    expect owner.send(Server.people.list()) == before
+  })
+}
