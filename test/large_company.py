@@ -1,0 +1,98 @@
+#!/usr/bin/env python3
+"""Runs the built server for a large company, and checks what its busiest calls answer.
+
+It has 30 locations, 5 contract types, 1,000 employees, and 40 topics of 12 passages. The times are
+printed for a reader, and aren't checked, since they depend on the machine.
+"""
+import json
+import os
+import subprocess
+import time
+import urllib.error
+import urllib.request
+import uuid
+
+LOCATIONS, CONTRACTS, EMPLOYEES, TOPICS = 30, 5, 1000, 40
+BANDS = [(0, 2), (2, 5), (5, 10), (10, None)]
+OWNER = {"email": "owner@example.com", "password": "a-long-password"}
+browser = urllib.request.build_opener(urllib.request.HTTPCookieProcessor(), urllib.request.ProxyHandler({}))
+
+
+def call(export, /, **arguments):
+    headers = {"content-type": "application/json", "idempotency-key": str(uuid.uuid4()), "origin": os.environ["URL"]}
+    request = urllib.request.Request(f"{os.environ['URL']}/_calls/{export}", json.dumps(arguments).encode(), headers)
+    try:
+        return json.loads(browser.open(request).read() or "null")
+    except urllib.error.HTTPError as refusal:
+        raise SystemExit(f"{export}: {refusal.code} {refusal.read().decode()}")
+
+
+def timed(export, /, **arguments):
+    start = time.monotonic()
+    result = call(export, **arguments)
+    print(f"{export}: {time.monotonic() - start:.3f} s")
+    return result
+
+
+def sign_in_once_started():
+    for _ in range(300):
+        try:
+            return call("account/sign_in", **OWNER)
+        except urllib.error.URLError:
+            time.sleep(0.1)
+    raise SystemExit("the server didn't start")
+
+
+def add_company():
+    for kind, count in [("location", LOCATIONS), ("contract", CONTRACTS)]:
+        for number in range(count):
+            call("categories/add", kind=kind, name=f"{kind} {number}")
+    lists = call("categories/list")
+    return [[it["id"] for it in lists[name]] for name in ["locations", "contracts"]]
+
+
+def add_topic(title, locations):
+    topic = call("topics/add", title=title)
+    for region in range(3):
+        for first, under in BANDS:
+            conditions = {"locations": {"mode": "only", "ids": locations[region::3]}, "min_years": first, "under_years": under}
+            text = f"Region {region}, from {first} years. " + "This is the policy. " * 75
+            call("passages/add", topic_id=topic, content={"conditions": conditions, "text": text})
+
+
+def publish():
+    revision = timed("publishing/review")["draft_revision"]
+    return timed("publishing/publish", seen=revision, note="")
+
+
+def check():
+    sign_in_once_started()
+    locations, contracts = add_company()
+    for number in range(TOPICS):
+        add_topic(f"Topic {number}", locations)
+    for number in range(EMPLOYEES):
+        employment = {"location": locations[number % LOCATIONS], "contract": contracts[number // LOCATIONS % CONTRACTS], "started_on": f"{2000 + number % 23}-06-15"}
+        call("people/invite", details={"name": f"Person {number}", "employment": employment}, email=f"p{number}@example.com", role="employee")
+
+    [owner] = [it for it in call("people/list") if it["is_me"]]
+    mine = {**owner["details"], "employment": {"location": locations[1], "contract": contracts[0], "started_on": "2001-01-01"}}
+    call("employees/update", id=owner["id"], change={"was": owner["details"], "now": mine})
+    assert publish() == 1
+
+    add_topic("One more", locations)
+    assert timed("readership/impact")["changed"] == EMPLOYEES + 1
+    assert publish() == 2
+    assert all(it["standing"] == {"unread": 1} for it in timed("people/list"))
+    sections = timed("reading/mine")["ready"]["sections"]
+    assert len(sections) == TOPICS + 1
+    assert all(it["text"].startswith("Region 1, from 10 years.") for it in sections)
+    assert timed("anniversaries/mine")["ready"]["changes"] == []
+
+
+settings = {"ADMIN_EMAIL": OWNER["email"], "ADMIN_PASSWORD": OWNER["password"], "SMTP": "log"}
+server = subprocess.Popen([os.environ["PROGRAM"]], env={**os.environ, **settings}, stdout=subprocess.DEVNULL, stderr=subprocess.DEVNULL)
+try:
+    check()
+finally:
+    server.terminate()
+    server.wait()
