@@ -7,6 +7,7 @@ import server/backend { Tx }
 import ../share/changes
 import ../share/changes { Change }
 import ../share/employment { Employment }
+import ../share/handbook { Audience }
 import ./access
 import ./service
 import ./state { Bookmark, State }
@@ -25,20 +26,50 @@ pub fn place_on(db: State, employment: Employment, day: Date) -> Bookmark? {
   if db.version_in(place.edition, place.audience) is none { none } else { place }
 }
 
-pub fn between(db: State, seen: Bookmark, current: Bookmark) -> List<Flag> {
+pub fn unread(db: State, seen: Bookmark, current: Bookmark) -> List<Change> {
   if seen == current { return [] }
-  before = db.version_in(seen.edition, seen.audience) else panic("a bookmark has a version")
-  after = db.version_in(current.edition, current.audience) else panic("a bookmark has a version")
+  changes_between(db, seen, current) else panic("a bookmark has a version")
+}
 
-  // What would have changed for them even if nothing had been published since.
-  regardless = changes.between(before, db.version_in(seen.edition, current.audience) else after)
-  has_moved = seen.audience.location != current.audience.location
-    or seen.audience.contract != current.audience.contract
-  own_cause: Cause = if has_moved { :details } else { :service }
-  changes.between(before, after).map(change => Flag {
-    change,
-    cause: if regardless.any(it => it.id == change.id) { own_cause } else { :revision },
+// A change is called a revision only if an edition changed their text on the day that it came out.
+pub fn with_causes(db: State, seen: Bookmark, current: Bookmark, started_on: Date) -> List<Flag> {
+  found = unread(db, seen, current)
+  if found.is_empty() { return [] }
+  revised = revised_topics(db, seen.edition, current, started_on)
+
+  // The day of a move isn't recorded, so a move is blamed for all that it would have changed alone.
+  moved_to = Audience { ..current.audience, years: seen.audience.years }
+  by_move = changes_between(db, seen, Bookmark { ..seen, audience: moved_to }) else copy found
+  own_cause: Cause = if moved_to == seen.audience { :service } else { :details }
+  found.map(change => {
+    is_revision = revised.has(change.id) and not by_move.any(it => it.id == change.id)
+    Flag { change, cause: if is_revision { :revision } else { own_cause } }
   })
+}
+
+// The ids of the topics that each edition after `since` changed for them, with the service that
+// they had on its day.
+fn revised_topics(db: State, since: Int, current: Bookmark, started_on: Date) -> Set<Text> {
+  var ids = Set<Text>()
+  for edition in since + 1..=current.edition {
+    day = db.editions.read(edition, it => time.date(it.published_at))
+      else panic("no edition is removed")
+    audience = Audience { ..current.audience, years: service.years(started_on, day) }
+    previous = Bookmark { edition: edition - 1, audience }
+    for change in changes_between(db, previous, Bookmark { edition, audience }) else [] {
+      ids.add(change.id)
+    }
+  }
+
+  ids
+}
+
+// Returns none unless both have a version.
+fn changes_between(db: State, from: Bookmark, to: Bookmark) -> List<Change>? {
+  changes.between(
+    try db.version_in(from.edition, from.audience),
+    try db.version_in(to.edition, to.audience),
+  )
 }
 
 // Someone's first version has no flags, so their bookmark starts there.

@@ -99,6 +99,36 @@ test "an anniversary or a move isn't mistaken for a revision" {
   })
 }
 
+test "a new passage for longer service is a revision only for those who had reached it" {
+  play(() => {
+    owner = owner_of_first_edition()
+    (ann, _) = hired("ann", "Berlin", "Full-time", "2026-03-02")
+    (bo, _) = hired("bo", "Berlin", "Full-time", "2026-03-03")
+    wait(16h)
+
+    // Ann has had her first anniversary, and Bo's is tomorrow.
+    topic = topic_called(owner, "Speaking up")
+    owner.send(Server.passages.remove(topic.id, Seen.of(topic.passages[0])))
+    write(owner, topic.id, topic.passages[0].text, conditions: Conditions { under_years: 1 })
+    write(owner, topic.id, "Tell anyone.", conditions: Conditions { min_years: 1 })
+    publish_draft(owner)
+    expect flagged(bo).is_empty()
+    wait(24h)
+    expect flagged(ann) == ["Speaking up: revision"] and flagged(bo) == ["Speaking up: service"]
+  })
+}
+
+test "a revision to another location isn't flagged as one when someone moves there" {
+  play(() => {
+    owner = owner_of_first_edition()
+    (ann, id) = hired("ann", "London", "Fixed-term", "2020-01-01")
+    revise(owner, "Annual leave", 2, "You have 31 days.")
+    publish_draft(owner)
+    change_employment(owner, id, employment_at("Berlin", "Fixed-term", "2020-01-01"))
+    expect flagged(ann) == ["Annual leave: details", "Expenses: details"]
+  })
+}
+
 test "nothing is flagged if a revision keeps someone's text the same across their anniversary" {
   play(() => {
     owner = owner_of_first_edition()

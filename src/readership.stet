@@ -19,7 +19,7 @@ pub fn standing(db: State, user: User, id: Str, today: Date) -> Standing {
   employee = access.employee(db, user, id) else return :no_details
   if db.latest_edition() == 0 { return :unpublished }
   current = flags.place_on(db, employee.employment, today) else return :not_covered
-  :unread(flags.between(db, access.bookmark(db, user, id) else current, current).size)
+  :unread(flags.unread(db, access.bookmark(db, user, id) else current, current).size)
 }
 
 // What publishing the draft today would do. It leaves out disabled accounts.

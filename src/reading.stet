@@ -49,7 +49,7 @@ pub fn reader_on(db: State, user: User, today: Date) -> Reader {
 }
 
 fn own_handbook(db: State, user: User, today: Date) -> OwnHandbook {
-  Reader { audience, sections, .. } = reader_on(db, user, today) catch Obstacle(obstacle) {
+  Reader { audience, started_on, sections } = reader_on(db, user, today) catch Obstacle(obstacle) {
     return :waiting(obstacle)
   }
 
@@ -60,19 +60,19 @@ fn own_handbook(db: State, user: User, today: Date) -> OwnHandbook {
     years: audience.years,
   }
 
-  unread = own_flags(db, user, Bookmark { edition, audience })
+  unread = own_flags(db, user, Bookmark { edition, audience }, started_on)
   :ready(OwnVersion { profile, edition, sections, flags: unread })
 }
 
-fn own_flags(db: State, user: User, current: Bookmark) -> List<Flag> {
-  flags.between(db, access.bookmark(db, user, user.id) else current, current)
+fn own_flags(db: State, user: User, current: Bookmark, started_on: Date) -> List<Flag> {
+  flags.with_causes(db, access.bookmark(db, user, user.id) else current, current, started_on)
 }
 
 // `seen` has the flags that they were shown, so one that has come since can't be cleared unread.
 export mutation mark_read(user: User, edit db: State, edit tx: Tx, seen: Seen<List<Flag>>) {
   employee = access.employee(db, user, user.id) else return
   current = flags.place_on(db, employee.employment, time.date(tx.now)) else return
-  unread = own_flags(db, user, current)
+  unread = own_flags(db, user, current, employee.employment.started_on)
   if unread.is_empty() { return }
   seen.check_unchanged(unread, message: "Your handbook has changed again. Have another look first.")
   access.move_own_bookmark(edit db, tx, current)
