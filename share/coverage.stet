@@ -28,7 +28,9 @@ pub spec fn gives_everyone_one(topic: Topic, company: Company) -> Bool {
   every location in company.locations {
     every contract in company.contracts {
       every years: Int {
-        years < 0 or topic.count_for(location.id, contract.id, years) == 1
+        years < 0
+          or topic.passages.count(it => it.conditions.includes(location.id, contract.id, years))
+            == 1
       }
     }
   }
@@ -71,7 +73,9 @@ proof fn band_start_decides(topic: Topic, location: Str, contract: Str, years: I
 // A handbook that's for nobody, or says nothing, would pass the brief's rule, so it's refused too.
 pub fn is_publishable(draft: Handbook) -> Bool {
   claim result
-    == (not draft.lacks_basics()
+    == (draft.topics.size > 0
+      and draft.company.locations.size > 0
+      and draft.company.contracts.size > 0
       and every topic in draft.topics { gives_everyone_one(topic, draft.company) })
 
   not draft.lacks_basics() and draft.topics.all(topic => is_covered(topic, draft.company))

@@ -33,7 +33,9 @@ pub fn version_for(book: Handbook, audience: Audience) -> List<Section>? {
 
   // A handbook that could be published leaves nobody out.
   claim if coverage.is_publishable(book) and audience.years >= 0 {
-    (result is not none) == book.company.has(audience.location, audience.contract)
+    (result is not none)
+      == ((any it in book.company.locations { it.id == audience.location })
+        and (any it in book.company.contracts { it.id == audience.contract }))
   }
 
   if not book.company.has(audience.location, audience.contract) { return none }

@@ -1,5 +1,6 @@
 // Length of service. Someone who started on February 29 has their anniversary on March 1 in the
 // years that have no such day.
+import time
 import time { Date }
 import ../share/employment { Employment }
 import ../share/handbook { Audience }
@@ -18,6 +19,14 @@ pub fn years(started_on: Date, today: Date) -> Int {
 
 // The day on which they've served `count` years. It's none after the year 9999.
 pub fn anniversary(started_on: Date, count: Int) -> Date? {
+  claim (result is not none) == (0 <= started_on.year + count <= 9999)
+  claim if result is some(day) {
+    day.year == started_on.year + count
+      and ((day.month, day.day) == (started_on.month, started_on.day)
+        or (time.days_in_month(day.year, started_on.month) < started_on.day
+          and (day.month, day.day) == (3, 1)))
+  }
+
   year = started_on.year + count
   Date.of(year, started_on.month, started_on.day) else Date.of(year, 3, 1)
 }

@@ -51,6 +51,11 @@ pub fn State.company(self) -> Company {
 }
 
 fn categories_in(names: store.Table<Text, CategoryName>) -> List<Category> {
+  // The rule about editions and the code that publishes both rely on this to leave none out.
+  claim every id: Text {
+    names.row(id) is none or any it in result { it.id == id }
+  }
+
   names.all().to_list().map(((id, name)) => Category { id, name })
 }
 
