@@ -45,7 +45,9 @@ pub data Person {
 
 export query list(staff: Staff, now: Now) -> List<Person> {
   (db, user, today) = (database.state(), User.of_staff(staff), time.date(now))
-  database.members().list().items.map(member => {
+
+  // The accounts are read just after `db`, so they may have someone who was invited in between.
+  database.members().list().items.filter(member => db.names.has(member.id)).map(member => {
     details = employees.details_of(db, user, member.id)
     Person {
       id: member.id,

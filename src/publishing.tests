@@ -95,6 +95,28 @@ test "two owners who publish at once make one edition" {
   })
 }
 
+test "a passage that's deleted just as the owner publishes never leaves a gap in the edition" {
+  play(() => {
+    owner = owner_of_sample()
+    mend_sample(owner)
+    (wen, _) = invited("wen", :writer)
+    topic = topic_called(wen, "Working hours")
+    (reviewed, call) = (owner.send(Server.topics.draft()), publishing_now(owner))
+    deleting = Server.passages.remove(topic.id, Seen.of(topic.passages[0]))
+    simulate(only: [], () => {
+      replies = tasks.map_index(2, i => if i == 0 {
+        owner.post_call(call)
+      } else {
+        wen.post_call(deleting)
+      })
+
+      expected: Handbook? = if replies[0].status() == 200 { copy reviewed } else { none }
+      expect owner.send(Server.publishing.review()).published == expected
+      expect topic_called(wen, "Working hours").passages.size == 1
+    })
+  })
+}
+
 test "an edition is published once, even if the server crashes or its disk fails" {
   play(() => {
     owner = owner_of_sample()
@@ -151,6 +173,16 @@ test "the review shows just the passages that have changed" with test_tabs {
     expect tab.texts(css("{leave} del")) == ["18"] and tab.texts(css("{leave} ins")) == ["19"]
     expect tab.has_text(css(leave), "Austin · Any contract · 3 to under 5 years")
     expect not tab.has_text(css(leave), "London")
+  })
+}
+
+test "the review says so if passages were only written again" with test_tabs {
+  play(() => {
+    owner = owner_of_first_edition()
+    topic = topic_called(owner, "Speaking up")
+    owner.send(Server.passages.remove(topic.id, Seen.of(topic.passages[0])))
+    write(owner, topic.id, topic.passages[0].text)
+    expect owner.open_tab("/publish").has_text(css("main"), "with the same words and conditions")
   })
 }
 

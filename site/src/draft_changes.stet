@@ -5,26 +5,31 @@ import ../../share/handbook { Handbook, Passage }
 import ../../share/wording
 import ./text_diff { TextDiff, paragraph, paragraphs }
 
-pub view DraftChanges(published: Handbook, draft: Handbook) {
-  live dropped = published.topics.filter(topic => not draft.topics.any(it => it.id == topic.id))
+data Part { title: Text, before: List<Paragraph>, after: List<Paragraph> }
 
-  <Part title="Outline" before={outline(published)} after={outline(draft)}/>
-  for topic in draft.topics + @dropped {
-    <Part
-      title={topic.title}
-      before={changed_passages(topic.id, published, draft)}
-      after={changed_passages(topic.id, draft, published)}
-    />
+pub view DraftChanges(published: Handbook, draft: Handbook) {
+  live changed = parts(published, draft).filter(part => part.before != part.after)
+
+  if @changed.is_empty() {
+    <p class="empty">"Some passages were written again, but with the same words and conditions."</p>
+  }
+  for i, part in @changed key i {
+    <article class="card draft-change">
+      <h3>{part.title}</h3>
+      <TextDiff before={part.before} after={part.after}/>
+    </article>
   }
 }
 
-view Part(title: Str, before: [Paragraph], after: [Paragraph]) {
-  if before != after {
-    <article class="card draft-change">
-      <h3>{title}</h3>
-      <TextDiff before={before} after={after}/>
-    </article>
-  }
+fn parts(published: Handbook, draft: Handbook) -> List<Part> {
+  dropped = published.topics.filter(topic => not draft.topics.any(it => it.id == topic.id))
+  topics = (draft.topics + dropped).map(topic => Part {
+    title: topic.title,
+    before: changed_passages(topic.id, published, draft),
+    after: changed_passages(topic.id, draft, published),
+  })
+
+  [Part { title: "Outline", before: outline(published), after: outline(draft) }] + topics
 }
 
 fn outline(book: Handbook) -> List<Paragraph> {
