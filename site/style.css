@@ -16,6 +16,7 @@
 .doorway { max-width: 28rem; padding-top: 10vh }
 .doorway > hgroup { display: grid; justify-items: center; gap: .25rem }
 .doorway > hgroup svg { width: 3rem; height: 3rem; color: var(--primary-text) }
+.doorway > .muted { text-align: center }
 .doorway .wordmark { font: 600 2rem var(--font-book); color: var(--foreground) }
 
 .sign-in { width: 100%; max-width: 24rem; margin-inline: auto }
@@ -54,7 +55,7 @@ h1 + .audience { margin-top: .5rem; color: var(--muted-foreground) }
 }
 .letter { display: inline-grid; flex: none; place-items: center; min-width: 1.75rem; height: 1.75rem; border-radius: .4rem; font-weight: 700 }
 
-.passages { display: grid; grid-template-columns: repeat(auto-fill, minmax(min(26rem, 100%), 1fr)); gap: 1rem }
+.card-grid { display: grid; grid-template-columns: repeat(auto-fill, minmax(min(26rem, 100%), 1fr)); gap: 1rem }
 .passage { display: grid; align-content: start; gap: .75rem }
 .passage > header { display: flex; align-items: center; gap: .25rem; margin: 0 }
 .passage > header .audience { flex: 1; margin-inline-start: .5rem }
@@ -70,8 +71,7 @@ h1 + .audience { margin-top: .5rem; color: var(--muted-foreground) }
 }
 
 /* The coverage map. A problem has a pattern as well as a color. */
-.coverage table { table-layout: fixed }
-.career { display: flex; gap: 2px; width: 100%; min-width: 12rem }
+.career { display: flex; gap: 2px; width: 100%; min-width: 8rem }
 .stretch { display: grid; flex-basis: 0; justify-items: center; min-width: max-content; padding: .3rem .4rem; border-radius: .3rem; line-height: 1.2 }
 .stretch small { font-size: .75rem; color: inherit }
 .gap { --tone: light-dark(#b3261e, #ff9d94) }
@@ -83,7 +83,7 @@ h1 + .audience { margin-top: .5rem; color: var(--muted-foreground) }
 }
 
 .verdict { --gap: .25rem; justify-content: end }
-.problem { display: grid; gap: .5rem; padding: .9rem 1rem; border-color: color-mix(in srgb, var(--tone) 45%, transparent) }
+.problem { display: grid; align-content: start; gap: .5rem; padding: .9rem 1rem; border-color: color-mix(in srgb, var(--tone) 45%, transparent) }
 .problem h3 { font: 600 1rem var(--font-sans); color: var(--tone) }
 
 .person { display: flex; align-items: center; gap: .6rem; text-align: start }
@@ -153,6 +153,7 @@ h1 + .audience { margin-top: .5rem; color: var(--muted-foreground) }
 .impact ul { margin: 0; padding-inline-start: 1.25em; list-style: disc }
 
 @media (max-width: 45rem) {
+  .career { flex-wrap: wrap }
   nav a:has(.count) { position: relative }
   .count { position: absolute; top: .25rem; inset-inline-start: calc(50% + .5rem) }
 }

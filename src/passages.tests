@@ -186,3 +186,18 @@ test "a passage is added once, whatever the network does" with test_tabs {
     expect tab.value("Text") == ""
   })
 }
+
+test "typing is kept through a reload, and dropped by Cancel" with test_tabs {
+  play(() => {
+    owner = signed_in("owner")
+    leave = owner.send(Server.topics.add("Leave"))
+    tab = owner.open_tab("/draft/{leave}/new")
+    tab.type("Text", "25 days")
+    scenarios.wait(5s)
+    tab.reload()
+    expect tab.value("Text") == "25 days"
+    tab.click("Cancel")
+    tab.click("Add a passage")
+    expect tab.value("Text") == "" and passages_of(owner, leave).is_empty()
+  })
+}

@@ -2,7 +2,7 @@
 // import that file here.
 import calls { CallError }
 import site
-import ./layout { Doorway }
+import ./layout { Cover, Doorway }
 import ./account_screen
 import ./anniversary_screen
 import ./company_screen
@@ -24,7 +24,10 @@ const config = site.Config {}
 view ErrorPage(error: CallError) at else in Doorway {
   // If a session has just ended, the layout is already offering a sign-in.
   if error.kind is :signed_out and not Server.session_ended {
-    <SignInForm/>
+    <Cover>
+      <SignInForm/>
+      <p class="muted">"If you have no account yet, ask the handbook's owner to invite you."</p>
+    </Cover>
   } else {
     <h1>{error.message}</h1>
     <a href="/">"Go to your handbook"</a>

@@ -70,7 +70,10 @@ view TopicList(all_topics: [Topic], lists: Company) {
   live shown =
     with_moves(all_topics, Server.topics.move.pending.map(it => (it.args.id, it.args.before)))
 
-  if @shown.is_empty() { <p class="empty">"There are no topics yet."</p> }
+  if @shown.is_empty() {
+    <p class="empty">"There are no topics yet."</p>
+    return
+  }
   <Sortable
     items={@shown}
     id={topic => topic.id}

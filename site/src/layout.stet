@@ -26,7 +26,10 @@ pub view Layout(children: view()) {
 }
 
 // Goes around the screens that a visitor can reach.
-pub view Doorway(children: view()) in Layout {
+pub view Doorway(children: view()) in Layout { <Cover>children()</Cover> }
+
+// The app's name, above a small form or a message.
+pub view Cover(children: view()) {
   <main class="flow narrow doorway">
     <hgroup>
       <Icon name={icons.book_open_text}/>

@@ -41,16 +41,18 @@ view TopicScreen(id: Text) at "/draft/{id}" in Shell {
       <ProblemBadges found={@found} lists={@page.company}/>
     </header>
     <CoverageMap topic={@topic} lists={@page.company}/>
-    for i, problem in @found key i {
-      <ProblemCard topic={@topic} problem={problem} lists={@page.company}/>
-    }
+    <div class="card-grid">
+      for i, problem in @found key i {
+        <ProblemCard topic={@topic} problem={problem} lists={@page.company}/>
+      }
+    </div>
   </section>
   <section>
     <h2>"Passages"</h2>
     if @topic.passages.is_empty() {
       <p class="empty">"There are no passages yet. Write one for each group that needs its own."</p>
     }
-    <div class="passages">
+    <div class="card-grid">
       for place, passage in @topic.passages {
         <PassageCard topic_id={id} place={place} passage={passage} lists={@page.company}/>
       }
