@@ -69,6 +69,10 @@ test "a location can't be removed while someone works there, or given once it's 
     expect owner.send(removing) fails e
       and e.message == "Leeds is ann's location. Change their details first."
 
+    full_time = copy owner.send(Server.categories.list()).contracts[0]
+    expect owner.send(Server.categories.remove(:contract, Seen.of(full_time))) fails e
+      and e.message == "Full-time is ann's contract type. Change their details first."
+
     change_employment(owner, id, none)
     owner.send(removing)
     expect change_employment(owner, id, in_leeds) fails e

@@ -167,6 +167,16 @@ test "someone whose contract type is new gets their first version with no flags"
   })
 }
 
+test "someone whose details are cleared and recorded again starts afresh" {
+  play(() => {
+    owner = owner_of_first_edition()
+    (ann, id) = hired("ann", "Berlin", "Full-time", "2020-01-01")
+    change_employment(owner, id, none)
+    change_employment(owner, id, employment_at("London", "Part-time", "2027-01-01"))
+    expect flagged(ann).is_empty()
+  })
+}
+
 test "an open page shows a new edition's changes, which the employee marks as read" with test_tabs {
   play(() => {
     owner = owner_of_first_edition()
@@ -185,6 +195,7 @@ test "an open page shows a new edition's changes, which the employee marks as re
     expect tab.texts(css("article:first-child del")) == ["18"]
     expect tab.texts(css("article:first-child ins")) == ["19"]
 
+    expect tab.is_visible("Edition 2")
     tab.click("Show changes")
     expect tab.is_visible("You have 19 days.")
     tab.click("Mark as read")

@@ -72,9 +72,10 @@ test "nothing is published that was saved after the owner looked" {
     owner = owner_of_sample()
     mend_sample(owner)
     as_reviewed = publishing_now(owner)
-    match each(0..3) {
+    match each(0..4) {
       0 => revise(invited("wen", :writer).0, "Speaking up", 0, "Don't.")
       1 => owner.send(Server.topics.move(topic_called(owner, "Annual leave").id, none))
+      2 => owner.send(Server.categories.add(:location, "Oslo"))
       else => owner.send(Server.categories.add(:contract, "Seasonal"))
     }
 
@@ -224,10 +225,15 @@ test "a writer reads an earlier edition as it was" with test_tabs {
     revise(owner, "Annual leave", 2, "You have 31 days.")
     publish_draft(owner)
     tab = owner.open_tab("/publish")
+    expect tab.texts(css(".editions a")) == ["Edition 2", "Edition 1"]
+    expect tab.texts(css(".editions li:has(.badge) a")) == ["Edition 2"]
     tab.click("Edition 1")
     tab.type("Location", owner.send(Server.topics.draft()).company.locations[1].id)
     expect tab.has_text(css(".pages"), "You have 30 days")
     tab.type("Version", "2")
     expect tab.is_visible("You have 31 days.")
+    tab.type("Contract", owner.send(Server.topics.draft()).company.contracts[1].id)
+    expect tab.is_visible("You have 31 days.")
+      and tab.has_text(css(".pages"), "Your days and hours")
   })
 }

@@ -2,8 +2,9 @@ import test_tabs { css, role }
 import server/scenarios { TestClient, anonymous, kill, start }
 import ./main { play }
 import ./people { invited }
-import ./sample { owner_of_sample }
+import ./sample { owner_of_sample, topic_called }
 import ./categories
+import ./passages
 
 with scenarios
 
@@ -112,6 +113,10 @@ test "a topic's map shows each career, for each location and contract" with test
     expect tab.texts(css(".coverage tr > :last-child .stretch"))
       == ["A 0–1", "B 2+", "C 0+", "D 0–2", "None 3–4", "E 5+"]
     expect tab.count(css(".stretch.gap")) == 3
+
+    // The bands begin at 0, 2, 3 and 5 years, so B spans three of them and A only one.
+    widths = tab.bounding_boxes(css(".coverage tr > :last-child .stretch")).map(it => it.width)
+    expect widths[1] > 2.0 * widths[0]
   })
 }
 
@@ -149,5 +154,20 @@ test "a new location shows up as a gap wherever passages name the others" with t
     expect tab.texts(css(".topics .verdict .badge"))
       == ["2 gaps", "Covered", "1 gap", "1 contradiction", "Covered", "Covered"]
     expect tab.is_visible("Full-time or Part-time")
+  })
+}
+
+test "the form for a gap has just that gap's locations and contracts" with test_tabs {
+  play(() => {
+    owner = owner_of_sample()
+    expenses = topic_called(owner, "Expenses")
+    owner.send(Server.passages.remove(expenses.id, Seen.of(expenses.passages[3])))
+    tab = owner.open_tab("/draft/{expenses.id}")
+    tab.click("Write their passage")
+    tab.type("Text", "Ask first.")
+    tab.click("Save to the draft")
+    expect tab.texts(css(".passage:last-child .audience li"))
+      == ["London or Austin", "Fixed-term", "Any service"]
+    expect tab.texts(css(".verdict")) == ["Covered"]
   })
 }
