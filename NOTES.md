@@ -16,7 +16,7 @@ The brief is silent on these. Each says what the app does today.
 - An **employee** reads their own version of the latest edition, previews their next anniversary, and marks their own changes as read.
 - A **writer** also reads and edits the draft, sees its gaps and contradictions, and reads the draft or any edition as any audience.
 - An **owner** also keeps the lists of locations and contract types, invites people, records their details and publishes.
-- Employees never see drafts, or the passages that are for other people.
+- Employees never see drafts, or the passages for another location or contract. The only other passages that they see are those that they've had, or will get at their next anniversary.
 - Only the person and the owners see someone's location, contract and start date. Only an owner can change them.
 
 ### Publishing
@@ -27,10 +27,23 @@ The brief is silent on these. Each says what the app does today.
 
 ### Reading
 - An employee gets the passages for their location, their contract and their whole years of service today.
-- A topic is flagged for someone only when its text differs from what they last read, and then it always is.
+- A topic is flagged for someone only when its text differs from what they last marked as read, or else from their first version, and then it always is.
+- A change is called a revision only if an edition changed their own text on the day that it came out.
 - Nobody else can mark someone's changes as read, and nobody marks a change as read that they weren't shown.
 - The anniversary preview shows what the latest edition will give them on that day.
 
 ### Editing
-- Nobody's save silently undoes someone else's.
+- Saving a form never silently undoes someone else's save, and nobody deletes a passage, a topic or a location that has changed since they saw it.
 - A location or a contract type can't be removed while a person or a draft passage has it.
+
+## Other rules
+- A passage can be for any location, only some, or all but some, and the same for contract types. So a new location gets the passages that don't list theirs one by one.
+- A condition names up to 60 years of service. "At least 2, and under 5" ends the day before the fifth anniversary.
+- Someone who started on February 29 has their anniversary on March 1 in other years. Someone who hasn't started yet reads the handbook for their first year.
+- A draft with no topic, no location or no contract type can't be published, and nor can one that's the same as the latest edition.
+- A passage is plain text of up to 10,000 characters. Each line is a paragraph, or a bullet if it begins with "- ". Extra spaces and blank lines are dropped, so they never flag a change.
+- A revision that's taken back before someone marks it as read is no longer flagged. A topic that's new or has gone is flagged for everyone.
+- Clearing someone's details clears their flags too. A disabled account keeps its details.
+- Two topics, two locations or two contract types can't share a name, whatever its case.
+- Locations and contract types aren't part of the draft, so employees see a new name for theirs at once.
+- An owner can see whether each person has unread changes. An edition's note is only for writers and owners.
