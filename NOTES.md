@@ -16,7 +16,7 @@ The brief is silent on these. Each says what the app does today.
 - An **employee** reads their own version of the latest edition, previews their next anniversary, and marks their own changes as read.
 - A **writer** also reads and edits the draft, sees its gaps and contradictions, and reads the draft or any edition as any audience.
 - An **owner** also keeps the lists of locations and contract types, invites people, records their details and publishes.
-- Employees never see drafts, or the passages for another location or contract. The only other passages that they see are those that they've had, or will get at their next anniversary.
+- Employees never see drafts. They see only their own passages: today's, earlier ones that have since changed, and those for their next anniversary.
 - Only the person and the owners see someone's location, contract and start date. Only an owner can change them.
 
 ### Publishing
