@@ -1,9 +1,13 @@
-import ./handbook { Conditions, Mode, Scope, all_but, only, small_company, topic_with }
+import ./handbook {
+  Conditions, Mode, Scope, Years, all_but, max_years, only, small_company, topic_with,
+}
 
-// Small numbers and real names, so that generated passages often meet, overlap and leave gaps.
-type FewYears = Int where 0 <= it <= 5
+// A topic's passages share six numbers of years, which may be any that a condition can name. With
+// those and real names, generated passages often meet, overlap and leave gaps.
+type Marks = [Years; 6]
+type Mark = Int where 0 <= it < 6
 data DrawnScope { mode: Mode, has: (Bool, Bool, Bool) }
-data Drawn { locations: DrawnScope, contracts: DrawnScope, from: FewYears, under: FewYears? }
+data Drawn { locations: DrawnScope, contracts: DrawnScope, from: Mark?, under: Mark? }
 
 fn DrawnScope.among(self, categories: [Category]) -> Scope {
   var scope = Scope { mode: @mode }
@@ -14,12 +18,12 @@ fn DrawnScope.among(self, categories: [Category]) -> Scope {
   scope
 }
 
-fn Drawn.conditions(self) -> Conditions {
+fn Drawn.conditions(self, marks: Marks) -> Conditions {
   Conditions {
     locations: @locations.among(small_company().locations),
     contracts: @contracts.among(small_company().contracts),
-    min_years: @from,
-    under_years: @under,
+    min_years: @from.map(mark => marks[mark]) else 0,
+    under_years: @under.map(mark => marks[mark]),
   }
 }
 
@@ -32,13 +36,14 @@ fn Problem.has(self, location: Category, contract: Category, years: Int) -> Bool
 
 test "everyone with no passage or several is in one group, and nobody else is in any" (
   drawn: List<Drawn>,
+  marks: Marks,
 ) {
-  (topic, lists) = (topic_with(drawn.map(it => it.conditions())), small_company())
+  (topic, lists) = (topic_with(drawn.map(it => it.conditions(marks))), small_company())
   found = find(topic, lists)
   expect found.is_empty() == coverage.is_covered(topic, lists)
   for location in lists.locations {
     for contract in lists.contracts {
-      for years in [0, 1, 2, 3, 4, 5, 6, 99] {
+      for years in 0..100 {
         theirs =
           topic.passages.filter(it => it.conditions.includes(location.id, contract.id, years))
         groups = found.filter(problem => problem.has(location, contract, years))
@@ -51,13 +56,35 @@ test "everyone with no passage or several is in one group, and nobody else is in
   }
 }
 
-test "a group's example really has its problem" (drawn: List<Drawn>) {
-  topic = topic_with(drawn.map(it => it.conditions()))
+test "a group's example really has its problem" (drawn: List<Drawn>, marks: Marks) {
+  topic = topic_with(drawn.map(it => it.conditions(marks)))
   for problem in find(topic, small_company()) {
     Audience { location, contract, years } = problem.example()
     expect topic.count_for(location, contract, years) == problem.stretch.passages.size
     expect problem.stretch.passages.size != 1
   }
+}
+
+test "a gap or a contradiction of one year is found, at any length of service" {
+  for years in 1..max_years {
+    one_year = Service { from: years, under: years + 1 }
+    expect faults_of([Conditions { under_years: years }, Conditions { min_years: years + 1 }])
+      == [Stretch { service: one_year, passages: [] }]
+    expect faults_of([Conditions { under_years: years + 1 }, Conditions { min_years: years }])
+      == [Stretch { service: one_year, passages: [0, 1] }]
+  }
+}
+
+test "a problem that begins in the last year that a condition can name has no end" {
+  from_then = Service { from: 60, under: none }
+  expect faults_of([Conditions { under_years: 60 }])
+    == [Stretch { service: from_then, passages: [] }]
+  expect faults_of([Conditions {}, Conditions { min_years: 60 }])
+    == [Stretch { service: from_then, passages: [0, 1] }]
+}
+
+fn faults_of(all_conditions: [Conditions]) -> List<Stretch> {
+  find(topic_with(all_conditions), small_company()).map(it => it.stretch)
 }
 
 test "a boundary that's for other people doesn't split a group" {
