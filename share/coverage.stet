@@ -4,7 +4,7 @@ import ./company { Company }
 import ./handbook { Handbook, Topic, max_years }
 
 // A band is a stretch of service in which none of a topic's passages begins or ends.
-fn starts_band(topic: Topic, years: Int) -> Bool {
+pub fn starts_band(topic: Topic, years: Int) -> Bool {
   years == 0
     or topic.passages.any(
       it => it.conditions.min_years == years or it.conditions.under_years == years
@@ -13,7 +13,7 @@ fn starts_band(topic: Topic, years: Int) -> Bool {
 
 // The first year of each band, in order.
 pub fn band_starts(topic: Topic) -> List<Int> {
-  claim every years: Int { result.has(years) == starts_band(topic, years) }
+  claim are_band_starts(result, topic)
 
   var starts = List<Int>()
   for years in 0..=max_years {
@@ -21,6 +21,13 @@ pub fn band_starts(topic: Topic) -> List<Int> {
   }
 
   starts
+}
+
+pub spec fn are_band_starts(starts: [Int], topic: Topic) -> Bool {
+  (every years: Int { starts.has(years) == starts_band(topic, years) })
+    and every later in 0..starts.size {
+      every earlier in 0..later { starts[earlier] < starts[later] }
+    }
 }
 
 // The brief's rule, for one topic.

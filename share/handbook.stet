@@ -66,12 +66,23 @@ pub fn Topic.count_for(self, location: Str, contract: Str, years: Int) -> Int {
 
 // Where those passages are in the topic.
 pub fn Topic.places_for(self, location: Str, contract: Str, years: Int) -> List<Int> {
+  claim @gives(result, location, contract, years)
+
   var places = List<Int>()
   for place, passage in @passages {
     if passage.conditions.includes(location, contract, years) { places.push(place) }
   }
 
   places
+}
+
+// Whether these people get the passages at `places`, and no others.
+pub spec fn Topic.gives(self, places: [Int], location: Str, contract: Str, years: Int) -> Bool {
+  places.size == @passages.count(it => it.conditions.includes(location, contract, years))
+    and (every place in places { 0 <= place < @passages.size })
+    and every place, passage in @passages {
+      places.has(place) == passage.conditions.includes(location, contract, years)
+    }
 }
 
 // The ids of the locations or the contract types that its passages name.

@@ -30,7 +30,7 @@ pub view CoverageMap(topic: Topic, lists: Company) {
         {row.location}
       } else {
         <div class="career">
-          for stretch in problems.career(topic, @starts, row.id, field) key stretch.service.from {
+          for stretch in problems.career(topic, row.id, field) key stretch.service.from {
             <StretchBar stretch={stretch} starts={@starts}/>
           }
         </div>
