@@ -6,6 +6,7 @@ import server/private_rows { Private }
 import ../share/handbook { Handbook }
 import ./roles
 import ./roles { Role }
+import ./state
 import ./state { Bookmark, DraftTopic, Edition, Employee, State }
 
 // What someone may do besides reading their own handbook.
@@ -40,6 +41,7 @@ const writers = "writers"
 // This is the only way to look inside the draft (see main.stet).
 pub fn open_draft(user: User, stored: Private<DraftTopic>) -> DraftTopic {
   claim if succeeds { user.role >= Role.writer.rank() }
+  claim if succeeds { result == state.inside(stored) }
 
   permit(user.role, :write)
   stored.read(private_rows.read_as(writers)) else panic("the draft belongs to the writers")
@@ -52,8 +54,12 @@ pub fn draft_topic(db: State, user: User, id: Str) -> DraftTopic {
 
 // They're in the handbook's order.
 pub fn draft_topics(db: State, user: User) -> List<DraftTopic> {
+  claim if succeeds {
+    result == state.in_order(db.draft.all().values().map(stored => state.inside(stored)))
+  }
+
   permit(user.role, :write)
-  db.draft.all().values().map(stored => open_draft(user, stored)).sorted_by(it => it.position)
+  state.in_order(db.draft.all().values().map(stored => open_draft(user, stored)))
 }
 
 pub fn draft(db: State, user: User) -> Handbook {

@@ -29,6 +29,10 @@ export mutation publish(
   seen: Seen<Int>,
   note: EditionNote,
 ) -> Int {
+  claim if succeeds {
+    seen.value == old db.draft_revision and result == db.latest_edition()
+  }
+
   access.permit(tx.role, :manage)
   seen.check_unchanged(db.draft_revision, message: changed_meanwhile)
   draft = access.draft(db, user)

@@ -62,6 +62,28 @@ fn categories_in(names: store.Table<Text, CategoryName>) -> List<Category> {
 // The newest edition's number, which is 0 until there is one.
 pub fn State.latest_edition(self) -> Int { @editions.size() }
 
+// `latest_edition` relies on this.
+pub spec fn State.has_numbered_editions(self) -> Bool {
+  every number: Int {
+    (@editions.row(number) is not none) == (1 <= number <= @latest_edition())
+  }
+}
+
+pub proof fn new_state_is_valid() { claim State {}.has_numbered_editions() }
+
+// What's in a private row. Only claims can call this.
+pub spec fn inside<T>(stored: Private<T>) -> T {
+  stored.read(private_rows.read_as(stored.owner)) else never
+}
+
+pub fn in_order(saved: [DraftTopic]) -> List<DraftTopic> {
+  // The rule about editions and the code that publishes both rely on this.
+  claim is_permutation(result, saved)
+  claim every i in 1..result.size { result[i - 1].position <= result[i].position }
+
+  saved.sorted_by(it => it.position)
+}
+
 // What one audience reads in an edition.
 pub fn State.version_in(self, edition: Int, audience: Audience) -> List<Section>? {
   try @editions.read(edition, saved => versions.version_for(saved.handbook, audience))
@@ -146,11 +168,26 @@ pub State is saved_state.Stored {
     kept_coverage =
       tx.keeps_rule("an edition gives everyone exactly one passage on each topic", covers_everyone)
     proved require kept_coverage
+
+    // It's the draft from before this change, so nothing can be slipped in as it's published.
+    is_the_draft = editions.all_new_values(
+      before.editions,
+      edition => edition.handbook.topics,
+      topics => {
+        rows = before.draft.all().values().map(stored => {
+          copy (stored.read(private_rows.read_as(stored.owner)) else panic("its owner can read it"))
+        })
+
+        topics == in_order(rows).map(it => it.topic)
+      },
+    )
+    kept_topics = tx.keeps_rule("an edition has just the draft's topics, in order", is_the_draft)
+    proved require kept_topics
   }
 
   // These run after every change too, and on the saved rows when a new release starts.
   fn invariants(before: State, after: State, edit checks: saved_state.Checks) {
-    State { locations, contracts, draft, employees, .. } = after
+    State { locations, contracts, draft, employees, editions, .. } = after
     none_removed = locations.all_changes(before.locations, (id, _, _) => locations.has(id))
       and contracts.all_changes(before.contracts, (id, _, _) => contracts.has(id))
 
@@ -176,6 +213,19 @@ pub State is saved_state.Stored {
     })
 
     checks.guard_rule("everyone's location and contract type exist", people_fit)
+
+    latest = after.latest_edition()
+    is_numbered = before.latest_edition() <= latest
+      and editions.all_changes(
+        before.editions,
+        (number, earlier, _) => earlier is none and 1 <= number <= latest,
+      )
+      and every number in before.latest_edition() + 1..=latest { editions.has(number) }
+    kept_numbers = checks.keeps_rule("editions are numbered from 1, with none skipped", is_numbered)
+    proved require kept_numbers
+    proved require if before.has_numbered_editions() and checks.have_passed() {
+      after.has_numbered_editions()
+    }
   }
 }
 

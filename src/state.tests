@@ -39,11 +39,14 @@ fn draft_topic(conditions: Conditions) -> Private<DraftTopic> {
 
 // Returns whether the rules let someone make this edit to the sample.
 fn is_allowed(role: Role, user_id: Str = "someone", make_edit: fn(edit State)) -> Bool {
-  before = sample_state()
+  rule_broken_in(sample_state(), role, user_id, make_edit) is none
+}
+
+fn rule_broken_in(before: State, role: Role, user_id: Str, make_edit: fn(edit State)) -> Text? {
   var after = copy before, tx = saved_state.fake_tx(user_id, Moment.epoch(), role.rank())
   make_edit(edit after)
   saved_state.run_rules(before, after, edit tx)
-  tx.broken_rule is none
+  tx.broken_rule.map(name => "{name}")
 }
 
 test "only an owner can set someone else's name" {
@@ -86,12 +89,40 @@ test "everyone's location and contract type exist" {
   expect not is_allowed(:owner, db => db.employees.put("ann", employee_in("unknown")))
 }
 
+// The sample, with a draft that has just these topics. They're saved in the opposite order.
+fn drafted(topics: [Topic]) -> State {
+  var db = sample_state()
+  db.draft.remove("leave")
+  for position, topic in topics {
+    saved = DraftTopic { topic, position, editor_id: "", edited_at: Moment.epoch() }
+    db.draft.put("{9 - position}", Private("writers", saved))
+  }
+
+  db
+}
+
+fn edition_with(topics: [Topic]) -> Edition {
+  book = Handbook { company: sample_state().company(), topics }
+  Edition { handbook: book, note: "Another", publisher_id: "", published_at: Moment.epoch() }
+}
+
+fn rule_broken_by_adding(
+  edition: Edition,
+  draft: [Topic],
+  number: Int = 2,
+  role: Role = :owner,
+) -> Text? {
+  rule_broken_in(drafted(draft), role, "someone", db => db.editions.put(number, edition))
+}
+
 test "only an owner publishes, and an edition never changes" {
-  sound = Edition { ..edition_of(sample_state().company(), [Conditions {}]), note: "Another" }
-  expect is_allowed(:owner, db => db.editions.put(2, sound))
-  expect not is_allowed(:writer, db => db.editions.put(2, sound))
-  expect not is_allowed(:owner, db => db.editions.put(1, sound))
-  expect not is_allowed(:owner, db => db.editions.remove(1))
+  rule = "only an owner publishes, and an edition never changes"
+  topics = [topic_with([Conditions {}])]
+  sound = edition_with(topics)
+  expect rule_broken_by_adding(sound, topics) is none
+  expect rule_broken_by_adding(sound, topics, role: :writer) == rule
+  expect rule_broken_by_adding(sound, topics, number: 1) == rule
+  expect rule_broken_in(sample_state(), :owner, "someone", db => db.editions.remove(1)) == rule
 }
 
 test "an edition gives everyone exactly one passage on each topic" {
@@ -103,8 +134,33 @@ test "an edition gives everyone exactly one passage on each topic" {
     edition_of(just_berlin, [Conditions {}]),
   ]
   for edition in unsound {
-    expect not is_allowed(:owner, db => db.editions.put(2, edition))
+    expect rule_broken_by_adding(edition, edition.handbook.topics)
+      == "an edition gives everyone exactly one passage on each topic"
   }
+}
+
+test "an edition has just the draft's topics, in order" {
+  rule = "an edition has just the draft's topics, in order"
+  leave = topic_with([Conditions {}])
+  hours = Topic { ..leave, id: "hours", title: "Hours" }
+  var reworded = copy hours
+  reworded.passages[0].text = "Something else"
+
+  expect rule_broken_by_adding(edition_with([leave, hours]), [leave, hours]) is none
+  expect rule_broken_by_adding(edition_with([hours, leave]), [leave, hours]) == rule
+  expect rule_broken_by_adding(edition_with([leave]), [leave, hours]) == rule
+  expect rule_broken_by_adding(edition_with([leave, hours]), [leave]) == rule
+  expect rule_broken_by_adding(edition_with([leave, reworded]), [leave, hours]) == rule
+  expect rule_broken_in(drafted([leave, hours]), :owner, "someone", db => {
+    db.draft.remove("8")
+    db.editions.put(2, edition_with([leave]))
+  }) == rule
+}
+
+test "editions are numbered from 1, with none skipped" {
+  topics = [topic_with([Conditions {}])]
+  expect rule_broken_by_adding(edition_with(topics), topics, number: each(-1, 0, 3))
+    == "editions are numbered from 1, with none skipped"
 }
 
 test "nobody marks someone else's changes as read" {
