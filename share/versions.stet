@@ -22,9 +22,19 @@ fn section_for(topic: Topic, audience: Audience) -> Section? {
   Section { id: topic.id, title: topic.title, text: passage.text }
 }
 
+// Whether `version_for` would give them one.
+pub fn has_version(book: Handbook, audience: Audience) -> Bool {
+  book.company.has(audience.location, audience.contract)
+    and book.topics.all(
+      it => it.count_for(audience.location, audience.contract, audience.years) > 0
+    )
+}
+
 // Returns none for a location or a contract type that was added after the handbook was checked. A
 // passage for "everywhere" would fit, but nobody has decided that it should.
 pub fn version_for(book: Handbook, audience: Audience) -> List<Section>? {
+  claim (result is not none) == has_version(book, audience)
+
   // They get every topic, in order, and only passages that are meant for them.
   claim if result is some(sections) {
     sections.size == book.topics.size

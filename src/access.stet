@@ -94,6 +94,7 @@ pub fn edition(db: State, user: User, number: Int) -> Edition {
 // This is the only way to look inside a row that's about one person (see main.stet).
 pub fn open_personal<T: Copy + Owned>(user: User, stored: Private<T>) -> T {
   claim if succeeds { stored.owner == user.id or user.role >= Role.owner.rank() }
+  claim if succeeds { identical(result, state.inside(stored)) }
 
   if stored.owner != user.id { permit(user.role, :manage) }
   stored.read(private_rows.read_as(stored.owner)) else panic("its owner can read any row")
@@ -106,6 +107,12 @@ pub fn employee(db: State, user: User, id: Str) -> Employee? {
 
 // Each comes with their user id.
 pub fn all_employees(db: State, user: User) -> List<(Text, Employee)> {
+  claim if succeeds {
+    every (id, found) in result {
+      db.employees.row(id) is some(stored) and state.inside(stored) == found
+    }
+  }
+
   permit(user.role, :manage)
   db.employees.all().to_list().map(((id, stored)) => (id, open_personal(user, stored)))
 }

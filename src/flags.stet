@@ -3,13 +3,14 @@
 // people flags nothing, and nor does one that was taken back before they looked.
 import time
 import time { Date }
-import server/backend { Tx }
+import server/backend { Tx, User }
 import ../share/changes
 import ../share/changes { Change }
 import ../share/employment { Employment }
 import ../share/handbook { Audience }
 import ./access
 import ./service
+import ./state
 import ./state { Bookmark, State }
 
 pub table Cause | label: Str {
@@ -23,7 +24,7 @@ pub data Flag { change: Change, cause: Cause }
 // Where their bookmark would be if they were up to date. It's none if they have nothing to read.
 pub fn place_on(db: State, employment: Employment, day: Date) -> Bookmark? {
   place = Bookmark { edition: db.latest_edition(), audience: service.audience_on(employment, day) }
-  if db.version_in(place.edition, place.audience) is none { none } else { place }
+  if state.has_version(db.editions, place) { place } else { none }
 }
 
 pub fn unread(db: State, seen: Bookmark, current: Bookmark) -> List<Change> {
@@ -77,4 +78,23 @@ pub fn start_bookmark(edit db: State, tx: Tx, id: Str, employment: Employment) {
   if db.bookmarks.has(id) { return }
   first = place_on(db, employment, time.date(tx.now)) else return
   access.add_bookmark(edit db, tx, id, first)
+}
+
+// Starts one for everyone who has just got their first version.
+pub fn start_bookmarks(edit db: State, user: User, tx: Tx) {
+  claim every id: Text { is_kept_or_started(old db, db, id, tx.now) }
+
+  for (id, employee) in access.all_employees(db, user) {
+    invariant every other: Text { is_kept_or_started(old db, db, other, tx.now) }
+
+    start_bookmark(edit db, tx, id, employee.employment)
+  }
+}
+
+spec fn is_kept_or_started(before: State, after: State, id: Text, now: Moment) -> Bool {
+  identical(after.bookmarks.row(id), before.bookmarks.row(id))
+    or (before.bookmarks.row(id) is none
+      and after.bookmarks.row(id) is some(stored)
+      and stored.owner == id
+      and before.place_of(id, now) == state.inside(stored))
 }

@@ -40,10 +40,7 @@ export mutation publish(
   number = db.latest_edition() + 1
   edition = Edition { handbook: draft, note, publisher_id: tx.user_id, published_at: tx.now }
   db.editions.insert(number, edition)
-  for (id, employee) in access.all_employees(db, user) {
-    flags.start_bookmark(edit db, tx, id, employee.employment)
-  }
-
+  flags.start_bookmarks(edit db, user, tx)
   number
 }
 

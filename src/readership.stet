@@ -22,6 +22,15 @@ pub fn standing(db: State, user: User, id: Str, today: Date) -> Standing {
   :unread(flags.unread(db, access.bookmark(db, user, id) else current, current).size)
 }
 
+// The list of people asks for everyone's standing, so one panic would hide them all. Nothing calls
+// this. It's proved that there's none in any state that the store's invariants let through.
+pub fn standing_never_panics(db: State, user: User, id: Str, today: Date) {
+  proved require db.has_readable_bookmarks()
+  claim never panics
+
+  _ = standing(db, user, id, today)
+}
+
 // What publishing the draft today would do. It leaves out disabled accounts.
 pub data Impact {
   readers: Int = 0,

@@ -70,7 +70,7 @@ fn own_flags(db: State, user: User, current: Bookmark, started_on: Date) -> List
 
 // `seen` has the flags that they were shown, so one that has come since can't be cleared unread.
 export mutation mark_read(user: User, edit db: State, edit tx: Tx, seen: Seen<List<Flag>>) {
-  employee = access.employee(db, user, user.id) else return
+  employee = access.employee(db, user, tx.user_id) else return
   current = flags.place_on(db, employee.employment, time.date(tx.now)) else return
   unread = own_flags(db, user, current, employee.employment.started_on)
   if unread.is_empty() { return }

@@ -1,5 +1,6 @@
 // What the server saves, and the rules that it follows. Rows are held in memory, and each change is
 // synced to a log on disk before the reply is sent.
+import time
 import server/members
 import server/private_rows { Private }
 import server/saved_state
@@ -11,6 +12,9 @@ import ../share/handbook { Audience, Handbook, Topic }
 import ../share/versions
 import ../share/versions { Section }
 import ./roles { Role }
+import ./service
+
+part state_checks
 
 // A form shows the message that follows each `where`.
 pub type UserName = Text
@@ -62,30 +66,10 @@ fn categories_in(names: store.Table<Text, CategoryName>) -> List<Category> {
 // The newest edition's number, which is 0 until there is one.
 pub fn State.latest_edition(self) -> Int { @editions.size() }
 
-// `latest_edition` relies on this.
-pub spec fn State.has_numbered_editions(self) -> Bool {
-  every number: Int {
-    (@editions.row(number) is not none) == (1 <= number <= @latest_edition())
-  }
-}
-
-pub proof fn new_state_is_valid() { claim State {}.has_numbered_editions() }
-
-// What's in a private row. Only claims can call this.
-pub spec fn inside<T>(stored: Private<T>) -> T {
-  stored.read(private_rows.read_as(stored.owner)) else never
-}
-
-pub fn in_order(saved: [DraftTopic]) -> List<DraftTopic> {
-  // The rule about editions and the code that publishes both rely on this.
-  claim is_permutation(result, saved)
-  claim every i in 1..result.size { result[i - 1].position <= result[i].position }
-
-  saved.sorted_by(it => it.position)
-}
-
 // What one audience reads in an edition.
 pub fn State.version_in(self, edition: Int, audience: Audience) -> List<Section>? {
+  claim (result is not none) == is_readable(@editions, Bookmark { edition, audience })
+
   try @editions.read(edition, saved => versions.version_for(saved.handbook, audience))
 }
 
@@ -154,6 +138,16 @@ pub State is saved_state.Stored {
     kept_bookmarks = tx.keeps_rule("nobody marks someone else's changes as read", only_own_bookmark)
     proved require kept_bookmarks
 
+    // A flag shows the text at the bookmark, so one that was anywhere else could show another's.
+    is_own_version = bookmarks.all_changes(before.bookmarks, (id, _, later) => {
+      later is not some(stored)
+        or (stored.owner == id and own_place(after, id, tx.now) == opened(stored))
+    })
+
+    kept_own_version =
+      tx.keeps_rule("a bookmark is only put at that person's version of today", is_own_version)
+    proved require kept_own_version
+
     owner_adds_editions =
       editions.all_changes(before.editions, (_, earlier, _) => is_owner and earlier is none)
     kept_editions =
@@ -174,11 +168,8 @@ pub State is saved_state.Stored {
       before.editions,
       edition => edition.handbook.topics,
       topics => {
-        rows = before.draft.all().values().map(stored => {
-          copy (stored.read(private_rows.read_as(stored.owner)) else panic("its owner can read it"))
-        })
-
-        topics == in_order(rows).map(it => it.topic)
+        topics == in_order(before.draft.all().values().map(stored => copy opened(stored)))
+          .map(it => it.topic)
       },
     )
     kept_topics = tx.keeps_rule("an edition has just the draft's topics, in order", is_the_draft)
@@ -187,14 +178,14 @@ pub State is saved_state.Stored {
 
   // These run after every change too, and on the saved rows when a new release starts.
   fn invariants(before: State, after: State, edit checks: saved_state.Checks) {
-    State { locations, contracts, draft, employees, editions, .. } = after
+    State { locations, contracts, draft, employees, bookmarks, editions, .. } = after
     none_removed = locations.all_changes(before.locations, (id, _, _) => locations.has(id))
       and contracts.all_changes(before.contracts, (id, _, _) => contracts.has(id))
 
     // While no location or contract type goes, only the rows that changed have to be tested.
     topics = if none_removed { changed_rows(before.draft, draft) } else { draft.all().values() }
     draft_fits = topics.all(stored => {
-      saved = stored.read(private_rows.read_as(stored.owner)) else return false
+      saved = opened(stored)
       saved.topic.named(:location).all(id => locations.has(id))
         and saved.topic.named(:contract).all(id => contracts.has(id))
     })
@@ -208,23 +199,32 @@ pub State is saved_state.Stored {
     }
 
     people_fit = people.all(stored => {
-      saved = stored.read(private_rows.read_as(stored.owner)) else return false
+      saved = opened(stored)
       locations.has(saved.employment.location) and contracts.has(saved.employment.contract)
     })
 
     checks.guard_rule("everyone's location and contract type exist", people_fit)
 
-    latest = after.latest_edition()
-    is_numbered = before.latest_edition() <= latest
-      and editions.all_changes(
-        before.editions,
-        (number, earlier, _) => earlier is none and 1 <= number <= latest,
-      )
-      and every number in before.latest_edition() + 1..=latest { editions.has(number) }
+    is_numbered = follow_on(before.editions, editions)
     kept_numbers = checks.keeps_rule("editions are numbered from 1, with none skipped", is_numbered)
     proved require kept_numbers
-    proved require if before.has_numbered_editions() and checks.have_passed() {
-      after.has_numbered_editions()
+    proved require if are_numbered(before.editions) and checks.have_passed() {
+      are_numbered(editions)
+    }
+
+    are_readable = bookmarks.all_changes(
+      before.bookmarks,
+      (_, _, later) => later is not some(stored) or has_version(editions, opened(stored)),
+    )
+    kept_readable =
+      checks.keeps_rule("a bookmark names an edition with a version for its reader", are_readable)
+    proved require kept_readable
+
+    // For the rows that a new release starts on, a proof can only follow a plain walk.
+    start_readable = before.bookmarks.size() > 0 or can_read_every_bookmark(after)
+    checks.guard_rule("the bookmarks that were saved earlier have versions too", start_readable)
+    proved require if before.has_readable_bookmarks() and checks.have_passed() {
+      after.has_readable_bookmarks()
     }
   }
 }

@@ -3,6 +3,9 @@
 import time
 import ../share/handbook { Conditions, only, topic_with }
 
+// Ann has served for two years by then.
+const now = Moment.epoch() + 24h * 800
+
 fn sample_state() -> State {
   var sample = State {}
   sample.locations.put("berlin", "Berlin")
@@ -39,11 +42,15 @@ fn draft_topic(conditions: Conditions) -> Private<DraftTopic> {
 
 // Returns whether the rules let someone make this edit to the sample.
 fn is_allowed(role: Role, user_id: Str = "someone", make_edit: fn(edit State)) -> Bool {
-  rule_broken_in(sample_state(), role, user_id, make_edit) is none
+  rule_broken_by(role, user_id, make_edit) is none
+}
+
+fn rule_broken_by(role: Role, user_id: Str, make_edit: fn(edit State)) -> Text? {
+  rule_broken_in(sample_state(), role, user_id, make_edit)
 }
 
 fn rule_broken_in(before: State, role: Role, user_id: Str, make_edit: fn(edit State)) -> Text? {
-  var after = copy before, tx = saved_state.fake_tx(user_id, Moment.epoch(), role.rank())
+  var after = copy before, tx = saved_state.fake_tx(user_id, now, role.rank())
   make_edit(edit after)
   saved_state.run_rules(before, after, edit tx)
   tx.broken_rule.map(name => "{name}")
@@ -122,7 +129,7 @@ test "only an owner publishes, and an edition never changes" {
   expect rule_broken_by_adding(sound, topics) is none
   expect rule_broken_by_adding(sound, topics, role: :writer) == rule
   expect rule_broken_by_adding(sound, topics, number: 1) == rule
-  expect rule_broken_in(sample_state(), :owner, "someone", db => db.editions.remove(1)) == rule
+  expect rule_broken_by(:owner, "someone", db => db.editions.remove(1)) == rule
 }
 
 test "an edition gives everyone exactly one passage on each topic" {
@@ -164,7 +171,40 @@ test "editions are numbered from 1, with none skipped" {
 }
 
 test "nobody marks someone else's changes as read" {
+  rule = "nobody marks someone else's changes as read"
   expect is_allowed(:employee, "ann", db => db.bookmarks.put("ann", bookmark_at(2)))
-  expect not is_allowed(each(Role.all), "bo", db => db.bookmarks.put("ann", bookmark_at(2)))
-  expect not is_allowed(:writer, "bo", db => db.bookmarks.remove("ann"))
+  expect rule_broken_by(each(Role.all), "bo", db => db.bookmarks.put("ann", bookmark_at(2))) == rule
+  expect rule_broken_by(:writer, "bo", db => db.bookmarks.remove("ann")) == rule
+}
+
+test "a bookmark is only put at that person's version of today" {
+  today = Bookmark {
+    edition: 1,
+    audience: Audience { location: "berlin", contract: "full", years: 2 },
+  }
+
+  misplaced = [
+    Private("ann", Bookmark { ..today, audience: Audience { ..today.audience, years: 3 } }),
+    Private("ann", Bookmark { ..today, audience: Audience { ..today.audience, location: "oslo" } }),
+    Private("ann", Bookmark { ..today, edition: 2 }),
+    Private("bo", today),
+  ]
+  for stored in misplaced {
+    expect rule_broken_by(:employee, "ann", db => db.bookmarks.put("ann", stored))
+      == "a bookmark is only put at that person's version of today"
+  }
+}
+
+// The rule above stops any change from saving such a bookmark, so this tries what a start checks.
+test "a bookmark names an edition with a version for its reader" {
+  audience = Audience { location: "berlin", contract: "full", years: 2 }
+  (place, is_sound) = each(
+    (Bookmark { edition: 1, audience }, true),
+    (Bookmark { edition: 2, audience }, false),
+    (Bookmark { edition: 1, audience: Audience { ..audience, location: "lima" } }, false),
+    (Bookmark { edition: 1, audience: Audience { ..audience, years: -1 } }, false),
+  )
+  var db = sample_state()
+  db.bookmarks.put("ann", Private("ann", place))
+  expect can_read_every_bookmark(db) == is_sound
 }

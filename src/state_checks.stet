@@ -1,0 +1,102 @@
+// The terms in which the rules in state.stet, and the claims that rest on them, are stated.
+part of state
+
+pub proof fn new_state_is_valid() {
+  claim are_numbered(State {}.editions) and State {}.has_readable_bookmarks()
+}
+
+// ## Private rows
+
+// What's in a private row. Only claims can call this.
+pub spec fn inside<T>(stored: Private<T>) -> T {
+  stored.read(private_rows.read_as(stored.owner)) else never
+}
+
+// The same, for the rules. The claim in main.stet refuses a call from anywhere else.
+fn opened<T>(stored: Private<T>) -> read T {
+  from stored
+
+  stored.read(private_rows.read_as(stored.owner)) else panic("its owner can read any row")
+}
+
+// ## Editions
+
+type Editions = store.Table<Int, Edition>
+
+pub fn in_order(saved: [DraftTopic]) -> List<DraftTopic> {
+  // The rule about editions and the code that publishes both rely on this.
+  claim is_permutation(result, saved)
+  claim every i in 1..result.size { result[i - 1].position <= result[i].position }
+
+  saved.sorted_by(it => it.position)
+}
+
+// `latest_edition` relies on this.
+spec fn are_numbered(editions: Editions) -> Bool {
+  every number: Int {
+    (editions.row(number) is not none) == (1 <= number <= editions.size())
+  }
+}
+
+// Whether the only edits since `before` have added the next numbers.
+fn follow_on(before: Editions, after: Editions) -> Bool {
+  claim if result and after.has_same_origin(before) {
+    every number: Int {
+      before.row(number) is none or after.row(number) == before.row(number)
+    }
+  }
+
+  claim if result and after.has_same_origin(before) and are_numbered(before) { are_numbered(after) }
+
+  claim if identical(after, before) { result }
+
+  latest = after.size()
+  before.size() <= latest
+    and after.all_changes(before, (number, earlier, _) => earlier is none and 1 <= number <= latest)
+    and every number in before.size() + 1..=latest { after.has(number) }
+}
+
+// ## Bookmarks
+
+// Whether the edition exists, and has a version for that audience.
+pub fn has_version(editions: Editions, place: Bookmark) -> Bool {
+  claim result == is_readable(editions, place)
+
+  editions.read(place.edition, it => versions.has_version(it.handbook, place.audience)) else false
+}
+
+pub spec fn is_readable(editions: Editions, place: Bookmark) -> Bool {
+  editions.row(place.edition) is some(edition)
+    and versions.has_version(edition.handbook, place.audience)
+}
+
+pub spec fn State.has_readable_bookmarks(self) -> Bool {
+  every id: Text {
+    if @bookmarks.row(id) is some(stored) { is_readable(@editions, inside(stored)) }
+  }
+}
+
+fn can_read_every_bookmark(db: State) -> Bool {
+  claim if result { db.has_readable_bookmarks() }
+
+  for stored in db.bookmarks.all().values() {
+    if not has_version(db.editions, opened(stored)) { return false }
+  }
+
+  true
+}
+
+// The latest edition, for this person's details at this time. It's none if that has no version.
+pub spec fn State.place_of(self, id: Text, now: Moment) -> Bookmark? {
+  audience = service.audience_on(inside(try @employees.row(id)).employment, time.date(now))
+  place = Bookmark { edition: @editions.size(), audience }
+  if is_readable(@editions, place) { place } else { none }
+}
+
+fn own_place(db: State, id: Text, now: Moment) -> Bookmark? {
+  claim result == db.place_of(id, now)
+
+  audience = service.audience_on(opened(try db.employees.get(id)).employment, time.date(now))
+  place = Bookmark { edition: db.latest_edition(), audience }
+  if has_version(db.editions, place) { place } else { none }
+}
