@@ -108,6 +108,12 @@ pub fn employee(db: State, user: User, id: Str) -> Employee? {
 // Each comes with their user id.
 pub fn all_employees(db: State, user: User) -> List<(Text, Employee)> {
   claim if succeeds {
+    every id: Text {
+      db.employees.row(id) is none or any (listed, _) in result { listed == id }
+    }
+  }
+
+  claim if succeeds {
     every (id, found) in result {
       db.employees.row(id) is some(stored) and state.inside(stored) == found
     }

@@ -83,8 +83,18 @@ pub fn start_bookmark(edit db: State, tx: Tx, id: Str, employment: Employment) {
 // Starts one for everyone who has just got their first version.
 pub fn start_bookmarks(edit db: State, user: User, tx: Tx) {
   claim every id: Text { is_kept_or_started(old db, db, id, tx.now) }
+  claim if succeeds {
+    every id: Text {
+      db.bookmarks.row(id) is not none or db.place_of(id, tx.now) is none
+    }
+  }
 
-  for (id, employee) in access.all_employees(db, user) {
+  everyone = access.all_employees(db, user)
+  for at, (id, employee) in everyone {
+    invariant every (done, _) in everyone[..at] {
+      db.bookmarks.row(done) is not none or (old db).place_of(done, tx.now) is none
+    }
+
     invariant every other: Text { is_kept_or_started(old db, db, other, tx.now) }
 
     start_bookmark(edit db, tx, id, employee.employment)

@@ -148,6 +148,31 @@ pub State is saved_state.Stored {
       tx.keeps_rule("a bookmark is only put at that person's version of today", is_own_version)
     proved require kept_own_version
 
+    // Without a bookmark, nothing would ever be flagged for them.
+    edited_have_one = employees.all_changes(before.employees, (id, _, _) => {
+      has_bookmark_if_due(after, id, tx.now)
+    })
+
+    others_have_one = editions.size() == before.editions.size()
+      or employees.all().keys().all(id => has_bookmark_if_due(after, id, tx.now))
+    kept_started =
+      tx.keeps_rule("whoever gets a version gets a bookmark", edited_have_one and others_have_one)
+    proved require kept_started
+
+    none_lost = bookmarks.all_changes(before.bookmarks, (id, _, _) => {
+      bookmarks.has(id) or not employees.has(id)
+    })
+
+    none_left = employees.all_changes(before.employees, (id, _, _) => {
+      employees.has(id) or not bookmarks.has(id)
+    })
+
+    kept_together = tx.keeps_rule(
+      "a bookmark is removed just when its reader's details are",
+      none_lost and none_left,
+    )
+    proved require kept_together
+
     owner_adds_editions =
       editions.all_changes(before.editions, (_, earlier, _) => is_owner and earlier is none)
     kept_editions =

@@ -76,10 +76,11 @@ test "only a writer or an owner changes the draft" {
 
 test "the draft names only locations and contract types that exist" {
   expect is_allowed(:owner, db => db.locations.remove("oslo"))
-  expect not is_allowed(:owner, db => {
+  expect rule_broken_by(:owner, "someone", db => {
     db.employees.remove("ann")
+    db.bookmarks.remove("ann")
     db.locations.remove("berlin")
-  })
+  }) == "the draft names only locations and contract types that exist"
 
   unknown = draft_topic(Conditions { contracts: only(["unknown"]) })
   expect not is_allowed(:writer, db => db.draft.put("leave", unknown))
@@ -207,4 +208,39 @@ test "a bookmark names an edition with a version for its reader" {
   var db = sample_state()
   db.bookmarks.put("ann", Private("ann", place))
   expect can_read_every_bookmark(db) == is_sound
+}
+
+test "whoever gets a version gets a bookmark" {
+  rule = "whoever gets a version gets a bookmark"
+  expect rule_broken_by(:owner, "someone", db => db.employees.put("bo", employee_in("oslo")))
+    == rule
+
+  // Nothing is due to someone in a new location, until an edition has it.
+  topics = [topic_with([Conditions {}])]
+  var waiting = drafted(topics)
+  waiting.locations.put("pune", "Pune")
+  expect rule_broken_in(
+    waiting,
+    :owner,
+    "someone",
+    db => db.employees.put("bo", employee_in("pune")),
+  ) is none
+  waiting.employees.put("bo", employee_in("pune"))
+  edition = Edition {
+    ..edition_with(topics),
+    handbook: Handbook { company: waiting.company(), topics },
+  }
+
+  expect rule_broken_in(waiting, :owner, "someone", db => db.editions.put(2, edition)) == rule
+}
+
+test "a bookmark is removed just when its reader's details are" {
+  rule = "a bookmark is removed just when its reader's details are"
+  expect rule_broken_by(:owner, "someone", db => db.bookmarks.remove("ann")) == rule
+  expect rule_broken_by(:employee, "ann", db => db.bookmarks.remove("ann")) == rule
+  expect rule_broken_by(:owner, "someone", db => db.employees.remove("ann")) == rule
+  expect is_allowed(:owner, db => {
+    db.employees.remove("ann")
+    db.bookmarks.remove("ann")
+  })
 }

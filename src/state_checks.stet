@@ -100,3 +100,9 @@ fn own_place(db: State, id: Text, now: Moment) -> Bookmark? {
   place = Bookmark { edition: db.latest_edition(), audience }
   if has_version(db.editions, place) { place } else { none }
 }
+
+fn has_bookmark_if_due(db: State, id: Text, now: Moment) -> Bool {
+  claim result == (db.bookmarks.row(id) is not none or db.place_of(id, now) is none)
+
+  db.bookmarks.has(id) or own_place(db, id, now) is none
+}
