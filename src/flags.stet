@@ -8,6 +8,9 @@ import ../share/changes
 import ../share/changes { Change }
 import ../share/employment { Employment }
 import ../share/handbook { Audience }
+import ../share/traces
+import ../share/traces { Trace }
+import ../share/versions { Section }
 import ./access
 import ./service
 import ./state
@@ -29,7 +32,24 @@ pub fn place_on(db: State, employment: Employment, day: Date) -> Bookmark? {
 
 pub fn unread(db: State, seen: Bookmark, current: Bookmark) -> List<Change> {
   if seen == current { return [] }
-  changes_between(db, seen, current) else panic("a bookmark has a version")
+  (before, after) = (version_at(db, seen), version_at(db, current))
+
+  // Most topics keep their ids, and then the editions in between don't matter.
+  if before.all(earlier => after.any(it => it.id == earlier.id)) {
+    return changes.between(before, after)
+  }
+
+  var followed = traces.start(before)
+  for previous in seen.edition..current.edition { follow_into(db, previous + 1, edit followed) }
+  changes.between(traces.as_read(followed, after), after)
+}
+
+fn version_at(db: State, place: Bookmark) -> List<Section> {
+  db.version_in(place.edition, place.audience) else panic("a bookmark has a version")
+}
+
+fn follow_into(db: State, edition: Int, edit followed: List<Trace>) {
+  _ = db.editions.read(edition, it => traces.follow(edit followed, it.handbook.topics))
 }
 
 // A change is called a revision only if an edition changed their text on the day that it came out.

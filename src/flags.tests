@@ -1,7 +1,7 @@
 import calls { Edit, Seen }
 import test_tabs { css }
 import server/scenarios { TestClient, becomes_true, kill, start, wait }
-import ../share/handbook { Conditions }
+import ../share/handbook { Conditions, Title }
 import ./employees { change_employment, employment_at, hired }
 import ./main { play }
 import ./passages { write }
@@ -59,6 +59,34 @@ test "an edition that leaves someone's words as they were flags nothing" {
     owner.send(Server.topics.move(topic.id, topic_called(owner, "Expenses").id))
     publish_draft(owner)
     expect version_of(ann).edition == 2 and flagged(ann).is_empty()
+  })
+}
+
+// Deletes a topic from the draft, and writes it again with the same passages.
+fn write_again(writer: TestClient, title: Str) {
+  topic = topic_called(writer, title)
+  writer.send(Server.topics.remove(Seen.of(topic)))
+  id = writer.send(Server.topics.add(topic.title))
+  for passage in topic.passages {
+    write(writer, id, passage.text, conditions: passage.conditions)
+  }
+}
+
+fn rename(writer: TestClient, title: Title, new_title: Title) {
+  _ = writer.send(Server.topics.rename(topic_called(writer, title).id, Edit.of(title, new_title)))
+}
+
+test "a topic that's renamed in one edition and written again in another flags nobody" {
+  play(() => {
+    owner = owner_of_first_edition()
+    (ann, _) = hired("ann", "Berlin", "Full-time", "2020-01-01")
+    rename(owner, "Speaking up", "Concerns")
+    write_again(owner, "Expenses")
+    publish_draft(owner)
+    write_again(owner, "Concerns")
+    rename(owner, "Expenses", "Travel")
+    publish_draft(owner)
+    expect flagged(ann) == []
   })
 }
 

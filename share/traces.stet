@@ -1,0 +1,43 @@
+// Follows the topics that someone has read through later editions. One edition may rename a topic,
+// and another delete it and write it again, after which it has neither its id nor its title.
+import ./handbook { Title, Topic }
+import ./versions { Section }
+
+// A section as they read it, with the id and the title that its topic has had most recently.
+pub data Trace { section: Section, id: Text, title: Title }
+
+pub fn start(sections: [Section]) -> List<Trace> {
+  sections.map(section => Trace { section, id: section.id, title: section.title })
+}
+
+// Takes the traces on to the next edition, which has these topics.
+pub fn follow(edit traces: List<Trace>, topics: [Topic]) {
+  claim traces.size == (old traces).size
+  claim every i, trace in traces { trace.section == (old traces)[i].section }
+
+  for i in 0..traces.size {
+    topic = successor(traces[i], traces, topics) else continue
+    traces[i].id = topic.id
+    traces[i].title = topic.title
+  }
+}
+
+// If its id has gone, that's a topic with its title which no other trace has led to.
+fn successor(trace: Trace, traces: [Trace], topics: [Topic]) -> read Topic? {
+  from topics
+
+  topics.first_where(it => it.id == trace.id)
+    else topics.first_where(it => it.title == trace.title and is_untraced(it, traces))
+    else topics.first_where(it => it.title == trace.section.title and is_untraced(it, traces))
+}
+
+fn is_untraced(topic: Topic, traces: [Trace]) -> Bool { not traces.any(it => it.id == topic.id) }
+
+// What they read, with each topic under the id that it has in `current`.
+pub fn as_read(traces: [Trace], current: [Section]) -> List<Section> {
+  traces.map(trace => if current.any(it => it.id == trace.section.id) {
+    copy trace.section
+  } else {
+    Section { ..trace.section, id: trace.id }
+  })
+}

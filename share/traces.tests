@@ -1,0 +1,59 @@
+import ./changes
+
+fn topic(id: Str, title: Title) -> Topic { Topic { id, title } }
+
+// Returns the ids that "1", Leave, and "2", Hours, have after these editions.
+fn ids_after(editions: [List<Topic>]) -> List<Text> {
+  var traces = start([
+    Section { id: "1", title: "Leave", text: "25 days" },
+    Section { id: "2", title: "Hours", text: "38 a week" },
+  ])
+  for topics in editions { follow(edit traces, topics) }
+  traces.map(it => it.id)
+}
+
+test "a topic is followed through a new title, and then a new id" {
+  expect ids_after([[topic("1", "Time off")], [topic("3", "Time off")]]) == ["3", "2"]
+  expect ids_after([[topic("3", "Leave")], [topic("3", "Time off")]]) == ["3", "2"]
+}
+
+test "a topic that was gone for an edition is known by its last title, or the one that was read" {
+  expect ids_after([[topic("1", "Time off")], [], [topic("3", "Time off")]]) == ["3", "2"]
+  expect ids_after([[topic("1", "Time off")], [], [topic("3", "Leave")]]) == ["3", "2"]
+}
+
+test "a topic isn't followed into another that took its title, or one with a new id and title" {
+  expect ids_after([[topic("2", "Leave")]]) == ["1", "2"]
+  expect ids_after([[topic("3", "Time off")]]) == ["1", "2"]
+}
+
+// With four titles for three topics, a topic often takes one that another has had.
+type Place = Int where 0 <= it < 3
+type Step = rename(Place) | swap_titles(Place, Place) | write_again(Bool, Bool, Bool)
+
+test "no run of editions that only rename topics or write them again flags anything" (
+  steps: List<Step>,
+) {
+  var spare_title: Title = "D"
+  var version: List<Section> = [
+    Section { id: "1", title: "A", text: "a" },
+    Section { id: "2", title: "B", text: "b" },
+    Section { id: "3", title: "C", text: "c" },
+  ]
+  var traces = start(version)
+  for step in steps {
+    match step {
+      :rename(place) => spare_title = replace(edit version[place].title, spare_title)
+      :swap_titles(one, other) => {
+        title = copy version[one].title
+        version[one].title = replace(edit version[other].title, title)
+      }
+      :write_again(a, b, c) => for place, is_written in [a, b, c] {
+        if is_written { version[place].id += "+" }
+      }
+    }
+
+    follow(edit traces, version.map(it => topic(it.id, it.title)))
+    expect changes.between(as_read(traces, version), version) == []
+  }
+}
