@@ -1,0 +1,412 @@
+// Plays drawn histories on the real server, and after each step compares what two employees and the
+// owner are told with a model. The model keeps a copy of each person's words, where the server
+// works them out again, and it uses none of the server's code for passages, service or comparing.
+import calls { Edit, Seen }
+import time
+import time { Date }
+import server/scenarios { TestClient, checkpoint, move_clock }
+import ../share/handbook { Conditions, Title, all_but, only }
+import ./account { signed_in }
+import ./categories { set_up_company }
+import ./employees { change_employment, employment_at }
+import ./flags { mark_all_read }
+import ./main { play }
+import ./passages { rewriting, write }
+import ./people { invited }
+import ./publishing { publish_draft }
+import ./readership { Standing }
+import ./reading
+import ./topics
+import ../share/employment { Employment }
+
+with scenarios
+
+// ## What can happen
+// There are few of each thing, so that steps often meet and undo each other.
+
+type Who = ann | bo
+type Subject = leave | hours
+type Words = red | green | blue
+type Band = first_year | under_three | from_three
+
+// Oslo is added to the company when someone first moves there.
+table Location | label: Str {
+  berlin       | "Berlin"
+  leeds        | "Leeds"
+  oslo         | "Oslo"
+}
+
+table Start | day: Str {
+  last_year | "2026-03-02"
+  leap_day  | "2024-02-29"
+  next_year | "2028-01-10"
+}
+
+data Job { location: Location, is_full_time: Bool, start: Start }
+
+// Leave has passages for Berlin and for elsewhere, and hours for full-time and for the rest.
+// `is_named` picks the first of the two.
+data Cell { is_named: Bool, band: Band }
+
+type DraftEdit =
+  | reword(Subject, Cell, Words)
+  | reword_for(Who, Subject, Words)
+  | rename(Subject)
+  | write_again(Subject)
+  | delete_or_restore(Subject)
+  | move_last(Subject)
+
+type Step =
+  | save(DraftEdit)
+  | publish(DraftEdit)
+  | publish_rewording(Who, Subject, Words)
+  | move(Who, Location)
+  | switch_contract(Who)
+  | correct_start(Who, Start)
+  | clear_or_restore(Who)
+  | reach_eve
+  | reach_anniversary
+  | mark_read(Who)
+
+// ## The model
+
+// `id` is the server's, and none while the topic is deleted. `lineage` is the same for as long as
+// readers should take it for one topic.
+data ModelTopic {
+  subject: Subject,
+  id: Text?,
+  title: Title,
+  words: Map<Cell, Words>,
+  lineage: Int = 0,
+}
+
+data ModelEdition { topics: List<ModelTopic>, has_oslo: Bool }
+data Page { lineage: Int, title: Text, text: Text }
+data Difference { title: Text, before: Text?, after: Text? }
+
+data Reader { id: Text, job: Job, has_details: Bool = true, last_read: List<Page>? = none }
+
+data Model {
+  today: Date,
+  readers: List<Reader> = [],
+  draft: List<ModelTopic> = [],
+  has_oslo: Bool = false,
+  editions: List<ModelEdition> = [],
+  names_made: Int = 0,
+}
+
+fn start_date(job: Job) -> Date { Date.parse(job.start.day) else never }
+
+fn years_served(job: Job, day: Date) -> Int {
+  start = start_date(job)
+  var years = 0
+  while (start.year + years + 1, start.month, start.day) <= (day.year, day.month, day.day) {
+    years += 1
+  }
+
+  years
+}
+
+fn cell_for(job: Job, subject: Subject, day: Date) -> Cell {
+  band: Band = match years_served(job, day) {
+    0 => :first_year
+    1 | 2 => :under_three
+    else => :from_three
+  }
+
+  Cell {
+    is_named: if subject is :leave { job.location is :berlin } else { job.is_full_time },
+    band,
+  }
+}
+
+fn Model.pages_of(self, reader: Reader) -> List<Page>? {
+  edition = try @editions.last()
+  if not reader.has_details or (reader.job.location is :oslo and not edition.has_oslo) {
+    return none
+  }
+
+  edition.topics.map(topic => {
+    words = topic.words[cell_for(reader.job, topic.subject, @today)]
+    Page { lineage: topic.lineage, title: topic.title, text: words.name }
+  })
+}
+
+fn differences(before: [Page], after: [Page]) -> List<Difference> {
+  var found = List<Difference>()
+  for page in after {
+    earlier = before.first_where(it => it.lineage == page.lineage)?.text
+    if earlier != page.text {
+      found.push(Difference { title: page.title, before: earlier, after: page.text })
+    }
+  }
+
+  for page in before {
+    if not after.any(it => it.lineage == page.lineage) {
+      found.push(Difference { title: page.title, before: page.text, after: none })
+    }
+  }
+
+  found
+}
+
+// Someone's first version counts as read.
+fn Model.notice_changes(edit self) {
+  for i in 0..@readers.size {
+    if @readers[i].last_read is none { @readers[i].last_read = @pages_of(@readers[i]) }
+  }
+}
+
+// ## Taking a step, on the server and in the model
+
+fn Model.take_step(edit self, owner: TestClient, step: Step) {
+  match step {
+    :save(draft_edit) => @edit_draft(owner, draft_edit)
+    :publish(draft_edit) => {
+      @edit_draft(owner, draft_edit)
+      @publish(owner)
+    }
+    :publish_rewording(who, subject, words) => {
+      @edit_draft(owner, :reword_for(who, subject, words))
+      @publish(owner)
+    }
+    :move(who, location) => {
+      if location is :oslo and not @has_oslo {
+        owner.send(Server.categories.add(:location, "Oslo"))
+        @has_oslo = true
+      }
+
+      @readers[Int(who)].job.location = location
+      @record(owner, who)
+    }
+    :switch_contract(who) => {
+      @readers[Int(who)].job.is_full_time = not @readers[Int(who)].job.is_full_time
+      @record(owner, who)
+    }
+    :correct_start(who, start) => {
+      @readers[Int(who)].job.start = start
+      @record(owner, who)
+    }
+    :clear_or_restore(who) => {
+      edit reader = @readers[Int(who)]
+      reader.has_details = not reader.has_details
+      reader.last_read = none
+      @record(owner, who)
+    }
+    :reach_eve => @go_to(@next_anniversary().plus_days(-1) else never)
+    :reach_anniversary => @go_to(@next_anniversary())
+    :mark_read(who) => if @pages_of(@readers[Int(who)]) is some(pages) {
+      mark_all_read(signed_in(who.name))
+      if not differences(@readers[Int(who)].last_read else [], pages).is_empty() {
+        @readers[Int(who)].last_read = pages
+      }
+    }
+  }
+
+  @notice_changes()
+}
+
+fn employment_of(job: Job) -> Employment {
+  employment_at(
+    job.location.label,
+    if job.is_full_time { "Full-time" } else { "Part-time" },
+    job.start.day,
+  )
+}
+
+fn Model.record(self, owner: TestClient, who: Who) {
+  reader = @readers[Int(who)]
+  change_employment(
+    owner,
+    reader.id,
+    if reader.has_details { employment_of(reader.job) } else { none },
+  )
+}
+
+// The first that either of them has.
+fn Model.next_anniversary(self) -> Date {
+  var day = @today
+  while @readers.all(it => years_served(it.job, day) == years_served(it.job, @today)) {
+    day = day.plus_days(1) else never
+  }
+
+  day
+}
+
+fn Model.go_to(edit self, day: Date) {
+  move_clock(24h * time.days_between(@today, day))
+  @today = day
+}
+
+fn Model.edit_draft(edit self, owner: TestClient, draft_edit: DraftEdit) {
+  subject = match draft_edit {
+    :reword(it, _, _)
+      | :reword_for(_, it, _)
+      | :rename(it)
+      | :write_again(it)
+      | :delete_or_restore(it)
+      | :move_last(it) => it
+  }
+
+  place = @draft.find_where(it => it.subject == subject) else never
+  id = copy @draft[place].id else return @write_last(owner, place)
+  saved = owner.send(Server.topics.one(id)).topic
+  match draft_edit {
+    :reword(_, cell, words) => {
+      _ = owner.send(rewriting(id, saved.passages[all_cells().find(cell) else never], words.name))
+      @draft[place].words[cell] = words
+    }
+    :reword_for(who, _, words) => {
+      cell = cell_for(@readers[Int(who)].job, subject, @today)
+      @edit_draft(owner, :reword(subject, cell, words))
+    }
+    :rename(_) => {
+      @names_made += 1
+      @draft[place].title = "{subject.name} {@names_made}"
+      _ = owner.send(Server.topics.rename(id, Edit.of(saved.title, @draft[place].title)))
+    }
+    :write_again(_) => {
+      owner.send(Server.topics.remove(Seen.of(saved)))
+      @write_last(owner, place)
+    }
+    :delete_or_restore(_) => {
+      owner.send(Server.topics.remove(Seen.of(saved)))
+      @draft[place].id = none
+    }
+    :move_last(_) => {
+      owner.send(Server.topics.move(id, none))
+      @draft.push(@draft.remove(place))
+    }
+  }
+}
+
+fn all_cells() -> List<Cell> {
+  [true, false].flat_map(is_named => Band.all.map(band => Cell { is_named, band }))
+}
+
+// Writes one of the model's topics as a new one, which puts it last.
+fn Model.write_last(edit self, owner: TestClient, place: Int) {
+  var topic = @draft.remove(place)
+  (id, lists) = (owner.send(Server.topics.add(topic.title)), owner.send(Server.categories.list()))
+  for cell in all_cells() {
+    var conditions = match cell.band {
+      :first_year => Conditions { under_years: 1 }
+      :under_three => Conditions { min_years: 1, under_years: 3 }
+      :from_three => Conditions { min_years: 3 }
+    }
+
+    named = if topic.subject is :leave { lists.locations[0].id } else { lists.contracts[0].id }
+    scope = if cell.is_named { only([named]) } else { all_but([named]) }
+    if topic.subject is :leave {
+      conditions.locations = scope
+    } else {
+      conditions.contracts = scope
+    }
+
+    write(owner, id, topic.words[cell].name, conditions: conditions)
+  }
+
+  topic.id = id
+  @draft.push(topic)
+}
+
+// A topic that has both a new id and a new title since it was last published is another topic.
+fn Model.publish(edit self, owner: TestClient) {
+  published = @editions.flat_map(it => copy it.topics)
+  var topics = @draft.filter(it => it.id is not none)
+  for edit topic in topics {
+    last = published.last_where(it => it.subject == topic.subject)
+    if last is some(earlier) and (earlier.id == topic.id or earlier.title == topic.title) {
+      topic.lineage = earlier.lineage
+    } else {
+      topic.lineage = 2 * @editions.size + Int(topic.subject)
+    }
+  }
+
+  edition = ModelEdition { topics, has_oslo: @has_oslo }
+  if edition.topics.is_empty() or edition == @editions.last() {
+    expect publish_draft(owner) fails e and e.kind is :invalid
+  } else {
+    publish_draft(owner)
+    @editions.push(edition)
+  }
+}
+
+// ## Comparing
+
+fn Model.compare(self, owner: TestClient) {
+  listed = owner.send(Server.people.list())
+  for who in Who.all {
+    (reader, client) = (@readers[Int(who)], signed_in(who.name))
+    standing = listed.first_where(it => it.id == reader.id)?.standing
+    mine = client.send(Server.reading.mine())
+    pages = @pages_of(reader) else {
+      expect mine == :waiting(if reader.has_details { :not_covered } else { :no_details })
+      expect standing == if reader.has_details { Standing.not_covered } else { :no_details }
+      continue
+    }
+
+    :ready(version) = mine else panic("they should have a handbook")
+    expect version.edition == @editions.size
+    expect version.sections.map(it => "{it.title}: {it.text}")
+      == pages.map(it => "{it.title}: {it.text}")
+
+    unread = differences(reader.last_read else never, pages)
+    shown = version.flags.map(flag => Difference {
+      title: flag.change.title,
+      before: flag.change.before,
+      after: flag.change.after,
+    })
+
+    expect shown == unread
+    expect client.send(Server.reading.flag_count()) == unread.size
+    expect standing == Standing.unread(unread.size)
+  }
+}
+
+// Everyone starts with the same words on leave, so that a move needn't change them.
+fn first_edition(owner: TestClient) -> Model {
+  _ = set_up_company(owner)
+  var model = Model { today: Date.parse("2027-03-01") else never }
+  jobs = [
+    Job { location: :berlin, is_full_time: true, start: :last_year },
+    Job { location: :leeds, is_full_time: false, start: :leap_day },
+  ]
+  for who in Who.all {
+    job = jobs[Int(who)]
+    model.readers.push(Reader { id: invited(who.name, employment: employment_of(job)).1, job })
+  }
+
+  for subject in Subject.all {
+    words = Map.of(
+      all_cells(),
+      cell => (
+        cell,
+        if subject is :hours and (cell.band is :under_three) == cell.is_named {
+          Words.green
+        } else {
+          :red
+        },
+      ),
+    )
+    model.draft.push(ModelTopic { subject, id: none, title: subject.name, words })
+    model.write_last(owner, Int(subject))
+  }
+
+  model.publish(owner)
+  model.notice_changes()
+  model
+}
+
+type History = List<Step> where it.size <= 30
+
+test "flags follow each person's own words through any history" (steps: History) {
+  set_time_limit(10m)
+  play(() => {
+    var model = first_edition(signed_in("owner"))
+    for step in steps {
+      model.take_step(signed_in("owner"), step)
+      model.compare(signed_in("owner"))
+    }
+  })
+}
