@@ -5,6 +5,8 @@ The brief is silent on these. Each says what the app does today.
 
 - **Is a heading part of someone's "own text"?** It isn't. Renaming or reordering topics flags nobody.
 - **Should a change that isn't a revision be flagged?** It is. If an anniversary or a move changes someone's text, they're told, with that as the reason.
+- **Which reason is shown if several things changed someone's text?** The last of them. A corrected start date counts as a change of service.
+- **May the app keep someone's earlier location, contract and start date?** It does, with the day on which each was replaced, until their details are cleared. Otherwise it couldn't tell a move from a revision. No screen shows them.
 - **What does someone read if their location or contract type was added after the last edition?** Nothing, until the next one, since nobody has checked the passages for them. They and the owner are both told.
 - **Whose midnight begins an anniversary?** UTC's, for every location.
 - **Does a break in service count?** The app knows only a start date, so the owner adjusts that.
@@ -43,6 +45,7 @@ The brief is silent on these. Each says what the app does today.
 - A draft with no topic, no location or no contract type can't be published, and nor can one that's the same as the latest edition.
 - A passage is plain text of up to 10,000 characters. Each line is a paragraph, or a bullet if it begins with "- ". Extra spaces and blank lines are dropped, so they never flag a change.
 - A revision that's taken back before someone marks it as read is no longer flagged. A topic that's new or has gone is flagged for everyone.
+- A topic that's deleted and written again is the same topic if it has the title that it was last published with, or the one that the reader last saw. Otherwise they're told that one has gone and another is new.
 - Clearing someone's details clears their flags too. A disabled account keeps its details.
 - Two topics, two locations or two contract types can't share a name, whatever its case.
 - Locations and contract types aren't part of the draft, so employees see a new name for theirs at once.

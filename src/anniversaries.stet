@@ -32,7 +32,7 @@ export query mine(user: User, db: State, now: Now) -> OwnPreview {
 
   today = time.date(now)
   reader = reading.reader_on(db, user, today) catch Obstacle(obstacle) { return :waiting(obstacle) }
-  :ready(preview(db, reader.audience, reader.started_on, today))
+  :ready(preview(db, reader.audience, reader.employee.employment.started_on, today))
 }
 
 fn preview(db: State, audience: Audience, started_on: Date, today: Date) -> Preview {

@@ -1,11 +1,12 @@
 // The owner's records of where each person works, on what contract, and since when.
 import calls { Edit }
+import time
 import server/backend { Staff, Tx, User }
 import ../share/employment { Employment }
 import ./access
 import ./account { UserName }
 import ./flags
-import ./state { Employee, State }
+import ./state { Employee, FormerDetails, State }
 
 // Someone with no employment, such as an outside writer, has no handbook of their own.
 pub data Details { name: UserName, employment: Employment? }
@@ -22,12 +23,13 @@ export mutation update(
   id: Text,
   change: Edit<Details>,
 ) -> Details {
-  details = change.over(details_of(db, User.of_staff(staff), id))
-  record(edit db, tx, id, details)
+  user = User.of_staff(staff)
+  details = change.over(details_of(db, user, id))
+  record(edit db, user, tx, id, details)
   details
 }
 
-pub fn record(edit db: State, tx: Tx, id: Str, details: Details) {
+pub fn record(edit db: State, user: User, tx: Tx, id: Str, details: Details) {
   db.names.put(id, details.name)
   employment = details.employment else return access.remove_employee(edit db, tx, id)
   if not db.locations.has(employment.location) {
@@ -38,6 +40,16 @@ pub fn record(edit db: State, tx: Tx, id: Str, details: Details) {
     fail calls.invalid("Choose one of the company's contract types.")
   }
 
-  access.save_employee(edit db, tx, id, Employee { employment })
+  var saved = access.employee(db, user, id) else Employee { employment }
+  if saved.employment != employment {
+    replaced = replace(edit saved.employment, employment)
+    saved.former.push(FormerDetails {
+      employment: replaced,
+      until: time.date(tx.now),
+      edition: db.latest_edition(),
+    })
+  }
+
+  access.save_employee(edit db, tx, id, saved)
   flags.start_bookmark(edit db, tx, id, employment)
 }

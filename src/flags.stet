@@ -7,14 +7,14 @@ import server/backend { Tx, User }
 import ../share/changes
 import ../share/changes { Change }
 import ../share/employment { Employment }
-import ../share/handbook { Audience }
 import ../share/traces
 import ../share/traces { Trace }
 import ../share/versions { Section }
 import ./access
 import ./service
 import ./state
-import ./state { Bookmark, State }
+import ./state { Bookmark, Employee, State }
+import ./trail
 
 pub table Cause | label: Str {
   revision      | "Revised"
@@ -52,45 +52,62 @@ fn follow_into(db: State, edition: Int, edit followed: List<Trace>) {
   _ = db.editions.read(edition, it => traces.follow(edit followed, it.handbook.topics))
 }
 
-// A change is called a revision only if an edition changed their text on the day that it came out.
-pub fn with_causes(db: State, seen: Bookmark, current: Bookmark, started_on: Date) -> List<Flag> {
+// A flag's cause is whatever last changed their text on that topic.
+pub fn with_causes(
+  db: State,
+  seen: Bookmark,
+  current: Bookmark,
+  employee: Employee,
+  today: Date,
+) -> List<Flag> {
   found = unread(db, seen, current)
   if found.is_empty() { return [] }
-  revised = revised_topics(db, seen.edition, current, started_on)
-
-  // The day of a move isn't recorded, so a move is blamed for all that it would have changed alone.
-  moved_to = Audience { ..current.audience, years: seen.audience.years }
-  by_move = changes_between(db, seen, Bookmark { ..seen, audience: moved_to }) else copy found
-  own_cause: Cause = if moved_to == seen.audience { :service } else { :details }
+  causes = last_causes(db, seen, trail.since(db, seen.edition, employee, today))
   found.map(change => {
-    is_revision = revised.has(change.id) and not by_move.any(it => it.id == change.id)
-    Flag { change, cause: if is_revision { :revision } else { own_cause } }
+    // Only an edition adds a topic or removes one.
+    is_reworded = change.before is not none and change.after is not none
+    Flag {
+      change,
+      cause: if is_reworded { causes.get(change.id) else :revision } else { :revision },
+    }
   })
 }
 
-// The ids of the topics that each edition after `since` changed for them, with the service that
-// they had on its day.
-fn revised_topics(db: State, since: Int, current: Bookmark, started_on: Date) -> Set<Text> {
-  var ids = Set<Text>()
-  for edition in since + 1..=current.edition {
-    day = db.editions.read(edition, it => time.date(it.published_at))
-      else panic("no edition is removed")
-    audience = Audience { ..current.audience, years: service.years(started_on, day) }
-    previous = Bookmark { edition: edition - 1, audience }
-    for change in changes_between(db, previous, Bookmark { edition, audience }) else [] {
-      ids.add(change.id)
+// Goes through these versions in turn, and returns what last changed each topic that was read at
+// `seen`. They go by the ids that they have at the end.
+fn last_causes(db: State, seen: Bookmark, places: [Bookmark]) -> Map<Text, Cause> {
+  var followed = traces.start(version_at(db, seen)), edition = seen.edition, previous = seen
+  var texts = followed.map(it => some(Text(it.section.text)))
+  var causes = List.filled(followed.size, Cause.revision)
+  for place in places {
+    if place.edition != edition { follow_into(db, place.edition, edit followed) }
+    edition = place.edition
+
+    // They have nothing to read while their location or contract type is newer than the edition.
+    version = db.version_in(place.edition, place.audience) else continue
+    for i, trace in followed {
+      text = version.first_where(it => it.id == trace.id).map(it => Text(it.text))
+      if text != texts[i] { causes[i] = cause_between(previous, place) }
+      texts[i] = text
     }
+
+    previous = place
   }
 
-  ids
+  var by_id = Map<Text, Cause>()
+  for i, trace in followed { by_id[trace.id] = causes[i] }
+  by_id
 }
 
-// Returns none unless both have a version.
-fn changes_between(db: State, from: Bookmark, to: Bookmark) -> List<Change>? {
-  changes.between(
-    try db.version_in(from.edition, from.audience),
-    try db.version_in(to.edition, to.audience),
-  )
+fn cause_between(from: Bookmark, to: Bookmark) -> Cause {
+  if (from.audience.location, from.audience.contract)
+      != (to.audience.location, to.audience.contract) {
+    :details
+  } else if from.edition != to.edition {
+    :revision
+  } else {
+    :service
+  }
 }
 
 // Someone's first version has no flags, so their bookmark starts there.

@@ -157,6 +157,68 @@ test "a revision to another location isn't flagged as one when someone moves the
   })
 }
 
+test "a revision that came out while someone worked elsewhere isn't theirs" {
+  play(() => {
+    owner = owner_of_first_edition()
+    (ann, ann_id) = hired("ann", "Berlin", "Full-time", "2020-01-01")
+    (bo, bo_id) = hired("bo", "Austin", "Full-time", "2020-01-01")
+    revise(owner, "Annual leave", 4, version_of(ann).sections[0].text)
+    publish_draft(owner)
+    mark_all_read(bo)
+
+    // Both now have Berlin's words on leave, and neither is in Berlin when those change.
+    change_employment(owner, ann_id, employment_at("Austin", "Full-time", "2020-01-01"))
+    revise(owner, "Annual leave", 2, "You have 31 days.")
+    publish_draft(owner)
+    change_employment(owner, ann_id, employment_at("Berlin", "Full-time", "2020-01-01"))
+    change_employment(owner, bo_id, employment_at("Berlin", "Full-time", "2020-01-01"))
+    kill()
+    start([])
+    expect flagged(ann) == ["Annual leave: details"]
+    expect flagged(bo) == ["Annual leave: details", "Expenses: details"]
+  })
+}
+
+test "a corrected start date doesn't make an earlier revision someone's own" {
+  play(() => {
+    owner = owner_of_first_edition()
+    (ann, id) = hired("ann", "London", "Full-time", "2026-06-01")
+    revise(owner, "Annual leave", 1, "You have 29 days.")
+    publish_draft(owner)
+    change_employment(owner, id, employment_at("London", "Full-time", "2024-06-01"))
+    expect flagged(ann) == ["Annual leave: service"]
+  })
+}
+
+test "a revision is still called one after its topic is written again" {
+  play(() => {
+    owner = owner_of_first_edition()
+    (ann, _) = hired("ann", "Berlin", "Full-time", "2020-01-01")
+    revise(owner, "Speaking up", 0, "Tell anyone.")
+    publish_draft(owner)
+    write_again(owner, "Speaking up")
+    publish_draft(owner)
+    expect flagged(ann) == ["Speaking up: revision"]
+  })
+}
+
+test "an anniversary isn't blamed on a revision that was taken back, or on a move that changed nothing" {
+  play(() => {
+    owner = owner_of_first_edition()
+    (ann, _) = hired("ann", "London", "Full-time", "2025-03-02")
+    (bo, id) = hired("bo", "London", "Full-time", "2025-03-02")
+    original = copy version_of(ann).sections[0].text
+    revise(owner, "Annual leave", 0, "You have 26 days.")
+    publish_draft(owner)
+    revise(owner, "Annual leave", 0, original)
+    revise(owner, "Working hours", 1, version_of(bo).sections[1].text)
+    publish_draft(owner)
+    change_employment(owner, id, employment_at("London", "Part-time", "2025-03-02"))
+    wait(16h)
+    expect flagged(ann) == ["Annual leave: service"] and flagged(bo) == ["Annual leave: service"]
+  })
+}
+
 test "nothing is flagged if a revision keeps someone's text the same across their anniversary" {
   play(() => {
     owner = owner_of_first_edition()

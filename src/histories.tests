@@ -9,7 +9,7 @@ import ../share/handbook { Conditions, Title, all_but, only }
 import ./account { signed_in }
 import ./categories { set_up_company }
 import ./employees { change_employment, employment_at }
-import ./flags { mark_all_read }
+import ./flags { Cause, mark_all_read }
 import ./main { play }
 import ./passages { rewriting, write }
 import ./people { invited }
@@ -82,9 +82,19 @@ data ModelTopic {
 
 data ModelEdition { topics: List<ModelTopic>, has_oslo: Bool }
 data Page { lineage: Int, title: Text, text: Text }
-data Difference { title: Text, before: Text?, after: Text? }
+data Difference { lineage: Int, title: Text, before: Text?, after: Text? }
 
-data Reader { id: Text, job: Job, has_details: Bool = true, last_read: List<Page>? = none }
+// `latest` is the last version that they had, and `latest_job` their job then. `reasons` has what
+// last changed their words on each topic, by its lineage.
+data Reader {
+  id: Text,
+  job: Job,
+  has_details: Bool = true,
+  last_read: List<Page>? = none,
+  latest: List<Page> = [],
+  latest_job: Job? = none,
+  reasons: Map<Int, Cause> = Map(),
+}
 
 data Model {
   today: Date,
@@ -137,23 +147,55 @@ fn differences(before: [Page], after: [Page]) -> List<Difference> {
   for page in after {
     earlier = before.first_where(it => it.lineage == page.lineage)?.text
     if earlier != page.text {
-      found.push(Difference { title: page.title, before: earlier, after: page.text })
+      found.push(Difference {
+        lineage: page.lineage,
+        title: page.title,
+        before: earlier,
+        after: page.text,
+      })
     }
   }
 
   for page in before {
     if not after.any(it => it.lineage == page.lineage) {
-      found.push(Difference { title: page.title, before: page.text, after: none })
+      found.push(Difference {
+        lineage: page.lineage,
+        title: page.title,
+        before: page.text,
+        after: none,
+      })
     }
   }
 
   found
 }
 
-// Someone's first version counts as read.
-fn Model.notice_changes(edit self) {
+// `cause` is the kind of thing that has just happened.
+fn Model.notice_changes(edit self, cause: Cause) {
   for i in 0..@readers.size {
-    if @readers[i].last_read is none { @readers[i].last_read = @pages_of(@readers[i]) }
+    pages = @pages_of(@readers[i]) else continue
+    edit reader = @readers[i]
+
+    // Someone who moved to where no edition reached only feels the move once one does.
+    has_moved = reader.latest_job?.location != reader.job.location
+      or reader.latest_job?.is_full_time != reader.job.is_full_time
+    for difference in differences(reader.latest, pages) {
+      reader.reasons[difference.lineage] = if has_moved { :details } else { cause }
+    }
+
+    // Their first version counts as read.
+    if reader.last_read is none { reader.last_read = copy pages }
+    reader.latest = pages
+    reader.latest_job = reader.job
+  }
+}
+
+// Only an edition adds a topic or removes one.
+fn Reader.reason_for(self, difference: Difference) -> Cause {
+  if difference.before is none or difference.after is none {
+    :revision
+  } else {
+    @reasons[difference.lineage]
   }
 }
 
@@ -203,7 +245,9 @@ fn Model.take_step(edit self, owner: TestClient, step: Step) {
     }
   }
 
-  @notice_changes()
+  @notice_changes(
+    if step is :publish(_) | :publish_rewording(_, _, _) { :revision } else { :service }
+  )
 }
 
 fn employment_of(job: Job) -> Employment {
@@ -352,13 +396,9 @@ fn Model.compare(self, owner: TestClient) {
       == pages.map(it => "{it.title}: {it.text}")
 
     unread = differences(reader.last_read else never, pages)
-    shown = version.flags.map(flag => Difference {
-      title: flag.change.title,
-      before: flag.change.before,
-      after: flag.change.after,
-    })
-
-    expect shown == unread
+    expect version.flags.map(it => (Text(it.change.title), it.change.before, it.change.after))
+      == unread.map(it => (it.title, it.before, it.after))
+    expect version.flags.map(it => it.cause) == unread.map(it => reader.reason_for(it))
     expect client.send(Server.reading.flag_count()) == unread.size
     expect standing == Standing.unread(unread.size)
   }
@@ -394,7 +434,7 @@ fn first_edition(owner: TestClient) -> Model {
   }
 
   model.publish(owner)
-  model.notice_changes()
+  model.notice_changes(:revision)
   model
 }
 

@@ -91,7 +91,7 @@ Invitation is backend.Change {
     }
 
     members.set_role(edit tx, member.id, @role.rank(), members.as_staff(staff), database)
-    employees.record(edit db, tx, member.id, @details)
+    employees.record(edit db, User.of_staff(staff), tx, member.id, @details)
   }
 }
 

@@ -10,7 +10,7 @@ import ./access
 import ./flags
 import ./flags { Flag }
 import ./service
-import ./state { Bookmark, State }
+import ./state { Bookmark, Employee, State }
 
 // The employee's details, in words.
 pub data Profile { location: Text, contract: Text, years: Int }
@@ -37,19 +37,19 @@ export query flag_count(user: User, db: State, now: Now) -> Int {
 }
 
 // Someone whom the latest edition has a version for.
-pub data Reader { audience: Audience, started_on: Date, sections: List<Section> }
+pub data Reader { audience: Audience, employee: Employee, sections: List<Section> }
 
 // Fails with an Obstacle if it has none for this user.
 pub fn reader_on(db: State, user: User, today: Date) -> Reader {
   if db.latest_edition() == 0 { fail Obstacle.unpublished }
-  employment = access.employee(db, user, user.id)?.employment else fail Obstacle.no_details
-  audience = service.audience_on(employment, today)
+  employee = access.employee(db, user, user.id) else fail Obstacle.no_details
+  audience = service.audience_on(employee.employment, today)
   sections = db.version_in(db.latest_edition(), audience) else fail Obstacle.not_covered
-  Reader { audience, started_on: employment.started_on, sections }
+  Reader { audience, employee, sections }
 }
 
 fn own_handbook(db: State, user: User, today: Date) -> OwnHandbook {
-  Reader { audience, started_on, sections } = reader_on(db, user, today) catch Obstacle(obstacle) {
+  Reader { audience, employee, sections } = reader_on(db, user, today) catch Obstacle(obstacle) {
     return :waiting(obstacle)
   }
 
@@ -60,19 +60,26 @@ fn own_handbook(db: State, user: User, today: Date) -> OwnHandbook {
     years: audience.years,
   }
 
-  unread = own_flags(db, user, Bookmark { edition, audience }, started_on)
+  unread = own_flags(db, user, Bookmark { edition, audience }, employee, today)
   :ready(OwnVersion { profile, edition, sections, flags: unread })
 }
 
-fn own_flags(db: State, user: User, current: Bookmark, started_on: Date) -> List<Flag> {
-  flags.with_causes(db, access.bookmark(db, user, user.id) else current, current, started_on)
+fn own_flags(
+  db: State,
+  user: User,
+  current: Bookmark,
+  employee: Employee,
+  today: Date,
+) -> List<Flag> {
+  flags.with_causes(db, access.bookmark(db, user, user.id) else current, current, employee, today)
 }
 
 // `seen` has the flags that they were shown, so one that has come since can't be cleared unread.
 export mutation mark_read(user: User, edit db: State, edit tx: Tx, seen: Seen<List<Flag>>) {
   employee = access.employee(db, user, tx.user_id) else return
-  current = flags.place_on(db, employee.employment, time.date(tx.now)) else return
-  unread = own_flags(db, user, current, employee.employment.started_on)
+  today = time.date(tx.now)
+  current = flags.place_on(db, employee.employment, today) else return
+  unread = own_flags(db, user, current, employee, today)
   if unread.is_empty() { return }
   seen.check_unchanged(unread, message: "Your handbook has changed again. Have another look first.")
   access.move_own_bookmark(edit db, tx, current)

@@ -1,6 +1,7 @@
 // What the server saves, and the rules that it follows. Rows are held in memory, and each change is
 // synced to a log on disk before the reply is sent.
 import time
+import time { Date }
 import server/members
 import server/private_rows { Private }
 import server/saved_state
@@ -28,7 +29,11 @@ pub type EditionNote = Text where it.char_count() <= 300, "Keep the note to 300 
 // An edition has its own copy of all that it was checked with, so later edits can't reach it.
 pub data Edition { handbook: Handbook, note: EditionNote, publisher_id: Text, published_at: Moment }
 
-pub data Employee { employment: Employment }
+// What someone's details were until a day on which `edition` was the latest.
+pub data FormerDetails { employment: Employment, until: Date, edition: Int }
+
+// `former` has the oldest first. It's kept so that a move is never mistaken for a revision.
+pub data Employee { employment: Employment, former: List<FormerDetails> = [] }
 
 // A version that someone has read. Editions never change, so this is enough to get its text again.
 pub data Bookmark { edition: Int, audience: Audience }
