@@ -14,12 +14,21 @@ fn is_same_topic(earlier: Section, later: Section, before: [Section], after: [Se
       and not before.any(it => it.id == later.id))
 }
 
+pub spec fn quotes(change: Change, before: [Section], after: [Section]) -> Bool {
+  (change.before is none or any earlier in before { change.before == earlier.text })
+    and (change.after is none
+      or any later in after { later.id == change.id and change.after == later.text })
+}
+
 pub fn between(before: [Section], after: [Section]) -> List<Change> {
   // Nothing is flagged unless its text differs.
   claim every change in result { change.before != change.after }
   claim every change in result {
     every earlier in before { earlier.id != change.id or change.after != earlier.text }
   }
+
+  // A flag shows only words from these two versions.
+  claim every change in result { quotes(change, before, after) }
 
   // Nothing at all is flagged if each topic says what it did, in any order and under any title.
   claim if (every a in after {

@@ -35,6 +35,14 @@ fn is_untraced(topic: Topic, traces: [Trace]) -> Bool { not traces.any(it => it.
 
 // What they read, with each topic under the id that it has in `current`.
 pub fn as_read(traces: [Trace], current: [Section]) -> List<Section> {
+  claim result.size == traces.size
+  claim every i, section in result {
+    section.text == traces[i].section.text
+      and section.title == traces[i].section.title
+      and (section.id == traces[i].section.id
+        or not any it in current { it.id == traces[i].section.id })
+  }
+
   traces.map(trace => if current.any(it => it.id == trace.section.id) {
     copy trace.section
   } else {

@@ -30,7 +30,46 @@ pub fn place_on(db: State, employment: Employment, day: Date) -> Bookmark? {
   if state.has_version(db.editions, place) { place } else { none }
 }
 
+// The brief's rule, for someone who read `before` and now has `after`.
+pub spec fn is_fair(found: [Change], before: [Section], after: [Section]) -> Bool {
+  (every change in found {
+    changes.quotes(change, before, after) and change.before != change.after
+  })
+    and flags_no_old_words(found, before)
+    and flags_all_new_words(found, before, after)
+}
+
+// A topic isn't flagged with the words that they read there.
+spec fn flags_no_old_words(found: [Change], before: [Section]) -> Bool {
+  every change in found {
+    every earlier in before { earlier.id != change.id or change.after != earlier.text }
+  }
+}
+
+// Today's words are flagged, unless they read them in that topic, under its title, or in a topic
+// that has since been deleted, of which this may be the rewriting.
+spec fn flags_all_new_words(found: [Change], before: [Section], after: [Section]) -> Bool {
+  every later in after {
+    (any earlier in before {
+      earlier.text == later.text
+        and (earlier.id == later.id
+          or earlier.title == later.title
+          or not any it in after { it.id == earlier.id })
+    }) or any change in found { change.id == later.id and change.after == later.text }
+  }
+}
+
+// Whether `found` is fair to someone who has read one of these versions, and now has the other.
+pub spec fn is_fair_between(found: [Change], db: State, seen: Bookmark, current: Bookmark) -> Bool {
+  if db.version_in(seen.edition, seen.audience) returns some(before)
+      and db.version_in(current.edition, current.audience) returns some(after) {
+    is_fair(found, before, after)
+  }
+}
+
 pub fn unread(db: State, seen: Bookmark, current: Bookmark) -> List<Change> {
+  claim is_fair_between(result, db, seen, current)
+
   if seen == current { return [] }
   (before, after) = (version_at(db, seen), version_at(db, current))
 
@@ -60,6 +99,8 @@ pub fn with_causes(
   employee: Employee,
   today: Date,
 ) -> List<Flag> {
+  claim is_fair_between(result.map(it => it.change), db, seen, current)
+
   found = unread(db, seen, current)
   if found.is_empty() { return [] }
   causes = last_causes(db, seen, trail.since(db, seen.edition, employee, today))

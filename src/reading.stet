@@ -10,6 +10,7 @@ import ./access
 import ./flags
 import ./flags { Flag }
 import ./service
+import ./state
 import ./state { Bookmark, Employee, State }
 
 // The employee's details, in words.
@@ -29,7 +30,25 @@ pub type OwnHandbook = ready(OwnVersion) | waiting(Obstacle)
 export query mine(user: User, db: State, now: Now) -> OwnHandbook {
   claim never uses access.open_draft
 
+  // They get the latest edition for their own details today, whenever that has a version for them.
+  claim if succeeds and db.latest_edition() > 0 {
+    (result is :ready(_)) == (db.place_of(user.id, now) is not none)
+  }
+
+  claim if succeeds and result is :ready(version) {
+    db.place_of(user.id, now) is some(current) and db.is_version(version.sections, current)
+  }
+
+  // Their flags compare that with the version at their own bookmark.
+  claim if succeeds and result is :ready(version) { are_own_flags(version.flags, db, user.id, now) }
+
   own_handbook(db, user, time.date(now))
+}
+
+spec fn are_own_flags(shown: [Flag], db: State, id: Text, now: Moment) -> Bool {
+  if db.bookmarks.row(id) is some(stored) and db.place_of(id, now) is some(current) {
+    flags.is_fair_between(shown.map(it => it.change), db, state.inside(stored), current)
+  }
 }
 
 export query flag_count(user: User, db: State, now: Now) -> Int {
@@ -60,26 +79,23 @@ fn own_handbook(db: State, user: User, today: Date) -> OwnHandbook {
     years: audience.years,
   }
 
-  unread = own_flags(db, user, Bookmark { edition, audience }, employee, today)
+  current = Bookmark { edition, audience }
+  last_read = access.bookmark(db, user, user.id) else current
+  unread = flags.with_causes(db, last_read, current, employee, today)
   :ready(OwnVersion { profile, edition, sections, flags: unread })
-}
-
-fn own_flags(
-  db: State,
-  user: User,
-  current: Bookmark,
-  employee: Employee,
-  today: Date,
-) -> List<Flag> {
-  flags.with_causes(db, access.bookmark(db, user, user.id) else current, current, employee, today)
 }
 
 // `seen` has the flags that they were shown, so one that has come since can't be cleared unread.
 export mutation mark_read(user: User, edit db: State, edit tx: Tx, seen: Seen<List<Flag>>) {
+  claim if succeeds and not identical(db.bookmarks, old db.bookmarks) {
+    are_own_flags(seen.value, old db, tx.user_id, tx.now)
+  }
+
   employee = access.employee(db, user, tx.user_id) else return
   today = time.date(tx.now)
   current = flags.place_on(db, employee.employment, today) else return
-  unread = own_flags(db, user, current, employee, today)
+  last_read = access.bookmark(db, user, tx.user_id) else current
+  unread = flags.with_causes(db, last_read, current, employee, today)
   if unread.is_empty() { return }
   seen.check_unchanged(unread, message: "Your handbook has changed again. Have another look first.")
   access.move_own_bookmark(edit db, tx, current)

@@ -74,6 +74,7 @@ pub fn State.latest_edition(self) -> Int { @editions.size() }
 // What one audience reads in an edition.
 pub fn State.version_in(self, edition: Int, audience: Audience) -> List<Section>? {
   claim (result is not none) == is_readable(@editions, Bookmark { edition, audience })
+  claim if result is some(sections) { @is_version(sections, Bookmark { edition, audience }) }
 
   try @editions.read(edition, saved => versions.version_for(saved.handbook, audience))
 }

@@ -70,6 +70,15 @@ pub spec fn is_readable(editions: Editions, place: Bookmark) -> Bool {
     and versions.has_version(edition.handbook, place.audience)
 }
 
+// Whether these are all of that edition's topics, each with a passage for that audience.
+pub spec fn State.is_version(self, sections: [Section], place: Bookmark) -> Bool {
+  @editions.row(place.edition) is some(edition)
+    and sections.size == edition.handbook.topics.size
+    and every i, section in sections {
+      versions.is_theirs(section, edition.handbook.topics[i], place.audience)
+    }
+}
+
 pub spec fn State.has_readable_bookmarks(self) -> Bool {
   every id: Text {
     if @bookmarks.row(id) is some(stored) { is_readable(@editions, inside(stored)) }
