@@ -1,11 +1,12 @@
 import calls { Edit, Seen }
+import tasks
 import test_tabs { css }
 import server/scenarios { TestClient, becomes_true, kill, start, wait }
 import ../share/handbook { Conditions, Title }
 import ./employees { change_employment, employment_at, hired }
 import ./main { play }
 import ./passages { write }
-import ./publishing { owner_of_first_edition, publish_draft, revise }
+import ./publishing { owner_of_first_edition, publish_draft, publishing_now, revise }
 import ./reading { version_of }
 import ./sample { mend_sample, owner_of_sample, topic_called }
 import ./topics
@@ -241,6 +242,29 @@ test "a change that came after someone looked isn't marked as read" {
     publish_draft(owner)
     expect ann.send(marking) fails e and e.message.contains("has changed again")
     expect flagged(ann) == ["Annual leave: revision"]
+  })
+}
+
+test "an edition that comes out just as someone marks their changes as read is still flagged" {
+  play(() => {
+    owner = owner_of_first_edition()
+    (ann, _) = hired("ann", "Berlin", "Full-time", "2020-01-01")
+    revise(owner, "Annual leave", 2, "You have 31 days.")
+    publish_draft(owner)
+    revise(owner, "Speaking up", 0, "Tell anyone.")
+    (marking, call) =
+      (Server.reading.mark_read(Seen.of(version_of(ann).flags)), publishing_now(owner))
+    simulate(only: [], () => {
+      replies =
+        tasks.map_index(2, i => if i == 0 { ann.post_call(marking) } else { owner.post_call(call) })
+      expect replies[1].status() == 200
+      if replies[0].status() == 200 {
+        expect flagged(ann) == ["Speaking up: revision"]
+      } else {
+        expect replies[0].contains("has changed again")
+        expect flagged(ann) == ["Annual leave: revision", "Speaking up: revision"]
+      }
+    })
   })
 }
 

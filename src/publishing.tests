@@ -11,7 +11,7 @@ import ./topics
 
 with scenarios
 
-fn publishing_now(writer: TestClient) -> calls.ExportCall<Int> {
+pub fn publishing_now(writer: TestClient) -> calls.ExportCall<Int> {
   Server.publishing.publish(Seen.of(writer.send(Server.publishing.review()).draft_revision), "")
 }
 

@@ -88,6 +88,18 @@ def check():
     assert all(it["text"].startswith("Region 1, from 10 years.") for it in sections)
     assert timed("anniversaries/mine")["ready"]["changes"] == []
 
+    # One topic is renamed in each of 20 editions, and then written again. Nobody has read any of
+    # them, so everyone's flags have to follow it through them all.
+    topic = call("topics/draft")["topics"][0]
+    for number in range(20):
+        topic["title"] = call("topics/rename", id=topic["id"], title={"was": topic["title"], "now": f"Title {number}"})
+        call("publishing/publish", seen=call("publishing/review")["draft_revision"], note="")
+    call("topics/remove", seen=topic)
+    add_topic(topic["title"], locations)
+    assert publish() == 23
+    assert all(it["standing"] == {"unread": 1} for it in timed("people/list"))
+    assert [it["change"]["title"] for it in timed("reading/mine")["ready"]["flags"]] == ["One more"]
+
 
 settings = {"ADMIN_EMAIL": OWNER["email"], "ADMIN_PASSWORD": OWNER["password"], "SMTP": "log"}
 server = subprocess.Popen([os.environ["PROGRAM"]], env={**os.environ, **settings}, stdout=subprocess.DEVNULL, stderr=subprocess.DEVNULL)
