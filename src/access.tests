@@ -2,7 +2,7 @@ import calls { Edit, Seen }
 import server/access_test { Customer }
 import server/scenarios { TestClient, anonymous }
 import server/two_worlds
-import ../share/handbook { Conditions, all_but, only }
+import ../share/handbook { Conditions, Mode, Scope, only }
 import ./account { signed_in }
 import ./categories
 import ./employees { Details, employment_at, hired }
@@ -73,6 +73,13 @@ fn set_up_users(name: Str) -> Customer {
   write(writer, topic_id, "Not yet, {name}.", conditions: Conditions {
     locations: only([lists.locations[0].id]),
   })
+
+  for mode in [Mode.only, :except] {
+    write(writer, topic_id, "Later, {name}.", conditions: Conditions {
+      locations: Scope { mode, ids: [lists.locations[0].id] },
+      contracts: Scope { mode, ids: [lists.contracts[0].id] },
+    })
+  }
 
   revise(writer, "About {name}", 0, "Soon, {name}.")
   unused = lists.contracts.last() else never
