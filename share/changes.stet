@@ -14,10 +14,13 @@ fn is_same_topic(earlier: Section, later: Section, before: [Section], after: [Se
       and not before.any(it => it.id == later.id))
 }
 
+// Its words come from these versions, and it says that a topic has gone only if it has.
 pub spec fn quotes(change: Change, before: [Section], after: [Section]) -> Bool {
   (change.before is none or any earlier in before { change.before == earlier.text })
-    and (change.after is none
-      or any later in after { later.id == change.id and change.after == later.text })
+    and match change.after {
+      some(text) => any later in after { later.id == change.id and later.text == text }
+      none => not any later in after { later.id == change.id }
+    }
 }
 
 pub fn between(before: [Section], after: [Section]) -> List<Change> {
@@ -27,7 +30,7 @@ pub fn between(before: [Section], after: [Section]) -> List<Change> {
     every earlier in before { earlier.id != change.id or change.after != earlier.text }
   }
 
-  // A flag shows only words from these two versions.
+  // No flag makes anything up.
   claim every change in result { quotes(change, before, after) }
 
   // Nothing at all is flagged if each topic says what it did, in any order and under any title.
