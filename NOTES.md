@@ -25,12 +25,13 @@ The brief is silent on these. Each says what the app does today.
 - The handbook is published only when every combination of location, contract type and years of service gets exactly one passage on every topic. That includes combinations that nobody has today.
 - Every group that would get no passage on a topic, or more than one, is reported with an example. Nobody else is.
 - What's published is the draft that the owner was looking at.
-- A published edition never changes.
+- A published edition never changes. Editions are numbered from 1, with none skipped.
 
 ### Reading
 - An employee gets the passages for their location, their contract and their whole years of service today.
 - A topic is flagged for someone only when its text differs from what they last marked as read, or else from their first version, and then it always is.
-- A change is called a revision only if an edition changed their own text on the day that it came out.
+- A change is called a revision only if an edition changed their own text on the day that it came out. A topic that's new or has gone is labeled as that.
+- Everyone who has a version has a record of what they last read, and it names a version that was their own.
 - Nobody else can mark someone's changes as read, and nobody marks a change as read that they weren't shown.
 - The anniversary preview shows what the latest edition will give them on that day.
 
