@@ -8,6 +8,7 @@ import ../share/wording
 import ./access
 import ./account
 import ./flags
+import ./state
 import ./state { Edition, State }
 
 pub type EditionNote = state.EditionNote

@@ -48,12 +48,22 @@ fn follow_on(before: Editions, after: Editions) -> Bool {
 
   claim if result and after.has_same_origin(before) and are_numbered(before) { are_numbered(after) }
 
+  // It lets through a change that adds no edition, and one that adds just the next.
   claim if identical(after, before) { result }
+  claim if adds_next(before, after) { result }
 
   latest = after.size()
   before.size() <= latest
     and after.all_changes(before, (number, earlier, _) => earlier is none and 1 <= number <= latest)
     and every number in before.size() + 1..=latest { after.has(number) }
+}
+
+pub spec fn adds_next(before: Editions, after: Editions) -> Bool {
+  next = before.size() + 1
+  after.size() == next
+    and after.differs_only_at(before, next)
+    and before.row(next) is none
+    and after.row(next) is not none
 }
 
 // ## Bookmarks
