@@ -91,6 +91,22 @@ test "a topic that's renamed in one edition and written again in another flags n
   })
 }
 
+test "a topic that took a deleted one's title isn't flagged when it's written again" {
+  play(() => {
+    owner = owner_of_first_edition()
+    (ann, _) = hired("ann", "Berlin", "Full-time", "2020-01-01")
+    owner.send(Server.topics.remove(Seen.of(topic_called(owner, "Annual leave"))))
+    rename(owner, "Sabbaticals", "Annual leave")
+    publish_draft(owner)
+    [removal] = version_of(ann).flags else panic("only one topic has changed")
+    expect removal.change.title == "Annual leave" and removal.change.after is none
+
+    write_again(owner, "Annual leave")
+    publish_draft(owner)
+    expect version_of(ann).flags == [removal]
+  })
+}
+
 test "a flag outlasts later editions, unless one takes the revision back" {
   play(() => {
     owner = owner_of_first_edition()
