@@ -57,3 +57,45 @@ test "no run of editions that only rename topics or write them again flags anyth
     expect changes.between(as_read(traces, version), version) == []
   }
 }
+
+// What an edition does to one topic. It's renamed or restored only if the title is free.
+type Name = a | b | c | d
+type Fate = keep | rename(Name) | write_again | delete_or_restore
+
+test "whoever has had its title, a topic is flagged only while it's deleted" (
+  editions: List<(Fate, Fate, Fate)>,
+) {
+  first: List<Section> = [
+    Section { id: "1", title: "a", text: "one" },
+    Section { id: "2", title: "b", text: "two" },
+    Section { id: "3", title: "c", text: "three" },
+  ]
+  var sections = copy first, is_deleted = [false; 3], traces = start(first)
+  var last_holders = Map.of(first, it => (Text(it.title), Text(it.text)))
+  for (one, two, three) in editions {
+    for place, fate in [one, two, three] {
+      taken = [0, 1, 2].filter(i => not is_deleted[i]).map(i => Text(sections[i].title))
+      edit section = sections[place]
+      match (fate, is_deleted[place]) {
+        (:rename(name), false) if not taken.has(name.name) => section.title = name.name
+        (:write_again, false) => section.id += "+"
+        (:delete_or_restore, false) => is_deleted[place] = true
+
+        // If another has been published under its title since, this would be that one coming back.
+        (:delete_or_restore, true)
+            if not taken.has(section.title) and last_holders[section.title] == section.text => {
+          section.id += "+"
+          is_deleted[place] = false
+        }
+        else => {}
+      }
+    }
+
+    version = [0, 1, 2].filter(i => not is_deleted[i]).map(i => copy sections[i])
+    for section in version { last_holders[section.title] = section.text }
+    follow(edit traces, version.map(it => topic(it.id, it.title)))
+    flagged = changes.between(as_read(traces, version), version)
+    expect flagged.map(it => "{it.before else "new"} to {it.after else "gone"}")
+      == [0, 1, 2].filter(i => is_deleted[i]).map(i => "{first[i].text} to gone")
+  }
+}
