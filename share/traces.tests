@@ -8,7 +8,7 @@ fn ids_after(editions: [List<Topic>]) -> List<Text> {
     Section { id: "1", title: "Leave", text: "25 days" },
     Section { id: "2", title: "Hours", text: "38 a week" },
   ])
-  for topics in editions { follow(edit traces, topics) }
+  for i, topics in editions { follow(edit traces, i + 2, topics) }
   traces.map(it => it.id)
 }
 
@@ -41,7 +41,7 @@ test "no run of editions that only rename topics or write them again flags anyth
     Section { id: "3", title: "C", text: "c" },
   ]
   var traces = start(version)
-  for step in steps {
+  for at, step in steps {
     match step {
       :rename(place) => spare_title = replace(edit version[place].title, spare_title)
       :swap_titles(one, other) => {
@@ -53,7 +53,7 @@ test "no run of editions that only rename topics or write them again flags anyth
       }
     }
 
-    follow(edit traces, version.map(it => topic(it.id, it.title)))
+    follow(edit traces, at + 2, version.map(it => topic(it.id, it.title)))
     expect changes.between(as_read(traces, version), version) == []
   }
 }
@@ -72,7 +72,7 @@ test "whoever has had its title, a topic is flagged only while it's deleted" (
   ]
   var sections = copy first, is_deleted = [false; 3], traces = start(first)
   var last_holders = Map.of(first, it => (Text(it.title), Text(it.text)))
-  for (one, two, three) in editions {
+  for at, (one, two, three) in editions {
     for place, fate in [one, two, three] {
       taken = [0, 1, 2].filter(i => not is_deleted[i]).map(i => Text(sections[i].title))
       edit section = sections[place]
@@ -93,7 +93,7 @@ test "whoever has had its title, a topic is flagged only while it's deleted" (
 
     version = [0, 1, 2].filter(i => not is_deleted[i]).map(i => copy sections[i])
     for section in version { last_holders[section.title] = section.text }
-    follow(edit traces, version.map(it => topic(it.id, it.title)))
+    follow(edit traces, at + 2, version.map(it => topic(it.id, it.title)))
     flagged = changes.between(as_read(traces, version), version)
     expect flagged.map(it => "{it.before else "new"} to {it.after else "gone"}")
       == [0, 1, 2].filter(i => is_deleted[i]).map(i => "{first[i].text} to gone")

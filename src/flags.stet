@@ -88,7 +88,7 @@ fn version_at(db: State, place: Bookmark) -> List<Section> {
 }
 
 fn follow_into(db: State, edition: Int, edit followed: List<Trace>) {
-  _ = db.editions.read(edition, it => traces.follow(edit followed, it.handbook.topics))
+  _ = db.editions.read(edition, it => traces.follow(edit followed, edition, it.handbook.topics))
 }
 
 // A flag's cause is whatever last changed their text on that topic.
