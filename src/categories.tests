@@ -42,6 +42,10 @@ test "two locations can't have the same name, however it's written" {
     expect owner.send(Server.categories.add(:location, " ZÜRICH")) fails e
       and e.message == "There's already a location called ZÜRICH."
     owner.send(Server.categories.add(:contract, "Zürich"))
+
+    owner.send(Server.categories.add(:location, "New York"))
+    expect owner.send(Server.categories.add(:location, each("New  York", "New\u{a0}York"))) fails e
+      and e.message == "There's already a location called New York."
   })
 }
 

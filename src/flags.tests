@@ -63,6 +63,23 @@ test "an edition that leaves someone's words as they were flags nothing" {
   })
 }
 
+test "an extra space of any kind flags nothing" {
+  play(() => {
+    owner = owner_of_first_edition()
+    (ann, _) = hired("ann", "Berlin", "Full-time", "2020-01-01")
+    text = copy version_of(ann).sections[0].text
+    revise(
+      owner,
+      "Annual leave",
+      2,
+      text.replace(" ", each("\u{a0}", "\u{a0} ", " \u{2009}", "\u{3000}")),
+    )
+    revise(owner, "Annual leave", 0, "This is only for London.")
+    publish_draft(owner)
+    expect flagged(ann) == []
+  })
+}
+
 // Deletes a topic from the draft, and writes it again with the same passages.
 fn write_again(writer: TestClient, title: Str) {
   topic = topic_called(writer, title)

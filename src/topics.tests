@@ -60,6 +60,15 @@ test "two topics can't have the same title" {
   })
 }
 
+test "two titles can't differ only in the spaces between words" {
+  play(() => {
+    (wen, _) = invited("wen", :writer)
+    _ = wen.send(Server.topics.add("Annual leave"))
+    expect wen.send(Server.topics.add(each("Annual  leave", "Annual\u{a0}leave"))) fails e
+      and e.message == "There's already a topic called Annual leave."
+  })
+}
+
 test "a topic is added once, even if it's sent again after the server is killed" {
   play(() => {
     (wen, _) = invited("wen", :writer)
