@@ -3,10 +3,13 @@ import unicode
 
 pub type Block = paragraph(Text) | bullets(List<Text>)
 
+// Leaves one plain space between words, and none around them.
+pub fn single_spaced(text: Str) -> Text { unicode.words(text).join(" ") }
+
 pub fn blocks(text: Str) -> List<Block> {
   var found = List<Block>()
   for typed in text.lines() {
-    line = unicode.trim(typed).words().list().join(" ")
+    line = single_spaced(typed)
     if line.is_empty() { continue }
     if line.strip_prefix("- ") is not some(item) {
       found.push(:paragraph(line))

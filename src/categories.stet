@@ -3,6 +3,7 @@ import calls { Edit, Seen }
 import unicode
 import server/backend { Tx, User }
 import ../share/company { Category, CategoryName, Company, Kind }
+import ../share/prose
 import ./access
 import ./account
 import ./state { State }
@@ -69,9 +70,9 @@ fn put(edit db: State, kind: Kind, category: Category) {
   }
 }
 
-// Returns the name without the spaces around it, and refuses one that another in its list has.
+// Returns the name without its extra spaces, and refuses one that another in its list has.
 fn free_name(db: State, kind: Kind, id: Str, typed: Str) -> CategoryName {
-  name = CategoryName.of(unicode.trim(typed)) else fail calls.invalid("Enter a name.")
+  name = CategoryName.of(prose.single_spaced(typed)) else fail calls.invalid("Enter a name.")
   key = unicode.name_key(name)
   if db.company().categories(kind).any(it => it.id != id and unicode.name_key(it.name) == key) {
     fail calls.invalid("There's already a {kind.noun} called {name}.")

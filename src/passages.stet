@@ -31,7 +31,8 @@ export mutation update(
   place = place_in(saved.topic, id)
   previous = copy saved.topic.passages[place]
   typed = change.over(Content { conditions: previous.conditions, text: previous.text })
-  content = checked(typed, db.company())
+  var content = checked(typed, db.company())
+  content.text = kept_if_alike(previous.text, content.text)
   saved.topic.passages[place] = Passage { id, conditions: content.conditions, text: content.text }
   topics.save_edit(edit db, tx, saved)
   content
@@ -53,6 +54,14 @@ fn place_in(topic: Topic, id: Str) -> Int {
   topic.passages.find_where(it => it.id == id)
     else fail calls.not_found("That passage has been deleted.")
 }
+
+// An earlier release saved no-break spaces. Tidying those away would flag the passage as revised.
+fn kept_if_alike(saved: PassageText, tidied: PassageText) -> PassageText {
+  if prose.tidy(saved) == tidied { saved } else { tidied }
+}
+
+expect kept_if_alike("25\u{a0}days", "25 days") == "25\u{a0}days"
+expect kept_if_alike("25\u{a0}days", "26 days") == "26 days"
 
 // Returns the content as it's to be saved, and refuses conditions that make no sense.
 fn checked(typed: Content, lists: Company) -> Content {

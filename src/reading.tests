@@ -88,7 +88,7 @@ test "an employee reads and searches their own version" with test_tabs {
       expect tab.has_text(css(".pages"), theirs)
     }
 
-    tab.type("Search", "RECEIPTS hotel")
+    tab.type("Search", each("RECEIPTS hotel", "RECEIPTS\u{3000}hotel"))
     expect tab.texts(css(".pages h2")) == ["Expenses"]
     tab.type("Search", "£40")
     expect tab.is_visible("Nothing in your handbook matches “£40”.")

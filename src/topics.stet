@@ -4,6 +4,7 @@ import unicode
 import server/backend { Tx, User }
 import ../share/company { Company }
 import ../share/handbook { Handbook, Title, Topic }
+import ../share/prose
 import ./access
 import ./account
 import ./state { DraftTopic, State }
@@ -67,10 +68,10 @@ pub fn save_edit(edit db: State, tx: Tx, saved: DraftTopic) {
   access.save_draft_topic(edit db, tx, edited)
 }
 
-// Returns the title without the spaces around it, and refuses one that another topic has.
+// Returns the title without its extra spaces, and refuses one that another topic has.
 fn free_title(db: State, user: User, id: Str, typed: Str) -> Title {
   others = access.draft_topics(db, user).filter(it => it.topic.id != id)
-  title = Title.of(unicode.trim(typed)) else fail calls.invalid("Enter a title.")
+  title = Title.of(prose.single_spaced(typed)) else fail calls.invalid("Enter a title.")
   if others.any(it => unicode.name_key(it.topic.title) == unicode.name_key(title)) {
     fail calls.invalid("There's already a topic called {title}.")
   }

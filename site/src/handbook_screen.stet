@@ -2,6 +2,7 @@
 import calls
 import icons { Icon }
 import text_search
+import unicode
 import ../../share/changes { Change }
 import ../../share/versions { Section }
 import ../../share/wording
@@ -112,7 +113,7 @@ view RemovedTopic(change: Change) {
 
 fn matches(section: Section, search: Str) -> Bool {
   whole: Text = "{section.title} {section.text}"
-  search.words().list().all(word => text_search.contains(whole, word))
+  unicode.words(search).all(word => text_search.contains(whole, word))
 }
 
 pub view NothingToRead(title: Str, obstacle: Obstacle) {
