@@ -349,3 +349,20 @@ test "an open page shows a new edition's changes, which the employee marks as re
     expect tab.count(css(".notice, .count, .dot, .pages .badge")) == 0
   })
 }
+
+test "a change that a search hides can't be marked as read" with test_tabs {
+  play(() => {
+    owner = owner_of_first_edition()
+    (ann, _) = hired("ann", "Berlin", "Full-time", "2020-01-01")
+    revise(owner, "Annual leave", 2, "You have 20 days.")
+    publish_draft(owner)
+    tab = ann.open_tab("/?search=hotel")
+    expect tab.texts(css(".pages h2")) == ["Expenses"]
+    expect not tab.is_visible("Mark as read")
+
+    tab.click("Clear the search to see them")
+    expect tab.texts(css(".pages .badge")) == ["Revised"]
+    tab.click("Mark as read")
+    expect flagged(ann) == []
+  })
+}
