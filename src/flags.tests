@@ -366,3 +366,26 @@ test "a change that a search hides can't be marked as read" with test_tabs {
     expect flagged(ann) == []
   })
 }
+
+test "Mark as read is offered just when every change is on the screen" with test_tabs {
+  play(() => {
+    owner = owner_of_first_edition()
+    (ann, _) = hired("ann", "Berlin", "Full-time", "2020-01-01")
+    revise(owner, "Annual leave", each(0, 2), "Ask your manager about holidays.")  // Hers is 2.
+    if each(false, true) {
+      write(owner, owner.send(Server.topics.add("Pets")), "Ask your manager about dogs.")
+    }
+
+    if each(false, true) {
+      owner.send(Server.topics.remove(Seen.of(topic_called(owner, "Speaking up"))))
+    }
+
+    publish_draft(owner)
+    (tab, count) = (ann.open_tab("/"), flagged(ann).size)
+    for search in ["", " ", "manager", "holidays", "dogs", "unsafe", "hotel", "nothing"] {
+      tab.type("Search", search)
+      expect tab.is_visible("Mark as read")
+        == (count > 0 and tab.count(css(".pages .badge")) == count)
+    }
+  })
+}
