@@ -47,6 +47,7 @@ The brief is silent on these. Each says what the app does today.
 - A passage is plain text of up to 10,000 characters. Each line is a paragraph, or a bullet if it begins with "- ". Extra spaces and blank lines are dropped, and a space of any other kind, such as a no-break one, becomes a plain one. So they never flag a change.
 - A revision that's taken back before someone marks it as read is no longer flagged. A topic that's new or has gone is flagged for everyone.
 - A topic that's deleted and written again is the same topic if it has the title that it was last published with, or else the one that it had when the reader last marked their changes as read. If several were last published with that title, it's the latest of them. Otherwise they're told that one has gone and another is new.
+- Changes can't be marked as read while a search hides any of them.
 - Clearing someone's details clears their flags too. A disabled account keeps its details.
 - Two topics, two locations or two contract types can't share a name, whatever its case or its spacing.
 - Locations and contract types aren't part of the draft, so employees see a new name for theirs at once.

@@ -27,6 +27,8 @@ view Book(version: OwnVersion, edit search: Text) {
   live profile = version.profile
   live shown = version.sections.filter(section => matches(section, @search))
   live removals = version.flags.filter(it => it.change.after is none and @search.is_blank())
+  live hides_changes = not @search.is_blank()
+    and not version.flags.all(flag => @shown.any(it => it.id == flag.change.id))
   var shows_changes = true
 
   <header>
@@ -36,7 +38,11 @@ view Book(version: OwnVersion, edit search: Text) {
     </hgroup>
   </header>
   if not version.flags.is_empty() {
-    <Notice unread={version.flags} shows_changes={edit @shows_changes}/>
+    <Notice
+      unread={version.flags}
+      hides_changes={@hides_changes}
+      shows_changes={edit @shows_changes}
+    />
   }
   <div class="book">
     <div class="pages">
@@ -66,7 +72,8 @@ view Book(version: OwnVersion, edit search: Text) {
   </div>
 }
 
-view Notice(unread: List<Flag>, edit shows_changes: Bool) {
+// While a search hides any of the changes, they can't be marked as read.
+view Notice(unread: List<Flag>, hides_changes: Bool, edit shows_changes: Bool) {
   live decision = calls.deciding_on(unread)
   live titles = unread.map(it => Text(it.change.title))
 
@@ -74,13 +81,16 @@ view Notice(unread: List<Flag>, edit shows_changes: Bool) {
     <div>
       <h2>"{unread.size.with_noun("topic has", "topics have")} changed for you"</h2>
       <p>{wording.listed(@titles)}</p>
+      if hides_changes { <a href="/">"Clear the search to see them"</a> }
     </div>
     <label>
       <input type="checkbox" role="switch" checked={edit @shows_changes}/> "Show changes"
     </label>
-    <button class="primary" on.click={await Server.reading.mark_read(@decision.seen)}>
-      "Mark as read"
-    </button>
+    if not hides_changes {
+      <button class="primary" on.click={await Server.reading.mark_read(@decision.seen)}>
+        "Mark as read"
+      </button>
+    }
   </div>
 }
 
