@@ -1,11 +1,14 @@
+import calls { Edit, Seen }
 import test_tabs { css }
 import server/scenarios
 import ./categories
-import ./employees { hired }
+import ./employees { change_employment, employment_at, hired }
 import ./flags { mark_all_read }
 import ./main { play }
 import ./people
 import ./publishing { owner_of_first_edition, publish_draft, revise }
+import ./sample { topic_called }
+import ./topics
 
 with scenarios
 
@@ -27,6 +30,28 @@ test "before publishing, the owner sees whose text would change" with test_tabs 
       "The text changes for 2 of 3 people with a handbook.",
     ]
     expect tab.texts(css(".impact li")) == ["Annual leave: ann and bo", "Working hours: bo"]
+  })
+}
+
+test "nobody is named twice, or called a first-time reader after a move" with test_tabs {
+  play(() => {
+    owner = owner_of_first_edition()
+    _ = hired("ann", "Berlin", "Full-time", "2020-01-01")
+    (_, bo_id) = hired("bo", "Berlin", "Part-time", "2020-01-01")
+    owner.send(Server.categories.add(:contract, "Seasonal"))
+    change_employment(owner, bo_id, employment_at("Berlin", "Seasonal", "2020-01-01"))
+
+    // One topic goes, and another is revised and takes its title.
+    owner.send(Server.topics.remove(Seen.of(topic_called(owner, "Annual leave"))))
+    revise(owner, "Sabbaticals", 1, "You have 31 days.")
+    id = topic_called(owner, "Sabbaticals").id
+    _ = owner.send(Server.topics.rename(id, Edit.of("Sabbaticals", "Annual leave")))
+
+    expect owner.open_tab("/publish").texts(css(".impact p, .impact li")) == [
+      "1 person with no handbook now will get one.",
+      "The text changes for 1 of 1 person with a handbook.",
+      "Annual leave: ann",
+    ]
   })
 }
 
