@@ -1,12 +1,13 @@
 import calls { Edit, Seen }
 import test_tabs { css }
-import server/scenarios
+import server/scenarios { TestClient }
 import ./categories
 import ./employees { change_employment, employment_at, hired }
 import ./flags { mark_all_read }
 import ./main { play }
 import ./people
 import ./publishing { owner_of_first_edition, publish_draft, revise }
+import ./reading { version_of }
 import ./sample { topic_called }
 import ./topics
 
@@ -52,6 +53,52 @@ test "nobody is named twice, or called a first-time reader after a move" with te
       "The text changes for 1 of 1 person with a handbook.",
       "Annual leave: ann",
     ]
+  })
+}
+
+type Place = Int where 0 <= it < 5
+type DraftEdit = reword(Place, Place) | delete(Place) | take_title(Place, Place)
+type DraftEdits = List<DraftEdit> where it.size <= 4  // The sample has five topics, so one is left.
+
+fn make_edit(owner: TestClient, draft_edit: DraftEdit) {
+  var draft = owner.send(Server.topics.draft()).topics
+  match draft_edit {
+    :reword(place, passage) => {
+      topic = draft[place % draft.size]
+      revise(owner, topic.title, passage % topic.passages.size, "Ask your manager.")
+    }
+    :delete(place) => owner.send(Server.topics.remove(Seen.of(draft[place % draft.size])))
+    :take_title(from, to) => {
+      deleted = draft.remove(from % draft.size)
+      heir = draft[to % draft.size]
+      owner.send(Server.topics.remove(Seen.of(deleted)))
+      _ = owner.send(Server.topics.rename(heir.id, Edit.of(heir.title, deleted.title)))
+    }
+  }
+}
+
+test "the owner is told of just the flags that publishing then brings" (edits: DraftEdits) {
+  set_time_limit(5m)
+  play(() => {
+    owner = owner_of_first_edition()
+    owner.send(Server.categories.add(:contract, "Seasonal"))
+    readers = [
+      ("ann", hired("ann", "Berlin", "Full-time", "2020-01-01").0),
+      ("bo", hired("bo", "London", "Part-time", "2026-01-01").0),
+      ("cy", hired("cy", "Berlin", "Seasonal", "2020-01-01").0),
+    ]
+    for draft_edit in edits { make_edit(owner, draft_edit) }
+    told = owner.send(Server.readership.impact())
+    publish_draft(owner)
+
+    var happened = Impact { readers: 3, first_time: 1 }
+    for (name, reader) in readers {
+      titles = Set.of(version_of(reader).flags.map(it => Text(it.change.title)))
+      if titles.size > 0 { happened.changed += 1 }
+      for title in titles { happened.names_by_topic.get_or_insert(title, []).push(name) }
+    }
+
+    expect told == happened
   })
 }
 
