@@ -34,8 +34,8 @@ pub fn standing_never_panics(db: State, user: User, id: Str, today: Date) {
 // What publishing the draft today would do. It leaves out disabled accounts.
 pub data Impact {
   readers: Int = 0,
-  first_time: Int = 0,  // those who have no version now
-  changed: Int = 0,     // those whose text would differ
+  waiting: Int = 0,  // those who have no version now
+  changed: Int = 0,  // those whose text would differ
   names_by_topic: Map<Text, List<Text>> = Map(),
 }
 
@@ -46,13 +46,15 @@ export query impact(staff: Staff, now: Now) -> Impact {
   for audience, names in names_by_audience(db, user, time.date(now)) {
     found.readers += names.size
     theirs = changes_for(db, draft, audience) else {
-      found.first_time += names.size
+      found.waiting += names.size
       continue
     }
 
     if not theirs.is_empty() { found.changed += names.size }
-    for change in theirs {
-      found.names_by_topic.get_or_insert(change.title, []).extend(names)
+
+    // A topic that has gone may share its title with one that has changed.
+    for title in Set.of(theirs.map(it => Text(it.title))) {
+      found.names_by_topic.get_or_insert(title, []).extend(names)
     }
   }
 

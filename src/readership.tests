@@ -27,7 +27,7 @@ test "before publishing, the owner sees whose text would change" with test_tabs 
 
     tab = owner.open_tab("/publish")
     expect tab.texts(css(".impact p")) == [
-      "1 person will get a handbook for the first time.",
+      "1 person with no handbook now will get one.",
       "The text changes for 2 of 3 people with a handbook.",
     ]
     expect tab.texts(css(".impact li")) == ["Annual leave: ann and bo", "Working hours: bo"]
@@ -91,7 +91,7 @@ test "the owner is told of just the flags that publishing then brings" (edits: D
     told = owner.send(Server.readership.impact())
     publish_draft(owner)
 
-    var happened = Impact { readers: 3, first_time: 1 }
+    var happened = Impact { readers: 3, waiting: 1 }
     for (name, reader) in readers {
       titles = Set.of(version_of(reader).flags.map(it => Text(it.change.title)))
       if titles.size > 0 { happened.changed += 1 }

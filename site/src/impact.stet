@@ -7,14 +7,14 @@ pub view ImpactSummary() {
 
   if @found is some(impact) {
     <div class="impact">
-      if impact.first_time > 0 {
-        <p>"{people(impact.first_time)} will get a handbook for the first time."</p>
+      if impact.waiting > 0 {
+        <p>"{people(impact.waiting)} with no handbook now will get one."</p>
       }
       if impact.readers == 0 {
         <p>"Nobody will get it until you " <a href="/people">"record their details"</a> "."</p>
-      } else if impact.readers > impact.first_time {
+      } else if impact.readers > impact.waiting {
         <p>
-          "The text changes for {impact.changed} of {people(impact.readers - impact.first_time)} with a handbook."
+          "The text changes for {impact.changed} of {people(impact.readers - impact.waiting)} with a handbook."
         </p>
       }
       <ul>
