@@ -1,6 +1,7 @@
 import tasks
 import test_tabs { css }
 import server/scenarios { TestClient, kill, start }
+import ../share/company { Kind }
 import ./account { signed_in }
 import ./categories { set_up_company }
 import ./main { play }
@@ -184,6 +185,23 @@ test "the review says so if passages were only written again" with test_tabs {
     owner.send(Server.passages.remove(topic.id, Seen.of(topic.passages[0])))
     write(owner, topic.id, topic.passages[0].text)
     expect owner.open_tab("/publish").has_text(css("main"), "with the same words and conditions")
+  })
+}
+
+test "the review doesn't blame passages if a location or a contract type was added again"
+    with test_tabs {
+  play(() => {
+    (owner, kind) = (owner_of_first_edition(), each(Kind.location, :contract))
+    owner.send(Server.categories.add(kind, "Remote"))
+    for title in ["Annual leave", "Expenses"] {  // These would have a gap for a new location.
+      owner.send(Server.topics.remove(Seen.of(topic_called(owner, title))))
+    }
+
+    publish_draft(owner)
+    remote = copy owner.send(Server.categories.list()).categories(kind)[3]
+    owner.send(Server.categories.remove(kind, Seen.of(remote)))
+    owner.send(Server.categories.add(kind, "Remote"))
+    expect owner.open_tab("/publish").has_text(css("main .empty"), kind.noun)
   })
 }
 
