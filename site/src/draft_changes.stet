@@ -11,7 +11,9 @@ pub view DraftChanges(published: Handbook, draft: Handbook) {
   live changed = parts(published, draft).filter(part => part.before != part.after)
 
   if @changed.is_empty() {
-    <p class="empty">"Some passages were written again, but with the same words and conditions."</p>
+    <p class="empty">
+      "A passage, a location or a contract type was removed and added again, with the same words and conditions."
+    </p>
   }
   for i, part in @changed key i {
     <article class="card draft-change">
