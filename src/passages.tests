@@ -63,6 +63,19 @@ test "conditions that make no sense are refused, with the reason" {
   })
 }
 
+test "a text that's too long only once its paragraphs are spaced out is refused with its length" {
+  play(() => {
+    owner = signed_in("owner")
+    leave = owner.send(Server.topics.add("Leave"))
+    lines = "x\n".repeat(each(2, 100, 3000))
+    room = 10_000 - lines.size - lines.size / 2
+    write(owner, leave, lines + "x".repeat(room))
+    expect write(owner, leave, lines + "x".repeat(room + 1)) fails e
+      and e.message
+        == "With a blank line between paragraphs, that's 10,001 characters. Write up to 10,000."
+  })
+}
+
 test "of three writers who save one passage at once, one succeeds and the others are told" {
   play(() => {
     writers = ["wen", "xi", "yu"].map(name => invited(name, :writer).0)
