@@ -80,9 +80,22 @@ fn checked(typed: Content, lists: Company) -> Content {
       min_years,
       under_years,
     },
-    text: PassageText.of(prose.tidy(typed.text))
-      else fail calls.invalid("Write up to 10,000 characters.", field: "text"),
+    text: checked_text(typed.text),
   }
+}
+
+// Tidying can empty a text that the form accepted, or take it over the limit.
+fn checked_text(typed: Str) -> PassageText {
+  text = prose.tidy(typed)
+  if text.is_blank() {
+    fail calls.invalid("Write the passage's text.", field: "text")
+  }
+
+  length = text.char_count().with_commas()
+  PassageText.of(text) else fail calls.invalid(
+    "With a blank line between paragraphs, that's {length} characters. Write up to 10,000.",
+    field: "text",
+  )
 }
 
 // The ids are put in the company's order, so that two scopes which name the same ones are equal.
