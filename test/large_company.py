@@ -99,12 +99,33 @@ def check():
     assert publish() == 23
     assert all(it["standing"] == {"unread": 1} for it in timed("people/list"))
     assert [it["change"]["title"] for it in timed("reading/mine")["ready"]["flags"]] == ["One more"]
+    assert len(call("people/list")) == EMPLOYEES + 1
+
+
+def check_longest_passages():
+    """Someone's flags, or one topic, can hold more text than the 2 MB that fit in a request."""
+    def add_longest(title, count):
+        topic = call("topics/add", title=title)
+        for _ in range(count):
+            call("passages/add", topic_id=topic, content={"conditions": {}, "text": "休" * 10_000})
+        return topic
+
+    for number in range(70):
+        add_longest(f"Long {number}", 1)
+    publish()
+    timed("reading/mark_read", seen=call("reading/mine")["ready"]["flags"])
+    assert call("reading/flag_count") == 0
+
+    topic = add_longest("Longest", 70)
+    timed("topics/remove", seen=call("topics/one", id=topic)["topic"])
+    assert all(it["id"] != topic for it in call("topics/draft")["topics"])
 
 
 settings = {"ADMIN_EMAIL": OWNER["email"], "ADMIN_PASSWORD": OWNER["password"], "SMTP": "log"}
 server = subprocess.Popen([os.environ["PROGRAM"]], env={**os.environ, **settings}, stdout=subprocess.DEVNULL, stderr=subprocess.DEVNULL)
 try:
     check()
+    check_longest_passages()
 finally:
     server.terminate()
     server.wait()
