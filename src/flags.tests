@@ -9,7 +9,7 @@ import ./passages { write }
 import ./publishing { owner_of_first_edition, publish_draft, publishing_now, revise }
 import ./reading { version_of }
 import ./sample { mend_sample, owner_of_sample, topic_called }
-import ./topics
+import ./topics { delete_topic, deleting_topic }
 import ./categories
 
 with scenarios
@@ -18,9 +18,12 @@ fn flagged(employee: TestClient) -> List<Text> {
   version_of(employee).flags.map(flag => "{flag.change.title}: {flag.cause.name}")
 }
 
-pub fn mark_all_read(employee: TestClient) {
-  employee.send(Server.reading.mark_read(Seen.of(version_of(employee).flags)))
+// The call that their page would make, as it is now.
+fn marking_read(employee: TestClient) -> calls.ExportCall<()> {
+  Server.reading.mark_read(Seen.of(version_of(employee).flags))
 }
+
+pub fn mark_all_read(employee: TestClient) { employee.send(marking_read(employee)) }
 
 test "a revision is flagged only for those who get the passage, until each has read it" {
   play(() => {
@@ -83,7 +86,7 @@ test "an extra space of any kind flags nothing" {
 // Deletes a topic from the draft, and writes it again with the same passages.
 fn write_again(writer: TestClient, title: Str) {
   topic = topic_called(writer, title)
-  writer.send(Server.topics.remove(Seen.of(topic)))
+  delete_topic(writer, title)
   id = writer.send(Server.topics.add(topic.title))
   for passage in topic.passages {
     write(writer, id, passage.text, conditions: passage.conditions)
@@ -112,7 +115,7 @@ test "a topic that took a deleted one's title isn't flagged when it's written ag
   play(() => {
     owner = owner_of_first_edition()
     (ann, _) = hired("ann", "Berlin", "Full-time", "2020-01-01")
-    owner.send(Server.topics.remove(Seen.of(topic_called(owner, "Annual leave"))))
+    delete_topic(owner, "Annual leave")
     rename(owner, "Sabbaticals", "Annual leave")
     publish_draft(owner)
     [removal] = version_of(ann).flags else panic("only one topic has changed")
@@ -270,7 +273,7 @@ test "a change that came after someone looked isn't marked as read" {
     (ann, _) = hired("ann", "Berlin", "Full-time", "2020-01-01")
     revise(owner, "Annual leave", 2, "You have 31 days.")
     publish_draft(owner)
-    marking = Server.reading.mark_read(Seen.of(version_of(ann).flags))
+    marking = marking_read(ann)
     revise(owner, "Annual leave", 2, "You have 20 days.")
     publish_draft(owner)
     expect ann.send(marking) fails e and e.message.contains("has changed again")
@@ -285,8 +288,7 @@ test "an edition that comes out just as someone marks their changes as read is s
     revise(owner, "Annual leave", 2, "You have 31 days.")
     publish_draft(owner)
     revise(owner, "Speaking up", 0, "Tell anyone.")
-    (marking, call) =
-      (Server.reading.mark_read(Seen.of(version_of(ann).flags)), publishing_now(owner))
+    (marking, call) = (marking_read(ann), publishing_now(owner))
     simulate(only: [], () => {
       replies =
         tasks.map_index(2, i => if i == 0 { ann.post_call(marking) } else { owner.post_call(call) })
@@ -298,6 +300,19 @@ test "an edition that comes out just as someone marks their changes as read is s
         expect flagged(ann) == ["Annual leave: revision", "Speaking up: revision"]
       }
     })
+  })
+}
+
+// The server refuses a request of over 2 MB, and nothing limits the size of a handbook.
+test "a request to publish, to mark as read or to delete a topic doesn't grow with the text" {
+  play(() => {
+    owner = owner_of_first_edition()
+    (ann, _) = hired("ann", "Berlin", "Full-time", "2020-01-01")
+    revise(owner, "Annual leave", 2, "x".repeat(each(1, 10_000)))
+    expect publishing_now(owner).body.size < 200
+    publish_draft(owner)
+    expect marking_read(ann).body.size < 200
+    expect deleting_topic(owner, "Annual leave").body.size < 200
   })
 }
 
@@ -332,7 +347,7 @@ test "an open page shows a new edition's changes, which the employee marks as re
 
     revise(owner, "Annual leave", 5, "You have 19 days.")
     revise(owner, "Expenses", 0, "This is only for London.")
-    owner.send(Server.topics.remove(Seen.of(topic_called(owner, "Speaking up"))))
+    delete_topic(owner, "Speaking up")
     write(owner, owner.send(Server.topics.add("Pets")), "Dogs are welcome.")
     publish_draft(owner)
     expect becomes_true(15s, () => tab.is_visible("3 topics have changed for you"))
@@ -376,9 +391,7 @@ test "Mark as read is offered just when every change is on the screen" with test
       write(owner, owner.send(Server.topics.add("Pets")), "Ask your manager about dogs.")
     }
 
-    if each(false, true) {
-      owner.send(Server.topics.remove(Seen.of(topic_called(owner, "Speaking up"))))
-    }
+    if each(false, true) { delete_topic(owner, "Speaking up") }
 
     publish_draft(owner)
     (tab, count) = (ann.open_tab("/"), flagged(ann).size)

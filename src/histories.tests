@@ -1,7 +1,7 @@
 // Plays drawn histories on the real server, and after each step compares what two employees and the
 // owner are told with a model. The model keeps a copy of each person's words, where the server
 // works them out again, and it uses none of the server's code for passages, service or comparing.
-import calls { Edit, Seen }
+import calls { Edit }
 import time
 import time { Date }
 import server/scenarios { TestClient, checkpoint, move_clock }
@@ -16,7 +16,7 @@ import ./people { invited }
 import ./publishing { publish_draft }
 import ./readership { Standing }
 import ./reading
-import ./topics
+import ./topics { delete_topic }
 import ../share/employment { Employment }
 
 with scenarios
@@ -310,11 +310,11 @@ fn Model.edit_draft(edit self, owner: TestClient, draft_edit: DraftEdit) {
       _ = owner.send(Server.topics.rename(id, Edit.of(saved.title, @draft[place].title)))
     }
     :write_again(_) => {
-      owner.send(Server.topics.remove(Seen.of(saved)))
+      delete_topic(owner, saved.title)
       @write_last(owner, place)
     }
     :delete_or_restore(_) => {
-      owner.send(Server.topics.remove(Seen.of(saved)))
+      delete_topic(owner, saved.title)
       @draft[place].id = none
     }
     :move_last(_) => {

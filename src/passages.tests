@@ -6,6 +6,7 @@ import ./account { signed_in }
 import ./categories { set_up_company }
 import ./main { play }
 import ./people { invited }
+import ./topics { deleting_topic }
 
 with scenarios
 
@@ -103,11 +104,11 @@ test "nobody deletes a passage, or its topic, that has changed since they saw it
     owner = signed_in("owner")
     leave = owner.send(Server.topics.add("Leave"))
     write(owner, leave, "25 days")
-    seen = owner.send(Server.topics.one(leave)).topic
+    (seen, deleting) = (owner.send(Server.topics.one(leave)).topic, deleting_topic(owner, "Leave"))
     _ = owner.send(rewriting(leave, seen.passages[0], "30 days"))
     expect owner.send(Server.passages.remove(leave, Seen.of(seen.passages[0]))) fails e
       and e.code == "changed_elsewhere"
-    expect owner.send(Server.topics.remove(Seen.of(seen))) fails e and e.code == "changed_elsewhere"
+    expect owner.send(deleting) fails e and e.code == "changed_elsewhere"
 
     owner.send(Server.passages.remove(leave, Seen.of(passages_of(owner, leave)[0])))
     expect owner.send(rewriting(leave, seen.passages[0], "28 days")) fails e

@@ -8,7 +8,7 @@ import ./main { play }
 import ./passages { rewriting, write }
 import ./people { invited }
 import ./sample { mend_sample, owner_of_sample, topic_called }
-import ./topics
+import ./topics { delete_topic }
 
 with scenarios
 
@@ -41,7 +41,7 @@ test "a draft with a gap or a contradiction is refused, with an example" {
       and e.message
         == "Annual leave doesn't give everyone exactly one passage. For example, someone in Austin (Full-time) with 3 years of service would get no passage."
 
-    owner.send(Server.topics.remove(Seen.of(topic_called(owner, "Annual leave"))))
+    delete_topic(owner, "Annual leave")
     expect publish_draft(owner) fails e and e.message.ends_with("would get both B and D.")
     expect edition_count(owner) == 0
   })
@@ -168,7 +168,7 @@ test "the review shows just the passages that have changed" with test_tabs {
   play(() => {
     owner = owner_of_first_edition()
     revise(owner, "Annual leave", 5, "You have 19 days.")
-    owner.send(Server.topics.remove(Seen.of(topic_called(owner, "Speaking up"))))
+    delete_topic(owner, "Speaking up")
     tab = owner.open_tab("/publish")
     expect tab.texts(css(".draft-change > h3")) == ["Outline", "Annual leave", "Speaking up"]
     leave = ".draft-change:nth-of-type(2)"
@@ -194,7 +194,7 @@ test "the review doesn't blame passages if a location or a contract type was add
     (owner, kind) = (owner_of_first_edition(), each(Kind.location, :contract))
     owner.send(Server.categories.add(kind, "Remote"))
     for title in ["Annual leave", "Expenses"] {  // These would have a gap for a new location.
-      owner.send(Server.topics.remove(Seen.of(topic_called(owner, title))))
+      delete_topic(owner, title)
     }
 
     publish_draft(owner)

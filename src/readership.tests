@@ -1,4 +1,4 @@
-import calls { Edit, Seen }
+import calls { Edit }
 import test_tabs { css }
 import server/scenarios { TestClient }
 import ./categories
@@ -9,7 +9,7 @@ import ./people
 import ./publishing { owner_of_first_edition, publish_draft, revise }
 import ./reading { version_of }
 import ./sample { topic_called }
-import ./topics
+import ./topics { delete_topic }
 
 with scenarios
 
@@ -43,7 +43,7 @@ test "nobody is named twice, or called a first-time reader after a move" with te
     change_employment(owner, bo_id, employment_at("Berlin", "Seasonal", "2020-01-01"))
 
     // One topic goes, and another is revised and takes its title.
-    owner.send(Server.topics.remove(Seen.of(topic_called(owner, "Annual leave"))))
+    delete_topic(owner, "Annual leave")
     revise(owner, "Sabbaticals", 1, "You have 31 days.")
     id = topic_called(owner, "Sabbaticals").id
     _ = owner.send(Server.topics.rename(id, Edit.of("Sabbaticals", "Annual leave")))
@@ -67,11 +67,11 @@ fn make_edit(owner: TestClient, draft_edit: DraftEdit) {
       topic = draft[place % draft.size]
       revise(owner, topic.title, passage % topic.passages.size, "Ask your manager.")
     }
-    :delete(place) => owner.send(Server.topics.remove(Seen.of(draft[place % draft.size])))
+    :delete(place) => delete_topic(owner, draft[place % draft.size].title)
     :take_title(from, to) => {
       deleted = draft.remove(from % draft.size)
       heir = draft[to % draft.size]
-      owner.send(Server.topics.remove(Seen.of(deleted)))
+      delete_topic(owner, deleted.title)
       _ = owner.send(Server.topics.rename(heir.id, Edit.of(heir.title, deleted.title)))
     }
   }

@@ -1,4 +1,3 @@
-import calls { Seen }
 import test_tabs { css }
 import server/scenarios { TestClient, wait }
 import ./employees { change_employment, employment_at, hired }
@@ -6,7 +5,7 @@ import ./main { play }
 import ./people { invited }
 import ./publishing { owner_of_first_edition, publish_draft, revise }
 import ./sample { mend_sample, owner_of_sample, topic_called }
-import ./topics
+import ./topics { delete_topic }
 import ./categories
 
 with scenarios
@@ -54,7 +53,7 @@ test "an edit reaches employees only once it's published" {
     (ann, _) = hired("ann", "Berlin", "Full-time", "2020-01-01")
     first = version_of(ann)
     revise(owner, "Annual leave", 2, "You have 31 days.")
-    owner.send(Server.topics.remove(Seen.of(topic_called(owner, "Expenses"))))
+    delete_topic(owner, "Expenses")
     expect version_of(ann) == first
     publish_draft(owner)
     expect days_of_leave(ann) == "31" and version_of(ann).sections.size == 4

@@ -12,6 +12,13 @@ fn titles(writer: TestClient) -> List<Text> {
   writer.send(Server.topics.draft()).topics.map(it => Text(it.title))
 }
 
+// The call that the writer's page would make, as it is now.
+pub fn deleting_topic(writer: TestClient, title: Str) -> calls.ExportCall<()> {
+  Server.topics.remove(Seen.of(topic_called(writer, title)))
+}
+
+pub fn delete_topic(writer: TestClient, title: Str) { writer.send(deleting_topic(writer, title)) }
+
 test "a writer adds a topic, renames it and deletes it" with test_tabs {
   play(() => {
     tab = invited("wen", :writer).0.open_tab("/draft")
