@@ -1,4 +1,5 @@
 // What a handbook is made of, and who each passage is for.
+import json { Json }
 import ./company { Company, Kind }
 
 // The most service that a condition can name. People may serve for longer.
@@ -34,6 +35,12 @@ pub data Passage { key id: Text, conditions: Conditions, text: PassageText }
 pub data Topic { key id: Text, title: Title, passages: List<Passage> = [] }
 
 pub data Handbook { company: Company, topics: List<Topic> }
+
+pub Mode is Json
+pub Scope is Json
+pub Conditions is Json
+pub Passage is Json
+pub Topic is Json
 
 pub fn Scope.includes(self, id: Str) -> Bool {
   match @mode {

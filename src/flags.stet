@@ -1,6 +1,7 @@
 // Which topics are flagged for someone. Each employee has a bookmark at the version that they last
 // read, and a topic is flagged where today's version says something else. So a revision for other
 // people flags nothing, and nor does one that was taken back before they looked.
+import json { Json }
 import time
 import time { Date }
 import server/backend { Tx, User }
@@ -23,6 +24,9 @@ pub table Cause | label: Str {
 }
 
 pub data Flag { change: Change, cause: Cause }
+
+pub Cause is Json
+pub Flag is Json
 
 // Where their bookmark would be if they were up to date. It's none if they have nothing to read.
 pub fn place_on(db: State, employment: Employment, day: Date) -> Bookmark? {

@@ -20,7 +20,7 @@ fn flagged(employee: TestClient) -> List<Text> {
 
 // The call that their page would make, as it is now.
 fn marking_read(employee: TestClient) -> calls.ExportCall<()> {
-  Server.reading.mark_read(Seen.of(version_of(employee).flags))
+  Server.reading.mark_read(Seen.of(version_of(employee).flags_fingerprint))
 }
 
 pub fn mark_all_read(employee: TestClient) { employee.send(marking_read(employee)) }
@@ -362,6 +362,23 @@ test "an open page shows a new edition's changes, which the employee marks as re
     expect tab.is_visible("You have 19 days.")
     tab.click("Mark as read")
     expect tab.count(css(".notice, .count, .dot, .pages .badge")) == 0
+  })
+}
+
+test "Mark as read is stopped once if their text changes again under their eyes" with test_tabs {
+  play(() => {
+    owner = owner_of_first_edition()
+    (ann, _) = hired("ann", "Berlin", "Full-time", "2020-01-01")
+    revise(owner, "Annual leave", 2, "You have 31 days.")
+    publish_draft(owner)
+    tab = ann.open_tab("/")
+    revise(owner, "Annual leave", 2, "You have 20 days.")
+    publish_draft(owner)
+    wait(15s)
+    tab.click("Mark as read")
+    expect flagged(ann) == ["Annual leave: revision"]
+    tab.click("Mark as read")
+    expect flagged(ann) == []
   })
 }
 

@@ -7,6 +7,7 @@ import ../share/company
 import ../share/handbook { Audience }
 import ../share/versions { Section }
 import ./access
+import ./fingerprint
 import ./flags
 import ./flags { Flag }
 import ./service
@@ -16,7 +17,13 @@ import ./state { Bookmark, Employee, State }
 // The employee's details, in words.
 pub data Profile { location: Text, contract: Text, years: Int }
 
-pub data OwnVersion { profile: Profile, edition: Int, sections: List<Section>, flags: List<Flag> }
+pub data OwnVersion {
+  profile: Profile,
+  edition: Int,
+  sections: List<Section>,
+  flags: List<Flag>,
+  flags_fingerprint: Text,
+}
 
 // Why someone has nothing to read.
 pub table Obstacle | message: Str {
@@ -82,13 +89,22 @@ fn own_handbook(db: State, user: User, today: Date) -> OwnHandbook {
   current = Bookmark { edition, audience }
   last_read = access.bookmark(db, user, user.id) else current
   unread = flags.with_causes(db, last_read, current, employee, today)
-  :ready(OwnVersion { profile, edition, sections, flags: unread })
+  :ready(OwnVersion {
+    profile,
+    edition,
+    sections,
+    flags_fingerprint: fingerprint.of(unread),
+    flags: unread,
+  })
 }
 
-// `seen` has the flags that they were shown, so one that has come since can't be cleared unread.
-export mutation mark_read(user: User, edit db: State, edit tx: Tx, seen: Seen<List<Flag>>) {
+// `seen` is the fingerprint of the flags that they were shown, so one that has come since can't be
+// cleared unread.
+export mutation mark_read(user: User, edit db: State, edit tx: Tx, seen: Seen<Text>) {
   claim if succeeds and not identical(db.bookmarks, old db.bookmarks) {
-    are_own_flags(seen.value, old db, tx.user_id, tx.now)
+    any shown: List<Flag> {
+      fingerprint.of(shown) == seen.value and are_own_flags(shown, old db, tx.user_id, tx.now)
+    }
   }
 
   employee = access.employee(db, user, tx.user_id) else return
@@ -97,6 +113,9 @@ export mutation mark_read(user: User, edit db: State, edit tx: Tx, seen: Seen<Li
   last_read = access.bookmark(db, user, tx.user_id) else current
   unread = flags.with_causes(db, last_read, current, employee, today)
   if unread.is_empty() { return }
-  seen.check_unchanged(unread, message: "Your handbook has changed again. Have another look first.")
+  seen.check_unchanged(
+    fingerprint.of(unread),
+    message: "Your handbook has changed again. Have another look first.",
+  )
   access.move_own_bookmark(edit db, tx, current)
 }

@@ -7,15 +7,28 @@ import ../share/handbook { Handbook, Title, Topic }
 import ../share/prose
 import ./access
 import ./account
+import ./fingerprint
 import ./state { DraftTopic, State }
 
-pub data TopicPage { topic: Topic, company: Company, editor: Text, edited_at: Moment }
+pub data TopicPage {
+  topic: Topic,
+  fingerprint: Text,
+  company: Company,
+  editor: Text,
+  edited_at: Moment,
+}
 
 export query draft(user: User, db: State) -> Handbook { access.draft(db, user) }
 
 export query one(user: User, db: State, id: Text) -> TopicPage {
   DraftTopic { topic, editor_id, edited_at, .. } = access.draft_topic(db, user, id)
-  TopicPage { topic, company: db.company(), editor: account.name_of(db, editor_id), edited_at }
+  TopicPage {
+    fingerprint: fingerprint.of(topic),
+    topic,
+    company: db.company(),
+    editor: account.name_of(db, editor_id),
+    edited_at,
+  }
 }
 
 // Returns the new topic's id.
@@ -50,10 +63,11 @@ export mutation move(user: User, edit db: State, edit tx: Tx, id: Text, before: 
   }
 }
 
-// `seen` has the passages too, so nobody deletes one that was added while they were deciding.
-export mutation remove(user: User, edit db: State, edit tx: Tx, seen: Seen<Topic>) {
-  seen.check_unchanged(access.draft_topic(db, user, seen.value.id).topic)
-  access.remove_draft_topic(edit db, tx, seen.value.id)
+// `seen` is the topic's fingerprint, so nobody deletes a passage that was added or edited while
+// they were deciding.
+export mutation remove(user: User, edit db: State, edit tx: Tx, id: Text, seen: Seen<Text>) {
+  seen.check_unchanged(fingerprint.of(access.draft_topic(db, user, id).topic))
+  access.remove_draft_topic(edit db, tx, id)
 }
 
 pub fn append(edit db: State, user: User, tx: Tx, topic: Topic) {

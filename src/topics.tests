@@ -2,6 +2,7 @@ import test_tabs { css, role }
 import server/scenarios { TestClient, anonymous, kill, start }
 import ./main { play }
 import ./people { invited }
+import ./publishing { revise }
 import ./sample { owner_of_sample, topic_called }
 import ./categories
 import ./passages
@@ -14,7 +15,8 @@ fn titles(writer: TestClient) -> List<Text> {
 
 // The call that the writer's page would make, as it is now.
 pub fn deleting_topic(writer: TestClient, title: Str) -> calls.ExportCall<()> {
-  Server.topics.remove(Seen.of(topic_called(writer, title)))
+  id = topic_called(writer, title).id
+  Server.topics.remove(id, Seen.of(writer.send(Server.topics.one(id)).fingerprint))
 }
 
 pub fn delete_topic(writer: TestClient, title: Str) { writer.send(deleting_topic(writer, title)) }
@@ -37,6 +39,19 @@ test "a writer adds a topic, renames it and deletes it" with test_tabs {
     tab.click("Delete topic")
     tab.click("Delete")
     expect tab.address() == "/draft" and tab.is_visible("There are no topics yet.")
+  })
+}
+
+test "Delete is stopped if a passage changes while the writer is being asked" with test_tabs {
+  play(() => {
+    owner = owner_of_sample()
+    tab = invited("wen", :writer).0.open_tab("/draft/{topic_called(owner, "Speaking up").id}")
+    tab.click("More")
+    tab.click("Delete topic")
+    revise(owner, "Speaking up", 0, "Tell anyone.")
+    scenarios.wait(15s)
+    tab.click("Delete")
+    expect titles(owner).has("Speaking up")
   })
 }
 

@@ -60,6 +60,10 @@ def add_topic(title, locations):
             call("passages/add", topic_id=topic, content={"conditions": conditions, "text": text})
 
 
+def delete_topic(topic):
+    timed("topics/remove", id=topic, seen=call("topics/one", id=topic)["fingerprint"])
+
+
 def publish():
     revision = timed("publishing/review")["draft_revision"]
     return timed("publishing/publish", seen=revision, note="")
@@ -94,7 +98,7 @@ def check():
     for number in range(20):
         topic["title"] = call("topics/rename", id=topic["id"], title={"was": topic["title"], "now": f"Title {number}"})
         call("publishing/publish", seen=call("publishing/review")["draft_revision"], note="")
-    call("topics/remove", seen=topic)
+    delete_topic(topic["id"])
     add_topic(topic["title"], locations)
     assert publish() == 23
     assert all(it["standing"] == {"unread": 1} for it in timed("people/list"))
@@ -113,11 +117,11 @@ def check_longest_passages():
     for number in range(70):
         add_longest(f"Long {number}", 1)
     publish()
-    timed("reading/mark_read", seen=call("reading/mine")["ready"]["flags"])
+    timed("reading/mark_read", seen=call("reading/mine")["ready"]["flags_fingerprint"])
     assert call("reading/flag_count") == 0
 
     topic = add_longest("Longest", 70)
-    timed("topics/remove", seen=call("topics/one", id=topic)["topic"])
+    delete_topic(topic)
     assert all(it["id"] != topic for it in call("topics/draft")["topics"])
 
 

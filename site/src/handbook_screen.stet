@@ -40,6 +40,7 @@ view Book(version: OwnVersion, edit search: Text) {
   if not version.flags.is_empty() {
     <Notice
       unread={version.flags}
+      fingerprint={version.flags_fingerprint}
       hides_changes={@hides_changes}
       shows_changes={edit @shows_changes}
     />
@@ -73,8 +74,8 @@ view Book(version: OwnVersion, edit search: Text) {
 }
 
 // While a search hides any of the changes, they can't be marked as read.
-view Notice(unread: List<Flag>, hides_changes: Bool, edit shows_changes: Bool) {
-  live decision = calls.deciding_on(unread)
+view Notice(unread: [Flag], fingerprint: Text, hides_changes: Bool, edit shows_changes: Bool) {
+  live decision = calls.deciding_on(fingerprint)
   live titles = unread.map(it => Text(it.change.title))
 
   <div class="notice">

@@ -30,7 +30,7 @@ view TopicScreen(id: Text) at "/draft/{id}" in Shell {
       <p>"Edited by {@page.editor}, " <RelativeTime at={@page.edited_at} is_past={true}/></p>
     </hgroup>
     <a class="button primary" href="/draft/{id}/new"><Icon name={icons.plus}/>"Add a passage"</a>
-    <TopicMenu topic={@topic}/>
+    <TopicMenu topic={@topic} fingerprint={@page.fingerprint}/>
   </header>
   <section>
     <header>
@@ -91,8 +91,8 @@ view PassageCard(topic_id: Str, place: Int, passage: Passage, lists: Company) {
   </article>
 }
 
-view TopicMenu(topic: Topic) {
-  live decision = calls.deciding_on(topic)
+view TopicMenu(topic: Topic, fingerprint: Text) {
+  live decision = calls.deciding_on(fingerprint)
   var is_renaming = false
 
   action remove() {
@@ -105,7 +105,7 @@ view TopicMenu(topic: Topic) {
       accept: "Delete",
       is_destructive: true,
     ) {
-      await Server.topics.remove(@decision.seen)
+      await Server.topics.remove(topic.id, @decision.seen)
       router.replace("/draft")
     }
   }
