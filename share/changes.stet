@@ -26,6 +26,16 @@ pub spec fn quotes(change: Change, before: [Section], after: [Section]) -> Bool 
     }
 }
 
+// They have the same topics, each with the same words.
+pub spec fn say_the_same(before: [Section], after: [Section]) -> Bool {
+  (every a in after {
+    any b in before { a.id == b.id and a.text == b.text }
+  })
+    and every b in before {
+      any a in after { a.id == b.id }
+    }
+}
+
 pub fn between(before: [Section], after: [Section]) -> List<Change> {
   // Nothing is flagged unless its text differs.
   claim every change in result { change.before != change.after }
@@ -37,14 +47,7 @@ pub fn between(before: [Section], after: [Section]) -> List<Change> {
   claim every change in result { quotes(change, before, after) }
 
   // Nothing at all is flagged if each topic says what it did, in any order and under any title.
-  claim if (every a in after {
-    any b in before { a.id == b.id and a.text == b.text }
-  })
-      and (every b in before {
-        any a in after { a.id == b.id }
-      }) {
-    result.is_empty()
-  }
+  claim if say_the_same(before, after) { result.is_empty() }
 
   // Text that they haven't had on a topic is always flagged, and so is a topic that has gone.
   claim every later in after {

@@ -39,6 +39,7 @@ pub spec fn is_fair(found: [Change], before: [Section], after: [Section]) -> Boo
   (every change in found {
     changes.quotes(change, before, after) and change.before != change.after
   })
+    and (found.is_empty() or not changes.say_the_same(before, after))
     and flags_no_old_words(found, before)
     and flags_all_new_words(found, before, after)
 }
