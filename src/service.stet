@@ -32,6 +32,10 @@ pub fn anniversary(started_on: Date, count: Int) -> Date? {
 }
 
 pub fn audience_on(employment: Employment, day: Date) -> Audience {
+  // The claims about reading and the code that they judge both rely on this.
+  claim result.location == employment.location and result.contract == employment.contract
+  claim result.years == years(employment.started_on, day)
+
   Employment { location, contract, started_on } = employment
   Audience { location, contract, years: years(started_on, day) }
 }

@@ -56,14 +56,14 @@ pub State is store.Tables
 
 // Each list is in the order in which it was added to.
 pub fn State.company(self) -> Company {
+  // The rule about editions and the code that publishes both rely on this to leave none out.
+  claim lists_all(result.locations, @locations) and lists_all(result.contracts, @contracts)
+
   Company { locations: categories_in(@locations), contracts: categories_in(@contracts) }
 }
 
 fn categories_in(names: store.Table<Text, CategoryName>) -> List<Category> {
-  // The rule about editions and the code that publishes both rely on this to leave none out.
-  claim every id: Text {
-    names.row(id) is none or any it in result { it.id == id }
-  }
+  claim lists_all(result, names)
 
   names.all().to_list().map(((id, name)) => Category { id, name })
 }

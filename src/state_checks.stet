@@ -19,6 +19,14 @@ fn opened<T>(stored: Private<T>) -> read T {
   stored.read(private_rows.read_as(stored.owner)) else panic("its owner can read any row")
 }
 
+// ## The company
+
+spec fn lists_all(categories: [Category], names: store.Table<Text, CategoryName>) -> Bool {
+  every id: Text {
+    names.row(id) is none or any it in categories { it.id == id }
+  }
+}
+
 // ## Editions
 
 type Editions = store.Table<Int, Edition>
