@@ -392,7 +392,7 @@ test "a change that a search hides can't be marked as read" with test_tabs {
     expect tab.texts(css(".pages h2")) == ["Expenses"]
     expect not tab.is_visible("Mark as read")
 
-    tab.click("Clear the search to see them")
+    tab.click("Clear the search to see every change")
     expect tab.texts(css(".pages .badge")) == ["Revised"]
     tab.click("Mark as read")
     expect flagged(ann) == []

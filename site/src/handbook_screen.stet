@@ -82,7 +82,7 @@ view Notice(unread: [Flag], fingerprint: Text, hides_changes: Bool, edit shows_c
     <div>
       <h2>"{unread.size.with_noun("topic has", "topics have")} changed for you"</h2>
       <p>{wording.listed(@titles)}</p>
-      if hides_changes { <a href="/">"Clear the search to see them"</a> }
+      if hides_changes { <a href="/">"Clear the search to see every change"</a> }
     </div>
     <label>
       <input type="checkbox" role="switch" checked={edit @shows_changes}/> "Show changes"
