@@ -7,16 +7,34 @@ import ./people
 import ./reset
 import ./roles { Role }
 
-// Returns someone whom the owner has invited, and their account's id.
+// Returns someone who has accepted the owner's invitation, and their account's id.
 pub fn invited(
   name: Str,
   role: Role = :employee,
   employment: Employment? = none,
 ) -> (TestClient, Text) {
+  Invitee { id, code } = invitee(name, role: role, employment: employment)
+  choose_password(code)
+  (signed_in(name), id)
+}
+
+// Someone who has yet to accept, and the code in the link that they were mailed.
+pub data Invitee { id: Text, code: Text }
+
+pub fn invitee(name: Str, role: Role = :employee, employment: Employment? = none) -> Invitee {
   (owner, since) = (signed_in("owner"), checkpoint())
   owner.send(Server.people.invite(Details { name, employment }, "{name}@example.com", role))
-  anonymous().send(Server.reset.set_password(mailed_code(name, since), "a-password"))
-  (signed_in(name), id_of(owner, name))
+  Invitee { code: mailed_code(name, since), id: id_of(owner, name) }
+}
+
+// An invitee accepts by doing this.
+pub fn choose_password(code: Str) { anonymous().send(Server.reset.set_password(code, "a-password")) }
+
+// Asks for a link, as someone who has forgotten their password would, and follows it.
+pub fn reset_password(name: Str) {
+  since = checkpoint()
+  anonymous().send(Server.reset.send_link("{name}@example.com"))
+  choose_password(mailed_code(name, since))
 }
 
 fn id_of(owner: TestClient, name: Str) -> Text {

@@ -2,8 +2,10 @@ import tasks
 import test_tabs { css }
 import server/scenarios { TestClient, kill, start }
 import ../share/company { Kind }
+import ../share/handbook { Conditions, only }
 import ./account { signed_in }
 import ./categories { set_up_company }
+import ./employees { hired }
 import ./main { play }
 import ./passages { rewriting, write }
 import ./people { invited }
@@ -24,6 +26,22 @@ pub fn owner_of_first_edition() -> TestClient {
   mend_sample(owner)
   publish_draft(owner)
   owner
+}
+
+// Returns the owner and Ann, who works in London and has no flags. The one edition has one topic,
+// Leave, whose passages are London's and then Berlin's.
+pub fn owner_and_londoner() -> (TestClient, TestClient) {
+  owner = signed_in("owner")
+  owner.send(Server.categories.add(:contract, "Full-time"))
+  leave = owner.send(Server.topics.add("Leave"))
+  for i, (name, days) in [("London", 25), ("Berlin", 30)] {
+    owner.send(Server.categories.add(:location, name))
+    locations = only([owner.send(Server.categories.list()).locations[i].id])
+    write(owner, leave, "You have {days} days.", conditions: Conditions { locations })
+  }
+
+  publish_draft(owner)
+  (owner, hired("ann", "London", "Full-time", "2020-01-01").0)
 }
 
 // Changes one passage of the draft, by its topic's title and its place.

@@ -7,12 +7,33 @@ import ./publishing { owner_of_first_edition, publish_draft, revise }
 import ./sample { mend_sample, owner_of_sample, topic_called }
 import ./topics { delete_topic }
 import ./categories
+import ./account
+import ./anniversaries
 
 with scenarios
 
 pub fn version_of(employee: TestClient) -> OwnVersion {
   :ready(version) = employee.send(Server.reading.mine()) else panic("they have no handbook")
   version
+}
+
+// The replies to all the queries that an employee's own screens make.
+pub fn all_sent_to(employee: TestClient) -> Text {
+  replies = [
+    employee.post_call(Server.account.me()),
+    employee.post_call(Server.reading.flag_count()),
+    employee.post_call(Server.reading.mine()),
+    employee.post_call(Server.anniversaries.mine()),
+  ]
+  expect replies.all(it => it.status() == 200)
+  replies.map(it => it.body).join("\n")
+}
+
+// Each of their flags, as its earlier words, today's words and its reason.
+pub fn flags_of(employee: TestClient) -> List<Text> {
+  version_of(employee).flags.map(flag => {
+    "{flag.change.before else "(new)"} > {flag.change.after else "(gone)"} ({flag.cause.name})"
+  })
 }
 
 // The first topic is Annual leave, which begins "You have 25 days".

@@ -1,0 +1,100 @@
+// Someone's flags start when they accept their invitation.
+import test_tabs { css }
+import server/scenarios { TestClient }
+import ./account { signed_in }
+import ./categories
+import ./employees { change_employment, employment_at }
+import ./main { play }
+import ./people { Invitee, choose_password, invitee, reset_password }
+import ./publishing { owner_and_londoner, publish_draft, revise }
+import ./reading { all_sent_to, flags_of, version_of }
+import ./reset
+
+with scenarios
+
+fn new_hire_at(location: Str) -> Invitee {
+  invitee("nia", employment: employment_at(location, "Full-time", "2027-03-01"))
+}
+
+fn move_to(owner: TestClient, hire: Invitee, location: Str) {
+  change_employment(owner, hire.id, employment_at(location, "Full-time", "2027-03-01"))
+}
+
+fn publish_for_london(owner: TestClient, days: Int) {
+  revise(owner, "Leave", 0, "You have {days} days.")
+  publish_draft(owner)
+}
+
+test "a location that's corrected before someone accepts leaves no trace in their handbook" {
+  play(() => {
+    (owner, _) = owner_and_londoner()
+    hire = new_hire_at("Berlin")
+    move_to(owner, hire, "London")
+
+    // They may ask for another link, or follow theirs in a browser where the owner is signed in.
+    match each(0..3) {
+      0 => choose_password(hire.code)
+      1 => {
+        scenarios.wait(11m)
+        reset_password("nia")
+      }
+      else => owner.send(Server.reset.set_password(hire.code, "a-password"))
+    }
+
+    nia = signed_in("nia")
+    expect version_of(nia).sections.map(it => Text(it.text)) == ["You have 25 days."]
+    expect flags_of(nia) == [] and not all_sent_to(nia).contains("30 days")
+  })
+}
+
+test "a location that's corrected after someone accepts is flagged, even before their first look" {
+  play(() => {
+    (owner, _) = owner_and_londoner()
+    hire = new_hire_at("Berlin")
+    choose_password(hire.code)
+    move_to(owner, hire, "London")
+    expect flags_of(signed_in("nia")) == ["You have 30 days. > You have 25 days. (details)"]
+  })
+}
+
+test "an edition counts for someone only if it comes out after they accept" with test_tabs {
+  play(() => {
+    (owner, ann) = owner_and_londoner()
+    hire = new_hire_at("London")
+    revise(owner, "Leave", 0, "You have 26 days.")
+    expect owner.open_tab("/publish").texts(css(".impact p, .impact li"))
+      == ["The text changes for 1 of 1 person with a handbook.", "Leave: ann"]
+
+    publish_draft(owner)
+    choose_password(hire.code)
+    publish_for_london(owner, 27)
+    expect flags_of(signed_in("nia")) == ["You have 26 days. > You have 27 days. (revision)"]
+    expect flags_of(ann) == ["You have 25 days. > You have 27 days. (revision)"]
+  })
+}
+
+test "someone who has no version when they accept starts from the first that they get" {
+  play(() => {
+    (owner, _) = owner_and_londoner()
+    hire = new_hire_at("Berlin")
+    owner.send(Server.categories.add(:contract, "Seasonal"))
+    change_employment(owner, hire.id, employment_at("London", "Seasonal", "2027-03-01"))
+    choose_password(hire.code)
+    if each(true, false) { publish_draft(owner) } else { move_to(owner, hire, "London") }
+
+    nia = signed_in("nia")
+    expect flags_of(nia) == []
+    publish_for_london(owner, 26)
+    expect flags_of(nia) == ["You have 25 days. > You have 26 days. (revision)"]
+  })
+}
+
+test "choosing a new password clears no flag" {
+  play(() => {
+    (owner, _) = owner_and_londoner()
+    publish_for_london(owner, 26)
+    scenarios.wait(11m)
+    reset_password("ann")
+    expect flags_of(signed_in("ann")) == ["You have 25 days. > You have 26 days. (revision)"]
+  })
+}
