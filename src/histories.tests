@@ -4,15 +4,15 @@
 import calls { Edit }
 import time
 import time { Date }
-import server/scenarios { TestClient, checkpoint, move_clock }
+import server/scenarios { TestClient, checkpoint, move_clock, wait }
 import ../share/handbook { Conditions, Title, all_but, only }
-import ./account { signed_in }
+import ./account { mailed_code, signed_in }
 import ./categories { set_up_company }
 import ./employees { change_employment, employment_at }
 import ./flags { Cause, mark_all_read }
 import ./main { play }
 import ./passages { rewriting, write }
-import ./people { invited }
+import ./people { choose_password, invitee, reset_password }
 import ./publishing { publish_draft }
 import ./readership { Standing }
 import ./reading
@@ -67,6 +67,7 @@ type Step =
   | reach_eve
   | reach_anniversary
   | mark_read(Who)
+  | choose_new_password(Who)
 
 // ## The model
 
@@ -89,6 +90,7 @@ data Difference { lineage: Int, title: Text, before: Text?, after: Text? }
 data Reader {
   id: Text,
   job: Job,
+  has_accepted: Bool = false,
   has_details: Bool = true,
   last_read: List<Page>? = none,
   latest: List<Page> = [],
@@ -173,6 +175,7 @@ fn differences(before: [Page], after: [Page]) -> List<Difference> {
 // `cause` is the kind of thing that has just happened.
 fn Model.notice_changes(edit self, cause: Cause) {
   for i in 0..@readers.size {
+    if not @readers[i].has_accepted { continue }
     pages = @pages_of(@readers[i]) else continue
     edit reader = @readers[i]
 
@@ -237,6 +240,11 @@ fn Model.take_step(edit self, owner: TestClient, step: Step) {
     }
     :reach_eve => @go_to(@next_anniversary().plus_days(-1) else never)
     :reach_anniversary => @go_to(@next_anniversary())
+    :mark_read(who) | :choose_new_password(who) if not @readers[Int(who)].has_accepted => {}
+    :choose_new_password(who) => {
+      wait(11m)  // A link is mailed at most every ten minutes.
+      reset_password(who.name)
+    }
     :mark_read(who) => if @pages_of(@readers[Int(who)]) is some(pages) {
       mark_all_read(signed_in(who.name))
       if not differences(@readers[Int(who)].last_read else [], pages).is_empty() {
@@ -248,6 +256,15 @@ fn Model.take_step(edit self, owner: TestClient, step: Step) {
   @notice_changes(
     if step is :publish(_) | :publish_rewording(_, _, _) { :revision } else { :service }
   )
+}
+
+// They get a new link, since their first may have expired.
+fn Model.accept(edit self, owner: TestClient, who: Who) {
+  since = checkpoint()
+  owner.send(Server.people.invite_again(@readers[Int(who)].id))
+  choose_password(mailed_code(who.name, since))
+  @readers[Int(who)].has_accepted = true
+  @notice_changes(:details)
 }
 
 fn employment_of(job: Job) -> Employment {
@@ -381,8 +398,14 @@ fn Model.publish(edit self, owner: TestClient) {
 fn Model.compare(self, owner: TestClient) {
   listed = owner.send(Server.people.list())
   for who in Who.all {
-    (reader, client) = (@readers[Int(who)], signed_in(who.name))
+    reader = @readers[Int(who)]
     standing = listed.first_where(it => it.id == reader.id)?.standing
+    if not reader.has_accepted {
+      expect (standing == Standing.unread(0)) == (@pages_of(reader) is not none)
+      continue
+    }
+
+    client = signed_in(who.name)
     mine = client.send(Server.reading.mine())
     pages = @pages_of(reader) else {
       expect mine == :waiting(if reader.has_details { :not_covered } else { :no_details })
@@ -414,7 +437,7 @@ fn first_edition(owner: TestClient) -> Model {
   ]
   for who in Who.all {
     job = jobs[Int(who)]
-    model.readers.push(Reader { id: invited(who.name, employment: employment_of(job)).1, job })
+    model.readers.push(Reader { id: invitee(who.name, employment: employment_of(job)).id, job })
   }
 
   for subject in Subject.all {
@@ -434,19 +457,24 @@ fn first_edition(owner: TestClient) -> Model {
   }
 
   model.publish(owner)
-  model.notice_changes(:revision)
   model
 }
 
 type History = List<Step> where it.size <= 30
+type Prelude = List<Step> where it.size <= 8
 
-test "flags follow each person's own words through any history" (steps: History) {
+// Ann accepts her invitation at once, and Bo only after the prelude.
+test "flags follow each person's own words through any history" (prelude: Prelude, steps: History) {
   set_time_limit(10m)
   play(() => {
     var model = first_edition(signed_in("owner"))
-    for step in steps {
-      model.take_step(signed_in("owner"), step)
+    for (who, later_steps) in [(Who.ann, prelude[..]), (Who.bo, steps[..])] {
+      model.accept(signed_in("owner"), who)
       model.compare(signed_in("owner"))
+      for step in later_steps {
+        model.take_step(signed_in("owner"), step)
+        model.compare(signed_in("owner"))
+      }
     }
   })
 }

@@ -1,11 +1,12 @@
 import calls { Edit }
 import test_tabs { css }
 import server/scenarios { TestClient }
+import ./account { signed_in }
 import ./categories
 import ./employees { change_employment, employment_at, hired }
 import ./flags { mark_all_read }
 import ./main { play }
-import ./people
+import ./people { choose_password, invitee }
 import ./publishing { owner_of_first_edition, publish_draft, revise }
 import ./reading { version_of }
 import ./sample { topic_called }
@@ -87,6 +88,12 @@ test "the owner is told of just the flags that publishing then brings" (edits: D
       ("bo", hired("bo", "London", "Part-time", "2026-01-01").0),
       ("cy", hired("cy", "Berlin", "Seasonal", "2020-01-01").0),
     ]
+
+    // These accept only after the edition, which then brings them nothing.
+    invitees = [("di", "Full-time"), ("ed", "Seasonal")].map(((name, contract)) => {
+      (name, invitee(name, employment: employment_at("Berlin", contract, "2020-01-01")).code)
+    })
+
     for draft_edit in edits { make_edit(owner, draft_edit) }
     told = owner.send(Server.readership.impact())
     publish_draft(owner)
@@ -99,6 +106,10 @@ test "the owner is told of just the flags that publishing then brings" (edits: D
     }
 
     expect told == happened
+    for (name, code) in invitees {
+      choose_password(code)
+      expect version_of(signed_in(name)).flags == []
+    }
   })
 }
 
