@@ -3,7 +3,6 @@
 ## Open questions
 The brief is silent on these. Each says what the app does today.
 
-- **Should someone have flags before they've ever signed in?** They do, since their first version dates from when their details were recorded. So if the owner invites them with the wrong location and then corrects it, they're shown that location's passages as their old text. Clearing their details before the correction avoids that. The alternative is to start when they accept the invitation.
 - **Is a new name for a location or a contract type a draft?** It isn't, so employees see a new name for theirs at once. Yet the Publish screen lists it as a change since the last edition. The alternative is to show them the edition's names.
 - **Should an invisible character that isn't a space, such as a soft hyphen or a zero-width one, flag a revision?** It does. They're kept, since some languages need them.
 
@@ -26,6 +25,7 @@ The brief is silent on these. Each says what the app does today.
 ### Reading
 - An employee gets the passages for their location, their contract and their whole years of service today.
 - A topic is flagged for someone only when its text differs from what they last marked as read, or else from their first version, and then it always is.
+- Nobody is flagged for a change from before they accepted their invitation. Their first version is the one that they have at that moment, or else the first that they get afterwards. Choosing a new password clears nothing.
 - A change is called a revision only if an edition changed their own text on the day that it came out. A topic that's new or has gone is labeled as that.
 - Everyone who has a version has a record of what they last read, and it names a version that was their own.
 - Nobody else can mark someone's changes as read, and nobody marks a change as read that they weren't shown.
@@ -51,4 +51,5 @@ The brief is silent on these. Each says what the app does today.
 - Someone's earlier location, contract and start date are kept, with the day on which each was replaced, until their details are cleared. No screen shows them.
 - Clearing someone's details clears their flags too. A disabled account keeps its details.
 - Two topics, two locations or two contract types can't share a name, whatever its case or its spacing.
+- The Publish screen's figures and names leave out disabled accounts, and people who haven't accepted their invitation.
 - An owner can see whether each person has unread changes. An edition's note is only for writers and owners.

@@ -91,13 +91,20 @@ pub fn edition(db: State, user: User, number: Int) -> Edition {
 
 // ## Employees
 
-// This is the only way to look inside a row that's about one person (see main.stet).
+// This and `open_own` are the only ways to look inside a row about one person (see main.stet).
 pub fn open_personal<T: Copy + Owned>(user: User, stored: Private<T>) -> T {
   claim if succeeds { stored.owner == user.id or user.role >= Role.owner.rank() }
   claim if succeeds { identical(result, state.inside(stored)) }
 
   if stored.owner != user.id { permit(user.role, :manage) }
   stored.read(private_rows.read_as(stored.owner)) else panic("its owner can read any row")
+}
+
+// For someone who is choosing a password, and so isn't signed in.
+pub fn open_own(tx: Tx, stored: Private<Employee>) -> Employee {
+  claim stored.owner == tx.user_id and identical(result, state.inside(stored))
+
+  stored.read(private_rows.read_as(tx.user_id)) else panic("a row is saved under its owner's id")
 }
 
 pub fn employee(db: State, user: User, id: Str) -> Employee? {
@@ -147,3 +154,5 @@ pub fn add_bookmark(edit db: State, tx: Tx, id: Str, first: Bookmark) {
 pub fn move_own_bookmark(edit db: State, tx: Tx, place: Bookmark) {
   db.bookmarks.put(tx.user_id, Private(tx.user_id, place))
 }
+
+pub fn remove_own_bookmark(edit db: State, tx: Tx) { db.bookmarks.remove(tx.user_id) }

@@ -163,6 +163,21 @@ pub fn start_bookmark(edit db: State, tx: Tx, id: Str, employment: Employment) {
   access.add_bookmark(edit db, tx, id, first)
 }
 
+// For someone who is accepting their invitation. They never had the version at their bookmark, so
+// their first is today's, or else the next that they get.
+pub fn start_afresh(edit db: State, tx: Tx) {
+  require tx.caller_id.is_empty()  // Nobody who is signed in can clear their flags this way.
+  claim if db.employees.row(tx.user_id) is not none {
+    db.bookmarks.row(tx.user_id).map(it => state.inside(it)) == db.place_of(tx.user_id, tx.now)
+  }
+
+  employee = access.open_own(tx, db.employees.get(tx.user_id) else return)
+  match place_on(db, employee.employment, time.date(tx.now)) {
+    some(first) => access.move_own_bookmark(edit db, tx, first)
+    none => access.remove_own_bookmark(edit db, tx)
+  }
+}
+
 // Starts one for everyone who has just got their first version.
 pub fn start_bookmarks(edit db: State, user: User, tx: Tx) {
   claim every id: Text { is_kept_or_started(old db, db, id, tx.now) }

@@ -1,14 +1,17 @@
 // Someone's flags start when they accept their invitation.
+import calls { Edit }
+import tasks
 import test_tabs { css }
 import server/scenarios { TestClient }
 import ./account { signed_in }
 import ./categories
-import ./employees { change_employment, employment_at }
+import ./employees { Details, change_employment, employment_at }
 import ./main { play }
 import ./people { Invitee, choose_password, invitee, reset_password }
 import ./publishing { owner_and_londoner, publish_draft, revise }
 import ./reading { all_sent_to, flags_of, version_of }
 import ./reset
+import ./sample { mend_sample, owner_of_sample }
 
 with scenarios
 
@@ -79,7 +82,7 @@ test "someone who has no version when they accept starts from the first that the
     hire = new_hire_at("Berlin")
     owner.send(Server.categories.add(:contract, "Seasonal"))
     change_employment(owner, hire.id, employment_at("London", "Seasonal", "2027-03-01"))
-    choose_password(hire.code)
+    each(scenarios.anonymous(), copy owner).send(Server.reset.set_password(hire.code, "a-password"))
     if each(true, false) { publish_draft(owner) } else { move_to(owner, hire, "London") }
 
     nia = signed_in("nia")
@@ -96,5 +99,53 @@ test "choosing a new password clears no flag" {
     scenarios.wait(11m)
     reset_password("ann")
     expect flags_of(signed_in("ann")) == ["You have 25 days. > You have 26 days. (revision)"]
+  })
+}
+
+test "an acceptance that's sent again clears no flag" {
+  play(() => {
+    (owner, _) = owner_and_londoner()
+    hire = new_hire_at("London")
+    same_call =
+      scenarios.anonymous().with_header("idempotency-key", "7c9e6679-7425-40de-944b-e07fc1f90ae7")
+    accepting = Server.reset.set_password(hire.code, "a-password")
+    same_call.send(accepting)
+    publish_for_london(owner, 26)
+    same_call.send(accepting)
+    expect choose_password(hire.code) fails e and e.code == "bad-link"
+    expect flags_of(signed_in("nia")) == ["You have 25 days. > You have 26 days. (revision)"]
+  })
+}
+
+test "a correction that's saved just as someone accepts is flagged only if it came second" {
+  play(() => {
+    (owner, _) = owner_and_londoner()
+    hire = new_hire_at("Berlin")
+    saved = Details { name: "nia", employment: employment_at("Berlin", "Full-time", "2027-03-01") }
+    right = Details { ..saved, employment: employment_at("London", "Full-time", "2027-03-01") }
+    simulate(only: [], () => {
+      had_accepted = tasks.map_index(2, i => if i == 0 {
+        choose_password(hire.code)
+        true
+      } else {
+        _ = owner.send(Server.employees.update(hire.id, Edit.of(saved, right)))
+        owner.send(Server.people.list()).all(it => not it.is_invited)
+      })[1]
+
+      found = flags_of(signed_in("nia"))
+      expect found == []
+        or (had_accepted and found == ["You have 30 days. > You have 25 days. (details)"])
+    })
+  })
+}
+
+test "the owner is told why nobody would get an edition, while everyone is still invited"
+    with test_tabs {
+  play(() => {
+    owner = owner_of_sample()
+    mend_sample(owner)
+    _ = new_hire_at("London")
+    expect owner.open_tab("/publish").texts(css(".impact p"))
+      == ["Nobody will get it until you record their details and they accept their invitation."]
   })
 }

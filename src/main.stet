@@ -21,6 +21,7 @@ import ./state { database }
 claim never uses private_rows.read_as except [
   access.open_draft,
   access.open_personal,
+  access.open_own,
   state.State.rules,
   state.State.invariants,
 ]

@@ -53,7 +53,7 @@ export query list(staff: Staff, now: Now) -> List<Person> {
       id: member.id,
       details,
       years: details.employment.map(it => service.years(it.started_on, today)),
-      standing: readership.standing(db, user, member.id, today),
+      standing: readership.standing(db, user, member, today),
       email: member.name,
       role: roles.with_rank(member.role),
       is_invited: member.invited,

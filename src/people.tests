@@ -28,7 +28,9 @@ pub fn invitee(name: Str, role: Role = :employee, employment: Employment? = none
 }
 
 // An invitee accepts by doing this.
-pub fn choose_password(code: Str) { anonymous().send(Server.reset.set_password(code, "a-password")) }
+pub fn choose_password(code: Str) {
+  anonymous().send(Server.reset.set_password(code, "a-password"))
+}
 
 // Asks for a link, as someone who has forgotten their password would, and follows it.
 pub fn reset_password(name: Str) {

@@ -2,6 +2,7 @@
 import time
 import time { Date }
 import server/backend { Now, Staff, User }
+import server/members { Member }
 import ../share/changes
 import ../share/changes { Change }
 import ../share/handbook { Audience, Handbook }
@@ -15,23 +16,26 @@ import ./state { database, State }
 // `unread` counts the topics that are flagged for them, which may be none.
 pub type Standing = no_details | unpublished | not_covered | unread(Int)
 
-pub fn standing(db: State, user: User, id: Str, today: Date) -> Standing {
-  employee = access.employee(db, user, id) else return :no_details
+pub fn standing(db: State, user: User, member: Member, today: Date) -> Standing {
+  claim if succeeds and member.invited and result is :unread(count) { count == 0 }
+
+  employee = access.employee(db, user, member.id) else return :no_details
   if db.latest_edition() == 0 { return :unpublished }
   current = flags.place_on(db, employee.employment, today) else return :not_covered
-  :unread(flags.unread(db, access.bookmark(db, user, id) else current, current).size)
+  if member.invited { return :unread(0) }
+  :unread(flags.unread(db, access.bookmark(db, user, member.id) else current, current).size)
 }
 
 // The list of people asks for everyone's standing, so one panic would hide them all. Nothing calls
 // this. It's proved that there's none in any state that the store's invariants let through.
-pub fn standing_never_panics(db: State, user: User, id: Str, today: Date) {
+pub fn standing_never_panics(db: State, user: User, member: Member, today: Date) {
   proved require db.has_readable_bookmarks()
   claim never panics
 
-  _ = standing(db, user, id, today)
+  _ = standing(db, user, member, today)
 }
 
-// What publishing the draft today would do. It leaves out disabled accounts.
+// What publishing the draft today would do. It leaves out invitees and disabled accounts.
 pub data Impact {
   readers: Int = 0,
   waiting: Int = 0,  // those who have no version now
@@ -64,7 +68,10 @@ export query impact(staff: Staff, now: Now) -> Impact {
 fn names_by_audience(db: State, user: User, today: Date) -> Map<Audience, List<Text>> {
   var names = Map<Audience, List<Text>>()
   for (id, employee) in access.all_employees(db, user) {
-    if database.members().get(id)?.disabled == true { continue }
+    if database.members().get(id) is some(member) and (member.invited or member.disabled) {
+      continue
+    }
+
     audience = service.audience_on(employee.employment, today)
     names.get_or_insert(audience, []).push(account.name_of(db, id))
   }

@@ -36,6 +36,7 @@ pub data FormerDetails { employment: Employment, until: Date, edition: Int }
 pub data Employee { employment: Employment, former: List<FormerDetails> = [] }
 
 // A version that someone has read. Editions never change, so this is enough to get its text again.
+// An invitee's counts for nothing, and is replaced when they accept.
 pub data Bookmark { edition: Int, audience: Audience }
 
 // Only access.stet can look inside a `Private` row.
@@ -165,8 +166,11 @@ pub State is saved_state.Stored {
       tx.keeps_rule("whoever gets a version gets a bookmark", edited_have_one and others_have_one)
     proved require kept_started
 
+    // Someone who has no version when they accept their invitation gets a new one with their first.
     none_lost = bookmarks.all_changes(before.bookmarks, (id, _, _) => {
-      bookmarks.has(id) or not employees.has(id)
+      bookmarks.has(id)
+        or not employees.has(id)
+        or (id == tx.user_id and tx.caller_id.is_empty() and own_place(after, id, tx.now) is none)
     })
 
     none_left = employees.all_changes(before.employees, (id, _, _) => {
@@ -174,7 +178,7 @@ pub State is saved_state.Stored {
     })
 
     kept_together = tx.keeps_rule(
-      "a bookmark is removed just when its reader's details are",
+      "a bookmark is removed with its reader's details, or as they accept with no version",
       none_lost and none_left,
     )
     proved require kept_together

@@ -234,8 +234,8 @@ test "whoever gets a version gets a bookmark" {
   expect rule_broken_in(waiting, :owner, "someone", db => db.editions.put(2, edition)) == rule
 }
 
-test "a bookmark is removed just when its reader's details are" {
-  rule = "a bookmark is removed just when its reader's details are"
+test "a bookmark is removed with its reader's details, or as they accept with no version" {
+  rule = "a bookmark is removed with its reader's details, or as they accept with no version"
   expect rule_broken_by(:owner, "someone", db => db.bookmarks.remove("ann")) == rule
   expect rule_broken_by(:employee, "ann", db => db.bookmarks.remove("ann")) == rule
   expect rule_broken_by(:owner, "someone", db => db.employees.remove("ann")) == rule
@@ -243,4 +243,15 @@ test "a bookmark is removed just when its reader's details are" {
     db.employees.remove("ann")
     db.bookmarks.remove("ann")
   })
+
+  // Someone who is accepting isn't signed in, and no edition has Pune.
+  (location, caller) = (each("berlin", "pune"), each("", "ann"))
+  var before = sample_state(), tx = saved_state.fake_tx(caller, now)
+  before.locations.put("pune", "Pune")
+  before.employees.put("ann", employee_in(location))
+  var after = copy before
+  after.bookmarks.remove("ann")
+  saved_state.act_as(edit tx, "ann")
+  saved_state.run_rules(before, after, edit tx)
+  expect (tx.broken_rule is none) == (location == "pune" and caller == "")
 }

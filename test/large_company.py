@@ -6,11 +6,13 @@ printed for a reader, and aren't checked, since they depend on the machine.
 """
 import json
 import os
+import re
 import subprocess
 import time
 import urllib.error
 import urllib.request
 import uuid
+from concurrent.futures import ThreadPoolExecutor
 
 LOCATIONS, CONTRACTS, EMPLOYEES, TOPICS = 30, 5, 1000, 40
 BANDS = [(0, 2), (2, 5), (5, 10), (10, None)]
@@ -69,6 +71,19 @@ def publish():
     return timed("publishing/publish", seen=revision, note="")
 
 
+def accept_invitations():
+    """The server prints each mail in its log."""
+    for _ in range(600):
+        with open("server.log") as log:
+            codes = re.findall(r"/reset#([\w-]+)", log.read())
+        if len(codes) == EMPLOYEES:
+            break
+        time.sleep(0.1)
+    with ThreadPoolExecutor(4) as pool:
+        list(pool.map(lambda code: call("reset/set_password", code=code, password="a-long-password"), codes))
+    assert not any(it["is_invited"] for it in call("people/list"))
+
+
 def check():
     sign_in_once_started()
     locations, contracts = add_company()
@@ -82,6 +97,8 @@ def check():
     mine = {**owner["details"], "employment": {"location": locations[1], "contract": contracts[0], "started_on": "2001-01-01"}}
     call("employees/update", id=owner["id"], change={"was": owner["details"], "now": mine})
     assert publish() == 1
+    assert timed("readership/impact")["readers"] == 1
+    accept_invitations()
 
     add_topic("One more", locations)
     assert timed("readership/impact")["changed"] == EMPLOYEES + 1
@@ -126,7 +143,7 @@ def check_longest_passages():
 
 
 settings = {"ADMIN_EMAIL": OWNER["email"], "ADMIN_PASSWORD": OWNER["password"], "SMTP": "log"}
-server = subprocess.Popen([os.environ["PROGRAM"]], env={**os.environ, **settings}, stdout=subprocess.DEVNULL, stderr=subprocess.DEVNULL)
+server = subprocess.Popen([os.environ["PROGRAM"]], env={**os.environ, **settings}, stdout=open("server.log", "w"), stderr=subprocess.STDOUT)
 try:
     check()
     check_longest_passages()

@@ -11,7 +11,11 @@ pub view ImpactSummary() {
         <p>"{people(impact.waiting)} with no handbook now will get one."</p>
       }
       if impact.readers == 0 {
-        <p>"Nobody will get it until you " <a href="/people">"record their details"</a> "."</p>
+        <p>
+          "Nobody will get it until you "
+          <a href="/people">"record their details"</a>
+          " and they accept their invitation."
+        </p>
       } else if impact.readers > impact.waiting {
         <p>
           "The text changes for {impact.changed} of {people(impact.readers - impact.waiting)} with a handbook."
