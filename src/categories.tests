@@ -12,6 +12,11 @@ pub fn set_up_company(owner: TestClient) -> Company {
   owner.send(Server.categories.list())
 }
 
+pub fn rename_category(owner: TestClient, kind: Kind, place: Int, name: CategoryName) {
+  category = copy owner.send(Server.categories.list()).categories(kind)[place]
+  _ = owner.send(Server.categories.rename(kind, category.id, Edit.of(category.name, name)))
+}
+
 test "an owner adds, renames and removes locations and contract types" with test_tabs {
   play(() => {
     tab = signed_in("owner").open_tab("/company")

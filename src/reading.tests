@@ -3,10 +3,10 @@ import server/scenarios { TestClient, wait }
 import ./employees { change_employment, employment_at, hired }
 import ./main { play }
 import ./people { invited }
-import ./publishing { owner_of_first_edition, publish_draft, revise }
+import ./publishing { owner_and_londoner, owner_of_first_edition, publish_draft, revise }
 import ./sample { mend_sample, owner_of_sample, topic_called }
 import ./topics { delete_topic }
-import ./categories
+import ./categories { rename_category }
 import ./account
 import ./anniversaries
 
@@ -78,6 +78,23 @@ test "an edit reaches employees only once it's published" {
     expect version_of(ann) == first
     publish_draft(owner)
     expect days_of_leave(ann) == "31" and version_of(ann).sections.size == 4
+  })
+}
+
+test "a new name for a location or a contract type reaches employees only once it's published"
+    with test_tabs {
+  play(() => {
+    (owner, ann) = owner_and_londoner()
+    rename_category(owner, :location, 0, "London (closing)")
+    rename_category(owner, :contract, 0, "Permanent")
+    expect owner.open_tab("/people").texts(css(".people tbody tr:first-child > *"))[2..4]
+      == ["London (closing)", "Permanent"]
+    expect not all_sent_to(ann).contains("closing") and not all_sent_to(ann).contains("Permanent")
+    expect ann.open_tab("/").texts(css(".audience li"))[..2] == ["London", "Full-time"]
+
+    publish_draft(owner)
+    expect ann.open_tab("/").texts(css(".audience li"))[..2] == ["London (closing)", "Permanent"]
+    expect flags_of(ann) == []
   })
 }
 
