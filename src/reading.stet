@@ -4,6 +4,7 @@ import time
 import time { Date }
 import server/backend { Now, Tx, User }
 import ../share/company
+import ../share/company { Company }
 import ../share/handbook { Audience }
 import ../share/versions { Section }
 import ./access
@@ -46,10 +47,22 @@ export query mine(user: User, db: State, now: Now) -> OwnHandbook {
     db.place_of(user.id, now) is some(current) and db.is_version(version.sections, current)
   }
 
-  // Their flags compare that with the version at their own bookmark.
+  // Their location and contract type have the names that they have in that edition.
+  claim if succeeds and result is :ready(version) {
+    db.place_of(user.id, now) is some(current)
+      and db.editions.row(current.edition) is some(edition)
+      and is_named_as_in(edition.handbook.company, version.profile, current.audience)
+  }
+
+  // Their flags compare today's version with the one at their own bookmark.
   claim if succeeds and result is :ready(version) { are_own_flags(version.flags, db, user.id, now) }
 
   own_handbook(db, user, time.date(now))
+}
+
+spec fn is_named_as_in(lists: Company, profile: Profile, audience: Audience) -> Bool {
+  (any it in lists.locations { it.id == audience.location and it.name == profile.location })
+    and any it in lists.contracts { it.id == audience.contract and it.name == profile.contract }
 }
 
 spec fn are_own_flags(shown: [Flag], db: State, id: Text, now: Moment) -> Bool {

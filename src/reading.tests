@@ -1,7 +1,11 @@
+import calls { Edit }
 import test_tabs { css }
 import server/scenarios { TestClient, wait }
+import ../share/company { Kind }
+import ../share/handbook { Handbook, Title }
 import ./employees { change_employment, employment_at, hired }
 import ./main { play }
+import ./passages { write }
 import ./people { invited }
 import ./publishing { owner_and_londoner, owner_of_first_edition, publish_draft, revise }
 import ./sample { mend_sample, owner_of_sample, topic_called }
@@ -95,6 +99,64 @@ test "a new name for a location or a contract type reaches employees only once i
     publish_draft(owner)
     expect ann.open_tab("/").texts(css(".audience li"))[..2] == ["London (closing)", "Permanent"]
     expect flags_of(ann) == []
+  })
+}
+
+// Each kind of change that the Publish screen can list. The sample has at least three of each
+// thing.
+type Place = Int where 0 <= it < 3
+
+type Unpublished =
+  | add_category(Kind)
+  | rename_category(Kind, Place)
+  | remove_spare_contract
+  | add_topic
+  | rename_topic(Place)
+  | move_topic(Place)
+  | delete_topic(Place)
+  | add_passage(Place)
+  | reword_passages(Place)
+  | delete_passage(Place)
+
+type UnpublishedChanges = List<Unpublished> where it.size <= 6
+
+fn make_change(owner: TestClient, change: Unpublished, words: Title) {
+  Handbook { company: lists, topics } = owner.send(Server.topics.draft())
+  match change {
+    :add_category(kind) => owner.send(Server.categories.add(kind, words))
+    :rename_category(kind, place) => rename_category(owner, kind, place, words)
+    :remove_spare_contract => if lists.contracts.get(3) is some(spare) {
+      owner.send(Server.categories.remove(:contract, Seen.of(spare)))
+    }
+    :add_topic => _ = owner.send(Server.topics.add(words))
+    :rename_topic(place) => {
+      _ = owner.send(Server.topics.rename(topics[place].id, Edit.of(topics[place].title, words)))
+    }
+    :move_topic(place) => owner.send(Server.topics.move(topics[place].id, none))
+    :delete_topic(place) => if topics.size > 3 { delete_topic(owner, topics[place].title) }
+    :add_passage(place) => write(owner, topics[place].id, words)
+    :reword_passages(place) => for i in 0..topics[place].passages.size {
+      revise(owner, topics[place].title, i, words)
+    }
+    :delete_passage(place) => if topics[place].passages.last() is some(passage) {
+      owner.send(Server.passages.remove(topics[place].id, Seen.of(passage)))
+    }
+  }
+}
+
+test "nothing that's still to go out changes what an employee is sent" (made: UnpublishedChanges) {
+  set_time_limit(5m)
+  play(() => {
+    owner = owner_of_first_edition()
+    (ann, _) = hired("ann", "London", "Full-time", "2025-06-01")
+    owner.send(Server.categories.add(:contract, "Spare"))
+    revise(owner, "Annual leave", 0, "You have 26 days.")
+    publish_draft(owner)
+    sent = all_sent_to(ann)
+    for i, change in made {
+      make_change(owner, change, "Unpublished {i}")
+      expect all_sent_to(ann) == sent
+    }
   })
 }
 
