@@ -3,7 +3,6 @@
 ## Open questions
 The brief is silent on these. Each says what the app does today.
 
-- **Is a new name for a location or a contract type a draft?** It isn't, so employees see a new name for theirs at once. Yet the Publish screen lists it as a change since the last edition. The alternative is to show them the edition's names.
 - **Should an invisible character that isn't a space, such as a soft hyphen or a zero-width one, flag a revision?** It does. They're kept, since some languages need them.
 
 ## Rules that must always hold
@@ -14,6 +13,7 @@ The brief is silent on these. Each says what the app does today.
 - A **writer** also reads and edits the draft, sees its gaps and contradictions, and reads the draft or any edition as any audience.
 - An **owner** also keeps the lists of locations and contract types, invites people, records their details and publishes.
 - Employees never see drafts. They see only their own passages: today's, earlier ones that have since changed, and those for their next anniversary.
+- An employee's own screens show nothing that the Publish screen lists as still to go out. So they name their location and contract type as the latest edition does.
 - Only the person and the owners see someone's location, contract and start date. Only an owner can change them.
 
 ### Publishing
@@ -50,6 +50,7 @@ The brief is silent on these. Each says what the app does today.
 - Changes can't be marked as read while a search hides any of them.
 - Someone's earlier location, contract and start date are kept, with the day on which each was replaced, until their details are cleared. No screen shows them.
 - Clearing someone's details clears their flags too. A disabled account keeps its details.
+- The draft and the People and Company screens use a new name for a location or a contract type at once. A new name flags nobody.
 - Two topics, two locations or two contract types can't share a name, whatever its case or its spacing.
 - The Publish screen's figures and names leave out disabled accounts, and people who haven't accepted their invitation.
 - An owner can see whether each person has unread changes. An edition's note is only for writers and owners.

@@ -92,7 +92,9 @@ fn own_handbook(db: State, user: User, today: Date) -> OwnHandbook {
     return :waiting(obstacle)
   }
 
-  (edition, lists) = (db.latest_edition(), db.company())
+  edition = db.latest_edition()
+  lists =
+    db.editions.read(edition, it => copy it.handbook.company) else panic("they have a version")
   profile = Profile {
     location: company.name_in(lists.locations, audience.location),
     contract: company.name_in(lists.contracts, audience.contract),

@@ -55,7 +55,8 @@ pub type State {
 
 pub State is store.Tables
 
-// Each list is in the order in which it was added to.
+// These are the draft's lists, so employees get an edition's instead. Each is in the order in which
+// it was added to.
 pub fn State.company(self) -> Company {
   // The rule about editions and the code that publishes both rely on this to leave none out.
   claim lists_all(result.locations, @locations) and lists_all(result.contracts, @contracts)
