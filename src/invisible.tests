@@ -1,12 +1,18 @@
 // Characters that nobody can see, which come along when text is pasted from a word processor.
-import test_tabs { css, role }
-import server/scenarios
+import calls { Edit, Seen }
+import test_tabs { css }
+import server/scenarios { TestClient }
+import ../share/company { Category, CategoryName, Kind }
+import ../share/handbook { Title }
+import ../share/prose
+import ./account { signed_in }
 import ./categories
 import ./main { play }
+import ./passages { passages_of, write }
 import ./publishing { owner_and_londoner, publish_draft, revise }
 import ./reading { flags_of }
 import ./sample { topic_called }
-import ./topics
+import ./topics { delete_topic }
 
 with scenarios
 
@@ -73,4 +79,70 @@ test "so does a search for a person, or for a passage's location" with test_tabs
     tab.type("Choose a location", "Ber{unseen}lin")
     expect tab.texts(css("[role=option]")) == ["Berlin"]
   })
+}
+
+// ## Any text
+
+// An invisible character may come between a letter and its accent, two spaces, or a dash and the
+// space that makes it a bullet.
+table Piece  | text: Str {
+  letter     | "e"
+  accent     | "\u{301}"
+  space      | " "
+  line       | "\n"
+  dash       | "-"
+  non_joiner | "\u{200c}"
+  joiner     | "\u{200d}"
+}
+
+type Unseen = Int where 0 <= it < 4
+type Pasted = List<(Piece, Unseen?)> where it.size <= 15
+
+// Saves the text in each way that there is, and returns what was kept.
+fn saved_forms(owner: TestClient, text: Str) -> List<Text> {
+  (title, name) = (Title.of("T{text}") else never, CategoryName.of("N{text}") else never)
+  id = owner.send(Server.topics.add(title))
+  write(owner, id, "{text}.")
+  added = owner.send(Server.topics.one(id)).topic
+  revise(owner, added.title, 0, "{text}!")
+  renamed = owner.send(Server.topics.rename(id, Edit.of(added.title, title)))
+  var forms: List<Text> = [
+    added.title,
+    renamed,
+    added.passages[0].text,
+    passages_of(owner, id)[0].text,
+  ]
+  delete_topic(owner, renamed)
+
+  for kind in Kind.all {
+    owner.send(Server.categories.add(kind, name))
+    category = copy owner.send(Server.categories.list()).categories(kind)[0]
+    new_name = owner.send(Server.categories.rename(kind, category.id, Edit.of(category.name, name)))
+    forms.extend([category.name, new_name])
+    owner.send(Server.categories.remove(kind, Seen.of(Category { ..category, name: new_name })))
+  }
+
+  forms
+}
+
+test "what's saved is the same with invisible characters as without them" (pasted: Pasted) {
+  set_time_limit(5m)
+  play(() => {
+    owner = signed_in("owner")
+    plain = pasted.map(((piece, _)) => Text(piece.text)).join("")
+    sprinkled =
+      pasted.map(((piece, unseen)) => "{unseen.map(i => copy dropped[i]) else ""}{piece.text}")
+    expect saved_forms(owner, sprinkled.join("")) == saved_forms(owner, plain)
+  })
+}
+
+test "no character is dropped but those four" {
+  set_time_limit(2m)
+  var lost = List<Text>()
+  for code in 0..=0x10ffff {
+    character = Char.of(code) else continue
+    if prose.single_spaced("a{character}b") == "ab" { lost.push("{character}") }
+  }
+
+  expect lost == dropped
 }
