@@ -1,9 +1,7 @@
 # Notes
 
 ## Open questions
-The brief is silent on these. Each says what the app does today.
-
-- **Should an invisible character that isn't a space, such as a soft hyphen or a zero-width one, flag a revision?** It does. They're kept, since some languages need them.
+There are none.
 
 ## Rules that must always hold
 
@@ -43,6 +41,8 @@ The brief is silent on these. Each says what the app does today.
 - Someone whose location or contract type was added after the last edition has nothing to read until the next one, even if they had a handbook before they moved. They and the owner are both told.
 - A draft with no topic, no location or no contract type can't be published, and nor can one that's the same as the latest edition.
 - A passage is plain text of up to 10,000 characters, counted with a blank line between its paragraphs. Each line is a paragraph, or a bullet if it begins with "- ". Extra spaces and blank lines are dropped, and a space of any other kind, such as a no-break one, becomes a plain one. So they never flag a change.
+- The four invisible characters that README.md lists are dropped from passages, titles, the names of locations and contract types, and searches.
+- A saved passage that has one of those, or a no-break space, keeps it until its words change. Deleting such a passage and writing it again does flag it once. A saved title that has one can't be given again, so that topic is a new one if it's deleted and written again.
 - A heading isn't part of someone's text. Renaming or reordering topics flags nobody, even if "Paid leave" becomes "Unpaid leave".
 - If an anniversary or a move changes someone's text, it's flagged with that as the reason. If several things changed it, the reason is the last of them. A corrected start date counts as a change of service.
 - A revision that's taken back before someone marks it as read is no longer flagged. A topic that's new or has gone is flagged for everyone.
@@ -51,6 +51,6 @@ The brief is silent on these. Each says what the app does today.
 - Someone's earlier location, contract and start date are kept, with the day on which each was replaced, until their details are cleared. No screen shows them.
 - Clearing someone's details clears their flags too. A disabled account keeps its details.
 - The draft and the People and Company screens use a new name for a location or a contract type at once. A new name flags nobody.
-- Two topics, two locations or two contract types can't share a name, whatever its case or its spacing.
+- Two topics, two locations or two contract types can't share a name, whatever its case, its spacing or those four characters.
 - The Publish screen's figures and names leave out disabled accounts, and people who haven't accepted their invitation.
 - An owner can see whether each person has unread changes. An edition's note is only for writers and owners.

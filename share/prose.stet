@@ -3,8 +3,22 @@ import unicode
 
 pub type Block = paragraph(Text) | bullets(List<Text>)
 
-// Leaves one plain space between words, and none around them.
-pub fn single_spaced(text: Str) -> Text { unicode.words(text).join(" ") }
+// Drops the soft hyphen, the zero-width space, the word joiner and the byte order mark. Other
+// characters that can't be seen are kept, since some languages need them.
+pub fn without_invisibles(text: Str) -> Text {
+  text.replace("\u{ad}", "").replace("\u{200b}", "").replace("\u{2060}", "").replace("\u{feff}", "")
+}
+
+// Drops those too, and leaves one plain space between words, and none around them.
+pub fn single_spaced(text: Str) -> Text { unicode.words(without_invisibles(text)).join(" ") }
+
+// A name or a title that an earlier release saved may not be single-spaced.
+pub fn is_same_name(first: Str, second: Str) -> Bool {
+  unicode.name_key(single_spaced(first)) == unicode.name_key(single_spaced(second))
+}
+
+expect is_same_name("New\u{a0}Yo\u{ad}rk", "new york")
+expect not is_same_name("Ber\u{200c}lin", "Berlin")
 
 pub fn blocks(text: Str) -> List<Block> {
   var found = List<Block>()
@@ -26,7 +40,8 @@ pub fn blocks(text: Str) -> List<Block> {
 // Texts are saved in this form, so that two which look the same are equal. Otherwise a stray space
 // would flag a passage as changed for everyone who gets it.
 pub fn tidy(text: Str) -> Text {
-  written = blocks(unicode.nfc(text)).map(block => match block {
+  // An invisible character could keep a letter and its accent apart, so those go first.
+  written = blocks(unicode.nfc(without_invisibles(text))).map(block => match block {
     :paragraph(words) => words
     :bullets(items) => items.map(item => "- {item}").join("\n")
   })

@@ -1,6 +1,5 @@
 // The owner's lists of locations and contract types.
 import calls { Edit, Seen }
-import unicode
 import server/backend { Tx, User }
 import ../share/company { Category, CategoryName, Company, Kind }
 import ../share/prose
@@ -70,11 +69,10 @@ fn put(edit db: State, kind: Kind, category: Category) {
   }
 }
 
-// Returns the name without its extra spaces, and refuses one that another in its list has.
+// Returns the name as it's to be saved, and refuses one that another in its list has.
 fn free_name(db: State, kind: Kind, id: Str, typed: Str) -> CategoryName {
   name = CategoryName.of(prose.single_spaced(typed)) else fail calls.invalid("Enter a name.")
-  key = unicode.name_key(name)
-  if db.company().categories(kind).any(it => it.id != id and unicode.name_key(it.name) == key) {
+  if db.company().categories(kind).any(it => it.id != id and prose.is_same_name(it.name, name)) {
     fail calls.invalid("There's already a {kind.noun} called {name}.")
   }
 

@@ -412,7 +412,17 @@ test "Mark as read is offered just when every change is on the screen" with test
 
     publish_draft(owner)
     (tab, count) = (ann.open_tab("/"), flagged(ann).size)
-    for search in ["", " ", "manager", "holidays", "dogs", "unsafe", "hotel", "nothing"] {
+    for search in [
+      "",
+      " ",
+      "\u{200b}",
+      "manager",
+      "holidays",
+      "dogs",
+      "unsafe",
+      "hotel",
+      "nothing",
+    ] {
       tab.type("Search", search)
       expect tab.is_visible("Mark as read")
         == (count > 0 and tab.count(css(".pages .badge")) == count)

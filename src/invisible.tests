@@ -7,8 +7,10 @@ import ../share/handbook { Title }
 import ../share/prose
 import ./account { signed_in }
 import ./categories
+import ./employees { Details }
 import ./main { play }
 import ./passages { passages_of, write }
+import ./people
 import ./publishing { owner_and_londoner, publish_draft, revise }
 import ./reading { flags_of }
 import ./sample { topic_called }
@@ -78,6 +80,23 @@ test "so does a search for a person, or for a passage's location" with test_tabs
     tab.type("Location", "only")
     tab.type("Choose a location", "Ber{unseen}lin")
     expect tab.texts(css("[role=option]")) == ["Berlin"]
+  })
+}
+
+test "the list of people finds a name that has one, and still sorts and turns its pages"
+    with test_tabs {
+  play(() => {
+    owner = signed_in("owner")
+    for number in 10..40 {
+      details = Details { name: "Hi\u{200b}re {number}", employment: none }
+      owner.send(Server.people.invite(details, "{number}@example.com", :employee))
+    }
+
+    tab = owner.open_tab("/people")
+    tab.type(css("input[type=search]"), each("Hire", "Hi\u{200b}re"))
+    tab.click(css("th button", text: "Name"))
+    tab.click("Next page")
+    expect tab.texts(css(".person b")) == ["Hire 14", "Hire 13", "Hire 12", "Hire 11", "Hire 10"]
   })
 }
 

@@ -55,13 +55,16 @@ fn place_in(topic: Topic, id: Str) -> Int {
     else fail calls.not_found("That passage has been deleted.")
 }
 
-// An earlier release saved no-break spaces. Tidying those away would flag the passage as revised.
+// Earlier releases saved no-break spaces and invisible characters. Tidying those away would flag
+// the passage as revised.
 fn kept_if_alike(saved: PassageText, tidied: PassageText) -> PassageText {
   if prose.tidy(saved) == tidied { saved } else { tidied }
 }
 
 expect kept_if_alike("25\u{a0}days", "25 days") == "25\u{a0}days"
 expect kept_if_alike("25\u{a0}days", "26 days") == "26 days"
+expect kept_if_alike("25 da\u{ad}ys", "25 days") == "25 da\u{ad}ys"
+expect kept_if_alike("25 da\u{ad}ys", "26 days") == "26 days"
 
 // Returns the content as it's to be saved, and refuses conditions that make no sense.
 fn checked(typed: Content, lists: Company) -> Content {

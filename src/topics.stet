@@ -1,6 +1,5 @@
 // The draft's topics, for writers and owners.
 import calls { Edit, Seen }
-import unicode
 import server/backend { Tx, User }
 import ../share/company { Company }
 import ../share/handbook { Handbook, Title, Topic }
@@ -82,11 +81,11 @@ pub fn save_edit(edit db: State, tx: Tx, saved: DraftTopic) {
   access.save_draft_topic(edit db, tx, edited)
 }
 
-// Returns the title without its extra spaces, and refuses one that another topic has.
+// Returns the title as it's to be saved, and refuses one that another topic has.
 fn free_title(db: State, user: User, id: Str, typed: Str) -> Title {
   others = access.draft_topics(db, user).filter(it => it.topic.id != id)
   title = Title.of(prose.single_spaced(typed)) else fail calls.invalid("Enter a title.")
-  if others.any(it => unicode.name_key(it.topic.title) == unicode.name_key(title)) {
+  if others.any(it => prose.is_same_name(it.topic.title, title)) {
     fail calls.invalid("There's already a topic called {title}.")
   }
 

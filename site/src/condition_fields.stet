@@ -5,6 +5,7 @@ import widgets/combobox { MultiSelect, Option }
 import ../../share/company
 import ../../share/company { Category, Company }
 import ../../share/handbook { Conditions, Scope }
+import ../../share/prose
 import ./layout { Field }
 
 pub view ConditionFields(edit conditions: Draft<Conditions>, lists: Company) {
@@ -40,7 +41,7 @@ view ScopeFields(label: Str, all: Str, edit scope: Draft<Scope>, categories: [Ca
   })
 
   live options = categories
-    .filter(it => text_search.contains(it.name, @search))
+    .filter(it => text_search.contains(prose.without_invisibles(it.name), @search))
     .map(it => Option { value: it.id, label: it.name })
 
   <div class="stack scope-fields">
@@ -58,7 +59,7 @@ view ScopeFields(label: Str, all: Str, edit scope: Draft<Scope>, categories: [Ca
         placeholder="Choose…"
         chosen={@chosen}
         options={@options}
-        on.search={@search = value}
+        on.search={@search = prose.without_invisibles(value)}
         on.change={@scope.ids.set(value.map(it => it.value))}
       />
     }

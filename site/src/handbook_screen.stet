@@ -4,6 +4,7 @@ import icons { Icon }
 import text_search
 import unicode
 import ../../share/changes { Change }
+import ../../share/prose
 import ../../share/versions { Section }
 import ../../share/wording
 import ../../src/account
@@ -25,9 +26,10 @@ view MyHandbook(edit search: Text = "") at "/" in Shell {
 
 view Book(version: OwnVersion, edit search: Text) {
   live profile = version.profile
-  live shown = version.sections.filter(section => matches(section, @search))
-  live removals = version.flags.filter(it => it.change.after is none and @search.is_blank())
-  live hides_changes = not @search.is_blank()
+  live sought = prose.single_spaced(@search)
+  live shown = version.sections.filter(section => matches(section, @sought))
+  live removals = version.flags.filter(it => it.change.after is none and @sought.is_empty())
+  live hides_changes = not @sought.is_empty()
     and not version.flags.all(flag => @shown.any(it => it.id == flag.change.id))
   var shows_changes = true
 
@@ -122,10 +124,13 @@ view RemovedTopic(change: Change) {
   </article>
 }
 
-fn matches(section: Section, search: Str) -> Bool {
-  whole: Text = "{section.title} {section.text}"
-  unicode.words(search).all(word => text_search.contains(whole, word))
+// An edition from an earlier release may have invisible characters.
+fn matches(section: Section, sought: Str) -> Bool {
+  whole = prose.without_invisibles("{section.title} {section.text}")
+  unicode.words(sought).all(word => text_search.contains(whole, word))
 }
+
+expect matches(Section { id: "", title: "Le\u{2060}ave", text: "25 da\u{200b}ys" }, "leave days")
 
 pub view NothingToRead(title: Str, obstacle: Obstacle) {
   live me = Server.account.me()

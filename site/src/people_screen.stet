@@ -4,10 +4,11 @@ import fields
 import icons { Icon }
 import locale
 import time { Date }
-import extra/data_table { FilterOption }
+import extra/data_table { FilterOption, Query }
 import extra/data_table
 import ../../share/company
 import ../../share/company { Company }
+import ../../share/prose
 import ../../share/wording
 import ../../src/categories
 import ../../src/people { Person }
@@ -77,7 +78,15 @@ view PeopleTable(rows: List<PersonRow>, on.open: Text) {
       label: it.label,
     })),
   ]
-  live table = data_table.table(rows, row => row.id, @columns, default_sort: "name")
+  var query = Query {}
+  live table = data_table.table(
+    rows,
+    row => row.id,
+    @columns,
+    @query,
+    default_sort: "name",
+    on.query: @query = Query { ..value, search: prose.without_invisibles(value.search) },
+  )
 
   <data_table.DataTable table={@table} label="People" class="people">
     view cell(row, field) {
@@ -101,15 +110,20 @@ view PeopleTable(rows: List<PersonRow>, on.open: Text) {
   </data_table.DataTable>
 }
 
+// A search has no invisible characters, so it wouldn't find a name that had one.
 fn row_for(person: Person, lists: Company) -> PersonRow {
   employment = person.details.employment
   PersonRow {
     id: person.id,
-    name: person.details.name,
+    name: prose.without_invisibles(person.details.name),
     email: person.email,
     role: person.role.label,
-    location: employment.map(it => company.name_in(lists.locations, it.location)),
-    contract: employment.map(it => company.name_in(lists.contracts, it.contract)),
+    location: employment.map(
+      it => prose.without_invisibles(company.name_in(lists.locations, it.location))
+    ),
+    contract: employment.map(
+      it => prose.without_invisibles(company.name_in(lists.contracts, it.contract))
+    ),
     started_on: employment.map(it => it.started_on),
     years: person.years,
     status: status_of(person),
