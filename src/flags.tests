@@ -6,7 +6,10 @@ import ../share/handbook { Conditions, Title }
 import ./employees { change_employment, employment_at, hired }
 import ./main { play }
 import ./passages { write }
-import ./publishing { owner_of_first_edition, publish_draft, publishing_now, revise }
+import ./people { invited }
+import ./publishing {
+  owner_and_londoner, owner_of_first_edition, publish_draft, publishing_now, revise,
+}
 import ./reading { version_of }
 import ./sample { mend_sample, owner_of_sample, topic_called }
 import ./topics { delete_topic, deleting_topic }
@@ -278,6 +281,45 @@ test "a change that came after someone looked isn't marked as read" {
     publish_draft(owner)
     expect ann.send(marking) fails e and e.message.contains("has changed again")
     expect flagged(ann) == ["Annual leave: revision"]
+  })
+}
+
+test "a change at the end of a long passage stops both Mark as read and Delete" {
+  play(() => {
+    (owner, ann) = owner_and_londoner()
+    policy = "This is the policy. ".repeat(250)
+    revise(owner, "Leave", 0, "{policy}You have 31 days.")
+    publish_draft(owner)
+    (wen, _) = invited("wen", :writer)
+    (marking, deleting) = (marking_read(ann), deleting_topic(wen, "Leave"))
+    revise(owner, "Leave", 0, "{policy}You have 20 days.")
+    publish_draft(owner)
+    if each(true, false) {
+      expect ann.send(marking) fails e and e.message.contains("has changed again")
+      expect flagged(ann) == ["Leave: revision"]
+    } else {
+      expect wen.send(deleting) fails e and e.code == "changed_elsewhere"
+    }
+  })
+}
+
+test "an edition that changes only other people's passages doesn't stop Mark as read"
+    with test_tabs {
+  play(() => {
+    (owner, ann) = owner_and_londoner()
+    revise(owner, "Leave", 0, "You have 26 days.")
+    publish_draft(owner)
+    (marking, tab) = (marking_read(ann), ann.open_tab("/"))
+    revise(owner, "Leave", 1, "You have 31 days.")
+    publish_draft(owner)
+    if each(true, false) {
+      ann.send(marking)
+    } else {
+      expect becomes_true(15s, () => tab.is_visible("Edition 3"))
+      tab.click("Mark as read")
+    }
+
+    expect flagged(ann) == []
   })
 }
 
