@@ -20,13 +20,26 @@ OWNER = {"email": "owner@example.com", "password": "a-long-password"}
 browser = urllib.request.build_opener(urllib.request.HTTPCookieProcessor(), urllib.request.ProxyHandler({}))
 
 
+class Refusal(Exception):
+    pass
+
+
 def call(export, /, **arguments):
     headers = {"content-type": "application/json", "idempotency-key": str(uuid.uuid4()), "origin": os.environ["URL"]}
     request = urllib.request.Request(f"{os.environ['URL']}/_calls/{export}", json.dumps(arguments).encode(), headers)
     try:
         return json.loads(browser.open(request).read() or "null")
     except urllib.error.HTTPError as refusal:
-        raise SystemExit(f"{export}: {refusal.code} {refusal.read().decode()}")
+        raise Refusal(f"{export}: {refusal.code} {refusal.read().decode()}")
+
+
+def check_refused_as_changed(export, /, **arguments):
+    try:
+        call(export, **arguments)
+    except Refusal as refusal:
+        assert "changed_elsewhere" in str(refusal), refusal
+    else:
+        raise SystemExit(f"{export} went through")
 
 
 def timed(export, /, **arguments):
@@ -131,13 +144,27 @@ def check_longest_passages():
             call("passages/add", topic_id=topic, content={"conditions": {}, "text": "休" * 10_000})
         return topic
 
-    for number in range(70):
-        add_longest(f"Long {number}", 1)
+    def change_last_character(topic):
+        passage = call("topics/one", id=topic)["topic"]["passages"][-1]
+        was = {"conditions": passage["conditions"], "text": passage["text"]}
+        call("passages/update", topic_id=topic, id=passage["id"], change={"was": was, "now": {**was, "text": "休" * 9_999 + "!"}})
+
+    def marking_read():
+        return {"seen": call("reading/mine")["ready"]["flags_fingerprint"]}
+
+    topics = [add_longest(f"Long {number}", 1) for number in range(70)]
     publish()
-    timed("reading/mark_read", seen=call("reading/mine")["ready"]["flags_fingerprint"])
+    stale = marking_read()
+    change_last_character(topics[-1])
+    publish()
+    check_refused_as_changed("reading/mark_read", **stale)
+    timed("reading/mark_read", **marking_read())
     assert call("reading/flag_count") == 0
 
     topic = add_longest("Longest", 70)
+    stale = call("topics/one", id=topic)["fingerprint"]
+    change_last_character(topic)
+    check_refused_as_changed("topics/remove", id=topic, seen=stale)
     delete_topic(topic)
     assert all(it["id"] != topic for it in call("topics/draft")["topics"])
 
