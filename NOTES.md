@@ -47,6 +47,7 @@ There are none.
 - If an anniversary or a move changes someone's text, it's flagged with that as the reason. If several things changed it, the reason is the last of them. A corrected start date counts as a change of service.
 - A revision that's taken back before someone marks it as read is no longer flagged. A topic that's new or has gone is flagged for everyone.
 - A topic that's deleted and written again is the same topic if it has the title that it was last published with, or else the one that it had when the reader last marked their changes as read. If several were last published with that title, it's the latest of them. Under any other title it's a new topic, even in the same words, so they're told that one has gone and another is new.
+- Mark as read is refused if someone's flags have changed since they were shown. An edition that changes only other people's passages doesn't stop it.
 - Changes can't be marked as read while a search hides any of them.
 - Someone's earlier location, contract and start date are kept, with the day on which each was replaced, until their details are cleared. No screen shows them.
 - Clearing someone's details clears their flags too. A disabled account keeps its details.

@@ -1,13 +1,10 @@
 // What differs between two versions that one person reads. Only their text counts, so a change to a
 // passage's conditions, to a heading or to the order of the topics isn't one.
-import json { Json }
 import ./handbook { Title }
 import ./versions { Section }
 
 // `before` is none for a new topic, and `after` for one that has gone.
 pub data Change { key id: Text, title: Title, before: Text?, after: Text? }
-
-pub Change is Json
 
 // A topic keeps its id when it's renamed, and its title when it's deleted and written again.
 fn is_same_topic(earlier: Section, later: Section, before: [Section], after: [Section]) -> Bool {

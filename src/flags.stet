@@ -1,13 +1,13 @@
 // Which topics are flagged for someone. Each employee has a bookmark at the version that they last
 // read, and a topic is flagged where today's version says something else. So a revision for other
 // people flags nothing, and nor does one that was taken back before they looked.
-import json { Json }
 import time
 import time { Date }
 import server/backend { Tx, User }
 import ../share/changes
 import ../share/changes { Change }
 import ../share/employment { Employment }
+import ../share/handbook { Audience }
 import ../share/traces
 import ../share/traces { Trace }
 import ../share/versions { Section }
@@ -17,6 +17,8 @@ import ./state
 import ./state { Bookmark, Employee, State }
 import ./trail
 
+part flags_proof
+
 pub table Cause | label: Str {
   revision      | "Revised"
   service       | "Changed with your service"
@@ -24,9 +26,6 @@ pub table Cause | label: Str {
 }
 
 pub data Flag { change: Change, cause: Cause }
-
-pub Cause is Json
-pub Flag is Json
 
 // Where their bookmark would be if they were up to date. It's none if they have nothing to read.
 pub fn place_on(db: State, employment: Employment, day: Date) -> Bookmark? {
@@ -83,9 +82,23 @@ pub fn unread(db: State, seen: Bookmark, current: Bookmark) -> List<Change> {
     return changes.between(before, after)
   }
 
-  var followed = traces.start(before)
-  for previous in seen.edition..current.edition { follow_into(db, previous + 1, edit followed) }
+  followed = follow_through(db, before, seen.edition, current.edition)
   changes.between(traces.as_read(followed, after), after)
+}
+
+// Follows what was read in the edition `first` through each later one, up to `last`.
+fn follow_through(db: State, sections: [Section], first: Int, last: Int) -> List<Trace> {
+  claim identical(result, traces_at(db, sections, first, last))
+  claim result.size == sections.size and every i, trace in result { trace.section == sections[i] }
+
+  var followed = traces.start(sections)
+  for previous in first..last {
+    invariant identical(followed, traces_at(db, sections, first, previous))
+
+    follow_into(db, previous + 1, edit followed)
+  }
+
+  followed
 }
 
 fn version_at(db: State, place: Bookmark) -> List<Section> {
@@ -105,6 +118,7 @@ pub fn with_causes(
   today: Date,
 ) -> List<Flag> {
   claim is_fair_between(result.map(it => it.change), db, seen, current)
+  claim result.map(it => it.change) == unread(db, seen, current)
 
   found = unread(db, seen, current)
   if found.is_empty() { return [] }
@@ -154,6 +168,55 @@ fn cause_between(from: Bookmark, to: Bookmark) -> Cause {
   } else {
     :service
   }
+}
+
+// A version's edition, location, contract type and years of service.
+pub type VersionKey = (Int, Text, Text, Int)
+
+// Stands for someone's flags, which may not fit in a request. It names two versions that differ in
+// just those ways, and editions never change, so it can't come to stand for others.
+pub data Stamp { last_read: VersionKey, changed: VersionKey }
+
+pub spec fn Stamp.changes(self, db: State) -> List<Change> {
+  unread(db, place_at(@last_read), place_at(@changed))
+}
+
+spec fn place_at(key: VersionKey) -> Bookmark {
+  Bookmark { edition: key.0, audience: Audience { location: key.1, contract: key.2, years: key.3 } }
+}
+
+fn key_of(place: Bookmark) -> VersionKey {
+  (place.edition, place.audience.location, place.audience.contract, place.audience.years)
+}
+
+// It names the first of their versions that had today's flags, so it stays the same through an
+// edition that changes only other people's passages. It's none if nothing is flagged.
+pub fn stamp(
+  db: State,
+  seen: Bookmark,
+  current: Bookmark,
+  employee: Employee,
+  today: Date,
+) -> Stamp? {
+  claim (result is none) == unread(db, seen, current).is_empty()
+  claim if result is some(made) { made.changes(db) == unread(db, seen, current) }
+
+  found = unread(db, seen, current)
+  if found.is_empty() { return none }
+
+  // Before the bookmark, the trail may have versions from before they accepted their invitation.
+  places = trail.since(db, seen.edition, employee, today)
+  first = places[(places.find_last_where(it => it == seen) else 0)..].first_where(place => {
+    has_new_words(db, place, found) and unread(db, seen, place) == found
+  })
+
+  Stamp { last_read: key_of(seen), changed: key_of(first else current) }
+}
+
+// This is much quicker than `unread`, which may follow a topic through every edition.
+fn has_new_words(db: State, place: Bookmark, found: [Change]) -> Bool {
+  version = db.version_in(place.edition, place.audience) else return false
+  found.all(change => version.first_where(it => it.id == change.id)?.text == change.after)
 }
 
 // Someone's first version has no flags, so their bookmark starts there.

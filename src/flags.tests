@@ -23,10 +23,14 @@ fn flagged(employee: TestClient) -> List<Text> {
 
 // The call that their page would make, as it is now.
 fn marking_read(employee: TestClient) -> calls.ExportCall<()> {
-  Server.reading.mark_read(Seen.of(version_of(employee).flags_fingerprint))
+  Server.reading.mark_read(Seen.of(version_of(employee).stamp else panic("nothing is flagged")))
 }
 
-pub fn mark_all_read(employee: TestClient) { employee.send(marking_read(employee)) }
+// With nothing flagged, this sends what a page that's out of date might.
+pub fn mark_all_read(employee: TestClient) {
+  stale = Stamp { last_read: (1, "", "", 0), changed: (2, "", "", 0) }
+  employee.send(Server.reading.mark_read(Seen.of(version_of(employee).stamp else stale)))
+}
 
 test "a revision is flagged only for those who get the passage, until each has read it" {
   play(() => {
@@ -320,6 +324,43 @@ test "an edition that changes only other people's passages doesn't stop Mark as 
     }
 
     expect flagged(ann) == []
+  })
+}
+
+test "nor does a heading, an anniversary or a move that leaves their flags as they were" {
+  play(() => {
+    owner = owner_of_first_edition()
+    (ann, id) = hired("ann", "Berlin", "Full-time", "2020-03-02")
+    revise(owner, "Annual leave", 2, "You have 31 days.")
+    publish_draft(owner)
+    marking = marking_read(ann)
+    match each(0..3) {
+      0 => {
+        rename(owner, "Speaking up", "Concerns")
+        publish_draft(owner)
+      }
+      1 => wait(16h)
+      else => change_employment(owner, id, employment_at("Berlin", "Full-time", "2019-03-02"))
+    }
+
+    ann.send(marking)
+    expect flagged(ann) == []
+  })
+}
+
+test "words that someone was shown can't be marked as read once they replace other words" {
+  play(() => {
+    (owner, ann) = owner_and_londoner()
+    revise(owner, "Leave", 0, "You have 26 days.")
+    publish_draft(owner)
+    marking = marking_read(ann)
+    revise(owner, "Leave", 0, "You have 27 days.")
+    publish_draft(owner)
+    mark_all_read(ann)
+    revise(owner, "Leave", 0, "You have 26 days.")
+    publish_draft(owner)
+    expect ann.send(marking) fails e and e.message.contains("has changed again")
+    expect flagged(ann) == ["Leave: revision"]
   })
 }
 

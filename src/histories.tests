@@ -5,11 +5,12 @@ import calls { Edit }
 import time
 import time { Date }
 import server/scenarios { TestClient, checkpoint, move_clock, wait }
+import ../share/changes { Change }
 import ../share/handbook { Conditions, Title, all_but, only }
 import ./account { mailed_code, signed_in }
 import ./categories { set_up_company }
 import ./employees { change_employment, employment_at }
-import ./flags { Cause, mark_all_read }
+import ./flags { Cause, Stamp, mark_all_read }
 import ./main { play }
 import ./passages { rewriting, write }
 import ./people { choose_password, invitee, reset_password }
@@ -98,6 +99,8 @@ data Reader {
   reasons: Map<Int, Cause> = Map(),
 }
 
+data SentStamp { who: Who, stamp: Stamp?, changes: List<Change> }
+
 data Model {
   today: Date,
   readers: List<Reader> = [],
@@ -105,6 +108,7 @@ data Model {
   has_oslo: Bool = false,
   editions: List<ModelEdition> = [],
   names_made: Int = 0,
+  stamps_sent: List<SentStamp> = [],
 }
 
 fn start_date(job: Job) -> Date { Date.parse(job.start.day) else never }
@@ -395,7 +399,7 @@ fn Model.publish(edit self, owner: TestClient) {
 
 // ## Comparing
 
-fn Model.compare(self, owner: TestClient) {
+fn Model.compare(edit self, owner: TestClient) {
   listed = owner.send(Server.people.list())
   for who in Who.all {
     reader = @readers[Int(who)]
@@ -424,7 +428,26 @@ fn Model.compare(self, owner: TestClient) {
     expect version.flags.map(it => it.cause) == unread.map(it => reader.reason_for(it))
     expect client.send(Server.reading.flag_count()) == unread.size
     expect standing == Standing.unread(unread.size)
+    @compare_stamp(SentStamp {
+      who,
+      stamp: version.stamp,
+      changes: version.flags.map(it => it.change),
+    })
   }
+}
+
+// A stamp never comes to stand for other flags, and the same flags keep theirs until they're read.
+fn Model.compare_stamp(edit self, sent: SentStamp) {
+  for earlier in @stamps_sent {
+    if earlier.stamp == sent.stamp { expect earlier.changes == sent.changes }
+  }
+
+  if @stamps_sent.last_where(it => it.who == sent.who) is some(last)
+      and last.changes == sent.changes {
+    expect last.stamp == sent.stamp
+  }
+
+  @stamps_sent.push(sent)
 }
 
 // Everyone starts with the same words on leave, so that a move needn't change them.

@@ -50,6 +50,18 @@ test "a location that's corrected before someone accepts leaves no trace in thei
   })
 }
 
+test "nor can they tell later that their new words are the ones that it had" {
+  play(() => {
+    (owner, _) = owner_and_londoner()
+    hire = new_hire_at("Berlin")
+    move_to(owner, hire, "London")
+    choose_password(hire.code)
+    publish_for_london(owner, 30)
+    berlin = copy owner.send(Server.categories.list()).locations[1].id
+    expect not all_sent_to(signed_in("nia")).contains(berlin)
+  })
+}
+
 test "a location that's corrected after someone accepts is flagged, even before their first look" {
   play(() => {
     (owner, _) = owner_and_londoner()

@@ -3,14 +3,14 @@ import calls { Seen }
 import time
 import time { Date }
 import server/backend { Now, Tx, User }
+import ../share/changes { Change }
 import ../share/company
 import ../share/company { Company }
 import ../share/handbook { Audience }
 import ../share/versions { Section }
 import ./access
-import ./fingerprint
 import ./flags
-import ./flags { Flag }
+import ./flags { Flag, Stamp }
 import ./service
 import ./state
 import ./state { Bookmark, Employee, State }
@@ -23,7 +23,7 @@ pub data OwnVersion {
   edition: Int,
   sections: List<Section>,
   flags: List<Flag>,
-  flags_fingerprint: Text,
+  stamp: Stamp?,
 }
 
 // Why someone has nothing to read.
@@ -55,7 +55,17 @@ export query mine(user: User, db: State, now: Now) -> OwnHandbook {
   }
 
   // Their flags compare today's version with the one at their own bookmark.
-  claim if succeeds and result is :ready(version) { are_own_flags(version.flags, db, user.id, now) }
+  claim if succeeds and result is :ready(version) {
+    are_own_flags(version.flags.map(it => it.change), db, user.id, now)
+  }
+
+  // The stamp stands for just those flags, which the claim on `mark_read` relies on.
+  claim if succeeds and result is :ready(version) {
+    match version.stamp {
+      some(stamp) => stamp.changes(db) == version.flags.map(it => it.change)
+      none => version.flags.is_empty()
+    }
+  }
 
   own_handbook(db, user, time.date(now))
 }
@@ -65,14 +75,16 @@ spec fn is_named_as_in(lists: Company, profile: Profile, audience: Audience) -> 
     and any it in lists.contracts { it.id == audience.contract and it.name == profile.contract }
 }
 
-spec fn are_own_flags(shown: [Flag], db: State, id: Text, now: Moment) -> Bool {
+spec fn are_own_flags(shown: [Change], db: State, id: Text, now: Moment) -> Bool {
   if db.bookmarks.row(id) is some(stored) and db.place_of(id, now) is some(current) {
-    flags.is_fair_between(shown.map(it => it.change), db, state.inside(stored), current)
+    flags.is_fair_between(shown, db, state.inside(stored), current)
   }
 }
 
 export query flag_count(user: User, db: State, now: Now) -> Int {
-  if own_handbook(db, user, time.date(now)) is :ready(version) { version.flags.size } else { 0 }
+  employee = access.employee(db, user, user.id) else return 0
+  current = flags.place_on(db, employee.employment, time.date(now)) else return 0
+  flags.unread(db, access.bookmark(db, user, user.id) else current, current).size
 }
 
 // Someone whom the latest edition has a version for.
@@ -103,34 +115,34 @@ fn own_handbook(db: State, user: User, today: Date) -> OwnHandbook {
 
   current = Bookmark { edition, audience }
   last_read = access.bookmark(db, user, user.id) else current
-  unread = flags.with_causes(db, last_read, current, employee, today)
   :ready(OwnVersion {
     profile,
     edition,
     sections,
-    flags_fingerprint: fingerprint.of(unread),
-    flags: unread,
+    flags: flags.with_causes(db, last_read, current, employee, today),
+    stamp: flags.stamp(db, last_read, current, employee, today),
   })
 }
 
-// `seen` is the fingerprint of the flags that they were shown, so one that has come since can't be
+// `seen` is the stamp of the flags that they were shown, so one that has come since can't be
 // cleared unread.
-export mutation mark_read(user: User, edit db: State, edit tx: Tx, seen: Seen<Text>) {
+export mutation mark_read(user: User, edit db: State, edit tx: Tx, seen: Seen<Stamp>) {
   claim if succeeds and not identical(db.bookmarks, old db.bookmarks) {
-    any shown: List<Flag> {
-      fingerprint.of(shown) == seen.value and are_own_flags(shown, old db, tx.user_id, tx.now)
-    }
+    are_own_flags(seen.value.changes(old db), old db, tx.user_id, tx.now)
   }
+
+  // It changes no bookmark but their own, which it puts at today's version.
+  claim identical(db.bookmarks, old db.bookmarks)
+    or (db.bookmarks.differs_only_at(old db.bookmarks, tx.user_id)
+      and db.bookmarks.row(tx.user_id) is some(stored)
+      and stored.owner == tx.user_id
+      and db.place_of(tx.user_id, tx.now) == state.inside(stored))
 
   employee = access.employee(db, user, tx.user_id) else return
   today = time.date(tx.now)
   current = flags.place_on(db, employee.employment, today) else return
   last_read = access.bookmark(db, user, tx.user_id) else current
-  unread = flags.with_causes(db, last_read, current, employee, today)
-  if unread.is_empty() { return }
-  seen.check_unchanged(
-    fingerprint.of(unread),
-    message: "Your handbook has changed again. Have another look first.",
-  )
+  stamp = flags.stamp(db, last_read, current, employee, today) else return
+  seen.check_unchanged(stamp, message: "Your handbook has changed again. Have another look first.")
   access.move_own_bookmark(edit db, tx, current)
 }

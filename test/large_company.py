@@ -150,7 +150,7 @@ def check_longest_passages():
         call("passages/update", topic_id=topic, id=passage["id"], change={"was": was, "now": {**was, "text": "休" * 9_999 + "!"}})
 
     def marking_read():
-        return {"seen": call("reading/mine")["ready"]["flags_fingerprint"]}
+        return {"seen": call("reading/mine")["ready"]["stamp"]}
 
     topics = [add_longest(f"Long {number}", 1) for number in range(70)]
     publish()

@@ -8,7 +8,7 @@ import ../../share/prose
 import ../../share/versions { Section }
 import ../../share/wording
 import ../../src/account
-import ../../src/flags { Flag }
+import ../../src/flags { Flag, Stamp }
 import ../../src/reading { Obstacle, OwnVersion }
 import ./layout { Shell }
 import ./passage_parts { AudienceLine, Prose }
@@ -39,10 +39,10 @@ view Book(version: OwnVersion, edit search: Text) {
       <AudienceLine parts={[@profile.location, @profile.contract, wording.tenure(@profile.years)]}/>
     </hgroup>
   </header>
-  if not version.flags.is_empty() {
+  if version.stamp is some(stamp) {
     <Notice
       unread={version.flags}
-      fingerprint={version.flags_fingerprint}
+      stamp={stamp}
       hides_changes={@hides_changes}
       shows_changes={edit @shows_changes}
     />
@@ -76,8 +76,8 @@ view Book(version: OwnVersion, edit search: Text) {
 }
 
 // While a search hides any of the changes, they can't be marked as read.
-view Notice(unread: [Flag], fingerprint: Text, hides_changes: Bool, edit shows_changes: Bool) {
-  live decision = calls.deciding_on(fingerprint)
+view Notice(unread: [Flag], stamp: Stamp, hides_changes: Bool, edit shows_changes: Bool) {
+  live decision = calls.deciding_on(stamp)
   live titles = unread.map(it => Text(it.change.title))
 
   <div class="notice">
