@@ -14,17 +14,8 @@ pub proof fn later_editions_change_no_flags(
     then == now
   }
 
-  version_stays(earlier, later, seen)
-  version_stays(earlier, later, changed)
   if version_at(earlier, seen) returns sections {
     traces_stay(earlier, later, sections, seen.edition, changed.edition)
-  }
-}
-
-proof fn version_stays(earlier: State, later: State, place: Bookmark) {
-  require have_same_editions(earlier, later, place.edition)
-  claim if version_at(earlier, place) returns then and version_at(later, place) returns now {
-    identical(then, now)
   }
 }
 
