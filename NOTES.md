@@ -7,12 +7,13 @@ There are none.
 
 ### Who may see and do what
 - A **visitor** sees nothing, and can't join without an invitation.
-- An **employee** reads their own version of the latest edition, previews their next anniversary, and marks their own changes as read.
+- An **employee** reads their own version of the latest edition, previews their next anniversary, acknowledges their own handbook and reads their own records.
 - A **writer** also reads and edits the draft, sees its gaps and contradictions, and reads the draft or any edition as any audience.
-- An **owner** also keeps the lists of locations and contract types, invites people, records their details and publishes.
+- An **owner** also keeps the lists of locations and contract types, invites people, records their details, publishes, reads anyone's records and sends reminders.
 - Employees never see drafts. They see only their own passages: today's, earlier ones that have since changed, and those for their next anniversary.
 - An employee's own screens show nothing that the Publish screen lists as still to go out. So they name their location and contract type as the latest edition does.
 - Only the person and the owners see someone's location, contract and start date. Only an owner can change them.
+- Only the person and the owners can list or open someone's records.
 
 ### Publishing
 - The handbook is published only when every combination of location, contract type and years of service gets exactly one passage on every topic. That includes combinations that nobody has today.
@@ -22,12 +23,22 @@ There are none.
 
 ### Reading
 - An employee gets the passages for their location, their contract and their whole years of service today.
-- A topic is flagged for someone only when its text differs from what they last marked as read, or else from their first version, and then it always is.
+- A topic is flagged for someone only when its text differs from what they last acknowledged or marked as read, or else from their first version, and then it always is.
 - Nobody is flagged for a change from before they accepted their invitation. Their first version is the one that they have at that moment, or else the first that they get afterwards. Choosing a new password clears nothing.
 - A change is called a revision only if an edition changed their own text on the day that it came out. A topic that's new or has gone is labeled as that.
-- Everyone who has a version has a record of what they last read, and it names a version that was their own.
+- Everyone who has a version has a bookmark at what they last read, and it names a version that was their own.
 - Nobody else can mark someone's changes as read, and nobody marks a change as read that they weren't shown.
 - The anniversary preview shows what the latest edition will give them on that day.
+
+### Acknowledging
+- A record has just the handbook that its person was shown, headings included. Only they can make it, and nobody can change or remove it.
+- Nobody is "Up to date" unless their latest record has their text of today.
+- An edition that leaves someone's text as it was never mails them, or asks them to acknowledge again.
+
+### Mail
+- A mail about someone's handbook goes to them alone. It has no heading, passage or edition's note, and not their location, contract or start date.
+- Invitees and disabled accounts get no such mail, and nobody gets two reminders in one UTC day.
+- Mail never holds up publishing.
 
 ### Editing
 - Saving a form never silently undoes someone else's save, and nobody deletes a passage, a topic or a location that has changed since they saw it.
@@ -47,11 +58,28 @@ There are none.
 - If an anniversary or a move changes someone's text, it's flagged with that as the reason. If several things changed it, the reason is the last of them. A corrected start date counts as a change of service.
 - A revision that's taken back before someone marks it as read is no longer flagged. A topic that's new or has gone is flagged for everyone.
 - A topic that's deleted and written again is the same topic if it has the title that it was last published with, or else the one that it had when the reader last marked their changes as read. If several were last published with that title, it's the latest of them. Under any other title it's a new topic, even in the same words, so they're told that one has gone and another is new.
-- Mark as read is refused if someone's flags have changed since they were shown. An edition that changes only other people's passages doesn't stop it.
+- Mark as read is refused if someone's flags have changed since they were shown, even if only in a reason. An edition that changes only other people's passages doesn't stop it.
 - Changes can't be marked as read while a search hides any of them.
 - Someone's earlier location, contract and start date are kept, with the day on which each was replaced, until their details are cleared. No screen shows them.
-- Clearing someone's details clears their flags too. A disabled account keeps its details.
+- Clearing someone's details clears their flags too, and they have to acknowledge afresh. Their records stay. A disabled account keeps its details.
 - The draft and the People and Company screens use a new name for a location or a contract type at once. A new name flags nobody.
 - Two topics, two locations or two contract types can't share a name, whatever its case, its spacing or those four characters.
 - The Publish screen's figures and names leave out disabled accounts, and people who haven't accepted their invitation.
-- An owner can see whether each person has unread changes. An edition's note is only for writers and owners.
+- An edition's note is only for writers and owners.
+
+### Acknowledging and records
+- Until someone has acknowledged, they're told so, and offered "I have read my handbook" in place of Mark as read. It clears any flags. From then on, each Mark as read is an acknowledgement too. A repeat with nothing new to acknowledge records nothing.
+- "I have read my handbook" isn't offered while a search hides any topic, even one that's flagged as gone.
+- It's refused if their text has changed since it was shown. A new heading, a flag's reason and other people's passages don't stop it.
+- A record has its time in UTC, the edition's number, their location and contract type as that edition names them, their years of service, and every heading and passage.
+- An open page follows new editions. If they've changed nothing on it but the edition's number, the record names the edition that it was opened at. Otherwise it names the one that's on the screen.
+- A record has its person's name as it was then, and also shows today's if that differs.
+- People shows "Not acknowledged" in place of "Up to date" or "Unread changes" until someone has acknowledged, and the date in UTC of their latest record. Data from before there were records has none, and keeps its flags.
+
+### Mail and reminders
+- Publishing mails each person whose own text it changes, or who had no version until then, if that leaves them something to acknowledge. A move or an anniversary sends no mail.
+- Reminders go to everyone who is "Not acknowledged" or has "Unread changes", and hasn't had one that day. A mail about an edition doesn't count as one.
+- The owner confirms how many reminders will go. If that number has changed meanwhile, none goes, and they're asked to try again.
+- A mail that the relay doesn't take is tried again until it does, even if its person has acknowledged meanwhile. Disabling their account drops it, and enabling that again doesn't bring it back.
+- Nobody is sent a reminder while an earlier one is waiting for the relay. A late one also counts for the day on which it goes out.
+- If mail isn't set up, the Publish screen says that nobody will be told, and reminders are refused. Setting it up later sends nothing about those editions.
