@@ -174,8 +174,9 @@ fn cause_between(from: Bookmark, to: Bookmark) -> Cause {
 pub type VersionKey = (Int, Text, Text, Int)
 
 // Stands for someone's flags, which may not fit in a request. It names two versions that differ in
-// just those ways, and editions never change, so it can't come to stand for others.
-pub data Stamp { last_read: VersionKey, changed: VersionKey }
+// just those ways, and editions never change, so it can't come to stand for others. Two versions
+// don't say what came between them, so it has each flag's cause too.
+pub data Stamp { last_read: VersionKey, changed: VersionKey, causes: List<Cause> }
 
 pub spec fn Stamp.changes(self, db: State) -> List<Change> {
   unread(db, place_at(@last_read), place_at(@changed))
@@ -197,9 +198,11 @@ pub fn stamp(
   current: Bookmark,
   employee: Employee,
   today: Date,
+  flagged: [Flag],
 ) -> Stamp? {
   claim (result is none) == unread(db, seen, current).is_empty()
   claim if result is some(made) { made.changes(db) == unread(db, seen, current) }
+  claim if result is some(made) { made.causes == flagged.map(it => it.cause) }
 
   found = unread(db, seen, current)
   if found.is_empty() { return none }
@@ -210,7 +213,11 @@ pub fn stamp(
     has_new_words(db, place, found) and unread(db, seen, place) == found
   })
 
-  Stamp { last_read: key_of(seen), changed: key_of(first else current) }
+  Stamp {
+    last_read: key_of(seen),
+    changed: key_of(first else current),
+    causes: flagged.map(it => it.cause),
+  }
 }
 
 // This is much quicker than `unread`, which may follow a topic through every edition.

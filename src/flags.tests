@@ -10,7 +10,7 @@ import ./people { invited }
 import ./publishing {
   owner_and_londoner, owner_of_first_edition, publish_draft, publishing_now, revise,
 }
-import ./reading { version_of }
+import ./reading { flags_of, version_of }
 import ./sample { mend_sample, owner_of_sample, topic_called }
 import ./topics { delete_topic, deleting_topic }
 import ./categories
@@ -28,7 +28,7 @@ fn marking_read(employee: TestClient) -> calls.ExportCall<()> {
 
 // With nothing flagged, this sends what a page that's out of date might.
 pub fn mark_all_read(employee: TestClient) {
-  stale = Stamp { last_read: (1, "", "", 0), changed: (2, "", "", 0) }
+  stale = Stamp { last_read: (1, "", "", 0), changed: (2, "", "", 0), causes: [] }
   employee.send(Server.reading.mark_read(Seen.of(version_of(employee).stamp else stale)))
 }
 
@@ -364,6 +364,38 @@ test "words that someone was shown can't be marked as read once they replace oth
   })
 }
 
+test "Mark as read is refused if only a flag's reason has changed" {
+  play(() => {
+    owner = owner_and_londoner().0
+    (bo, id) = hired("bo", "London", "Full-time", "2020-01-01")
+    revise(owner, "Leave", 0, "You have 30 days.")
+    publish_draft(owner)
+    expect flags_of(bo) == ["You have 25 days. > You have 30 days. (revision)"]
+    marking = marking_read(bo)
+    revise(owner, "Leave", 0, "You have 27 days.")
+    publish_draft(owner)
+    change_employment(owner, id, employment_at("Berlin", "Full-time", "2020-01-01"))
+    expect bo.send(marking) fails e and e.message.contains("has changed again")
+    expect flags_of(bo) == ["You have 25 days. > You have 30 days. (details)"]
+  })
+}
+
+test "that holds even if they're back at the very version that they were shown" {
+  play(() => {
+    owner = owner_and_londoner().0
+    (bo, id) = hired("bo", "London", "Full-time", "2020-01-01")
+    revise(owner, "Leave", 0, "You have 26 days.")
+    publish_draft(owner)
+    marking = marking_read(bo)
+    for location in ["Berlin", "London"] {
+      change_employment(owner, id, employment_at(location, "Full-time", "2020-01-01"))
+    }
+
+    expect bo.send(marking) fails e and e.message.contains("has changed again")
+    expect flags_of(bo) == ["You have 25 days. > You have 26 days. (details)"]
+  })
+}
+
 test "an edition that comes out just as someone marks their changes as read is still flagged" {
   play(() => {
     owner = owner_of_first_edition()
@@ -391,11 +423,16 @@ test "a request to publish, to mark as read or to delete a topic doesn't grow wi
   play(() => {
     owner = owner_of_first_edition()
     (ann, _) = hired("ann", "Berlin", "Full-time", "2020-01-01")
-    revise(owner, "Annual leave", 2, "x".repeat(each(1, 10_000)))
-    expect publishing_now(owner).body.size < 200
-    publish_draft(owner)
-    expect marking_read(ann).body.size < 200
-    expect deleting_topic(owner, "Annual leave").body.size < 200
+    var marking_sizes = List<Int>()
+    for length in [1, 10_000] {
+      revise(owner, "Annual leave", 2, "x".repeat(length))
+      expect publishing_now(owner).body.size < 200
+      publish_draft(owner)
+      marking_sizes.push(marking_read(ann).body.size)
+      expect deleting_topic(owner, "Annual leave").body.size < 200
+    }
+
+    expect marking_sizes[0] == marking_sizes[1] and marking_sizes[0] < 300
   })
 }
 

@@ -5,12 +5,11 @@ import calls { Edit }
 import time
 import time { Date }
 import server/scenarios { TestClient, checkpoint, move_clock, wait }
-import ../share/changes { Change }
 import ../share/handbook { Conditions, Title, all_but, only }
 import ./account { mailed_code, signed_in }
 import ./categories { set_up_company }
 import ./employees { change_employment, employment_at }
-import ./flags { Cause, Stamp, mark_all_read }
+import ./flags { Cause, Flag, Stamp, mark_all_read }
 import ./main { play }
 import ./passages { rewriting, write }
 import ./people { choose_password, invitee, reset_password }
@@ -99,7 +98,7 @@ data Reader {
   reasons: Map<Int, Cause> = Map(),
 }
 
-data SentStamp { who: Who, stamp: Stamp?, changes: List<Change> }
+data SentStamp { who: Who, stamp: Stamp?, flags: List<Flag> }
 
 data Model {
   today: Date,
@@ -428,22 +427,17 @@ fn Model.compare(edit self, owner: TestClient) {
     expect version.flags.map(it => it.cause) == unread.map(it => reader.reason_for(it))
     expect client.send(Server.reading.flag_count()) == unread.size
     expect standing == Standing.unread(unread.size)
-    @compare_stamp(SentStamp {
-      who,
-      stamp: version.stamp,
-      changes: version.flags.map(it => it.change),
-    })
+    @compare_stamp(SentStamp { who, stamp: version.stamp, flags: version.flags })
   }
 }
 
 // A stamp never comes to stand for other flags, and the same flags keep theirs until they're read.
 fn Model.compare_stamp(edit self, sent: SentStamp) {
   for earlier in @stamps_sent {
-    if earlier.stamp == sent.stamp { expect earlier.changes == sent.changes }
+    if earlier.stamp == sent.stamp { expect earlier.flags == sent.flags }
   }
 
-  if @stamps_sent.last_where(it => it.who == sent.who) is some(last)
-      and last.changes == sent.changes {
+  if @stamps_sent.last_where(it => it.who == sent.who) is some(last) and last.flags == sent.flags {
     expect last.stamp == sent.stamp
   }
 

@@ -63,6 +63,7 @@ export query mine(user: User, db: State, now: Now) -> OwnHandbook {
   claim if succeeds and result is :ready(version) {
     match version.stamp {
       some(stamp) => stamp.changes(db) == version.flags.map(it => it.change)
+        and stamp.causes == version.flags.map(it => it.cause)
       none => version.flags.is_empty()
     }
   }
@@ -115,12 +116,13 @@ fn own_handbook(db: State, user: User, today: Date) -> OwnHandbook {
 
   current = Bookmark { edition, audience }
   last_read = access.bookmark(db, user, user.id) else current
+  flagged = flags.with_causes(db, last_read, current, employee, today)
   :ready(OwnVersion {
     profile,
     edition,
     sections,
-    flags: flags.with_causes(db, last_read, current, employee, today),
-    stamp: flags.stamp(db, last_read, current, employee, today),
+    flags: flagged,
+    stamp: flags.stamp(db, last_read, current, employee, today, flagged),
   })
 }
 
@@ -142,7 +144,8 @@ export mutation mark_read(user: User, edit db: State, edit tx: Tx, seen: Seen<St
   today = time.date(tx.now)
   current = flags.place_on(db, employee.employment, today) else return
   last_read = access.bookmark(db, user, tx.user_id) else current
-  stamp = flags.stamp(db, last_read, current, employee, today) else return
+  flagged = flags.with_causes(db, last_read, current, employee, today)
+  stamp = flags.stamp(db, last_read, current, employee, today, flagged) else return
   seen.check_unchanged(stamp, message: "Your handbook has changed again. Have another look first.")
   access.move_own_bookmark(edit db, tx, current)
 }
