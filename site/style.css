@@ -130,8 +130,11 @@ h1 + .audience { margin-top: .5rem; color: var(--muted-foreground) }
 .count { margin-inline-start: auto; padding: 0 .45em; border-radius: 1em; background: var(--primary); color: var(--primary-foreground); font-size: .75rem; font-weight: 700 }
 .removed h2 { color: var(--muted-foreground) }
 
+.unacknowledged { max-width: 61.5rem }
+.acknowledgement { display: grid; justify-items: start; gap: .5rem; padding-top: 2rem; border-top: 1px solid var(--border) }
+
 @media print {
-  .notice { display: none }
+  .notice, .unacknowledged, .acknowledgement { display: none }
 }
 
 /* The next anniversary, with each passage as it is and as it will be. */

@@ -7,7 +7,7 @@ import ../share/handbook { Handbook }
 import ./roles
 import ./roles { Role }
 import ./state
-import ./state { Bookmark, DraftTopic, Edition, Employee, State }
+import ./state { Bookmark, DraftTopic, Edition, Employee, Record, SavedBookmark, State }
 
 // What someone may do besides reading their own handbook.
 pub table Action | refusal: Str {
@@ -143,16 +143,32 @@ pub fn remove_employee(edit db: State, tx: Tx, id: Str) {
 
 pub fn bookmark(db: State, user: User, id: Str) -> Bookmark? {
   if id != user.id { permit(user.role, :manage) }
-  open_personal(user, try db.bookmarks.get(id))
+  open_personal(user, try db.bookmarks.get(id)).place()
+}
+
+// Whether they've acknowledged their handbook since their details were recorded.
+pub fn has_acknowledged(db: State, user: User, id: Str) -> Bool {
+  if id != user.id { permit(user.role, :manage) }
+  open_personal(user, db.bookmarks.get(id) else return false).is_acknowledged
 }
 
 pub fn add_bookmark(edit db: State, tx: Tx, id: Str, first: Bookmark) {
   permit(tx.role, :manage)
-  db.bookmarks.insert(id, Private(id, first))
+  db.bookmarks.insert(id, Private(id, SavedBookmark {
+    edition: first.edition,
+    audience: first.audience,
+  }))
 }
 
-pub fn move_own_bookmark(edit db: State, tx: Tx, place: Bookmark) {
-  db.bookmarks.put(tx.user_id, Private(tx.user_id, place))
+pub fn move_own_bookmark(edit db: State, tx: Tx, place: Bookmark, is_acknowledged: Bool) {
+  saved = SavedBookmark { edition: place.edition, audience: place.audience, is_acknowledged }
+  db.bookmarks.put(tx.user_id, Private(tx.user_id, saved))
 }
 
 pub fn remove_own_bookmark(edit db: State, tx: Tx) { db.bookmarks.remove(tx.user_id) }
+
+// ## Records
+
+pub fn add_own_record(edit db: State, tx: Tx, record: Record) {
+  db.records.insert(db.next_record(tx.user_id), Private(tx.user_id, record))
+}

@@ -5,11 +5,13 @@ import server/two_worlds
 import ../share/handbook { Conditions, Mode, Scope, only }
 import ./account { signed_in }
 import ./categories
-import ./employees { Details, employment_at, hired }
+import ./employees { Details, change_employment, employment_at, hired }
+import ./flags { Stamp, mark_all_read }
 import ./main { play }
 import ./passages { Content, rewriting, write }
 import ./people { invited }
 import ./publishing { owner_of_first_edition, publish_draft, revise }
+import ./reading { acknowledge_now, version_of }
 import ./sample { topic_called }
 import ./topics
 
@@ -61,7 +63,7 @@ const for_writers = """
 // This is called for each of two users, on one server.
 fn set_up_users(name: Str) -> Customer {
   owner = signed_in("owner")
-  (employee, _) = hired(name, name, "Full-time", "2025-06-01")
+  (employee, id) = hired(name, name, "Full-time", "2020-06-01")
   (signed_out, _) = invited("old-{name}")
   expect signed_out.post("/_calls/sign_out", "").status() == 204
   (writer, _) = invited("writer-{name}", :writer)
@@ -86,6 +88,11 @@ fn set_up_users(name: Str) -> Customer {
   _ = owner.send(
     Server.categories.rename(:contract, unused.id, Edit.of(unused.name, "Spare {name}"))
   )
+
+  // The corrected start date changes their text, which leaves them with two records.
+  acknowledge_now(employee)
+  change_employment(owner, id, employment_at(name, "Full-time", "2025-06-01"))
+  mark_all_read(employee)
   Customer {
     people: [employee],
     staff: [copy owner, copy writer],
@@ -115,6 +122,7 @@ test "an employee can't tell that the draft has changed" {
     })
 
     try_owners_calls(owner, ann)
+    try_acknowledging(owner, ann)
   })
 }
 
@@ -132,6 +140,7 @@ test "an employee can't tell what's published for another location" {
     )
     publish_draft(owner)
     try_owners_calls(owner, ann)
+    try_acknowledging(owner, ann)
   })
 }
 
@@ -151,6 +160,7 @@ test "a colleague or a writer can't tell what someone's details or email address
     )
     try_owners_calls(owner, bo)
     try_owners_calls(owner, wen)
+    try_acknowledging(owner, bo)
   })
 }
 
@@ -160,6 +170,17 @@ fn try_owners_calls(owner: TestClient, outsider: TestClient) {
   newest = owner.send(Server.people.list()).last() else never
   expect outsider.post_call(Server.categories.remove(:location, Seen.of(austin))).status() == 403
   expect outsider.post_call(Server.people.invite_again(newest.id)).status() == 403
+}
+
+// They pass off London's version as the one that they were shown, and then send their own.
+fn try_acknowledging(owner: TestClient, outsider: TestClient) {
+  version = version_of(outsider)
+  (own, seen) = (version.version_key, Seen.of(version.text_stamp else never))
+  londons = (own.0, Text(owner.send(Server.categories.list()).locations[0].id), own.2, 0)
+  expect outsider.post_call(Server.reading.acknowledge(seen, londons)).status() == 400
+  outsider.send(Server.reading.acknowledge(seen, own))
+  stamp = Stamp { last_read: own, changed: londons, causes: [] }
+  outsider.send(Server.reading.mark_read(Seen.of(stamp), londons))
 }
 
 test "a writer who is made an employee loses the draft at once" {

@@ -182,11 +182,11 @@ pub spec fn Stamp.changes(self, db: State) -> List<Change> {
   unread(db, place_at(@last_read), place_at(@changed))
 }
 
-spec fn place_at(key: VersionKey) -> Bookmark {
+pub fn place_at(key: VersionKey) -> Bookmark {
   Bookmark { edition: key.0, audience: Audience { location: key.1, contract: key.2, years: key.3 } }
 }
 
-fn key_of(place: Bookmark) -> VersionKey {
+pub fn key_of(place: Bookmark) -> VersionKey {
   (place.edition, place.audience.location, place.audience.contract, place.audience.years)
 }
 
@@ -207,9 +207,7 @@ pub fn stamp(
   found = unread(db, seen, current)
   if found.is_empty() { return none }
 
-  // Before the bookmark, the trail may have versions from before they accepted their invitation.
-  places = trail.since(db, seen.edition, employee, today)
-  first = places[(places.find_last_where(it => it == seen) else 0)..].first_where(place => {
+  first = trail.from_bookmark(db, seen, employee, today).first_where(place => {
     has_new_words(db, place, found) and unread(db, seen, place) == found
   })
 
@@ -226,6 +224,24 @@ fn has_new_words(db: State, place: Bookmark, found: [Change]) -> Bool {
   found.all(change => version.first_where(it => it.id == change.id)?.text == change.after)
 }
 
+// Stands for someone's whole text, as a Stamp does for their flags. It names the first of their
+// versions that had today's, so it stays the same through a new heading too.
+pub fn text_stamp(
+  db: State,
+  seen: Bookmark,
+  current: Bookmark,
+  employee: Employee,
+  today: Date,
+) -> VersionKey {
+  places = trail.from_bookmark(db, seen, employee, today)
+  key_of(places.first_where(place => has_same_text(db, place, current)) else current)
+}
+
+// Whether nothing would be flagged for someone who had read `earlier`.
+pub fn has_same_text(db: State, earlier: Bookmark, current: Bookmark) -> Bool {
+  state.has_words_of(db, earlier, current) and unread(db, earlier, current).is_empty()
+}
+
 // Someone's first version has no flags, so their bookmark starts there.
 pub fn start_bookmark(edit db: State, tx: Tx, id: Str, employment: Employment) {
   if db.bookmarks.has(id) { return }
@@ -238,12 +254,13 @@ pub fn start_bookmark(edit db: State, tx: Tx, id: Str, employment: Employment) {
 pub fn start_afresh(edit db: State, tx: Tx) {
   require tx.caller_id.is_empty()  // Nobody who is signed in can clear their flags this way.
   claim if db.employees.row(tx.user_id) is not none {
-    db.bookmarks.row(tx.user_id).map(it => state.inside(it)) == db.place_of(tx.user_id, tx.now)
+    db.bookmarks.row(tx.user_id).map(it => state.inside(it).place())
+      == db.place_of(tx.user_id, tx.now)
   }
 
   employee = access.open_own(tx, db.employees.get(tx.user_id) else return)
   match place_on(db, employee.employment, time.date(tx.now)) {
-    some(first) => access.move_own_bookmark(edit db, tx, first)
+    some(first) => access.move_own_bookmark(edit db, tx, first, is_acknowledged: false)
     none => access.remove_own_bookmark(edit db, tx)
   }
 }
@@ -274,5 +291,6 @@ spec fn is_kept_or_started(before: State, after: State, id: Text, now: Moment) -
     or (before.bookmarks.row(id) is none
       and after.bookmarks.row(id) is some(stored)
       and stored.owner == id
-      and before.place_of(id, now) == state.inside(stored))
+      and before.place_of(id, now) == state.inside(stored).place()
+      and not state.inside(stored).is_acknowledged)
 }

@@ -10,7 +10,7 @@ import ./people { invited }
 import ./publishing {
   owner_and_londoner, owner_of_first_edition, publish_draft, publishing_now, revise,
 }
-import ./reading { flags_of, version_of }
+import ./reading { acknowledge_now, flags_of, version_of }
 import ./sample { mend_sample, owner_of_sample, topic_called }
 import ./topics { delete_topic, deleting_topic }
 import ./categories
@@ -22,14 +22,19 @@ fn flagged(employee: TestClient) -> List<Text> {
 }
 
 // The call that their page would make, as it is now.
-fn marking_read(employee: TestClient) -> calls.ExportCall<()> {
-  Server.reading.mark_read(Seen.of(version_of(employee).stamp else panic("nothing is flagged")))
+pub fn marking_read(employee: TestClient) -> calls.ExportCall<()> {
+  version = version_of(employee)
+  stamp = version.stamp else panic("nothing is flagged")
+  Server.reading.mark_read(Seen.of(stamp), version.version_key)
 }
 
-// With nothing flagged, this sends what a page that's out of date might.
+// Presses whichever button they're offered. With none, this sends what a page that's out of date
+// might.
 pub fn mark_all_read(employee: TestClient) {
+  version = version_of(employee)
+  if version.text_stamp is not none { return acknowledge_now(employee) }
   stale = Stamp { last_read: (1, "", "", 0), changed: (2, "", "", 0), causes: [] }
-  employee.send(Server.reading.mark_read(Seen.of(version_of(employee).stamp else stale)))
+  employee.send(Server.reading.mark_read(Seen.of(version.stamp else stale), version.version_key))
 }
 
 test "a revision is flagged only for those who get the passage, until each has read it" {
@@ -278,6 +283,7 @@ test "a change that came after someone looked isn't marked as read" {
   play(() => {
     owner = owner_of_first_edition()
     (ann, _) = hired("ann", "Berlin", "Full-time", "2020-01-01")
+    acknowledge_now(ann)
     revise(owner, "Annual leave", 2, "You have 31 days.")
     publish_draft(owner)
     marking = marking_read(ann)
@@ -291,6 +297,7 @@ test "a change that came after someone looked isn't marked as read" {
 test "a change at the end of a long passage stops both Mark as read and Delete" {
   play(() => {
     (owner, ann) = owner_and_londoner()
+    acknowledge_now(ann)
     policy = "This is the policy. ".repeat(250)
     revise(owner, "Leave", 0, "{policy}You have 31 days.")
     publish_draft(owner)
@@ -311,6 +318,7 @@ test "an edition that changes only other people's passages doesn't stop Mark as 
     with test_tabs {
   play(() => {
     (owner, ann) = owner_and_londoner()
+    acknowledge_now(ann)
     revise(owner, "Leave", 0, "You have 26 days.")
     publish_draft(owner)
     (marking, tab) = (marking_read(ann), ann.open_tab("/"))
@@ -331,6 +339,7 @@ test "nor does a heading, an anniversary or a move that leaves their flags as th
   play(() => {
     owner = owner_of_first_edition()
     (ann, id) = hired("ann", "Berlin", "Full-time", "2020-03-02")
+    acknowledge_now(ann)
     revise(owner, "Annual leave", 2, "You have 31 days.")
     publish_draft(owner)
     marking = marking_read(ann)
@@ -351,6 +360,7 @@ test "nor does a heading, an anniversary or a move that leaves their flags as th
 test "words that someone was shown can't be marked as read once they replace other words" {
   play(() => {
     (owner, ann) = owner_and_londoner()
+    acknowledge_now(ann)
     revise(owner, "Leave", 0, "You have 26 days.")
     publish_draft(owner)
     marking = marking_read(ann)
@@ -368,6 +378,7 @@ test "Mark as read is refused if only a flag's reason has changed" {
   play(() => {
     owner = owner_and_londoner().0
     (bo, id) = hired("bo", "London", "Full-time", "2020-01-01")
+    acknowledge_now(bo)
     revise(owner, "Leave", 0, "You have 30 days.")
     publish_draft(owner)
     expect flags_of(bo) == ["You have 25 days. > You have 30 days. (revision)"]
@@ -384,6 +395,7 @@ test "that holds even if they're back at the very version that they were shown" 
   play(() => {
     owner = owner_and_londoner().0
     (bo, id) = hired("bo", "London", "Full-time", "2020-01-01")
+    acknowledge_now(bo)
     revise(owner, "Leave", 0, "You have 26 days.")
     publish_draft(owner)
     marking = marking_read(bo)
@@ -400,6 +412,7 @@ test "an edition that comes out just as someone marks their changes as read is s
   play(() => {
     owner = owner_of_first_edition()
     (ann, _) = hired("ann", "Berlin", "Full-time", "2020-01-01")
+    acknowledge_now(ann)
     revise(owner, "Annual leave", 2, "You have 31 days.")
     publish_draft(owner)
     revise(owner, "Speaking up", 0, "Tell anyone.")
@@ -423,6 +436,7 @@ test "a request to publish, to mark as read or to delete a topic doesn't grow wi
   play(() => {
     owner = owner_of_first_edition()
     (ann, _) = hired("ann", "Berlin", "Full-time", "2020-01-01")
+    acknowledge_now(ann)
     var marking_sizes = List<Int>()
     for length in [1, 10_000] {
       revise(owner, "Annual leave", 2, "x".repeat(length))
@@ -462,7 +476,9 @@ test "someone whose details are cleared and recorded again starts afresh" {
 test "an open page shows a new edition's changes, which the employee marks as read" with test_tabs {
   play(() => {
     owner = owner_of_first_edition()
-    tab = hired("ann", "Austin", "Full-time", "2023-01-01").0.open_tab("/")
+    (ann, _) = hired("ann", "Austin", "Full-time", "2023-01-01")
+    acknowledge_now(ann)
+    tab = ann.open_tab("/")
     expect tab.count(css(".notice, .count, .dot")) == 0
 
     revise(owner, "Annual leave", 5, "You have 19 days.")
@@ -489,6 +505,7 @@ test "Mark as read is stopped once if their text changes again under their eyes"
   play(() => {
     owner = owner_of_first_edition()
     (ann, _) = hired("ann", "Berlin", "Full-time", "2020-01-01")
+    acknowledge_now(ann)
     revise(owner, "Annual leave", 2, "You have 31 days.")
     publish_draft(owner)
     tab = ann.open_tab("/")
@@ -506,6 +523,7 @@ test "a change that a search hides can't be marked as read" with test_tabs {
   play(() => {
     owner = owner_of_first_edition()
     (ann, _) = hired("ann", "Berlin", "Full-time", "2020-01-01")
+    acknowledge_now(ann)
     revise(owner, "Annual leave", 2, "You have 20 days.")
     publish_draft(owner)
     tab = ann.open_tab("/?search=hotel")
@@ -523,6 +541,7 @@ test "Mark as read is offered just when every change is on the screen" with test
   play(() => {
     owner = owner_of_first_edition()
     (ann, _) = hired("ann", "Berlin", "Full-time", "2020-01-01")
+    acknowledge_now(ann)
     revise(owner, "Annual leave", each(0, 2), "Ask your manager about holidays.")  // Hers is 2.
     if each(false, true) {
       write(owner, owner.send(Server.topics.add("Pets")), "Ask your manager about dogs.")

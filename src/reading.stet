@@ -9,21 +9,26 @@ import ../share/company { Company }
 import ../share/handbook { Audience }
 import ../share/versions { Section }
 import ./access
+import ./account
 import ./flags
-import ./flags { Flag, Stamp }
+import ./flags { Flag, Stamp, VersionKey }
 import ./service
 import ./state
-import ./state { Bookmark, Employee, State }
+import ./state { Bookmark, Employee, Record, State }
+import ./trail
 
 // The employee's details, in words.
 pub data Profile { location: Text, contract: Text, years: Int }
 
+// `text_stamp` is none once they've acknowledged their handbook.
 pub data OwnVersion {
   profile: Profile,
   edition: Int,
+  version_key: VersionKey,
   sections: List<Section>,
   flags: List<Flag>,
   stamp: Stamp?,
+  text_stamp: VersionKey?,
 }
 
 // Why someone has nothing to read.
@@ -44,7 +49,9 @@ export query mine(user: User, db: State, now: Now) -> OwnHandbook {
   }
 
   claim if succeeds and result is :ready(version) {
-    db.place_of(user.id, now) is some(current) and db.is_version(version.sections, current)
+    db.place_of(user.id, now) is some(current)
+      and db.is_version(version.sections, current)
+      and flags.place_at(version.version_key) == current
   }
 
   // Their location and contract type have the names that they have in that edition.
@@ -78,7 +85,7 @@ spec fn is_named_as_in(lists: Company, profile: Profile, audience: Audience) -> 
 
 spec fn are_own_flags(shown: [Change], db: State, id: Text, now: Moment) -> Bool {
   if db.bookmarks.row(id) is some(stored) and db.place_of(id, now) is some(current) {
-    flags.is_fair_between(shown, db, state.inside(stored), current)
+    flags.is_fair_between(shown, db, state.inside(stored).place(), current)
   }
 }
 
@@ -120,32 +127,113 @@ fn own_handbook(db: State, user: User, today: Date) -> OwnHandbook {
   :ready(OwnVersion {
     profile,
     edition,
+    version_key: flags.key_of(current),
     sections,
     flags: flagged,
     stamp: flags.stamp(db, last_read, current, employee, today, flagged),
+    text_stamp: if access.has_acknowledged(db, user, user.id) {
+      none
+    } else {
+      flags.text_stamp(db, last_read, current, employee, today)
+    },
   })
 }
 
-// `seen` is the stamp of the flags that they were shown, so one that has come since can't be
-// cleared unread.
-export mutation mark_read(user: User, edit db: State, edit tx: Tx, seen: Seen<Stamp>) {
+// ## Acknowledging
+// `shown` is the key of the version on their page, which may be older than today's.
+
+const has_changed = "Your handbook has changed again. Have another look first."
+
+// Their first acknowledgement. `seen` is the stamp of the text that they were shown.
+export mutation acknowledge(
+  user: User,
+  edit db: State,
+  edit tx: Tx,
+  seen: Seen<VersionKey>,
+  shown: VersionKey,
+) {
+  claim changes_only_own(old db, db, tx, flags.place_at(shown))
+
+  today = time.date(tx.now)
+  employee = access.employee(db, user, tx.user_id) else fail calls.invalid(has_changed)
+  current = flags.place_on(db, employee.employment, today) else fail calls.invalid(has_changed)
+  last_read = access.bookmark(db, user, tx.user_id) else current
+  if access.has_acknowledged(db, user, tx.user_id) {
+    if flags.unread(db, last_read, current).is_empty() { return }
+    fail calls.invalid(has_changed)
+  }
+
+  stamp = flags.text_stamp(db, last_read, current, employee, today)
+  seen.check_unchanged(stamp, message: has_changed)
+  record(
+    edit db,
+    tx,
+    flags.place_at(shown),
+    trail.from_bookmark(db, last_read, employee, today),
+    current,
+  )
+}
+
+// Each later one. `seen` is the stamp of the flags that they were shown, so one that has come since
+// can't be cleared unread.
+export mutation mark_read(
+  user: User,
+  edit db: State,
+  edit tx: Tx,
+  seen: Seen<Stamp>,
+  shown: VersionKey,
+) {
   claim if succeeds and not identical(db.bookmarks, old db.bookmarks) {
     are_own_flags(seen.value.changes(old db), old db, tx.user_id, tx.now)
   }
 
-  // It changes no bookmark but their own, which it puts at today's version.
-  claim identical(db.bookmarks, old db.bookmarks)
-    or (db.bookmarks.differs_only_at(old db.bookmarks, tx.user_id)
-      and db.bookmarks.row(tx.user_id) is some(stored)
-      and stored.owner == tx.user_id
-      and db.place_of(tx.user_id, tx.now) == state.inside(stored))
+  claim changes_only_own(old db, db, tx, flags.place_at(shown))
 
   employee = access.employee(db, user, tx.user_id) else return
   today = time.date(tx.now)
   current = flags.place_on(db, employee.employment, today) else return
+  if not access.has_acknowledged(db, user, tx.user_id) {
+    fail calls.invalid("Read your whole handbook first, and acknowledge it at its end.")
+  }
+
   last_read = access.bookmark(db, user, tx.user_id) else current
   flagged = flags.with_causes(db, last_read, current, employee, today)
   stamp = flags.stamp(db, last_read, current, employee, today, flagged) else return
-  seen.check_unchanged(stamp, message: "Your handbook has changed again. Have another look first.")
-  access.move_own_bookmark(edit db, tx, current)
+  seen.check_unchanged(stamp, message: has_changed)
+  record(
+    edit db,
+    tx,
+    flags.place_at(shown),
+    trail.from_bookmark(db, last_read, employee, today),
+    current,
+  )
+}
+
+// Nothing is saved, or else their own bookmark is put at today's version, and they get one more
+// record, which names the version that their page sent.
+spec fn changes_only_own(before: State, after: State, tx: Tx, shown: Bookmark) -> Bool {
+  key = before.next_record(tx.user_id)
+  (identical(after.bookmarks, before.bookmarks) and identical(after.records, before.records))
+    or (after.bookmarks.differs_only_at(before.bookmarks, tx.user_id)
+      and after.bookmarks.row(tx.user_id) is some(stored)
+      and stored.owner == tx.user_id
+      and after.place_of(tx.user_id, tx.now) == state.inside(stored).place()
+      and after.records.differs_only_at(before.records, key)
+      and after.records.row(key) is some(added)
+      and state.inside(added).shown == shown)
+}
+
+// A caller can send any key, and could then open its record. So `shown` has to be one of `theirs`.
+fn record(edit db: State, tx: Tx, shown: Bookmark, theirs: [Bookmark], current: Bookmark) {
+  if not theirs.has(shown) or not flags.has_same_text(db, shown, current) {
+    fail calls.invalid(has_changed)
+  }
+
+  access.add_own_record(edit db, tx, Record {
+    name: account.name_of(db, tx.user_id),
+    at: tx.now,
+    shown,
+  })
+
+  access.move_own_bookmark(edit db, tx, current, is_acknowledged: true)
 }

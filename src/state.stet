@@ -39,15 +39,27 @@ pub data Employee { employment: Employment, former: List<FormerDetails> = [] }
 // An invitee's counts for nothing, and is replaced when they accept.
 pub data Bookmark { edition: Int, audience: Audience }
 
+// `is_acknowledged` says that their latest record has the text at this bookmark. So it's false for
+// one that was started for them, as when their details are recorded again.
+pub data SavedBookmark { edition: Int, audience: Audience, is_acknowledged: Bool = false }
+
+pub fn SavedBookmark.place(self) -> Bookmark { Bookmark { edition: @edition, audience: @audience } }
+
+// One acknowledgement, with the name that its person had then and the version that they were shown.
+pub data Record { name: Text, at: Moment, shown: Bookmark }
+
 // Only access.stet can look inside a `Private` row.
 pub type State {
-  pub names: store.Table<Text, UserName> = store.Table(),               // by user id
-  pub locations: store.Table<Text, CategoryName> = store.Table(),       // by id
-  pub contracts: store.Table<Text, CategoryName> = store.Table(),       // by id
-  pub draft: store.Table<Text, Private<DraftTopic>> = store.Table(),    // by the topic's id
-  pub employees: store.Table<Text, Private<Employee>> = store.Table(),  // by user id
-  pub bookmarks: store.Table<Text, Private<Bookmark>> = store.Table(),  // by user id
-  pub editions: store.Table<Int, Edition> = store.Table(),              // numbered from 1
+  pub names: store.Table<Text, UserName> = store.Table(),                    // by user id
+  pub locations: store.Table<Text, CategoryName> = store.Table(),            // by id
+  pub contracts: store.Table<Text, CategoryName> = store.Table(),            // by id
+  pub draft: store.Table<Text, Private<DraftTopic>> = store.Table(),         // by the topic's id
+  pub employees: store.Table<Text, Private<Employee>> = store.Table(),       // by user id
+  pub bookmarks: store.Table<Text, Private<SavedBookmark>> = store.Table(),  // by user id
+  pub editions: store.Table<Int, Edition> = store.Table(),                   // numbered from 1
+
+  // The key is a user id and a number, which counts that person's records from 1.
+  pub records: store.Table<(Text, Int), Private<Record>> = store.Table(),
 
   // This goes up with each change to what would be published.
   pub readonly draft_revision: Int = 0,
@@ -72,6 +84,9 @@ fn categories_in(names: store.Table<Text, CategoryName>) -> List<Category> {
 
 // The newest edition's number, which is 0 until there is one.
 pub fn State.latest_edition(self) -> Int { @editions.size() }
+
+// The key that this person's next record will have.
+pub fn State.next_record(self, id: Str) -> (Text, Int) { (id, @records.count_under(id) + 1) }
 
 // What one audience reads in an edition.
 pub fn State.version_in(self, edition: Int, audience: Audience) -> List<Section>? {
@@ -116,6 +131,7 @@ pub State is saved_state.Stored {
       employees,
       bookmarks,
       editions,
+      records,
       draft_revision: _,
     } = after
 
@@ -149,7 +165,7 @@ pub State is saved_state.Stored {
     // A flag shows the text at the bookmark, so one that was anywhere else could show another's.
     is_own_version = bookmarks.all_changes(before.bookmarks, (id, _, later) => {
       later is not some(stored)
-        or (stored.owner == id and own_place(after, id, tx.now) == opened(stored))
+        or (stored.owner == id and own_place(after, id, tx.now) == opened(stored).place())
     })
 
     kept_own_version =
@@ -183,6 +199,37 @@ pub State is saved_state.Stored {
       none_lost and none_left,
     )
     proved require kept_together
+
+    only_own_next_record = records.all_changes(before.records, (key, earlier, later) => {
+      key == before.next_record(tx.user_id) and earlier is none and later?.owner == tx.user_id
+    })
+
+    kept_records = tx.keeps_rule(
+      "only its person adds a record, and none is changed or removed",
+      only_own_next_record,
+    )
+    proved require kept_records
+
+    // People goes by the bookmark, so these two keep it in step with the latest record.
+    has_todays_text = records.all_changes(before.records, (key, _, later) => {
+      later is not some(stored) or is_of_today(after, key.0, opened(stored), tx.now)
+    })
+
+    kept_text = tx.keeps_rule(
+      "a record has its person's text of today, and moves their bookmark",
+      has_todays_text,
+    )
+    proved require kept_text
+
+    is_recorded = bookmarks.all_changes(before.bookmarks, (id, _, later) => {
+      key = before.next_record(id)
+      later is not some(stored)
+        or not opened(stored).is_acknowledged
+        or (records.has(key) and not before.records.has(key))
+    })
+
+    kept_recorded = tx.keeps_rule("each acknowledgement leaves a record", is_recorded)
+    proved require kept_recorded
 
     owner_adds_editions =
       editions.all_changes(before.editions, (_, earlier, _) => is_owner and earlier is none)
@@ -250,7 +297,7 @@ pub State is saved_state.Stored {
 
     are_readable = bookmarks.all_changes(
       before.bookmarks,
-      (_, _, later) => later is not some(stored) or has_version(editions, opened(stored)),
+      (_, _, later) => later is not some(stored) or has_version(editions, opened(stored).place()),
     )
     kept_readable =
       checks.keeps_rule("a bookmark names an edition with a version for its reader", are_readable)

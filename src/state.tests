@@ -18,8 +18,8 @@ fn sample_state() -> State {
   sample
 }
 
-fn bookmark_at(years: Int) -> Private<Bookmark> {
-  Private("ann", Bookmark {
+fn bookmark_at(years: Int) -> Private<SavedBookmark> {
+  Private("ann", SavedBookmark {
     edition: 1,
     audience: Audience { location: "berlin", contract: "full", years },
   })
@@ -179,15 +179,18 @@ test "nobody marks someone else's changes as read" {
 }
 
 test "a bookmark is only put at that person's version of today" {
-  today = Bookmark {
+  today = SavedBookmark {
     edition: 1,
     audience: Audience { location: "berlin", contract: "full", years: 2 },
   }
 
   misplaced = [
-    Private("ann", Bookmark { ..today, audience: Audience { ..today.audience, years: 3 } }),
-    Private("ann", Bookmark { ..today, audience: Audience { ..today.audience, location: "oslo" } }),
-    Private("ann", Bookmark { ..today, edition: 2 }),
+    Private("ann", SavedBookmark { ..today, audience: Audience { ..today.audience, years: 3 } }),
+    Private("ann", SavedBookmark {
+      ..today,
+      audience: Audience { ..today.audience, location: "oslo" },
+    }),
+    Private("ann", SavedBookmark { ..today, edition: 2 }),
     Private("bo", today),
   ]
   for stored in misplaced {
@@ -200,10 +203,10 @@ test "a bookmark is only put at that person's version of today" {
 test "a bookmark names an edition with a version for its reader" {
   audience = Audience { location: "berlin", contract: "full", years: 2 }
   (place, is_sound) = each(
-    (Bookmark { edition: 1, audience }, true),
-    (Bookmark { edition: 2, audience }, false),
-    (Bookmark { edition: 1, audience: Audience { ..audience, location: "lima" } }, false),
-    (Bookmark { edition: 1, audience: Audience { ..audience, years: -1 } }, false),
+    (SavedBookmark { edition: 1, audience }, true),
+    (SavedBookmark { edition: 2, audience }, false),
+    (SavedBookmark { edition: 1, audience: Audience { ..audience, location: "lima" } }, false),
+    (SavedBookmark { edition: 1, audience: Audience { ..audience, years: -1 } }, false),
   )
   var db = sample_state()
   db.bookmarks.put("ann", Private("ann", place))
@@ -254,4 +257,69 @@ test "a bookmark is removed with its reader's details, or as they accept with no
   saved_state.act_as(edit tx, "ann")
   saved_state.run_rules(before, after, edit tx)
   expect (tx.broken_rule is none) == (location == "pune" and caller == "")
+}
+
+// ## Records
+
+fn record_of(owner: Str, edition: Int = 1, at: Moment = now) -> Private<Record> {
+  shown = Bookmark {
+    edition,
+    audience: Audience { location: "berlin", contract: "full", years: 2 },
+  }
+
+  Private(owner, Record { name: "Ann", at, shown })
+}
+
+fn acknowledge_at(edit db: State, edition: Int) {
+  audience = Audience { location: "berlin", contract: "full", years: 2 }
+  db.bookmarks.put("ann", Private("ann", SavedBookmark {
+    edition,
+    audience,
+    is_acknowledged: true,
+  }))
+}
+
+test "only its person adds a record, and none is changed or removed" {
+  rule = "only its person adds a record, and none is changed or removed"
+  (number, owner) = (each(0, 1, 2), each("ann", "bo"))
+  expect rule_broken_by(:employee, "ann", db => {
+    db.records.put(("ann", number), record_of(owner))
+    acknowledge_at(edit db, 1)
+  }) == if (number, owner) == (1, "ann") { none } else { some(Text(rule)) }
+
+  expect rule_broken_by(:owner, "bo", db => db.records.put(("ann", 1), record_of(owner))) == rule
+
+  var recorded = sample_state()
+  recorded.records.put(("ann", 1), record_of("ann", at: Moment.epoch()))
+  expect rule_broken_in(recorded, :owner, owner, db => db.records.remove(("ann", 1))) == rule
+  expect rule_broken_in(recorded, :owner, owner, db => db.records.put(("ann", 1), record_of("ann")))
+    == rule
+}
+
+test "a record has its person's text of today, and moves their bookmark" {
+  var before = sample_state(), reworded = topic_with([Conditions {}])
+  reworded.passages[0].text = "Something else"
+  for number in [2, 3] { before.editions.put(number, edition_with([reworded])) }
+  (record, moves, is_sound) = each(
+    (record_of("ann", edition: 3), true, true),
+    (record_of("ann", edition: 2), true, true),
+    (record_of("ann", edition: 1), true, false),
+    (record_of("ann", edition: 4), true, false),
+    (record_of("ann", edition: 3, at: now - 1ms), true, false),
+    (record_of("ann", edition: 3), false, false),
+  )
+  expect rule_broken_in(before, :employee, "ann", db => {
+    db.records.put(("ann", 1), record)
+    if moves { acknowledge_at(edit db, 3) }
+  })
+    == if is_sound {
+      none
+    } else {
+      some(Text("a record has its person's text of today, and moves their bookmark"))
+    }
+}
+
+test "each acknowledgement leaves a record" {
+  expect rule_broken_by(:employee, "ann", db => acknowledge_at(edit db, 1))
+    == "each acknowledgement leaves a record"
 }

@@ -99,7 +99,7 @@ pub spec fn State.is_version(self, sections: [Section], place: Bookmark) -> Bool
 
 pub spec fn State.has_readable_bookmarks(self) -> Bool {
   every id: Text {
-    if @bookmarks.row(id) is some(stored) { is_readable(@editions, inside(stored)) }
+    if @bookmarks.row(id) is some(stored) { is_readable(@editions, inside(stored).place()) }
   }
 }
 
@@ -107,7 +107,7 @@ fn can_read_every_bookmark(db: State) -> Bool {
   claim if result { db.has_readable_bookmarks() }
 
   for stored in db.bookmarks.all().values() {
-    if not has_version(db.editions, opened(stored)) { return false }
+    if not has_version(db.editions, opened(stored).place()) { return false }
   }
 
   true
@@ -132,4 +132,22 @@ fn has_bookmark_if_due(db: State, id: Text, now: Moment) -> Bool {
   claim result == (db.bookmarks.row(id) is not none or db.place_of(id, now) is none)
 
   db.bookmarks.has(id) or own_place(db, id, now) is none
+}
+
+// ## Records
+
+// Whether both versions exist, and every passage of `current` is in `earlier`.
+pub fn has_words_of(db: State, earlier: Bookmark, current: Bookmark) -> Bool {
+  before = db.version_in(earlier.edition, earlier.audience) else return false
+  after = db.version_in(current.edition, current.audience) else return false
+  after.all(later => before.any(it => it.text == later.text))
+}
+
+fn is_of_today(db: State, id: Text, record: Record, now: Moment) -> Bool {
+  current = own_place(db, id, now) else return false
+  stored = db.bookmarks.get(id) else return false
+  record.at == now
+    and has_words_of(db, record.shown, current)
+    and opened(stored).place() == current
+    and opened(stored).is_acknowledged
 }

@@ -26,6 +26,13 @@ pub fn since(db: State, first_edition: Int, employee: Employee, today: Date) -> 
   places
 }
 
+// Their versions from the one at their bookmark on. Earlier ones may be from before they accepted
+// their invitation, and so were never theirs to read.
+pub fn from_bookmark(db: State, seen: Bookmark, employee: Employee, today: Date) -> List<Bookmark> {
+  places = since(db, seen.edition, employee, today)
+  places[(places.find_last_where(it => it == seen) else 0)..]
+}
+
 fn published_on(db: State, edition: Int) -> Date? {
   db.editions.read(edition, it => time.date(it.published_at))
 }

@@ -150,8 +150,11 @@ def check_longest_passages():
         call("passages/update", topic_id=topic, id=passage["id"], change={"was": was, "now": {**was, "text": "休" * 9_999 + "!"}})
 
     def marking_read():
-        return {"seen": call("reading/mine")["ready"]["stamp"]}
+        version = call("reading/mine")["ready"]
+        return {"seen": version["stamp"], "shown": version["version_key"]}
 
+    version = call("reading/mine")["ready"]
+    timed("reading/acknowledge", seen=version["text_stamp"], shown=version["version_key"])
     topics = [add_longest(f"Long {number}", 1) for number in range(70)]
     publish()
     stale = marking_read()

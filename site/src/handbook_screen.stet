@@ -3,12 +3,13 @@ import calls
 import icons { Icon }
 import text_search
 import unicode
+import widgets/toasts
 import ../../share/changes { Change }
 import ../../share/prose
 import ../../share/versions { Section }
 import ../../share/wording
 import ../../src/account
-import ../../src/flags { Flag, Stamp }
+import ../../src/flags { Flag, Stamp, VersionKey }
 import ../../src/reading { Obstacle, OwnVersion }
 import ./layout { Shell }
 import ./passage_parts { AudienceLine, Prose }
@@ -31,7 +32,10 @@ view Book(version: OwnVersion, edit search: Text) {
   live removals = version.flags.filter(it => it.change.after is none and @sought.is_empty())
   live hides_changes = not @sought.is_empty()
     and not version.flags.all(flag => @shown.any(it => it.id == flag.change.id))
+  live hides_topics = @hides_changes or @shown.size < version.sections.size
   var shows_changes = true
+  var opened = version
+  live shown_key = key_to_record(@opened, version)
 
   <header>
     <hgroup>
@@ -39,10 +43,17 @@ view Book(version: OwnVersion, edit search: Text) {
       <AudienceLine parts={[@profile.location, @profile.contract, wording.tenure(@profile.years)]}/>
     </hgroup>
   </header>
+  if version.text_stamp is not none {
+    <p class="alert warning unacknowledged">
+      "You haven't acknowledged your handbook yet. Please read it, and confirm that at its end."
+    </p>
+  }
   if version.stamp is some(stamp) {
     <Notice
       unread={version.flags}
       stamp={stamp}
+      shown={@shown_key}
+      has_acknowledged={version.text_stamp is none}
       hides_changes={@hides_changes}
       shows_changes={edit @shows_changes}
     />
@@ -57,6 +68,9 @@ view Book(version: OwnVersion, edit search: Text) {
         <TopicPage section={section} flag={flag} shows_changes={@shows_changes}/>
       }
       for flag in @removals key flag.change.id { <RemovedTopic change={flag.change}/> }
+      if version.text_stamp is some(stamp) {
+        <Acknowledgement stamp={stamp} shown={@shown_key} hides_topics={@hides_topics}/>
+      }
     </div>
     <aside>
       <input type="search" aria-label="Search" placeholder="Search" value={edit @search}/>
@@ -75,8 +89,43 @@ view Book(version: OwnVersion, edit search: Text) {
   </div>
 }
 
+// An open page follows new editions. If they've changed nothing on it but the edition's number,
+// what's being read is still the version that it was opened at.
+fn key_to_record(opened: OwnVersion, now: OwnVersion) -> VersionKey {
+  is_same = OwnVersion { ..opened, edition: now.edition, version_key: now.version_key } == now
+  if is_same { opened.version_key } else { now.version_key }
+}
+
+view Acknowledgement(stamp: VersionKey, shown: VersionKey, hides_topics: Bool) {
+  live decision = calls.deciding_on(stamp)
+
+  <footer class="acknowledgement">
+    if hides_topics {
+      <a href="/">"Clear the search to acknowledge your handbook"</a>
+    } else {
+      <button
+        class="primary"
+        on.click={
+          await Server.reading.acknowledge(@decision.seen, shown)
+          toasts.show("Your acknowledgement is on record.", kind: :success)
+        }
+      >
+        "I have read my handbook"
+      </button>
+      <small class="muted">"This keeps a record of the time, and of all the text above."</small>
+    }
+  </footer>
+}
+
 // While a search hides any of the changes, they can't be marked as read.
-view Notice(unread: [Flag], stamp: Stamp, hides_changes: Bool, edit shows_changes: Bool) {
+view Notice(
+  unread: [Flag],
+  stamp: Stamp,
+  shown: VersionKey,
+  has_acknowledged: Bool,
+  hides_changes: Bool,
+  edit shows_changes: Bool,
+) {
   live decision = calls.deciding_on(stamp)
   live titles = unread.map(it => Text(it.change.title))
 
@@ -84,13 +133,16 @@ view Notice(unread: [Flag], stamp: Stamp, hides_changes: Bool, edit shows_change
     <div>
       <h2>"{unread.size.with_noun("topic has", "topics have")} changed for you"</h2>
       <p>{wording.listed(@titles)}</p>
+      if has_acknowledged {
+        <p class="muted">"Marking as read acknowledges your handbook, and keeps a record of it."</p>
+      }
       if hides_changes { <a href="/">"Clear the search to see every change"</a> }
     </div>
     <label>
       <input type="checkbox" role="switch" checked={edit @shows_changes}/> "Show changes"
     </label>
-    if not hides_changes {
-      <button class="primary" on.click={await Server.reading.mark_read(@decision.seen)}>
+    if has_acknowledged and not hides_changes {
+      <button class="primary" on.click={await Server.reading.mark_read(@decision.seen, shown)}>
         "Mark as read"
       </button>
     }

@@ -1,0 +1,238 @@
+// The first acknowledgement, and how Mark as read follows it.
+import calls { Edit, Seen }
+import tasks
+import test_tabs { css }
+import server/scenarios { TestClient, becomes_true, stored_rows }
+import ../share/handbook { Conditions, Title, only }
+import ./account { signed_in }
+import ./categories
+import ./employees { change_employment, employment_at, hired }
+import ./flags { mark_all_read, marking_read }
+import ./main { play }
+import ./passages { write }
+import ./people { choose_password, invitee }
+import ./publishing { publish_draft, revise }
+import ./reading { acknowledge_now, acknowledging, flags_of, version_of }
+import ./sample { topic_called }
+import ./topics { delete_topic }
+
+with scenarios
+
+// Ann works in London, and her second anniversary is on March 5. Bo works in Berlin.
+pub data Cast { owner: TestClient, ann: TestClient, ann_id: Text, bo: TestClient, bo_id: Text }
+
+pub const anns_start = "2025-03-05"
+
+// Both accepted their invitations after edition 1, and neither has acknowledged it.
+pub fn two_readers() -> Cast {
+  owner = signed_in("owner")
+  owner.send(Server.categories.add(:contract, "Full-time"))
+  for name in ["London", "Berlin"] { owner.send(Server.categories.add(:location, name)) }
+  [london, berlin] =
+    owner.send(Server.categories.list()).locations.map(it => only([it.id])) else never
+  leave = owner.send(Server.topics.add("Leave"))
+  write(owner, leave, "You have 25 days.", conditions: Conditions {
+    locations: london,
+    under_years: 2,
+  })
+
+  write(owner, leave, "You have 28 days.", conditions: Conditions {
+    locations: london,
+    min_years: 2,
+  })
+
+  write(owner, leave, "You have 30 days.", conditions: Conditions { locations: berlin })
+  write(owner, owner.send(Server.topics.add("Expenses")), "Keep your receipts.")
+  publish_draft(owner)
+  (ann, ann_id) = hired("ann", "London", "Full-time", anns_start)
+  (bo, bo_id) = hired("bo", "Berlin", "Full-time", "2020-01-01")
+  Cast { owner, ann, ann_id, bo, bo_id }
+}
+
+// Changes London's passage for under 2 years.
+pub fn publish_days(owner: TestClient, days: Int) {
+  revise(owner, "Leave", 0, "You have {days} days.")
+  publish_draft(owner)
+}
+
+pub fn retitle(writer: TestClient, title: Title, new_title: Title) {
+  _ = writer.send(Server.topics.rename(topic_called(writer, title).id, Edit.of(title, new_title)))
+}
+
+pub const have_read = "I have read my handbook"
+
+fn record_count() -> Int { stored_rows("records").size }
+
+test "someone is asked to acknowledge until they have, and that clears their flags" with test_tabs {
+  play(() => {
+    Cast { owner, ann, .. } = two_readers()
+    publish_days(owner, 26)
+    tab = ann.open_tab("/")
+    expect tab.has_text(css("main > .alert"), "You haven't acknowledged your handbook yet.")
+    expect tab.is_visible("1 topic has changed for you") and not tab.is_visible("Mark as read")
+    expect ann.send(marking_read(ann)) fails e and e.message.starts_with("Read your whole handbook")
+
+    tab.click(have_read)
+    expect tab.count(css("main > .alert, .notice, .count")) == 0 and not tab.is_visible(have_read)
+    expect flags_of(ann) == [] and record_count() == 1
+
+    publish_days(owner, 27)
+    tab.reload()
+    expect tab.has_text(css(".notice"), "Marking as read acknowledges your handbook")
+    expect not tab.is_visible(have_read)
+    tab.click("Mark as read")
+    mark_all_read(ann)
+    expect flags_of(ann) == [] and record_count() == 2
+  })
+}
+
+test "it isn't offered while a search hides a topic, even one that has gone" with test_tabs {
+  play(() => {
+    Cast { owner, ann, .. } = two_readers()
+    tab = ann.open_tab("/")
+    for (search, is_offered) in [("receipts", false), ("zzz", false), ("you", true), (" ", true)] {
+      tab.type("Search", search)
+      expect tab.is_visible(have_read) == is_offered
+    }
+
+    delete_topic(owner, "Expenses")
+    publish_draft(owner)
+    tab.visit("/?search=days")
+    expect tab.texts(css(".pages h2")) == ["Leave"] and not tab.is_visible(have_read)
+    tab.click("Clear the search to acknowledge your handbook")
+    expect tab.texts(css(".pages h2")) == ["Leave", "Expenses"] and tab.is_visible(have_read)
+  })
+}
+
+test "it's refused if their text has changed in any way since it was shown" {
+  play(() => {
+    Cast { owner, ann, ann_id, .. } = two_readers()
+    call = acknowledging(ann)
+    match each(0..6) {
+      0 => publish_days(owner, 26)
+      1 => {
+        delete_topic(owner, "Expenses")
+        publish_draft(owner)
+      }
+      2 => {
+        write(owner, owner.send(Server.topics.add("Pets")), "Keep your receipts.")
+        publish_draft(owner)
+      }
+      3 => scenarios.wait(4 * scenarios.day)
+      4 => change_employment(owner, ann_id, employment_at("Berlin", "Full-time", anns_start))
+      else => change_employment(owner, ann_id, none)
+    }
+
+    expect ann.send(call) fails e and e.message.contains("has changed again")
+    expect record_count() == 0
+  })
+}
+
+test "a new heading, someone else's passage or a move to the same text doesn't stop it"
+    with test_tabs {
+  play(() => {
+    Cast { owner, ann, ann_id, .. } = two_readers()
+    publish_days(owner, 30)
+    (call, tab) = (acknowledging(ann), ann.open_tab("/"))
+    match each(0..3) {
+      0 => {
+        retitle(owner, "Leave", "Holiday")
+        publish_draft(owner)
+      }
+      1 => {
+        revise(owner, "Leave", 2, "You have 31 days.")
+        publish_draft(owner)
+      }
+      else => {
+        change_employment(owner, ann_id, employment_at("Berlin", "Full-time", anns_start))
+        publish_days(owner, 27)
+      }
+    }
+
+    expect becomes_true(15s, () => tab.is_visible("Edition 3"))
+    if each(true, false) { ann.send(call) } else { tab.click(have_read) }
+    expect flags_of(ann) == [] and record_count() == 1
+  })
+}
+
+test "nobody can make a record of a version that wasn't theirs, or that lacks today's text" {
+  play(() => {
+    Cast { owner, ann, bo, .. } = two_readers()
+    is_first = each(true, false)
+    if not is_first { acknowledge_now(ann) }
+    earlier = version_of(ann).version_key
+
+    // Berlin's words are now hers too, and so are those for longer service.
+    revise(owner, "Leave", 1, "You have 30 days.")
+    publish_days(owner, 30)
+    version = version_of(ann)
+    (edition, location, contract, years) = version.version_key
+    for forged in [
+      earlier,
+      version_of(bo).version_key,
+      (edition, location, contract, years + 1),
+      (edition + 1, location, contract, years),
+      (Int.max_value(), "", "", -1),
+    ] {
+      call = if is_first {
+        Server.reading.acknowledge(Seen.of(version.text_stamp else never), forged)
+      } else {
+        Server.reading.mark_read(Seen.of(version.stamp else never), forged)
+      }
+
+      expect ann.send(call) fails e and e.kind is :invalid
+    }
+
+    expect record_count() == if is_first { 0 } else { 1 }
+  })
+}
+
+test "nor of one from before they accepted their invitation" {
+  play(() => {
+    Cast { owner, ann, .. } = two_readers()
+    (hire, first) = (
+      invitee("nia", employment: employment_at("London", "Full-time", anns_start)),
+      version_of(ann).version_key,
+    )
+    retitle(owner, "Leave", "Holiday")
+    publish_draft(owner)
+    choose_password(hire.code)
+    nia = signed_in("nia")
+    stamp = version_of(nia).text_stamp else never
+    expect nia.send(Server.reading.acknowledge(Seen.of(stamp), first)) fails e
+      and e.kind is :invalid
+  })
+}
+
+test "a page from before their first acknowledgement can't clear a later flag" {
+  play(() => {
+    Cast { owner, ann, .. } = two_readers()
+    stale = acknowledging(ann)
+    publish_days(owner, 26)
+    acknowledge_now(ann)
+    publish_days(owner, 25)
+    expect ann.send(stale) fails e and e.message.contains("has changed again")
+    expect flags_of(ann) == ["You have 26 days. > You have 25 days. (revision)"]
+  })
+}
+
+test "two tabs that acknowledge just as an edition comes out make one record" {
+  play(() => {
+    Cast { owner, bo, .. } = two_readers()
+    call = acknowledging(bo)
+    simulate(only: [], () => {
+      _ = tasks.map_index(3, i => if i == 0 { publish_days(owner, 26) } else { bo.send(call) })
+      expect record_count() == 1
+    })
+  })
+}
+
+test "an acknowledgement is recorded once, even if the server crashes or its disk fails" {
+  play(() => {
+    ann = two_readers().ann
+    call = acknowledging(ann)
+    _ = simulate(() => ann.post_call(call))
+    ann.send(call)
+    expect record_count() == 1 and version_of(ann).text_stamp is none
+  })
+}
