@@ -160,3 +160,13 @@ h1 + .audience { margin-top: .5rem; color: var(--muted-foreground) }
   nav a:has(.count) { position: relative }
   .count { position: absolute; top: .25rem; inset-inline-start: calc(50% + .5rem) }
 }
+
+/* A record of what someone acknowledged. */
+.record { max-width: 44rem }
+.record-facts { display: grid; grid-template-columns: auto 1fr; gap: .25rem 1.5rem; margin: 0 }
+.record-facts dt { color: var(--muted-foreground) }
+.record-facts dd { margin: 0; overflow-wrap: anywhere }
+
+@media print {
+  .shell:has(.record) > header, .record :is(.back, button) { display: none }
+}

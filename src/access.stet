@@ -169,6 +169,21 @@ pub fn remove_own_bookmark(edit db: State, tx: Tx) { db.bookmarks.remove(tx.user
 
 // ## Records
 
+// Gives the newest first, each with its number.
+pub fn records(db: State, user: User, id: Str) -> List<(Int, Record)> {
+  if id != user.id { permit(user.role, :manage) }
+  db.records.all()
+    .under(id)
+    .reversed()
+    .to_list()
+    .map(((key, stored)) => (key.1, open_personal(user, stored)))
+}
+
+pub fn record(db: State, user: User, id: Str, number: Int) -> Record? {
+  if id != user.id { permit(user.role, :manage) }
+  open_personal(user, try db.records.get((id, number)))
+}
+
 pub fn add_own_record(edit db: State, tx: Tx, record: Record) {
   db.records.insert(db.next_record(tx.user_id), Private(tx.user_id, record))
 }

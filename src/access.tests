@@ -5,7 +5,7 @@ import server/two_worlds
 import ../share/handbook { Conditions, Mode, Scope, only }
 import ./account { signed_in }
 import ./categories
-import ./employees { Details, change_employment, employment_at, hired }
+import ./employees { Details, employment_at, hired }
 import ./flags { Stamp, mark_all_read }
 import ./main { play }
 import ./passages { Content, rewriting, write }
@@ -52,7 +52,7 @@ fn play_with_edition(scene: fn()) {
 // These list what each role may use, so that a route that's added later has to refuse them.
 const for_everyone = """
   /_calls/account/* /_calls/reset/* /_calls/session /_calls/sign_out /_calls/reading/*
-  /_calls/anniversaries/*
+  /_calls/anniversaries/* /_calls/records/*
   """
 
 const for_writers = """
@@ -63,7 +63,14 @@ const for_writers = """
 // This is called for each of two users, on one server.
 fn set_up_users(name: Str) -> Customer {
   owner = signed_in("owner")
-  (employee, id) = hired(name, name, "Full-time", "2020-06-01")
+  tomorrow = if name == access_test.names[0] { "03-02" } else { "03-03" }
+  (employee, _) = hired(name, name, "Full-time", "2025-{tomorrow}")
+
+  // Their anniversary changes their text, which leaves them with two records.
+  acknowledge_now(employee)
+  scenarios.wait(24h)
+  mark_all_read(employee)
+
   (signed_out, _) = invited("old-{name}")
   expect signed_out.post("/_calls/sign_out", "").status() == 204
   (writer, _) = invited("writer-{name}", :writer)
@@ -88,11 +95,6 @@ fn set_up_users(name: Str) -> Customer {
   _ = owner.send(
     Server.categories.rename(:contract, unused.id, Edit.of(unused.name, "Spare {name}"))
   )
-
-  // The corrected start date changes their text, which leaves them with two records.
-  acknowledge_now(employee)
-  change_employment(owner, id, employment_at(name, "Full-time", "2025-06-01"))
-  mark_all_read(employee)
   Customer {
     people: [employee],
     staff: [copy owner, copy writer],

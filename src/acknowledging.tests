@@ -12,7 +12,7 @@ import ./main { play }
 import ./passages { write }
 import ./people { choose_password, invitee }
 import ./publishing { publish_draft, revise }
-import ./reading { acknowledge_now, acknowledging, flags_of, version_of }
+import ./reading { acknowledge_now, first_acknowledgement, flags_of, version_of }
 import ./sample { topic_called }
 import ./topics { delete_topic }
 
@@ -107,7 +107,7 @@ test "it isn't offered while a search hides a topic, even one that has gone" wit
 test "it's refused if their text has changed in any way since it was shown" {
   play(() => {
     Cast { owner, ann, ann_id, .. } = two_readers()
-    call = acknowledging(ann)
+    call = first_acknowledgement(ann)
     match each(0..6) {
       0 => publish_days(owner, 26)
       1 => {
@@ -133,7 +133,7 @@ test "a new heading, someone else's passage or a move to the same text doesn't s
   play(() => {
     Cast { owner, ann, ann_id, .. } = two_readers()
     publish_days(owner, 30)
-    (call, tab) = (acknowledging(ann), ann.open_tab("/"))
+    (call, tab) = (first_acknowledgement(ann), ann.open_tab("/"))
     match each(0..3) {
       0 => {
         retitle(owner, "Leave", "Holiday")
@@ -207,7 +207,7 @@ test "nor of one from before they accepted their invitation" {
 test "a page from before their first acknowledgement can't clear a later flag" {
   play(() => {
     Cast { owner, ann, .. } = two_readers()
-    stale = acknowledging(ann)
+    stale = first_acknowledgement(ann)
     publish_days(owner, 26)
     acknowledge_now(ann)
     publish_days(owner, 25)
@@ -219,7 +219,7 @@ test "a page from before their first acknowledgement can't clear a later flag" {
 test "two tabs that acknowledge just as an edition comes out make one record" {
   play(() => {
     Cast { owner, bo, .. } = two_readers()
-    call = acknowledging(bo)
+    call = first_acknowledgement(bo)
     simulate(only: [], () => {
       _ = tasks.map_index(3, i => if i == 0 { publish_days(owner, 26) } else { bo.send(call) })
       expect record_count() == 1
@@ -230,7 +230,7 @@ test "two tabs that acknowledge just as an edition comes out make one record" {
 test "an acknowledgement is recorded once, even if the server crashes or its disk fails" {
   play(() => {
     ann = two_readers().ann
-    call = acknowledging(ann)
+    call = first_acknowledgement(ann)
     _ = simulate(() => ann.post_call(call))
     ann.send(call)
     expect record_count() == 1 and version_of(ann).text_stamp is none

@@ -78,7 +78,7 @@ export query mine(user: User, db: State, now: Now) -> OwnHandbook {
   own_handbook(db, user, time.date(now))
 }
 
-spec fn is_named_as_in(lists: Company, profile: Profile, audience: Audience) -> Bool {
+pub spec fn is_named_as_in(lists: Company, profile: Profile, audience: Audience) -> Bool {
   (any it in lists.locations { it.id == audience.location and it.name == profile.location })
     and any it in lists.contracts { it.id == audience.contract and it.name == profile.contract }
 }
@@ -107,25 +107,28 @@ pub fn reader_on(db: State, user: User, today: Date) -> Reader {
   Reader { audience, employee, sections }
 }
 
+// It has the names that the version's own edition gives.
+pub fn profile_at(db: State, place: Bookmark) -> Profile {
+  Bookmark { edition, audience } = place
+  lists = db.editions.read(edition, it => copy it.handbook.company) else panic("it's a version")
+  Profile {
+    location: company.name_in(lists.locations, audience.location),
+    contract: company.name_in(lists.contracts, audience.contract),
+    years: audience.years,
+  }
+}
+
 fn own_handbook(db: State, user: User, today: Date) -> OwnHandbook {
   Reader { audience, employee, sections } = reader_on(db, user, today) catch Obstacle(obstacle) {
     return :waiting(obstacle)
   }
 
   edition = db.latest_edition()
-  lists =
-    db.editions.read(edition, it => copy it.handbook.company) else panic("they have a version")
-  profile = Profile {
-    location: company.name_in(lists.locations, audience.location),
-    contract: company.name_in(lists.contracts, audience.contract),
-    years: audience.years,
-  }
-
   current = Bookmark { edition, audience }
   last_read = access.bookmark(db, user, user.id) else current
   flagged = flags.with_causes(db, last_read, current, employee, today)
   :ready(OwnVersion {
-    profile,
+    profile: profile_at(db, current),
     edition,
     version_key: flags.key_of(current),
     sections,

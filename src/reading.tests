@@ -22,13 +22,13 @@ pub fn version_of(employee: TestClient) -> OwnVersion {
 }
 
 // The call that "I have read my handbook" would make, on their page as it is now.
-pub fn acknowledging(employee: TestClient) -> calls.ExportCall<()> {
+pub fn first_acknowledgement(employee: TestClient) -> calls.ExportCall<()> {
   version = version_of(employee)
   stamp = version.text_stamp else panic("they've acknowledged already")
   Server.reading.acknowledge(Seen.of(stamp), version.version_key)
 }
 
-pub fn acknowledge_now(employee: TestClient) { employee.send(acknowledging(employee)) }
+pub fn acknowledge_now(employee: TestClient) { employee.send(first_acknowledgement(employee)) }
 
 // The replies to all the queries that an employee's own screens make.
 pub fn all_sent_to(employee: TestClient) -> Text {

@@ -11,6 +11,7 @@ import ./people
 import ./publishing
 import ./readership
 import ./reading
+import ./records
 import ./reset
 import ./sample
 import ./state { database }
@@ -34,6 +35,7 @@ pub fn add(edit router: backend.Router) {
   publishing.add_routes(edit router)
   readership.add_routes(edit router)
   reading.add_routes(edit router)
+  records.add_routes(edit router)
   reset.add_routes(edit router)
   sample.add_routes(edit router)
   topics.add_routes(edit router)

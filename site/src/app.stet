@@ -12,6 +12,7 @@ import ./passage_screens
 import ./people_screen
 import ./preview_screen
 import ./publish_screen
+import ./record_screens
 import ./reset_screens
 import ./sign_in { SignInForm }
 import ./topic_screen

@@ -46,6 +46,7 @@ pub view PersonDialog(person: Person, lists: Company, on.close) {
 
   <dialog.Dialog aria-label={person.details.name} on.close={on.close()}>
     <h2>{person.email}</h2>
+    <p><a href="/people/{person.id}/records">"Records of what they've acknowledged"</a></p>
     <form
       edits={edit @draft}
       key={person.id}
