@@ -184,6 +184,10 @@ pub fn record(db: State, user: User, id: Str, number: Int) -> Record? {
   open_personal(user, try db.records.get((id, number)))
 }
 
+pub fn latest_record(db: State, user: User, id: Str) -> Record? {
+  record(db, user, id, db.records.count_under(id))
+}
+
 pub fn add_own_record(edit db: State, tx: Tx, record: Record) {
   db.records.insert(db.next_record(tx.user_id), Private(tx.user_id, record))
 }

@@ -113,7 +113,7 @@ test "the owner records someone's details as they invite them, and changes them 
     // Her third anniversary is tomorrow.
     cells = css(".people tbody tr:first-child > :not(:first-child)")
     expect tab.texts(cells)
-      == ["Employee", "Leeds", "Part-time", "Mar 2, 2024", "2 years", "Invited"]
+      == ["Employee", "Leeds", "Part-time", "Mar 2, 2024", "2 years", "Invited", ""]
 
     tab.click("Edit Ann")
     tab.type("Start date", "2024-03-01")

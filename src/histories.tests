@@ -12,10 +12,11 @@ import ./employees { change_employment, employment_at }
 import ./flags { Cause, Flag, Stamp, mark_all_read }
 import ./main { play }
 import ./passages { rewriting, write }
-import ./people { choose_password, invitee, reset_password }
+import ./people { Person, choose_password, invitee, reset_password }
 import ./publishing { publish_draft }
 import ./readership { Standing }
 import ./reading
+import ./records
 import ./topics { delete_topic }
 import ../share/employment { Employment }
 
@@ -83,15 +84,18 @@ data ModelTopic {
 
 data ModelEdition { topics: List<ModelTopic>, has_oslo: Bool }
 data Page { lineage: Int, title: Text, text: Text }
+data ModelRecord { day: Date, edition: Int, details: (Text, Text, Int), pages: List<Text> }
 data Difference { lineage: Int, title: Text, before: Text?, after: Text? }
 
 // `latest` is the last version that they had, and `latest_job` their job then. `reasons` has what
-// last changed their words on each topic, by its lineage.
+// last changed their words on each topic, by its lineage. `records` has the newest first.
 data Reader {
   id: Text,
   job: Job,
   has_accepted: Bool = false,
   has_details: Bool = true,
+  has_acknowledged: Bool = false,
+  records: List<ModelRecord> = [],
   last_read: List<Page>? = none,
   latest: List<Page> = [],
   latest_job: Job? = none,
@@ -196,6 +200,10 @@ fn Model.notice_changes(edit self, cause: Cause) {
   }
 }
 
+fn Reader.has_something_to_acknowledge(self, pages: [Page]) -> Bool {
+  not @has_acknowledged or not differences(@last_read else never, pages).is_empty()
+}
+
 // Only an edition adds a topic or removes one.
 fn Reader.reason_for(self, difference: Difference) -> Cause {
   if difference.before is none or difference.after is none {
@@ -239,6 +247,7 @@ fn Model.take_step(edit self, owner: TestClient, step: Step) {
       edit reader = @readers[Int(who)]
       reader.has_details = not reader.has_details
       reader.last_read = none
+      reader.has_acknowledged = false
       @record(owner, who)
     }
     :reach_eve => @go_to(@next_anniversary().plus_days(-1) else never)
@@ -250,8 +259,18 @@ fn Model.take_step(edit self, owner: TestClient, step: Step) {
     }
     :mark_read(who) => if @pages_of(@readers[Int(who)]) is some(pages) {
       mark_all_read(signed_in(who.name))
-      if not differences(@readers[Int(who)].last_read else [], pages).is_empty() {
-        @readers[Int(who)].last_read = pages
+      edit reader = @readers[Int(who)]
+      if reader.has_something_to_acknowledge(pages) {
+        job = reader.job
+        reader.records.insert(0, ModelRecord {
+          day: @today,
+          edition: @editions.size,
+          details: (job.location.label, contract_of(job), years_served(job, @today)),
+          pages: pages.map(it => "{it.title}: {it.text}"),
+        })
+
+        reader.last_read = pages
+        reader.has_acknowledged = true
       }
     }
   }
@@ -270,12 +289,12 @@ fn Model.accept(edit self, owner: TestClient, who: Who) {
   @notice_changes(:details)
 }
 
+fn contract_of(job: Job) -> Text {
+  if job.is_full_time { "Full-time" } else { "Part-time" }
+}
+
 fn employment_of(job: Job) -> Employment {
-  employment_at(
-    job.location.label,
-    if job.is_full_time { "Full-time" } else { "Part-time" },
-    job.start.day,
-  )
+  employment_at(job.location.label, contract_of(job), job.start.day)
 }
 
 fn Model.record(self, owner: TestClient, who: Who) {
@@ -402,9 +421,12 @@ fn Model.compare(edit self, owner: TestClient) {
   listed = owner.send(Server.people.list())
   for who in Who.all {
     reader = @readers[Int(who)]
-    standing = listed.first_where(it => it.id == reader.id)?.standing
+    Person { standing, acknowledged_on, .. } =
+      listed.first_where(it => it.id == reader.id) else never
+    records = records_seen_by(owner, reader.id)
+    expect records == reader.records and acknowledged_on == records.first()?.day
     if not reader.has_accepted {
-      expect (standing == Standing.unread(0)) == (@pages_of(reader) is not none)
+      expect (standing is :not_acknowledged) == (@pages_of(reader) is not none)
       continue
     }
 
@@ -426,9 +448,30 @@ fn Model.compare(edit self, owner: TestClient) {
       == unread.map(it => (it.title, it.before, it.after))
     expect version.flags.map(it => it.cause) == unread.map(it => reader.reason_for(it))
     expect client.send(Server.reading.flag_count()) == unread.size
-    expect standing == Standing.unread(unread.size)
+    expect standing
+      == if reader.has_acknowledged { Standing.unread(unread.size) } else { :not_acknowledged }
+    expect (version.text_stamp is none) == reader.has_acknowledged
+
+    // Whatever the model says, nobody is up to date unless their latest record has today's words.
+    if standing is :unread(0) {
+      expect records[0].pages.map(it => Text(it.cut(':').1 else never)).sorted()
+        == version.sections.map(it => " {it.text}").sorted()
+    }
+
     @compare_stamp(SentStamp { who, stamp: version.stamp, flags: version.flags })
   }
+}
+
+fn records_seen_by(owner: TestClient, id: Str) -> List<ModelRecord> {
+  owner.send(Server.records.list(id)).records.map(listed => {
+    sections = owner.send(Server.records.one(id, listed.number)).sections
+    ModelRecord {
+      day: time.date(listed.at),
+      edition: listed.edition,
+      details: (listed.profile.location, listed.profile.contract, listed.profile.years),
+      pages: sections.map(it => "{it.title}: {it.text}"),
+    }
+  })
 }
 
 // A stamp never comes to stand for other flags, and the same flags keep theirs until they're read.

@@ -5,6 +5,7 @@
 // read what's private to them. People choose their own passwords, by a link that's mailed to them.
 import calls
 import time
+import time { Date }
 import server/backend { After, Now, Staff, Tx, User }
 import server/members
 import server/password_reset
@@ -36,6 +37,7 @@ pub data Person {
   details: Details,
   years: Int?,  // of service
   standing: Standing,
+  acknowledged_on: Date?,  // the day of their latest record, in UTC
   email: Text,
   role: Role,
   is_invited: Bool,
@@ -54,6 +56,7 @@ export query list(staff: Staff, now: Now) -> List<Person> {
       details,
       years: details.employment.map(it => service.years(it.started_on, today)),
       standing: readership.standing(db, user, member, today),
+      acknowledged_on: access.latest_record(db, user, member.id).map(it => time.date(it.at)),
       email: member.name,
       role: roles.with_rank(member.role),
       is_invited: member.invited,

@@ -13,16 +13,16 @@ import ./flags
 import ./service
 import ./state { database, State }
 
-// `unread` counts the topics that are flagged for them, which may be none.
-pub type Standing = no_details | unpublished | not_covered | unread(Int)
+// `unread` is for someone who has acknowledged. It counts their flags, which may be none.
+pub type Standing = no_details | unpublished | not_covered | not_acknowledged | unread(Int)
 
 pub fn standing(db: State, user: User, member: Member, today: Date) -> Standing {
-  claim if succeeds and member.invited and result is :unread(count) { count == 0 }
+  claim if succeeds and member.invited { result is not :unread(_) }
 
   employee = access.employee(db, user, member.id) else return :no_details
   if db.latest_edition() == 0 { return :unpublished }
   current = flags.place_on(db, employee.employment, today) else return :not_covered
-  if member.invited { return :unread(0) }
+  if member.invited or not access.has_acknowledged(db, user, member.id) { return :not_acknowledged }
   :unread(flags.unread(db, access.bookmark(db, user, member.id) else current, current).size)
 }
 

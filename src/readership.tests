@@ -1,14 +1,15 @@
 import calls { Edit }
 import test_tabs { css }
-import server/scenarios { TestClient }
+import server/scenarios { TestClient, wait }
 import ./account { signed_in }
+import ./acknowledging { Cast, anns_start, publish_days, two_readers }
 import ./categories
 import ./employees { change_employment, employment_at, hired }
 import ./flags { mark_all_read }
 import ./main { play }
 import ./people { choose_password, invitee }
 import ./publishing { owner_of_first_edition, publish_draft, revise }
-import ./reading { version_of }
+import ./reading { acknowledge_now, version_of }
 import ./sample { topic_called }
 import ./topics { delete_topic }
 
@@ -117,8 +118,8 @@ test "the owner sees who has unread changes, and who has nothing to read" with t
   play(() => {
     owner = owner_of_first_edition()
     (ann, _) = hired("ann", "Berlin", "Full-time", "2020-01-01")
-    _ = hired("bo", "Berlin", "Full-time", "2020-01-01")
-    _ = hired("cy", "London", "Full-time", "2020-01-01")
+    acknowledge_now(hired("bo", "Berlin", "Full-time", "2020-01-01").0)
+    acknowledge_now(hired("cy", "London", "Full-time", "2020-01-01").0)
     revise(owner, "Annual leave", 2, "You have 31 days.")
     publish_draft(owner)
     mark_all_read(ann)
@@ -127,5 +128,60 @@ test "the owner sees who has unread changes, and who has nothing to read" with t
 
     expect owner.open_tab("/people").texts(css(".people .status"))
       == ["Up to date", "Unread changes", "Up to date", "Not in this edition", "No details"]
+  })
+}
+
+// The status and the date of the latest record that People shows for Ann, and then for Bo.
+pub fn statuses(owner: TestClient) -> List<Text> {
+  tab = owner.open_tab("/people")
+  found = tab.texts(css(".people tbody tr:nth-child(-n + 2) > :nth-last-child(-n + 2)"))
+  tab.close()
+  found
+}
+
+test "people are not acknowledged until they are, and again once their details are recorded afresh"
+    with test_tabs {
+  play(() => {
+    Cast { owner, ann, ann_id, .. } = two_readers()
+    expect statuses(owner) == ["Not acknowledged", "", "Not acknowledged", ""]
+    publish_days(owner, 26)
+    expect statuses(owner) == ["Not acknowledged", "", "Not acknowledged", ""]
+    acknowledge_now(ann)
+    expect statuses(owner) == ["Up to date", "Mar 1, 2027", "Not acknowledged", ""]
+    publish_days(owner, 27)
+    expect statuses(owner)[..2] == ["Unread changes", "Mar 1, 2027"]
+    wait(15h)
+    mark_all_read(ann)
+    expect statuses(owner)[..2] == ["Up to date", "Mar 2, 2027"]
+
+    wait(24h)
+    change_employment(owner, ann_id, none)
+    expect statuses(owner)[..2] == ["No details", "Mar 2, 2027"]
+    change_employment(owner, ann_id, employment_at("London", "Full-time", anns_start))
+    expect statuses(owner)[..2] == ["Not acknowledged", "Mar 2, 2027"]
+    acknowledge_now(ann)
+    expect statuses(owner)[..2] == ["Up to date", "Mar 3, 2027"]
+  })
+}
+
+test "the owner sorts people by their latest record, and finds those who haven't acknowledged"
+    with test_tabs {
+  play(() => {
+    bo = two_readers().bo
+    _ = hired("cy", "Berlin", "Full-time", "2020-01-01")
+    _ = invitee("di", employment: employment_at("Berlin", "Full-time", "2020-01-01"))
+
+    // As text, April would come before March.
+    acknowledge_now(bo)
+    wait(31 * scenarios.day)
+    acknowledge_now(signed_in("ann"))
+    (tab, names) = (signed_in("owner").open_tab("/people"), css(".person b"))
+    tab.click(css("th button", text: "Last record"))
+    expect tab.texts(names)[..2] == ["bo", "ann"]
+    tab.click(css("th button", text: "Last record"))
+    expect tab.texts(names)[..2] == ["ann", "bo"]
+    tab.click("Filter by Status")
+    tab.click("Not acknowledged")
+    expect tab.texts(names) == ["cy"]
   })
 }

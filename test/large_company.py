@@ -17,14 +17,20 @@ from concurrent.futures import ThreadPoolExecutor
 LOCATIONS, CONTRACTS, EMPLOYEES, TOPICS = 30, 5, 1000, 40
 BANDS = [(0, 2), (2, 5), (5, 10), (10, None)]
 OWNER = {"email": "owner@example.com", "password": "a-long-password"}
-browser = urllib.request.build_opener(urllib.request.HTTPCookieProcessor(), urllib.request.ProxyHandler({}))
 
 
 class Refusal(Exception):
     pass
 
 
-def call(export, /, **arguments):
+def new_browser():
+    return urllib.request.build_opener(urllib.request.HTTPCookieProcessor(), urllib.request.ProxyHandler({}))
+
+
+owners_browser = new_browser()
+
+
+def call(export, browser=owners_browser, /, **arguments):
     headers = {"content-type": "application/json", "idempotency-key": str(uuid.uuid4()), "origin": os.environ["URL"]}
     request = urllib.request.Request(f"{os.environ['URL']}/_calls/{export}", json.dumps(arguments).encode(), headers)
     try:
@@ -97,6 +103,17 @@ def accept_invitations():
     assert not any(it["is_invited"] for it in call("people/list"))
 
 
+def acknowledge(browser):
+    version = call("reading/mine", browser)["ready"]
+    call("reading/acknowledge", browser, seen=version["text_stamp"], shown=version["version_key"])
+
+
+def sign_in_and_acknowledge(number):
+    browser = new_browser()
+    call("account/sign_in", browser, email=f"p{number}@example.com", password="a-long-password")
+    acknowledge(browser)
+
+
 def check():
     sign_in_once_started()
     locations, contracts = add_company()
@@ -112,6 +129,11 @@ def check():
     assert publish() == 1
     assert timed("readership/impact")["readers"] == 1
     accept_invitations()
+    assert all(it["standing"] == "not_acknowledged" for it in timed("people/list"))
+    acknowledge(owners_browser)
+    with ThreadPoolExecutor(4) as pool:
+        list(pool.map(sign_in_and_acknowledge, range(EMPLOYEES)))
+    assert all(it["standing"] == {"unread": 0} and it["acknowledged_on"] for it in timed("people/list"))
 
     add_topic("One more", locations)
     assert timed("readership/impact")["changed"] == EMPLOYEES + 1
@@ -153,8 +175,6 @@ def check_longest_passages():
         version = call("reading/mine")["ready"]
         return {"seen": version["stamp"], "shown": version["version_key"]}
 
-    version = call("reading/mine")["ready"]
-    timed("reading/acknowledge", seen=version["text_stamp"], shown=version["version_key"])
     topics = [add_longest(f"Long {number}", 1) for number in range(70)]
     publish()
     stale = marking_read()

@@ -17,6 +17,7 @@ import ./person_dialogs { InviteDialog, PersonDialog }
 
 table Status  | label: Str            | tone: Literal {
   not_covered | "Not in this edition" | "danger"
+  not_acknowledged | "Not acknowledged" | "warning"
   unread      | "Unread changes"      | "primary"
   no_details  | "No details"          | "warning"
   up_to_date  | "Up to date"          | "success"
@@ -35,6 +36,7 @@ data PersonRow {
   started_on: Date?,
   years: Int?,
   status: Status,
+  acknowledged_on: Date?,
 }
 
 PersonRow is fields.Fields
@@ -77,6 +79,7 @@ view PeopleTable(rows: List<PersonRow>, on.open: Text) {
       value: it.name,
       label: it.label,
     })),
+    data_table.column("acknowledged_on", "Last record"),
   ]
   var query = Query {}
   live table = data_table.table(
@@ -100,6 +103,7 @@ view PeopleTable(rows: List<PersonRow>, on.open: Text) {
           <span><b>{row.name}</b> <small class="muted">{row.email}</small></span>
         </button>
         "started_on" => if row.started_on is some(day) { {locale.date(day)} }
+        "acknowledged_on" => if row.acknowledged_on is some(day) { {locale.date(day)} }
         "years" => if row.years is some(years) {
           if years == 0 { "Under 1 year" } else { {wording.years(years)} }
         }
@@ -127,6 +131,7 @@ fn row_for(person: Person, lists: Company) -> PersonRow {
     started_on: employment.map(it => it.started_on),
     years: person.years,
     status: status_of(person),
+    acknowledged_on: person.acknowledged_on,
   }
 }
 
@@ -137,6 +142,7 @@ fn status_of(person: Person) -> Status {
     :no_details => :no_details
     :unpublished => :unpublished
     :not_covered => :not_covered
+    :not_acknowledged => :not_acknowledged
     :unread(0) => :up_to_date
     :unread(_) => :unread
   }
