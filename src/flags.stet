@@ -242,6 +242,26 @@ pub fn has_same_text(db: State, earlier: Bookmark, current: Bookmark) -> Bool {
   state.has_words_of(db, earlier, current) and unread(db, earlier, current).is_empty()
 }
 
+// Whether the edition at `current` changed the text of someone who last read `seen`, or gave them a
+// version where the one before it had none.
+pub fn is_news(db: State, seen: Bookmark, current: Bookmark) -> Bool {
+  var before = db.version_in(current.edition - 1, current.audience) else return true
+  after = version_at(db, current)
+  if changes.between(before, after).is_empty() { return false }
+  if not after.all(later => before.any(it => it.text == later.text)) { return true }
+
+  // No words are new. A topic that seems to have gone may have been written again under the title
+  // that it had when they last read it, which makes it the same topic for them.
+  earlier = follow_through(db, version_at(db, seen), seen.edition, current.edition - 1)
+  var followed = copy earlier
+  follow_into(db, current.edition, edit followed)
+  for edit section in before {
+    if earlier.find_where(it => it.id == section.id) is some(i) { section.id = followed[i].id }
+  }
+
+  not changes.between(before, after).is_empty()
+}
+
 // Someone's first version has no flags, so their bookmark starts there.
 pub fn start_bookmark(edit db: State, tx: Tx, id: Str, employment: Employment) {
   if db.bookmarks.has(id) { return }

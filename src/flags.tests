@@ -96,7 +96,7 @@ test "an extra space of any kind flags nothing" {
 }
 
 // Deletes a topic from the draft, and writes it again with the same passages.
-fn write_again(writer: TestClient, title: Str) {
+pub fn write_again(writer: TestClient, title: Str) {
   topic = topic_called(writer, title)
   delete_topic(writer, title)
   id = writer.send(Server.topics.add(topic.title))

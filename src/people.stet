@@ -13,6 +13,7 @@ import ./access
 import ./account_mail
 import ./employees
 import ./employees { Details }
+import ./handbook_mail
 import ./readership
 import ./readership { Standing }
 import ./roles
@@ -135,6 +136,7 @@ export mutation set_disabled(
 ) {
   if is_disabled {
     members.disable(edit tx, id, members.as_staff(staff), database)
+    handbook_mail.drop_waiting(edit tx, id)
   } else {
     members.enable(edit tx, id, members.as_staff(staff), database)
   }

@@ -8,17 +8,30 @@ import ../share/wording
 import ./access
 import ./account
 import ./flags
+import ./handbook_mail
 import ./state
 import ./state { Edition, State }
 
 pub type EditionNote = state.EditionNote
 
 // What the owner looks at before publishing. `refusal` says why they can't, if they can't.
-pub data Review { draft: Handbook, draft_revision: Int, published: Handbook?, refusal: Text? }
+pub data Review {
+  draft: Handbook,
+  draft_revision: Int,
+  published: Handbook?,
+  refusal: Text?,
+  can_mail: Bool,
+}
 
 export query review(user: User, db: State) -> Review {
   (draft, published) = (access.draft(db, user), access.latest_handbook(db, user))
-  Review { draft, draft_revision: db.draft_revision, published, refusal: refusal(draft, published) }
+  Review {
+    draft,
+    draft_revision: db.draft_revision,
+    published,
+    refusal: refusal(draft, published),
+    can_mail: handbook_mail.is_set_up(),
+  }
 }
 
 // Returns the new edition's number. `seen` is the draft's revision in the review, so nothing that a
@@ -42,6 +55,7 @@ export mutation publish(
   edition = Edition { handbook: draft, note, publisher_id: tx.user_id, published_at: tx.now }
   db.editions.insert(number, edition)
   flags.start_bookmarks(edit db, user, tx)
+  handbook_mail.announce_edition(db, user, edit tx)
   number
 }
 

@@ -35,6 +35,23 @@ pub fn standing_never_panics(db: State, user: User, member: Member, today: Date)
   _ = standing(db, user, member, today)
 }
 
+pub fn Standing.needs_attention(self) -> Bool {
+  self is :not_acknowledged or (self is :unread(count) and count > 0)
+}
+
+// Invitees and disabled accounts can't sign in, so they're neither counted nor mailed.
+pub fn can_read(member: Member) -> Bool { not member.invited and not member.disabled }
+
+// Whether the latest edition, which has just come out, changed their text or gave them a version,
+// and leaves them something to acknowledge.
+pub fn should_hear_of_edition(db: State, user: User, member: Member, today: Date) -> Bool {
+  if not can_read(member) { return false }
+  employee = access.employee(db, user, member.id) else return false
+  current = flags.place_on(db, employee.employment, today) else return false
+  last_read = access.bookmark(db, user, member.id) else current
+  flags.is_news(db, last_read, current) and standing(db, user, member, today).needs_attention()
+}
+
 // What publishing the draft today would do. It leaves out invitees and disabled accounts.
 pub data Impact {
   readers: Int = 0,
@@ -68,9 +85,7 @@ export query impact(staff: Staff, now: Now) -> Impact {
 fn names_by_audience(db: State, user: User, today: Date) -> Map<Audience, List<Text>> {
   var names = Map<Audience, List<Text>>()
   for (id, employee) in access.all_employees(db, user) {
-    if database.members().get(id) is some(member) and (member.invited or member.disabled) {
-      continue
-    }
+    if database.members().get(id) is some(member) and not can_read(member) { continue }
 
     audience = service.audience_on(employee.employment, today)
     names.get_or_insert(audience, []).push(account.name_of(db, id))

@@ -6,6 +6,7 @@ import ./account_mail
 import ./anniversaries
 import ./categories
 import ./employees
+import ./handbook_mail
 import ./passages
 import ./people
 import ./publishing
@@ -42,6 +43,7 @@ pub fn add(edit router: backend.Router) {
   backend.add_sign_out(edit router, database)
   router.background(() => account_mail.send_codes(database))
   router.background(() => account_mail.send_links(database))
+  router.background(() => handbook_mail.send_edition_mails())
 }
 
 // Says who sent each request.

@@ -21,6 +21,9 @@ view PublishScreen() at "/publish" in Shell {
       <p>"An edition goes out only when everyone gets exactly one passage on every topic."</p>
     </hgroup>
   </header>
+  if not @review.can_mail {
+    <p class="alert warning">"Mail isn't set up, so nobody will be told of a new edition."</p>
+  }
   <Readiness review={@review} number={@editions.size + 1} may_publish={@me.may.has(:manage)}/>
   if @review.published is some(published) and published != @review.draft {
     <section>
