@@ -16,6 +16,7 @@ import ./employees { Details }
 import ./handbook_mail
 import ./readership
 import ./readership { Standing }
+import ./reminders
 import ./roles
 import ./roles { Role }
 import ./service
@@ -129,7 +130,7 @@ export mutation set_role(staff: Staff, edit _db: State, edit tx: Tx, id: Text, r
 // For someone who has left. They're signed out and can't sign in, and their rows stay.
 export mutation set_disabled(
   staff: Staff,
-  edit _db: State,
+  edit db: State,
   edit tx: Tx,
   id: Text,
   is_disabled: Bool,
@@ -137,6 +138,7 @@ export mutation set_disabled(
   if is_disabled {
     members.disable(edit tx, id, members.as_staff(staff), database)
     handbook_mail.drop_waiting(edit tx, id)
+    reminders.drop_waiting(edit db, edit tx, id)
   } else {
     members.enable(edit tx, id, members.as_staff(staff), database)
   }

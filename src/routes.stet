@@ -13,6 +13,7 @@ import ./publishing
 import ./readership
 import ./reading
 import ./records
+import ./reminders
 import ./reset
 import ./sample
 import ./state { database }
@@ -37,6 +38,7 @@ pub fn add(edit router: backend.Router) {
   readership.add_routes(edit router)
   reading.add_routes(edit router)
   records.add_routes(edit router)
+  reminders.add_routes(edit router)
   reset.add_routes(edit router)
   sample.add_routes(edit router)
   topics.add_routes(edit router)
@@ -44,6 +46,7 @@ pub fn add(edit router: backend.Router) {
   router.background(() => account_mail.send_codes(database))
   router.background(() => account_mail.send_links(database))
   router.background(() => handbook_mail.send_edition_mails())
+  router.background(() => reminders.send_queued())
 }
 
 // Says who sent each request.

@@ -48,6 +48,9 @@ pub fn SavedBookmark.place(self) -> Bookmark { Bookmark { edition: @edition, aud
 // One acknowledgement, with the name that its person had then and the version that they were shown.
 pub data Record { name: Text, at: Moment, shown: Bookmark }
 
+// `day` is when it was queued, or when it went if that was later.
+pub data LastReminder { day: Date, is_waiting: Bool }
+
 // Only access.stet can look inside a `Private` row.
 pub type State {
   pub names: store.Table<Text, UserName> = store.Table(),                    // by user id
@@ -57,6 +60,7 @@ pub type State {
   pub employees: store.Table<Text, Private<Employee>> = store.Table(),       // by user id
   pub bookmarks: store.Table<Text, Private<SavedBookmark>> = store.Table(),  // by user id
   pub editions: store.Table<Int, Edition> = store.Table(),                   // numbered from 1
+  pub reminders: store.Table<Text, LastReminder> = store.Table(),            // by user id
 
   // The key is a user id and a number, which counts that person's records from 1.
   pub records: store.Table<(Text, Int), Private<Record>> = store.Table(),
@@ -131,6 +135,7 @@ pub State is saved_state.Stored {
       employees,
       bookmarks,
       editions,
+      reminders,
       records,
       draft_revision: _,
     } = after
@@ -230,6 +235,17 @@ pub State is saved_state.Stored {
 
     kept_recorded = tx.keeps_rule("each acknowledgement leaves a record", is_recorded)
     proved require kept_recorded
+
+    today = time.date(tx.now)
+    one_a_day = reminders.all_changes(before.reminders, (_, earlier, later) => match later {
+      some(it) if it.is_waiting => is_owner and it.day == today and may_remind(earlier, today)
+      some(it) => earlier is some(last) and last.day <= it.day
+      none => false
+    })
+
+    kept_reminders =
+      tx.keeps_rule("only an owner queues a reminder, and nobody gets two in a day", one_a_day)
+    proved require kept_reminders
 
     owner_adds_editions =
       editions.all_changes(before.editions, (_, earlier, _) => is_owner and earlier is none)

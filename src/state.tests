@@ -323,3 +323,27 @@ test "each acknowledgement leaves a record" {
   expect rule_broken_by(:employee, "ann", db => acknowledge_at(edit db, 1))
     == "each acknowledgement leaves a record"
 }
+
+// ## Reminders
+
+test "only an owner queues a reminder, and nobody gets two in a day" {
+  (yesterday, today) = (time.date(now - 24h), time.date(now))
+  queued = LastReminder { day: today, is_waiting: true }
+  expect is_allowed(:owner, db => db.reminders.put("ann", queued))
+  expect not is_allowed(:writer, db => db.reminders.put("ann", queued))
+  expect not is_allowed(:owner, db => db.reminders.put("ann", LastReminder {
+    ..queued,
+    day: yesterday,
+  }))
+
+  (day, is_waiting) = each((yesterday, false), (yesterday, true), (today, false))
+  var before = sample_state()
+  before.reminders.put("ann", LastReminder { day, is_waiting })
+  broken = rule_broken_in(before, :owner, "someone", db => db.reminders.put("ann", queued))
+  expect (broken is none) == (day == yesterday and not is_waiting)
+
+  // Nor can the last one be forgotten.
+  older = LastReminder { day: time.date(now - 48h), is_waiting: false }
+  expect rule_broken_in(before, :owner, "someone", db => db.reminders.put("ann", older)) is not none
+  expect rule_broken_in(before, :owner, "someone", db => db.reminders.remove("ann")) is not none
+}

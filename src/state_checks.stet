@@ -151,3 +151,10 @@ fn is_of_today(db: State, id: Text, record: Record, now: Moment) -> Bool {
     and opened(stored).place() == current
     and opened(stored).is_acknowledged
 }
+
+// ## Reminders
+
+// If one is still waiting for the relay, a second would arrive on the same day.
+pub fn may_remind(last: LastReminder?, today: Date) -> Bool {
+  last is not some(it) or (not it.is_waiting and it.day < today)
+}

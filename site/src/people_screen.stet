@@ -1,17 +1,21 @@
 // The owner's list of people. For anyone else the query is refused, and they get the error page.
 import avatar { Avatar }
+import calls { Seen }
 import fields
 import icons { Icon }
 import locale
 import time { Date }
 import extra/data_table { FilterOption, Query }
 import extra/data_table
+import widgets/dialog
+import widgets/toasts
 import ../../share/company
 import ../../share/company { Company }
 import ../../share/prose
 import ../../share/wording
 import ../../src/categories
 import ../../src/people { Person }
+import ../../src/reminders
 import ./layout { Shell }
 import ./person_dialogs { InviteDialog, PersonDialog }
 
@@ -53,10 +57,13 @@ view PeopleScreen() at "/people" in Shell {
       <h1>"People"</h1>
       <p>"Each person's location, contract and start date decide which passages they get."</p>
     </hgroup>
-    <button class="primary" on.click={@is_inviting = true}>
-      <Icon name={icons.user_plus}/>
-      "Invite someone"
-    </button>
+    <div class="row">
+      <button on.click={await send_reminders()}><Icon name={icons.bell}/>"Send reminders"</button>
+      <button class="primary" on.click={@is_inviting = true}>
+        <Icon name={icons.user_plus}/>
+        "Invite someone"
+      </button>
+    </div>
   </header>
   <PeopleTable rows={@everyone.map(person => row_for(person, @lists))} on.open={@open_id = value}/>
   if @is_inviting {
@@ -64,6 +71,22 @@ view PeopleScreen() at "/people" in Shell {
   }
   if @everyone.first_where(it => it.id == @open_id) is some(person) {
     <PersonDialog person={person} lists={@lists} on.close={@open_id = none}/>
+  }
+}
+
+fn send_reminders() {
+  count = await Server.reminders.count()
+  if count == 0 {
+    toasts.show("Nobody is due a reminder. Each person gets at most one a day.")
+    return
+  }
+
+  how_many = count.with_noun("reminder", "reminders")
+  detail =
+    "One goes to each person who hasn't acknowledged or has unread changes, unless they've had one today."
+  if await dialog.confirm("Send {how_many}?", detail: detail, accept: "Send") {
+    await Server.reminders.send(Seen.of(count))
+    toasts.show("{how_many} will go out.", kind: :success)
   }
 }
 
