@@ -1,6 +1,7 @@
 // Plays drawn histories on the real server, and after each step compares what two employees and the
-// owner are told with a model. The model keeps a copy of each person's words, where the server
-// works them out again, and it uses none of the server's code for passages, service or comparing.
+// owner are told, and who is mailed, with a model. The model keeps a copy of each person's words,
+// where the server works them out again, and it uses none of the server's code for passages,
+// service or comparing.
 import calls { Edit }
 import time
 import time { Date }
@@ -10,6 +11,7 @@ import ./account { mailed_code, signed_in }
 import ./categories { set_up_company }
 import ./employees { change_employment, employment_at }
 import ./flags { Cause, Flag, Stamp, mark_all_read }
+import ./handbook_mail { mailed_by }
 import ./main { play }
 import ./passages { rewriting, write }
 import ./people { Person, choose_password, invitee, reset_password }
@@ -17,6 +19,7 @@ import ./publishing { publish_draft }
 import ./readership { Standing }
 import ./reading
 import ./records
+import ./reminders { remind }
 import ./topics { delete_topic }
 import ../share/employment { Employment }
 
@@ -69,6 +72,7 @@ type Step =
   | reach_anniversary
   | mark_read(Who)
   | choose_new_password(Who)
+  | remind
 
 // ## The model
 
@@ -96,6 +100,7 @@ data Reader {
   has_details: Bool = true,
   has_acknowledged: Bool = false,
   records: List<ModelRecord> = [],
+  reminded_on: Date? = none,
   last_read: List<Page>? = none,
   latest: List<Page> = [],
   latest_job: Job? = none,
@@ -213,6 +218,29 @@ fn Reader.reason_for(self, difference: Difference) -> Cause {
   }
 }
 
+fn Model.needs_attention(self, who: Who) -> Bool {
+  reader = @readers[Int(who)]
+  reader.has_accepted
+    and @pages_of(reader) is some(pages)
+    and reader.has_something_to_acknowledge(pages)
+}
+
+fn Model.due_a_reminder(self) -> List<Who> {
+  Who.all.filter(who => @needs_attention(who) and @readers[Int(who)].reminded_on != @today)
+}
+
+// Who should be mailed by the step that led here from `earlier`.
+fn Model.to_be_mailed(self, earlier: Model, step: Step) -> List<Who> {
+  if step is :remind { return earlier.due_a_reminder() }
+  if @editions.size == earlier.editions.size { return [] }
+  Who.all.filter(who => {
+    before = earlier.pages_of(earlier.readers[Int(who)])
+    after = @pages_of(@readers[Int(who)]) else return false
+    @needs_attention(who)
+      and (before is not some(pages) or not differences(pages, after).is_empty())
+  })
+}
+
 // ## Taking a step, on the server and in the model
 
 fn Model.take_step(edit self, owner: TestClient, step: Step) {
@@ -249,6 +277,11 @@ fn Model.take_step(edit self, owner: TestClient, step: Step) {
       reader.last_read = none
       reader.has_acknowledged = false
       @record(owner, who)
+    }
+    :remind => {
+      due = @due_a_reminder()
+      expect remind(owner) == due.size
+      for who in due { @readers[Int(who)].reminded_on = @today }
     }
     :reach_eve => @go_to(@next_anniversary().plus_days(-1) else never)
     :reach_anniversary => @go_to(@next_anniversary())
@@ -524,7 +557,10 @@ type History = List<Step> where it.size <= 30
 type Prelude = List<Step> where it.size <= 8
 
 // Ann accepts her invitation at once, and Bo only after the prelude.
-test "flags follow each person's own words through any history" (prelude: Prelude, steps: History) {
+test "flags, records and mail follow each person's own words through any history" (
+  prelude: Prelude,
+  steps: History,
+) {
   set_time_limit(10m)
   play(() => {
     var model = first_edition(signed_in("owner"))
@@ -532,7 +568,9 @@ test "flags follow each person's own words through any history" (prelude: Prelud
       model.accept(signed_in("owner"), who)
       model.compare(signed_in("owner"))
       for step in later_steps {
-        model.take_step(signed_in("owner"), step)
+        earlier = copy model
+        mailed = mailed_by(() => model.take_step(signed_in("owner"), step))
+        expect mailed == model.to_be_mailed(earlier, step).map(it => Text(it.name))
         model.compare(signed_in("owner"))
       }
     }
