@@ -7,7 +7,6 @@ import ./categories { rename_category }
 import ./employees { change_employment, employment_at, hired }
 import ./flags { write_again }
 import ./main { play }
-import ./passages { write }
 import ./people { invitee }
 import ./publishing { publish_draft, publishing_now, revise }
 import ./readership { statuses }

@@ -33,7 +33,8 @@ fn main() {
   port = settings.port("PORT") else 8080
   routes.config().validate(host)  // so that a bad setting stops it before it upgrades the data
   var page = built_page.load()
-  with saved_state.Store = database.open(state.store_options), settings.Given = settings.give(handbook_mail.read_setup()) {
+  with saved_state.Store = database.open(state.store_options),
+      settings.Given = settings.give(handbook_mail.read_setup()) {
     // After a deploy, a returning visitor then downloads only what has changed in the scripts.
     earlier_pages.remember(edit page, database.upload_folder().path)
     people.add_first_owner()

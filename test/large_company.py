@@ -90,12 +90,29 @@ def publish():
     return timed("publishing/publish", seen=revision, note="")
 
 
-def accept_invitations():
+def invite_employees(count, locations, contracts):
+    for number in range(count):
+        employment = {"location": locations[number % LOCATIONS], "contract": contracts[number // LOCATIONS % CONTRACTS], "started_on": f"{2000 + number % 23}-06-15"}
+        call("people/invite", details={"name": f"Person {number}", "employment": employment}, email=f"p{number}@example.com", role="employee")
+
+
+def wait_for_mail(count):
+    """Until this many mails about someone's handbook have gone out since the start."""
+    for _ in range(600):
+        with open("server.log") as log:
+            sent = log.read().count("Please read it, and acknowledge it.")
+        if sent >= count:
+            break
+        time.sleep(0.2)
+    assert sent == count, (sent, count)
+
+
+def accept_invitations(count):
     """The server prints each mail in its log."""
     for _ in range(600):
         with open("server.log") as log:
             codes = re.findall(r"/reset#([\w-]+)", log.read())
-        if len(codes) == EMPLOYEES:
+        if len(codes) == count:
             break
         time.sleep(0.1)
     with ThreadPoolExecutor(4) as pool:
@@ -112,23 +129,21 @@ def sign_in_and_acknowledge(number):
     browser = new_browser()
     call("account/sign_in", browser, email=f"p{number}@example.com", password="a-long-password")
     acknowledge(browser)
+    return browser
 
 
 def check():
-    sign_in_once_started()
     locations, contracts = add_company()
     for number in range(TOPICS):
         add_topic(f"Topic {number}", locations)
-    for number in range(EMPLOYEES):
-        employment = {"location": locations[number % LOCATIONS], "contract": contracts[number // LOCATIONS % CONTRACTS], "started_on": f"{2000 + number % 23}-06-15"}
-        call("people/invite", details={"name": f"Person {number}", "employment": employment}, email=f"p{number}@example.com", role="employee")
+    invite_employees(EMPLOYEES, locations, contracts)
 
     [owner] = [it for it in call("people/list") if it["is_me"]]
     mine = {**owner["details"], "employment": {"location": locations[1], "contract": contracts[0], "started_on": "2001-01-01"}}
     call("employees/update", id=owner["id"], change={"was": owner["details"], "now": mine})
     assert publish() == 1
     assert timed("readership/impact")["readers"] == 1
-    accept_invitations()
+    accept_invitations(EMPLOYEES)
     assert all(it["standing"] == "not_acknowledged" for it in timed("people/list"))
     acknowledge(owners_browser)
     with ThreadPoolExecutor(4) as pool:
@@ -157,6 +172,12 @@ def check():
     assert [it["change"]["title"] for it in timed("reading/mine")["ready"]["flags"]] == ["One more"]
     assert len(call("people/list")) == EMPLOYEES + 1
 
+    # The first edition mailed the owner, and only the second changed anyone's text.
+    assert timed("reminders/count") == EMPLOYEES + 1
+    timed("reminders/send", seen=EMPLOYEES + 1)
+    assert call("reminders/count") == 0
+    wait_for_mail(1 + 2 * (EMPLOYEES + 1))
+
 
 def check_longest_passages():
     """Someone's flags, or one topic, can hold more text than the 2 MB that fit in a request."""
@@ -183,6 +204,9 @@ def check_longest_passages():
     check_refused_as_changed("reading/mark_read", **stale)
     timed("reading/mark_read", **marking_read())
     assert call("reading/flag_count") == 0
+    mine = timed("records/mine")
+    record = timed("records/one", person_id=mine["person_id"], number=mine["records"][0]["number"])
+    assert record["sections"] == call("reading/mine")["ready"]["sections"]
 
     topic = add_longest("Longest", 70)
     stale = call("topics/one", id=topic)["fingerprint"]
@@ -192,11 +216,17 @@ def check_longest_passages():
     assert all(it["id"] != topic for it in call("topics/draft")["topics"])
 
 
-settings = {"ADMIN_EMAIL": OWNER["email"], "ADMIN_PASSWORD": OWNER["password"], "SMTP": "log"}
-server = subprocess.Popen([os.environ["PROGRAM"]], env={**os.environ, **settings}, stdout=open("server.log", "w"), stderr=subprocess.STDOUT)
-try:
-    check()
-    check_longest_passages()
-finally:
-    server.terminate()
-    server.wait()
+def run_on_server(*checks):
+    settings = {"ADMIN_EMAIL": OWNER["email"], "ADMIN_PASSWORD": OWNER["password"], "SMTP": "log"}
+    server = subprocess.Popen([os.environ["PROGRAM"]], env={**os.environ, **settings}, stdout=open("server.log", "w"), stderr=subprocess.STDOUT)
+    try:
+        sign_in_once_started()
+        for each_check in checks:
+            each_check()
+    finally:
+        server.terminate()
+        server.wait()
+
+
+if __name__ == "__main__":
+    run_on_server(check, check_longest_passages)

@@ -62,7 +62,9 @@ pub view Shell(children: view()) in Layout {
         <NavLink section="anniversary" href="/anniversary">
           <Icon name={icons.cake}/>"Anniversary"
         </NavLink>
-        <NavLink section="records" href="/records"><Icon name={icons.file_check}/>"Records"</NavLink>
+        <NavLink section="records" href="/records">
+          <Icon name={icons.file_check}/>"Records"
+        </NavLink>
         if @me.may.has(:write) {
           <NavLink section="draft" href="/draft"><Icon name={icons.pen_line}/>"Draft"</NavLink>
           <NavLink section="preview" href="/preview"><Icon name={icons.eye}/>"Preview"</NavLink>

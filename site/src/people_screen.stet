@@ -19,15 +19,15 @@ import ../../src/reminders
 import ./layout { Shell }
 import ./person_dialogs { InviteDialog, PersonDialog }
 
-table Status  | label: Str            | tone: Literal {
-  not_covered | "Not in this edition" | "danger"
-  not_acknowledged | "Not acknowledged" | "warning"
-  unread      | "Unread changes"      | "primary"
-  no_details  | "No details"          | "warning"
-  up_to_date  | "Up to date"          | "success"
-  unpublished | "Nothing published"   | "muted"
-  invited     | "Invited"             | "muted"
-  disabled    | "Disabled"            | "muted"
+table Status       | label: Str            | tone: Literal {
+  not_covered      | "Not in this edition" | "danger"
+  not_acknowledged | "Not acknowledged"    | "warning"
+  unread           | "Unread changes"      | "primary"
+  no_details       | "No details"          | "warning"
+  up_to_date       | "Up to date"          | "success"
+  unpublished      | "Nothing published"   | "muted"
+  invited          | "Invited"             | "muted"
+  disabled         | "Disabled"            | "muted"
 }
 
 data PersonRow {
@@ -82,9 +82,9 @@ fn send_reminders() {
   }
 
   how_many = count.with_noun("reminder", "reminders")
-  detail =
-    "One goes to each person who hasn't acknowledged or has unread changes, unless they've had one today."
+  detail = "One goes to each person who hasn't acknowledged or has unread changes, unless they've had one today."
   if await dialog.confirm("Send {how_many}?", detail: detail, accept: "Send") {
+    // allow(unchecked-edit): this is the number in the question, which no refresh changes
     await Server.reminders.send(Seen.of(count))
     toasts.show("{how_many} will go out.", kind: :success)
   }

@@ -58,7 +58,10 @@ view RecordScreen(person_id: Text, number: Int) at "/records/{person_id}/{number
   <div class="stack record">
     <header>
       <hgroup>
-        <a class="back" href={if @record.is_mine { "/records" } else { "/people/{person_id}/records" }}>
+        <a
+          class="back"
+          href={if @record.is_mine { "/records" } else { "/people/{person_id}/records" }}
+        >
           <Icon name={icons.arrow_left}/>"All records"
         </a>
         <h1>"Acknowledgement by {@record.name_then}"</h1>
