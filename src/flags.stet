@@ -73,6 +73,9 @@ pub spec fn is_fair_between(found: [Change], db: State, seen: Bookmark, current:
 
 pub fn unread(db: State, seen: Bookmark, current: Bookmark) -> List<Change> {
   claim is_fair_between(result, db, seen, current)
+  claim if result.is_empty() and state.is_readable(db.editions, current) {
+    state.has_words_of(db, seen, current)
+  }
 
   if seen == current { return [] }
   (before, after) = (version_at(db, seen), version_at(db, current))
@@ -245,6 +248,8 @@ pub fn has_same_text(db: State, earlier: Bookmark, current: Bookmark) -> Bool {
 // Whether the edition at `current` changed the text of someone who last read `seen`, or gave them a
 // version where the one before it had none.
 pub fn is_news(db: State, seen: Bookmark, current: Bookmark) -> Bool {
+  claim if says_the_same_as_last(db, current) { not result }
+
   var before = db.version_in(current.edition - 1, current.audience) else return true
   after = version_at(db, current)
   if changes.between(before, after).is_empty() { return false }
@@ -260,6 +265,12 @@ pub fn is_news(db: State, seen: Bookmark, current: Bookmark) -> Bool {
   }
 
   not changes.between(before, after).is_empty()
+}
+
+pub spec fn says_the_same_as_last(db: State, current: Bookmark) -> Bool {
+  db.version_in(current.edition - 1, current.audience) is some(before)
+    and db.version_in(current.edition, current.audience) is some(after)
+    and changes.say_the_same(before, after)
 }
 
 // Someone's first version has no flags, so their bookmark starts there.

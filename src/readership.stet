@@ -19,11 +19,23 @@ pub type Standing = no_details | unpublished | not_covered | not_acknowledged | 
 pub fn standing(db: State, user: User, member: Member, today: Date) -> Standing {
   claim if succeeds and member.invited { result is not :unread(_) }
 
+  // Someone who is up to date has acknowledged a version with every passage that they have today.
+  claim if succeeds and result is :unread(0) {
+    db.bookmarks.row(member.id) is some(stored)
+      and state.inside(stored).is_acknowledged
+      and db.place_of(member.id, today.start_of_day()) is some(current)
+      and state.has_words_of(db, state.inside(stored).place(), current)
+  }
+
   employee = access.employee(db, user, member.id) else return :no_details
   if db.latest_edition() == 0 { return :unpublished }
   current = flags.place_on(db, employee.employment, today) else return :not_covered
   if member.invited or not access.has_acknowledged(db, user, member.id) { return :not_acknowledged }
-  :unread(flags.unread(db, access.bookmark(db, user, member.id) else current, current).size)
+  prove db.place_of(member.id, today.start_of_day()) == current
+  last_read = access.bookmark(db, user, member.id) else current
+  count = flags.unread(db, last_read, current).size
+  prove count > 0 or state.has_words_of(db, last_read, current)
+  :unread(count)
 }
 
 // The list of people asks for everyone's standing, so one panic would hide them all. Nothing calls
@@ -45,6 +57,14 @@ pub fn can_read(member: Member) -> Bool { not member.invited and not member.disa
 // Whether the latest edition, which has just come out, changed their text or gave them a version,
 // and leaves them something to acknowledge.
 pub fn should_hear_of_edition(db: State, user: User, member: Member, today: Date) -> Bool {
+  claim if succeeds and result { not member.invited and not member.disabled }
+
+  // Nobody hears of an edition that gives them each topic in the same words as the last one did.
+  claim if succeeds and result {
+    db.place_of(member.id, today.start_of_day()) is some(current)
+      and not flags.says_the_same_as_last(db, current)
+  }
+
   if not can_read(member) { return false }
   employee = access.employee(db, user, member.id) else return false
   current = flags.place_on(db, employee.employment, today) else return false

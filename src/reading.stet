@@ -213,21 +213,29 @@ export mutation mark_read(
 }
 
 // Nothing is saved, or else their own bookmark is put at today's version, and they get one more
-// record, which names the version that their page sent.
+// record. That names the version that their page sent, which has all of today's passages.
 spec fn changes_only_own(before: State, after: State, tx: Tx, shown: Bookmark) -> Bool {
   key = before.next_record(tx.user_id)
   (identical(after.bookmarks, before.bookmarks) and identical(after.records, before.records))
     or (after.bookmarks.differs_only_at(before.bookmarks, tx.user_id)
       and after.bookmarks.row(tx.user_id) is some(stored)
       and stored.owner == tx.user_id
+      and state.inside(stored).is_acknowledged
       and after.place_of(tx.user_id, tx.now) == state.inside(stored).place()
       and after.records.differs_only_at(before.records, key)
+      and before.records.row(key) is none
       and after.records.row(key) is some(added)
-      and state.inside(added).shown == shown)
+      and added.owner == tx.user_id
+      and state.inside(added).at == tx.now
+      and state.inside(added).shown == shown
+      and state.has_words_of(after, shown, state.inside(stored).place()))
 }
 
 // A caller can send any key, and could then open its record. So `shown` has to be one of `theirs`.
 fn record(edit db: State, tx: Tx, shown: Bookmark, theirs: [Bookmark], current: Bookmark) {
+  proved require db.place_of(tx.user_id, tx.now) == current
+  claim changes_only_own(old db, db, tx, shown)
+
   if not theirs.has(shown) or not flags.has_same_text(db, shown, current) {
     fail calls.invalid(has_changed)
   }

@@ -30,8 +30,15 @@ export mutation send(staff: Staff, edit db: State, edit tx: Tx, seen: Seen<Int>)
     ids.size,
     message: "The number to remind has changed, so none were sent. Try again.",
   )
+  queued = LastReminder { day: today, is_waiting: true }
   for id in ids {
-    db.reminders.put(id, LastReminder { day: today, is_waiting: true })
+    invariant every other: Text {
+      db.reminders.row(other) == (old db).reminders.row(other)
+        or (db.reminders.row(other) == queued
+          and state.may_remind((old db).reminders.row(other), today))
+    }
+
+    db.reminders.put(id, queued)
     Reminders {}.add(edit tx, id, id)
   }
 }
@@ -43,6 +50,10 @@ fn check_set_up() {
 }
 
 fn due(db: State, user: User, accounts: Members, today: Date) -> List<Text> {
+  claim if succeeds {
+    every id in result { state.may_remind(db.reminders.row(id), today) }
+  }
+
   everyone = accounts.list().items
   everyone
     .filter(member => {

@@ -138,6 +138,13 @@ fn has_bookmark_if_due(db: State, id: Text, now: Moment) -> Bool {
 
 // Whether both versions exist, and every passage of `current` is in `earlier`.
 pub fn has_words_of(db: State, earlier: Bookmark, current: Bookmark) -> Bool {
+  claim result
+    == (db.version_in(earlier.edition, earlier.audience) is some(then)
+      and db.version_in(current.edition, current.audience) is some(now)
+      and every later in now {
+        any section in then { section.text == later.text }
+      })
+
   before = db.version_in(earlier.edition, earlier.audience) else return false
   after = db.version_in(current.edition, current.audience) else return false
   after.all(later => before.any(it => it.text == later.text))
