@@ -90,7 +90,7 @@ h1 + .audience { margin-top: .5rem; color: var(--muted-foreground) }
 .person > span:last-child { display: grid }
 .person:hover b { text-decoration: underline }
 .employment-fields { display: grid; grid-template-columns: 1fr 1fr; gap: .75rem }
-.account-buttons { margin-top: 1.25rem; padding-top: 1.25rem; border-top: 1px solid var(--border) }
+.account-buttons, .records-link { margin-top: 1.25rem; padding-top: 1.25rem; border-top: 1px solid var(--border) }
 
 .readiness { --gap: .6rem }
 .readiness h2 { display: flex; align-items: center; gap: .5rem; font-size: 1.15rem }
@@ -163,7 +163,8 @@ h1 + .audience { margin-top: .5rem; color: var(--muted-foreground) }
 
 /* A record of what someone acknowledged. */
 .record { max-width: 44rem }
-.record-facts { display: grid; grid-template-columns: auto 1fr; gap: .25rem 1.5rem; margin: 0 }
+.record > header { display: flex; justify-content: space-between; align-items: end; gap: 1rem }
+.record-facts { display: grid; align-items: baseline; grid-template-columns: auto 1fr; gap: .25rem 1.5rem; margin: 0 }
 .record-facts dt { color: var(--muted-foreground) }
 .record-facts dd { margin: 0; overflow-wrap: anywhere }
 

@@ -46,7 +46,6 @@ pub view PersonDialog(person: Person, lists: Company, on.close) {
 
   <dialog.Dialog aria-label={person.details.name} on.close={on.close()}>
     <h2>{person.email}</h2>
-    <p><a href="/people/{person.id}/records">"Records of what they've acknowledged"</a></p>
     <form
       edits={edit @draft}
       key={person.id}
@@ -61,6 +60,9 @@ pub view PersonDialog(person: Person, lists: Company, on.close) {
         <button class="primary">"Save"</button>
       </footer>
     </form>
+    <p class="records-link">
+      <a href="/people/{person.id}/records">"Records of what they've acknowledged"</a>
+    </p>
     if not person.is_me { <AccountButtons person={person}/> }
   </dialog.Dialog>
 }
