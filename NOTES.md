@@ -1,7 +1,7 @@
 # Notes
 
 ## Open questions
-There are none.
+- Should Mark as read wait until a search hides no topic at all? Its record has the whole handbook, but it's still offered while a search hides only topics that haven't changed, since the ticket asks for more only of the first acknowledgement.
 
 ## Rules that must always hold
 
@@ -68,9 +68,9 @@ There are none.
 - An edition's note is only for writers and owners.
 
 ### Acknowledging and records
-- Until someone has acknowledged, they're told so, and offered "I have read my handbook" in place of Mark as read. It clears any flags. From then on, each Mark as read is an acknowledgement too. A repeat with nothing new to acknowledge records nothing.
+- Until someone has acknowledged, they're told so, and offered "I have read my handbook" in place of Mark as read. It clears any flags. From then on, each Mark as read is an acknowledgement too. A repeat with nothing new to acknowledge records nothing and isn't refused, however old its page is.
 - "I have read my handbook" isn't offered while a search hides any topic, even one that's flagged as gone.
-- It's refused if their text has changed since it was shown. A new heading, a flag's reason and other people's passages don't stop it.
+- It's refused if their text has changed since it was shown. A new heading, a flag's reason and other people's passages don't stop it. Details that are cleared or changed back meanwhile may, until they look again.
 - A record has its time in UTC, the edition's number, their location and contract type as that edition names them, their years of service, and every heading and passage.
 - An open page follows new editions. If they've changed nothing on it but the edition's number, the record names the edition that it was opened at. Otherwise it names the one that's on the screen.
 - A record has its person's name as it was then, and also shows today's if that differs.
