@@ -1,7 +1,7 @@
 # Notes
 
 ## Open questions
-- Should Mark as read wait until a search hides no topic at all? Its record has the whole handbook, but it's still offered while a search hides only topics that haven't changed, since the ticket asks for more only of the first acknowledgement.
+- Should changes to the locations and contract types wait for a full edition? The ticket doesn't say. They do, since the other topics were never checked for a new one. So a new location doesn't hold up an urgent fix, but its people go on waiting, and a topic that no longer covers a removed location can't go out alone.
 
 ## Rules that must always hold
 
@@ -16,9 +16,11 @@
 - Only the person and the owners can list or open someone's records.
 
 ### Publishing
-- The handbook is published only when every combination of location, contract type and years of service gets exactly one passage on every topic. That includes combinations that nobody has today.
+- The handbook is published only when every combination of location, contract type and years of service gets exactly one passage on every topic. That includes combinations that nobody has today. It holds for an edition of one topic too, with the locations and contract types that it keeps from the latest edition.
 - Every group that would get no passage on a topic, or more than one, is reported with an example. Nobody else is.
-- What's published is the draft that the owner was looking at.
+- What's published is the draft that the owner was looking at, or just the one topic of it that they were.
+- Publishing one topic gives employees nothing from the draft of any other topic.
+- Publishing leaves the draft as it was, so no writer's work is lost.
 - A published edition never changes, and every one is kept. Editions are numbered from 1, with none skipped.
 
 ### Reading
@@ -49,7 +51,7 @@
 - A condition names up to 60 years of service. "At least 2, and under 5" ends the day before the fifth anniversary.
 - An anniversary begins at midnight UTC, for every location. Service counts from the start date alone, so the owner adjusts that for a break.
 - Someone who started on February 29 has their anniversary on March 1 in other years. Someone who hasn't started yet reads the handbook for their first year.
-- Someone whose location or contract type was added after the last edition has nothing to read until the next one, even if they had a handbook before they moved. They and the owner are both told.
+- Someone whose location or contract type was added after the last full edition has nothing to read until the next full one, even if they had a handbook before they moved. They and the owner are both told.
 - A draft with no topic, no location or no contract type can't be published, and nor can one that's the same as the latest edition.
 - A passage is plain text of up to 10,000 characters, counted with a blank line between its paragraphs. Each line is a paragraph, or a bullet if it begins with "- ". Extra spaces and blank lines are dropped, and a space of any other kind, such as a no-break one, becomes a plain one. So they never flag a change.
 - The four invisible characters that README.md lists are dropped from passages, titles, the names of locations and contract types, and searches.
@@ -59,13 +61,20 @@
 - A revision that's taken back before someone marks it as read is no longer flagged. A topic that's new or has gone is flagged for everyone.
 - A topic that's deleted and written again is the same topic if it has the title that it was last published with, or else the one that it had when the reader last marked their changes as read. If several were last published with that title, it's the latest of them. Under any other title it's a new topic, even in the same words, so they're told that one has gone and another is new.
 - Mark as read is refused if someone's flags have changed since they were shown, even if only in a reason. An edition that changes only other people's passages doesn't stop it.
-- Changes can't be marked as read while a search hides any of them.
+- Mark as read isn't offered while a search hides any topic, even one that hasn't changed or is flagged as gone.
 - Someone's earlier location, contract and start date are kept, with the day on which each was replaced, until their details are cleared. No screen shows them.
 - Clearing someone's details clears their flags too, and they have to acknowledge afresh. Their records stay. A disabled account keeps its details.
 - The draft and the People and Company screens use a new name for a location or a contract type at once. A new name flags nobody.
 - Two topics, two locations or two contract types can't share a name, whatever its case, its spacing or those four characters.
 - The Publish screen's figures and names leave out disabled accounts, and people who haven't accepted their invitation.
 - An edition's note is only for writers and owners.
+
+### Publishing one topic
+- An owner is offered "Publish just this topic" for each topic of the latest edition whose title or passages differ in the draft. They first see its changes and whose text those would change, and can add a note.
+- It makes the next edition, with that topic's title and passages from the draft, and all else as in the latest. Flags, mail and records follow as for any edition.
+- Topics that are new, deleted, or deleted and written again wait for a full edition. So do their order, and any change to the locations and contract types, even a new name. A passage for a new one goes out with its topic, but nobody there gets it until then.
+- It's refused if the topic has a gap or a contradiction for the latest edition's locations and contract types, or would share its title with another topic of that edition.
+- It's refused if the topic has been edited since the owner was shown it, even if it was changed back, or if another edition has come out. Nothing else in the draft stops it, and nor does moving the topic.
 
 ### Acknowledging and records
 - Until someone has acknowledged, they're told so, and offered "I have read my handbook" in place of Mark as read. It clears any flags. From then on, each Mark as read is an acknowledgement too. A repeat with nothing new to acknowledge records nothing and isn't refused, however old its page is.
