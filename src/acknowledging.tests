@@ -104,6 +104,23 @@ test "it isn't offered while a search hides a topic, even one that has gone" wit
   })
 }
 
+test "Mark as read waits while a search hides a topic that hasn't changed" with test_tabs {
+  play(() => {
+    Cast { owner, ann, .. } = two_readers()
+    acknowledge_now(ann)
+    publish_days(owner, 26)
+    (tab, clear) = (ann.open_tab("/?search=days"), "Clear the search to mark this as read")
+    expect tab.texts(css(".pages h2")) == ["Leave"] and not tab.is_visible("Mark as read")
+    tab.click(clear)
+    expect tab.is_visible("Mark as read")
+
+    tab.type("Search", "you")
+    expect tab.texts(css(".pages h2")) == ["Leave", "Expenses"] and not tab.is_visible(clear)
+    tab.click("Mark as read")
+    expect flags_of(ann) == [] and record_count() == 2
+  })
+}
+
 test "it's refused if their text has changed in any way since it was shown" {
   play(() => {
     Cast { owner, ann, ann_id, .. } = two_readers()

@@ -537,7 +537,8 @@ test "a change that a search hides can't be marked as read" with test_tabs {
   })
 }
 
-test "Mark as read is offered just when every change is on the screen" with test_tabs {
+test "Mark as read is offered just when every change and every topic is on the screen"
+    with test_tabs {
   play(() => {
     owner = owner_of_first_edition()
     (ann, _) = hired("ann", "Berlin", "Full-time", "2020-01-01")
@@ -551,8 +552,10 @@ test "Mark as read is offered just when every change is on the screen" with test
 
     publish_draft(owner)
     (tab, count) = (ann.open_tab("/"), flagged(ann).size)
+    headings = tab.texts(css(".pages h2"))
     for search in [
       "",
+      "e",
       " ",
       "\u{200b}",
       "manager",
@@ -564,7 +567,9 @@ test "Mark as read is offered just when every change is on the screen" with test
     ] {
       tab.type("Search", search)
       expect tab.is_visible("Mark as read")
-        == (count > 0 and tab.count(css(".pages .badge")) == count)
+        == (count > 0
+          and tab.count(css(".pages .badge")) == count
+          and tab.texts(css(".pages h2")) == headings)
     }
   })
 }

@@ -55,6 +55,7 @@ view Book(version: OwnVersion, edit search: Text) {
       shown={@shown_key}
       has_acknowledged={version.text_stamp is none}
       hides_changes={@hides_changes}
+      hides_topics={@hides_topics}
       shows_changes={edit @shows_changes}
     />
   }
@@ -117,13 +118,14 @@ view Acknowledgement(stamp: VersionKey, shown: VersionKey, hides_topics: Bool) {
   </footer>
 }
 
-// While a search hides any of the changes, they can't be marked as read.
+// Marking as read records the whole handbook, so it waits until a search hides no topic.
 view Notice(
   unread: [Flag],
   stamp: Stamp,
   shown: VersionKey,
   has_acknowledged: Bool,
   hides_changes: Bool,
+  hides_topics: Bool,
   edit shows_changes: Bool,
 ) {
   live decision = calls.deciding_on(stamp)
@@ -136,12 +138,16 @@ view Notice(
       if has_acknowledged {
         <p class="muted">"Marking as read acknowledges your handbook, and keeps a record of it."</p>
       }
-      if hides_changes { <a href="/">"Clear the search to see every change"</a> }
+      if hides_changes {
+        <a href="/">"Clear the search to see every change"</a>
+      } else if has_acknowledged and hides_topics {
+        <a href="/">"Clear the search to mark this as read"</a>
+      }
     </div>
     <label>
       <input type="checkbox" role="switch" checked={edit @shows_changes}/> "Show changes"
     </label>
-    if has_acknowledged and not hides_changes {
+    if has_acknowledged and not hides_topics {
       <button class="primary" on.click={await Server.reading.mark_read(@decision.seen, shown)}>
         "Mark as read"
       </button>
