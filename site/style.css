@@ -161,6 +161,14 @@ h1 + .audience { margin-top: .5rem; color: var(--muted-foreground) }
   .count { position: absolute; top: .25rem; inset-inline-start: calc(50% + .5rem) }
 }
 
+/* An owner's eight links don't fit across a phone, so they take two rows. */
+@media screen and (max-width: 34rem) {
+  :root { --long-menu-height: calc(6.5rem + env(safe-area-inset-bottom)) }
+  .long-menu { display: grid; grid-template-columns: repeat(4, 1fr); height: var(--long-menu-height) }
+  .shell:has(.long-menu) { padding-bottom: var(--long-menu-height) }
+  :root:has(.long-menu) .toasts { --toasts-inset: auto 1rem calc(var(--long-menu-height) + .5rem) auto }
+}
+
 /* A record of what someone acknowledged. */
 .record { max-width: 44rem }
 .record > header { display: flex; justify-content: space-between; align-items: end; gap: 1rem }

@@ -51,7 +51,7 @@ pub view Shell(children: view()) in Layout {
   <div class="shell side">
     <header>
       <a class="brand" href="/"><Icon name={icons.book_open_text}/>"The Handbook"</a>
-      <nav aria-label="Main">
+      <nav aria-label="Main" class.long-menu={@me.may.has(:manage)}>
         <NavLink section="" href="/">
           <Icon name={icons.book_open}/>
           "Handbook"
