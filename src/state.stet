@@ -65,7 +65,7 @@ pub type State {
   // The key is a user id and a number, which counts that person's records from 1.
   pub records: store.Table<(Text, Int), Private<Record>> = store.Table(),
 
-  // This goes up with each change to what would be published.
+  // This goes up with each change to what a full edition would have.
   pub readonly draft_revision: Int = 0,
 }
 
@@ -117,10 +117,7 @@ pub State is saved_state.Stored {
   staff_role = Role.owner.rank()  // The lowest rank for an export that takes `Staff`.
 
   fn add_to_change(before: State, edit after: State, edit _tx: saved_state.Tx) {
-    is_same = after.draft.all_changes(before.draft, (_, _, _) => false)
-      and after.locations.all_changes(before.locations, (_, _, _) => false)
-      and after.contracts.all_changes(before.contracts, (_, _, _) => false)
-    if not is_same { after.draft_revision += 1 }
+    if not has_same_draft(before, after) { after.draft_revision += 1 }
   }
 
   // This runs after every change, whichever mutation, job or sign-up made it. If a rule is broken,
@@ -256,7 +253,8 @@ pub State is saved_state.Stored {
     covers_everyone = editions.all_new_values(
       before.editions,
       edition => edition.handbook,
-      book => book.company == after.company() and coverage.is_publishable(book),
+      book => coverage.is_publishable(book)
+        and (book.company == after.company() or revises_one_topic(before, book)),
     )
     kept_coverage =
       tx.keeps_rule("an edition gives everyone exactly one passage on each topic", covers_everyone)
@@ -265,14 +263,18 @@ pub State is saved_state.Stored {
     // It's the draft from before this change, so nothing can be slipped in as it's published.
     is_the_draft = editions.all_new_values(
       before.editions,
-      edition => edition.handbook.topics,
-      topics => {
-        topics == in_order(before.draft.all().values().map(stored => copy opened(stored)))
-          .map(it => it.topic)
-      },
+      edition => edition.handbook,
+      book => book.topics == drafted_topics(before) or revises_one_topic(before, book),
     )
-    kept_topics = tx.keeps_rule("an edition has just the draft's topics, in order", is_the_draft)
+    kept_topics = tx.keeps_rule(
+      "an edition has just the draft's topics in order, or is the last with one of them revised",
+      is_the_draft,
+    )
     proved require kept_topics
+
+    leaves_draft = editions.size() == before.editions.size() or has_same_draft(before, after)
+    kept_work = tx.keeps_rule("publishing leaves the draft as it was", leaves_draft)
+    proved require kept_work
   }
 
   // These run after every change too, and on the saved rows when a new release starts.

@@ -1,7 +1,7 @@
 // These tests break each rule in `State.rules` on purpose. The mutations never do, so nothing else
 // would notice if a rule were weakened or removed.
 import time
-import ../share/handbook { Conditions, only, topic_with }
+import ../share/handbook { Conditions, Passage, PassageText, Title, only, topic_with }
 
 // Ann has served for two years by then.
 const now = Moment.epoch() + 24h * 800
@@ -147,8 +147,11 @@ test "an edition gives everyone exactly one passage on each topic" {
   }
 }
 
-test "an edition has just the draft's topics, in order" {
-  rule = "an edition has just the draft's topics, in order"
+const topics_rule =
+  "an edition has just the draft's topics in order, or is the last with one of them revised"
+
+test "a full edition has just the draft's topics, in order" {
+  rule = topics_rule
   leave = topic_with([Conditions {}])
   hours = Topic { ..leave, id: "hours", title: "Hours" }
   var reworded = copy hours
@@ -163,6 +166,63 @@ test "an edition has just the draft's topics, in order" {
     db.draft.remove("8")
     db.editions.put(2, edition_with([leave]))
   }) == rule
+}
+
+fn saying(id: Title, text: PassageText) -> Topic {
+  Topic { id, title: id, passages: [Passage { id, conditions: Conditions {}, text }] }
+}
+
+// Edition 2 has Leave and Hours. The draft has revised and reordered those, and has Pets and Pune.
+fn half_written() -> State {
+  var db = drafted([saying("hours", "New"), saying("leave", "New"), saying("pets", "New")])
+  db.editions.put(2, edition_with([saying("leave", "Old"), saying("hours", "Old")]))
+  db.locations.put("pune", "Pune")
+  db
+}
+
+fn rule_broken_by_revising(before: State, lists: Company, topics: [Topic]) -> Text? {
+  edition = Edition { ..edition_with(topics), handbook: Handbook { company: lists, topics } }
+  rule_broken_in(before, :owner, "someone", db => db.editions.put(3, edition))
+}
+
+test "an edition of one topic has that as the draft does, and all else as the last edition did" {
+  (old_leave, new_leave) = (saying("leave", "Old"), saying("leave", "New"))
+  (old_hours, new_hours) = (saying("hours", "Old"), saying("hours", "New"))
+  (before, old_lists) = (half_written(), sample_state().company())
+  expect rule_broken_by_revising(before, old_lists, [new_leave, old_hours]) is none
+  expect rule_broken_by_revising(before, old_lists, [old_leave, new_hours]) is none
+  expect rule_broken_by_revising(before, before.company(), [new_leave, old_hours]) == topics_rule
+
+  unsound: List<List<Topic>> = [
+    [old_leave, old_hours],
+    [new_leave, new_hours],
+    [old_hours, new_leave],
+    [new_leave],
+    [new_leave, old_hours, saying("pets", "New")],
+    [saying("pets", "New"), old_hours],
+    [saying("leave", "Never drafted"), old_hours],
+  ]
+  for topics in unsound {
+    expect rule_broken_by_revising(before, old_lists, topics) is not none
+  }
+}
+
+test "an edition of one topic gives everyone exactly one passage too" {
+  leave = topic_with([Conditions { min_years: 1 }, Conditions { under_years: each(0, 2) }])
+  expect rule_broken_by_adding(edition_with([leave]), [leave, saying("pets", "New")])
+    == "an edition gives everyone exactly one passage on each topic"
+}
+
+test "publishing leaves the draft as it was" {
+  edition = edition_with([saying("leave", "New"), saying("hours", "Old")])
+  expect rule_broken_in(half_written(), :owner, "someone", db => {
+    db.editions.put(3, edition)
+    match each(0..3) {
+      0 => db.draft.remove("7")
+      1 => db.locations.remove("pune")
+      else => db.contracts.put("part", "Part-time")
+    }
+  }) == "publishing leaves the draft as it was"
 }
 
 test "editions are numbered from 1, with none skipped" {

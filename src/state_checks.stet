@@ -39,6 +39,29 @@ pub fn in_order(saved: [DraftTopic]) -> List<DraftTopic> {
   saved.sorted_by(it => it.position)
 }
 
+fn drafted_topics(db: State) -> List<Topic> {
+  in_order(db.draft.all().values().map(stored => copy opened(stored))).map(it => it.topic)
+}
+
+fn has_same_draft(before: State, after: State) -> Bool {
+  after.draft.all_changes(before.draft, (_, _, _) => false)
+    and after.locations.all_changes(before.locations, (_, _, _) => false)
+    and after.contracts.all_changes(before.contracts, (_, _, _) => false)
+}
+
+// Whether it differs from the latest edition in just one topic, which it has as the draft does.
+fn revises_one_topic(db: State, book: Handbook) -> Bool {
+  latest = db.editions.get(db.latest_edition())?.handbook else return false
+  book != latest
+    and book.company == latest.company
+    and book.topics.size == latest.topics.size
+    and drafted_topics(db).any(revised => {
+      every i, earlier in latest.topics {
+        if earlier.id == revised.id { book.topics[i] == revised } else { book.topics[i] == earlier }
+      }
+    })
+}
+
 // `latest_edition` relies on this.
 spec fn are_numbered(editions: Editions) -> Bool {
   every number: Int {
