@@ -104,3 +104,17 @@ pub fn Handbook.lacks_basics(self) -> Bool { @topics.is_empty() or @company.has_
 
 // Whether nobody has begun on it.
 pub fn Handbook.is_blank(self) -> Bool { @topics.is_empty() and @company == Company {} }
+
+pub fn Handbook.topic(self, id: Str) -> read Topic? {
+  from self
+
+  @topics.first_where(it => it.id == id)
+}
+
+// Puts this topic in place of the one that has its id.
+pub fn Handbook.with_topic(self, topic: Topic) -> Handbook {
+  Handbook {
+    company: @company,
+    topics: @topics.map(it => if it.id == topic.id { copy topic } else { copy it }),
+  }
+}

@@ -51,8 +51,19 @@ export mutation publish(
   seen.check_unchanged(db.draft_revision, message: changed_meanwhile)
   draft = access.draft(db, user)
   if refusal(draft, access.latest_handbook(db, user)) is some(reason) { fail calls.invalid(reason) }
+  add_edition(edit db, user, edit tx, draft, note)
+}
+
+// Returns its number.
+pub fn add_edition(
+  edit db: State,
+  user: User,
+  edit tx: Tx,
+  book: Handbook,
+  note: EditionNote,
+) -> Int {
   number = db.latest_edition() + 1
-  edition = Edition { handbook: draft, note, publisher_id: tx.user_id, published_at: tx.now }
+  edition = Edition { handbook: book, note, publisher_id: tx.user_id, published_at: tx.now }
   db.editions.insert(number, edition)
   flags.start_bookmarks(edit db, user, tx)
   handbook_mail.announce_edition(db, user, edit tx)
@@ -68,7 +79,7 @@ fn refusal(draft: Handbook, published: Handbook?) -> Text? {
   if published == draft { "Nothing has changed since the last edition." } else { none }
 }
 
-fn first_fault(draft: Handbook) -> Text {
+pub fn first_fault(draft: Handbook) -> Text {
   if draft.company.has_nobody() {
     return "It needs at least one location and one contract type."
   }

@@ -72,7 +72,7 @@ pub fn should_hear_of_edition(db: State, user: User, member: Member, today: Date
   flags.is_news(db, last_read, current) and standing(db, user, member, today).needs_attention()
 }
 
-// What publishing the draft today would do. It leaves out invitees and disabled accounts.
+// What publishing a handbook today would do. It leaves out invitees and disabled accounts.
 pub data Impact {
   readers: Int = 0,
   waiting: Int = 0,  // those who have no version now
@@ -82,9 +82,12 @@ pub data Impact {
 
 export query impact(staff: Staff, now: Now) -> Impact {
   (db, user) = (database.state(), User.of_staff(staff))
-  draft = access.draft(db, user)
+  impact_of(db, user, access.draft(db, user), time.date(now))
+}
+
+pub fn impact_of(db: State, user: User, draft: Handbook, today: Date) -> Impact {
   var found = Impact {}
-  for audience, names in names_by_audience(db, user, time.date(now)) {
+  for audience, names in names_by_audience(db, user, today) {
     found.readers += names.size
     theirs = changes_for(db, draft, audience) else {
       found.waiting += names.size

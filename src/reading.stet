@@ -35,7 +35,7 @@ pub data OwnVersion {
 pub table Obstacle | message: Str {
   unpublished      | "The handbook hasn't been published yet."
   no_details       | "Your location, contract and start date haven't been recorded yet, so there's no version for you."
-  not_covered      | "Your location or contract type is newer than the latest edition. You'll get your handbook with the next one."
+  not_covered      | "Your location or contract type is newer than the latest edition. You'll get your handbook with the next full edition."
 }
 
 pub type OwnHandbook = ready(OwnVersion) | waiting(Obstacle)

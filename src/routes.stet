@@ -7,6 +7,7 @@ import ./anniversaries
 import ./categories
 import ./employees
 import ./handbook_mail
+import ./one_topic
 import ./passages
 import ./people
 import ./publishing
@@ -32,6 +33,7 @@ pub fn add(edit router: backend.Router) {
   anniversaries.add_routes(edit router)
   categories.add_routes(edit router)
   employees.add_routes(edit router)
+  one_topic.add_routes(edit router)
   passages.add_routes(edit router)
   people.add_routes(edit router)
   publishing.add_routes(edit router)

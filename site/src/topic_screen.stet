@@ -98,7 +98,7 @@ view TopicMenu(topic: Topic, fingerprint: Text) {
   action remove() {
     skip if running
 
-    detail = "Its passages go with it. Employees keep it until the next edition is published."
+    detail = "Its passages go with it. Employees keep it until the next full edition is published."
     if await dialog.confirm(
       "Delete {topic.title}?",
       detail: detail,

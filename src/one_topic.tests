@@ -1,0 +1,243 @@
+import tasks
+import server/scenarios { TestClient }
+import ../share/handbook { Conditions, only }
+import ./account { signed_in }
+import ./acknowledging { retitle }
+import ./categories { rename_category }
+import ./employees { hired }
+import ./flags { mark_all_read, write_again }
+import ./handbook_mail { mailed_by }
+import ./main { play }
+import ./passages { rewriting, write }
+import ./people { invited }
+import ./publishing { publish_draft, revise }
+import ./reading { acknowledge_now, flags_of, version_of }
+import ./records { records_of }
+import ./sample { topic_called }
+import ./topics { delete_topic }
+
+with scenarios
+
+// The call that confirming would make, on the owner's page as it is now.
+pub fn publishing_just(owner: TestClient, title: Str) -> calls.ExportCall<Int> {
+  id = topic_called(owner, title).id
+  Server.one_topic.publish(id, Seen.of(owner.send(Server.one_topic.review(id)).stamp), "")
+}
+
+pub fn publish_just(owner: TestClient, title: Str) { _ = owner.send(publishing_just(owner, title)) }
+
+// Returns the owner, Ann in London and Bo in Berlin, who have both acknowledged edition 1.
+fn company_of_two() -> (TestClient, TestClient, TestClient) {
+  owner = signed_in("owner")
+  owner.send(Server.categories.add(:contract, "Full-time"))
+  leave = owner.send(Server.topics.add("Leave"))
+  for i, (name, days) in [("London", 25), ("Berlin", 30)] {
+    owner.send(Server.categories.add(:location, name))
+    locations = only([owner.send(Server.categories.list()).locations[i].id])
+    write(owner, leave, "You have {days} days.", conditions: Conditions { locations })
+  }
+
+  write(owner, owner.send(Server.topics.add("Expenses")), "Keep your receipts.")
+  publish_draft(owner)
+  (ann, _) = hired("ann", "London", "Full-time", "2020-01-01")
+  (bo, _) = hired("bo", "Berlin", "Full-time", "2020-01-01")
+  acknowledge_now(ann)
+  acknowledge_now(bo)
+  (owner, ann, bo)
+}
+
+fn give_london(writer: TestClient, days: Int) {
+  revise(writer, "Leave", 0, "You have {days} days.")
+}
+
+const new_expenses = "Send in your receipts within a month."
+
+// The edition's number, and then each heading and passage.
+fn read_by(employee: TestClient) -> Text {
+  version = version_of(employee)
+  "{version.edition}. {version.sections.map(it => "{it.title}: {it.text}").join(" ")}"
+}
+
+const first_edition = "1. Leave: You have 25 days. Expenses: Keep your receipts."
+const with_26_days = "2. Leave: You have 26 days. Expenses: Keep your receipts."
+
+test "one topic goes out with its flags, mail and records, and the rest follow later" {
+  play(() => {
+    (owner, ann, bo) = company_of_two()
+    give_london(owner, 26)
+    revise(owner, "Expenses", 0, new_expenses)
+    pets = owner.send(Server.topics.add("Pets"))
+    draft = owner.send(Server.topics.draft())
+    expect mailed_by(() => publish_just(owner, "Leave")) == ["ann"]
+    expect read_by(ann) == with_26_days
+    expect flags_of(ann) == ["You have 25 days. > You have 26 days. (revision)"]
+    expect flags_of(bo) == []
+    expect owner.send(Server.people.list()).map(it => it.standing)[1..] == [:unread(1), :unread(0)]
+
+    mark_all_read(ann)
+    expect records_of(ann)[0]
+      == "2, London, Full-time, 7. Leave: You have 26 days. Expenses: Keep your receipts."
+    expect owner.send(Server.topics.draft()) == draft
+    write(owner, pets, "Dogs are welcome.")
+    publish_draft(owner)
+    for reader in [ann, bo] {
+      expect version_of(reader).edition == 3
+      expect version_of(reader).flags.map(it => it.change.title) == ["Expenses", "Pets"]
+    }
+  })
+}
+
+test "a topic that's unchanged, new, deleted or written again can't go out alone" {
+  play(() => {
+    (owner, ann, _) = company_of_two()
+    expect publish_just(owner, "Leave") fails e
+      and e.message == "Nothing in Leave has changed since the last edition."
+    give_london(owner, 26)
+    (call, stamp) = (
+      publishing_just(owner, "Leave"),
+      owner.send(Server.one_topic.review(topic_called(owner, "Leave").id)).stamp,
+    )
+    write_again(owner, "Leave")
+    expect owner.send(call) fails e and e.message == "That topic has been deleted."
+    write(owner, owner.send(Server.topics.add("Pets")), "Dogs are welcome.")
+    for title in ["Leave", "Pets"] {
+      id = topic_called(owner, title).id
+      expect owner.send(Server.one_topic.publish(id, Seen.of(stamp), "")) fails e
+        and e.message == is_new
+    }
+
+    expect read_by(ann) == first_edition
+  })
+}
+
+test "a title that another topic of the edition has is refused, and a full edition goes through" {
+  play(() => {
+    (owner, ann, _) = company_of_two()
+    delete_topic(owner, "Expenses")
+    retitle(owner, "Leave", "expenses")
+    expect publish_just(owner, "expenses") fails e
+      and e.message
+        == "The latest edition has another topic called Expenses, so the title expenses has to wait."
+    expect read_by(ann) == first_edition
+    publish_draft(owner)
+    expect read_by(ann) == "2. expenses: You have 25 days."
+  })
+}
+
+test "a gap or a contradiction in the topic itself is refused, even where nobody is today" {
+  play(() => {
+    (owner, ann, _) = company_of_two()
+    leave = topic_called(owner, "Leave")
+    if each(true, false) {
+      write(owner, leave.id, "You have 40 days.", conditions: Conditions { min_years: 40 })
+    } else {
+      owner.send(Server.passages.remove(leave.id, Seen.of(leave.passages[1])))
+    }
+
+    expect publish_just(owner, "Leave") fails e
+      and e.message.starts_with("Leave doesn't give everyone exactly one passage. For example,")
+    expect read_by(ann) == first_edition
+  })
+}
+
+test "nothing else in the draft stops it while the owner is deciding" {
+  play(() => {
+    (owner, ann, _) = company_of_two()
+    give_london(owner, 26)
+    (call, wen) = (publishing_just(owner, "Leave"), invited("wen", :writer).0)
+    revise(wen, "Expenses", 0, new_expenses)
+    _ = wen.send(Server.topics.add("Pets"))
+    wen.send(Server.topics.move(topic_called(wen, "Leave").id, none))
+    owner.send(Server.categories.add(:location, "Oslo"))
+    expect owner.send(call) == 2 and read_by(ann) == with_26_days
+  })
+}
+
+test "it's refused after an edit to the topic, or another edition" {
+  play(() => {
+    (owner, ann, _) = company_of_two()
+    give_london(owner, 26)
+    (call, olu) = (publishing_just(owner, "Leave"), invited("olu", :owner).0)
+    match each(0..5) {
+      0 => give_london(olu, 27)
+      1 => for days in [27, 26] { give_london(olu, days) }
+      2 => retitle(olu, "Leave", "Holiday")
+      3 => publish_draft(olu)
+      else => {
+        revise(olu, "Expenses", 0, new_expenses)
+        publish_just(olu, "Expenses")
+      }
+    }
+
+    before = read_by(ann)
+    expect owner.send(call) fails e and e.message == changed_meanwhile
+    expect read_by(ann) == before
+  })
+}
+
+test "a writer's or an employee's request is refused" {
+  play(() => {
+    (owner, ann, _) = company_of_two()
+    give_london(owner, 26)
+    for other in [copy ann, invited("wen", :writer).0] {
+      expect other.send(publishing_just(owner, "Leave")) fails e and e.kind is :forbidden
+      expect other.send(Server.one_topic.review(topic_called(owner, "Leave").id)) fails e
+        and e.kind is :forbidden
+    }
+
+    expect read_by(ann) == first_edition
+  })
+}
+
+test "changes to the locations and contract types wait for a full edition" {
+  play(() => {
+    (owner, ann, _) = company_of_two()
+    owner.send(Server.categories.add(:location, "Oslo"))
+    (cy, _) = hired("cy", "Oslo", "Full-time", "2020-01-01")
+    rename_category(owner, :location, 0, "London (closing)")
+    give_london(owner, 26)
+    oslo = Conditions { locations: only([owner.send(Server.categories.list()).locations[2].id]) }
+    if each(false, true) {
+      write(owner, topic_called(owner, "Leave").id, "You have 27 days.", conditions: oslo)
+    }
+
+    expect mailed_by(() => publish_just(owner, "Leave")) == ["ann"]
+    expect read_by(ann) == with_26_days and version_of(ann).profile.location == "London"
+    expect cy.send(Server.reading.mine()) == :waiting(:not_covered)
+  })
+}
+
+test "two owners and a writer who act at once make one edition, of a topic as it was shown" {
+  play(() => {
+    (owner, ann, _) = company_of_two()
+    give_london(owner, 26)
+    revise(owner, "Expenses", 0, new_expenses)
+    (olu, wen) = (invited("olu", :owner).0, invited("wen", :writer).0)
+    (first, second) = (publishing_just(owner, "Leave"), publishing_just(olu, "Expenses"))
+    leave = topic_called(wen, "Leave")
+    editing = rewriting(leave.id, leave.passages[0], "You have 27 days.")
+    simulate(only: [], () => {
+      statuses = tasks.map_index(3, i => match i {
+        0 => owner.post_call(first).status()
+        1 => olu.post_call(second).status()
+        else => wen.post_call(editing).status()
+      })
+
+      expect (statuses[0] == 200) != (statuses[1] == 200) and statuses[2] == 200
+      with_expenses = "2. Leave: You have 25 days. Expenses: {new_expenses}"
+      expect read_by(ann) == if statuses[0] == 200 { with_26_days } else { with_expenses }
+      expect topic_called(wen, "Leave").passages[0].text == "You have 27 days."
+    })
+  })
+}
+
+test "a topic is published once, even if the server crashes or its disk fails" {
+  play(() => {
+    (owner, ann, _) = company_of_two()
+    give_london(owner, 26)
+    (same_call, call) =
+      (owner.with_header("idempotency-key", "k1"), publishing_just(owner, "Leave"))
+    _ = simulate(() => same_call.post_call(call))
+    expect same_call.send(call) == 2 and read_by(ann) == with_26_days
+  })
+}
