@@ -28,6 +28,11 @@ pub fn Company.has(self, location: Str, contract: Str) -> Bool {
   @locations.any(it => it.id == location) and @contracts.any(it => it.id == contract)
 }
 
+// For looking up names. Each comes from these lists if it can, and otherwise from `other`.
+pub fn Company.followed_by(self, other: Company) -> Company {
+  Company { locations: @locations + other.locations, contracts: @contracts + other.contracts }
+}
+
 pub fn name_in(categories: [Category], id: Str) -> Text {
   categories.first_where(it => it.id == id)?.name else "(removed)"
 }

@@ -95,6 +95,8 @@ h1 + .audience { margin-top: .5rem; color: var(--muted-foreground) }
 .readiness { --gap: .6rem }
 .readiness h2 { display: flex; align-items: center; gap: .5rem; font-size: 1.15rem }
 .readiness form { max-width: 36rem; margin-top: .5rem }
+.draft-change > .button { margin-top: 1rem }
+.draft-change > h2 { margin-bottom: .75rem; font-size: 1.15rem }
 .text-diff { font: 1.0625rem/1.6 var(--font-book) }
 
 /* Someone's own handbook, with its contents beside it. */

@@ -1,5 +1,6 @@
 import tasks
-import server/scenarios { TestClient }
+import test_tabs { BrowserTab, css, in_row }
+import server/scenarios { TestClient, wait }
 import ../share/handbook { Conditions, only }
 import ./account { signed_in }
 import ./acknowledging { retitle }
@@ -12,6 +13,7 @@ import ./passages { rewriting, write }
 import ./people { invited }
 import ./publishing { publish_draft, revise }
 import ./reading { acknowledge_now, flags_of, version_of }
+import ./readership { statuses }
 import ./records { records_of }
 import ./sample { topic_called }
 import ./topics { delete_topic }
@@ -217,15 +219,15 @@ test "two owners and a writer who act at once make one edition, of a topic as it
     leave = topic_called(wen, "Leave")
     editing = rewriting(leave.id, leave.passages[0], "You have 27 days.")
     simulate(only: [], () => {
-      statuses = tasks.map_index(3, i => match i {
+      codes = tasks.map_index(3, i => match i {
         0 => owner.post_call(first).status()
         1 => olu.post_call(second).status()
         else => wen.post_call(editing).status()
       })
 
-      expect (statuses[0] == 200) != (statuses[1] == 200) and statuses[2] == 200
+      expect (codes[0] == 200) != (codes[1] == 200) and codes[2] == 200
       with_expenses = "2. Leave: You have 25 days. Expenses: {new_expenses}"
-      expect read_by(ann) == if statuses[0] == 200 { with_26_days } else { with_expenses }
+      expect read_by(ann) == if codes[0] == 200 { with_26_days } else { with_expenses }
       expect topic_called(wen, "Leave").passages[0].text == "You have 27 days."
     })
   })
@@ -239,5 +241,164 @@ test "a topic is published once, even if the server crashes or its disk fails" {
       (owner.with_header("idempotency-key", "k1"), publishing_just(owner, "Leave"))
     _ = simulate(() => same_call.post_call(call))
     expect same_call.send(call) == 2 and read_by(ann) == with_26_days
+  })
+}
+
+// ## Through the page
+
+const confirm = "Confirm and publish"
+
+fn listed(tab: BrowserTab) -> List<Text> { tab.texts(css(".draft-change > h3")) }
+fn offered(tab: BrowserTab) -> List<Text> { tab.texts(css(".draft-change:has(a) > h3")) }
+fn choose(tab: BrowserTab, title: Str) { tab.click(in_row(title, "Publish just this topic")) }
+
+test "the owner sees one topic's changes and whom they touch, and the rest stay listed"
+    with test_tabs {
+  play(() => {
+    (owner, ann, _) = company_of_two()
+    give_london(owner, 26)
+    revise(owner, "Expenses", 0, new_expenses)
+    _ = owner.send(Server.topics.add("Pets"))
+    tab = owner.open_tab("/publish")
+    expect tab.is_visible("Edition 2 isn't ready") and offered(tab) == ["Leave", "Expenses"]
+
+    choose(tab, "Leave")
+    expect tab.texts(css("del")) == ["25"] and tab.texts(css("ins")) == ["26"]
+    expect tab.texts(css(".impact p, .impact li"))
+      == ["The text changes for 1 of 2 people with a handbook.", "Leave: ann"]
+    tab.click(confirm)
+    expect tab.address() == "/publish" and tab.is_visible("Changes since edition 2")
+    expect listed(tab) == ["Outline", "Expenses"] and tab.has_text(css("ins"), "Pets")
+    expect read_by(ann) == with_26_days
+    expect statuses(owner) == ["Unread changes", "Mar 1, 2027", "Up to date", "Mar 1, 2027"]
+  })
+}
+
+test "a new title goes out alone, and its new place waits" with test_tabs {
+  play(() => {
+    (owner, ann, bo) = company_of_two()
+    retitle(owner, "Leave", "Holiday")
+    owner.send(Server.topics.move(topic_called(owner, "Holiday").id, none))
+    tab = owner.open_tab("/publish")
+    expect offered(tab) == ["Holiday"]
+
+    choose(tab, "Holiday")
+    expect tab.texts(css("del")) == ["Leave"] and tab.texts(css("ins")) == ["Holiday"]
+    expect tab.is_visible("The text changes for 0 of 2 people with a handbook.")
+    expect mailed_by(() => tab.click(confirm)) == []
+    expect read_by(ann) == "2. Holiday: You have 25 days. Expenses: Keep your receipts."
+    expect flags_of(ann) == [] and flags_of(bo) == []
+    expect listed(tab) == ["Outline"] and offered(tab) == []
+  })
+}
+
+test "a topic that's new, deleted or written again isn't offered" with test_tabs {
+  play(() => {
+    owner = company_of_two().0
+    give_london(owner, 26)
+    write_again(owner, "Leave")
+    delete_topic(owner, "Expenses")
+    write(owner, owner.send(Server.topics.add("Pets")), "Dogs are welcome.")
+    tab = owner.open_tab("/publish")
+    expect listed(tab) == ["Outline", "Leave", "Pets", "Leave", "Expenses"] and offered(tab) == []
+  })
+}
+
+test "the owner is told why a topic can't go out alone" with test_tabs {
+  play(() => {
+    owner = company_of_two().0
+    delete_topic(owner, "Expenses")
+    retitle(owner, "Leave", "expenses")
+    tab = owner.open_tab("/publish")
+    choose(tab, "expenses")
+    expect tab.has_text(css(".readiness"), "another topic called Expenses")
+    expect not tab.is_visible(confirm)
+  })
+}
+
+test "confirming is stopped once if the topic or the edition changes under the owner's eyes"
+    with test_tabs {
+  play(() => {
+    (owner, ann, _) = company_of_two()
+    give_london(owner, 26)
+    (tab, olu) = (owner.open_tab("/publish"), invited("olu", :owner).0)
+    choose(tab, "Leave")
+    meanwhile = each("other topic", "this topic", "edition")
+    revise(olu, "Expenses", 0, new_expenses)
+    if meanwhile == "this topic" { give_london(olu, 27) }
+    if meanwhile == "edition" { publish_just(olu, "Expenses") }
+    wait(each(0s, 1m))
+
+    if meanwhile != "other topic" {
+      before = read_by(ann)
+      tab.click(confirm)
+      expect read_by(ann) == before and tab.has_text(css("form"), "since")
+    }
+
+    tab.click(confirm)
+    expect read_by(ann) == match meanwhile {
+      "other topic" => with_26_days
+      "this topic" => "2. Leave: You have 27 days. Expenses: Keep your receipts."
+      else => "3. Leave: You have 26 days. Expenses: {new_expenses}"
+    }
+  })
+}
+
+test "a full edition is still stopped by a change to the draft, after one topic has gone out"
+    with test_tabs {
+  play(() => {
+    (owner, ann, _) = company_of_two()
+    give_london(owner, 26)
+    (tab, olu) = (owner.open_tab("/publish"), invited("olu", :owner).0)
+    revise(olu, "Expenses", 0, new_expenses)
+    wait(each(0s, 1m))
+    publish_just(olu, "Leave")
+    wait(1m)
+    tab.click("Publish edition 3")
+    expect read_by(ann) == with_26_days
+    tab.click("Publish edition 3")
+    expect version_of(ann).edition == 3
+  })
+}
+
+test "only an owner is offered it, and their note is listed with the edition" with test_tabs {
+  play(() => {
+    owner = company_of_two().0
+    give_london(owner, 26)
+    writers_tab = invited("wen", :writer).0.open_tab("/publish")
+    expect listed(writers_tab) == ["Leave"] and offered(writers_tab) == []
+
+    tab = owner.open_tab("/publish")
+    choose(tab, "Leave")
+    tab.type(css("input[name=note]"), "Urgent fix")
+    tab.click(confirm)
+    expect tab.is_visible("Edition 2 is up to date")
+    expect tab.has_text(css(".editions li"), "Edition 2: Urgent fix")
+    tab.visit("/publish/{topic_called(owner, "Leave").id}")
+    expect tab.is_visible("This topic is up to date") and not tab.is_visible(confirm)
+  })
+}
+
+test "the owner is told that a new location waits, and its passage keeps its name" with test_tabs {
+  play(() => {
+    owner = company_of_two().0
+    owner.send(Server.categories.add(:location, "Oslo"))
+    _ = hired("cy", "Oslo", "Full-time", "2020-01-01")
+    oslo = Conditions { locations: only([owner.send(Server.categories.list()).locations[2].id]) }
+    write(owner, topic_called(owner, "Leave").id, "You have 27 days.", conditions: oslo)
+    tab = owner.open_tab("/publish")
+    choose(tab, "Leave")
+    expect tab.has_text(css(".draft-change"), "Oslo · Any contract")
+    expect tab.has_text(css(".readiness"), "Changes to those wait for a full edition.")
+    expect tab.texts(css(".impact p")) == [
+      "1 person with no handbook now will have to wait for a full edition.",
+      "The text changes for 0 of 2 people with a handbook.",
+    ]
+
+    tab.click(confirm)
+    expect listed(tab) == ["Outline"] and tab.has_text(css("ins"), "Oslo")
+    revise(owner, "Leave", 2, "You have 28 days.")
+    tab.reload()
+    expect tab.texts(css(".draft-change:has(a) :is(del, ins)")) == ["27", "28"]
   })
 }

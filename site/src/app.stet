@@ -8,6 +8,7 @@ import ./anniversary_screen
 import ./company_screen
 import ./draft_screen
 import ./handbook_screen
+import ./one_topic_screen
 import ./passage_screens
 import ./people_screen
 import ./preview_screen

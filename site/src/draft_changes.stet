@@ -1,34 +1,59 @@
 // How the draft differs from the latest edition.
 import extra/prose_diff { Paragraph }
-import ../../share/company { Category }
-import ../../share/handbook { Handbook, Passage }
+import ../../share/company { Category, Company }
+import ../../share/handbook { Handbook, Topic }
 import ../../share/wording
 import ./text_diff { TextDiff, paragraph, paragraphs }
 
-data Part { title: Text, before: List<Paragraph>, after: List<Paragraph> }
+// `revised_id` is for a topic that could be published by itself.
+data Part { title: Text, before: List<Paragraph>, after: List<Paragraph>, revised_id: Text? = none }
 
-pub view DraftChanges(published: Handbook, draft: Handbook) {
-  live changed = parts(published, draft).filter(part => part.before != part.after)
+pub view DraftChanges(published: Handbook, draft: Handbook, may_publish: Bool) {
+  live changed = parts(published, draft).filter(it => it.before != it.after or it.revised_id is not none)
 
   if @changed.is_empty() {
-    <p class="empty">
-      "A passage, a location or a contract type was removed and added again, with the same words and conditions."
-    </p>
+    <p class="empty">"A location or a contract type was removed and added again."</p>
   }
   for i, part in @changed key i {
     <article class="card draft-change">
       <h3>{part.title}</h3>
-      <TextDiff before={part.before} after={part.after}/>
+      <Difference before={part.before} after={part.after}/>
+      if may_publish and part.revised_id is some(id) {
+        <a class="button" href="/publish/{id}">"Publish just this topic"</a>
+      }
     </article>
   }
 }
 
+pub view TopicChanges(published: Topic, drafted: Topic, lists: Company) {
+  <Difference
+    before={changed_text(published, drafted, lists)}
+    after={changed_text(drafted, published, lists)}
+  />
+}
+
+view Difference(before: [Paragraph], after: [Paragraph]) {
+  if before == after {
+    <p class="muted">"A passage was removed and added again, with the same words and conditions."</p>
+  } else {
+    <TextDiff before={before} after={after}/>
+  }
+}
+
 fn parts(published: Handbook, draft: Handbook) -> List<Part> {
-  dropped = published.topics.filter(topic => not draft.topics.any(it => it.id == topic.id))
-  topics = (draft.topics + dropped).map(topic => Part {
-    title: topic.title,
-    before: changed_passages(topic.id, published, draft),
-    after: changed_passages(topic.id, draft, published),
+  dropped = published.topics.filter(topic => draft.topic(topic.id) is none)
+
+  // A topic that went out by itself may name a location or a contract type that's still to go out.
+  published_lists = published.company.followed_by(draft.company)
+  topics = (draft.topics + dropped).map(topic => {
+    (earlier, later) = (copy published.topic(topic.id), copy draft.topic(topic.id))
+    is_revised = earlier is not none and later is not none and earlier != later
+    Part {
+      title: topic.title,
+      before: changed_text(earlier, later, published_lists),
+      after: changed_text(later, earlier, draft.company),
+      revised_id: if is_revised { topic.id } else { none },
+    }
   })
 
   [Part { title: "Outline", before: outline(published), after: outline(draft) }] + topics
@@ -44,15 +69,17 @@ fn outline(book: Handbook) -> List<Paragraph> {
 
 fn names(categories: [Category]) -> Text { categories.map(it => Text(it.name)).join(", ") }
 
-// A topic's passages that `other` doesn't have, each under a heading that says who it's for.
-fn changed_passages(topic_id: Str, book: Handbook, other: Handbook) -> List<Paragraph> {
-  unchanged = passages(other, topic_id)
-  passages(book, topic_id).filter(it => not unchanged.has(it)).flat_map(passage => {
-    audience = wording.conditions(passage.conditions, book.company).join(" · ")
-    [paragraph(audience, kind: :heading(4))] + paragraphs(passage.text)
-  })
-}
+// A topic's title if `other` has a different one, and then its passages that `other` doesn't have,
+// each under a heading that says who it's for.
+fn changed_text(found: Topic?, other: Topic?, lists: Company) -> List<Paragraph> {
+  topic = found else return []
+  var text = List<Paragraph>()
+  if other is some(it) and it.title != topic.title { text.push(paragraph("Title: {topic.title}")) }
+  unchanged = other?.passages else []
+  for passage in topic.passages.filter(it => not unchanged.has(it)) {
+    audience = wording.conditions(passage.conditions, lists).join(" · ")
+    text += [paragraph(audience, kind: :heading(4))] + paragraphs(passage.text)
+  }
 
-fn passages(book: Handbook, topic_id: Str) -> List<Passage> {
-  book.topics.first_where(it => it.id == topic_id)?.passages else []
+  text
 }

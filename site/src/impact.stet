@@ -1,33 +1,36 @@
 // Tells the owner whose handbook would change if they published now.
 import ../../share/wording
-import ../../src/readership
+import ../../src/readership { Impact }
 
 pub view ImpactSummary() {
   live found = Server.readership.impact()
 
-  if @found is some(impact) {
-    <div class="impact">
-      if impact.waiting > 0 {
-        <p>"{people(impact.waiting)} with no handbook now will get one."</p>
+  if @found is some(impact) { <ImpactLines impact={impact} is_full_edition={true}/> }
+}
+
+pub view ImpactLines(impact: Impact, is_full_edition: Bool) {
+  <div class="impact">
+    if impact.waiting > 0 {
+      outcome = if is_full_edition { "will get one" } else { "will have to wait for a full edition" }
+      <p>"{people(impact.waiting)} with no handbook now {outcome}."</p>
+    }
+    if impact.readers == 0 {
+      <p>
+        "Nobody will get it until you "
+        <a href="/people">"record their details"</a>
+        " and they accept their invitation."
+      </p>
+    } else if impact.readers > impact.waiting {
+      <p>
+        "The text changes for {impact.changed} of {people(impact.readers - impact.waiting)} with a handbook."
+      </p>
+    }
+    <ul>
+      for title, names in impact.names_by_topic {
+        <li><b>"{title}:"</b> " {first_few(names)}"</li>
       }
-      if impact.readers == 0 {
-        <p>
-          "Nobody will get it until you "
-          <a href="/people">"record their details"</a>
-          " and they accept their invitation."
-        </p>
-      } else if impact.readers > impact.waiting {
-        <p>
-          "The text changes for {impact.changed} of {people(impact.readers - impact.waiting)} with a handbook."
-        </p>
-      }
-      <ul>
-        for title, names in impact.names_by_topic {
-          <li><b>"{title}:"</b> " {first_few(names)}"</li>
-        }
-      </ul>
-    </div>
-  }
+    </ul>
+  </div>
 }
 
 fn people(count: Int) -> Text { count.with_noun("person", "people") }

@@ -21,14 +21,12 @@ view PublishScreen() at "/publish" in Shell {
       <p>"An edition goes out only when everyone gets exactly one passage on every topic."</p>
     </hgroup>
   </header>
-  if not @review.can_mail {
-    <p class="alert warning">"Mail isn't set up, so nobody will be told of a new edition."</p>
-  }
+  <MailWarning can_mail={@review.can_mail}/>
   <Readiness review={@review} number={@editions.size + 1} may_publish={@me.may.has(:manage)}/>
   if @review.published is some(published) and published != @review.draft {
     <section>
       <h2>"Changes since edition {@editions.size}"</h2>
-      <DraftChanges published={published} draft={@review.draft}/>
+      <DraftChanges published={published} draft={@review.draft} may_publish={@me.may.has(:manage)}/>
     </section>
   }
   <section>
@@ -62,11 +60,7 @@ view Readiness(review: Review, number: Int, may_publish: Bool) {
             toasts.show("Edition {published} has been published.", kind: :success)
           }
         >
-          <Field
-            label="A note for the record, which employees don't see"
-            name="note"
-            autocomplete="off"
-          />
+          <NoteField/>
           <div class="row"><button class="primary">"Publish edition {number}"</button></div>
         </form>
       } else {
@@ -74,6 +68,16 @@ view Readiness(review: Review, number: Int, may_publish: Bool) {
       }
     }
   </div>
+}
+
+pub view MailWarning(can_mail: Bool) {
+  if not can_mail {
+    <p class="alert warning">"Mail isn't set up, so nobody will be told of a new edition."</p>
+  }
+}
+
+pub view NoteField() {
+  <Field label="A note for the record, which employees don't see" name="note" autocomplete="off"/>
 }
 
 view EditionRow(edition: PastEdition, is_current: Bool) {
