@@ -8,6 +8,7 @@ import ./categories
 import ./employees { Details, employment_at, hired }
 import ./flags { Stamp, mark_all_read }
 import ./main { play }
+import ./one_topic { publish_just }
 import ./passages { Content, rewriting, write }
 import ./people { invited }
 import ./publishing { owner_of_first_edition, publish_draft, revise }
@@ -123,6 +124,25 @@ test "an employee can't tell that the draft has changed" {
       owner.post_call(rewriting(topic.id, topic.passages[0], "There are none."))
     })
 
+    try_owners_calls(owner, ann)
+    try_acknowledging(owner, ann)
+  })
+}
+
+test "an employee can't tell what another topic's draft says, once one topic is published" {
+  set_time_limit(10m)
+  two_worlds.run(play, worlds => {
+    owner = owner_of_first_edition()
+    (ann, _) = hired("ann", "Berlin", "Full-time", "2022-06-01")
+    topic = topic_called(owner, "Speaking up")
+    _ = worlds.secretly(owner: owner, outsiders: [copy ann, anonymous()], () => {
+      _ = owner.send(Server.topics.add("Redundancy"))
+      owner.send(Server.topics.move(topic_called(owner, "Expenses").id, none))
+      owner.post_call(rewriting(topic.id, topic.passages[0], "Don't."))
+    })
+
+    revise(owner, "Annual leave", 2, "You have 31 days.")
+    publish_just(owner, "Annual leave")
     try_owners_calls(owner, ann)
     try_acknowledging(owner, ann)
   })

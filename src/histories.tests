@@ -13,6 +13,7 @@ import ./employees { change_employment, employment_at }
 import ./flags { Cause, Flag, Stamp, mark_all_read }
 import ./handbook_mail { mailed_by }
 import ./main { play }
+import ./one_topic { publish_just }
 import ./passages { rewriting, write }
 import ./people { Person, choose_password, invitee, reset_password }
 import ./publishing { publish_draft }
@@ -64,6 +65,8 @@ type Step =
   | save(DraftEdit)
   | publish(DraftEdit)
   | publish_rewording(Who, Subject, Words)
+  | publish_topic(Subject)
+  | publish_topic_rewording(Who, Subject, Words)
   | move(Who, Location)
   | switch_contract(Who)
   | correct_start(Who, Start)
@@ -244,6 +247,7 @@ fn Model.to_be_mailed(self, earlier: Model, step: Step) -> List<Who> {
 // ## Taking a step, on the server and in the model
 
 fn Model.take_step(edit self, owner: TestClient, step: Step) {
+  editions_before = @editions.size
   match step {
     :save(draft_edit) => @edit_draft(owner, draft_edit)
     :publish(draft_edit) => {
@@ -253,6 +257,11 @@ fn Model.take_step(edit self, owner: TestClient, step: Step) {
     :publish_rewording(who, subject, words) => {
       @edit_draft(owner, :reword_for(who, subject, words))
       @publish(owner)
+    }
+    :publish_topic(subject) => @publish_topic(owner, subject)
+    :publish_topic_rewording(who, subject, words) => {
+      @edit_draft(owner, :reword_for(who, subject, words))
+      @publish_topic(owner, subject)
     }
     :move(who, location) => {
       if location is :oslo and not @has_oslo {
@@ -308,9 +317,7 @@ fn Model.take_step(edit self, owner: TestClient, step: Step) {
     }
   }
 
-  @notice_changes(
-    if step is :publish(_) | :publish_rewording(_, _, _) { :revision } else { :service }
-  )
+  @notice_changes(if @editions.size > editions_before { :revision } else { :service })
 }
 
 // They get a new link, since their first may have expired.
@@ -446,6 +453,41 @@ fn Model.publish(edit self, owner: TestClient) {
     publish_draft(owner)
     @editions.push(edition)
   }
+}
+
+// The next edition is the latest with this topic's title and words from the draft.
+fn Model.publish_topic(edit self, owner: TestClient, subject: Subject) {
+  drafted = copy @draft.first_where(it => it.subject == subject) else never
+  id = drafted.id else return
+  var edition = copy @editions.last() else never
+  place = edition.topics.find_where(it => it.id == id) else {
+    expect publish_just(owner, drafted.title) fails e and e.kind is :not_found
+    return
+  }
+
+  edition.topics[place].title = drafted.title
+  edition.topics[place].words = drafted.words
+  if edition == @editions.last() {
+    expect publish_just(owner, drafted.title) fails e and e.kind is :invalid
+    return
+  }
+
+  (earlier, draft) = (copy self, owner.send(Server.topics.draft()))
+  told = owner.send(Server.one_topic.review(id)).impact
+  publish_just(owner, drafted.title)
+  @editions.push(edition)
+  expect owner.send(Server.topics.draft()) == draft
+
+  changed = Who.all.filter(who => {
+    reader = @readers[Int(who)]
+    reader.has_accepted
+      and @pages_of(reader) is some(pages)
+      and not differences(earlier.pages_of(reader) else never, pages).is_empty()
+  })
+
+  expect told.changed == changed.size
+  expect told.names_by_topic.get(drafted.title)?.sorted()
+    == if changed.is_empty() { none } else { some(changed.map(it => Text(it.name))) }
 }
 
 // ## Comparing
