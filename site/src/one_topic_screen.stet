@@ -58,8 +58,6 @@ view OneTopicScreen(id: Text) at "/publish/{id}" in Shell {
         }
       >
         <NoteField/>
-        // With the number in its label, another edition would make this a new button, and the
-        // decision doesn't stop one of those.
         <div class="row"><button class="primary">"Confirm and publish"</button></div>
       </form>
     }
