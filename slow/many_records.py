@@ -17,12 +17,6 @@ from large_company import call, timed
 PEOPLE, RECORDS = 3000, 40
 
 
-def reword(topic, text):
-    [passage] = call("topics/one", id=topic)["topic"]["passages"]
-    was = {"conditions": passage["conditions"], "text": passage["text"]}
-    call("passages/update", topic_id=topic, id=passage["id"], change={"was": was, "now": {**was, "text": text}})
-
-
 def mark_read(browser):
     version = call("reading/mine", browser)["ready"]
     call("reading/mark_read", browser, seen=version["stamp"], shown=version["version_key"])
@@ -40,7 +34,7 @@ def check():
     with ThreadPoolExecutor(8) as pool:
         browsers = list(pool.map(company.sign_in_and_acknowledge, range(PEOPLE)))
         for edition in range(2, RECORDS + 1):
-            reword(news, f"Edition {edition}")
+            company.reword(news, 0, f"Edition {edition}")
             call("publishing/publish", seen=call("publishing/review")["draft_revision"], note="")
             list(pool.map(mark_read, browsers))
     company.wait_for_mail(PEOPLE * (RECORDS - 1))
@@ -59,6 +53,12 @@ def check():
     assert timed("reminders/count") == PEOPLE
     timed("reminders/send", seen=PEOPLE)
     company.wait_for_mail(PEOPLE * (RECORDS + 1))
+
+    topic = call("topics/draft")["topics"][0]
+    for place in range(len(topic["passages"])):
+        company.reword(topic["id"], place, "Put right.")
+    company.publish_just(topic["id"])
+    company.wait_for_mail(PEOPLE * (RECORDS + 2))
 
 
 company.run_on_server(check)

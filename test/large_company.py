@@ -90,6 +90,16 @@ def publish():
     return timed("publishing/publish", seen=revision, note="")
 
 
+def publish_just(topic):
+    return timed("one_topic/publish", id=topic, seen=timed("one_topic/review", id=topic)["stamp"], note="")
+
+
+def reword(topic, place, text):
+    passage = call("topics/one", id=topic)["topic"]["passages"][place]
+    was = {"conditions": passage["conditions"], "text": passage["text"]}
+    call("passages/update", topic_id=topic, id=passage["id"], change={"was": was, "now": {**was, "text": text}})
+
+
 def invite_employees(count, locations, contracts):
     for number in range(count):
         employment = {"location": locations[number % LOCATIONS], "contract": contracts[number // LOCATIONS % CONTRACTS], "started_on": f"{2000 + number % 23}-06-15"}
@@ -178,6 +188,16 @@ def check():
     assert call("reminders/count") == 0
     wait_for_mail(1 + 2 * (EMPLOYEES + 1))
 
+    # One topic is reworded for everyone and goes out alone, while another is half written.
+    topic, unfinished = call("topics/draft")["topics"][0]["id"], call("topics/add", title="Unfinished")
+    for place in range(3 * len(BANDS)):
+        reword(topic, place, "Put right.")
+    assert call("one_topic/review", id=topic)["impact"]["changed"] == EMPLOYEES + 1
+    assert publish_just(topic) == 24
+    assert all(it["standing"] == {"unread": 2} for it in timed("people/list"))
+    wait_for_mail(1 + 3 * (EMPLOYEES + 1))
+    delete_topic(unfinished)
+
 
 def check_longest_passages():
     """Someone's flags, or one topic, can hold more text than the 2 MB that fit in a request."""
@@ -188,9 +208,7 @@ def check_longest_passages():
         return topic
 
     def change_last_character(topic):
-        passage = call("topics/one", id=topic)["topic"]["passages"][-1]
-        was = {"conditions": passage["conditions"], "text": passage["text"]}
-        call("passages/update", topic_id=topic, id=passage["id"], change={"was": was, "now": {**was, "text": "休" * 9_999 + "!"}})
+        reword(topic, -1, "休" * 9_999 + "!")
 
     def marking_read():
         version = call("reading/mine")["ready"]
@@ -207,6 +225,19 @@ def check_longest_passages():
     mine = timed("records/mine")
     record = timed("records/one", person_id=mine["person_id"], number=mine["records"][0]["number"])
     assert record["sections"] == call("reading/mine")["ready"]["sections"]
+
+    # This topic grows to 122 passages: one for each of 61 lengths of service, in and out of a location.
+    topic, location = topics[0], call("categories/list")["locations"][0]["id"]
+    call("passages/remove", topic_id=topic, seen=call("topics/one", id=topic)["topic"]["passages"][0])
+    for years in range(61):
+        for mode in ["only", "except"]:
+            conditions = {"locations": {"mode": mode, "ids": [location]}, "min_years": years, "under_years": years + 1 if years < 60 else None}
+            call("passages/add", topic_id=topic, content={"conditions": conditions, "text": "暇" * 10_000})
+    stale = call("one_topic/review", id=topic)["stamp"]
+    change_last_character(topic)
+    check_refused_as_changed("one_topic/publish", id=topic, seen=stale, note="")
+    publish_just(topic)
+    assert call("reading/flag_count") == 1
 
     topic = add_longest("Longest", 70)
     stale = call("topics/one", id=topic)["fingerprint"]
