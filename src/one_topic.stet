@@ -5,8 +5,9 @@ import time
 import server/backend { Now, Staff, Tx, User }
 import ../share/company { Company }
 import ../share/coverage
-import ../share/handbook { Handbook, Topic }
+import ../share/handbook { Audience, Handbook, Topic }
 import ../share/prose
+import ../share/versions
 import ./access
 import ./fingerprint
 import ./handbook_mail
@@ -14,6 +15,7 @@ import ./publishing
 import ./publishing { EditionNote }
 import ./readership
 import ./readership { Impact }
+import ./state
 import ./state { database, State }
 
 // All that the owner's decision depends on. `edition` is the latest one's number.
@@ -74,16 +76,55 @@ export mutation publish(
   seen: Seen<TopicStamp>,
   note: EditionNote,
 ) -> Int {
+  // It follows the edition that the owner was shown, and has the topic that they asked for.
+  claim if succeeds {
+    seen.value.edition == old db.latest_edition()
+      and result == db.latest_edition()
+      and (old db).editions.row(seen.value.edition) is some(last)
+      and db.editions.row(result) is some(next)
+      and any saved in state.in_order((old db).draft.all().values().map(it => state.inside(it))) {
+        saved.topic.id == id
+          and saved.edited_at == seen.value.edited_at
+          and next.handbook.topics.has(saved.topic)
+          and state.has_just(next.handbook, saved.topic, last.handbook)
+          and has_own_title(saved.topic, next.handbook)
+      }
+  }
+
+  // Whoever they are, each other topic that someone gets is one that the last edition gave them.
+  claim if succeeds {
+    every audience: Audience {
+      if db.version_in(result, audience) is some(sections) {
+        (old db).editions.row(seen.value.edition) is some(last) and every i, section in sections {
+          section.id == id or versions.is_theirs(section, last.handbook.topics[i], audience)
+        }
+      }
+    }
+  }
+
   access.permit(tx.role, :manage)
   Proposal { latest, topic, stamp } = propose(db, user, id)
   seen.check_unchanged(stamp, message: changed_meanwhile)
   if refusal(latest, topic) is some(reason) { fail calls.invalid(reason) }
-  publishing.add_edition(edit db, user, edit tx, latest.with_topic(topic), note)
+  book = latest.with_topic(topic)
+  prove db.is_revised_in_one_topic(book)
+  publishing.add_edition(edit db, user, edit tx, book, note)
 }
 
 const changed_meanwhile = "This topic has been edited, or another edition has come out, since you saw it. Look it over, and publish again."
 
+spec fn has_own_title(topic: Topic, book: Handbook) -> Bool {
+  every other in book.topics {
+    other.id == topic.id or not prose.is_same_name(other.title, topic.title)
+  }
+}
+
 fn refusal(latest: Handbook, topic: Topic) -> Text? {
+  claim (result is none)
+    == (latest.with_topic(topic) != latest
+      and has_own_title(topic, latest)
+      and coverage.is_publishable(latest.with_topic(topic)))
+
   book = latest.with_topic(topic)
   if book == latest {
     return "Nothing in {topic.title} has changed since the last edition."

@@ -264,7 +264,8 @@ pub State is saved_state.Stored {
     is_the_draft = editions.all_new_values(
       before.editions,
       edition => edition.handbook,
-      book => book.topics == drafted_topics(before) or revises_one_topic(before, book),
+      book => book.topics == in_draft_order(before).map(it => it.topic)
+        or revises_one_topic(before, book),
     )
     kept_topics = tx.keeps_rule(
       "an edition has just the draft's topics in order, or is the last with one of them revised",

@@ -39,8 +39,8 @@ pub fn in_order(saved: [DraftTopic]) -> List<DraftTopic> {
   saved.sorted_by(it => it.position)
 }
 
-fn drafted_topics(db: State) -> List<Topic> {
-  in_order(db.draft.all().values().map(stored => copy opened(stored))).map(it => it.topic)
+fn in_draft_order(db: State) -> List<DraftTopic> {
+  in_order(db.draft.all().values().map(stored => copy opened(stored)))
 }
 
 fn has_same_draft(before: State, after: State) -> Bool {
@@ -51,15 +51,27 @@ fn has_same_draft(before: State, after: State) -> Bool {
 
 // Whether it differs from the latest edition in just one topic, which it has as the draft does.
 fn revises_one_topic(db: State, book: Handbook) -> Bool {
+  claim result == db.is_revised_in_one_topic(book)
+
   latest = db.editions.get(db.latest_edition())?.handbook else return false
-  book != latest
-    and book.company == latest.company
+  book != latest and in_draft_order(db).any(it => has_just(book, it.topic, latest))
+}
+
+pub spec fn State.is_revised_in_one_topic(self, book: Handbook) -> Bool {
+  @editions.row(@editions.size()) is some(latest)
+    and book != latest.handbook
+    and any saved in in_order(@draft.all().values().map(stored => inside(stored))) {
+      has_just(book, saved.topic, latest.handbook)
+    }
+}
+
+// Whether it has `revised` wherever `latest` has that id, and is otherwise the same as `latest`.
+pub fn has_just(book: Handbook, revised: Topic, latest: Handbook) -> Bool {
+  book.company == latest.company
     and book.topics.size == latest.topics.size
-    and drafted_topics(db).any(revised => {
-      every i, earlier in latest.topics {
-        if earlier.id == revised.id { book.topics[i] == revised } else { book.topics[i] == earlier }
-      }
-    })
+    and every i, earlier in latest.topics {
+      if earlier.id == revised.id { book.topics[i] == revised } else { book.topics[i] == earlier }
+    }
 }
 
 // `latest_edition` relies on this.

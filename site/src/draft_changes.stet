@@ -9,7 +9,8 @@ import ./text_diff { TextDiff, paragraph, paragraphs }
 data Part { title: Text, before: List<Paragraph>, after: List<Paragraph>, revised_id: Text? = none }
 
 pub view DraftChanges(published: Handbook, draft: Handbook, may_publish: Bool) {
-  live changed = parts(published, draft).filter(it => it.before != it.after or it.revised_id is not none)
+  live changed =
+    parts(published, draft).filter(it => it.before != it.after or it.revised_id is not none)
 
   if @changed.is_empty() {
     <p class="empty">"A location or a contract type was removed and added again."</p>
@@ -34,7 +35,9 @@ pub view TopicChanges(published: Topic, drafted: Topic, lists: Company) {
 
 view Difference(before: [Paragraph], after: [Paragraph]) {
   if before == after {
-    <p class="muted">"A passage was removed and added again, with the same words and conditions."</p>
+    <p class="muted">
+      "A passage was removed and added again, with the same words and conditions."
+    </p>
   } else {
     <TextDiff before={before} after={after}/>
   }
@@ -46,7 +49,7 @@ fn parts(published: Handbook, draft: Handbook) -> List<Part> {
   // A topic that went out by itself may name a location or a contract type that's still to go out.
   published_lists = published.company.followed_by(draft.company)
   topics = (draft.topics + dropped).map(topic => {
-    (earlier, later) = (copy published.topic(topic.id), copy draft.topic(topic.id))
+    (earlier, later) = (published.topic(topic.id), draft.topic(topic.id))
     is_revised = earlier is not none and later is not none and earlier != later
     Part {
       title: topic.title,
@@ -71,7 +74,7 @@ fn names(categories: [Category]) -> Text { categories.map(it => Text(it.name)).j
 
 // A topic's title if `other` has a different one, and then its passages that `other` doesn't have,
 // each under a heading that says who it's for.
-fn changed_text(found: Topic?, other: Topic?, lists: Company) -> List<Paragraph> {
+fn changed_text(found: read Topic?, other: read Topic?, lists: Company) -> List<Paragraph> {
   topic = found else return []
   var text = List<Paragraph>()
   if other is some(it) and it.title != topic.title { text.push(paragraph("Title: {topic.title}")) }

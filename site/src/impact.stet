@@ -11,7 +11,11 @@ pub view ImpactSummary() {
 pub view ImpactLines(impact: Impact, is_full_edition: Bool) {
   <div class="impact">
     if impact.waiting > 0 {
-      outcome = if is_full_edition { "will get one" } else { "will have to wait for a full edition" }
+      outcome = if is_full_edition {
+        "will get one"
+      } else {
+        "will have to wait for a full edition"
+      }
       <p>"{people(impact.waiting)} with no handbook now {outcome}."</p>
     }
     if impact.readers == 0 {

@@ -19,7 +19,9 @@ view OneTopicScreen(id: Text) at "/publish/{id}" in Shell {
     <hgroup>
       <a class="back" href="/publish"><Icon name={icons.arrow_left}/>"All changes"</a>
       <h1>"Publish just {@review.drafted.title}"</h1>
-      <p>"Every other topic stays as it is in edition {@latest}, and the draft keeps all its work."</p>
+      <p>
+        "Every other topic stays as it is in edition {@latest}, and the draft keeps all its work."
+      </p>
     </hgroup>
   </header>
   <MailWarning can_mail={@review.can_mail}/>
