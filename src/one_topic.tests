@@ -11,7 +11,7 @@ import ./handbook_mail { mailed_by }
 import ./main { play }
 import ./passages { rewriting, write }
 import ./people { invited }
-import ./publishing { publish_draft, revise }
+import ./publishing { owner_and_londoner, publish_draft, revise }
 import ./reading { acknowledge_now, flags_of, version_of }
 import ./readership { statuses }
 import ./records { records_of }
@@ -206,6 +206,19 @@ test "changes to the locations and contract types wait for a full edition" {
     expect mailed_by(() => publish_just(owner, "Leave")) == ["ann"]
     expect read_by(ann) == with_26_days and version_of(ann).profile.location == "London"
     expect cy.send(Server.reading.mine()) == :waiting(:not_covered)
+  })
+}
+
+test "a topic has to cover a location until a full edition has removed that" {
+  play(() => {
+    (owner, ann) = owner_and_londoner()
+    leave = topic_called(owner, "Leave")
+    owner.send(Server.passages.remove(leave.id, Seen.of(leave.passages[1])))
+    berlin = copy owner.send(Server.categories.list()).locations[1]
+    owner.send(Server.categories.remove(:location, Seen.of(berlin)))
+    expect publish_just(owner, "Leave") fails e and e.message.contains("someone in Berlin")
+    publish_draft(owner)
+    expect read_by(ann) == "2. Leave: You have 25 days."
   })
 }
 
