@@ -70,7 +70,7 @@
 - An edition's note is only for writers and owners.
 
 ### Publishing one topic
-- An owner is offered "Publish just this topic" for each topic of the latest edition whose title or passages differ in the draft. They first see its changes and whose text those would change, and can add a note.
+- An owner is offered "Publish just this topic" for each topic of the latest edition whose title or passages differ in the draft, even if a passage was only deleted and written again. They first see its changes and whose text those would change, and can add a note.
 - It makes the next edition, with that topic's title and passages from the draft, and all else as in the latest. Flags, mail and records follow as for any edition.
 - Topics that are new, deleted, or deleted and written again wait for a full edition. So do their order, and any change to the locations and contract types, even a new name. A passage for a new one goes out with its topic, but nobody there gets it until then.
 - It's refused if the topic has a gap or a contradiction for the latest edition's locations and contract types, or would share its title with another topic of that edition.
