@@ -168,7 +168,7 @@ h1 + .audience { margin-top: .5rem; color: var(--muted-foreground) }
   :root { --long-menu-height: calc(6.5rem + env(safe-area-inset-bottom)) }
   .long-menu { display: grid; grid-template-columns: repeat(4, 1fr); height: var(--long-menu-height) }
   .shell:has(.long-menu) { padding-bottom: var(--long-menu-height) }
-  :root:has(.long-menu) .toasts { --toasts-inset: auto 1rem calc(var(--long-menu-height) + .5rem) auto }
+  .toasts { --toasts-inset: auto 1rem calc(var(--long-menu-height) + .5rem) auto }
 }
 
 /* A record of what someone acknowledged. */
