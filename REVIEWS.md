@@ -31,3 +31,40 @@ NOTES.md or README.md allows each of these. I tried them, and each could hurt so
 - A relay that refused 40 of 200 addresses, for good or for the moment. The other 160 had their mail within 2 s.
 - In the page: confirming one topic twice, offline, with a lost reply, and with a late request that a writer's edit overtook. Also locations that swap names, and changes that move paragraphs, turn them into bullets or are in Japanese.
 - In Chromium: the report's 180 examples for 40 generated topics, against the proved code run natively. Also the menus at 360 and 560 pixels, and printing a 21-page record.
+
+## 2027-01-09, a second review, at 75a5fd4
+
+The code is as it was at c804b11, so the two bugs above are still open. This review looked elsewhere.
+
+### Bugs
+
+**1. A passage in Hebrew or Arabic is shown with its words out of order.**
+- Input: publish the passage "יש לקבל אישור מ-HR לפני הזמנת טיסה.", which means "Get approval from HR before booking a flight." Open it as an employee, in Chromium.
+- Right answer: it runs from right to left, so its first word is at the right. Passages are plain text in any language, and README.md keeps the joiners that some languages need.
+- What it did: it laid the line out from left to right, with the words before "HR" on the left and those after it on the right. So it reads "before booking a flight, HR, get approval from", with the period at its start. My handbook, the anniversary preview and the record all do this.
+- On My handbook, the Arabic "يجب الحصول على موافقة HR قبل حجز أي رحلة." did the same. The bullet "- 25 يوماً من الإجازة", which has no Latin letter, had its number at the wrong end. The word-by-word changes of a flagged passage do run from right to left.
+
+**2. The Publish screen says that people's text changes when it doesn't.**
+- Input: Ann and Bo acknowledge edition 1, where Expenses says "Keep your receipts." Rename it Receipts, and publish. Delete it, and write it again as Expenses, in the same words. Open Publish as the owner.
+- Right answer: "The text changes for 0 of 2 people". By NOTES.md it's the same topic, since it has the title that it had when they last read it.
+- What it did: it said "The text changes for 2 of 2 people with a handbook", and named both under Expenses and under Receipts. Publishing then flagged and mailed nobody, and both stayed "Up to date". So the owner expects people to be told, and they aren't.
+
+**3. A topic that's written again under its own title is flagged and mailed, if an accent is encoded differently.**
+- Input: publish a topic called "Congés", with its é as an e and U+0301, as text that's pasted from a PDF or a Mac's file name can have it. Delete it, and write it again in the same words, typing "Congés" with U+00E9. Publish.
+- Right answer: no flag and no mail. By NOTES.md it's the same topic if it has the title that it was last published with. The app itself counts these as one title: while the first is in the draft, it refuses the second with "There's already a topic called Congés."
+- What it did: it mailed both employees. Ann, who was up to date, had "Keep your receipts." flagged both as new and as gone.
+
+### For the owner to decide
+
+NOTES.md allows both of these. I tried them, and each could hurt someone.
+- **Nothing tells the owner that mail isn't getting through.** With the relay down, the owner sent Ann a reminder. Three days later she was still "Not acknowledged", but Send reminders said "Nobody is due a reminder. Each person gets at most one a day." People showed no sign that hers was still waiting.
+- **A record doesn't say which account made it.** Two employees called Ann Smith, with the same details, got records with nothing on them to tell whose was whose. A record has no email address.
+
+### What else I tried, and found nothing in
+
+- The passage form: unsaved text when another gap is opened, when its passage or topic is deleted, and when its writer is demoted. Also odd years of service, and choosing among 63 locations.
+- Two owners editing one person, and demoting each other at once, 100 times. Publishing, acknowledging and Mark as read just after a change reached the open page, and a page left open over an anniversary.
+- On the built server: upgrading data from cce706e with unread flags and an open invitation, a kill and restart with 18 MB editions, a data file cut short, and 13 odd email addresses.
+- 3,000 employees each waiting for changes as an open page does, while an edition went out and was mailed. Reading and marking as read still took about 10 ms. With 150 topics, 250 editions and a deleted topic, a first acknowledgement took 1.1 s.
+- In Chromium: 118 flagged passages, most of them generated, whose marked-up changes all had the whole of the new text. Also the owner's screens with 3,000 people and 480 rewritten passages, where Publish was slowest at 2.7 s, and 11 screens at 360 pixels with long words and links.
+- Also there: nine windows at once, someone else signing in from a second tab, the anniversary's date at UTC−11 and UTC+14, and printing a record in dark mode.
