@@ -1,5 +1,5 @@
 #!/usr/bin/env python3
-"""Runs test/many_editions.py with 3,000 people, and as many editions as it's given.
+"""Runs test/many_editions.py with 3,000 people, as many editions as it's given, and 140 drawn ones.
 
 It takes several minutes, so the gate leaves it out. After `stet build`, run it in an empty folder:
 
@@ -13,4 +13,4 @@ sys.path.append(str(Path(__file__).parent.parent / "test"))
 import large_company as company
 import many_editions
 
-company.run_on_server(lambda: many_editions.check(people=3000, editions=int(sys.argv[1])))
+company.run_on_server(lambda: many_editions.check(people=3000, editions=int(sys.argv[1]), drawn=140))
