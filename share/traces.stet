@@ -1,70 +1,72 @@
 // Follows the topics that someone has read through later editions. One edition may rename a topic,
-// and another delete it and write it again, after which it has neither its id nor its title.
+// and another delete it and write it again, after which it has neither its id nor its title. This
+// looks only at ids and titles, so it's the same for everyone who read the same edition.
 import ./handbook { Title, Topic }
 import ./versions { Section }
 
-// A section as they read it, with the id and the title that its topic has had most recently.
-// `edition` is the last one that had the topic, or 0 if none has since they read it.
-pub data Trace { section: Section, id: Text, title: Title, edition: Int = 0 }
+// A topic as they read it, with the id and the title that it has had most recently. `edition` is
+// the last one that had the topic, or 0 if none has since they read it.
+pub data Trace { read_id: Text, read_title: Title, id: Text, title: Title, edition: Int = 0 }
 
-pub fn start(sections: [Section]) -> List<Trace> {
-  sections.map(section => Trace { section, id: section.id, title: section.title })
+// For each topic that has been written again, the id that it has now, by the one that it had.
+pub type NewIds = Map<Text, Text>
+
+pub fn start(topics: [Topic]) -> List<Trace> {
+  topics.map(it => Trace { read_id: it.id, read_title: it.title, id: it.id, title: it.title })
 }
 
 // Takes the traces on to the next edition, which has these topics.
 pub fn follow(edit traces: List<Trace>, edition: Int, topics: [Topic]) {
-  claim traces.size == (old traces).size
-  claim every i, trace in traces { trace.section == (old traces)[i].section }
-
+  var untraced = Map<Str, read Topic>(), lost = List<Int>()
+  for topic in topics { untraced[topic.id] = topic }
   for i in 0..traces.size {
-    topic = successor(traces[i], traces, topics) else continue
-    traces[i].id = topic.id
-    traces[i].title = topic.title
-    traces[i].edition = edition
+    match untraced.swap_remove(traces[i].id) {
+      some(topic) => traces[i].reach(topic, edition)
+      none => lost.push(i)
+    }
+  }
+
+  if lost.is_empty() or untraced.is_empty() { return }
+
+  // If its id has gone, it leads to a topic with its last title, or else with the one that was
+  // read. A title that several deleted topics have had goes to the one last published with it.
+  var by_title = Map<Text, read Topic>()
+  for _, topic in untraced { by_title[topic.title] = topic }
+  lost.sort_by(i => traces[i].edition)
+  for i in reverse lost {
+    if by_title.swap_remove(traces[i].title) is some(topic) { traces[i].reach(topic, edition) }
+  }
+
+  for i in lost.filter(i => traces[i].edition != edition) {
+    if by_title.swap_remove(traces[i].read_title) is some(topic) { traces[i].reach(topic, edition) }
   }
 }
 
-// If its id has gone, that's a topic with its title which no other trace has led to. A title that
-// several deleted topics have had goes to the one that was last published with it.
-fn successor(trace: Trace, traces: [Trace], topics: [Topic]) -> read Topic? {
-  from topics
-
-  topics.first_where(it => it.id == trace.id)
-    else topics.first_where(
-      it => it.title == trace.title
-        and is_untraced(it, traces)
-        and last_edition_with(it.title, traces, topics) == trace.edition
-    )
-    else topics.first_where(
-      it => it.title == trace.section.title
-        and is_untraced(it, traces)
-        and last_edition_with(it.title, traces, topics) is none
-    )
+// Most editions leave a topic's id and title alone, and comparing is quicker than copying.
+fn Trace.reach(edit self, topic: Topic, edition: Int) {
+  if @id != topic.id { @id = topic.id }
+  if @title != topic.title { @title = topic.title }
+  @edition = edition
 }
 
-fn is_untraced(topic: Topic, traces: [Trace]) -> Bool { not traces.any(it => it.id == topic.id) }
-
-// Looks only at the topics that had this title when they were deleted.
-fn last_edition_with(title: Str, traces: [Trace], topics: [Topic]) -> Int? {
-  traces
-    .filter(trace => trace.title == title and not topics.any(it => it.id == trace.id))
-    .map(it => it.edition)
-    .max()
+pub fn new_ids(traces: [Trace]) -> NewIds {
+  Map.of(traces.filter(it => it.id != it.read_id), it => (it.read_id, it.id))
 }
 
 // What they read, with each topic under the id that it has in `current`.
-pub fn as_read(traces: [Trace], current: [Section]) -> List<Section> {
-  claim result.size == traces.size
-  claim every i, section in result {
-    section.text == traces[i].section.text
-      and section.title == traces[i].section.title
-      and (section.id == traces[i].section.id
-        or not any it in current { it.id == traces[i].section.id })
+pub fn as_read(take sections: List<Section>, ids: NewIds, current: [Section]) -> List<Section> {
+  claim result.size == (old sections).size
+  claim every i, earlier in old sections {
+    result[i].text == earlier.text
+      and result[i].title == earlier.title
+      and (result[i].id == earlier.id or not any it in current { it.id == earlier.id })
   }
 
-  traces.map(trace => if current.any(it => it.id == trace.section.id) {
-    copy trace.section
-  } else {
-    Section { ..trace.section, id: trace.id }
-  })
+  for edit section in sections {
+    if ids.get(section.id) is some(id) and not current.any(it => it.id == section.id) {
+      section.id = id
+    }
+  }
+
+  sections
 }

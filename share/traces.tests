@@ -2,12 +2,11 @@ import ./changes
 
 fn topic(id: Str, title: Title) -> Topic { Topic { id, title } }
 
+fn topics_of(version: [Section]) -> List<Topic> { version.map(it => topic(it.id, it.title)) }
+
 // Returns the ids that "1", Leave, and "2", Hours, have after these editions.
 fn ids_after(editions: [List<Topic>]) -> List<Text> {
-  var traces = start([
-    Section { id: "1", title: "Leave", text: "25 days" },
-    Section { id: "2", title: "Hours", text: "38 a week" },
-  ])
+  var traces = start([topic("1", "Leave"), topic("2", "Hours")])
   for i, topics in editions { follow(edit traces, i + 2, topics) }
   traces.map(it => it.id)
 }
@@ -40,7 +39,8 @@ test "no run of editions that only rename topics or write them again flags anyth
     Section { id: "2", title: "B", text: "b" },
     Section { id: "3", title: "C", text: "c" },
   ]
-  var traces = start(version)
+  first = copy version
+  var traces = start(topics_of(first))
   for at, step in steps {
     match step {
       :rename(place) => spare_title = replace(edit version[place].title, spare_title)
@@ -53,8 +53,8 @@ test "no run of editions that only rename topics or write them again flags anyth
       }
     }
 
-    follow(edit traces, at + 2, version.map(it => topic(it.id, it.title)))
-    expect changes.between(as_read(traces, version), version) == []
+    follow(edit traces, at + 2, topics_of(version))
+    expect changes.between(as_read(first, new_ids(traces), version), version) == []
   }
 }
 
@@ -70,7 +70,7 @@ test "whoever has had its title, a topic is flagged only while it's deleted" (
     Section { id: "2", title: "b", text: "two" },
     Section { id: "3", title: "c", text: "three" },
   ]
-  var sections = copy first, is_deleted = [false; 3], traces = start(first)
+  var sections = copy first, is_deleted = [false; 3], traces = start(topics_of(first))
   var last_holders = Map.of(first, it => (Text(it.title), Text(it.text)))
   for at, (one, two, three) in editions {
     for place, fate in [one, two, three] {
@@ -93,8 +93,8 @@ test "whoever has had its title, a topic is flagged only while it's deleted" (
 
     version = [0, 1, 2].filter(i => not is_deleted[i]).map(i => copy sections[i])
     for section in version { last_holders[section.title] = section.text }
-    follow(edit traces, at + 2, version.map(it => topic(it.id, it.title)))
-    flagged = changes.between(as_read(traces, version), version)
+    follow(edit traces, at + 2, topics_of(version))
+    flagged = changes.between(as_read(first, new_ids(traces), version), version)
     expect flagged.map(it => "{it.before else "new"} to {it.after else "gone"}")
       == [0, 1, 2].filter(i => is_deleted[i]).map(i => "{first[i].text} to gone")
   }

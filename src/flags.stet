@@ -9,9 +9,9 @@ import ../share/changes { Change }
 import ../share/employment { Employment }
 import ../share/handbook { Audience }
 import ../share/traces
-import ../share/traces { Trace }
 import ../share/versions { Section }
 import ./access
+import ./lineage
 import ./service
 import ./state
 import ./state { Bookmark, Employee, State }
@@ -79,37 +79,12 @@ pub fn unread(db: State, seen: Bookmark, current: Bookmark) -> List<Change> {
 
   if seen == current { return [] }
   (before, after) = (version_at(db, seen), version_at(db, current))
-
-  // Most topics keep their ids, and then the editions in between don't matter.
-  if before.all(earlier => after.any(it => it.id == earlier.id)) {
-    return changes.between(before, after)
-  }
-
-  followed = follow_through(db, before, seen.edition, current.edition)
-  changes.between(traces.as_read(followed, after), after)
-}
-
-// Follows what was read in the edition `first` through each later one, up to `last`.
-fn follow_through(db: State, sections: [Section], first: Int, last: Int) -> List<Trace> {
-  claim identical(result, traces_at(db, sections, first, last))
-  claim result.size == sections.size and every i, trace in result { trace.section == sections[i] }
-
-  var followed = traces.start(sections)
-  for previous in first..last {
-    invariant identical(followed, traces_at(db, sections, first, previous))
-
-    follow_into(db, previous + 1, edit followed)
-  }
-
-  followed
+  new_ids = lineage.new_ids(db, seen.edition, current.edition)
+  changes.between(traces.as_read(before, new_ids, after), after)
 }
 
 fn version_at(db: State, place: Bookmark) -> List<Section> {
   db.version_in(place.edition, place.audience) else panic("a bookmark has a version")
-}
-
-fn follow_into(db: State, edition: Int, edit followed: List<Trace>) {
-  _ = db.editions.read(edition, it => traces.follow(edit followed, edition, it.handbook.topics))
 }
 
 // A flag's cause is whatever last changed their text on that topic.
@@ -139,11 +114,11 @@ pub fn with_causes(
 // Goes through these versions in turn, and returns what last changed each topic that was read at
 // `seen`. They go by the ids that they have at the end.
 fn last_causes(db: State, seen: Bookmark, places: [Bookmark]) -> Map<Text, Cause> {
-  var followed = traces.start(version_at(db, seen)), edition = seen.edition, previous = seen
-  var texts = followed.map(it => some(Text(it.section.text)))
+  var followed = lineage.start_at(db, seen.edition), edition = seen.edition, previous = seen
+  var texts = version_at(db, seen).map(it => some(Text(it.text)))
   var causes = List.filled(followed.size, Cause.revision)
   for place in places {
-    if place.edition != edition { follow_into(db, place.edition, edit followed) }
+    if place.edition != edition { lineage.follow_into(db, place.edition, edit followed) }
     edition = place.edition
 
     // They have nothing to read while their location or contract type is newer than the edition.
@@ -257,9 +232,9 @@ pub fn is_news(db: State, seen: Bookmark, current: Bookmark) -> Bool {
 
   // No words are new. A topic that seems to have gone may have been written again under the title
   // that it had when they last read it, which makes it the same topic for them.
-  earlier = follow_through(db, version_at(db, seen), seen.edition, current.edition - 1)
+  earlier = lineage.follow_through(db, seen.edition, current.edition - 1)
   var followed = copy earlier
-  follow_into(db, current.edition, edit followed)
+  lineage.follow_into(db, current.edition, edit followed)
   for edit section in before {
     if earlier.find_where(it => it.id == section.id) is some(i) { section.id = followed[i].id }
   }
