@@ -63,7 +63,7 @@ pub fn between(before: [Section], after: [Section]) -> List<Change> {
 }
 
 fn rewording(later: Section, before: [Section], after: [Section]) -> Change? {
-  if before.any(it => it.text == later.text and is_same_topic(it, later, before, after)) {
+  if before.any(it => is_same_topic(it, later, before, after) and it.text == later.text) {
     return none
   }
 

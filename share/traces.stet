@@ -53,6 +53,19 @@ pub fn new_ids(traces: [Trace]) -> NewIds {
   Map.of(traces.filter(it => it.id != it.read_id), it => (it.read_id, it.id))
 }
 
+// The ids that the topics of one edition have in the next, for someone whose traces have got as far
+// as the first of the two.
+pub fn ids_in_next(traces: [Trace], edition: Int, next: [Topic]) -> NewIds {
+  var followed: List<Trace> = copy traces
+  follow(edit followed, edition + 1, next)
+  var ids = NewIds()
+  for i, trace in traces {
+    if followed[i].id != trace.id { ids[trace.id] = followed[i].id }
+  }
+
+  ids
+}
+
 // What they read, with each topic under the id that it has in `current`.
 pub fn as_read(take sections: List<Section>, ids: NewIds, current: [Section]) -> List<Section> {
   claim result.size == (old sections).size

@@ -9,6 +9,7 @@ import ../share/changes { Change }
 import ../share/employment { Employment }
 import ../share/handbook { Audience }
 import ../share/traces
+import ../share/traces { NewIds }
 import ../share/versions { Section }
 import ./access
 import ./lineage
@@ -72,6 +73,11 @@ pub spec fn is_fair_between(found: [Change], db: State, seen: Bookmark, current:
 }
 
 pub fn unread(db: State, seen: Bookmark, current: Bookmark) -> List<Change> {
+  unread_given(db, seen, current, lineage.new_ids(db, seen.edition, current.edition))
+}
+
+// The same, for a caller that already knows which topics have been written again in between.
+pub fn unread_given(db: State, seen: Bookmark, current: Bookmark, new_ids: NewIds) -> List<Change> {
   claim is_fair_between(result, db, seen, current)
   claim if result.is_empty() and state.is_readable(db.editions, current) {
     state.has_words_of(db, seen, current)
@@ -79,7 +85,6 @@ pub fn unread(db: State, seen: Bookmark, current: Bookmark) -> List<Change> {
 
   if seen == current { return [] }
   (before, after) = (version_at(db, seen), version_at(db, current))
-  new_ids = lineage.new_ids(db, seen.edition, current.edition)
   changes.between(traces.as_read(before, new_ids, after), after)
 }
 
@@ -220,26 +225,18 @@ pub fn has_same_text(db: State, earlier: Bookmark, current: Bookmark) -> Bool {
   state.has_words_of(db, earlier, current) and unread(db, earlier, current).is_empty()
 }
 
-// Whether the edition at `current` changed the text of someone who last read `seen`, or gave them a
-// version where the one before it had none.
-pub fn is_news(db: State, seen: Bookmark, current: Bookmark) -> Bool {
+// Whether the latest edition, in which they're at `current`, changed the text of someone who last
+// read `seen`, or gave them a version where the one before it had none.
+pub fn is_news(db: State, seen: Bookmark, current: Bookmark, edit memo: lineage.Memo) -> Bool {
   claim if says_the_same_as_last(db, current) { not result }
 
-  var before = db.version_in(current.edition - 1, current.audience) else return true
+  before = db.version_in(current.edition - 1, current.audience) else return true
   after = version_at(db, current)
-  if changes.between(before, after).is_empty() { return false }
-  if not after.all(later => before.any(it => it.text == later.text)) { return true }
 
-  // No words are new. A topic that seems to have gone may have been written again under the title
-  // that it had when they last read it, which makes it the same topic for them.
-  earlier = lineage.follow_through(db, seen.edition, current.edition - 1)
-  var followed = copy earlier
-  lineage.follow_into(db, current.edition, edit followed)
-  for edit section in before {
-    if earlier.find_where(it => it.id == section.id) is some(i) { section.id = followed[i].id }
-  }
-
-  not changes.between(before, after).is_empty()
+  // A topic that seems to have gone may have been written again under the title that it had when
+  // they last read it, which makes it the same topic for them.
+  new_ids = memo.given_by_latest(db, seen.edition)
+  not changes.between(traces.as_read(before, new_ids, after), after).is_empty()
 }
 
 pub spec fn says_the_same_as_last(db: State, current: Bookmark) -> Bool {

@@ -8,6 +8,7 @@ import server/backend { Tx, User }
 import server/jobs
 import server/mail
 import ./account_mail
+import ./lineage
 import ./mail_settings { Mailer }
 import ./readership
 import ./state { database, State }
@@ -31,8 +32,9 @@ EditionMails is jobs.Queue { name = "edition_mails" }
 pub fn announce_edition(db: State, user: User, edit tx: Tx) {
   if not is_set_up() { return }
   today = time.date(tx.now)
-  told =
-    tx.members.list().items.filter(it => readership.should_hear_of_edition(db, user, it, today))
+  var memo = lineage.Memo()
+  told = tx.members.list().items
+    .filter(it => readership.should_hear_of_edition(db, user, it, today, edit memo))
   for member in told { EditionMails {}.add(edit tx, member.id, member.id) }
 }
 

@@ -10,13 +10,14 @@ import ../share/versions
 import ./access
 import ./account
 import ./flags
+import ./lineage { Memo }
 import ./service
 import ./state { database, State }
 
 // `unread` is for someone who has acknowledged. It counts their flags, which may be none.
 pub type Standing = no_details | unpublished | not_covered | not_acknowledged | unread(Int)
 
-pub fn standing(db: State, user: User, member: Member, today: Date) -> Standing {
+pub fn standing(db: State, user: User, member: Member, today: Date, edit memo: Memo) -> Standing {
   claim if succeeds and member.invited { result is not :unread(_) }
 
   // Someone who is up to date has acknowledged a version with every passage that they have today.
@@ -33,18 +34,18 @@ pub fn standing(db: State, user: User, member: Member, today: Date) -> Standing 
   if member.invited or not access.has_acknowledged(db, user, member.id) { return :not_acknowledged }
   prove db.place_of(member.id, today.start_of_day()) == current
   last_read = access.bookmark(db, user, member.id) else current
-  count = flags.unread(db, last_read, current).size
+  count = flags.unread_given(db, last_read, current, memo.since(db, last_read.edition)).size
   prove count > 0 or state.has_words_of(db, last_read, current)
   :unread(count)
 }
 
 // The list of people asks for everyone's standing, so one panic would hide them all. Nothing calls
 // this. It's proved that there's none in any state that the store's invariants let through.
-pub fn standing_never_panics(db: State, user: User, member: Member, today: Date) {
+pub fn standing_never_panics(db: State, user: User, member: Member, today: Date, edit memo: Memo) {
   proved require db.has_readable_bookmarks()
   claim never panics
 
-  _ = standing(db, user, member, today)
+  _ = standing(db, user, member, today, edit memo)
 }
 
 pub fn Standing.needs_attention(self) -> Bool {
@@ -56,7 +57,13 @@ pub fn can_read(member: Member) -> Bool { not member.invited and not member.disa
 
 // Whether the latest edition, which has just come out, changed their text or gave them a version,
 // and leaves them something to acknowledge.
-pub fn should_hear_of_edition(db: State, user: User, member: Member, today: Date) -> Bool {
+pub fn should_hear_of_edition(
+  db: State,
+  user: User,
+  member: Member,
+  today: Date,
+  edit memo: Memo,
+) -> Bool {
   claim if succeeds and result { not member.invited and not member.disabled }
 
   // Nobody hears of an edition that gives them each topic in the same words as the last one did.
@@ -69,7 +76,8 @@ pub fn should_hear_of_edition(db: State, user: User, member: Member, today: Date
   employee = access.employee(db, user, member.id) else return false
   current = flags.place_on(db, employee.employment, today) else return false
   last_read = access.bookmark(db, user, member.id) else current
-  flags.is_news(db, last_read, current) and standing(db, user, member, today).needs_attention()
+  flags.is_news(db, last_read, current, edit memo)
+    and standing(db, user, member, today, edit memo).needs_attention()
 }
 
 // What publishing a handbook today would do. It leaves out invitees and disabled accounts.

@@ -7,6 +7,7 @@ import server/jobs
 import server/members { Members }
 import ./account_mail
 import ./handbook_mail
+import ./lineage
 import ./readership
 import ./state { database, LastReminder, State }
 
@@ -54,12 +55,13 @@ fn due(db: State, user: User, accounts: Members, today: Date) -> List<Text> {
     every id in result { state.may_remind(db.reminders.row(id), today) }
   }
 
+  var memo = lineage.Memo()
   everyone = accounts.list().items
   everyone
     .filter(member => {
       readership.can_read(member)
         and state.may_remind(db.reminders.get(member.id), today)
-        and readership.standing(db, user, member, today).needs_attention()
+        and readership.standing(db, user, member, today, edit memo).needs_attention()
     })
     .map(it => Text(it.id))
 }
