@@ -1,0 +1,111 @@
+// Topics that are deleted and written again, as flags, mail and the Publish screen see them.
+import test_tabs { css }
+import server/scenarios { TestClient }
+import ../share/handbook { Conditions, Title }
+import ./account { signed_in }
+import ./acknowledging { Cast, retitle }
+import ./categories
+import ./employees { hired }
+import ./flags { mark_all_read }
+import ./handbook_mail { mailed_by }
+import ./main { play }
+import ./passages { write }
+import ./publishing { publish_draft, revise }
+import ./readership { statuses }
+import ./reading { acknowledge_now, flags_of }
+import ./topics { delete_topic }
+
+with scenarios
+
+pub const londoners_start = "2022-03-04"
+const receipts = "Keep your receipts."
+
+// Ann and Bo have both acknowledged edition 1. Their leave goes up on March 4.
+pub fn two_londoners() -> Cast {
+  owner = signed_in("owner")
+  owner.send(Server.categories.add(:location, "London"))
+  owner.send(Server.categories.add(:contract, "Full-time"))
+  leave = owner.send(Server.topics.add("Leave"))
+  write(owner, leave, "You have 25 days.", conditions: Conditions { under_years: 5 })
+  write(owner, leave, "You have 28 days.", conditions: Conditions { min_years: 5 })
+  add_topic(owner, "Expenses", receipts)
+  publish_draft(owner)
+  (ann, ann_id) = hired("ann", "London", "Full-time", londoners_start)
+  (bo, bo_id) = hired("bo", "London", "Full-time", londoners_start)
+  acknowledge_now(ann)
+  acknowledge_now(bo)
+  Cast { owner, ann, ann_id, bo, bo_id }
+}
+
+fn add_topic(writer: TestClient, title: Title, text: Str) {
+  write(writer, writer.send(Server.topics.add(title)), text)
+}
+
+fn replace_topic(writer: TestClient, title: Str, new_title: Title, text: Str) {
+  delete_topic(writer, title)
+  add_topic(writer, new_title, text)
+}
+
+// The Publish screen's figure, and then its names.
+fn forecast(owner: TestClient) -> List<Text> {
+  tab = owner.open_tab("/publish")
+  found = tab.texts(css(".impact p, .impact li"))
+  tab.close()
+  found
+}
+
+fn changes_for(count: Int) -> Text { "The text changes for {count} of 2 people with a handbook." }
+
+const more_leave = "You have 25 days. > You have 26 days. (revision)"
+
+test "Publish counts a topic that's written again only for those to whom it's another topic"
+    with test_tabs {
+  play(() => {
+    Cast { owner, ann, bo, .. } = two_londoners()
+    retitle(owner, "Expenses", "Receipts")
+    revise(owner, "Leave", 0, "You have 26 days.")
+    _ = mailed_by(() => publish_draft(owner))
+    replace_topic(owner, "Receipts", "Expenses", receipts)
+    if each(true, false) {
+      mark_all_read(bo)
+      expect forecast(owner) == [changes_for(1), "Expenses: bo", "Receipts: bo"]
+      expect mailed_by(() => publish_draft(owner)) == ["bo"]
+    } else {
+      expect forecast(owner) == [changes_for(0)]
+      expect mailed_by(() => publish_draft(owner)) == []
+    }
+
+    expect flags_of(ann) == [more_leave]
+  })
+}
+
+test "Publish counts a revision that's taken back, even for someone who never read it"
+    with test_tabs {
+  play(() => {
+    Cast { owner, bo, .. } = two_londoners()
+    revise(owner, "Expenses", 0, "Oops.")
+    _ = mailed_by(() => publish_draft(owner))
+    mark_all_read(bo)
+    revise(owner, "Expenses", 0, receipts)
+    expect forecast(owner) == [changes_for(2), "Expenses: ann and bo"]
+    expect mailed_by(() => publish_draft(owner)) == ["bo"]
+    expect statuses(owner)[0] == "Up to date"
+  })
+}
+
+test "a topic that goes is counted and mailed, even if one that they haven't read takes its title"
+    with test_tabs {
+  play(() => {
+    Cast { owner, ann, .. } = two_londoners()
+    add_topic(owner, "Travel", "Take the train.")
+    _ = mailed_by(() => publish_draft(owner))
+    delete_topic(owner, "Expenses")
+    retitle(owner, "Travel", "Expenses")
+    told = forecast(owner)
+    expect mailed_by(() => publish_draft(owner)) == ["ann", "bo"]
+
+    // To them, Expenses is revised and Travel has gone.
+    expect flags_of(ann) == ["{receipts} > Take the train. (revision)"]
+    expect told == [changes_for(2), "Expenses: ann and bo", "Travel: ann and bo"]
+  })
+}
