@@ -450,9 +450,20 @@ fn Model.publish(edit self, owner: TestClient) {
   if edition.topics.is_empty() or edition == @editions.last() {
     expect publish_draft(owner) fails e and e.kind is :invalid
   } else {
+    (earlier, told) = (copy self, owner.send(Server.readership.impact()))
     publish_draft(owner)
     @editions.push(edition)
+    expect told.changed == @changed_since(earlier).size
   }
+}
+
+// Those who had a version in `earlier`, and now have other text.
+fn Model.changed_since(self, earlier: Model) -> List<Who> {
+  Who.all.filter(who => {
+    reader = @readers[Int(who)]
+    before = earlier.pages_of(reader) else return false
+    reader.has_accepted and not differences(before, @pages_of(reader) else never).is_empty()
+  })
 }
 
 // The next edition is the latest with this topic's title and words from the draft.
@@ -478,13 +489,7 @@ fn Model.publish_topic(edit self, owner: TestClient, subject: Subject) {
   @editions.push(edition)
   expect owner.send(Server.topics.draft()) == draft
 
-  changed = Who.all.filter(who => {
-    reader = @readers[Int(who)]
-    reader.has_accepted
-      and @pages_of(reader) is some(pages)
-      and not differences(earlier.pages_of(reader) else never, pages).is_empty()
-  })
-
+  changed = @changed_since(earlier)
   expect told.changed == changed.size
   expect told.names_by_topic.get(drafted.title)?.sorted()
     == if changed.is_empty() { none } else { some(changed.map(it => Text(it.name))) }

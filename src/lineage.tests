@@ -2,6 +2,7 @@
 import test_tabs { css }
 import server/scenarios { TestClient }
 import ../share/handbook { Conditions, Title }
+import ../share/versions { Section }
 import ./account { signed_in }
 import ./acknowledging { Cast, retitle }
 import ./categories
@@ -12,7 +13,7 @@ import ./main { play }
 import ./passages { write }
 import ./publishing { publish_draft, revise }
 import ./readership { statuses }
-import ./reading { acknowledge_now, flags_of }
+import ./reading { acknowledge_now, flags_of, version_of }
 import ./topics { delete_topic }
 
 with scenarios
@@ -107,5 +108,101 @@ test "a topic that goes is counted and mailed, even if one that they haven't rea
     // To them, Expenses is revised and Travel has gone.
     expect flags_of(ann) == ["{receipts} > Take the train. (revision)"]
     expect told == [changes_for(2), "Expenses: ann and bo", "Travel: ann and bo"]
+  })
+}
+
+// ## Any run of editions
+// There are four titles for up to three topics besides Leave, so a title often comes back.
+
+type Name = a | b | c | d
+type Place = Int where 0 <= it < 3
+type TopicEdit = rename(Name) | write_again(Name) | reword | delete
+type TopicEdits = List<(Place, TopicEdit)> where it.size <= 2
+
+// Ann marks some of them as read, and Bo none.
+data DrawnEdition { edits: TopicEdits, is_read: Bool }
+type DrawnEditions = List<DrawnEdition> where 6 <= it.size <= 12
+
+// Each place holds a topic's title and words, or none. No other topic has had `fresh_words`.
+fn edit_place(owner: TestClient, edit held: (Title, Text)?, change: TopicEdit, fresh_words: Str) {
+  is_free = match change {
+    :rename(name) | :write_again(name) => owner.send(Server.topics.draft()).topics
+      .all(it => it.title == held?.0 or it.title != name.name)
+    else => true
+  }
+
+  if not is_free { return }
+  match (copy held, change) {
+    (some((title, words)), :rename(name)) => {
+      retitle(owner, title, name.name)
+      held = (name.name, words)
+    }
+    (some((title, words)), :write_again(name)) => {
+      replace_topic(owner, title, name.name, words)
+      held = (name.name, words)
+    }
+    (some((title, _)), :reword) => {
+      revise(owner, title, 0, fresh_words)
+      held = (title, fresh_words)
+    }
+    (some((title, _)), :delete) => {
+      delete_topic(owner, title)
+      held = none
+    }
+    (none, :rename(name) | :write_again(name)) => {
+      add_topic(owner, name.name, fresh_words)
+      held = (name.name, fresh_words)
+    }
+    (none, _) => {}
+  }
+}
+
+fn words_in(sections: [Section]) -> List<Text> { sections.map(it => Text(it.text)).sorted() }
+
+test "Publish, the mail and the flags agree, whatever each person last read" (
+  editions: DrawnEditions,
+) {
+  set_time_limit(10m)
+  play(() => {
+    Cast { owner, ann, bo, .. } = two_londoners()
+    retitle(owner, "Expenses", "a")
+    add_topic(owner, "b", "Take the train.")
+    _ = mailed_by(() => publish_draft(owner))
+    readers = [("ann", ann), ("bo", bo)]
+    for (_, reader) in readers { mark_all_read(reader) }
+
+    var places: List<(Title, Text)?> = [("a", receipts), ("b", "Take the train."), none]
+    for number, edition in editions {
+      for i, (place, change) in edition.edits {
+        edit_place(owner, edit places[place], change, "Words {number}.{i}")
+      }
+
+      if owner.send(Server.publishing.review()).refusal is not none { continue }
+      earlier = readers.map(((_, reader)) => version_of(reader))
+      told = owner.send(Server.readership.impact())
+      mailed = mailed_by(() => publish_draft(owner))
+      expect told.changed == Set.of(told.names_by_topic.values().flat_map(it => copy it)).size
+
+      for i, (name, reader) in readers {
+        (before, after) = (earlier[i], version_of(reader))
+        named_under = told.names_by_topic.filter((_, names) => names.has(name)).keys()
+        expect mailed.has(name) == (named_under.size > 0 and after.flags.size > 0)
+        if words_in(before.sections) != words_in(after.sections) { expect named_under.size > 0 }
+
+        // If they were up to date, their flags are just what this edition did. One that has gone
+        // has the title that they read, where Publish has its last.
+        if before.flags.is_empty() {
+          flagged = after.flags.map(flag => if flag.change.after is none {
+            before.sections.first_where(it => it.text == flag.change.before)?.title else never
+          } else {
+            flag.change.title
+          })
+
+          expect Set.of(named_under) == Set.of(flagged.map(it => Text(it)))
+        }
+      }
+
+      if edition.is_read { mark_all_read(ann) }
+    }
   })
 }
