@@ -18,6 +18,7 @@
 ### Publishing
 - The handbook is published only when every combination of location, contract type and years of service gets exactly one passage on every topic. That includes combinations that nobody has today. It holds for an edition of one topic too, with the locations and contract types that it keeps from the latest edition.
 - Every group that would get no passage on a topic, or more than one, is reported with an example. Nobody else is.
+- Publish never says that someone's text changes when it doesn't, or the reverse.
 - What's published is the draft that the owner was looking at, or just the one topic of it that they were.
 - Publishing one topic gives employees nothing from the draft of any other topic.
 - Publishing leaves the draft as it was, so no writer's work is lost.
@@ -67,6 +68,7 @@
 - The draft and the People and Company screens use a new name for a location or a contract type at once. A new name flags nobody.
 - Two topics, two locations or two contract types can't share a name, whatever its case, its spacing or those four characters.
 - The Publish screen's figures and names leave out disabled accounts, and people who haven't accepted their invitation.
+- Those figures and names compare the latest edition with the draft, and take a topic to be the same for each person just when their flags do. So does the mail. Taking back a revision counts as changing their text, even if they never read it.
 - An edition's note is only for writers and owners.
 
 ### Publishing one topic

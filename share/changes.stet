@@ -1,18 +1,11 @@
 // What differs between two versions that one person reads. Only their text counts, so a change to a
-// passage's conditions, to a heading or to the order of the topics isn't one.
+// passage's conditions, to a heading or to the order of the topics isn't one. Topics go by their
+// ids, so one that has been written again has to be given its new id first, as traces.stet does.
 import ./handbook { Title }
 import ./versions { Section }
 
 // `before` is none for a new topic, and `after` for one that has gone.
 pub data Change { key id: Text, title: Title, before: Text?, after: Text? }
-
-// A topic keeps its id when it's renamed, and its title when it's deleted and written again.
-fn is_same_topic(earlier: Section, later: Section, before: [Section], after: [Section]) -> Bool {
-  earlier.id == later.id
-    or (earlier.title == later.title
-      and not after.any(it => it.id == earlier.id)
-      and not before.any(it => it.id == later.id))
-}
 
 // Its words come from these versions, and it says that a topic has gone only if it has.
 pub spec fn quotes(change: Change, before: [Section], after: [Section]) -> Bool {
@@ -48,30 +41,26 @@ pub fn between(before: [Section], after: [Section]) -> List<Change> {
 
   // Text that they haven't had on a topic is always flagged, and so is a topic that has gone.
   claim every later in after {
-    (any b in before {
-      b.text == later.text and (b.id == later.id or b.title == later.title)
-    }) or any change in result { change.id == later.id and change.after == later.text }
+    (any b in before { b.id == later.id and b.text == later.text })
+      or any change in result { change.id == later.id and change.after == later.text }
   }
 
   claim every earlier in before {
-    (any a in after { a.id == earlier.id or a.title == earlier.title })
+    (any a in after { a.id == earlier.id })
       or any change in result { change.id == earlier.id and change.after is none }
   }
 
-  after.filter_map(later => rewording(later, before, after))
-    + before.filter_map(earlier => removal(earlier, before, after))
+  after.filter_map(later => rewording(later, before))
+    + before.filter_map(earlier => removal(earlier, after))
 }
 
-fn rewording(later: Section, before: [Section], after: [Section]) -> Change? {
-  if before.any(it => is_same_topic(it, later, before, after) and it.text == later.text) {
-    return none
-  }
-
-  earlier = before.first_where(it => is_same_topic(it, later, before, after))
+fn rewording(later: Section, before: [Section]) -> Change? {
+  if before.any(it => it.id == later.id and it.text == later.text) { return none }
+  earlier = before.first_where(it => it.id == later.id)
   Change { id: later.id, title: later.title, before: earlier?.text, after: later.text }
 }
 
-fn removal(earlier: Section, before: [Section], after: [Section]) -> Change? {
-  if after.any(it => is_same_topic(earlier, it, before, after)) { return none }
+fn removal(earlier: Section, after: [Section]) -> Change? {
+  if after.any(it => it.id == earlier.id) { return none }
   Change { id: earlier.id, title: earlier.title, before: earlier.text, after: none }
 }

@@ -10,14 +10,8 @@ test "new, reworded and removed topics are flagged" {
     == [Change { id: "1", title: "Leave", before: "25 days", after: none }]
 }
 
-test "a topic that's moved, renamed or written again in the same words isn't flagged" {
+test "a topic that's moved or renamed isn't flagged" {
   expect between([leave, hours], [hours, Section { ..leave, title: "Time off" }]).is_empty()
-  expect between([leave], [Section { ..leave, id: "3" }]).is_empty()
-}
-
-test "a topic that's written again in other words is one change, and not two" {
-  expect between([leave], [Section { ..leave, id: "3", text: "28 days" }])
-    == [Change { id: "3", title: "Leave", before: "25 days", after: "28 days" }]
 }
 
 test "a topic that has gone is flagged even if another has taken its title" {

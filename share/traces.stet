@@ -1,6 +1,8 @@
 // Follows the topics that someone has read through later editions. One edition may rename a topic,
 // and another delete it and write it again, after which it has neither its id nor its title. This
 // looks only at ids and titles, so it's the same for everyone who read the same edition.
+import ./changes
+import ./changes { Change }
 import ./handbook { Title, Topic }
 import ./versions { Section }
 
@@ -53,17 +55,39 @@ pub fn new_ids(traces: [Trace]) -> NewIds {
   Map.of(traces.filter(it => it.id != it.read_id), it => (it.read_id, it.id))
 }
 
-// The ids that the topics of one edition have in the next, for someone whose traces have got as far
-// as the first of the two.
-pub fn ids_in_next(traces: [Trace], edition: Int, next: [Topic]) -> NewIds {
+// The ids that an edition's topics have in `next`, for someone whose traces have got as far as that
+// edition. What they read comes first, as it does for their flags.
+pub fn ids_in_next(traces: [Trace], edition: Int, topics: [Topic], next: [Topic]) -> NewIds {
   var followed: List<Trace> = copy traces
   follow(edit followed, edition + 1, next)
-  var ids = NewIds()
+  var led_to = Map<Str, Str>()
   for i, trace in traces {
-    if followed[i].id != trace.id { ids[trace.id] = followed[i].id }
+    if topics.any(it => it.id == trace.id) { led_to[trace.id] = followed[i].id }
   }
 
-  ids
+  // Any other topic is new to them, and goes by its own id or title. It loses its id if one that
+  // they read has led there.
+  var own = start(topics)
+  for edit trace in own {
+    if led_to.get(trace.id) is some(id) {
+      trace.id = id
+    } else if led_to.any((_, id) => id == trace.id) {
+      trace.id = ""
+    }
+  }
+
+  follow(edit own, edition + 1, next)
+  new_ids(own)
+}
+
+// What changes from one edition to the next, given those ids. Both the Publish screen and the mail
+// go by this.
+pub fn changes_in_next(take before: List<Section>, ids: NewIds, after: [Section]) -> List<Change> {
+  for edit section in before {
+    if ids.get(section.id) is some(id) { section.id = id }
+  }
+
+  changes.between(before, after)
 }
 
 // What they read, with each topic under the id that it has in `current`.

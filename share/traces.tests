@@ -1,5 +1,3 @@
-import ./changes
-
 fn topic(id: Str, title: Title) -> Topic { Topic { id, title } }
 
 fn topics_of(version: [Section]) -> List<Topic> { version.map(it => topic(it.id, it.title)) }
@@ -24,6 +22,17 @@ test "a topic that was gone for an edition is known by its last title, or the on
 test "a topic isn't followed into another that took its title, or one with a new id and title" {
   expect ids_after([[topic("2", "Leave")]]) == ["1", "2"]
   expect ids_after([[topic("3", "Time off")]]) == ["1", "2"]
+}
+
+test "a topic that's written again is one change at most, and not two" {
+  leave = Section { id: "1", title: "Leave", text: "25 days" }
+  var traces = start([topic("1", "Leave")])
+  follow(edit traces, 2, [topic("3", "Leave")])
+  (same, reworded) =
+    ([Section { ..leave, id: "3" }], [Section { ..leave, id: "3", text: "28 days" }])
+  expect changes.between(as_read([leave], new_ids(traces), same), same) == []
+  expect changes.between(as_read([leave], new_ids(traces), reworded), reworded)
+    == [Change { id: "3", title: "Leave", before: "25 days", after: "28 days" }]
 }
 
 // With four titles for three topics, a topic often takes one that another has had.

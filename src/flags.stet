@@ -51,15 +51,13 @@ spec fn flags_no_old_words(found: [Change], before: [Section]) -> Bool {
   }
 }
 
-// Today's words are flagged, unless they read them in that topic, under its title, or in a topic
-// that has since been deleted, of which this may be the rewriting.
+// Today's words are flagged, unless they read them in that topic, or in one that has since been
+// deleted, of which this may be the rewriting.
 spec fn flags_all_new_words(found: [Change], before: [Section], after: [Section]) -> Bool {
   every later in after {
     (any earlier in before {
       earlier.text == later.text
-        and (earlier.id == later.id
-          or earlier.title == later.title
-          or not any it in after { it.id == earlier.id })
+        and (earlier.id == later.id or not any it in after { it.id == earlier.id })
     }) or any change in found { change.id == later.id and change.after == later.text }
   }
 }
@@ -232,11 +230,10 @@ pub fn is_news(db: State, seen: Bookmark, current: Bookmark, edit memo: lineage.
 
   before = db.version_in(current.edition - 1, current.audience) else return true
   after = version_at(db, current)
+  if changes.between(before, after).is_empty() { return false }
 
-  // A topic that seems to have gone may have been written again under the title that it had when
-  // they last read it, which makes it the same topic for them.
-  new_ids = memo.given_by_latest(db, seen.edition)
-  not changes.between(traces.as_read(before, new_ids, after), after).is_empty()
+  // A topic that seems to have gone may have been written again.
+  not traces.changes_in_next(before, memo.given_by_latest(db, seen.edition), after).is_empty()
 }
 
 pub spec fn says_the_same_as_last(db: State, current: Bookmark) -> Bool {

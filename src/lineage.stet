@@ -33,9 +33,11 @@ pub fn Memo.given_by_latest(edit self, db: State, last_read: Int) -> NewIds {
 }
 
 // The ids that the topics of `edition` have in `next`, for someone who last read `last_read`.
-fn ids_in_next(db: State, last_read: Int, edition: Int, next: [Topic]) -> NewIds {
+pub fn ids_in_next(db: State, last_read: Int, edition: Int, next: [Topic]) -> NewIds {
   if keeps_ids(db, edition, next.map(it => it.id)) { return Map() }
-  traces.ids_in_next(follow_through(db, last_read, edition), edition, next)
+  followed = follow_through(db, last_read, edition)
+  db.editions.read(edition, it => traces.ids_in_next(followed, edition, it.handbook.topics, next))
+    else panic("no edition is skipped")
 }
 
 // Most topics keep their ids, and then nothing has to be followed.

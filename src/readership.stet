@@ -3,13 +3,14 @@ import time
 import time { Date }
 import server/backend { Now, Staff, User }
 import server/members { Member }
-import ../share/changes
-import ../share/changes { Change }
 import ../share/handbook { Audience, Handbook }
+import ../share/traces
+import ../share/traces { NewIds }
 import ../share/versions
 import ./access
 import ./account
 import ./flags
+import ./lineage
 import ./lineage { Memo }
 import ./service
 import ./state { database, State }
@@ -94,14 +95,22 @@ export query impact(staff: Staff, now: Now) -> Impact {
 }
 
 pub fn impact_of(db: State, user: User, draft: Handbook, today: Date) -> Impact {
-  var found = Impact {}
-  for audience, names in names_by_audience(db, user, today) {
+  var found = Impact {}, new_ids = Map<Int, NewIds>()
+  latest = db.latest_edition()
+  for (audience, last_read), names in names_by_group(db, user, today) {
     found.readers += names.size
-    theirs = changes_for(db, draft, audience) else {
+    before = db.version_in(latest, audience) else {
       found.waiting += names.size
       continue
     }
 
+    // A draft with a gap for them would change nothing, since it can't be published.
+    after = versions.version_for(draft, audience) else continue
+    ids = new_ids.get_or_insert_by(last_read, () => {
+      lineage.ids_in_next(db, last_read, latest, draft.topics)
+    })
+
+    theirs = traces.changes_in_next(before, ids, after)
     if not theirs.is_empty() { found.changed += names.size }
 
     // A topic that has gone may share its title with one that has changed.
@@ -113,21 +122,16 @@ pub fn impact_of(db: State, user: User, draft: Handbook, today: Date) -> Impact 
   found
 }
 
-fn names_by_audience(db: State, user: User, today: Date) -> Map<Audience, List<Text>> {
-  var names = Map<Audience, List<Text>>()
+// People are told the same if they have the same audience, and last read the same edition.
+fn names_by_group(db: State, user: User, today: Date) -> Map<(Audience, Int), List<Text>> {
+  var names = Map<(Audience, Int), List<Text>>()
   for (id, employee) in access.all_employees(db, user) {
     if database.members().get(id) is some(member) and not can_read(member) { continue }
 
     audience = service.audience_on(employee.employment, today)
-    names.get_or_insert(audience, []).push(account.name_of(db, id))
+    last_read = access.bookmark(db, user, id)?.edition else db.latest_edition()
+    names.get_or_insert((audience, last_read), []).push(account.name_of(db, id))
   }
 
   names
-}
-
-// Returns none if they have no version now. A draft with a gap for them would change nothing, since
-// it can't be published.
-fn changes_for(db: State, draft: Handbook, audience: Audience) -> List<Change>? {
-  before = try db.version_in(db.latest_edition(), audience)
-  changes.between(before, versions.version_for(draft, audience) else before)
 }
