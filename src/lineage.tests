@@ -111,6 +111,31 @@ test "a topic that goes is counted and mailed, even if one that they haven't rea
   })
 }
 
+test "titles that the draft refuses as duplicates are one title when a topic is written again"
+    with test_tabs {
+  play(() => {
+    Cast { owner, ann, bo, .. } = two_londoners()
+    titles: [Title] =
+      each(["Conge\u{301}s", "Cong\u{e9}s", "CONG\u{c9}S"], ["Travel", "travel", "TRAVEL"])
+    retitle(owner, "Expenses", titles[0])
+    publish_draft(owner)
+    expect owner.send(Server.topics.add(titles[1])) fails e and e.message.contains("already")
+
+    replace_topic(owner, titles[0], titles[1], receipts)
+    expect forecast(owner) == [changes_for(0)]
+    expect mailed_by(() => publish_draft(owner)) == []
+    expect flags_of(ann) == [] and flags_of(bo) == []
+    expect statuses(owner) == ["Up to date", "Mar 1, 2027", "Up to date", "Mar 1, 2027"]
+
+    replace_topic(owner, titles[1], titles[2], "Send them in.")
+    expect forecast(owner) == [changes_for(2), "{titles[2]}: ann and bo"]
+    expect mailed_by(() => publish_draft(owner)) == ["ann", "bo"]
+    for reader in [ann, bo] {
+      expect flags_of(reader) == ["{receipts} > Send them in. (revision)"]
+    }
+  })
+}
+
 // ## Any run of editions
 // There are four titles for up to three topics besides Leave, so a title often comes back.
 
