@@ -1,3 +1,6 @@
+import unicode
+import ./prose
+
 fn topic(id: Str, title: Title) -> Topic { Topic { id, title } }
 
 fn topics_of(version: [Section]) -> List<Topic> { version.map(it => topic(it.id, it.title)) }
@@ -106,5 +109,65 @@ test "whoever has had its title, a topic is flagged only while it's deleted" (
     flagged = changes.between(as_read(first, new_ids(traces), version), version)
     expect flagged.map(it => "{it.before else "new"} to {it.after else "gone"}")
       == [0, 1, 2].filter(i => is_deleted[i]).map(i => "{first[i].text} to gone")
+  }
+}
+
+// ## Titles that count as one
+
+// Only an accent tells two of these apart.
+table Wording | title: Str {
+  accented    | "congés payés"
+  unaccented  | "conges payes"
+  other       | "frais généraux"
+}
+
+// An earlier release could save a title with extra spaces or invisible characters.
+data Spelling { is_upper: Bool, is_decomposed: Bool, is_spaced: Bool, has_invisible: Bool }
+
+fn spelled(wording: Wording, spelling: Spelling) -> Title {
+  var title = Text(wording.title)
+  if spelling.is_upper { title = unicode.upper(title) }
+  if spelling.is_decomposed { title = unicode.nfd(title) }
+  if spelling.is_spaced { title = title.replace(" ", " \u{a0}") }
+  if spelling.has_invisible { title = title.replace(" ", "\u{ad} ") }
+  title
+}
+
+test "a topic is written again just if the draft would refuse the two titles as duplicates" (
+  first: (Wording, Spelling),
+  second: (Wording, Spelling),
+) {
+  (title, new_title) = (spelled(first.0, first.1), spelled(second.0, second.1))
+  var traces = start([topic("1", title)])
+  follow(edit traces, 2, [topic("2", new_title)])
+  expect (traces[0].id == "2") == (first.0 == second.0)
+  expect prose.is_same_name(title, new_title) == (first.0 == second.0)
+}
+
+// A topic as one edition has it.
+data Entry { wording: Wording, spelling: Spelling, is_written_again: Bool }
+
+test "how titles are spelled never changes which topics are the same" (
+  editions: List<(Entry?, Entry?, Entry?)>,
+) {
+  var ids: List<Text> = ["1", "2", "3"]
+  var plain = start([topic("1", Wording.accented.title), topic("2", Wording.other.title)])
+  var respelled = copy plain
+  for at, (one, two, three) in editions {
+    var plain_topics = List<Topic>(), respelled_topics = List<Topic>()
+    for place, drawn in [one, two, three] {
+      if drawn is not some(entry) or plain_topics.any(it => it.title == entry.wording.title) {
+        ids[place] += "+"
+        continue
+      }
+
+      if entry.is_written_again { ids[place] += "+" }
+      plain_topics.push(topic(ids[place], entry.wording.title))
+      respelled_topics.push(topic(ids[place], spelled(entry.wording, entry.spelling)))
+    }
+
+    follow(edit plain, at + 2, plain_topics)
+    follow(edit respelled, at + 2, respelled_topics)
+    expect new_ids(respelled) == new_ids(plain)
   }
 }
