@@ -56,17 +56,17 @@
 - A draft with no topic, no location or no contract type can't be published, and nor can one that's the same as the latest edition.
 - A passage is plain text of up to 10,000 characters, counted with a blank line between its paragraphs. Each line is a paragraph, or a bullet if it begins with "- ". Extra spaces and blank lines are dropped, and a space of any other kind, such as a no-break one, becomes a plain one. So they never flag a change.
 - The four invisible characters that README.md lists are dropped from passages, titles, the names of locations and contract types, and searches.
-- A saved passage that has one of those, or a no-break space, keeps it until its words change. Deleting such a passage and writing it again does flag it once. A saved title that has one can't be given again, so that topic is a new one if it's deleted and written again.
+- A saved passage that has one of those, or a no-break space, keeps it until its words change. Deleting such a passage and writing it again does flag it once.
 - A heading isn't part of someone's text. Renaming or reordering topics flags nobody, even if "Paid leave" becomes "Unpaid leave".
 - If an anniversary or a move changes someone's text, it's flagged with that as the reason. If several things changed it, the reason is the last of them. A corrected start date counts as a change of service.
 - A revision that's taken back before someone marks it as read is no longer flagged. A topic that's new or has gone is flagged for everyone.
-- A topic that's deleted and written again is the same topic if it has the title that it was last published with, or else the one that it had when the reader last marked their changes as read. If several were last published with that title, it's the latest of them. Under any other title it's a new topic, even in the same words, so they're told that one has gone and another is new.
+- A topic that's deleted and written again is the same topic if it has the title that it was last published with, or else the one that it had when the reader last marked their changes as read. If several were last published with that title, it's the latest of them. Titles that the draft would refuse as duplicates count as one. Under any other title it's a new topic, even in the same words, so they're told that one has gone and another is new.
 - Mark as read is refused if someone's flags have changed since they were shown, even if only in a reason. An edition that changes only other people's passages doesn't stop it.
 - Mark as read isn't offered while a search hides any topic, even one that hasn't changed or is flagged as gone.
 - Someone's earlier location, contract and start date are kept, with the day on which each was replaced, until their details are cleared. No screen shows them.
 - Clearing someone's details clears their flags too, and they have to acknowledge afresh. Their records stay. A disabled account keeps its details.
 - The draft and the People and Company screens use a new name for a location or a contract type at once. A new name flags nobody.
-- Two topics, two locations or two contract types can't share a name, whatever its case, its spacing or those four characters.
+- Two topics, two locations or two contract types can't share a name, whatever its case, its spacing, the encoding of its accents or those four characters.
 - The Publish screen's figures and names leave out disabled accounts, and people who haven't accepted their invitation.
 - Those figures and names compare the latest edition with the draft, and take a topic to be the same for each person just when their flags do. So does the mail. Taking back a revision counts as changing their text, even if they never read it.
 - An edition's note is only for writers and owners.

@@ -12,10 +12,11 @@ pub fn without_invisibles(text: Str) -> Text {
 // Drops those too, and leaves one plain space between words, and none around them.
 pub fn single_spaced(text: Str) -> Text { unicode.words(without_invisibles(text)).join(" ") }
 
-// A name or a title that an earlier release saved may not be single-spaced.
-pub fn is_same_name(first: Str, second: Str) -> Bool {
-  unicode.name_key(single_spaced(first)) == unicode.name_key(single_spaced(second))
-}
+// Names or titles count as one if they have the same key. One that an earlier release saved may not
+// be single-spaced.
+pub fn name_key(name: Str) -> Text { unicode.name_key(single_spaced(name)) }
+
+pub fn is_same_name(first: Str, second: Str) -> Bool { name_key(first) == name_key(second) }
 
 expect is_same_name("New\u{a0}Yo\u{ad}rk", "new york")
 expect not is_same_name("Ber\u{200c}lin", "Berlin")

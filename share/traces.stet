@@ -4,17 +4,28 @@
 import ./changes
 import ./changes { Change }
 import ./handbook { Title, Topic }
+import ./prose
 import ./versions { Section }
 
 // A topic as they read it, with the id and the title that it has had most recently. `edition` is
-// the last one that had the topic, or 0 if none has since they read it.
-pub data Trace { read_id: Text, read_title: Title, id: Text, title: Title, edition: Int = 0 }
+// the last one that had the topic, or 0 if none has since they read it. The keys are its titles'.
+pub data Trace {
+  read_id: Text,
+  read_key: Text,
+  id: Text,
+  title: Title,
+  title_key: Text,
+  edition: Int = 0,
+}
 
 // For each topic that has been written again, the id that it has now, by the one that it had.
 pub type NewIds = Map<Text, Text>
 
 pub fn start(topics: [Topic]) -> List<Trace> {
-  topics.map(it => Trace { read_id: it.id, read_title: it.title, id: it.id, title: it.title })
+  topics.map(topic => {
+    title_key = prose.name_key(topic.title)
+    Trace { read_id: topic.id, read_key: title_key, id: topic.id, title: topic.title, title_key }
+  })
 }
 
 // Takes the traces on to the next edition, which has these topics.
@@ -33,21 +44,25 @@ pub fn follow(edit traces: List<Trace>, edition: Int, topics: [Topic]) {
   // If its id has gone, it leads to a topic with its last title, or else with the one that was
   // read. A title that several deleted topics have had goes to the one last published with it.
   var by_title = Map<Text, read Topic>()
-  for _, topic in untraced { by_title[topic.title] = topic }
+  for _, topic in untraced { by_title[prose.name_key(topic.title)] = topic }
   lost.sort_by(i => traces[i].edition)
   for i in reverse lost {
-    if by_title.swap_remove(traces[i].title) is some(topic) { traces[i].reach(topic, edition) }
+    if by_title.swap_remove(traces[i].title_key) is some(topic) { traces[i].reach(topic, edition) }
   }
 
   for i in lost.filter(i => traces[i].edition != edition) {
-    if by_title.swap_remove(traces[i].read_title) is some(topic) { traces[i].reach(topic, edition) }
+    if by_title.swap_remove(traces[i].read_key) is some(topic) { traces[i].reach(topic, edition) }
   }
 }
 
 // Most editions leave a topic's id and title alone, and comparing is quicker than copying.
 fn Trace.reach(edit self, topic: Topic, edition: Int) {
   if @id != topic.id { @id = topic.id }
-  if @title != topic.title { @title = topic.title }
+  if @title != topic.title {
+    @title = topic.title
+    @title_key = prose.name_key(topic.title)
+  }
+
   @edition = edition
 }
 

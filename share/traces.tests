@@ -1,5 +1,4 @@
 import unicode
-import ./prose
 
 fn topic(id: Str, title: Title) -> Topic { Topic { id, title } }
 
