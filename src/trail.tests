@@ -1,0 +1,43 @@
+// The reasons for someone's flags, when they get a handbook back after a time with none.
+import server/scenarios { TestClient, wait }
+import ./acknowledging { Cast }
+import ./categories
+import ./employees { change_employment, employment_at }
+import ./lineage { londoners_start, two_londoners }
+import ./main { play }
+import ./one_topic { publish_just }
+import ./publishing { revise }
+import ./reading { flags_of }
+
+with scenarios
+
+// Ann is moved to a new location, and misses an edition of this one topic. She's back in London
+// after this many days, with this start date.
+fn ann_after_missing(title: Str, text: Str, days: Int, start: Str = londoners_start) -> TestClient {
+  Cast { owner, ann, ann_id, .. } = two_londoners()
+  owner.send(Server.categories.add(:location, "Oslo"))
+  change_employment(owner, ann_id, employment_at("Oslo", "Full-time", londoners_start))
+  revise(owner, title, 0, text)
+  publish_just(owner, title)
+  wait(days * scenarios.day)
+  change_employment(owner, ann_id, employment_at("London", "Full-time", start))
+  ann
+}
+
+const longer_service = "You have 25 days. > You have 28 days. (service)"
+
+test "a topic that no edition changed isn't called revised when someone gets their handbook back" {
+  play(() => {
+    (days, start) = each((5, londoners_start), (0, "2020-03-04"))
+    expect flags_of(ann_after_missing("Expenses", "Send them in.", days, start: start))
+      == [longer_service, "Keep your receipts. > Send them in. (revision)"]
+  })
+}
+
+test "the editions that they missed count first, and a change in their service last" {
+  play(() => {
+    (days, flag) =
+      each((1, "You have 25 days. > You have 26 days. (revision)"), (5, longer_service))
+    expect flags_of(ann_after_missing("Leave", "You have 26 days.", days)) == [flag]
+  })
+}
