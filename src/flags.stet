@@ -141,6 +141,9 @@ fn last_causes(db: State, seen: Bookmark, places: [Bookmark]) -> Map<Text, Cause
 }
 
 fn cause_between(from: Bookmark, to: Bookmark) -> Cause {
+  // An edition gets the blame only if nothing about the reader has changed.
+  claim if result is :revision { from.audience == to.audience }
+
   if (from.audience.location, from.audience.contract)
       != (to.audience.location, to.audience.contract) {
     :details

@@ -94,8 +94,9 @@ data Page { lineage: Int, title: Text, text: Text }
 data ModelRecord { day: Date, edition: Int, details: (Text, Text, Int), pages: List<Text> }
 data Difference { lineage: Int, title: Text, before: Text?, after: Text? }
 
-// `latest` is the last version that they had, and `latest_job` their job then. `reasons` has what
-// last changed their words on each topic, by its lineage. `records` has the newest first.
+// `latest` is the last version that they had, and `latest_job` and `latest_day` their job and the
+// day then. `reasons` has what last changed their words on each topic, by its lineage. `records`
+// has the newest first.
 data Reader {
   id: Text,
   job: Job,
@@ -107,6 +108,7 @@ data Reader {
   last_read: List<Page>? = none,
   latest: List<Page> = [],
   latest_job: Job? = none,
+  latest_day: Date? = none,
   reasons: Map<Int, Cause> = Map(),
 }
 
@@ -153,8 +155,12 @@ fn Model.pages_of(self, reader: Reader) -> List<Page>? {
     return none
   }
 
-  edition.topics.map(topic => {
-    words = topic.words[cell_for(reader.job, topic.subject, @today)]
+  edition.pages_for(reader.job, @today)
+}
+
+fn ModelEdition.pages_for(self, job: Job, day: Date) -> List<Page> {
+  @topics.map(topic => {
+    words = topic.words[cell_for(job, topic.subject, day)]
     Page { lineage: topic.lineage, title: topic.title, text: words.name }
   })
 }
@@ -197,6 +203,18 @@ fn Model.notice_changes(edit self, cause: Cause) {
     // Someone who moved to where no edition reached only feels the move once one does.
     has_moved = reader.latest_job?.location != reader.job.location
       or reader.latest_job?.is_full_time != reader.job.is_full_time
+
+    // If they're back where they left, the editions that they missed come before all else.
+    if not has_moved {
+      edition = @editions.last() else never
+      caught_up = edition.pages_for(reader.latest_job else never, reader.latest_day else never)
+      for difference in differences(reader.latest, caught_up) {
+        reader.reasons[difference.lineage] = :revision
+      }
+
+      reader.latest = caught_up
+    }
+
     for difference in differences(reader.latest, pages) {
       reader.reasons[difference.lineage] = if has_moved { :details } else { cause }
     }
@@ -205,6 +223,7 @@ fn Model.notice_changes(edit self, cause: Cause) {
     if reader.last_read is none { reader.last_read = copy pages }
     reader.latest = pages
     reader.latest_job = reader.job
+    reader.latest_day = @today
   }
 }
 
@@ -600,18 +619,11 @@ fn first_edition(owner: TestClient) -> Model {
   model
 }
 
-type History = List<Step> where it.size <= 30
-type Prelude = List<Step> where it.size <= 8
-
 // Ann accepts her invitation at once, and Bo only after the prelude.
-test "flags, records and mail follow each person's own words through any history" (
-  prelude: Prelude,
-  steps: History,
-) {
-  set_time_limit(10m)
+fn play_history(prelude: [Step], steps: [Step]) {
   play(() => {
     var model = first_edition(signed_in("owner"))
-    for (who, later_steps) in [(Who.ann, prelude[..]), (Who.bo, steps[..])] {
+    for (who, later_steps) in [(Who.ann, prelude), (Who.bo, steps)] {
       model.accept(signed_in("owner"), who)
       model.compare(signed_in("owner"))
       for step in later_steps {
@@ -622,4 +634,48 @@ test "flags, records and mail follow each person's own words through any history
       }
     }
   })
+}
+
+type History = List<Step> where it.size <= 30
+type Prelude = List<Step> where it.size <= 8
+
+test "flags, records and mail follow each person's own words through any history" (
+  prelude: Prelude,
+  steps: History,
+) {
+  set_time_limit(10m)
+  play_history(prelude, steps)
+}
+
+// ## Times with no handbook
+// Few of those histories have one that ends where it began, since any full edition ends it in Oslo.
+
+type Event = edition(Subject, Cell, Words) | anniversary | new_start(Start) | new_contract
+type Events = List<Event> where 2 <= it.size <= 4
+data Absence { who: Who, meanwhile: Events, is_read: Bool }
+type Absences = List<Absence> where 1 <= it.size <= 3
+
+fn steps_of(absence: Absence) -> List<Step> {
+  who = absence.who
+  var steps: List<Step> = [:move(who, :oslo)]
+  for event in absence.meanwhile {
+    match event {
+      :edition(subject, cell, words) => {
+        steps.push(:save(:reword(subject, cell, words)))
+        steps.push(:publish_topic(subject))
+      }
+      :anniversary => steps.push(:reach_anniversary)
+      :new_start(start) => steps.push(:correct_start(who, start))
+      :new_contract => steps.push(:switch_contract(who))
+    }
+  }
+
+  steps.push(:move(who, if who is :ann { :berlin } else { :leeds }))
+  if absence.is_read { steps.push(:mark_read(who)) }
+  steps
+}
+
+test "and so they do through any times with no handbook" (absences: Absences) {
+  set_time_limit(10m)
+  play_history([], absences.flat_map(it => steps_of(it)))
 }
