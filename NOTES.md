@@ -28,7 +28,7 @@
 - An employee gets the passages for their location, their contract and their whole years of service today.
 - A topic is flagged for someone only when its text differs from what they last acknowledged or marked as read, or else from their first version, and then it always is.
 - Nobody is flagged for a change from before they accepted their invitation. Their first version is the one that they have at that moment, or else the first that they get afterwards. Choosing a new password clears nothing.
-- A change is called a revision only if an edition changed their own text on the day that it came out. A topic that's new or has gone is labeled as that.
+- A change is called a revision only if an edition changed their own text, on the day that it came out or else on the day that they got a handbook back. A topic that no edition changed is never flagged as revised. A topic that's new or has gone is labeled as that.
 - Everyone who has a version has a bookmark at what they last read, and it names a version that was their own.
 - Nobody else can mark someone's changes as read, and nobody marks a change as read that they weren't shown.
 - The anniversary preview shows what the latest edition will give them on that day.
@@ -59,6 +59,7 @@
 - A saved passage that has one of those, or a no-break space, keeps it until its words change. Deleting such a passage and writing it again does flag it once.
 - A heading isn't part of someone's text. Renaming or reordering topics flags nobody, even if "Paid leave" becomes "Unpaid leave".
 - If an anniversary or a move changes someone's text, it's flagged with that as the reason. If several things changed it, the reason is the last of them. A corrected start date counts as a change of service.
+- When someone gets a handbook back, in the location and contract type that they left, the editions that they missed count first, all as one, and any change in their service last.
 - A revision that's taken back before someone marks it as read is no longer flagged. A topic that's new or has gone is flagged for everyone.
 - A topic that's deleted and written again is the same topic if it has the title that it was last published with, or else the one that it had when the reader last marked their changes as read. If several were last published with that title, it's the latest of them. Titles that the draft would refuse as duplicates count as one. Under any other title it's a new topic, even in the same words, so they're told that one has gone and another is new.
 - Mark as read is refused if someone's flags have changed since they were shown, even if only in a reason. An edition that changes only other people's passages doesn't stop it.

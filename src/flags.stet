@@ -125,19 +125,32 @@ fn last_causes(db: State, seen: Bookmark, places: [Bookmark]) -> Map<Text, Cause
     edition = place.edition
 
     // They have nothing to read while their location or contract type is newer than the edition.
-    version = db.version_in(place.edition, place.audience) else continue
-    for i, trace in followed {
-      text = version.first_where(it => it.id == trace.id).map(it => Text(it.text))
-      if text != texts[i] { causes[i] = cause_between(previous, place) }
-      texts[i] = text
-    }
+    if not state.has_version(db.editions, place) { continue }
+    for step in steps_between(previous, place) {
+      version = version_at(db, step)
+      for i, trace in followed {
+        text = version.first_where(it => it.id == trace.id).map(it => Text(it.text))
+        if text != texts[i] { causes[i] = cause_between(previous, step) }
+        texts[i] = text
+      }
 
-    previous = place
+      previous = step
+    }
   }
 
   var by_id = Map<Text, Cause>()
   for i, trace in followed { by_id[trace.id] = causes[i] }
   by_id
+}
+
+// Someone who gets a handbook back, in the location and contract type that they left, has the
+// editions that they missed first, and any change in their service last.
+fn steps_between(from: Bookmark, to: Bookmark) -> List<Bookmark> {
+  if cause_between(from, to) is :service and from.edition != to.edition {
+    [Bookmark { ..from, edition: to.edition }, to]
+  } else {
+    [to]
+  }
 }
 
 fn cause_between(from: Bookmark, to: Bookmark) -> Cause {
@@ -147,10 +160,10 @@ fn cause_between(from: Bookmark, to: Bookmark) -> Cause {
   if (from.audience.location, from.audience.contract)
       != (to.audience.location, to.audience.contract) {
     :details
-  } else if from.edition != to.edition {
-    :revision
-  } else {
+  } else if from.audience.years != to.audience.years {
     :service
+  } else {
+    :revision
   }
 }
 
