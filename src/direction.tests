@@ -1,0 +1,39 @@
+// Text that runs from right to left. test/reading_order.py checks where each word is drawn.
+import test_tabs { css }
+import server/scenarios
+import ./acknowledging { Cast }
+import ./flags { mark_all_read }
+import ./lineage { two_londoners }
+import ./main { play }
+import ./passages { write }
+import ./publishing { publish_draft }
+import ./topics
+
+with scenarios
+
+const title = "נסיעות HR"
+const hebrew = "יש לקבל אישור מ-HR לפני הזמנת טיסה."
+const arabic = "25 يوماً من الإجازة"
+const english = "The word שלום means hello."
+const latin_first = "HR צריכים לאשר כל טיסה."
+
+test "each title, paragraph and bullet runs in the direction of its first letter" with test_tabs {
+  play(() => {
+    Cast { owner, ann, ann_id, .. } = two_londoners()
+    id = owner.send(Server.topics.add(title))
+    write(owner, id, [hebrew, "- {arabic}", english, latin_first].join("\n"))
+    publish_draft(owner)
+    mark_all_read(ann)
+    for (reader, address) in [
+      (ann, "/"),
+      (ann, "/records/{ann_id}/2"),
+      (owner, "/preview"),
+      (owner, "/draft/{id}"),
+    ] {
+      tab = reader.open_tab(address)
+      expect tab.texts(css(":is(h1, h2, p, li):dir(rtl)")) == [title, hebrew, arabic]
+      expect tab.texts(css(".prose p:dir(ltr)")).reversed()[..2] == [latin_first, english]
+      tab.close()
+    }
+  })
+}
