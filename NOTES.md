@@ -55,6 +55,7 @@
 - Someone whose location or contract type was added after the last full edition has nothing to read until the next full one, even if they had a handbook before they moved. They and the owner are both told.
 - A draft with no topic, no location or no contract type can't be published, and nor can one that's the same as the latest edition.
 - A passage is plain text of up to 10,000 characters, counted with a blank line between its paragraphs. Each line is a paragraph, or a bullet if it begins with "- ". Extra spaces and blank lines are dropped, and a space of any other kind, such as a no-break one, becomes a plain one. So they never flag a change.
+- A title in one of the app's own sentences keeps its own direction there. A revised paragraph takes the direction of its new words. If any title has letters that run from right to left, the Publish screen's changes put titles on lines of their own.
 - The four invisible characters that README.md lists are dropped from passages, titles, the names of locations and contract types, and searches.
 - A saved passage that has one of those, or a no-break space, keeps it until its words change. Deleting such a passage and writing it again does flag it once.
 - A heading isn't part of someone's text. Renaming or reordering topics flags nobody, even if "Paid leave" becomes "Unpaid leave".

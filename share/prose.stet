@@ -21,6 +21,30 @@ pub fn is_same_name(first: Str, second: Str) -> Bool { name_key(first) == name_k
 expect is_same_name("New\u{a0}Yo\u{ad}rk", "new york")
 expect not is_same_name("Ber\u{200c}lin", "Berlin")
 
+// For a title in one of the app's own sentences, where there's no markup to set it apart. If it has
+// letters that run from right to left, it's put between Unicode's marks for text with a direction
+// of its own.
+pub fn isolated(title: Str) -> Text {
+  if has_right_to_left(title) { "\u{2068}{title}\u{2069}" } else { title }
+}
+
+pub fn has_right_to_left(text: Str) -> Bool {
+  for character in text.chars {
+    if is_right_to_left(character) { return true }
+  }
+
+  false
+}
+
+// These are the blocks that Unicode keeps for such scripts.
+fn is_right_to_left(character: Char) -> Bool {
+  character is '\u{590}'..='\u{8ff}' | '\u{fb1d}'..='\u{fdff}' | '\u{fe70}'..='\u{fefc}'
+    | '\u{10800}'..='\u{10fff}' | '\u{1e800}'..='\u{1efff}'
+}
+
+expect isolated("Congés") == "Congés"
+expect isolated("HR נסיעות") == "\u{2068}HR נסיעות\u{2069}"
+
 pub fn blocks(text: Str) -> List<Block> {
   var found = List<Block>()
   for typed in text.lines() {

@@ -36,7 +36,8 @@ fieldset[name=code] { display: contents }
 .prose { font: 1.0625rem/1.6 var(--font-book); overflow-wrap: anywhere }
 .prose > * { margin: 0 }
 .prose > * + * { margin-top: .75em }
-.prose ul { padding-inline-start: 1.25em; list-style: disc }
+.prose ul { padding: 0; list-style: disc }
+.prose li { margin-inline-start: 1.25em }
 
 .audience { display: flex; flex-wrap: wrap; gap: .25rem 1rem; margin: 0; padding: 0; list-style: none; font-size: .875rem }
 h1 + .audience { margin-top: .5rem; color: var(--muted-foreground) }
@@ -99,16 +100,21 @@ h1 + .audience { margin-top: .5rem; color: var(--muted-foreground) }
 .draft-change > h2 { margin-bottom: .75rem; font-size: 1.15rem }
 .text-diff { font: 1.0625rem/1.6 var(--font-book) }
 
+/* A revised paragraph takes its direction from its new words, and not from any that are struck out. */
+.text-diff [data-change=edited] :is(p, del) { unicode-bidi: plaintext }
+
 /* Someone's own handbook, with its contents beside it. */
 .book { display: grid; grid-template-columns: minmax(0, 44rem) 15rem; gap: 2.5rem; align-items: start }
 .book > aside { position: sticky; top: 1.5rem; display: grid; gap: .75rem }
 .book nav { display: grid; max-height: 80vh; overflow: auto }
 .book nav a { display: flex; justify-content: space-between; align-items: center; gap: .5rem; padding: .35rem .75rem; border-inline-start: 2px solid var(--border); color: inherit; text-decoration: none }
+.book nav a > [dir] { flex: 1 }
 .book nav a:hover { border-color: var(--primary); color: var(--primary-text) }
 .pages { display: grid; gap: 2rem; padding: clamp(1.25rem, 4vw, 2.75rem); border: 1px solid var(--border); border-radius: var(--radius); background: var(--card) }
 .pages > article { display: grid; gap: .75rem; scroll-margin-top: 5rem }
 .pages > article + article { padding-top: 2rem; border-top: 1px solid var(--border) }
 .pages header { display: flex; flex-wrap: wrap; align-items: center; gap: .75rem; margin: 0 }
+.pages header:has(> h2:dir(rtl)) { flex-direction: row-reverse }
 .pages h2 { font: 600 1.45rem var(--font-book); overflow-wrap: anywhere }
 
 @media (max-width: 60rem) {
@@ -149,6 +155,7 @@ h1 + .audience { margin-top: .5rem; color: var(--muted-foreground) }
 .upcoming h3 { font: 600 1.25rem var(--font-book) }
 
 .lettered { display: flex; gap: 1rem }
+.lettered > .prose { flex: 1 }
 
 @media (max-width: 60rem) {
   .book > .audience-fields { grid-template-columns: 1fr 1fr }

@@ -52,7 +52,8 @@ fn check_unused(db: State, user: User, kind: Kind, category: Category) {
 
   for topic in access.draft(db, user).topics {
     if topic.named(kind).has(category.id) {
-      fail calls.invalid("A passage on {topic.title} names {category.name}. Change that first.")
+      title = prose.isolated(topic.title)
+      fail calls.invalid("A passage on {title} names {category.name}. Change that first.")
     }
   }
 }

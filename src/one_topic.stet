@@ -125,14 +125,14 @@ fn refusal(latest: Handbook, topic: Topic) -> Text? {
       and has_own_title(topic, latest)
       and coverage.is_publishable(latest.with_topic(topic)))
 
-  book = latest.with_topic(topic)
+  (book, title) = (latest.with_topic(topic), prose.isolated(topic.title))
   if book == latest {
-    return "Nothing in {topic.title} has changed since the last edition."
+    return "Nothing in {title} has changed since the last edition."
   }
 
   others = latest.topics.filter(it => it.id != topic.id)
   if others.first_where(it => prose.is_same_name(it.title, topic.title)) is some(other) {
-    return "The latest edition has another topic called {other.title}, so the title {topic.title} has to wait."
+    return "The latest edition has another topic called {prose.isolated(other.title)}, so the title {title} has to wait."
   }
 
   if coverage.is_publishable(book) { none } else { publishing.first_fault(book) }

@@ -4,6 +4,7 @@ import server/backend { Tx, User }
 import ../share/coverage
 import ../share/handbook { Handbook }
 import ../share/problems
+import ../share/prose
 import ../share/wording
 import ./access
 import ./account
@@ -87,7 +88,7 @@ pub fn first_fault(draft: Handbook) -> Text {
   for topic in draft.topics {
     problem = problems.find(topic, draft.company).first() else continue
     example = wording.example(problem, draft.company)
-    return "{topic.title} doesn't give everyone exactly one passage. {example}"
+    return "{prose.isolated(topic.title)} doesn't give everyone exactly one passage. {example}"
   }
 
   "It needs at least one topic."

@@ -86,7 +86,7 @@ fn free_title(db: State, user: User, id: Str, typed: Str) -> Title {
   others = access.draft_topics(db, user).filter(it => it.topic.id != id)
   title = Title.of(prose.single_spaced(typed)) else fail calls.invalid("Enter a title.")
   if others.any(it => prose.is_same_name(it.topic.title, title)) {
-    fail calls.invalid("There's already a topic called {title}.")
+    fail calls.invalid("There's already a topic called {prose.isolated(title)}.")
   }
 
   title

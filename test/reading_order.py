@@ -159,9 +159,14 @@ def check_screens(browser):
 
     def look(name, *expected):
         """`expected` has lines that must be on the screen, so that an empty one can't pass."""
-        found = browser.run(INSPECT, LINES + [it for it in expected if it not in LINES])
+        for _ in range(300):
+            found = browser.run(INSPECT, LINES + [it for it in expected if it not in LINES])
+            missing = [text(line) for line in expected if not any(it["line"] == text(line) for it in found)]
+            if not missing:
+                break
+            time.sleep(0.1)
+        assert not missing, f"{name} doesn't show {missing}"
         faults.extend(f"{name}: {it['fault']}: {it['place']}" for it in found if it["fault"])
-        faults.extend(f"{name}: {text(line)} isn't there" for line in expected if not any(it["line"] == text(line) for it in found))
 
     # The owner is an employee too, whose text changes at their next anniversary and at a later one.
     call("categories/add", kind="location", name="London")

@@ -5,7 +5,7 @@ import ../../share/wording
 import ../../src/anniversaries { Milestone, Preview }
 import ./handbook_screen { NothingToRead }
 import ./layout { Shell }
-import ./passage_parts { Prose }
+import ./passage_parts { Prose, TitleList }
 import ./text_diff { TextDiff, paragraphs }
 
 view AnniversaryScreen() at "/anniversary" in Shell {
@@ -61,7 +61,7 @@ view NextAnniversary(preview: Preview) {
 
 view UpcomingChange(change: Change, from: Str, marks_words: Bool) {
   <article class="card stack upcoming">
-    <h3>{change.title}</h3>
+    <h3 dir="auto">{change.title}</h3>
     if marks_words {
       <TextDiff
         before={paragraphs(change.before else "")}
@@ -83,7 +83,7 @@ view FurtherAhead(later: [Milestone]) {
       for Milestone { anniversary, titles } in later key anniversary.years {
         <li>
           <div>
-            {wording.listed(titles)}
+            <TitleList titles={titles}/>
             <small>
               "At {wording.years(anniversary.years)}, on {locale.date(anniversary.day, style: :long)}"
             </small>

@@ -2,6 +2,7 @@
 import extra/prose_diff { Paragraph }
 import ../../share/company { Category, Company }
 import ../../share/handbook { Handbook, Topic }
+import ../../share/prose
 import ../../share/wording
 import ./text_diff { TextDiff, paragraph, paragraphs }
 
@@ -17,7 +18,7 @@ pub view DraftChanges(published: Handbook, draft: Handbook, may_publish: Bool) {
   }
   for i, part in @changed key i {
     <article class="card draft-change">
-      <h3>{part.title}</h3>
+      <h3 dir="auto">{part.title}</h3>
       <Difference before={part.before} after={part.after}/>
       if may_publish and part.revised_id is some(id) {
         <a class="button" href="/publish/{id}">"Publish just this topic"</a>
@@ -59,15 +60,23 @@ fn parts(published: Handbook, draft: Handbook) -> List<Part> {
     }
   })
 
-  [Part { title: "Outline", before: outline(published), after: outline(draft) }] + topics
+  is_mixed = (published.topics + draft.topics).any(it => prose.has_right_to_left(it.title))
+  (before, after) = (outline(published, is_mixed), outline(draft, is_mixed))
+  [Part { title: "Outline", before, after }] + topics
 }
 
-fn outline(book: Handbook) -> List<Paragraph> {
+fn outline(book: Handbook, is_mixed: Bool) -> List<Paragraph> {
   [
     paragraph("Locations: {names(book.company.locations)}"),
     paragraph("Contract types: {names(book.company.contracts)}"),
-    paragraph("Topics: {book.topics.map(it => Text(it.title)).join(", ")}"),
-  ]
+  ] + labeled("Topics:", book.topics.map(it => Text(it.title)), is_mixed)
+}
+
+// In marked-up changes, only a whole paragraph can have a direction. So if `is_mixed` says that a
+// title in either version has letters that run from right to left, each gets a line of its own.
+fn labeled(label: Str, titles: [Text], is_mixed: Bool) -> List<Paragraph> {
+  if not is_mixed { return [paragraph("{label} {titles.join(", ")}")] }
+  [paragraph(label)] + titles.map(title => paragraph(title))
 }
 
 fn names(categories: [Category]) -> Text { categories.map(it => Text(it.name)).join(", ") }
@@ -77,7 +86,10 @@ fn names(categories: [Category]) -> Text { categories.map(it => Text(it.name)).j
 fn changed_text(found: read Topic?, other: read Topic?, lists: Company) -> List<Paragraph> {
   topic = found else return []
   var text = List<Paragraph>()
-  if other is some(it) and it.title != topic.title { text.push(paragraph("Title: {topic.title}")) }
+  if other is some(it) and it.title != topic.title {
+    text += labeled("Title:", [topic.title], prose.has_right_to_left(it.title + topic.title))
+  }
+
   unchanged = other?.passages else []
   for passage in topic.passages.filter(it => not unchanged.has(it)) {
     audience = wording.conditions(passage.conditions, lists).join(" · ")

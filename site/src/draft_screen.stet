@@ -85,7 +85,7 @@ view TopicList(all_topics: [Topic], lists: Company) {
   >
     view row(topic) {
       <div class="topic-name">
-        <a href="/draft/{topic.id}">{topic.title}</a>
+        <a href="/draft/{topic.id}" dir="auto">{topic.title}</a>
         <small class="muted">{topic.passages.size.with_noun("passage", "passages")}</small>
       </div>
       <ProblemBadges found={problems.find(topic, lists)} lists={lists}/>
@@ -113,7 +113,9 @@ view NewTopicForm() {
       router.push("/draft/{id}")
     }
   >
-    <div><input name="title" aria-label="New topic" placeholder="New topic" required/></div>
+    <div>
+      <input name="title" dir="auto" aria-label="New topic" placeholder="New topic" required/>
+    </div>
     <button>"Add topic"</button>
   </form>
 }

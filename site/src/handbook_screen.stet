@@ -12,7 +12,7 @@ import ../../src/account
 import ../../src/flags { Flag, Stamp, VersionKey }
 import ../../src/reading { Obstacle, OwnVersion }
 import ./layout { Shell }
-import ./passage_parts { AudienceLine, Prose }
+import ./passage_parts { AudienceLine, Prose, TitleList }
 import ./text_diff { TextDiff, paragraphs }
 
 view MyHandbook(edit search: Text = "") at "/" in Shell {
@@ -78,7 +78,7 @@ view Book(version: OwnVersion, edit search: Text) {
       <nav aria-label="Contents">
         for section in @shown {
           <a href="#topic-{section.id}">
-            {section.title}
+            <span dir="auto">{section.title}</span>
             if version.flags.any(it => it.change.id == section.id) {
               <span class="dot" role="img" aria-label="Changed"></span>
             }
@@ -134,7 +134,7 @@ view Notice(
   <div class="notice">
     <div>
       <h2>"{unread.size.with_noun("topic has", "topics have")} changed for you"</h2>
-      <p>{wording.listed(@titles)}</p>
+      <p><TitleList titles={@titles}/></p>
       if has_acknowledged {
         <p class="muted">"Marking as read acknowledges your handbook, and keeps a record of it."</p>
       }
@@ -158,7 +158,7 @@ view Notice(
 view TopicPage(section: Section, flag: Flag?, shows_changes: Bool) {
   <article id="topic-{section.id}">
     <header>
-      <h2>{section.title}</h2>
+      <h2 dir="auto">{section.title}</h2>
       if flag is some(Flag { change, cause }) {
         <span class="badge primary">
           if change.before is none { "New" } else { {cause.label} }
@@ -176,7 +176,9 @@ view TopicPage(section: Section, flag: Flag?, shows_changes: Bool) {
 view RemovedTopic(change: Change) {
   <article class="removed">
     <header>
-      <h2>{change.title}</h2> <span class="badge danger">"No longer in the handbook"</span>
+      <h2 dir="auto">{change.title}</h2> <span class="badge danger">
+        "No longer in the handbook"
+      </span>
     </header>
     <TextDiff before={paragraphs(change.before else "")} after={[]}/>
   </article>

@@ -31,7 +31,7 @@ pub view ImpactLines(impact: Impact, is_full_edition: Bool) {
     }
     <ul>
       for title, names in impact.names_by_topic {
-        <li><b>"{title}:"</b> " {first_few(names)}"</li>
+        <li><b><bdi>{title}</bdi>":"</b> " {first_few(names)}"</li>
       }
     </ul>
   </div>

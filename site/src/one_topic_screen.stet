@@ -3,6 +3,7 @@ import calls
 import icons { Icon }
 import router
 import widgets/toasts
+import ../../share/prose
 import ../../src/one_topic
 import ./draft_changes { TopicChanges }
 import ./impact { ImpactLines }
@@ -14,11 +15,11 @@ view OneTopicScreen(id: Text) at "/publish/{id}" in Shell {
   live decision = calls.deciding_on(@review.stamp)
   live latest = @review.stamp.edition
 
-  <title>"Publish just {@review.drafted.title}"</title>
+  <title>"Publish just {prose.isolated(@review.drafted.title)}"</title>
   <header>
     <hgroup>
       <a class="back" href="/publish"><Icon name={icons.arrow_left}/>"All changes"</a>
-      <h1>"Publish just {@review.drafted.title}"</h1>
+      <h1>"Publish just " <bdi>{@review.drafted.title}</bdi></h1>
       <p>
         "Every other topic stays as it is in edition {@latest}, and the draft keeps all its work."
       </p>

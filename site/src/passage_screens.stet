@@ -6,6 +6,7 @@ import router
 import ../../share/company { Company }
 import ../../share/handbook { Conditions, Passage, Scope, Topic, Years }
 import ../../share/problems
+import ../../share/prose
 import ../../share/wording
 import ../../src/passages { Content }
 import ../../src/topics { TopicPage }
@@ -125,10 +126,12 @@ fn with_conditions(saved: Topic, id: Str, conditions: Conditions) -> Topic {
 }
 
 view Heading(topic: Topic, title: Str) {
-  <title>"{title} · {topic.title}"</title>
+  <title>"{title} · {prose.isolated(topic.title)}"</title>
   <header>
     <hgroup>
-      <a class="back" href="/draft/{topic.id}"><Icon name={icons.arrow_left}/>{topic.title}</a>
+      <a class="back" href="/draft/{topic.id}">
+        <Icon name={icons.arrow_left}/><bdi>{topic.title}</bdi>
+      </a>
       <h1>{title}</h1>
     </hgroup>
   </header>
@@ -142,7 +145,13 @@ view ContentFields(edit content: Draft<Content>, lists: Company) {
     </div>
     <div class="card stack">
       <h2>"What it says"</h2>
-      <textarea class="prose" aria-label="Text" value={edit @content.text} required></textarea>
+      <textarea
+        class="prose"
+        dir="auto"
+        aria-label="Text"
+        value={edit @content.text}
+        required
+      ></textarea>
       <small class="muted">"Each line is a paragraph. Begin one with “- ” for a bullet."</small>
     </div>
   </div>

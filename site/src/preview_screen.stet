@@ -82,7 +82,7 @@ view TopicPreview(topic: Topic, audience: Audience) {
 
   <article>
     <header>
-      <h2>{topic.title}</h2>
+      <h2 dir="auto">{topic.title}</h2>
       if @places.is_empty() { <span class="badge danger">"Gap"</span> }
       if @places.size > 1 { <span class="badge warning">"Contradiction"</span> }
     </header>

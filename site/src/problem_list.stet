@@ -31,7 +31,7 @@ pub view ProblemCard(topic: Topic, problem: Problem, lists: Company) {
 
   <div class="card problem {problem.stretch.verdict().name}">
     <h3>
-      if @is_gap { "Gap" } else { "Contradiction" } " in {topic.title}"
+      if @is_gap { "Gap" } else { "Contradiction" } " in " <bdi>{topic.title}</bdi>
     </h3>
     <AudienceLine parts={wording.group(problem, lists)}/>
     <p>{wording.example(problem, lists)}</p>

@@ -78,7 +78,9 @@ view RecordScreen(person_id: Text, number: Int) at "/records/{person_id}/{number
     </dl>
     <div class="pages">
       for section in @record.sections {
-        <article><header><h2>{section.title}</h2></header> <Prose text={section.text}/></article>
+        <article>
+          <header><h2 dir="auto">{section.title}</h2></header> <Prose text={section.text}/>
+        </article>
       }
     </div>
   </div>

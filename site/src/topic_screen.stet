@@ -9,6 +9,7 @@ import widgets/relative_time { RelativeTime }
 import ../../share/company { Company }
 import ../../share/handbook { Passage, Topic }
 import ../../share/problems
+import ../../share/prose
 import ../../share/wording
 import ../../src/passages
 import ../../src/topics
@@ -26,7 +27,7 @@ view TopicScreen(id: Text) at "/draft/{id}" in Shell {
   <header>
     <hgroup>
       <a class="back" href="/draft"><Icon name={icons.arrow_left}/>"All topics"</a>
-      <h1>{@topic.title}</h1>
+      <h1 dir="auto">{@topic.title}</h1>
       <p>"Edited by {@page.editor}, " <RelativeTime at={@page.edited_at} is_past={true}/></p>
     </hgroup>
     <a class="button primary" href="/draft/{id}/new"><Icon name={icons.plus}/>"Add a passage"</a>
@@ -100,7 +101,7 @@ view TopicMenu(topic: Topic, fingerprint: Text) {
 
     detail = "Its passages go with it. Employees keep it until the next full edition is published."
     if await dialog.confirm(
-      "Delete {topic.title}?",
+      "Delete {prose.isolated(topic.title)}?",
       detail: detail,
       accept: "Delete",
       is_destructive: true,
@@ -132,7 +133,7 @@ view RenameDialog(topic: Topic, on.close) {
         on.close()
       }
     >
-      <Field label="Title" value={edit @draft} required autofocus/>
+      <Field label="Title" dir="auto" value={edit @draft} required autofocus/>
       <footer>
         <button type="button" on.click={on.close()}>"Cancel"</button>
         <button class="primary">"Save"</button>
