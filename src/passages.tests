@@ -168,6 +168,31 @@ test "a writer adds a passage, edits it and deletes it" with test_tabs {
   })
 }
 
+test "a blank passage is refused as blank, and a long one as too long" with test_tabs {
+  play(() => {
+    owner = signed_in("owner")
+    leave = owner.send(Server.topics.add("Leave"))
+    write(owner, leave, "25 days")
+    tab = owner.open_tab("/draft/{leave}")
+    tab.click(each("Add a passage", "Edit passage A"))
+    blanks: List<Text> = ["", "  \n\n ", "\u{200b}", "\u{a0}"]
+    for text in blanks + ["x".repeat(10_001)] {
+      tab.type("Text", "")
+      tab.paste("Text", text)
+      tab.click("Save to the draft")
+      reason = if blanks.has(text) {
+        "Write the passage's text."
+      } else {
+        "Write up to 10,000 characters."
+      }
+
+      expect tab.texts(css(".field-error")) == [reason]
+    }
+
+    expect passages_of(owner, leave).map(it => Text(it.text)) == ["25 days"]
+  })
+}
+
 test "a writer is asked before their text replaces another's" with test_tabs {
   play(() => {
     owner = signed_in("owner")
