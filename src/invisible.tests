@@ -165,3 +165,20 @@ test "no character is dropped but those four" {
 
   expect lost == dropped
 }
+
+type Blank = Int where 0 <= it < 9
+type Blanks = List<Blank> where it.size <= 4
+
+test "any mix of spaces, line breaks and invisible characters is refused as a blank passage" (
+  drawn: Blanks,
+) with test_tabs {
+  set_time_limit(5m)
+  play(() => {
+    owner = signed_in("owner")
+    blanks = dropped + [" ", "\t", "\n", "\u{a0}", "\u{3000}"]
+    tab = owner.open_tab("/draft/{owner.send(Server.topics.add("Leave"))}/new")
+    tab.paste("Text", drawn.map(i => copy blanks[i]).join(""))
+    tab.click("Save to the draft")
+    expect tab.texts(css(".field-error")) == ["Write the passage's text."]
+  })
+}
