@@ -10,8 +10,8 @@ pub type Years = Int where 0 <= it <= max_years, "Enter a whole number of years,
 pub type Title = Text
   where not it.is_blank() and it.char_count() <= 80, "Enter a title of up to 80 characters."
 
-pub type PassageText = Text
-  where not it.is_blank() and it.char_count() <= 10_000, "Write up to 10,000 characters."
+pub type WrittenText = Text where not it.is_blank(), "Write the passage's text."
+pub type PassageText = WrittenText where it.char_count() <= 10_000, "Write up to 10,000 characters."
 
 // All that decides which passages someone gets. `location` and `contract` are ids, and `years` is
 // their whole years of service.
