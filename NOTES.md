@@ -87,6 +87,7 @@
 - A record has its time in UTC, the edition's number, their location and contract type as that edition names them, their years of service, and every heading and passage.
 - An open page follows new editions. If they've changed nothing on it but the edition's number, the record names the edition that it was opened at. Otherwise it names the one that's on the screen.
 - A record has its person's name as it was then, and also shows today's if that differs.
+- The menu marks Records on someone's own records, and People on anyone else's.
 - People shows "Not acknowledged" in place of "Up to date" or "Unread changes" until someone has acknowledged, and the date in UTC of their latest record. Data from before there were records has none, and keeps its flags.
 
 ### Mail and reminders

@@ -11,10 +11,10 @@ pub type UserName = state.UserName
 
 pub fn name_of(db: State, user_id: Str) -> Text { db.names.get(user_id) else "" }
 
-pub data Me { name: Text, may: List<Action> }
+pub data Me { id: Text, name: Text, may: List<Action> }
 
 export query me(user: User, db: State) -> Me {
-  Me { name: name_of(db, user.id), may: access.allowed(user.role) }
+  Me { id: user.id, name: name_of(db, user.id), may: access.allowed(user.role) }
 }
 
 // The page calls this twice: the first call mails a code, and the second brings it. Without that, a

@@ -44,6 +44,7 @@ pub view Cover(children: view()) {
 pub view Shell(children: view()) in Layout {
   live me = await Server.account.me()
   live flag_count = await Server.reading.flag_count()
+  live section = section_of(router.segments(), @me.id)
 
   // Shows what other people have done meanwhile.
   task live { await Server.follow_changes() }
@@ -52,27 +53,35 @@ pub view Shell(children: view()) in Layout {
     <header>
       <a class="brand" href="/"><Icon name={icons.book_open_text}/>"The Handbook"</a>
       <nav aria-label="Main" class.long-menu={@me.may.has(:manage)}>
-        <NavLink section="" href="/">
+        <NavLink is_current={@section == ""} href="/">
           <Icon name={icons.book_open}/>
           "Handbook"
           if @flag_count > 0 {
             <span class="count">"{@flag_count}" <span class="sr-only">" changed"</span></span>
           }
         </NavLink>
-        <NavLink section="anniversary" href="/anniversary">
+        <NavLink is_current={@section == "anniversary"} href="/anniversary">
           <Icon name={icons.cake}/>"Anniversary"
         </NavLink>
-        <NavLink section="records" href="/records">
+        <NavLink is_current={@section == "records"} href="/records">
           <Icon name={icons.file_check}/>"Records"
         </NavLink>
         if @me.may.has(:write) {
-          <NavLink section="draft" href="/draft"><Icon name={icons.pen_line}/>"Draft"</NavLink>
-          <NavLink section="preview" href="/preview"><Icon name={icons.eye}/>"Preview"</NavLink>
-          <NavLink section="publish" href="/publish"><Icon name={icons.send}/>"Publish"</NavLink>
+          <NavLink is_current={@section == "draft"} href="/draft">
+            <Icon name={icons.pen_line}/>"Draft"
+          </NavLink>
+          <NavLink is_current={@section == "preview"} href="/preview">
+            <Icon name={icons.eye}/>"Preview"
+          </NavLink>
+          <NavLink is_current={@section == "publish"} href="/publish">
+            <Icon name={icons.send}/>"Publish"
+          </NavLink>
         }
         if @me.may.has(:manage) {
-          <NavLink section="people" href="/people"><Icon name={icons.users}/>"People"</NavLink>
-          <NavLink section="company" href="/company">
+          <NavLink is_current={@section == "people"} href="/people">
+            <Icon name={icons.users}/>"People"
+          </NavLink>
+          <NavLink is_current={@section == "company"} href="/company">
             <Icon name={icons.building}/>
             "Company"
           </NavLink>
@@ -95,9 +104,21 @@ pub view Shell(children: view()) in Layout {
   </div>
 }
 
-// A link that's marked while the address begins with `section`.
-view NavLink(section: Str, children: view(), ...a) {
-  <a aria-current={if (router.segments().first() else "") == section { "page" }} ...>
+// The part of the menu that an address belongs to. Records is only for someone's own.
+fn section_of(segments: [Text], own_id: Str) -> Text {
+  match segments {
+    ["records", id, ..] | ["people", id, "records"] => if id == own_id {
+      "records"
+    } else {
+      "people"
+    }
+    [first, ..] => first
+    [] => ""
+  }
+}
+
+view NavLink(is_current: Bool, children: view(), ...a) {
+  <a aria-current={if is_current { "page" }} ...>
     children()
   </a>
 }
