@@ -117,7 +117,8 @@ pub fn with_causes(
 // Goes through these versions in turn, and returns what last changed each topic that was read at
 // `seen`. They go by the ids that they have at the end.
 fn last_causes(db: State, seen: Bookmark, places: [Bookmark]) -> Map<Text, Cause> {
-  var followed = lineage.start_at(db, seen.edition), edition = seen.edition, previous = seen
+  var followed = lineage.start_at(db, seen.edition) else panic("a bookmark has a version")
+  var edition = seen.edition, previous = seen
   var texts = version_at(db, seen).map(it => some(Text(it.text)))
   var causes = List.filled(followed.size, Cause.revision)
   for place in places {

@@ -53,11 +53,11 @@ fn topic_ids(db: State, edition: Int) -> List<Text> {
 
 // Follows the topics of the edition `first` through each later one, up to `last`.
 fn follow_through(db: State, first: Int, last: Int) -> List<Trace> {
-  claim identical(result, traces_at(db, first, last))
+  claim identical(traces_at(db, first, last), some(result))
 
-  var followed = start_at(db, first)
+  var followed = start_at(db, first) else panic("no edition is skipped")
   for previous in first..last {
-    invariant identical(followed, traces_at(db, first, previous))
+    invariant identical(traces_at(db, first, previous), some(followed))
 
     follow_into(db, previous + 1, edit followed)
   }
@@ -65,9 +65,8 @@ fn follow_through(db: State, first: Int, last: Int) -> List<Trace> {
   followed
 }
 
-pub fn start_at(db: State, edition: Int) -> List<Trace> {
+pub fn start_at(db: State, edition: Int) -> List<Trace>? {
   db.editions.read(edition, it => traces.start(it.handbook.topics))
-    else panic("no edition is skipped")
 }
 
 pub fn follow_into(db: State, edition: Int, edit followed: List<Trace>) {
