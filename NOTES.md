@@ -1,7 +1,7 @@
 # Notes
 
 ## Open questions
-- Should changes to the locations and contract types wait for a full edition? The ticket doesn't say. They do, since the other topics were never checked for a new one. So a new location doesn't hold up an urgent fix, but its people go on waiting, and a topic that no longer covers a removed location can't go out alone.
+There are none.
 
 ## Rules that must always hold
 
@@ -69,6 +69,7 @@
 - Clearing someone's details clears their flags too, and they have to acknowledge afresh. Their records stay. A disabled account keeps its details.
 - The draft and the People and Company screens use a new name for a location or a contract type at once. A new name flags nobody.
 - Two topics, two locations or two contract types can't share a name, whatever its case, its spacing, the encoding of its accents or those four characters.
+- Publishing, People, the Publish screen and reminders each answer within two seconds, for 3,000 people, 150 topics and 250 editions.
 - The Publish screen's figures and names leave out disabled accounts, and people who haven't accepted their invitation.
 - Those figures and names compare the latest edition with the draft, and take a topic to be the same for each person just when their flags do. So does the mail. Taking back a revision counts as changing their text, even if they never read it.
 - An edition's note is only for writers and owners.
@@ -76,7 +77,7 @@
 ### Publishing one topic
 - An owner is offered "Publish just this topic" for each topic of the latest edition whose title or passages differ in the draft, even if a passage was only deleted and written again. They first see its changes and whose text those would change, and can add a note.
 - It makes the next edition, with that topic's title and passages from the draft, and all else as in the latest. Flags, mail and records follow as for any edition.
-- Topics that are new, deleted, or deleted and written again wait for a full edition. So do their order, and any change to the locations and contract types, even a new name. A passage for a new one goes out with its topic, but nobody there gets it until then.
+- Topics that are new, deleted, or deleted and written again wait for a full edition. So do their order, and any change to the locations and contract types, even a new name. A passage for a new one goes out with its topic, but nobody there gets it until then. A topic that no longer covers a removed location can't go out alone.
 - It's refused if the topic has a gap or a contradiction for the latest edition's locations and contract types, or would share its title with another topic of that edition.
 - It's refused if the topic has been edited since the owner was shown it, even if it was changed back, or if another edition has come out. Nothing else in the draft stops it, and nor does moving the topic.
 

@@ -80,8 +80,8 @@ pub fn ids_in_next(traces: [Trace], edition: Int, topics: [Topic], next: [Topic]
     if topics.any(it => it.id == trace.id) { led_to[trace.id] = followed[i].id }
   }
 
-  // Any other topic is new to them, and goes by its own id or title. It loses its id if one that
-  // they read has led there.
+  // Any other topic is new to them, and goes by its own id or title. If one that they read has led
+  // to its id, it gets one that no topic has, so that two topics never count as one.
   var own = start(topics)
   for edit trace in own {
     if led_to.get(trace.id) is some(id) {
