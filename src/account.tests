@@ -1,10 +1,11 @@
 // Scenes get their users from `joined`, `signed_in` and `join_by_form`, and from people.tests.
-import test_tabs { BrowserTab, open_tab }
+import test_tabs { BrowserTab, css, open_tab }
 import server/scenarios {
   Checkpoint, Reply, TestClient, anonymous, as_user, becomes_true, checkpoint, last_as_reply,
 }
 import ./main { play }
 import ./people { invited }
+import ./publishing { sample_with_reader }
 
 // `Server.FILE.NAME(…)` makes the call that the page would. A client's `send` sends it and returns
 // the result, or fails as it would on the page. `post_call` returns the whole reply.
@@ -22,7 +23,7 @@ fn post_join(name: Str, code: Text?) -> Reply {
 // Returns the code in the newest mail to them, which starts with that or with a link that ends in
 // it.
 pub fn mailed_code(name: Str, since: Checkpoint) -> Text {
-  to_them: Text = "MAIL {name.lower_ascii()}@example.com"
+  to_them: Text = "MAIL {name}@example.com"
   expect becomes_true(20s, () => not since.outgoing_calls(to_them).is_empty())
   line = copy last_as_reply(since.outgoing_calls(to_them)).body.lines()[0]
   Text(line.cut('#').1 else line)
@@ -78,5 +79,23 @@ test "nobody joins without the code that was mailed to their address" with scena
     refusal = if anyone_may_join { "That code is wrong" } else { "You need an invitation" }
     expect post_join("bo", code).contains(refusal)
     expect anonymous().send(Server.account.sign_in("bo@example.com", "a-password")) fails _
+  })
+}
+
+test "a visitor can't join, and isn't offered a way to" with scenarios, test_tabs {
+  play(() => {
+    _ = sample_with_reader()
+    since = checkpoint()
+    for code in [none, some(Text("k7qm-2x9d-ht4b"))] {
+      expect anonymous()
+          .send(Server.account.join("bo", "bo@example.com", "a-password", code)) fails e
+        and e.kind is :forbidden
+        and e.message == "You need an invitation to join."
+    }
+
+    scenarios.wait(1m)
+    expect since.outgoing_calls("MAIL bo@example.com").is_empty()
+    expect anonymous().send(Server.account.sign_in("bo@example.com", "a-password")) fails _
+    expect open_tab("/").texts(css("a, button")) == ["Sign in", "Forgot your password?"]
   })
 }

@@ -1,9 +1,12 @@
-import test_tabs { css, open_tab }
+import test_tabs { BrowserTab, css, open_tab }
 import server/scenarios { TestClient, anonymous, checkpoint, wait }
 import ../share/employment { Employment }
 import ./account { mailed_code, signed_in }
+import ./categories
+import ./employees { employment_at }
 import ./main { play }
 import ./people
+import ./publishing { publish_draft, revise, sample_with_reader }
 import ./reset
 import ./roles { Role }
 
@@ -114,5 +117,69 @@ test "inviting an address again changes nothing, and the owner is told" with sce
     expect owner.send(Server.people.invite(details, "owner@example.com", :employee)) fails e
       and e.message == "That name or email address already has an account."
     expect owner.send(Server.people.list()) == before
+  })
+}
+
+test "an owner is asked before they make another" with scenarios, test_tabs {
+  play(() => {
+    (owner, reader, _) = sample_with_reader()
+    tab = owner.open_tab("/people")
+    tab.click("Edit A")
+    for answer in ["Cancel", "Make owner"] {
+      expect reader.send(Server.account.me()).may == []
+      tab.click(css(".segmented button", text: "Owner"))
+      expect tab.is_visible("Make A an owner?")
+      tab.click(answer)
+    }
+
+    expect reader.send(Server.account.me()).may == [:write, :manage]
+  })
+}
+
+// The status and the date of the latest record in one person's row.
+fn status_cells(tab: BrowserTab, name: Str) -> List<Text> {
+  tab.texts(css("tr:has([aria-label='Edit {name}']) > :nth-last-child(-n + 2)"))
+}
+
+test "a withdrawn invitation's link and role stay gone when the address is invited again"
+    with scenarios, test_tabs {
+  play(() => {
+    owner = sample_with_reader().0
+    owner.send(Server.categories.add(:location, "Oslo"))
+    in_oslo = employment_at("Oslo", "Full-time", "2027-03-01")
+    first = invitee("B", role: :writer, employment: in_oslo)
+    _ = invitee("C", employment: employment_at("London", "Full-time", "2027-03-01"))
+    tab = owner.open_tab("/people")
+    expect status_cells(tab, "B") == ["Not in this edition", ""]
+    expect status_cells(tab, "C") == ["Invited", ""]
+
+    tab.click("Edit B")
+    tab.click("Withdraw invitation")
+    refusal = "This link has been used or has expired."
+    expect choose_password(first.code) fails e and e.message == refusal
+    second = invitee("B", employment: in_oslo)
+    expect choose_password(first.code) fails e and e.message == refusal
+    choose_password(second.code)
+    expect signed_in("B").send(Server.account.me()).may == []
+  })
+}
+
+test "someone who is enabled again has the changes that they missed, and their records"
+    with scenarios, test_tabs {
+  play(() => {
+    owner = sample_with_reader().0
+    tab = owner.open_tab("/people")
+    tab.click("Edit A")
+    tab.click("Disable account")
+    tab.click("Cancel")
+    expect status_cells(tab, "A") == ["Disabled", "Mar 1, 2027"]
+
+    wait(24h)
+    revise(owner, "Speaking up", 0, "Tell anyone.")
+    publish_draft(owner)
+    tab.click("Edit A")
+    tab.click("Enable account")
+    tab.click("Cancel")
+    expect status_cells(tab, "A") == ["Unread changes", "Mar 1, 2027"]
   })
 }

@@ -9,6 +9,7 @@ import ./employees { hired }
 import ./main { play }
 import ./passages { rewriting, write }
 import ./people { invited }
+import ./reading { acknowledge_now }
 import ./sample { mend_sample, owner_of_sample, topic_called }
 import ./topics { delete_topic }
 
@@ -26,6 +27,15 @@ pub fn owner_of_first_edition() -> TestClient {
   mend_sample(owner)
   publish_draft(owner)
   owner
+}
+
+// Returns that owner, and an employee called A with their id. A has been in London and Full-time
+// since 2025-04-10, and has acknowledged the sample.
+pub fn sample_with_reader() -> (TestClient, TestClient, Text) {
+  owner = owner_of_first_edition()
+  (reader, id) = hired("A", "London", "Full-time", "2025-04-10")
+  acknowledge_now(reader)
+  (owner, reader, id)
 }
 
 // Returns the owner and Ann, who works in London and has no flags. The one edition has one topic,
@@ -271,5 +281,21 @@ test "a writer reads an earlier edition as it was" with test_tabs {
     tab.type("Contract", owner.send(Server.topics.draft()).company.contracts[1].id)
     expect tab.is_visible("You have 31 days.")
       and tab.has_text(css(".pages"), "Your days and hours")
+  })
+}
+
+test "a preview puts right an address that's out of range, unless there's no such edition"
+    with test_tabs {
+  play(() => {
+    owner = sample_with_reader().0
+    london = copy owner.send(Server.categories.list()).locations[0]
+    for (years, letter, days) in [(75, "B", 28), (-3, "A", 25)] {
+      tab = owner.open_tab("/preview?edition=1&location=nowhere&years={years}")
+      expect london.name == "London" and tab.value("Location") == london.id
+      expect tab.texts(css("article:first-child :is(h2, .letter)")) == ["Annual leave", letter]
+      expect tab.has_text(css("article:first-child"), "You have {days} days")
+    }
+
+    expect owner.open_tab("/preview?edition=9").is_visible("There's no edition 9.")
   })
 }

@@ -8,7 +8,7 @@ import ./employees { change_employment, employment_at, hired }
 import ./flags { mark_all_read }
 import ./main { play }
 import ./people { choose_password, invitee }
-import ./publishing { owner_of_first_edition, publish_draft, revise }
+import ./publishing { owner_of_first_edition, publish_draft, revise, sample_with_reader }
 import ./reading { acknowledge_now, version_of }
 import ./sample { topic_called }
 import ./topics { delete_topic }
@@ -54,6 +54,27 @@ test "nobody is named twice, or called a first-time reader after a move" with te
       "1 person with no handbook now will get one.",
       "The text changes for 1 of 1 person with a handbook.",
       "Annual leave: ann",
+    ]
+  })
+}
+
+test "the owner is given up to seven names, and then six and a count" with test_tabs {
+  play(() => {
+    owner = sample_with_reader().0
+    for name in ["B", "C", "D", "E", "F", "G"] {
+      _ = hired(name, "Berlin", "Full-time", "2020-01-01")
+    }
+
+    revise(owner, "Speaking up", 0, "Tell anyone.")
+    expect owner.open_tab("/publish").texts(css(".impact p, .impact li")) == [
+      "The text changes for 7 of 7 people with a handbook.",
+      "Speaking up: A, B, C, D, E, F and G",
+    ]
+
+    _ = hired("H", "Berlin", "Full-time", "2020-01-01")
+    expect owner.open_tab("/publish").texts(css(".impact p, .impact li")) == [
+      "The text changes for 8 of 8 people with a handbook.",
+      "Speaking up: A, B, C, D, E, F and 2 others",
     ]
   })
 }

@@ -8,7 +8,7 @@ import ./employees { Details, change_employment, employment_at }
 import ./flags { mark_all_read, marking_read }
 import ./main { play }
 import ./people { invited }
-import ./publishing { publish_draft, revise }
+import ./publishing { publish_draft, revise, sample_with_reader }
 import ./reading { acknowledge_now, first_acknowledgement, flags_of }
 
 with scenarios
@@ -218,5 +218,12 @@ test "an owner opens a record from People, under both its names, and prints it" 
     ] {
       expect tab.is_visible(words)
     }
+  })
+}
+
+test "someone who opens a record that they don't have is told so" with test_tabs {
+  play(() => {
+    (_, reader, id) = sample_with_reader()
+    expect reader.open_tab("/records/{id}/9").is_visible("There's no such record.")
   })
 }

@@ -2,10 +2,10 @@ import test_tabs { css, role }
 import server/scenarios { TestClient, anonymous, kill, start }
 import ./main { play }
 import ./people { invited }
-import ./publishing { revise }
+import ./publishing { revise, sample_with_reader }
 import ./sample { owner_of_sample, topic_called }
 import ./categories
-import ./passages
+import ./passages { write }
 
 with scenarios
 
@@ -126,6 +126,26 @@ test "the draft's report has each group with a problem, and an example" with tes
     expect tab.texts(css(".problem p")) == [
       "For example, someone in Austin (Full-time) with 3 years of service would get no passage.",
       "For example, someone in Berlin (Fixed-term) in their first year would get both B and D.",
+    ]
+  })
+}
+
+test "three passages for everyone are one contradiction, which Publish gives too" with test_tabs {
+  play(() => {
+    owner = sample_with_reader().0
+    id = topic_called(owner, "Speaking up").id
+    for text in ["Tell anyone.", "Tell nobody."] { write(owner, id, text) }
+    example =
+      "For example, someone in London (Full-time) in their first year would get all of A, B and C."
+    tab = owner.open_tab("/draft")
+    expect tab.texts(css(".problem h3")) == ["Contradiction in Speaking up"]
+    expect tab.texts(css(".problem li")) == ["Everywhere", "Any contract", "Any service"]
+    expect tab.texts(css(".problem p")) == [example]
+
+    tab.click("Publish")
+    expect tab.texts(css(".readiness :is(h2, p)")) == [
+      "Edition 2 isn't ready",
+      "Speaking up doesn't give everyone exactly one passage. {example}",
     ]
   })
 }
