@@ -7,7 +7,7 @@ import ../share/handbook { Handbook }
 import ./roles
 import ./roles { Role }
 import ./state
-import ./state { Bookmark, DraftTopic, Edition, Employee, Record, SavedBookmark, State }
+import ./state { Bookmark, DraftTopic, Edition, Employee, Record, State, Version }
 
 // What someone may do besides reading their own handbook.
 pub table Action | refusal: Str {
@@ -141,9 +141,9 @@ pub fn remove_employee(edit db: State, tx: Tx, id: Str) {
   db.bookmarks.remove(id)
 }
 
-pub fn bookmark(db: State, user: User, id: Str) -> Bookmark? {
+pub fn bookmark(db: State, user: User, id: Str) -> Version? {
   if id != user.id { permit(user.role, :manage) }
-  open_personal(user, try db.bookmarks.get(id)).place()
+  open_personal(user, try db.bookmarks.get(id)).version()
 }
 
 // Whether they've acknowledged their handbook since their details were recorded.
@@ -152,16 +152,16 @@ pub fn has_acknowledged(db: State, user: User, id: Str) -> Bool {
   open_personal(user, db.bookmarks.get(id) else return false).is_acknowledged
 }
 
-pub fn add_bookmark(edit db: State, tx: Tx, id: Str, first: Bookmark) {
+pub fn add_bookmark(edit db: State, tx: Tx, id: Str, first: Version) {
   permit(tx.role, :manage)
-  db.bookmarks.insert(id, Private(id, SavedBookmark {
+  db.bookmarks.insert(id, Private(id, Bookmark {
     edition: first.edition,
     audience: first.audience,
   }))
 }
 
-pub fn move_own_bookmark(edit db: State, tx: Tx, place: Bookmark, is_acknowledged: Bool) {
-  saved = SavedBookmark { edition: place.edition, audience: place.audience, is_acknowledged }
+pub fn move_own_bookmark(edit db: State, tx: Tx, version: Version, is_acknowledged: Bool) {
+  saved = Bookmark { edition: version.edition, audience: version.audience, is_acknowledged }
   db.bookmarks.put(tx.user_id, Private(tx.user_id, saved))
 }
 

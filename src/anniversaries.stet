@@ -12,7 +12,7 @@ import ./reading
 import ./reading { Obstacle }
 import ./service
 import ./state
-import ./state { Bookmark, State }
+import ./state { State, Version }
 
 pub data Anniversary { key years: Int, day: Date }
 
@@ -40,8 +40,8 @@ export query mine(user: User, db: State, now: Now) -> OwnPreview {
 
   // It has what they would be told on that day, by the latest edition, if they had read today's.
   claim if succeeds and result is :ready(found) {
-    db.place_of(user.id, now) is some(current)
-      and db.place_of(user.id, found.next.day.start_of_day()) is some(then)
+    db.current_version(user.id, now) is some(current)
+      and db.current_version(user.id, found.next.day.start_of_day()) is some(then)
       and flags.is_fair_between(found.changes, db, current, then)
   }
 
@@ -83,16 +83,16 @@ fn anniversary(started_on: Date, years: Int) -> Anniversary {
 fn changes_at(db: State, audience: Audience, years: Int) -> List<Change> {
   claim is_step_to(years, result, db, audience)
 
-  changes.between(version_with(db, audience, years - 1), version_with(db, audience, years))
+  changes.between(sections_after(db, audience, years - 1), sections_after(db, audience, years))
 }
 
 spec fn is_step_to(years: Int, found: [Change], db: State, audience: Audience) -> Bool {
-  then = Bookmark { edition: db.latest_edition(), audience: Audience { ..audience, years } }
-  eve = Bookmark { ..then, audience: Audience { ..audience, years: years - 1 } }
+  then = Version { edition: db.latest_edition(), audience: Audience { ..audience, years } }
+  eve = Version { ..then, audience: Audience { ..audience, years: years - 1 } }
   state.is_readable(db.editions, then) and flags.is_fair_between(found, db, eve, then)
 }
 
-fn version_with(db: State, audience: Audience, years: Int) -> List<Section> {
-  db.version_in(db.latest_edition(), Audience { ..audience, years })
+fn sections_after(db: State, audience: Audience, years: Int) -> List<Section> {
+  db.sections_of(Version { edition: db.latest_edition(), audience: Audience { ..audience, years } })
     else panic("an edition that covers someone covers their whole career")
 }

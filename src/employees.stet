@@ -1,4 +1,4 @@
-// The owner's records of where each person works, on what contract, and since when.
+// Each person's details, which the owner keeps: where they work, on what contract, and since when.
 import calls { Edit }
 import time
 import server/backend { Staff, Tx, User }
@@ -25,11 +25,11 @@ export mutation update(
 ) -> Details {
   user = User.of_staff(staff)
   details = change.over(details_of(db, user, id))
-  record(edit db, user, tx, id, details)
+  save_details(edit db, user, tx, id, details)
   details
 }
 
-pub fn record(edit db: State, user: User, tx: Tx, id: Str, details: Details) {
+pub fn save_details(edit db: State, user: User, tx: Tx, id: Str, details: Details) {
   db.names.put(id, details.name)
   employment = details.employment else return access.remove_employee(edit db, tx, id)
   if not db.locations.has(employment.location) {

@@ -15,7 +15,7 @@ import ./access
 import ./lineage
 import ./service
 import ./state
-import ./state { Bookmark, Employee, State }
+import ./state { Employee, State, Version }
 import ./trail
 
 part flags_proof
@@ -28,10 +28,10 @@ pub table Cause | label: Str {
 
 pub data Flag { change: Change, cause: Cause }
 
-// Where their bookmark would be if they were up to date. It's none if they have nothing to read.
-pub fn place_on(db: State, employment: Employment, day: Date) -> Bookmark? {
-  place = Bookmark { edition: db.latest_edition(), audience: service.audience_on(employment, day) }
-  if state.has_version(db.editions, place) { place } else { none }
+// What the latest edition gives them on that day. It's none if they have nothing to read.
+pub fn version_on(db: State, employment: Employment, day: Date) -> Version? {
+  version = Version { edition: db.latest_edition(), audience: service.audience_on(employment, day) }
+  if state.has_version(db.editions, version) { version } else { none }
 }
 
 // The brief's rule, for someone who read `before` and now has `after`.
@@ -63,47 +63,57 @@ spec fn flags_all_new_words(found: [Change], before: [Section], after: [Section]
 }
 
 // Whether `found` is fair to someone who has read one of these versions, and now has the other.
-pub spec fn is_fair_between(found: [Change], db: State, seen: Bookmark, current: Bookmark) -> Bool {
-  if db.version_in(seen.edition, seen.audience) returns some(before)
-      and db.version_in(current.edition, current.audience) returns some(after) {
+pub spec fn is_fair_between(
+  found: [Change],
+  db: State,
+  last_read: Version,
+  current: Version,
+) -> Bool {
+  if db.sections_of(last_read) returns some(before)
+      and db.sections_of(current) returns some(after) {
     is_fair(found, before, after)
   }
 }
 
-pub fn unread(db: State, seen: Bookmark, current: Bookmark) -> List<Change> {
-  unread_given(db, seen, current, lineage.new_ids(db, seen.edition, current.edition))
+pub fn unread(db: State, last_read: Version, current: Version) -> List<Change> {
+  unread_given(db, last_read, current, lineage.new_ids(db, last_read.edition, current.edition))
 }
 
 // The same, for a caller that already knows which topics have been written again in between.
-pub fn unread_given(db: State, seen: Bookmark, current: Bookmark, new_ids: NewIds) -> List<Change> {
-  claim is_fair_between(result, db, seen, current)
+pub fn unread_given(
+  db: State,
+  last_read: Version,
+  current: Version,
+  new_ids: NewIds,
+) -> List<Change> {
+  claim is_fair_between(result, db, last_read, current)
   claim if result.is_empty() and state.is_readable(db.editions, current) {
-    state.has_words_of(db, seen, current)
+    state.has_words_of(db, last_read, current)
   }
 
-  if seen == current { return [] }
-  (before, after) = (version_at(db, seen), version_at(db, current))
+  if last_read == current { return [] }
+  (before, after) = (sections_in(db, last_read), sections_in(db, current))
   changes.between(traces.as_read(before, new_ids, after), after)
 }
 
-fn version_at(db: State, place: Bookmark) -> List<Section> {
-  db.version_in(place.edition, place.audience) else panic("a bookmark has a version")
+fn sections_in(db: State, version: Version) -> List<Section> {
+  db.sections_of(version) else panic("only a version that exists is compared")
 }
 
 // A flag's cause is whatever last changed their text on that topic.
 pub fn with_causes(
   db: State,
-  seen: Bookmark,
-  current: Bookmark,
+  last_read: Version,
+  current: Version,
   employee: Employee,
   today: Date,
 ) -> List<Flag> {
-  claim is_fair_between(result.map(it => it.change), db, seen, current)
-  claim result.map(it => it.change) == unread(db, seen, current)
+  claim is_fair_between(result.map(it => it.change), db, last_read, current)
+  claim result.map(it => it.change) == unread(db, last_read, current)
 
-  found = unread(db, seen, current)
+  found = unread(db, last_read, current)
   if found.is_empty() { return [] }
-  causes = last_causes(db, seen, trail.since(db, seen.edition, employee, today))
+  causes = last_causes(db, last_read, trail.since(db, last_read.edition, employee, today))
   found.map(change => {
     // Only an edition adds a topic or removes one.
     is_reworded = change.before is not none and change.after is not none
@@ -115,22 +125,22 @@ pub fn with_causes(
 }
 
 // Goes through these versions in turn, and returns what last changed each topic that was read at
-// `seen`. They go by the ids that they have at the end.
-fn last_causes(db: State, seen: Bookmark, places: [Bookmark]) -> Map<Text, Cause> {
-  var followed = lineage.start_at(db, seen.edition) else panic("a bookmark has a version")
-  var edition = seen.edition, previous = seen
-  var texts = version_at(db, seen).map(it => some(Text(it.text)))
+// `last_read`. They go by the ids that they have at the end.
+fn last_causes(db: State, last_read: Version, had: [Version]) -> Map<Text, Cause> {
+  var followed = lineage.start_at(db, last_read.edition) else panic("a bookmark has a version")
+  var edition = last_read.edition, previous = last_read
+  var texts = sections_in(db, last_read).map(it => some(Text(it.text)))
   var causes = List.filled(followed.size, Cause.revision)
-  for place in places {
-    if place.edition != edition { lineage.follow_into(db, place.edition, edit followed) }
-    edition = place.edition
+  for version in had {
+    if version.edition != edition { lineage.follow_into(db, version.edition, edit followed) }
+    edition = version.edition
 
     // They have nothing to read while their location or contract type is newer than the edition.
-    if not state.has_version(db.editions, place) { continue }
-    for step in steps_between(previous, place) {
-      version = version_at(db, step)
+    if not state.has_version(db.editions, version) { continue }
+    for step in steps_between(previous, version) {
+      sections = sections_in(db, step)
       for i, trace in followed {
-        text = version.first_where(it => it.id == trace.id).map(it => Text(it.text))
+        text = sections.first_where(it => it.id == trace.id).map(it => Text(it.text))
         if text != texts[i] { causes[i] = cause_between(previous, step) }
         texts[i] = text
       }
@@ -146,15 +156,15 @@ fn last_causes(db: State, seen: Bookmark, places: [Bookmark]) -> Map<Text, Cause
 
 // Someone who gets a handbook back, in the location and contract type that they left, has the
 // editions that they missed first, and any change in their service last.
-fn steps_between(from: Bookmark, to: Bookmark) -> List<Bookmark> {
+fn steps_between(from: Version, to: Version) -> List<Version> {
   if cause_between(from, to) is :service and from.edition != to.edition {
-    [Bookmark { ..from, edition: to.edition }, to]
+    [Version { ..from, edition: to.edition }, to]
   } else {
     [to]
   }
 }
 
-fn cause_between(from: Bookmark, to: Bookmark) -> Cause {
+fn cause_between(from: Version, to: Version) -> Cause {
   // An edition gets the blame only if nothing about the reader has changed.
   claim if result is :revision { from.audience == to.audience }
 
@@ -177,92 +187,92 @@ pub type VersionKey = (Int, Text, Text, Int)
 pub data Stamp { last_read: VersionKey, changed: VersionKey, causes: List<Cause> }
 
 pub spec fn Stamp.changes(self, db: State) -> List<Change> {
-  unread(db, place_at(@last_read), place_at(@changed))
+  unread(db, version_named(@last_read), version_named(@changed))
 }
 
-pub fn place_at(key: VersionKey) -> Bookmark {
-  Bookmark { edition: key.0, audience: Audience { location: key.1, contract: key.2, years: key.3 } }
+pub fn version_named(key: VersionKey) -> Version {
+  Version { edition: key.0, audience: Audience { location: key.1, contract: key.2, years: key.3 } }
 }
 
-pub fn key_of(place: Bookmark) -> VersionKey {
-  (place.edition, place.audience.location, place.audience.contract, place.audience.years)
+pub fn key_of(version: Version) -> VersionKey {
+  (version.edition, version.audience.location, version.audience.contract, version.audience.years)
 }
 
 // It names the first of their versions that had today's flags, so it stays the same through an
 // edition that changes only other people's passages. It's none if nothing is flagged.
 pub fn stamp(
   db: State,
-  seen: Bookmark,
-  current: Bookmark,
+  last_read: Version,
+  current: Version,
   employee: Employee,
   today: Date,
   flagged: [Flag],
 ) -> Stamp? {
-  claim (result is none) == unread(db, seen, current).is_empty()
-  claim if result is some(made) { made.changes(db) == unread(db, seen, current) }
+  claim (result is none) == unread(db, last_read, current).is_empty()
+  claim if result is some(made) { made.changes(db) == unread(db, last_read, current) }
   claim if result is some(made) { made.causes == flagged.map(it => it.cause) }
 
-  found = unread(db, seen, current)
+  found = unread(db, last_read, current)
   if found.is_empty() { return none }
 
-  first = trail.from_bookmark(db, seen, employee, today).first_where(place => {
-    has_new_words(db, place, found) and unread(db, seen, place) == found
+  first = trail.from_bookmark(db, last_read, employee, today).first_where(version => {
+    has_new_words(db, version, found) and unread(db, last_read, version) == found
   })
 
   Stamp {
-    last_read: key_of(seen),
+    last_read: key_of(last_read),
     changed: key_of(first else current),
     causes: flagged.map(it => it.cause),
   }
 }
 
 // This is much quicker than `unread`, which may follow a topic through every edition.
-fn has_new_words(db: State, place: Bookmark, found: [Change]) -> Bool {
-  version = db.version_in(place.edition, place.audience) else return false
-  found.all(change => version.first_where(it => it.id == change.id)?.text == change.after)
+fn has_new_words(db: State, version: Version, found: [Change]) -> Bool {
+  sections = db.sections_of(version) else return false
+  found.all(change => sections.first_where(it => it.id == change.id)?.text == change.after)
 }
 
 // Stands for someone's whole text, as a Stamp does for their flags. It names the first of their
 // versions that had today's, so it stays the same through a new heading too.
 pub fn text_stamp(
   db: State,
-  seen: Bookmark,
-  current: Bookmark,
+  last_read: Version,
+  current: Version,
   employee: Employee,
   today: Date,
 ) -> VersionKey {
-  places = trail.from_bookmark(db, seen, employee, today)
-  key_of(places.first_where(place => has_same_text(db, place, current)) else current)
+  had = trail.from_bookmark(db, last_read, employee, today)
+  key_of(had.first_where(version => has_same_text(db, version, current)) else current)
 }
 
 // Whether nothing would be flagged for someone who had read `earlier`.
-pub fn has_same_text(db: State, earlier: Bookmark, current: Bookmark) -> Bool {
+pub fn has_same_text(db: State, earlier: Version, current: Version) -> Bool {
   state.has_words_of(db, earlier, current) and unread(db, earlier, current).is_empty()
 }
 
 // Whether the latest edition, in which they're at `current`, changed the text of someone who last
-// read `seen`, or gave them a version where the one before it had none.
-pub fn is_news(db: State, seen: Bookmark, current: Bookmark, edit memo: lineage.Memo) -> Bool {
+// read `last_read`, or gave them a version where the one before it had none.
+pub fn is_news(db: State, last_read: Version, current: Version, edit memo: lineage.Memo) -> Bool {
   claim if says_the_same_as_last(db, current) { not result }
 
-  before = db.version_in(current.edition - 1, current.audience) else return true
-  after = version_at(db, current)
+  before = db.sections_of(Version { ..current, edition: current.edition - 1 }) else return true
+  after = sections_in(db, current)
   if changes.between(before, after).is_empty() { return false }
 
   // A topic that seems to have gone may have been written again.
-  not traces.changes_in_next(before, memo.given_by_latest(db, seen.edition), after).is_empty()
+  not traces.changes_in_next(before, memo.given_by_latest(db, last_read.edition), after).is_empty()
 }
 
-pub spec fn says_the_same_as_last(db: State, current: Bookmark) -> Bool {
-  db.version_in(current.edition - 1, current.audience) is some(before)
-    and db.version_in(current.edition, current.audience) is some(after)
+pub spec fn says_the_same_as_last(db: State, current: Version) -> Bool {
+  db.sections_of(Version { ..current, edition: current.edition - 1 }) is some(before)
+    and db.sections_of(current) is some(after)
     and changes.say_the_same(before, after)
 }
 
 // Someone's first version has no flags, so their bookmark starts there.
 pub fn start_bookmark(edit db: State, tx: Tx, id: Str, employment: Employment) {
   if db.bookmarks.has(id) { return }
-  first = place_on(db, employment, time.date(tx.now)) else return
+  first = version_on(db, employment, time.date(tx.now)) else return
   access.add_bookmark(edit db, tx, id, first)
 }
 
@@ -271,12 +281,12 @@ pub fn start_bookmark(edit db: State, tx: Tx, id: Str, employment: Employment) {
 pub fn start_afresh(edit db: State, tx: Tx) {
   require tx.caller_id.is_empty()  // Nobody who is signed in can clear their flags this way.
   claim if db.employees.row(tx.user_id) is not none {
-    db.bookmarks.row(tx.user_id).map(it => state.inside(it).place())
-      == db.place_of(tx.user_id, tx.now)
+    db.bookmarks.row(tx.user_id).map(it => state.inside(it).version())
+      == db.current_version(tx.user_id, tx.now)
   }
 
   employee = access.open_own(tx, db.employees.get(tx.user_id) else return)
-  match place_on(db, employee.employment, time.date(tx.now)) {
+  match version_on(db, employee.employment, time.date(tx.now)) {
     some(first) => access.move_own_bookmark(edit db, tx, first, is_acknowledged: false)
     none => access.remove_own_bookmark(edit db, tx)
   }
@@ -287,14 +297,14 @@ pub fn start_bookmarks(edit db: State, user: User, tx: Tx) {
   claim every id: Text { is_kept_or_started(old db, db, id, tx.now) }
   claim if succeeds {
     every id: Text {
-      db.bookmarks.row(id) is not none or db.place_of(id, tx.now) is none
+      db.bookmarks.row(id) is not none or db.current_version(id, tx.now) is none
     }
   }
 
   everyone = access.all_employees(db, user)
   for at, (id, employee) in everyone {
     invariant every (done, _) in everyone[..at] {
-      db.bookmarks.row(done) is not none or (old db).place_of(done, tx.now) is none
+      db.bookmarks.row(done) is not none or (old db).current_version(done, tx.now) is none
     }
 
     invariant every other: Text { is_kept_or_started(old db, db, other, tx.now) }
@@ -308,6 +318,6 @@ spec fn is_kept_or_started(before: State, after: State, id: Text, now: Moment) -
     or (before.bookmarks.row(id) is none
       and after.bookmarks.row(id) is some(stored)
       and stored.owner == id
-      and before.place_of(id, now) == state.inside(stored).place()
+      and before.current_version(id, now) == state.inside(stored).version()
       and not state.inside(stored).is_acknowledged)
 }

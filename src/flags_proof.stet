@@ -5,14 +5,14 @@ part of flags
 pub proof fn later_editions_change_no_flags(
   earlier: State,
   later: State,
-  seen: Bookmark,
-  changed: Bookmark,
+  last_read: Version,
+  changed: Version,
 ) {
-  require lineage.have_same_editions(earlier, later, max(seen.edition, changed.edition))
-  claim if unread(earlier, seen, changed) returns then
-      and unread(later, seen, changed) returns now {
+  require lineage.have_same_editions(earlier, later, max(last_read.edition, changed.edition))
+  claim if unread(earlier, last_read, changed) returns then
+      and unread(later, last_read, changed) returns now {
     then == now
   }
 
-  lineage.traces_stay(earlier, later, seen.edition, changed.edition)
+  lineage.traces_stay(earlier, later, last_read.edition, changed.edition)
 }

@@ -289,22 +289,22 @@ fn Model.take_step(edit self, owner: TestClient, step: Step) {
       }
 
       @readers[Int(who)].job.location = location
-      @record(owner, who)
+      @save_details(owner, who)
     }
     :switch_contract(who) => {
       @readers[Int(who)].job.is_full_time = not @readers[Int(who)].job.is_full_time
-      @record(owner, who)
+      @save_details(owner, who)
     }
     :correct_start(who, start) => {
       @readers[Int(who)].job.start = start
-      @record(owner, who)
+      @save_details(owner, who)
     }
     :clear_or_restore(who) => {
       edit reader = @readers[Int(who)]
       reader.has_details = not reader.has_details
       reader.last_read = none
       reader.has_acknowledged = false
-      @record(owner, who)
+      @save_details(owner, who)
     }
     :remind => {
       due = @due_a_reminder()
@@ -356,7 +356,7 @@ fn employment_of(job: Job) -> Employment {
   employment_at(job.location.label, contract_of(job), job.start.day)
 }
 
-fn Model.record(self, owner: TestClient, who: Who) {
+fn Model.save_details(self, owner: TestClient, who: Who) {
   reader = @readers[Int(who)]
   change_employment(
     owner,

@@ -16,7 +16,7 @@ import ./publishing { EditionNote }
 import ./readership
 import ./readership { Impact }
 import ./state
-import ./state { database, State }
+import ./state { database, State, Version }
 
 // All that the owner's decision depends on. `edition` is the latest one's number.
 pub data TopicStamp { edition: Int, fingerprint: Text, edited_at: Moment }
@@ -94,7 +94,7 @@ export mutation publish(
   // Whoever they are, each other topic that someone gets is one that the last edition gave them.
   claim if succeeds {
     every audience: Audience {
-      if db.version_in(result, audience) is some(sections) {
+      if db.sections_of(Version { edition: result, audience }) is some(sections) {
         (old db).editions.row(seen.value.edition) is some(last) and every i, section in sections {
           section.id == id or versions.is_theirs(section, last.handbook.topics[i], audience)
         }

@@ -98,19 +98,19 @@ Invitation is backend.Change {
     }
 
     members.set_role(edit tx, member.id, @role.rank(), members.as_staff(staff), database)
-    employees.record(edit db, User.of_staff(staff), tx, member.id, @details)
+    employees.save_details(edit db, User.of_staff(staff), tx, member.id, @details)
   }
 }
 
 // For someone whose link has expired or been lost. Their role and their details stay as they are.
-export mutation invite_again(_: Staff, id: Text) -> After<Reminder, ()> {
+export mutation invite_again(_: Staff, id: Text) -> After<Reinvitation, ()> {
   account_mail.check_can_send()
-  After(Reminder { id })
+  After(Reinvitation { id })
 }
 
-data Reminder { id: Text }
+data Reinvitation { id: Text }
 
-Reminder is backend.Change {
+Reinvitation is backend.Change {
   fn save(self, staff: Staff, edit _db: State, edit tx: Tx) {
     member = tx.members.get(@id) else fail calls.not_found("That invitation has been withdrawn.")
     _ = password_reset.invite(edit tx, member.name, members.as_staff(staff), database)

@@ -13,7 +13,7 @@ import ./flags
 import ./lineage
 import ./lineage { Memo }
 import ./service
-import ./state { database, State }
+import ./state { database, State, Version }
 
 // `unread` is for someone who has acknowledged. It counts their flags, which may be none.
 pub type Standing = no_details | unpublished | not_covered | not_acknowledged | unread(Int)
@@ -25,15 +25,15 @@ pub fn standing(db: State, user: User, member: Member, today: Date, edit memo: M
   claim if succeeds and result is :unread(0) {
     db.bookmarks.row(member.id) is some(stored)
       and state.inside(stored).is_acknowledged
-      and db.place_of(member.id, today.start_of_day()) is some(current)
-      and state.has_words_of(db, state.inside(stored).place(), current)
+      and db.current_version(member.id, today.start_of_day()) is some(current)
+      and state.has_words_of(db, state.inside(stored).version(), current)
   }
 
   employee = access.employee(db, user, member.id) else return :no_details
   if db.latest_edition() == 0 { return :unpublished }
-  current = flags.place_on(db, employee.employment, today) else return :not_covered
+  current = flags.version_on(db, employee.employment, today) else return :not_covered
   if member.invited or not access.has_acknowledged(db, user, member.id) { return :not_acknowledged }
-  prove db.place_of(member.id, today.start_of_day()) == current
+  prove db.current_version(member.id, today.start_of_day()) == current
   last_read = access.bookmark(db, user, member.id) else current
   count = flags.unread_given(db, last_read, current, memo.since(db, last_read.edition)).size
   prove count > 0 or state.has_words_of(db, last_read, current)
@@ -69,13 +69,13 @@ pub fn should_hear_of_edition(
 
   // Nobody hears of an edition that gives them each topic in the same words as the last one did.
   claim if succeeds and result {
-    db.place_of(member.id, today.start_of_day()) is some(current)
+    db.current_version(member.id, today.start_of_day()) is some(current)
       and not flags.says_the_same_as_last(db, current)
   }
 
   if not can_read(member) { return false }
   employee = access.employee(db, user, member.id) else return false
-  current = flags.place_on(db, employee.employment, today) else return false
+  current = flags.version_on(db, employee.employment, today) else return false
   last_read = access.bookmark(db, user, member.id) else current
   flags.is_news(db, last_read, current, edit memo)
     and standing(db, user, member, today, edit memo).needs_attention()
@@ -99,7 +99,7 @@ pub fn impact_of(db: State, user: User, draft: Handbook, today: Date) -> Impact 
   latest = db.latest_edition()
   for (audience, last_read), names in names_by_group(db, user, today) {
     found.readers += names.size
-    before = db.version_in(latest, audience) else {
+    before = db.sections_of(Version { edition: latest, audience }) else {
       found.waiting += names.size
       continue
     }

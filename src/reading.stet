@@ -14,7 +14,7 @@ import ./flags
 import ./flags { Flag, Stamp, VersionKey }
 import ./service
 import ./state
-import ./state { Bookmark, Employee, Record, State }
+import ./state { Employee, Record, State, Version }
 import ./trail
 
 // The employee's details, in words.
@@ -45,18 +45,18 @@ export query mine(user: User, db: State, now: Now) -> OwnHandbook {
 
   // They get the latest edition for their own details today, whenever that has a version for them.
   claim if succeeds and db.latest_edition() > 0 {
-    (result is :ready(_)) == (db.place_of(user.id, now) is not none)
+    (result is :ready(_)) == (db.current_version(user.id, now) is not none)
   }
 
   claim if succeeds and result is :ready(version) {
-    db.place_of(user.id, now) is some(current)
+    db.current_version(user.id, now) is some(current)
       and db.is_version(version.sections, current)
-      and flags.place_at(version.version_key) == current
+      and flags.version_named(version.version_key) == current
   }
 
   // Their location and contract type have the names that they have in that edition.
   claim if succeeds and result is :ready(version) {
-    db.place_of(user.id, now) is some(current)
+    db.current_version(user.id, now) is some(current)
       and db.editions.row(current.edition) is some(edition)
       and is_named_as_in(edition.handbook.company, version.profile, current.audience)
   }
@@ -84,14 +84,14 @@ pub spec fn is_named_as_in(lists: Company, profile: Profile, audience: Audience)
 }
 
 spec fn are_own_flags(shown: [Change], db: State, id: Text, now: Moment) -> Bool {
-  if db.bookmarks.row(id) is some(stored) and db.place_of(id, now) is some(current) {
-    flags.is_fair_between(shown, db, state.inside(stored).place(), current)
+  if db.bookmarks.row(id) is some(stored) and db.current_version(id, now) is some(current) {
+    flags.is_fair_between(shown, db, state.inside(stored).version(), current)
   }
 }
 
 export query flag_count(user: User, db: State, now: Now) -> Int {
   employee = access.employee(db, user, user.id) else return 0
-  current = flags.place_on(db, employee.employment, time.date(now)) else return 0
+  current = flags.version_on(db, employee.employment, time.date(now)) else return 0
   flags.unread(db, access.bookmark(db, user, user.id) else current, current).size
 }
 
@@ -103,13 +103,14 @@ pub fn reader_on(db: State, user: User, today: Date) -> Reader {
   if db.latest_edition() == 0 { fail Obstacle.unpublished }
   employee = access.employee(db, user, user.id) else fail Obstacle.no_details
   audience = service.audience_on(employee.employment, today)
-  sections = db.version_in(db.latest_edition(), audience) else fail Obstacle.not_covered
+  sections = db.sections_of(Version { edition: db.latest_edition(), audience })
+    else fail Obstacle.not_covered
   Reader { audience, employee, sections }
 }
 
 // It has the names that the version's own edition gives.
-pub fn profile_at(db: State, place: Bookmark) -> Profile {
-  Bookmark { edition, audience } = place
+pub fn profile_of(db: State, version: Version) -> Profile {
+  Version { edition, audience } = version
   lists = db.editions.read(edition, it => copy it.handbook.company) else panic("it's a version")
   Profile {
     location: company.name_in(lists.locations, audience.location),
@@ -124,11 +125,11 @@ fn own_handbook(db: State, user: User, today: Date) -> OwnHandbook {
   }
 
   edition = db.latest_edition()
-  current = Bookmark { edition, audience }
+  current = Version { edition, audience }
   last_read = access.bookmark(db, user, user.id) else current
   flagged = flags.with_causes(db, last_read, current, employee, today)
   :ready(OwnVersion {
-    profile: profile_at(db, current),
+    profile: profile_of(db, current),
     edition,
     version_key: flags.key_of(current),
     sections,
@@ -155,11 +156,11 @@ export mutation acknowledge(
   seen: Seen<VersionKey>,
   shown: VersionKey,
 ) {
-  claim changes_only_own(old db, db, tx, flags.place_at(shown))
+  claim changes_only_own(old db, db, tx, flags.version_named(shown))
 
   today = time.date(tx.now)
   employee = access.employee(db, user, tx.user_id) else fail calls.invalid(has_changed)
-  current = flags.place_on(db, employee.employment, today) else fail calls.invalid(has_changed)
+  current = flags.version_on(db, employee.employment, today) else fail calls.invalid(has_changed)
   last_read = access.bookmark(db, user, tx.user_id) else current
   if access.has_acknowledged(db, user, tx.user_id) {
     if flags.unread(db, last_read, current).is_empty() { return }
@@ -168,10 +169,10 @@ export mutation acknowledge(
 
   stamp = flags.text_stamp(db, last_read, current, employee, today)
   seen.check_unchanged(stamp, message: has_changed)
-  record(
+  add_record(
     edit db,
     tx,
-    flags.place_at(shown),
+    flags.version_named(shown),
     trail.from_bookmark(db, last_read, employee, today),
     current,
   )
@@ -190,11 +191,11 @@ export mutation mark_read(
     are_own_flags(seen.value.changes(old db), old db, tx.user_id, tx.now)
   }
 
-  claim changes_only_own(old db, db, tx, flags.place_at(shown))
+  claim changes_only_own(old db, db, tx, flags.version_named(shown))
 
   employee = access.employee(db, user, tx.user_id) else return
   today = time.date(tx.now)
-  current = flags.place_on(db, employee.employment, today) else return
+  current = flags.version_on(db, employee.employment, today) else return
   if not access.has_acknowledged(db, user, tx.user_id) {
     fail calls.invalid("Read your whole handbook first, and acknowledge it at its end.")
   }
@@ -203,10 +204,10 @@ export mutation mark_read(
   flagged = flags.with_causes(db, last_read, current, employee, today)
   stamp = flags.stamp(db, last_read, current, employee, today, flagged) else return
   seen.check_unchanged(stamp, message: has_changed)
-  record(
+  add_record(
     edit db,
     tx,
-    flags.place_at(shown),
+    flags.version_named(shown),
     trail.from_bookmark(db, last_read, employee, today),
     current,
   )
@@ -214,26 +215,26 @@ export mutation mark_read(
 
 // Nothing is saved, or else their own bookmark is put at today's version, and they get one more
 // record. That names the version that their page sent, which has all of today's passages.
-spec fn changes_only_own(before: State, after: State, tx: Tx, shown: Bookmark) -> Bool {
+spec fn changes_only_own(before: State, after: State, tx: Tx, shown: Version) -> Bool {
   key = before.next_record(tx.user_id)
   (identical(after.bookmarks, before.bookmarks) and identical(after.records, before.records))
     or (after.bookmarks.differs_only_at(before.bookmarks, tx.user_id)
       and after.bookmarks.row(tx.user_id) is some(stored)
       and stored.owner == tx.user_id
       and state.inside(stored).is_acknowledged
-      and after.place_of(tx.user_id, tx.now) == state.inside(stored).place()
+      and after.current_version(tx.user_id, tx.now) == state.inside(stored).version()
       and after.records.differs_only_at(before.records, key)
       and before.records.row(key) is none
       and after.records.row(key) is some(added)
       and added.owner == tx.user_id
       and state.inside(added).at == tx.now
       and state.inside(added).shown == shown
-      and state.has_words_of(after, shown, state.inside(stored).place()))
+      and state.has_words_of(after, shown, state.inside(stored).version()))
 }
 
 // A caller can send any key, and could then open its record. So `shown` has to be one of `theirs`.
-fn record(edit db: State, tx: Tx, shown: Bookmark, theirs: [Bookmark], current: Bookmark) {
-  proved require db.place_of(tx.user_id, tx.now) == current
+fn add_record(edit db: State, tx: Tx, shown: Version, theirs: [Version], current: Version) {
+  proved require db.current_version(tx.user_id, tx.now) == current
   claim changes_only_own(old db, db, tx, shown)
 
   if not theirs.has(shown) or not flags.has_same_text(db, shown, current) {

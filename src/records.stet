@@ -49,8 +49,7 @@ export query one(user: User, db: State, person_id: Text, number: Int) -> OpenRec
     access.record(db, user, person_id, number) else fail calls.not_found("There's no such record.")
   OpenRecord {
     summary: summary(db, number, record),
-    sections: db.version_in(record.shown.edition, record.shown.audience)
-      else panic("a record names a version"),
+    sections: db.sections_of(record.shown) else panic("a record names a version"),
     name_then: record.name,
     name_now: account.name_of(db, person_id),
     is_mine: person_id == user.id,
@@ -67,6 +66,6 @@ spec fn shows(opened: OpenRecord, record: Record, db: State) -> Bool {
 }
 
 fn summary(db: State, number: Int, record: Record) -> Summary {
-  profile = reading.profile_at(db, record.shown)
+  profile = reading.profile_of(db, record.shown)
   Summary { number, at: record.at, edition: record.shown.edition, profile }
 }

@@ -35,32 +35,33 @@ pub data FormerDetails { employment: Employment, until: Date, edition: Int }
 // `former` has the oldest first. It's kept so that a move is never mistaken for a revision.
 pub data Employee { employment: Employment, former: List<FormerDetails> = [] }
 
-// A version that someone has read. Editions never change, so this is enough to get its text again.
-// An invitee's counts for nothing, and is replaced when they accept.
-pub data Bookmark { edition: Int, audience: Audience }
+// What one audience gets in one edition, whether or not anyone has read it. Editions never change,
+// so this is enough to get its text again.
+pub data Version { edition: Int, audience: Audience }
 
-// `is_acknowledged` says that their latest record has the text at this bookmark. So it's false for
-// one that was started for them, as when their details are recorded again.
-pub data SavedBookmark { edition: Int, audience: Audience, is_acknowledged: Bool = false }
+// The version that someone last read. An invitee's counts for nothing, and is replaced when they
+// accept. `is_acknowledged` says that their latest record has this version's text. So it's false
+// for a bookmark that was started for them, as when their details are recorded again.
+pub data Bookmark { edition: Int, audience: Audience, is_acknowledged: Bool = false }
 
-pub fn SavedBookmark.place(self) -> Bookmark { Bookmark { edition: @edition, audience: @audience } }
+pub fn Bookmark.version(self) -> Version { Version { edition: @edition, audience: @audience } }
 
 // One acknowledgement, with the name that its person had then and the version that they were shown.
-pub data Record { name: Text, at: Moment, shown: Bookmark }
+pub data Record { name: Text, at: Moment, shown: Version }
 
 // `day` is when it was queued, or when it went if that was later.
 pub data LastReminder { day: Date, is_waiting: Bool }
 
 // Only access.stet can look inside a `Private` row.
 pub type State {
-  pub names: store.Table<Text, UserName> = store.Table(),                    // by user id
-  pub locations: store.Table<Text, CategoryName> = store.Table(),            // by id
-  pub contracts: store.Table<Text, CategoryName> = store.Table(),            // by id
-  pub draft: store.Table<Text, Private<DraftTopic>> = store.Table(),         // by the topic's id
-  pub employees: store.Table<Text, Private<Employee>> = store.Table(),       // by user id
-  pub bookmarks: store.Table<Text, Private<SavedBookmark>> = store.Table(),  // by user id
-  pub editions: store.Table<Int, Edition> = store.Table(),                   // numbered from 1
-  pub reminders: store.Table<Text, LastReminder> = store.Table(),            // by user id
+  pub names: store.Table<Text, UserName> = store.Table(),               // by user id
+  pub locations: store.Table<Text, CategoryName> = store.Table(),       // by id
+  pub contracts: store.Table<Text, CategoryName> = store.Table(),       // by id
+  pub draft: store.Table<Text, Private<DraftTopic>> = store.Table(),    // by the topic's id
+  pub employees: store.Table<Text, Private<Employee>> = store.Table(),  // by user id
+  pub bookmarks: store.Table<Text, Private<Bookmark>> = store.Table(),  // by user id
+  pub editions: store.Table<Int, Edition> = store.Table(),              // numbered from 1
+  pub reminders: store.Table<Text, LastReminder> = store.Table(),       // by user id
 
   // The key is a user id and a number, which counts that person's records from 1.
   pub records: store.Table<(Text, Int), Private<Record>> = store.Table(),
@@ -92,12 +93,12 @@ pub fn State.latest_edition(self) -> Int { @editions.size() }
 // The key that this person's next record will have.
 pub fn State.next_record(self, id: Str) -> (Text, Int) { (id, @records.count_under(id) + 1) }
 
-// What one audience reads in an edition.
-pub fn State.version_in(self, edition: Int, audience: Audience) -> List<Section>? {
-  claim (result is not none) == is_readable(@editions, Bookmark { edition, audience })
-  claim if result is some(sections) { @is_version(sections, Bookmark { edition, audience }) }
+// It's none if there's no such edition, or that has nothing for this audience.
+pub fn State.sections_of(self, version: Version) -> List<Section>? {
+  claim (result is not none) == is_readable(@editions, version)
+  claim if result is some(sections) { @is_version(sections, version) }
 
-  try @editions.read(edition, saved => versions.version_for(saved.handbook, audience))
+  try @editions.read(version.edition, it => versions.version_for(it.handbook, version.audience))
 }
 
 pub const database = saved_state.Database<State>.new()
@@ -167,7 +168,7 @@ pub State is saved_state.Stored {
     // A flag shows the text at the bookmark, so one that was anywhere else could show another's.
     is_own_version = bookmarks.all_changes(before.bookmarks, (id, _, later) => {
       later is not some(stored)
-        or (stored.owner == id and own_place(after, id, tx.now) == opened(stored).place())
+        or (stored.owner == id and version_today(after, id, tx.now) == opened(stored).version())
     })
 
     kept_own_version =
@@ -189,7 +190,9 @@ pub State is saved_state.Stored {
     none_lost = bookmarks.all_changes(before.bookmarks, (id, _, _) => {
       bookmarks.has(id)
         or not employees.has(id)
-        or (id == tx.user_id and tx.caller_id.is_empty() and own_place(after, id, tx.now) is none)
+        or (id == tx.user_id
+          and tx.caller_id.is_empty()
+          and version_today(after, id, tx.now) is none)
     })
 
     none_left = employees.all_changes(before.employees, (id, _, _) => {
@@ -316,7 +319,7 @@ pub State is saved_state.Stored {
 
     are_readable = bookmarks.all_changes(
       before.bookmarks,
-      (_, _, later) => later is not some(stored) or has_version(editions, opened(stored).place()),
+      (_, _, later) => later is not some(stored) or has_version(editions, opened(stored).version()),
     )
     kept_readable =
       checks.keeps_rule("a bookmark names an edition with a version for its reader", are_readable)

@@ -18,8 +18,8 @@ fn sample_state() -> State {
   sample
 }
 
-fn bookmark_at(years: Int) -> Private<SavedBookmark> {
-  Private("ann", SavedBookmark {
+fn bookmark_at(years: Int) -> Private<Bookmark> {
+  Private("ann", Bookmark {
     edition: 1,
     audience: Audience { location: "berlin", contract: "full", years },
   })
@@ -239,18 +239,15 @@ test "nobody marks someone else's changes as read" {
 }
 
 test "a bookmark is only put at that person's version of today" {
-  today = SavedBookmark {
+  today = Bookmark {
     edition: 1,
     audience: Audience { location: "berlin", contract: "full", years: 2 },
   }
 
   misplaced = [
-    Private("ann", SavedBookmark { ..today, audience: Audience { ..today.audience, years: 3 } }),
-    Private("ann", SavedBookmark {
-      ..today,
-      audience: Audience { ..today.audience, location: "oslo" },
-    }),
-    Private("ann", SavedBookmark { ..today, edition: 2 }),
+    Private("ann", Bookmark { ..today, audience: Audience { ..today.audience, years: 3 } }),
+    Private("ann", Bookmark { ..today, audience: Audience { ..today.audience, location: "oslo" } }),
+    Private("ann", Bookmark { ..today, edition: 2 }),
     Private("bo", today),
   ]
   for stored in misplaced {
@@ -262,14 +259,14 @@ test "a bookmark is only put at that person's version of today" {
 // The rule above stops any change from saving such a bookmark, so this tries what a start checks.
 test "a bookmark names an edition with a version for its reader" {
   audience = Audience { location: "berlin", contract: "full", years: 2 }
-  (place, is_sound) = each(
-    (SavedBookmark { edition: 1, audience }, true),
-    (SavedBookmark { edition: 2, audience }, false),
-    (SavedBookmark { edition: 1, audience: Audience { ..audience, location: "lima" } }, false),
-    (SavedBookmark { edition: 1, audience: Audience { ..audience, years: -1 } }, false),
+  (bookmark, is_sound) = each(
+    (Bookmark { edition: 1, audience }, true),
+    (Bookmark { edition: 2, audience }, false),
+    (Bookmark { edition: 1, audience: Audience { ..audience, location: "lima" } }, false),
+    (Bookmark { edition: 1, audience: Audience { ..audience, years: -1 } }, false),
   )
   var db = sample_state()
-  db.bookmarks.put("ann", Private("ann", place))
+  db.bookmarks.put("ann", Private("ann", bookmark))
   expect can_read_every_bookmark(db) == is_sound
 }
 
@@ -322,21 +319,14 @@ test "a bookmark is removed with its reader's details, or as they accept with no
 // ## Records
 
 fn record_of(owner: Str, edition: Int = 1, at: Moment = now) -> Private<Record> {
-  shown = Bookmark {
-    edition,
-    audience: Audience { location: "berlin", contract: "full", years: 2 },
-  }
+  shown = Version { edition, audience: Audience { location: "berlin", contract: "full", years: 2 } }
 
   Private(owner, Record { name: "Ann", at, shown })
 }
 
 fn acknowledge_at(edit db: State, edition: Int) {
   audience = Audience { location: "berlin", contract: "full", years: 2 }
-  db.bookmarks.put("ann", Private("ann", SavedBookmark {
-    edition,
-    audience,
-    is_acknowledged: true,
-  }))
+  db.bookmarks.put("ann", Private("ann", Bookmark { edition, audience, is_acknowledged: true }))
 }
 
 test "only its person adds a record, and none is changed or removed" {

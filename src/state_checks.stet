@@ -112,29 +112,30 @@ pub spec fn adds_next(before: Editions, after: Editions) -> Bool {
 // ## Bookmarks
 
 // Whether the edition exists, and has a version for that audience.
-pub fn has_version(editions: Editions, place: Bookmark) -> Bool {
-  claim result == is_readable(editions, place)
+pub fn has_version(editions: Editions, version: Version) -> Bool {
+  claim result == is_readable(editions, version)
 
-  editions.read(place.edition, it => versions.has_version(it.handbook, place.audience)) else false
+  editions.read(version.edition, it => versions.has_version(it.handbook, version.audience))
+    else false
 }
 
-pub spec fn is_readable(editions: Editions, place: Bookmark) -> Bool {
-  editions.row(place.edition) is some(edition)
-    and versions.has_version(edition.handbook, place.audience)
+pub spec fn is_readable(editions: Editions, version: Version) -> Bool {
+  editions.row(version.edition) is some(edition)
+    and versions.has_version(edition.handbook, version.audience)
 }
 
 // Whether these are all of that edition's topics, each with a passage for that audience.
-pub spec fn State.is_version(self, sections: [Section], place: Bookmark) -> Bool {
-  @editions.row(place.edition) is some(edition)
+pub spec fn State.is_version(self, sections: [Section], version: Version) -> Bool {
+  @editions.row(version.edition) is some(edition)
     and sections.size == edition.handbook.topics.size
     and every i, section in sections {
-      versions.is_theirs(section, edition.handbook.topics[i], place.audience)
+      versions.is_theirs(section, edition.handbook.topics[i], version.audience)
     }
 }
 
 pub spec fn State.has_readable_bookmarks(self) -> Bool {
   every id: Text {
-    if @bookmarks.row(id) is some(stored) { is_readable(@editions, inside(stored).place()) }
+    if @bookmarks.row(id) is some(stored) { is_readable(@editions, inside(stored).version()) }
   }
 }
 
@@ -142,55 +143,55 @@ fn can_read_every_bookmark(db: State) -> Bool {
   claim if result { db.has_readable_bookmarks() }
 
   for stored in db.bookmarks.all().values() {
-    if not has_version(db.editions, opened(stored).place()) { return false }
+    if not has_version(db.editions, opened(stored).version()) { return false }
   }
 
   true
 }
 
 // The latest edition, for this person's details at this time. It's none if that has no version.
-pub spec fn State.place_of(self, id: Text, now: Moment) -> Bookmark? {
+pub spec fn State.current_version(self, id: Text, now: Moment) -> Version? {
   audience = service.audience_on(inside(try @employees.row(id)).employment, time.date(now))
-  place = Bookmark { edition: @editions.size(), audience }
-  if is_readable(@editions, place) { place } else { none }
+  version = Version { edition: @editions.size(), audience }
+  if is_readable(@editions, version) { version } else { none }
 }
 
-fn own_place(db: State, id: Text, now: Moment) -> Bookmark? {
-  claim result == db.place_of(id, now)
+fn version_today(db: State, id: Text, now: Moment) -> Version? {
+  claim result == db.current_version(id, now)
 
   audience = service.audience_on(opened(try db.employees.get(id)).employment, time.date(now))
-  place = Bookmark { edition: db.latest_edition(), audience }
-  if has_version(db.editions, place) { place } else { none }
+  version = Version { edition: db.latest_edition(), audience }
+  if has_version(db.editions, version) { version } else { none }
 }
 
 fn has_bookmark_if_due(db: State, id: Text, now: Moment) -> Bool {
-  claim result == (db.bookmarks.row(id) is not none or db.place_of(id, now) is none)
+  claim result == (db.bookmarks.row(id) is not none or db.current_version(id, now) is none)
 
-  db.bookmarks.has(id) or own_place(db, id, now) is none
+  db.bookmarks.has(id) or version_today(db, id, now) is none
 }
 
 // ## Records
 
 // Whether both versions exist, and every passage of `current` is in `earlier`.
-pub fn has_words_of(db: State, earlier: Bookmark, current: Bookmark) -> Bool {
+pub fn has_words_of(db: State, earlier: Version, current: Version) -> Bool {
   claim result
-    == (db.version_in(earlier.edition, earlier.audience) is some(then)
-      and db.version_in(current.edition, current.audience) is some(now)
+    == (db.sections_of(earlier) is some(then)
+      and db.sections_of(current) is some(now)
       and every later in now {
         any section in then { section.text == later.text }
       })
 
-  before = db.version_in(earlier.edition, earlier.audience) else return false
-  after = db.version_in(current.edition, current.audience) else return false
+  before = db.sections_of(earlier) else return false
+  after = db.sections_of(current) else return false
   after.all(later => before.any(it => it.text == later.text))
 }
 
 fn is_of_today(db: State, id: Text, record: Record, now: Moment) -> Bool {
-  current = own_place(db, id, now) else return false
+  current = version_today(db, id, now) else return false
   stored = db.bookmarks.get(id) else return false
   record.at == now
     and has_words_of(db, record.shown, current)
-    and opened(stored).place() == current
+    and opened(stored).version() == current
     and opened(stored).is_acknowledged
 }
 
