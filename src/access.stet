@@ -141,15 +141,9 @@ pub fn remove_employee(edit db: State, tx: Tx, id: Str) {
   db.bookmarks.remove(id)
 }
 
-pub fn bookmark(db: State, user: User, id: Str) -> Version? {
+pub fn bookmark(db: State, user: User, id: Str) -> Bookmark? {
   if id != user.id { permit(user.role, :manage) }
-  open_personal(user, try db.bookmarks.get(id)).version()
-}
-
-// Whether they've acknowledged their handbook since their details were recorded.
-pub fn has_acknowledged(db: State, user: User, id: Str) -> Bool {
-  if id != user.id { permit(user.role, :manage) }
-  open_personal(user, db.bookmarks.get(id) else return false).is_acknowledged
+  open_personal(user, try db.bookmarks.get(id))
 }
 
 pub fn add_bookmark(edit db: State, tx: Tx, id: Str, first: Version) {

@@ -46,8 +46,8 @@ export query mine(user: User, db: State, now: Now) -> OwnPreview {
   }
 
   today = time.date(now)
-  reader = reading.reader_on(db, user, today) catch Obstacle(obstacle) { return :waiting(obstacle) }
-  :ready(preview(db, reader.audience, reader.employee.employment.started_on, today))
+  reader = reading.as_reader(db, user, today) catch Obstacle(obstacle) { return :waiting(obstacle) }
+  :ready(preview(db, reader.current.audience, reader.employee.employment.started_on, today))
 }
 
 spec fn is_next(next: Anniversary, started_on: Date, today: Date) -> Bool {

@@ -2,7 +2,6 @@
 // read, and a topic is flagged where today's version says something else. So a revision for other
 // people flags nothing, and nor does one that was taken back before they looked.
 import time
-import time { Date }
 import server/backend { Tx, User }
 import ../share/changes
 import ../share/changes { Change }
@@ -13,9 +12,10 @@ import ../share/traces { NewIds }
 import ../share/versions { Section }
 import ./access
 import ./lineage
-import ./service
+import ./readers
+import ./readers { Reader }
 import ./state
-import ./state { Employee, State, Version }
+import ./state { State, Version }
 import ./trail
 
 part flags_proof
@@ -27,12 +27,6 @@ pub table Cause | label: Str {
 }
 
 pub data Flag { change: Change, cause: Cause }
-
-// What the latest edition gives them on that day. It's none if they have nothing to read.
-pub fn version_on(db: State, employment: Employment, day: Date) -> Version? {
-  version = Version { edition: db.latest_edition(), audience: service.audience_on(employment, day) }
-  if state.has_version(db.editions, version) { version } else { none }
-}
 
 // The brief's rule, for someone who read `before` and now has `after`.
 pub spec fn is_fair(found: [Change], before: [Section], after: [Section]) -> Bool {
@@ -96,24 +90,18 @@ pub fn unread_given(
   changes.between(traces.as_read(before, new_ids, after), after)
 }
 
-fn sections_in(db: State, version: Version) -> List<Section> {
+pub fn sections_in(db: State, version: Version) -> List<Section> {
   db.sections_of(version) else panic("only a version that exists is compared")
 }
 
 // A flag's cause is whatever last changed their text on that topic.
-pub fn with_causes(
-  db: State,
-  last_read: Version,
-  current: Version,
-  employee: Employee,
-  today: Date,
-) -> List<Flag> {
-  claim is_fair_between(result.map(it => it.change), db, last_read, current)
-  claim result.map(it => it.change) == unread(db, last_read, current)
+pub fn with_causes(db: State, reader: Reader) -> List<Flag> {
+  claim is_fair_between(result.map(it => it.change), db, reader.last_read, reader.current)
+  claim result.map(it => it.change) == unread(db, reader.last_read, reader.current)
 
-  found = unread(db, last_read, current)
+  found = unread(db, reader.last_read, reader.current)
   if found.is_empty() { return [] }
-  causes = last_causes(db, last_read, trail.since(db, last_read.edition, employee, today))
+  causes = last_causes(db, reader.last_read, trail.from_edition_read(db, reader))
   found.map(change => {
     // Only an edition adds a topic or removes one.
     is_reworded = change.before is not none and change.after is not none
@@ -200,22 +188,19 @@ pub fn key_of(version: Version) -> VersionKey {
 
 // It names the first of their versions that had today's flags, so it stays the same through an
 // edition that changes only other people's passages. It's none if nothing is flagged.
-pub fn stamp(
-  db: State,
-  last_read: Version,
-  current: Version,
-  employee: Employee,
-  today: Date,
-  flagged: [Flag],
-) -> Stamp? {
-  claim (result is none) == unread(db, last_read, current).is_empty()
-  claim if result is some(made) { made.changes(db) == unread(db, last_read, current) }
+pub fn stamp(db: State, reader: Reader, flagged: [Flag]) -> Stamp? {
+  claim (result is none) == unread(db, reader.last_read, reader.current).is_empty()
+  claim if result is some(made) {
+    made.changes(db) == unread(db, reader.last_read, reader.current)
+  }
+
   claim if result is some(made) { made.causes == flagged.map(it => it.cause) }
 
+  Reader { last_read, current, .. } = reader
   found = unread(db, last_read, current)
   if found.is_empty() { return none }
 
-  first = trail.from_bookmark(db, last_read, employee, today).first_where(version => {
+  first = trail.from_bookmark(db, reader).first_where(version => {
     has_new_words(db, version, found) and unread(db, last_read, version) == found
   })
 
@@ -234,15 +219,9 @@ fn has_new_words(db: State, version: Version, found: [Change]) -> Bool {
 
 // Stands for someone's whole text, as a Stamp does for their flags. It names the first of their
 // versions that had today's, so it stays the same through a new heading too.
-pub fn text_stamp(
-  db: State,
-  last_read: Version,
-  current: Version,
-  employee: Employee,
-  today: Date,
-) -> VersionKey {
-  had = trail.from_bookmark(db, last_read, employee, today)
-  key_of(had.first_where(version => has_same_text(db, version, current)) else current)
+pub fn text_stamp(db: State, reader: Reader) -> VersionKey {
+  had = trail.from_bookmark(db, reader)
+  key_of(had.first_where(it => has_same_text(db, it, reader.current)) else reader.current)
 }
 
 // Whether nothing would be flagged for someone who had read `earlier`.
@@ -250,11 +229,12 @@ pub fn has_same_text(db: State, earlier: Version, current: Version) -> Bool {
   state.has_words_of(db, earlier, current) and unread(db, earlier, current).is_empty()
 }
 
-// Whether the latest edition, in which they're at `current`, changed the text of someone who last
-// read `last_read`, or gave them a version where the one before it had none.
-pub fn is_news(db: State, last_read: Version, current: Version, edit memo: lineage.Memo) -> Bool {
-  claim if says_the_same_as_last(db, current) { not result }
+// Whether the latest edition changed their text, or gave them a version where the one before it had
+// none.
+pub fn is_news(db: State, reader: Reader, edit memo: lineage.Memo) -> Bool {
+  claim if says_the_same_as_last(db, reader.current) { not result }
 
+  Reader { last_read, current, .. } = reader
   before = db.sections_of(Version { ..current, edition: current.edition - 1 }) else return true
   after = sections_in(db, current)
   if changes.between(before, after).is_empty() { return false }
@@ -272,7 +252,7 @@ pub spec fn says_the_same_as_last(db: State, current: Version) -> Bool {
 // Someone's first version has no flags, so their bookmark starts there.
 pub fn start_bookmark(edit db: State, tx: Tx, id: Str, employment: Employment) {
   if db.bookmarks.has(id) { return }
-  first = version_on(db, employment, time.date(tx.now)) else return
+  first = readers.version_on(db, employment, time.date(tx.now)) else return
   access.add_bookmark(edit db, tx, id, first)
 }
 
@@ -286,7 +266,7 @@ pub fn start_afresh(edit db: State, tx: Tx) {
   }
 
   employee = access.open_own(tx, db.employees.get(tx.user_id) else return)
-  match version_on(db, employee.employment, time.date(tx.now)) {
+  match readers.version_on(db, employee.employment, time.date(tx.now)) {
     some(first) => access.move_own_bookmark(edit db, tx, first, is_acknowledged: false)
     none => access.remove_own_bookmark(edit db, tx)
   }

@@ -12,6 +12,8 @@ import ./account
 import ./flags
 import ./lineage
 import ./lineage { Memo }
+import ./readers
+import ./readers { Reader }
 import ./service
 import ./state { database, State, Version }
 
@@ -29,12 +31,19 @@ pub fn standing(db: State, user: User, member: Member, today: Date, edit memo: M
       and state.has_words_of(db, state.inside(stored).version(), current)
   }
 
-  employee = access.employee(db, user, member.id) else return :no_details
-  if db.latest_edition() == 0 { return :unpublished }
-  current = flags.version_on(db, employee.employment, today) else return :not_covered
-  if member.invited or not access.has_acknowledged(db, user, member.id) { return :not_acknowledged }
-  prove db.current_version(member.id, today.start_of_day()) == current
-  last_read = access.bookmark(db, user, member.id) else current
+  reader = readers.find(db, user, member.id, today) else {
+    if not db.employees.has(member.id) { return :no_details }
+    return if db.latest_edition() == 0 { :unpublished } else { :not_covered }
+  }
+
+  prove db.current_version(member.id, today.start_of_day()) == reader.current
+  if member.invited { :not_acknowledged } else { standing_of(db, reader, edit memo) }
+}
+
+// For someone who has accepted their invitation.
+fn standing_of(db: State, reader: Reader, edit memo: Memo) -> Standing {
+  Reader { last_read, current, has_acknowledged, .. } = reader
+  if not has_acknowledged { return :not_acknowledged }
   count = flags.unread_given(db, last_read, current, memo.since(db, last_read.edition)).size
   prove count > 0 or state.has_words_of(db, last_read, current)
   :unread(count)
@@ -74,11 +83,8 @@ pub fn should_hear_of_edition(
   }
 
   if not can_read(member) { return false }
-  employee = access.employee(db, user, member.id) else return false
-  current = flags.version_on(db, employee.employment, today) else return false
-  last_read = access.bookmark(db, user, member.id) else current
-  flags.is_news(db, last_read, current, edit memo)
-    and standing(db, user, member, today, edit memo).needs_attention()
+  reader = readers.find(db, user, member.id, today) else return false
+  flags.is_news(db, reader, edit memo) and standing_of(db, reader, edit memo).needs_attention()
 }
 
 // What publishing a handbook today would do. It leaves out invitees and disabled accounts.

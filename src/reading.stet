@@ -12,9 +12,10 @@ import ./access
 import ./account
 import ./flags
 import ./flags { Flag, Stamp, VersionKey }
-import ./service
+import ./readers
+import ./readers { Reader }
 import ./state
-import ./state { Employee, Record, State, Version }
+import ./state { Record, State, Version }
 import ./trail
 
 // The employee's details, in words.
@@ -90,22 +91,15 @@ spec fn are_own_flags(shown: [Change], db: State, id: Text, now: Moment) -> Bool
 }
 
 export query flag_count(user: User, db: State, now: Now) -> Int {
-  employee = access.employee(db, user, user.id) else return 0
-  current = flags.version_on(db, employee.employment, time.date(now)) else return 0
-  flags.unread(db, access.bookmark(db, user, user.id) else current, current).size
+  reader = readers.find(db, user, user.id, time.date(now)) else return 0
+  flags.unread(db, reader.last_read, reader.current).size
 }
 
-// Someone whom the latest edition has a version for.
-pub data Reader { audience: Audience, employee: Employee, sections: List<Section> }
-
-// Fails with an Obstacle if it has none for this user.
-pub fn reader_on(db: State, user: User, today: Date) -> Reader {
+// Fails with an Obstacle if this user has nothing to read.
+pub fn as_reader(db: State, user: User, today: Date) -> Reader {
   if db.latest_edition() == 0 { fail Obstacle.unpublished }
-  employee = access.employee(db, user, user.id) else fail Obstacle.no_details
-  audience = service.audience_on(employee.employment, today)
-  sections = db.sections_of(Version { edition: db.latest_edition(), audience })
-    else fail Obstacle.not_covered
-  Reader { audience, employee, sections }
+  if not db.employees.has(user.id) { fail Obstacle.no_details }
+  readers.find(db, user, user.id, today) else fail Obstacle.not_covered
 }
 
 // It has the names that the version's own edition gives.
@@ -120,26 +114,16 @@ pub fn profile_of(db: State, version: Version) -> Profile {
 }
 
 fn own_handbook(db: State, user: User, today: Date) -> OwnHandbook {
-  Reader { audience, employee, sections } = reader_on(db, user, today) catch Obstacle(obstacle) {
-    return :waiting(obstacle)
-  }
-
-  edition = db.latest_edition()
-  current = Version { edition, audience }
-  last_read = access.bookmark(db, user, user.id) else current
-  flagged = flags.with_causes(db, last_read, current, employee, today)
+  reader = as_reader(db, user, today) catch Obstacle(obstacle) { return :waiting(obstacle) }
+  flagged = flags.with_causes(db, reader)
   :ready(OwnVersion {
-    profile: profile_of(db, current),
-    edition,
-    version_key: flags.key_of(current),
-    sections,
+    profile: profile_of(db, reader.current),
+    edition: reader.current.edition,
+    version_key: flags.key_of(reader.current),
+    sections: flags.sections_in(db, reader.current),
     flags: flagged,
-    stamp: flags.stamp(db, last_read, current, employee, today, flagged),
-    text_stamp: if access.has_acknowledged(db, user, user.id) {
-      none
-    } else {
-      flags.text_stamp(db, last_read, current, employee, today)
-    },
+    stamp: flags.stamp(db, reader, flagged),
+    text_stamp: if reader.has_acknowledged { none } else { flags.text_stamp(db, reader) },
   })
 }
 
@@ -158,24 +142,15 @@ export mutation acknowledge(
 ) {
   claim changes_only_own(old db, db, tx, flags.version_named(shown))
 
-  today = time.date(tx.now)
-  employee = access.employee(db, user, tx.user_id) else fail calls.invalid(has_changed)
-  current = flags.version_on(db, employee.employment, today) else fail calls.invalid(has_changed)
-  last_read = access.bookmark(db, user, tx.user_id) else current
-  if access.has_acknowledged(db, user, tx.user_id) {
-    if flags.unread(db, last_read, current).is_empty() { return }
+  reader =
+    readers.find(db, user, tx.user_id, time.date(tx.now)) else fail calls.invalid(has_changed)
+  if reader.has_acknowledged {
+    if flags.unread(db, reader.last_read, reader.current).is_empty() { return }
     fail calls.invalid(has_changed)
   }
 
-  stamp = flags.text_stamp(db, last_read, current, employee, today)
-  seen.check_unchanged(stamp, message: has_changed)
-  add_record(
-    edit db,
-    tx,
-    flags.version_named(shown),
-    trail.from_bookmark(db, last_read, employee, today),
-    current,
-  )
+  seen.check_unchanged(flags.text_stamp(db, reader), message: has_changed)
+  add_record(edit db, tx, reader, flags.version_named(shown))
 }
 
 // Each later one. `seen` is the stamp of the flags that they were shown, so one that has come since
@@ -193,24 +168,14 @@ export mutation mark_read(
 
   claim changes_only_own(old db, db, tx, flags.version_named(shown))
 
-  employee = access.employee(db, user, tx.user_id) else return
-  today = time.date(tx.now)
-  current = flags.version_on(db, employee.employment, today) else return
-  if not access.has_acknowledged(db, user, tx.user_id) {
+  reader = readers.find(db, user, tx.user_id, time.date(tx.now)) else return
+  if not reader.has_acknowledged {
     fail calls.invalid("Read your whole handbook first, and acknowledge it at its end.")
   }
 
-  last_read = access.bookmark(db, user, tx.user_id) else current
-  flagged = flags.with_causes(db, last_read, current, employee, today)
-  stamp = flags.stamp(db, last_read, current, employee, today, flagged) else return
+  stamp = flags.stamp(db, reader, flags.with_causes(db, reader)) else return
   seen.check_unchanged(stamp, message: has_changed)
-  add_record(
-    edit db,
-    tx,
-    flags.version_named(shown),
-    trail.from_bookmark(db, last_read, employee, today),
-    current,
-  )
+  add_record(edit db, tx, reader, flags.version_named(shown))
 }
 
 // Nothing is saved, or else their own bookmark is put at today's version, and they get one more
@@ -232,12 +197,14 @@ spec fn changes_only_own(before: State, after: State, tx: Tx, shown: Version) ->
       and state.has_words_of(after, shown, state.inside(stored).version()))
 }
 
-// A caller can send any key, and could then open its record. So `shown` has to be one of `theirs`.
-fn add_record(edit db: State, tx: Tx, shown: Version, theirs: [Version], current: Version) {
-  proved require db.current_version(tx.user_id, tx.now) == current
+// A caller can send any key, and could then open its record. So `shown` has to be one that they
+// had.
+fn add_record(edit db: State, tx: Tx, reader: Reader, shown: Version) {
+  proved require db.current_version(tx.user_id, tx.now) == reader.current
   claim changes_only_own(old db, db, tx, shown)
 
-  if not theirs.has(shown) or not flags.has_same_text(db, shown, current) {
+  was_theirs = trail.from_bookmark(db, reader).has(shown)
+  if not was_theirs or not flags.has_same_text(db, shown, reader.current) {
     fail calls.invalid(has_changed)
   }
 
@@ -247,5 +214,5 @@ fn add_record(edit db: State, tx: Tx, shown: Version, theirs: [Version], current
     shown,
   })
 
-  access.move_own_bookmark(edit db, tx, current, is_acknowledged: true)
+  access.move_own_bookmark(edit db, tx, reader.current, is_acknowledged: true)
 }

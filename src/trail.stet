@@ -3,14 +3,16 @@ import time
 import time { Date }
 import ../share/employment { Employment }
 import ../share/handbook { Audience }
+import ./readers { Reader }
 import ./service
-import ./state { Employee, State, Version }
+import ./state { State, Version }
 
-// Their versions from the day that `first_edition` came out until today, in order. From one to the
-// next there's one new edition, one change of details or one anniversary.
-pub fn since(db: State, first_edition: Int, employee: Employee, today: Date) -> List<Version> {
+// Their versions from the day that the edition at their bookmark came out until today, in order.
+// From one to the next there's one new edition, one change of details or one anniversary.
+pub fn from_edition_read(db: State, reader: Reader) -> List<Version> {
+  Reader { employee, today, last_read, .. } = reader
   var had = List<Version>()
-  for edition in first_edition..=db.latest_edition() {
+  for edition in last_read.edition..=db.latest_edition() {
     var from = published_on(db, edition) else panic("no edition is skipped")
     for former in employee.former.filter(it => it.edition == edition) {
       had.extend(during(edition, former.employment, from, former.until))
@@ -28,14 +30,9 @@ pub fn since(db: State, first_edition: Int, employee: Employee, today: Date) -> 
 
 // Their versions from the one at their bookmark on. Earlier ones may be from before they accepted
 // their invitation, and so were never theirs to read.
-pub fn from_bookmark(
-  db: State,
-  last_read: Version,
-  employee: Employee,
-  today: Date,
-) -> List<Version> {
-  had = since(db, last_read.edition, employee, today)
-  had[(had.find_last_where(it => it == last_read) else 0)..]
+pub fn from_bookmark(db: State, reader: Reader) -> List<Version> {
+  had = from_edition_read(db, reader)
+  had[(had.find_last_where(it => it == reader.last_read) else 0)..]
 }
 
 fn published_on(db: State, edition: Int) -> Date? {
