@@ -6,7 +6,7 @@ import ../share/handbook { Conditions, Mode, Scope, only }
 import ./account { signed_in }
 import ./categories
 import ./employees { Details, employment_at, hired }
-import ./flags { Stamp, mark_all_read }
+import ./flags { mark_all_read }
 import ./main { play }
 import ./one_topic { publish_just }
 import ./passages { Content, rewriting, write }
@@ -14,6 +14,7 @@ import ./people { invited }
 import ./publishing { owner_of_first_edition, publish_draft, revise }
 import ./reading { acknowledge_now, version_of }
 import ./sample { topic_called }
+import ./stamps { FlagStamp }
 import ./topics
 
 with scenarios
@@ -201,7 +202,7 @@ fn try_acknowledging(owner: TestClient, outsider: TestClient) {
   londons = (own.0, Text(owner.send(Server.categories.list()).locations[0].id), own.2, 0)
   expect outsider.post_call(Server.reading.acknowledge(seen, londons)).status() == 400
   outsider.send(Server.reading.acknowledge(seen, own))
-  stamp = Stamp { last_read: own, changed: londons, causes: [] }
+  stamp = FlagStamp { last_read: own, changed: londons, causes: [] }
   outsider.send(Server.reading.mark_read(Seen.of(stamp), londons))
 }
 

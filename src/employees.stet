@@ -5,7 +5,7 @@ import server/backend { Staff, Tx, User }
 import ../share/employment { Employment }
 import ./access
 import ./account { UserName }
-import ./flags
+import ./bookmarks
 import ./state { Employee, FormerDetails, State }
 
 // Someone with no employment, such as an outside writer, has no handbook of their own.
@@ -51,5 +51,5 @@ pub fn save_details(edit db: State, user: User, tx: Tx, id: Str, details: Detail
   }
 
   access.save_employee(edit db, tx, id, saved)
-  flags.start_bookmark(edit db, tx, id, employment)
+  bookmarks.start(edit db, tx, id, employment)
 }

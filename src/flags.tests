@@ -12,6 +12,7 @@ import ./publishing {
 }
 import ./reading { acknowledge_now, flags_of, version_of }
 import ./sample { mend_sample, owner_of_sample, topic_called }
+import ./stamps { FlagStamp }
 import ./topics { delete_topic, deleting_topic }
 import ./categories
 
@@ -33,7 +34,7 @@ pub fn marking_read(employee: TestClient) -> calls.ExportCall<()> {
 pub fn mark_all_read(employee: TestClient) {
   version = version_of(employee)
   if version.text_stamp is not none { return acknowledge_now(employee) }
-  stale = Stamp { last_read: (1, "", "", 0), changed: (2, "", "", 0), causes: [] }
+  stale = FlagStamp { last_read: (1, "", "", 0), changed: (2, "", "", 0), causes: [] }
   employee.send(Server.reading.mark_read(Seen.of(version.stamp else stale), version.version_key))
 }
 

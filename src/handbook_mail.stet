@@ -10,6 +10,7 @@ import server/mail
 import ./account_mail
 import ./lineage
 import ./mail_settings { Mailer }
+import ./news
 import ./readership
 import ./state { database, State }
 
@@ -33,8 +34,7 @@ pub fn announce_edition(db: State, user: User, edit tx: Tx) {
   if not is_set_up() { return }
   today = time.date(tx.now)
   var memo = lineage.Memo()
-  told = tx.members.list().items
-    .filter(it => readership.should_hear_of_edition(db, user, it, today, edit memo))
+  told = tx.members.list().items.filter(it => news.should_hear(db, user, it, today, edit memo))
   for member in told { EditionMails {}.add(edit tx, member.id, member.id) }
 }
 

@@ -9,8 +9,9 @@ import server/scenarios { TestClient, checkpoint, move_clock, wait }
 import ../share/handbook { Conditions, Title, all_but, only }
 import ./account { mailed_code, signed_in }
 import ./categories { set_up_company }
+import ./causes { Cause }
 import ./employees { change_employment, employment_at }
-import ./flags { Cause, Flag, Stamp, mark_all_read }
+import ./flags { Flag, mark_all_read }
 import ./handbook_mail { mailed_by }
 import ./main { play }
 import ./one_topic { publish_just }
@@ -21,6 +22,7 @@ import ./readership { Standing }
 import ./reading
 import ./records
 import ./reminders { remind }
+import ./stamps { FlagStamp }
 import ./topics { delete_topic }
 import ../share/employment { Employment }
 
@@ -112,7 +114,7 @@ data Reader {
   reasons: Map<Int, Cause> = Map(),
 }
 
-data SentStamp { who: Who, stamp: Stamp?, flags: List<Flag> }
+data SentStamp { who: Who, stamp: FlagStamp?, flags: List<Flag> }
 
 data Model {
   today: Date,

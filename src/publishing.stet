@@ -8,7 +8,7 @@ import ../share/prose
 import ../share/wording
 import ./access
 import ./account
-import ./flags
+import ./bookmarks
 import ./handbook_mail
 import ./state
 import ./state { Edition, State }
@@ -66,7 +66,7 @@ pub fn add_edition(
   number = db.latest_edition() + 1
   edition = Edition { handbook: book, note, publisher_id: tx.user_id, published_at: tx.now }
   db.editions.insert(number, edition)
-  flags.start_bookmarks(edit db, user, tx)
+  bookmarks.start_for_everyone(edit db, user, tx)
   handbook_mail.announce_edition(db, user, edit tx)
   number
 }

@@ -41,7 +41,7 @@ pub fn standing(db: State, user: User, member: Member, today: Date, edit memo: M
 }
 
 // For someone who has accepted their invitation.
-fn standing_of(db: State, reader: Reader, edit memo: Memo) -> Standing {
+pub fn standing_of(db: State, reader: Reader, edit memo: Memo) -> Standing {
   Reader { last_read, current, has_acknowledged, .. } = reader
   if not has_acknowledged { return :not_acknowledged }
   count = flags.unread_given(db, last_read, current, memo.since(db, last_read.edition)).size
@@ -64,28 +64,6 @@ pub fn Standing.needs_attention(self) -> Bool {
 
 // Invitees and disabled accounts can't sign in, so they're neither counted nor mailed.
 pub fn can_read(member: Member) -> Bool { not member.invited and not member.disabled }
-
-// Whether the latest edition, which has just come out, changed their text or gave them a version,
-// and leaves them something to acknowledge.
-pub fn should_hear_of_edition(
-  db: State,
-  user: User,
-  member: Member,
-  today: Date,
-  edit memo: Memo,
-) -> Bool {
-  claim if succeeds and result { not member.invited and not member.disabled }
-
-  // Nobody hears of an edition that gives them each topic in the same words as the last one did.
-  claim if succeeds and result {
-    db.current_version(member.id, today.start_of_day()) is some(current)
-      and not flags.says_the_same_as_last(db, current)
-  }
-
-  if not can_read(member) { return false }
-  reader = readers.find(db, user, member.id, today) else return false
-  flags.is_news(db, reader, edit memo) and standing_of(db, reader, edit memo).needs_attention()
-}
 
 // What publishing a handbook today would do. It leaves out invitees and disabled accounts.
 pub data Impact {

@@ -11,12 +11,14 @@ import ../share/versions { Section }
 import ./access
 import ./account
 import ./flags
-import ./flags { Flag, Stamp, VersionKey }
+import ./flags { Flag }
+import ./past_versions
 import ./readers
 import ./readers { Reader }
+import ./stamps
+import ./stamps { FlagStamp, TextStamp, VersionKey }
 import ./state
 import ./state { Record, State, Version }
-import ./trail
 
 // The employee's details, in words.
 pub data Profile { location: Text, contract: Text, years: Int }
@@ -28,8 +30,8 @@ pub data OwnVersion {
   version_key: VersionKey,
   sections: List<Section>,
   flags: List<Flag>,
-  stamp: Stamp?,
-  text_stamp: VersionKey?,
+  stamp: FlagStamp?,
+  text_stamp: TextStamp?,
 }
 
 // Why someone has nothing to read.
@@ -52,7 +54,7 @@ export query mine(user: User, db: State, now: Now) -> OwnHandbook {
   claim if succeeds and result is :ready(version) {
     db.current_version(user.id, now) is some(current)
       and db.is_version(version.sections, current)
-      and flags.version_named(version.version_key) == current
+      and stamps.version_named(version.version_key) == current
   }
 
   // Their location and contract type have the names that they have in that edition.
@@ -119,11 +121,11 @@ fn own_handbook(db: State, user: User, today: Date) -> OwnHandbook {
   :ready(OwnVersion {
     profile: profile_of(db, reader.current),
     edition: reader.current.edition,
-    version_key: flags.key_of(reader.current),
-    sections: flags.sections_in(db, reader.current),
+    version_key: stamps.key_of(reader.current),
+    sections: db.known_sections(reader.current),
     flags: flagged,
-    stamp: flags.stamp(db, reader, flagged),
-    text_stamp: if reader.has_acknowledged { none } else { flags.text_stamp(db, reader) },
+    stamp: stamps.of_flags(db, reader, flagged),
+    text_stamp: if reader.has_acknowledged { none } else { stamps.of_text(db, reader) },
   })
 }
 
@@ -137,10 +139,10 @@ export mutation acknowledge(
   user: User,
   edit db: State,
   edit tx: Tx,
-  seen: Seen<VersionKey>,
+  seen: Seen<TextStamp>,
   shown: VersionKey,
 ) {
-  claim changes_only_own(old db, db, tx, flags.version_named(shown))
+  claim changes_only_own(old db, db, tx, stamps.version_named(shown))
 
   reader =
     readers.find(db, user, tx.user_id, time.date(tx.now)) else fail calls.invalid(has_changed)
@@ -149,8 +151,8 @@ export mutation acknowledge(
     fail calls.invalid(has_changed)
   }
 
-  seen.check_unchanged(flags.text_stamp(db, reader), message: has_changed)
-  add_record(edit db, tx, reader, flags.version_named(shown))
+  seen.check_unchanged(stamps.of_text(db, reader), message: has_changed)
+  add_record(edit db, tx, reader, stamps.version_named(shown))
 }
 
 // Each later one. `seen` is the stamp of the flags that they were shown, so one that has come since
@@ -159,23 +161,23 @@ export mutation mark_read(
   user: User,
   edit db: State,
   edit tx: Tx,
-  seen: Seen<Stamp>,
+  seen: Seen<FlagStamp>,
   shown: VersionKey,
 ) {
   claim if succeeds and not identical(db.bookmarks, old db.bookmarks) {
     are_own_flags(seen.value.changes(old db), old db, tx.user_id, tx.now)
   }
 
-  claim changes_only_own(old db, db, tx, flags.version_named(shown))
+  claim changes_only_own(old db, db, tx, stamps.version_named(shown))
 
   reader = readers.find(db, user, tx.user_id, time.date(tx.now)) else return
   if not reader.has_acknowledged {
     fail calls.invalid("Read your whole handbook first, and acknowledge it at its end.")
   }
 
-  stamp = flags.stamp(db, reader, flags.with_causes(db, reader)) else return
+  stamp = stamps.of_flags(db, reader, flags.with_causes(db, reader)) else return
   seen.check_unchanged(stamp, message: has_changed)
-  add_record(edit db, tx, reader, flags.version_named(shown))
+  add_record(edit db, tx, reader, stamps.version_named(shown))
 }
 
 // Nothing is saved, or else their own bookmark is put at today's version, and they get one more
@@ -203,7 +205,7 @@ fn add_record(edit db: State, tx: Tx, reader: Reader, shown: Version) {
   proved require db.current_version(tx.user_id, tx.now) == reader.current
   claim changes_only_own(old db, db, tx, shown)
 
-  was_theirs = trail.from_bookmark(db, reader).has(shown)
+  was_theirs = past_versions.from_bookmark(db, reader).has(shown)
   if not was_theirs or not flags.has_same_text(db, shown, reader.current) {
     fail calls.invalid(has_changed)
   }

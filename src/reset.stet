@@ -2,7 +2,7 @@
 import server/backend { Password, Session }
 import server/backend_password_reset
 import ./account_mail
-import ./flags
+import ./bookmarks
 import ./state { database }
 
 // This succeeds whether or not the address has an account, so it can't be used to look for members.
@@ -17,6 +17,8 @@ export mutation set_password(edit session: Session, code: Text, password: Passwo
   // between, that ends this code.
   earlier = database.members()
   backend_password_reset.finish(session, code, password, database, (draft, member) => {
-    if earlier.get(member.id)?.invited == true { flags.start_afresh(edit draft.state, draft.tx) }
+    if earlier.get(member.id)?.invited == true {
+      bookmarks.start_afresh(edit draft.state, draft.tx)
+    }
   })
 }

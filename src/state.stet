@@ -101,6 +101,11 @@ pub fn State.sections_of(self, version: Version) -> List<Section>? {
   try @editions.read(version.edition, it => versions.version_for(it.handbook, version.audience))
 }
 
+// The same, for a version that has to exist, such as a reader's.
+pub fn State.known_sections(self, version: Version) -> List<Section> {
+  @sections_of(version) else panic("a reader's versions exist")
+}
+
 pub const database = saved_state.Database<State>.new()
 
 // Users sign in with an email address that they've shown is theirs. Their session is in a cookie.

@@ -9,8 +9,9 @@ import ../../share/prose
 import ../../share/versions { Section }
 import ../../share/wording
 import ../../src/account
-import ../../src/flags { Flag, Stamp, VersionKey }
+import ../../src/flags { Flag }
 import ../../src/reading { Obstacle, OwnVersion }
+import ../../src/stamps { FlagStamp, TextStamp, VersionKey }
 import ./layout { Shell }
 import ./passage_parts { AudienceLine, Prose, TitleList }
 import ./text_diff { TextDiff, paragraphs }
@@ -97,7 +98,7 @@ fn key_to_record(opened: OwnVersion, now: OwnVersion) -> VersionKey {
   if is_same { opened.version_key } else { now.version_key }
 }
 
-view Acknowledgement(stamp: VersionKey, shown: VersionKey, hides_topics: Bool) {
+view Acknowledgement(stamp: TextStamp, shown: VersionKey, hides_topics: Bool) {
   live decision = calls.deciding_on(stamp)
 
   <footer class="acknowledgement">
@@ -121,7 +122,7 @@ view Acknowledgement(stamp: VersionKey, shown: VersionKey, hides_topics: Bool) {
 // Marking as read records the whole handbook, so it waits until a search hides no topic.
 view Notice(
   unread: [Flag],
-  stamp: Stamp,
+  stamp: FlagStamp,
   shown: VersionKey,
   has_acknowledged: Bool,
   hides_changes: Bool,

@@ -1,4 +1,5 @@
-// The versions that someone has had over time, from which a flag gets its reason.
+// The versions that someone has had over time. Flags get their reasons from these, and stamps and
+// records name one of them.
 import time
 import time { Date }
 import ../share/employment { Employment }
