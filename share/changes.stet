@@ -1,6 +1,7 @@
 // What differs between two versions that one person reads. Only their text counts, so a change to a
 // passage's conditions, to a heading or to the order of the topics isn't one. Topics go by their
-// ids, so one that has been written again has to be given its new id first, as traces.stet does.
+// ids, so one that has been written again has to be given its new id first, as src/lineage.stet
+// does.
 import ./handbook { Title }
 import ./versions { Section }
 

@@ -27,8 +27,8 @@ pub fn by_topic(db: State, reader: Reader) -> Map<Text, Cause> {
     if not state.has_version(db.editions, version) { continue }
     for step in steps_between(previous, version) {
       sections = db.known_sections(step)
-      for i, trace in followed {
-        text = sections.first_where(it => it.id == trace.id).map(it => Text(it.text))
+      for i, topic in followed {
+        text = sections.first_where(it => it.id == topic.id).map(it => Text(it.text))
         if text != texts[i] { causes[i] = cause_between(previous, step) }
         texts[i] = text
       }
@@ -38,7 +38,7 @@ pub fn by_topic(db: State, reader: Reader) -> Map<Text, Cause> {
   }
 
   var by_id = Map<Text, Cause>()
-  for i, trace in followed { by_id[trace.id] = causes[i] }
+  for i, topic in followed { by_id[topic.id] = causes[i] }
   by_id
 }
 

@@ -3,7 +3,7 @@ import server/scenarios { TestClient, wait }
 import ./acknowledging { Cast }
 import ./categories
 import ./employees { change_employment, employment_at }
-import ./lineage { londoners_start, two_londoners }
+import ./written_again { londoners_start, two_londoners }
 import ./main { play }
 import ./one_topic { publish_just }
 import ./publishing { revise }

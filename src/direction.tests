@@ -3,7 +3,7 @@ import test_tabs { css }
 import server/scenarios
 import ./acknowledging { Cast }
 import ./flags { mark_all_read }
-import ./lineage { two_londoners }
+import ./written_again { two_londoners }
 import ./main { play }
 import ./passages { write }
 import ./publishing { publish_draft }

@@ -3,12 +3,11 @@
 // people flags nothing, and nor does one that was taken back before they looked.
 import ../share/changes
 import ../share/changes { Change }
-import ../share/traces
-import ../share/traces { NewIds }
 import ../share/versions { Section }
 import ./causes
 import ./causes { Cause }
 import ./lineage
+import ./lineage { NewIds }
 import ./readers { Reader }
 import ./state
 import ./state { State, Version }
@@ -74,7 +73,7 @@ pub fn unread_given(
 
   if last_read == current { return [] }
   (before, after) = (db.known_sections(last_read), db.known_sections(current))
-  changes.between(traces.as_read(before, new_ids, after), after)
+  changes.between(lineage.as_read(before, new_ids, after), after)
 }
 
 // Whether nothing would be flagged for someone who had read `earlier`.

@@ -8,7 +8,6 @@ import server/backend { Tx, User }
 import server/jobs
 import server/mail
 import ./account_mail
-import ./lineage
 import ./mail_settings { Mailer }
 import ./news
 import ./readership
@@ -32,10 +31,8 @@ EditionMails is jobs.Queue { name = "edition_mails" }
 // For the change that has just added an edition.
 pub fn announce_edition(db: State, user: User, edit tx: Tx) {
   if not is_set_up() { return }
-  today = time.date(tx.now)
-  var memo = lineage.Memo()
-  told = tx.members.list().items.filter(it => news.should_hear(db, user, it, today, edit memo))
-  for member in told { EditionMails {}.add(edit tx, member.id, member.id) }
+  told = news.people_to_mail(db, user, tx.members.list().items, time.date(tx.now))
+  for id in told { EditionMails {}.add(edit tx, id, id) }
 }
 
 // For an account that's being disabled, so that enabling it again brings no old mail.

@@ -1,233 +1,172 @@
-// Topics that are deleted and written again, as flags, mail and the Publish screen see them.
-import test_tabs { css }
-import server/scenarios { TestClient }
-import ../share/handbook { Conditions, Title }
-import ../share/versions { Section }
-import ./account { signed_in }
-import ./acknowledging { Cast, retitle }
-import ./categories
-import ./employees { hired }
-import ./flags { mark_all_read }
-import ./handbook_mail { mailed_by }
-import ./main { play }
-import ./passages { write }
-import ./publishing { publish_draft, revise }
-import ./readership { statuses }
-import ./reading { acknowledge_now, flags_of, version_of }
-import ./topics { delete_topic }
+import unicode
 
-with scenarios
+fn topic(id: Str, title: Title) -> Topic { Topic { id, title } }
 
-pub const londoners_start = "2022-03-04"
-const receipts = "Keep your receipts."
+fn topics_of(version: [Section]) -> List<Topic> { version.map(it => topic(it.id, it.title)) }
 
-// Ann and Bo have both acknowledged edition 1. Their leave goes up on March 4.
-pub fn two_londoners() -> Cast {
-  owner = signed_in("owner")
-  owner.send(Server.categories.add(:location, "London"))
-  owner.send(Server.categories.add(:contract, "Full-time"))
-  leave = owner.send(Server.topics.add("Leave"))
-  write(owner, leave, "You have 25 days.", conditions: Conditions { under_years: 5 })
-  write(owner, leave, "You have 28 days.", conditions: Conditions { min_years: 5 })
-  add_topic(owner, "Expenses", receipts)
-  publish_draft(owner)
-  (ann, ann_id) = hired("ann", "London", "Full-time", londoners_start)
-  (bo, bo_id) = hired("bo", "London", "Full-time", londoners_start)
-  acknowledge_now(ann)
-  acknowledge_now(bo)
-  Cast { owner, ann, ann_id, bo, bo_id }
+// Returns the ids that "1", Leave, and "2", Hours, have after these editions.
+fn ids_after(editions: [List<Topic>]) -> List<Text> {
+  var lineages = start([topic("1", "Leave"), topic("2", "Hours")])
+  for i, topics in editions { follow(edit lineages, i + 2, topics) }
+  lineages.map(it => it.id)
 }
 
-fn add_topic(writer: TestClient, title: Title, text: Str) {
-  write(writer, writer.send(Server.topics.add(title)), text)
+test "a topic is followed through a new title, and then a new id" {
+  expect ids_after([[topic("1", "Time off")], [topic("3", "Time off")]]) == ["3", "2"]
+  expect ids_after([[topic("3", "Leave")], [topic("3", "Time off")]]) == ["3", "2"]
 }
 
-fn replace_topic(writer: TestClient, title: Str, new_title: Title, text: Str) {
-  delete_topic(writer, title)
-  add_topic(writer, new_title, text)
+test "a topic that was gone for an edition is known by its last title, or the one that was read" {
+  expect ids_after([[topic("1", "Time off")], [], [topic("3", "Time off")]]) == ["3", "2"]
+  expect ids_after([[topic("1", "Time off")], [], [topic("3", "Leave")]]) == ["3", "2"]
 }
 
-// The Publish screen's figure, and then its names.
-fn forecast(owner: TestClient) -> List<Text> {
-  tab = owner.open_tab("/publish")
-  found = tab.texts(css(".impact p, .impact li"))
-  tab.close()
-  found
+test "a topic isn't followed into another that took its title, or one with a new id and title" {
+  expect ids_after([[topic("2", "Leave")]]) == ["1", "2"]
+  expect ids_after([[topic("3", "Time off")]]) == ["1", "2"]
 }
 
-fn changes_for(count: Int) -> Text { "The text changes for {count} of 2 people with a handbook." }
-
-const more_leave = "You have 25 days. > You have 26 days. (revision)"
-
-test "Publish counts a topic that's written again only for those to whom it's another topic"
-    with test_tabs {
-  play(() => {
-    Cast { owner, ann, bo, .. } = two_londoners()
-    retitle(owner, "Expenses", "Receipts")
-    revise(owner, "Leave", 0, "You have 26 days.")
-    _ = mailed_by(() => publish_draft(owner))
-    replace_topic(owner, "Receipts", "Expenses", receipts)
-    if each(true, false) {
-      mark_all_read(bo)
-      expect forecast(owner) == [changes_for(1), "Expenses: bo", "Receipts: bo"]
-      expect mailed_by(() => publish_draft(owner)) == ["bo"]
-    } else {
-      expect forecast(owner) == [changes_for(0)]
-      expect mailed_by(() => publish_draft(owner)) == []
-    }
-
-    expect flags_of(ann) == [more_leave]
-  })
+test "a topic that's written again is one change at most, and not two" {
+  leave = Section { id: "1", title: "Leave", text: "25 days" }
+  var lineages = start([topic("1", "Leave")])
+  follow(edit lineages, 2, [topic("3", "Leave")])
+  (same, reworded) =
+    ([Section { ..leave, id: "3" }], [Section { ..leave, id: "3", text: "28 days" }])
+  expect changes.between(as_read([leave], ids_of_rewritten(lineages), same), same) == []
+  expect changes.between(as_read([leave], ids_of_rewritten(lineages), reworded), reworded)
+    == [Change { id: "3", title: "Leave", before: "25 days", after: "28 days" }]
 }
 
-test "Publish counts a revision that's taken back, even for someone who never read it"
-    with test_tabs {
-  play(() => {
-    Cast { owner, bo, .. } = two_londoners()
-    revise(owner, "Expenses", 0, "Oops.")
-    _ = mailed_by(() => publish_draft(owner))
-    mark_all_read(bo)
-    revise(owner, "Expenses", 0, receipts)
-    expect forecast(owner) == [changes_for(2), "Expenses: ann and bo"]
-    expect mailed_by(() => publish_draft(owner)) == ["bo"]
-    expect statuses(owner)[0] == "Up to date"
-  })
-}
-
-test "a topic that goes is counted and mailed, even if one that they haven't read takes its title"
-    with test_tabs {
-  play(() => {
-    Cast { owner, ann, .. } = two_londoners()
-    add_topic(owner, "Travel", "Take the train.")
-    _ = mailed_by(() => publish_draft(owner))
-    delete_topic(owner, "Expenses")
-    retitle(owner, "Travel", "Expenses")
-    told = forecast(owner)
-    expect mailed_by(() => publish_draft(owner)) == ["ann", "bo"]
-
-    // To them, Expenses is revised and Travel has gone.
-    expect flags_of(ann) == ["{receipts} > Take the train. (revision)"]
-    expect told == [changes_for(2), "Expenses: ann and bo", "Travel: ann and bo"]
-  })
-}
-
-test "titles that the draft refuses as duplicates are one title when a topic is written again"
-    with test_tabs {
-  play(() => {
-    Cast { owner, ann, bo, .. } = two_londoners()
-    titles: [Title] =
-      each(["Conge\u{301}s", "Cong\u{e9}s", "CONG\u{c9}S"], ["Travel", "travel", "TRAVEL"])
-    retitle(owner, "Expenses", titles[0])
-    publish_draft(owner)
-    expect owner.send(Server.topics.add(titles[1])) fails e and e.message.contains("already")
-
-    replace_topic(owner, titles[0], titles[1], receipts)
-    expect forecast(owner) == [changes_for(0)]
-    expect mailed_by(() => publish_draft(owner)) == []
-    expect flags_of(ann) == [] and flags_of(bo) == []
-    expect statuses(owner) == ["Up to date", "Mar 1, 2027", "Up to date", "Mar 1, 2027"]
-
-    replace_topic(owner, titles[1], titles[2], "Send them in.")
-    expect forecast(owner) == [changes_for(2), "{titles[2]}: ann and bo"]
-    expect mailed_by(() => publish_draft(owner)) == ["ann", "bo"]
-    for reader in [ann, bo] {
-      expect flags_of(reader) == ["{receipts} > Send them in. (revision)"]
-    }
-  })
-}
-
-// ## Any run of editions
-// There are four titles for up to three topics besides Leave, so a title often comes back.
-
-type Name = a | b | c | d
+// With four titles for three topics, a topic often takes one that another has had.
 type Place = Int where 0 <= it < 3
-type TopicEdit = rename(Name) | write_again(Name) | reword | delete
-type TopicEdits = List<(Place, TopicEdit)> where it.size <= 2
+type Step = rename(Place) | swap_titles(Place, Place) | write_again(Bool, Bool, Bool)
 
-// Ann marks some of them as read, and Bo none.
-data DrawnEdition { edits: TopicEdits, is_read: Bool }
-type DrawnEditions = List<DrawnEdition> where 6 <= it.size <= 12
+test "no run of editions that only rename topics or write them again flags anything" (
+  steps: List<Step>,
+) {
+  var spare_title: Title = "D"
+  var version: List<Section> = [
+    Section { id: "1", title: "A", text: "a" },
+    Section { id: "2", title: "B", text: "b" },
+    Section { id: "3", title: "C", text: "c" },
+  ]
+  first = copy version
+  var lineages = start(topics_of(first))
+  for at, step in steps {
+    match step {
+      :rename(place) => spare_title = replace(edit version[place].title, spare_title)
+      :swap_titles(one, other) => {
+        title = copy version[one].title
+        version[one].title = replace(edit version[other].title, title)
+      }
+      :write_again(a, b, c) => for place, is_written in [a, b, c] {
+        if is_written { version[place].id += "+" }
+      }
+    }
 
-// Each place holds a topic's title and words, or none. No other topic has had `fresh_words`.
-fn edit_place(owner: TestClient, edit held: (Title, Text)?, change: TopicEdit, fresh_words: Str) {
-  is_free = match change {
-    :rename(name) | :write_again(name) => owner.send(Server.topics.draft()).topics
-      .all(it => it.title == held?.0 or it.title != name.name)
-    else => true
-  }
-
-  if not is_free { return }
-  match (copy held, change) {
-    (some((title, words)), :rename(name)) => {
-      retitle(owner, title, name.name)
-      held = (name.name, words)
-    }
-    (some((title, words)), :write_again(name)) => {
-      replace_topic(owner, title, name.name, words)
-      held = (name.name, words)
-    }
-    (some((title, _)), :reword) => {
-      revise(owner, title, 0, fresh_words)
-      held = (title, fresh_words)
-    }
-    (some((title, _)), :delete) => {
-      delete_topic(owner, title)
-      held = none
-    }
-    (none, :rename(name) | :write_again(name)) => {
-      add_topic(owner, name.name, fresh_words)
-      held = (name.name, fresh_words)
-    }
-    (none, _) => {}
+    follow(edit lineages, at + 2, topics_of(version))
+    expect changes.between(as_read(first, ids_of_rewritten(lineages), version), version) == []
   }
 }
 
-fn words_in(sections: [Section]) -> List<Text> { sections.map(it => Text(it.text)).sorted() }
+// What an edition does to one topic. It's renamed or restored only if the title is free.
+type Name = a | b | c | d
+type Fate = keep | rename(Name) | write_again | delete_or_restore
 
-test "Publish, the mail and the flags agree, whatever each person last read" (
-  editions: DrawnEditions,
+test "whoever has had its title, a topic is flagged only while it's deleted" (
+  editions: List<(Fate, Fate, Fate)>,
 ) {
-  set_time_limit(10m)
-  play(() => {
-    Cast { owner, ann, bo, .. } = two_londoners()
-    retitle(owner, "Expenses", "a")
-    add_topic(owner, "b", "Take the train.")
-    _ = mailed_by(() => publish_draft(owner))
-    readers = [("ann", ann), ("bo", bo)]
-    for (_, reader) in readers { mark_all_read(reader) }
+  first: List<Section> = [
+    Section { id: "1", title: "a", text: "one" },
+    Section { id: "2", title: "b", text: "two" },
+    Section { id: "3", title: "c", text: "three" },
+  ]
+  var sections = copy first, is_deleted = [false; 3], lineages = start(topics_of(first))
+  var last_holders = Map.of(first, it => (Text(it.title), Text(it.text)))
+  for at, (one, two, three) in editions {
+    for place, fate in [one, two, three] {
+      taken = [0, 1, 2].filter(i => not is_deleted[i]).map(i => Text(sections[i].title))
+      edit section = sections[place]
+      match (fate, is_deleted[place]) {
+        (:rename(name), false) if not taken.has(name.name) => section.title = name.name
+        (:write_again, false) => section.id += "+"
+        (:delete_or_restore, false) => is_deleted[place] = true
 
-    var places: List<(Title, Text)?> = [("a", receipts), ("b", "Take the train."), none]
-    for number, edition in editions {
-      for i, (place, change) in edition.edits {
-        edit_place(owner, edit places[place], change, "Words {number}.{i}")
-      }
-
-      if owner.send(Server.publishing.review()).refusal is not none { continue }
-      earlier = readers.map(((_, reader)) => version_of(reader))
-      told = owner.send(Server.readership.impact())
-      mailed = mailed_by(() => publish_draft(owner))
-      expect told.changed == Set.of(told.names_by_topic.values().flat_map(it => copy it)).size
-
-      for i, (name, reader) in readers {
-        (before, after) = (earlier[i], version_of(reader))
-        named_under = told.names_by_topic.filter((_, names) => names.has(name)).keys()
-        expect mailed.has(name) == (named_under.size > 0 and after.flags.size > 0)
-        if words_in(before.sections) != words_in(after.sections) { expect named_under.size > 0 }
-
-        // If they were up to date, their flags are just what this edition did. One that has gone
-        // has the title that they read, where Publish has its last.
-        if before.flags.is_empty() {
-          flagged = after.flags.map(flag => if flag.change.after is none {
-            before.sections.first_where(it => it.text == flag.change.before)?.title else never
-          } else {
-            flag.change.title
-          })
-
-          expect Set.of(named_under) == Set.of(flagged.map(it => Text(it)))
+        // If another has been published under its title since, this would be that one coming back.
+        (:delete_or_restore, true)
+            if not taken.has(section.title) and last_holders[section.title] == section.text => {
+          section.id += "+"
+          is_deleted[place] = false
         }
+        else => {}
+      }
+    }
+
+    version = [0, 1, 2].filter(i => not is_deleted[i]).map(i => copy sections[i])
+    for section in version { last_holders[section.title] = section.text }
+    follow(edit lineages, at + 2, topics_of(version))
+    flagged = changes.between(as_read(first, ids_of_rewritten(lineages), version), version)
+    expect flagged.map(it => "{it.before else "new"} to {it.after else "gone"}")
+      == [0, 1, 2].filter(i => is_deleted[i]).map(i => "{first[i].text} to gone")
+  }
+}
+
+// ## Titles that count as one
+
+// Only an accent tells two of these apart.
+table Wording | title: Str {
+  accented    | "congés payés"
+  unaccented  | "conges payes"
+  other       | "frais généraux"
+}
+
+// An earlier release could save a title with extra spaces or invisible characters.
+data Spelling { is_upper: Bool, is_decomposed: Bool, is_spaced: Bool, has_invisible: Bool }
+
+fn spelled(wording: Wording, spelling: Spelling) -> Title {
+  var title = Text(wording.title)
+  if spelling.is_upper { title = unicode.upper(title) }
+  if spelling.is_decomposed { title = unicode.nfd(title) }
+  if spelling.is_spaced { title = title.replace(" ", " \u{a0}") }
+  if spelling.has_invisible { title = title.replace(" ", "\u{ad} ") }
+  title
+}
+
+test "a topic is written again just if the draft would refuse the two titles as duplicates" (
+  first: (Wording, Spelling),
+  second: (Wording, Spelling),
+) {
+  (title, new_title) = (spelled(first.0, first.1), spelled(second.0, second.1))
+  var lineages = start([topic("1", title)])
+  follow(edit lineages, 2, [topic("2", new_title)])
+  expect (lineages[0].id == "2") == (first.0 == second.0)
+  expect prose.is_same_name(title, new_title) == (first.0 == second.0)
+}
+
+// A topic as one edition has it.
+data Entry { wording: Wording, spelling: Spelling, is_written_again: Bool }
+
+test "how titles are spelled never changes which topics are the same" (
+  editions: List<(Entry?, Entry?, Entry?)>,
+) {
+  var ids: List<Text> = ["1", "2", "3"]
+  var plain = start([topic("1", Wording.accented.title), topic("2", Wording.other.title)])
+  var respelled = copy plain
+  for at, (one, two, three) in editions {
+    var plain_topics = List<Topic>(), respelled_topics = List<Topic>()
+    for place, drawn in [one, two, three] {
+      if drawn is not some(entry) or plain_topics.any(it => it.title == entry.wording.title) {
+        ids[place] += "+"
+        continue
       }
 
-      if edition.is_read { mark_all_read(ann) }
+      if entry.is_written_again { ids[place] += "+" }
+      plain_topics.push(topic(ids[place], entry.wording.title))
+      respelled_topics.push(topic(ids[place], spelled(entry.wording, entry.spelling)))
     }
-  })
+
+    follow(edit plain, at + 2, plain_topics)
+    follow(edit respelled, at + 2, respelled_topics)
+    expect ids_of_rewritten(respelled) == ids_of_rewritten(plain)
+  }
 }

@@ -50,7 +50,7 @@ pub data Person {
 
 export query list(staff: Staff, now: Now) -> List<Person> {
   (db, user, today) = (database.state(), User.of_staff(staff), time.date(now))
-  var memo = lineage.Memo()
+  var since_read = lineage.SinceRead()
 
   // The accounts are read just after `db`, so they may have someone who was invited in between.
   database.members().list().items.filter(member => db.names.has(member.id)).map(member => {
@@ -59,7 +59,7 @@ export query list(staff: Staff, now: Now) -> List<Person> {
       id: member.id,
       details,
       years: details.employment.map(it => service.years(it.started_on, today)),
-      standing: readership.standing(db, user, member, today, edit memo),
+      standing: readership.standing(db, user, member, today, edit since_read),
       acknowledged_on: access.latest_record(db, user, member.id).map(it => time.date(it.at)),
       email: member.name,
       role: roles.with_rank(member.role),

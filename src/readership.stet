@@ -4,14 +4,11 @@ import time { Date }
 import server/backend { Now, Staff, User }
 import server/members { Member }
 import ../share/handbook { Audience, Handbook }
-import ../share/traces
-import ../share/traces { NewIds }
 import ../share/versions
 import ./access
 import ./account
 import ./flags
-import ./lineage
-import ./lineage { Memo }
+import ./lineage { NextEdition, SinceRead }
 import ./readers
 import ./readers { Reader }
 import ./service
@@ -20,7 +17,13 @@ import ./state { database, State, Version }
 // `unread` is for someone who has acknowledged. It counts their flags, which may be none.
 pub type Standing = no_details | unpublished | not_covered | not_acknowledged | unread(Int)
 
-pub fn standing(db: State, user: User, member: Member, today: Date, edit memo: Memo) -> Standing {
+pub fn standing(
+  db: State,
+  user: User,
+  member: Member,
+  today: Date,
+  edit since_read: SinceRead,
+) -> Standing {
   claim if succeeds and member.invited { result is not :unread(_) }
 
   // Someone who is up to date has acknowledged a version with every passage that they have today.
@@ -37,25 +40,32 @@ pub fn standing(db: State, user: User, member: Member, today: Date, edit memo: M
   }
 
   prove db.current_version(member.id, today.start_of_day()) == reader.current
-  if member.invited { :not_acknowledged } else { standing_of(db, reader, edit memo) }
+  if member.invited { :not_acknowledged } else { standing_of(db, reader, edit since_read) }
 }
 
 // For someone who has accepted their invitation.
-pub fn standing_of(db: State, reader: Reader, edit memo: Memo) -> Standing {
+pub fn standing_of(db: State, reader: Reader, edit since_read: SinceRead) -> Standing {
   Reader { last_read, current, has_acknowledged, .. } = reader
   if not has_acknowledged { return :not_acknowledged }
-  count = flags.unread_given(db, last_read, current, memo.since(db, last_read.edition)).size
+  count =
+    flags.unread_given(db, last_read, current, since_read.ids_in_latest(db, last_read.edition)).size
   prove count > 0 or state.has_words_of(db, last_read, current)
   :unread(count)
 }
 
 // The list of people asks for everyone's standing, so one panic would hide them all. Nothing calls
 // this. It's proved that there's none in any state that the store's invariants let through.
-pub fn standing_never_panics(db: State, user: User, member: Member, today: Date, edit memo: Memo) {
+pub fn standing_never_panics(
+  db: State,
+  user: User,
+  member: Member,
+  today: Date,
+  edit since_read: SinceRead,
+) {
   proved require db.has_readable_bookmarks()
   claim never panics
 
-  _ = standing(db, user, member, today, edit memo)
+  _ = standing(db, user, member, today, edit since_read)
 }
 
 pub fn Standing.needs_attention(self) -> Bool {
@@ -79,8 +89,8 @@ export query impact(staff: Staff, now: Now) -> Impact {
 }
 
 pub fn impact_of(db: State, user: User, draft: Handbook, today: Date) -> Impact {
-  var found = Impact {}, new_ids = Map<Int, NewIds>()
   latest = db.latest_edition()
+  var found = Impact {}, next = NextEdition(latest, draft.topics)
   for (audience, last_read), names in names_by_group(db, user, today) {
     found.readers += names.size
     before = db.sections_of(Version { edition: latest, audience }) else {
@@ -90,11 +100,7 @@ pub fn impact_of(db: State, user: User, draft: Handbook, today: Date) -> Impact 
 
     // A draft with a gap for them would change nothing, since it can't be published.
     after = versions.version_for(draft, audience) else continue
-    ids = new_ids.get_or_insert_by(last_read, () => {
-      lineage.ids_in_next(db, last_read, latest, draft.topics)
-    })
-
-    theirs = traces.changes_in_next(before, ids, after)
+    theirs = next.changes_for(db, last_read, before, after)
     if not theirs.is_empty() { found.changed += names.size }
 
     // A topic that has gone may share its title with one that has changed.

@@ -55,13 +55,13 @@ fn due(db: State, user: User, accounts: Members, today: Date) -> List<Text> {
     every id in result { state.may_remind(db.reminders.row(id), today) }
   }
 
-  var memo = lineage.Memo()
+  var since_read = lineage.SinceRead()
   everyone = accounts.list().items
   everyone
     .filter(member => {
       readership.can_read(member)
         and state.may_remind(db.reminders.get(member.id), today)
-        and readership.standing(db, user, member, today, edit memo).needs_attention()
+        and readership.standing(db, user, member, today, edit since_read).needs_attention()
     })
     .map(it => Text(it.id))
 }

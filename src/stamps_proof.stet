@@ -14,5 +14,5 @@ pub proof fn later_editions_change_no_flags(
     then == now
   }
 
-  lineage.traces_stay(earlier, later, last_read.edition, changed.edition)
+  lineage.lineages_stay(earlier, later, last_read.edition, changed.edition)
 }
