@@ -49,7 +49,6 @@ pub fn standing_of(db: State, reader: Reader, edit since_read: SinceRead) -> Sta
   if not has_acknowledged { return :not_acknowledged }
   count =
     flags.unread_given(db, last_read, current, since_read.ids_in_latest(db, last_read.edition)).size
-  prove count > 0 or state.has_words_of(db, last_read, current)
   :unread(count)
 }
 

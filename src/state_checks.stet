@@ -1,4 +1,4 @@
-// The terms in which the rules in state.stet, and the claims that rest on them, are stated.
+// The terms that state_rules.stet uses, as do the claims that rest on its rules.
 part of state
 
 pub proof fn new_state_is_valid() {
@@ -25,6 +25,29 @@ spec fn lists_all(categories: [Category], names: store.Table<Text, CategoryName>
   every id: Text {
     names.row(id) is none or any it in categories { it.id == id }
   }
+}
+
+// Whether no location or contract type was removed.
+fn keeps_categories(before: State, after: State) -> Bool {
+  after.locations.all_changes(before.locations, (id, _, _) => after.locations.has(id))
+    and after.contracts.all_changes(before.contracts, (id, _, _) => after.contracts.has(id))
+}
+
+// While no location or contract type goes, only a row that was added or edited can name one that
+// doesn't exist.
+fn rows_to_test<T: Equal + Copy + Owned>(
+  before: store.Table<Text, T>,
+  after: store.Table<Text, T>,
+  are_categories_kept: Bool,
+) -> List<T> {
+  if not are_categories_kept { return after.all().values() }
+  var rows = List<T>()
+  _ = after.all_changes(before, (_, _, new_row) => {
+    if new_row is some(row) { rows.push(row) }
+    true
+  })
+
+  rows
 }
 
 // ## Editions
