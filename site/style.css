@@ -25,7 +25,6 @@
 .sign-in-again[open] { display: grid; gap: 1rem }
 .sign-in-again > .row { order: -1 }
 .sign-in-again::backdrop { background: var(--background) }
-fieldset[name=code] { display: contents }
 
 .back { display: inline-flex; align-items: center; gap: .25rem; font-size: .875rem; text-decoration: none }
 .topic-name { display: grid; flex: 1; min-width: 0 }

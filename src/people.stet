@@ -23,8 +23,8 @@ import ./roles { Role }
 import ./service
 import ./state { database, State }
 
-// If the role went to whoever joined first, a stranger could take over a new server. If no owner
-// can sign in, a new ADMIN_EMAIL adds another, who can then disable the old ones.
+// The first owner has nobody to invite them, so they come from the settings. If no owner can sign
+// in, a new ADMIN_EMAIL adds another, who can then disable the old ones.
 pub fn add_first_owner() {
   members.add_admin_from_env_with(
     "ADMIN_EMAIL",

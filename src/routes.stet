@@ -45,7 +45,6 @@ pub fn add(edit router: backend.Router) {
   sample.add_routes(edit router)
   topics.add_routes(edit router)
   backend.add_sign_out(edit router, database)
-  router.background(() => account_mail.send_codes(database))
   router.background(() => account_mail.send_links(database))
   router.background(() => handbook_mail.send_edition_mails())
   router.background(() => reminders.send_queued())
