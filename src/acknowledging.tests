@@ -18,13 +18,15 @@ import ./topics { delete_topic }
 
 with scenarios
 
-// Ann works in London, and her second anniversary is on March 5. Bo works in Berlin.
 pub data Cast { owner: TestClient, ann: TestClient, ann_id: Text, bo: TestClient, bo_id: Text }
 
+// Her second anniversary is on March 5, four days into a scene.
 pub const anns_start = "2025-03-05"
 
-// Both accepted their invitations after edition 1, and neither has acknowledged it.
-pub fn two_readers() -> Cast {
+// Edition 1 has Leave and Expenses. Leave's passages give London 25 days under 2 years and 28 from
+// then on, and Berlin 30. Ann works in London. She and Bo accepted their invitations after that
+// edition, and neither has acknowledged it.
+pub fn two_readers(bos_location: Str = "Berlin", bos_start: Str = "2020-01-01") -> Cast {
   owner = signed_in("owner")
   owner.send(Server.categories.add(:contract, "Full-time"))
   for name in ["London", "Berlin"] { owner.send(Server.categories.add(:location, name)) }
@@ -45,13 +47,24 @@ pub fn two_readers() -> Cast {
   write(owner, owner.send(Server.topics.add("Expenses")), "Keep your receipts.")
   publish_draft(owner)
   (ann, ann_id) = hired("ann", "London", "Full-time", anns_start)
-  (bo, bo_id) = hired("bo", "Berlin", "Full-time", "2020-01-01")
+  (bo, bo_id) = hired("bo", bos_location, "Full-time", bos_start)
   Cast { owner, ann, ann_id, bo, bo_id }
 }
 
-// Changes London's passage for under 2 years.
+// Has both of them acknowledge.
+pub fn Cast.up_to_date(take self) -> Cast {
+  acknowledge_now(@ann)
+  acknowledge_now(@bo)
+  self
+}
+
+// Changes Ann's passage on Leave, in the draft.
+pub fn draft_days(writer: TestClient, days: Int) {
+  revise(writer, "Leave", 0, "You have {days} days.")
+}
+
 pub fn publish_days(owner: TestClient, days: Int) {
-  revise(owner, "Leave", 0, "You have {days} days.")
+  draft_days(owner, days)
   publish_draft(owner)
 }
 

@@ -1,9 +1,8 @@
 // The reasons for someone's flags, when they get a handbook back after a time with none.
 import server/scenarios { TestClient, wait }
-import ./acknowledging { Cast }
+import ./acknowledging { Cast, anns_start, two_readers }
 import ./categories
 import ./employees { change_employment, employment_at }
-import ./written_again { londoners_start, two_londoners }
 import ./main { play }
 import ./one_topic { publish_just }
 import ./publishing { revise }
@@ -13,10 +12,10 @@ with scenarios
 
 // Ann is moved to a new location, and misses an edition of this one topic. She's back in London
 // after this many days, with this start date.
-fn ann_after_missing(title: Str, text: Str, days: Int, start: Str = londoners_start) -> TestClient {
-  Cast { owner, ann, ann_id, .. } = two_londoners()
+fn ann_after_missing(title: Str, text: Str, days: Int, start: Str = anns_start) -> TestClient {
+  Cast { owner, ann, ann_id, .. } = two_readers().up_to_date()
   owner.send(Server.categories.add(:location, "Oslo"))
-  change_employment(owner, ann_id, employment_at("Oslo", "Full-time", londoners_start))
+  change_employment(owner, ann_id, employment_at("Oslo", "Full-time", anns_start))
   revise(owner, title, 0, text)
   publish_just(owner, title)
   wait(days * scenarios.day)
@@ -28,7 +27,7 @@ const longer_service = "You have 25 days. > You have 28 days. (service)"
 
 test "a topic that no edition changed isn't called revised when someone gets their handbook back" {
   play(() => {
-    (days, start) = each((5, londoners_start), (0, "2020-03-04"))
+    (days, start) = each((5, anns_start), (0, "2020-03-04"))
     expect flags_of(ann_after_missing("Expenses", "Send them in.", days, start: start))
       == [longer_service, "Keep your receipts. > Send them in. (revision)"]
   })

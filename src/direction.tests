@@ -1,9 +1,8 @@
 // Text that runs from right to left. test/reading_order.py checks where each word is drawn.
 import test_tabs { css }
 import server/scenarios
-import ./acknowledging { Cast }
+import ./acknowledging { Cast, two_readers }
 import ./flags { mark_all_read }
-import ./written_again { two_londoners }
 import ./main { play }
 import ./passages { write }
 import ./publishing { publish_draft }
@@ -19,7 +18,7 @@ const latin_first = "HR צריכים לאשר כל טיסה."
 
 test "each title, paragraph and bullet runs in the direction of its first letter" with test_tabs {
   play(() => {
-    Cast { owner, ann, ann_id, .. } = two_londoners()
+    Cast { owner, ann, ann_id, .. } = two_readers().up_to_date()
     id = owner.send(Server.topics.add(title))
     write(owner, id, [hebrew, "- {arabic}", english, latin_first].join("\n"))
     publish_draft(owner)

@@ -3,13 +3,12 @@ import tasks
 import test_tabs { css }
 import server/scenarios { TestClient, becomes_true, kill, start, wait }
 import ../share/handbook { Conditions, Title }
+import ./acknowledging { Cast, anns_start, draft_days, publish_days, retitle, two_readers }
 import ./employees { change_employment, employment_at, hired }
 import ./main { play }
 import ./passages { write }
 import ./people { invited }
-import ./publishing {
-  owner_and_londoner, owner_of_first_edition, publish_draft, publishing_now, revise,
-}
+import ./publishing { owner_of_first_edition, publish_draft, publishing_now, revise }
 import ./reading { acknowledge_now, flags_of, version_of }
 import ./sample { mend_sample, owner_of_sample, topic_called }
 import ./stamps { FlagStamp }
@@ -106,19 +105,15 @@ pub fn write_again(writer: TestClient, title: Str) {
   }
 }
 
-fn rename(writer: TestClient, title: Title, new_title: Title) {
-  _ = writer.send(Server.topics.rename(topic_called(writer, title).id, Edit.of(title, new_title)))
-}
-
 test "a topic that's renamed in one edition and written again in another flags nobody" {
   play(() => {
     owner = owner_of_first_edition()
     (ann, _) = hired("ann", "Berlin", "Full-time", "2020-01-01")
-    rename(owner, "Speaking up", "Concerns")
+    retitle(owner, "Speaking up", "Concerns")
     write_again(owner, "Expenses")
     publish_draft(owner)
     write_again(owner, "Concerns")
-    rename(owner, "Expenses", "Travel")
+    retitle(owner, "Expenses", "Travel")
     publish_draft(owner)
     expect flagged(ann) == []
   })
@@ -129,7 +124,7 @@ test "a topic that took a deleted one's title isn't flagged when it's written ag
     owner = owner_of_first_edition()
     (ann, _) = hired("ann", "Berlin", "Full-time", "2020-01-01")
     delete_topic(owner, "Annual leave")
-    rename(owner, "Sabbaticals", "Annual leave")
+    retitle(owner, "Sabbaticals", "Annual leave")
     publish_draft(owner)
     [removal] = version_of(ann).flags else panic("only one topic has changed")
     expect removal.change.title == "Annual leave" and removal.change.after is none
@@ -297,7 +292,7 @@ test "a change that came after someone looked isn't marked as read" {
 
 test "a change at the end of a long passage stops both Mark as read and Delete" {
   play(() => {
-    (owner, ann) = owner_and_londoner()
+    Cast { owner, ann, .. } = two_readers()
     acknowledge_now(ann)
     policy = "This is the policy. ".repeat(250)
     revise(owner, "Leave", 0, "{policy}You have 31 days.")
@@ -318,12 +313,11 @@ test "a change at the end of a long passage stops both Mark as read and Delete" 
 test "an edition that changes only other people's passages doesn't stop Mark as read"
     with test_tabs {
   play(() => {
-    (owner, ann) = owner_and_londoner()
+    Cast { owner, ann, .. } = two_readers()
     acknowledge_now(ann)
-    revise(owner, "Leave", 0, "You have 26 days.")
-    publish_draft(owner)
+    publish_days(owner, 26)
     (marking, tab) = (marking_read(ann), ann.open_tab("/"))
-    revise(owner, "Leave", 1, "You have 31 days.")
+    revise(owner, "Leave", 2, "You have 31 days.")
     publish_draft(owner)
     if each(true, false) {
       ann.send(marking)
@@ -346,7 +340,7 @@ test "nor does a heading, an anniversary or a move that leaves their flags as th
     marking = marking_read(ann)
     match each(0..3) {
       0 => {
-        rename(owner, "Speaking up", "Concerns")
+        retitle(owner, "Speaking up", "Concerns")
         publish_draft(owner)
       }
       1 => wait(16h)
@@ -360,16 +354,13 @@ test "nor does a heading, an anniversary or a move that leaves their flags as th
 
 test "words that someone was shown can't be marked as read once they replace other words" {
   play(() => {
-    (owner, ann) = owner_and_londoner()
+    Cast { owner, ann, .. } = two_readers()
     acknowledge_now(ann)
-    revise(owner, "Leave", 0, "You have 26 days.")
-    publish_draft(owner)
+    publish_days(owner, 26)
     marking = marking_read(ann)
-    revise(owner, "Leave", 0, "You have 27 days.")
-    publish_draft(owner)
+    publish_days(owner, 27)
     mark_all_read(ann)
-    revise(owner, "Leave", 0, "You have 26 days.")
-    publish_draft(owner)
+    publish_days(owner, 26)
     expect ann.send(marking) fails e and e.message.contains("has changed again")
     expect flagged(ann) == ["Leave: revision"]
   })
@@ -377,35 +368,30 @@ test "words that someone was shown can't be marked as read once they replace oth
 
 test "Mark as read is refused if only a flag's reason has changed" {
   play(() => {
-    owner = owner_and_londoner().0
-    (bo, id) = hired("bo", "London", "Full-time", "2020-01-01")
-    acknowledge_now(bo)
-    revise(owner, "Leave", 0, "You have 30 days.")
-    publish_draft(owner)
-    expect flags_of(bo) == ["You have 25 days. > You have 30 days. (revision)"]
-    marking = marking_read(bo)
-    revise(owner, "Leave", 0, "You have 27 days.")
-    publish_draft(owner)
-    change_employment(owner, id, employment_at("Berlin", "Full-time", "2020-01-01"))
-    expect bo.send(marking) fails e and e.message.contains("has changed again")
-    expect flags_of(bo) == ["You have 25 days. > You have 30 days. (details)"]
+    Cast { owner, ann, ann_id, .. } = two_readers()
+    acknowledge_now(ann)
+    publish_days(owner, 30)
+    expect flags_of(ann) == ["You have 25 days. > You have 30 days. (revision)"]
+    marking = marking_read(ann)
+    publish_days(owner, 27)
+    change_employment(owner, ann_id, employment_at("Berlin", "Full-time", anns_start))
+    expect ann.send(marking) fails e and e.message.contains("has changed again")
+    expect flags_of(ann) == ["You have 25 days. > You have 30 days. (details)"]
   })
 }
 
 test "that holds even if they're back at the very version that they were shown" {
   play(() => {
-    owner = owner_and_londoner().0
-    (bo, id) = hired("bo", "London", "Full-time", "2020-01-01")
-    acknowledge_now(bo)
-    revise(owner, "Leave", 0, "You have 26 days.")
-    publish_draft(owner)
-    marking = marking_read(bo)
+    Cast { owner, ann, ann_id, .. } = two_readers()
+    acknowledge_now(ann)
+    publish_days(owner, 26)
+    marking = marking_read(ann)
     for location in ["Berlin", "London"] {
-      change_employment(owner, id, employment_at(location, "Full-time", "2020-01-01"))
+      change_employment(owner, ann_id, employment_at(location, "Full-time", anns_start))
     }
 
-    expect bo.send(marking) fails e and e.message.contains("has changed again")
-    expect flags_of(bo) == ["You have 25 days. > You have 26 days. (details)"]
+    expect ann.send(marking) fails e and e.message.contains("has changed again")
+    expect flags_of(ann) == ["You have 25 days. > You have 26 days. (details)"]
   })
 }
 

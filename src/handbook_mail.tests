@@ -2,7 +2,7 @@ import calls { Seen }
 import test_tabs { css }
 import server/scenarios { TestClient, checkpoint, kill, set_peer, start, wait }
 import ./account { signed_in }
-import ./acknowledging { Cast, anns_start, publish_days, retitle, two_readers }
+import ./acknowledging { Cast, anns_start, draft_days, publish_days, retitle, two_readers }
 import ./categories { rename_category }
 import ./employees { change_employment, employment_at, hired }
 import ./flags { write_again }
@@ -53,7 +53,7 @@ test "an edition mails just those whom it leaves something new to acknowledge" w
 test "a mail goes to one person, links to their handbook, and says nothing of what's in it" {
   play(() => {
     owner = two_readers().owner
-    revise(owner, "Leave", 0, "You have 26 days.")
+    draft_days(owner, 26)
     revise(owner, "Leave", 2, "You have 31 days.")
     seen = Seen.of(owner.send(Server.publishing.review()).draft_revision)
     since = checkpoint()
@@ -147,7 +147,7 @@ test "mail waits for the relay, through a restart, unless its person is disabled
   play(() => {
     Cast { owner, ann_id, .. } = two_readers()
     set_peer("smtp", each(:down, :stall))
-    revise(owner, "Leave", 0, "You have 26 days.")
+    draft_days(owner, 26)
     expect owner.with_timeout(1s).send(publishing_now(owner)) == 2
     wait(each(1m, 5 * scenarios.day))
     kill()
@@ -167,7 +167,7 @@ test "with no mail set up, an edition is published, and the screen says that nob
     warning = "Mail isn't set up, so nobody will be told of a new edition."
     expect not owner.open_tab("/publish").is_visible(warning)
     start(["SMTP="])
-    revise(owner, "Leave", 0, "You have 26 days.")
+    draft_days(owner, 26)
     expect mailed_by(() => {
       tab = owner.open_tab("/publish")
       expect tab.is_visible(warning)

@@ -7,11 +7,12 @@ import ../share/handbook { Title }
 import ../share/prose
 import ./account { signed_in }
 import ./categories
+import ./acknowledging { Cast, two_readers }
 import ./employees { Details }
 import ./main { play }
 import ./passages { passages_of, write }
 import ./people
-import ./publishing { owner_and_londoner, publish_draft, revise }
+import ./publishing { publish_draft, revise }
 import ./reading { flags_of }
 import ./sample { topic_called }
 import ./topics { delete_topic }
@@ -23,7 +24,7 @@ const dropped: List<Text> = ["\u{ad}", "\u{200b}", "\u{2060}", "\u{feff}"]
 
 test "the same words with an invisible character aren't a change" {
   play(() => {
-    (owner, _) = owner_and_londoner()
+    owner = two_readers().owner
     revise(owner, "Leave", 0, "You ha{each(dropped)}ve 25 days.")
     expect publish_draft(owner) fails e
       and e.message == "Nothing has changed since the last edition."
@@ -32,7 +33,7 @@ test "the same words with an invisible character aren't a change" {
 
 test "a zero-width non-joiner is kept, published and flagged" {
   play(() => {
-    (owner, ann) = owner_and_londoner()
+    Cast { owner, ann, .. } = two_readers()
     revise(owner, "Leave", 0, "You ha\u{200c}ve 25 days.")
     publish_draft(owner)
     expect flags_of(ann) == ["You have 25 days. > You ha\u{200c}ve 25 days. (revision)"]
@@ -41,7 +42,7 @@ test "a zero-width non-joiner is kept, published and flagged" {
 
 test "an invisible character doesn't make a name or a title another one" {
   play(() => {
-    ((owner, _), unseen) = (owner_and_londoner(), each(dropped))
+    (owner, unseen) = (two_readers().owner, each(dropped))
     expect owner.send(Server.categories.add(:location, "Ber{unseen}lin")) fails e
       and e.message == "There's already a location called Berlin."
     expect owner.send(Server.topics.add("Le{unseen}ave")) fails e
@@ -51,7 +52,7 @@ test "an invisible character doesn't make a name or a title another one" {
 
 test "a name, a title or a passage can't be just invisible characters" {
   play(() => {
-    ((owner, _), unseen) = (owner_and_londoner(), dropped.join(" "))
+    (owner, unseen) = (two_readers().owner, dropped.join(" "))
     expect owner.send(Server.categories.add(:contract, unseen)) fails e
       and e.message == "Enter a name."
     expect owner.send(Server.topics.add(unseen)) fails e and e.message == "Enter a title."
@@ -61,7 +62,7 @@ test "a name, a title or a passage can't be just invisible characters" {
 
 test "a search of the handbook ignores an invisible character" with test_tabs {
   play(() => {
-    tab = owner_and_londoner().1.open_tab("/")
+    tab = two_readers().ann.open_tab("/")
     for unseen in dropped {
       tab.type("Search", "da{unseen}ys")
       expect tab.texts(css(".pages h2")) == ["Leave"]
@@ -71,7 +72,7 @@ test "a search of the handbook ignores an invisible character" with test_tabs {
 
 test "so does a search for a person, or for a passage's location" with test_tabs {
   play(() => {
-    ((owner, _), unseen) = (owner_and_londoner(), each(dropped))
+    (owner, unseen) = (two_readers().owner, each(dropped))
     tab = owner.open_tab("/people")
     tab.type(css("input[type=search]"), "Lon{unseen}don")
     expect tab.texts(css(".person b")) == ["ann"]

@@ -5,10 +5,11 @@ import test_tabs { css }
 import server/scenarios { TestClient }
 import ./account { signed_in }
 import ./categories
+import ./acknowledging { Cast, draft_days, publish_days, two_readers }
 import ./employees { Details, change_employment, employment_at }
 import ./main { play }
 import ./people { Invitee, choose_password, invitee, reset_password }
-import ./publishing { owner_and_londoner, publish_draft, revise }
+import ./publishing { publish_draft, revise }
 import ./reading { all_sent_to, flags_of, version_of }
 import ./reset
 import ./sample { mend_sample, owner_of_sample }
@@ -23,14 +24,9 @@ fn move_to(owner: TestClient, hire: Invitee, location: Str) {
   change_employment(owner, hire.id, employment_at(location, "Full-time", "2027-03-01"))
 }
 
-fn publish_for_london(owner: TestClient, days: Int) {
-  revise(owner, "Leave", 0, "You have {days} days.")
-  publish_draft(owner)
-}
-
 test "a location that's corrected before someone accepts leaves no trace in their handbook" {
   play(() => {
-    (owner, _) = owner_and_londoner()
+    owner = two_readers().owner
     hire = new_hire_at("Berlin")
     move_to(owner, hire, "London")
 
@@ -45,18 +41,19 @@ test "a location that's corrected before someone accepts leaves no trace in thei
     }
 
     nia = signed_in("nia")
-    expect version_of(nia).sections.map(it => Text(it.text)) == ["You have 25 days."]
+    expect version_of(nia).sections.map(it => Text(it.text))
+      == ["You have 25 days.", "Keep your receipts."]
     expect flags_of(nia) == [] and not all_sent_to(nia).contains("30 days")
   })
 }
 
 test "nor can they tell later that their new words are the ones that it had" {
   play(() => {
-    (owner, _) = owner_and_londoner()
+    owner = two_readers().owner
     hire = new_hire_at("Berlin")
     move_to(owner, hire, "London")
     choose_password(hire.code)
-    publish_for_london(owner, 30)
+    publish_days(owner, 30)
     berlin = copy owner.send(Server.categories.list()).locations[1].id
     expect not all_sent_to(signed_in("nia")).contains(berlin)
   })
@@ -64,7 +61,7 @@ test "nor can they tell later that their new words are the ones that it had" {
 
 test "a location that's corrected after someone accepts is flagged, even before their first look" {
   play(() => {
-    (owner, _) = owner_and_londoner()
+    owner = two_readers().owner
     hire = new_hire_at("Berlin")
     choose_password(hire.code)
     move_to(owner, hire, "London")
@@ -74,15 +71,15 @@ test "a location that's corrected after someone accepts is flagged, even before 
 
 test "an edition counts for someone only if it comes out after they accept" with test_tabs {
   play(() => {
-    (owner, ann) = owner_and_londoner()
+    Cast { owner, ann, .. } = two_readers()
     hire = new_hire_at("London")
-    revise(owner, "Leave", 0, "You have 26 days.")
+    draft_days(owner, 26)
     expect owner.open_tab("/publish").texts(css(".impact p, .impact li"))
-      == ["The text changes for 1 of 1 person with a handbook.", "Leave: ann"]
+      == ["The text changes for 1 of 2 people with a handbook.", "Leave: ann"]
 
     publish_draft(owner)
     choose_password(hire.code)
-    publish_for_london(owner, 27)
+    publish_days(owner, 27)
     expect flags_of(signed_in("nia")) == ["You have 26 days. > You have 27 days. (revision)"]
     expect flags_of(ann) == ["You have 25 days. > You have 27 days. (revision)"]
   })
@@ -90,7 +87,7 @@ test "an edition counts for someone only if it comes out after they accept" with
 
 test "someone who has no version when they accept starts from the first that they get" {
   play(() => {
-    (owner, _) = owner_and_londoner()
+    owner = two_readers().owner
     hire = new_hire_at("Berlin")
     owner.send(Server.categories.add(:contract, "Seasonal"))
     change_employment(owner, hire.id, employment_at("London", "Seasonal", "2027-03-01"))
@@ -99,15 +96,15 @@ test "someone who has no version when they accept starts from the first that the
 
     nia = signed_in("nia")
     expect flags_of(nia) == []
-    publish_for_london(owner, 26)
+    publish_days(owner, 26)
     expect flags_of(nia) == ["You have 25 days. > You have 26 days. (revision)"]
   })
 }
 
 test "choosing a new password clears no flag" {
   play(() => {
-    (owner, _) = owner_and_londoner()
-    publish_for_london(owner, 26)
+    owner = two_readers().owner
+    publish_days(owner, 26)
     scenarios.wait(11m)
     reset_password("ann")
     expect flags_of(signed_in("ann")) == ["You have 25 days. > You have 26 days. (revision)"]
@@ -116,13 +113,13 @@ test "choosing a new password clears no flag" {
 
 test "an acceptance that's sent again clears no flag" {
   play(() => {
-    (owner, _) = owner_and_londoner()
+    owner = two_readers().owner
     hire = new_hire_at("London")
     same_call =
       scenarios.anonymous().with_header("idempotency-key", "7c9e6679-7425-40de-944b-e07fc1f90ae7")
     accepting = Server.reset.set_password(hire.code, "a-password")
     same_call.send(accepting)
-    publish_for_london(owner, 26)
+    publish_days(owner, 26)
     same_call.send(accepting)
     expect choose_password(hire.code) fails e and e.code == "bad-link"
     expect flags_of(signed_in("nia")) == ["You have 25 days. > You have 26 days. (revision)"]
@@ -131,7 +128,7 @@ test "an acceptance that's sent again clears no flag" {
 
 test "a correction that's saved just as someone accepts is flagged only if it came second" {
   play(() => {
-    (owner, _) = owner_and_londoner()
+    owner = two_readers().owner
     hire = new_hire_at("Berlin")
     saved = Details { name: "nia", employment: employment_at("Berlin", "Full-time", "2027-03-01") }
     right = Details { ..saved, employment: employment_at("London", "Full-time", "2027-03-01") }

@@ -2,16 +2,15 @@ import tasks
 import test_tabs { BrowserTab, css, in_row }
 import server/scenarios { TestClient, wait }
 import ../share/handbook { Conditions, only }
-import ./account { signed_in }
-import ./acknowledging { retitle }
+import ./acknowledging { Cast, draft_days, retitle, two_readers }
 import ./categories { rename_category }
-import ./employees { hired }
+import ./employees { change_employment, hired }
 import ./flags { mark_all_read, write_again }
 import ./handbook_mail { mailed_by }
 import ./main { play }
 import ./passages { rewriting, write }
 import ./people { invited }
-import ./publishing { owner_and_londoner, publish_draft, revise }
+import ./publishing { publish_draft, revise }
 import ./reading { acknowledge_now, flags_of, version_of }
 import ./readership { statuses }
 import ./records { records_of }
@@ -28,30 +27,6 @@ pub fn publishing_just(owner: TestClient, title: Str) -> calls.ExportCall<Int> {
 
 pub fn publish_just(owner: TestClient, title: Str) { _ = owner.send(publishing_just(owner, title)) }
 
-// Returns the owner, Ann in London and Bo in Berlin, who have both acknowledged edition 1.
-fn company_of_two() -> (TestClient, TestClient, TestClient) {
-  owner = signed_in("owner")
-  owner.send(Server.categories.add(:contract, "Full-time"))
-  leave = owner.send(Server.topics.add("Leave"))
-  for i, (name, days) in [("London", 25), ("Berlin", 30)] {
-    owner.send(Server.categories.add(:location, name))
-    locations = only([owner.send(Server.categories.list()).locations[i].id])
-    write(owner, leave, "You have {days} days.", conditions: Conditions { locations })
-  }
-
-  write(owner, owner.send(Server.topics.add("Expenses")), "Keep your receipts.")
-  publish_draft(owner)
-  (ann, _) = hired("ann", "London", "Full-time", "2020-01-01")
-  (bo, _) = hired("bo", "Berlin", "Full-time", "2020-01-01")
-  acknowledge_now(ann)
-  acknowledge_now(bo)
-  (owner, ann, bo)
-}
-
-fn give_london(writer: TestClient, days: Int) {
-  revise(writer, "Leave", 0, "You have {days} days.")
-}
-
 const new_expenses = "Send in your receipts within a month."
 
 // The edition's number, and then each heading and passage.
@@ -65,8 +40,8 @@ const with_26_days = "2. Leave: You have 26 days. Expenses: Keep your receipts."
 
 test "one topic goes out with its flags, mail and records, and the rest follow later" {
   play(() => {
-    (owner, ann, bo) = company_of_two()
-    give_london(owner, 26)
+    Cast { owner, ann, bo, .. } = two_readers().up_to_date()
+    draft_days(owner, 26)
     revise(owner, "Expenses", 0, new_expenses)
     pets = owner.send(Server.topics.add("Pets"))
     draft = owner.send(Server.topics.draft())
@@ -78,7 +53,7 @@ test "one topic goes out with its flags, mail and records, and the rest follow l
 
     mark_all_read(ann)
     expect records_of(ann)[0]
-      == "2, London, Full-time, 7. Leave: You have 26 days. Expenses: Keep your receipts."
+      == "2, London, Full-time, 1. Leave: You have 26 days. Expenses: Keep your receipts."
     expect owner.send(Server.topics.draft()) == draft
     write(owner, pets, "Dogs are welcome.")
     publish_draft(owner)
@@ -91,10 +66,10 @@ test "one topic goes out with its flags, mail and records, and the rest follow l
 
 test "a topic that's unchanged, new, deleted or written again can't go out alone" {
   play(() => {
-    (owner, ann, _) = company_of_two()
+    Cast { owner, ann, .. } = two_readers().up_to_date()
     expect publish_just(owner, "Leave") fails e
       and e.message == "Nothing in Leave has changed since the last edition."
-    give_london(owner, 26)
+    draft_days(owner, 26)
     (call, stamp) = (
       publishing_just(owner, "Leave"),
       owner.send(Server.one_topic.review(topic_called(owner, "Leave").id)).stamp,
@@ -114,7 +89,7 @@ test "a topic that's unchanged, new, deleted or written again can't go out alone
 
 test "a title that another topic of the edition has is refused, and a full edition goes through" {
   play(() => {
-    (owner, ann, _) = company_of_two()
+    Cast { owner, ann, .. } = two_readers().up_to_date()
     delete_topic(owner, "Expenses")
     retitle(owner, "Leave", "expenses")
     expect publish_just(owner, "expenses") fails e
@@ -128,12 +103,12 @@ test "a title that another topic of the edition has is refused, and a full editi
 
 test "a gap or a contradiction in the topic itself is refused, even where nobody is today" {
   play(() => {
-    (owner, ann, _) = company_of_two()
+    Cast { owner, ann, .. } = two_readers().up_to_date()
     leave = topic_called(owner, "Leave")
     if each(true, false) {
       write(owner, leave.id, "You have 40 days.", conditions: Conditions { min_years: 40 })
     } else {
-      owner.send(Server.passages.remove(leave.id, Seen.of(leave.passages[1])))
+      owner.send(Server.passages.remove(leave.id, Seen.of(leave.passages[2])))
     }
 
     expect publish_just(owner, "Leave") fails e
@@ -144,8 +119,8 @@ test "a gap or a contradiction in the topic itself is refused, even where nobody
 
 test "nothing else in the draft stops it while the owner is deciding" {
   play(() => {
-    (owner, ann, _) = company_of_two()
-    give_london(owner, 26)
+    Cast { owner, ann, .. } = two_readers().up_to_date()
+    draft_days(owner, 26)
     (call, wen) = (publishing_just(owner, "Leave"), invited("wen", :writer).0)
     revise(wen, "Expenses", 0, new_expenses)
     _ = wen.send(Server.topics.add("Pets"))
@@ -157,12 +132,12 @@ test "nothing else in the draft stops it while the owner is deciding" {
 
 test "it's refused after an edit to the topic, or another edition" {
   play(() => {
-    (owner, ann, _) = company_of_two()
-    give_london(owner, 26)
+    Cast { owner, ann, .. } = two_readers().up_to_date()
+    draft_days(owner, 26)
     (call, olu) = (publishing_just(owner, "Leave"), invited("olu", :owner).0)
     match each(0..5) {
-      0 => give_london(olu, 27)
-      1 => for days in [27, 26] { give_london(olu, days) }
+      0 => draft_days(olu, 27)
+      1 => for days in [27, 26] { draft_days(olu, days) }
       2 => retitle(olu, "Leave", "Holiday")
       3 => publish_draft(olu)
       else => {
@@ -179,8 +154,8 @@ test "it's refused after an edit to the topic, or another edition" {
 
 test "a writer's or an employee's request is refused" {
   play(() => {
-    (owner, ann, _) = company_of_two()
-    give_london(owner, 26)
+    Cast { owner, ann, .. } = two_readers().up_to_date()
+    draft_days(owner, 26)
     for other in [copy ann, invited("wen", :writer).0] {
       expect other.send(publishing_just(owner, "Leave")) fails e and e.kind is :forbidden
       expect other.send(Server.one_topic.review(topic_called(owner, "Leave").id)) fails e
@@ -193,11 +168,11 @@ test "a writer's or an employee's request is refused" {
 
 test "changes to the locations and contract types wait for a full edition" {
   play(() => {
-    (owner, ann, _) = company_of_two()
+    Cast { owner, ann, .. } = two_readers().up_to_date()
     owner.send(Server.categories.add(:location, "Oslo"))
     (cy, _) = hired("cy", "Oslo", "Full-time", "2020-01-01")
     rename_category(owner, :location, 0, "London (closing)")
-    give_london(owner, 26)
+    draft_days(owner, 26)
     oslo = Conditions { locations: only([owner.send(Server.categories.list()).locations[2].id]) }
     if each(false, true) {
       write(owner, topic_called(owner, "Leave").id, "You have 27 days.", conditions: oslo)
@@ -211,21 +186,22 @@ test "changes to the locations and contract types wait for a full edition" {
 
 test "a topic has to cover a location until a full edition has removed that" {
   play(() => {
-    (owner, ann) = owner_and_londoner()
+    Cast { owner, ann, bo_id, .. } = two_readers()
+    change_employment(owner, bo_id, none)
     leave = topic_called(owner, "Leave")
-    owner.send(Server.passages.remove(leave.id, Seen.of(leave.passages[1])))
+    owner.send(Server.passages.remove(leave.id, Seen.of(leave.passages[2])))
     berlin = copy owner.send(Server.categories.list()).locations[1]
     owner.send(Server.categories.remove(:location, Seen.of(berlin)))
     expect publish_just(owner, "Leave") fails e and e.message.contains("someone in Berlin")
     publish_draft(owner)
-    expect read_by(ann) == "2. Leave: You have 25 days."
+    expect read_by(ann) == "2. Leave: You have 25 days. Expenses: Keep your receipts."
   })
 }
 
 test "two owners and a writer who act at once make one edition, of a topic as it was shown" {
   play(() => {
-    (owner, ann, _) = company_of_two()
-    give_london(owner, 26)
+    Cast { owner, ann, .. } = two_readers().up_to_date()
+    draft_days(owner, 26)
     revise(owner, "Expenses", 0, new_expenses)
     (olu, wen) = (invited("olu", :owner).0, invited("wen", :writer).0)
     (first, second) = (publishing_just(owner, "Leave"), publishing_just(olu, "Expenses"))
@@ -248,8 +224,8 @@ test "two owners and a writer who act at once make one edition, of a topic as it
 
 test "a topic is published once, even if the server crashes or its disk fails" {
   play(() => {
-    (owner, ann, _) = company_of_two()
-    give_london(owner, 26)
+    Cast { owner, ann, .. } = two_readers().up_to_date()
+    draft_days(owner, 26)
     (same_call, call) =
       (owner.with_header("idempotency-key", "k1"), publishing_just(owner, "Leave"))
     _ = simulate(() => same_call.post_call(call))
@@ -268,8 +244,8 @@ fn choose(tab: BrowserTab, title: Str) { tab.click(in_row(title, "Publish just t
 test "the owner sees one topic's changes and whom they touch, and the rest stay listed"
     with test_tabs {
   play(() => {
-    (owner, ann, _) = company_of_two()
-    give_london(owner, 26)
+    Cast { owner, ann, .. } = two_readers().up_to_date()
+    draft_days(owner, 26)
     revise(owner, "Expenses", 0, new_expenses)
     _ = owner.send(Server.topics.add("Pets"))
     tab = owner.open_tab("/publish")
@@ -289,7 +265,7 @@ test "the owner sees one topic's changes and whom they touch, and the rest stay 
 
 test "a new title goes out alone, and its new place waits" with test_tabs {
   play(() => {
-    (owner, ann, bo) = company_of_two()
+    Cast { owner, ann, bo, .. } = two_readers().up_to_date()
     retitle(owner, "Leave", "Holiday")
     owner.send(Server.topics.move(topic_called(owner, "Holiday").id, none))
     tab = owner.open_tab("/publish")
@@ -307,8 +283,8 @@ test "a new title goes out alone, and its new place waits" with test_tabs {
 
 test "a topic that's new, deleted or written again isn't offered" with test_tabs {
   play(() => {
-    owner = company_of_two().0
-    give_london(owner, 26)
+    owner = two_readers().up_to_date().owner
+    draft_days(owner, 26)
     write_again(owner, "Leave")
     delete_topic(owner, "Expenses")
     write(owner, owner.send(Server.topics.add("Pets")), "Dogs are welcome.")
@@ -319,7 +295,7 @@ test "a topic that's new, deleted or written again isn't offered" with test_tabs
 
 test "the owner is told why a topic can't go out alone" with test_tabs {
   play(() => {
-    owner = company_of_two().0
+    owner = two_readers().up_to_date().owner
     delete_topic(owner, "Expenses")
     retitle(owner, "Leave", "expenses")
     tab = owner.open_tab("/publish")
@@ -332,13 +308,13 @@ test "the owner is told why a topic can't go out alone" with test_tabs {
 test "confirming is stopped once if the topic or the edition changes under the owner's eyes"
     with test_tabs {
   play(() => {
-    (owner, ann, _) = company_of_two()
-    give_london(owner, 26)
+    Cast { owner, ann, .. } = two_readers().up_to_date()
+    draft_days(owner, 26)
     (tab, olu) = (owner.open_tab("/publish"), invited("olu", :owner).0)
     choose(tab, "Leave")
     meanwhile = each("other topic", "this topic", "edition")
     revise(olu, "Expenses", 0, new_expenses)
-    if meanwhile == "this topic" { give_london(olu, 27) }
+    if meanwhile == "this topic" { draft_days(olu, 27) }
     if meanwhile == "edition" { publish_just(olu, "Expenses") }
     wait(each(0s, 1m))
 
@@ -360,8 +336,8 @@ test "confirming is stopped once if the topic or the edition changes under the o
 test "a full edition is still stopped by a change to the draft, after one topic has gone out"
     with test_tabs {
   play(() => {
-    (owner, ann, _) = company_of_two()
-    give_london(owner, 26)
+    Cast { owner, ann, .. } = two_readers().up_to_date()
+    draft_days(owner, 26)
     (tab, olu) = (owner.open_tab("/publish"), invited("olu", :owner).0)
     revise(olu, "Expenses", 0, new_expenses)
     wait(each(0s, 1m))
@@ -376,8 +352,8 @@ test "a full edition is still stopped by a change to the draft, after one topic 
 
 test "only an owner is offered it, and their note is listed with the edition" with test_tabs {
   play(() => {
-    owner = company_of_two().0
-    give_london(owner, 26)
+    owner = two_readers().up_to_date().owner
+    draft_days(owner, 26)
     writers_tab = invited("wen", :writer).0.open_tab("/publish")
     expect listed(writers_tab) == ["Leave"] and offered(writers_tab) == []
 
@@ -394,7 +370,7 @@ test "only an owner is offered it, and their note is listed with the edition" wi
 
 test "the owner is told that a new location waits, and its passage keeps its name" with test_tabs {
   play(() => {
-    owner = company_of_two().0
+    owner = two_readers().up_to_date().owner
     owner.send(Server.categories.add(:location, "Oslo"))
     _ = hired("cy", "Oslo", "Full-time", "2020-01-01")
     oslo = Conditions { locations: only([owner.send(Server.categories.list()).locations[2].id]) }
@@ -410,7 +386,7 @@ test "the owner is told that a new location waits, and its passage keeps its nam
 
     tab.click(confirm)
     expect listed(tab) == ["Outline"] and tab.has_text(css("ins"), "Oslo")
-    revise(owner, "Leave", 2, "You have 28 days.")
+    revise(owner, "Leave", 3, "You have 28 days.")
     tab.reload()
     expect tab.texts(css(".draft-change:has(a) :is(del, ins)")) == ["27", "28"]
   })

@@ -38,22 +38,6 @@ pub fn sample_with_reader() -> (TestClient, TestClient, Text) {
   (owner, reader, id)
 }
 
-// Returns the owner and Ann, who works in London and has no flags. The one edition has one topic,
-// Leave, whose passages are London's and then Berlin's.
-pub fn owner_and_londoner() -> (TestClient, TestClient) {
-  owner = signed_in("owner")
-  owner.send(Server.categories.add(:contract, "Full-time"))
-  leave = owner.send(Server.topics.add("Leave"))
-  for i, (name, days) in [("London", 25), ("Berlin", 30)] {
-    owner.send(Server.categories.add(:location, name))
-    locations = only([owner.send(Server.categories.list()).locations[i].id])
-    write(owner, leave, "You have {days} days.", conditions: Conditions { locations })
-  }
-
-  publish_draft(owner)
-  (owner, hired("ann", "London", "Full-time", "2020-01-01").0)
-}
-
 // Changes one passage of the draft, by its topic's title and its place.
 pub fn revise(writer: TestClient, title: Str, place: Int, text: Str) {
   topic = topic_called(writer, title)

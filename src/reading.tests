@@ -3,11 +3,12 @@ import test_tabs { css }
 import server/scenarios { TestClient, wait }
 import ../share/company { Kind }
 import ../share/handbook { Handbook, Title }
+import ./acknowledging { Cast, two_readers }
 import ./employees { change_employment, employment_at, hired }
 import ./main { play }
 import ./passages { write }
 import ./people { invited }
-import ./publishing { owner_and_londoner, owner_of_first_edition, publish_draft, revise }
+import ./publishing { owner_of_first_edition, publish_draft, revise }
 import ./sample { mend_sample, owner_of_sample, topic_called }
 import ./topics { delete_topic }
 import ./categories { rename_category }
@@ -97,7 +98,7 @@ test "an edit reaches employees only once it's published" {
 test "a new name for a location or a contract type reaches employees only once it's published"
     with test_tabs {
   play(() => {
-    (owner, ann) = owner_and_londoner()
+    Cast { owner, ann, .. } = two_readers()
     rename_category(owner, :location, 0, "London (closing)")
     rename_category(owner, :contract, 0, "Permanent")
     expect owner.open_tab("/people").texts(css(".people tbody tr:first-child > *"))[2..4]

@@ -3,10 +3,7 @@ import test_tabs { css }
 import server/scenarios { TestClient }
 import ../share/handbook { Conditions, Title }
 import ../share/versions { Section }
-import ./account { signed_in }
-import ./acknowledging { Cast, retitle }
-import ./categories
-import ./employees { hired }
+import ./acknowledging { Cast, anns_start, draft_days, retitle, two_readers }
 import ./flags { mark_all_read }
 import ./handbook_mail { mailed_by }
 import ./main { play }
@@ -18,24 +15,11 @@ import ./topics { delete_topic }
 
 with scenarios
 
-pub const londoners_start = "2022-03-04"
 const receipts = "Keep your receipts."
 
-// Ann and Bo have both acknowledged edition 1. Their leave goes up on March 4.
-pub fn two_londoners() -> Cast {
-  owner = signed_in("owner")
-  owner.send(Server.categories.add(:location, "London"))
-  owner.send(Server.categories.add(:contract, "Full-time"))
-  leave = owner.send(Server.topics.add("Leave"))
-  write(owner, leave, "You have 25 days.", conditions: Conditions { under_years: 5 })
-  write(owner, leave, "You have 28 days.", conditions: Conditions { min_years: 5 })
-  add_topic(owner, "Expenses", receipts)
-  publish_draft(owner)
-  (ann, ann_id) = hired("ann", "London", "Full-time", londoners_start)
-  (bo, bo_id) = hired("bo", "London", "Full-time", londoners_start)
-  acknowledge_now(ann)
-  acknowledge_now(bo)
-  Cast { owner, ann, ann_id, bo, bo_id }
+// Ann and Bo have the same text, and have both acknowledged it.
+fn alike_and_up_to_date() -> Cast {
+  two_readers(bos_location: "London", bos_start: anns_start).up_to_date()
 }
 
 fn add_topic(writer: TestClient, title: Title, text: Str) {
@@ -62,9 +46,9 @@ const more_leave = "You have 25 days. > You have 26 days. (revision)"
 test "Publish counts a topic that's written again only for those to whom it's another topic"
     with test_tabs {
   play(() => {
-    Cast { owner, ann, bo, .. } = two_londoners()
+    Cast { owner, ann, bo, .. } = alike_and_up_to_date()
     retitle(owner, "Expenses", "Receipts")
-    revise(owner, "Leave", 0, "You have 26 days.")
+    draft_days(owner, 26)
     _ = mailed_by(() => publish_draft(owner))
     replace_topic(owner, "Receipts", "Expenses", receipts)
     if each(true, false) {
@@ -83,7 +67,7 @@ test "Publish counts a topic that's written again only for those to whom it's an
 test "Publish counts a revision that's taken back, even for someone who never read it"
     with test_tabs {
   play(() => {
-    Cast { owner, bo, .. } = two_londoners()
+    Cast { owner, bo, .. } = alike_and_up_to_date()
     revise(owner, "Expenses", 0, "Oops.")
     _ = mailed_by(() => publish_draft(owner))
     mark_all_read(bo)
@@ -97,7 +81,7 @@ test "Publish counts a revision that's taken back, even for someone who never re
 test "a topic that goes is counted and mailed, even if one that they haven't read takes its title"
     with test_tabs {
   play(() => {
-    Cast { owner, ann, .. } = two_londoners()
+    Cast { owner, ann, .. } = alike_and_up_to_date()
     add_topic(owner, "Travel", "Take the train.")
     _ = mailed_by(() => publish_draft(owner))
     delete_topic(owner, "Expenses")
@@ -114,7 +98,7 @@ test "a topic that goes is counted and mailed, even if one that they haven't rea
 test "titles that the draft refuses as duplicates are one title when a topic is written again"
     with test_tabs {
   play(() => {
-    Cast { owner, ann, bo, .. } = two_londoners()
+    Cast { owner, ann, bo, .. } = alike_and_up_to_date()
     titles: [Title] =
       each(["Conge\u{301}s", "Cong\u{e9}s", "CONG\u{c9}S"], ["Travel", "travel", "TRAVEL"])
     retitle(owner, "Expenses", titles[0])
@@ -189,7 +173,7 @@ test "Publish, the mail and the flags agree, whatever each person last read" (
 ) {
   set_time_limit(10m)
   play(() => {
-    Cast { owner, ann, bo, .. } = two_londoners()
+    Cast { owner, ann, bo, .. } = alike_and_up_to_date()
     retitle(owner, "Expenses", "a")
     add_topic(owner, "b", "Take the train.")
     _ = mailed_by(() => publish_draft(owner))
