@@ -3,17 +3,15 @@ import server/access_test { Customer }
 import server/scenarios { TestClient, anonymous }
 import server/two_worlds
 import ../share/handbook { Conditions, Mode, Scope, only }
-import ./account { signed_in }
 import ./categories
-import ./employees { Details, employment_at, hired }
-import ./flags { mark_all_read }
+import ./employees { Details }
+import ./helpers {
+  acknowledge_now, employment_at, hired, invited, mark_all_read, owner_of_first_edition,
+  publish_draft, publish_just, revise, rewriting, signed_in, topic_called, version_of, write,
+}
 import ./main { play }
-import ./one_topic { publish_just }
-import ./passages { Content, rewriting, write }
-import ./people { invited }
-import ./publishing { owner_of_first_edition, publish_draft, revise }
-import ./reading { acknowledge_now, version_of }
-import ./sample { topic_called }
+import ./people
+import ./reading
 import ./stamps { FlagStamp }
 import ./topics
 

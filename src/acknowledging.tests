@@ -1,78 +1,17 @@
 // The first acknowledgement, and how Mark as read follows it.
-import calls { Edit, Seen }
+import calls { Seen }
 import tasks
 import test_tabs { css }
-import server/scenarios { TestClient, becomes_true, stored_rows }
-import ../share/handbook { Conditions, Title, only }
-import ./account { signed_in }
-import ./categories
-import ./employees { change_employment, employment_at, hired }
-import ./flags { mark_all_read, marking_read }
+import server/scenarios { becomes_true, stored_rows }
+import ./helpers {
+  Cast, acknowledge_now, add_topic, anns_start, change_employment, choose_password, delete_topic,
+  employment_at, first_acknowledgement, flags_of, have_read, invitee, mark_all_read, marking_read,
+  publish_days, publish_draft, retitle, revise, signed_in, two_readers, version_of,
+}
 import ./main { play }
-import ./passages { write }
-import ./people { choose_password, invitee }
-import ./publishing { publish_draft, revise }
-import ./reading { acknowledge_now, first_acknowledgement, flags_of, version_of }
-import ./sample { topic_called }
-import ./topics { delete_topic }
+import ./reading
 
 with scenarios
-
-pub data Cast { owner: TestClient, ann: TestClient, ann_id: Text, bo: TestClient, bo_id: Text }
-
-// Her second anniversary is on March 5, four days into a scene.
-pub const anns_start = "2025-03-05"
-
-// Edition 1 has Leave and Expenses. Leave's passages give London 25 days under 2 years and 28 from
-// then on, and Berlin 30. Ann works in London. She and Bo accepted their invitations after that
-// edition, and neither has acknowledged it.
-pub fn two_readers(bos_location: Str = "Berlin", bos_start: Str = "2020-01-01") -> Cast {
-  owner = signed_in("owner")
-  owner.send(Server.categories.add(:contract, "Full-time"))
-  for name in ["London", "Berlin"] { owner.send(Server.categories.add(:location, name)) }
-  [london, berlin] =
-    owner.send(Server.categories.list()).locations.map(it => only([it.id])) else never
-  leave = owner.send(Server.topics.add("Leave"))
-  write(owner, leave, "You have 25 days.", conditions: Conditions {
-    locations: london,
-    under_years: 2,
-  })
-
-  write(owner, leave, "You have 28 days.", conditions: Conditions {
-    locations: london,
-    min_years: 2,
-  })
-
-  write(owner, leave, "You have 30 days.", conditions: Conditions { locations: berlin })
-  write(owner, owner.send(Server.topics.add("Expenses")), "Keep your receipts.")
-  publish_draft(owner)
-  (ann, ann_id) = hired("ann", "London", "Full-time", anns_start)
-  (bo, bo_id) = hired("bo", bos_location, "Full-time", bos_start)
-  Cast { owner, ann, ann_id, bo, bo_id }
-}
-
-// Has both of them acknowledge.
-pub fn Cast.up_to_date(take self) -> Cast {
-  acknowledge_now(@ann)
-  acknowledge_now(@bo)
-  self
-}
-
-// Changes Ann's passage on Leave, in the draft.
-pub fn draft_days(writer: TestClient, days: Int) {
-  revise(writer, "Leave", 0, "You have {days} days.")
-}
-
-pub fn publish_days(owner: TestClient, days: Int) {
-  draft_days(owner, days)
-  publish_draft(owner)
-}
-
-pub fn retitle(writer: TestClient, title: Title, new_title: Title) {
-  _ = writer.send(Server.topics.rename(topic_called(writer, title).id, Edit.of(title, new_title)))
-}
-
-pub const have_read = "I have read my handbook"
 
 fn record_count() -> Int { stored_rows("records").size }
 
@@ -145,7 +84,7 @@ test "it's refused if their text has changed in any way since it was shown" {
         publish_draft(owner)
       }
       2 => {
-        write(owner, owner.send(Server.topics.add("Pets")), "Keep your receipts.")
+        add_topic(owner, "Pets", "Keep your receipts.")
         publish_draft(owner)
       }
       3 => scenarios.wait(4 * scenarios.day)

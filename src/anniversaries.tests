@@ -1,14 +1,12 @@
 import test_tabs { css }
 import server/scenarios { TestClient, move_clock, wait }
 import ../share/handbook { Conditions, Years, all_but, only }
-import ./account { signed_in }
-import ./categories { set_up_company }
-import ./employees { hired }
-import ./flags { Flag, mark_all_read }
+import ./flags { Flag }
+import ./helpers {
+  hired, mark_all_read, owner_of_first_edition, publish_draft, revise, set_up_company, signed_in,
+  version_of, write,
+}
 import ./main { play }
-import ./passages { write }
-import ./publishing { owner_of_first_edition, publish_draft, revise }
-import ./reading { version_of }
 import ./topics
 
 with scenarios

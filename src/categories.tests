@@ -1,21 +1,9 @@
 import test_tabs { css }
-import server/scenarios { TestClient }
-import ./account { signed_in }
+import server/scenarios
+import ./helpers { signed_in }
 import ./main { play }
 
 with scenarios
-
-// Adds Berlin and Leeds, and Full-time and Part-time.
-pub fn set_up_company(owner: TestClient) -> Company {
-  for name in ["Berlin", "Leeds"] { owner.send(Server.categories.add(:location, name)) }
-  for name in ["Full-time", "Part-time"] { owner.send(Server.categories.add(:contract, name)) }
-  owner.send(Server.categories.list())
-}
-
-pub fn rename_category(owner: TestClient, kind: Kind, place: Int, name: CategoryName) {
-  category = copy owner.send(Server.categories.list()).categories(kind)[place]
-  _ = owner.send(Server.categories.rename(kind, category.id, Edit.of(category.name, name)))
-}
 
 test "an owner adds, renames and removes locations and contract types" with test_tabs {
   play(() => {

@@ -1,12 +1,10 @@
 // The reasons for someone's flags, when they get a handbook back after a time with none.
 import server/scenarios { TestClient, wait }
-import ./acknowledging { Cast, anns_start, two_readers }
 import ./categories
-import ./employees { change_employment, employment_at }
+import ./helpers {
+  Cast, anns_start, change_employment, employment_at, flags_of, publish_just, revise, two_readers,
+}
 import ./main { play }
-import ./one_topic { publish_just }
-import ./publishing { revise }
-import ./reading { flags_of }
 
 with scenarios
 

@@ -1,11 +1,8 @@
 // Text that runs from right to left. test/reading_order.py checks where each word is drawn.
 import test_tabs { css }
 import server/scenarios
-import ./acknowledging { Cast, two_readers }
-import ./flags { mark_all_read }
+import ./helpers { Cast, mark_all_read, publish_draft, two_readers, write }
 import ./main { play }
-import ./passages { write }
-import ./publishing { publish_draft }
 import ./topics
 
 with scenarios

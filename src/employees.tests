@@ -1,42 +1,14 @@
 import calls { Seen }
 import test_tabs { css }
-import time { Date }
-import server/scenarios { TestClient }
-import ../share/company { Category }
-import ./account { signed_in }
-import ./categories { set_up_company }
+import server/scenarios
+import ./categories
+import ./helpers {
+  change_employment, employment_at, invited, saved_details, set_up_company, signed_in,
+}
 import ./main { play }
-import ./people { invited }
+import ./people
 
 with scenarios
-
-// Takes the names of a location and a contract type, and a date such as "2020-06-15".
-pub fn employment_at(location: Str, contract: Str, since: Str) -> Employment {
-  lists = signed_in("owner").send(Server.categories.list())
-  Employment {
-    location: id_in(lists.locations, location),
-    contract: id_in(lists.contracts, contract),
-    started_on: Date.parse(since) else panic("that isn't a date"),
-  }
-}
-
-fn id_in(categories: [Category], name: Str) -> Text {
-  categories.first_where(it => it.name == name)?.id else panic("there's no such name")
-}
-
-// Invites an employee, and returns them with their id.
-pub fn hired(name: Str, location: Str, contract: Str, since: Str) -> (TestClient, Text) {
-  invited(name, employment: employment_at(location, contract, since))
-}
-
-fn recorded(owner: TestClient, id: Str) -> Details {
-  owner.send(Server.people.list()).first_where(it => it.id == id)?.details else panic("not listed")
-}
-
-pub fn change_employment(owner: TestClient, id: Str, employment: Employment?) {
-  saved = recorded(owner, id)
-  _ = owner.send(Server.employees.update(id, Edit.of(saved, Details { ..saved, employment })))
-}
 
 test "only an owner can change someone's details, even their own" {
   play(() => {
@@ -44,14 +16,14 @@ test "only an owner can change someone's details, even their own" {
     _ = set_up_company(owner)
     employment = employment_at("Leeds", "Full-time", "2026-01-01")
     (ann, id) = invited("ann", each(:employee, :writer), employment: employment)
-    saved = recorded(owner, id)
+    saved = saved_details(owner, id)
     expect saved.employment == employment
 
     longer = Details { ..saved, employment: employment_at("Leeds", "Full-time", "2001-01-01") }
     expect ann.send(Server.employees.update(id, Edit.of(saved, longer))) fails e
       and e.kind is :forbidden
     _ = owner.send(Server.employees.update(id, Edit.of(saved, longer)))
-    expect recorded(owner, id) == longer
+    expect saved_details(owner, id) == longer
     expect owner.send(Server.employees.update(id, Edit.of(saved, Details {
       ..saved,
       name: "An",

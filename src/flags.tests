@@ -1,41 +1,20 @@
 import calls { Edit, Seen }
 import tasks
 import test_tabs { css }
-import server/scenarios { TestClient, becomes_true, kill, start, wait }
-import ../share/handbook { Conditions, Title }
-import ./acknowledging { Cast, anns_start, draft_days, publish_days, retitle, two_readers }
-import ./employees { change_employment, employment_at, hired }
-import ./main { play }
-import ./passages { write }
-import ./people { invited }
-import ./publishing { owner_of_first_edition, publish_draft, publishing_now, revise }
-import ./reading { acknowledge_now, flags_of, version_of }
-import ./sample { mend_sample, owner_of_sample, topic_called }
-import ./stamps { FlagStamp }
-import ./topics { delete_topic, deleting_topic }
+import server/scenarios { becomes_true, kill, start, wait }
+import ../share/handbook { Conditions }
 import ./categories
+import ./helpers {
+  Cast, acknowledge_now, add_topic, anns_start, change_employment, delete_topic, deleting_topic,
+  employment_at, flagged, flags_of, hired, invited, mark_all_read, marking_read, mend_sample,
+  owner_of_first_edition, owner_of_sample, publish_days, publish_draft, publishing_now, retitle,
+  revise, topic_called, two_readers, version_of, write, write_again,
+}
+import ./main { play }
+import ./passages
+import ./topics
 
 with scenarios
-
-fn flagged(employee: TestClient) -> List<Text> {
-  version_of(employee).flags.map(flag => "{flag.change.title}: {flag.cause.name}")
-}
-
-// The call that their page would make, as it is now.
-pub fn marking_read(employee: TestClient) -> calls.ExportCall<()> {
-  version = version_of(employee)
-  stamp = version.stamp else panic("nothing is flagged")
-  Server.reading.mark_read(Seen.of(stamp), version.version_key)
-}
-
-// Presses whichever button they're offered. With none, this sends what a page that's out of date
-// might.
-pub fn mark_all_read(employee: TestClient) {
-  version = version_of(employee)
-  if version.text_stamp is not none { return acknowledge_now(employee) }
-  stale = FlagStamp { last_read: (1, "", "", 0), changed: (2, "", "", 0), causes: [] }
-  employee.send(Server.reading.mark_read(Seen.of(version.stamp else stale), version.version_key))
-}
 
 test "a revision is flagged only for those who get the passage, until each has read it" {
   play(() => {
@@ -93,16 +72,6 @@ test "an extra space of any kind flags nothing" {
     publish_draft(owner)
     expect flagged(ann) == []
   })
-}
-
-// Deletes a topic from the draft, and writes it again with the same passages.
-pub fn write_again(writer: TestClient, title: Str) {
-  topic = topic_called(writer, title)
-  delete_topic(writer, title)
-  id = writer.send(Server.topics.add(topic.title))
-  for passage in topic.passages {
-    write(writer, id, passage.text, conditions: passage.conditions)
-  }
 }
 
 test "a topic that's renamed in one edition and written again in another flags nobody" {
@@ -471,7 +440,7 @@ test "an open page shows a new edition's changes, which the employee marks as re
     revise(owner, "Annual leave", 5, "You have 19 days.")
     revise(owner, "Expenses", 0, "This is only for London.")
     delete_topic(owner, "Speaking up")
-    write(owner, owner.send(Server.topics.add("Pets")), "Dogs are welcome.")
+    add_topic(owner, "Pets", "Dogs are welcome.")
     publish_draft(owner)
     expect becomes_true(15s, () => tab.is_visible("3 topics have changed for you"))
     expect tab.is_visible("Annual leave, Pets and Speaking up") and tab.has_text(css(".count"), "3")
@@ -531,9 +500,7 @@ test "Mark as read is offered just when every change and every topic is on the s
     (ann, _) = hired("ann", "Berlin", "Full-time", "2020-01-01")
     acknowledge_now(ann)
     revise(owner, "Annual leave", each(0, 2), "Ask your manager about holidays.")  // Hers is 2.
-    if each(false, true) {
-      write(owner, owner.send(Server.topics.add("Pets")), "Ask your manager about dogs.")
-    }
+    if each(false, true) { add_topic(owner, "Pets", "Ask your manager about dogs.") }
 
     if each(false, true) { delete_topic(owner, "Speaking up") }
 

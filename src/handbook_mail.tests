@@ -1,42 +1,18 @@
 import calls { Seen }
-import test_tabs { css }
-import server/scenarios { TestClient, checkpoint, kill, set_peer, start, wait }
-import ./account { signed_in }
-import ./acknowledging { Cast, anns_start, draft_days, publish_days, retitle, two_readers }
-import ./categories { rename_category }
-import ./employees { change_employment, employment_at, hired }
-import ./flags { write_again }
+import test_tabs
+import server/scenarios { checkpoint, kill, set_peer, start, wait }
+import ./categories
+import ./helpers {
+  Cast, acknowledge_now, add_absentees, anns_start, bring_relay_back, change_employment,
+  delete_topic, draft_days, employment_at, flags_of, hired, mailed_by, mend_sample, owner_of_sample,
+  publish_days, publish_draft, publishing_now, records_of, rename_category, retitle, revise,
+  signed_in, statuses, two_readers, write_again,
+}
 import ./main { play }
-import ./people { invitee }
-import ./publishing { publish_draft, publishing_now, revise }
-import ./readership { statuses }
-import ./reading { acknowledge_now, flags_of }
-import ./records { records_of }
-import ./sample { mend_sample, owner_of_sample }
-import ./topics { delete_topic }
+import ./people
+import ./publishing
 
 with scenarios
-
-// The names of those who get mail about their handbook during `act` or soon after, once for each.
-pub fn mailed_by(act: fn()) -> List<Text> {
-  since = checkpoint()
-  act()
-  wait(30s)
-  mails = since.outgoing_calls("MAIL").filter(it => it.contains("needs your attention"))
-  mails.map(it => Text(it.text["MAIL ".size..].cut('@').0)).sorted()
-}
-
-// A try may wait ten minutes for a relay that has stalled, and the next comes ten minutes later.
-pub fn bring_relay_back() {
-  set_peer("smtp", :ok)
-  wait(25m)
-}
-
-// Adds an invitee and a disabled account, both in London and in their first year.
-pub fn add_absentees(owner: TestClient) {
-  _ = invitee("nia", employment: employment_at("London", "Full-time", "2027-01-01"))
-  owner.send(Server.people.set_disabled(hired("di", "London", "Full-time", "2027-01-01").1, true))
-}
 
 test "an edition mails just those whom it leaves something new to acknowledge" with test_tabs {
   play(() => {

@@ -7,23 +7,22 @@ import time
 import time { Date }
 import server/scenarios { TestClient, checkpoint, move_clock, wait }
 import ../share/handbook { Conditions, Title, all_but, only }
-import ./account { mailed_code, signed_in }
-import ./categories { set_up_company }
+import ./categories
 import ./causes { Cause }
-import ./employees { change_employment, employment_at }
-import ./flags { Flag, mark_all_read }
-import ./handbook_mail { mailed_by }
+import ./flags { Flag }
+import ./helpers {
+  change_employment, choose_password, delete_topic, employment_at, invitee, mailed_by, mailed_code,
+  mark_all_read, publish_draft, publish_just, remind, reset_password, rewriting, set_up_company,
+  signed_in, write, write_again,
+}
 import ./main { play }
-import ./one_topic { publish_just }
-import ./passages { rewriting, write }
-import ./people { Person, choose_password, invitee, reset_password }
-import ./publishing { publish_draft }
+import ./one_topic
+import ./people { Person }
 import ./readership { Standing }
 import ./reading
 import ./records
-import ./reminders { remind }
 import ./stamps { FlagStamp }
-import ./topics { delete_topic }
+import ./topics
 import ../share/employment { Employment }
 
 with scenarios

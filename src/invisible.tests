@@ -5,17 +5,15 @@ import server/scenarios { TestClient }
 import ../share/company { Category, CategoryName, Kind }
 import ../share/handbook { Title }
 import ../share/prose
-import ./account { signed_in }
 import ./categories
-import ./acknowledging { Cast, two_readers }
 import ./employees { Details }
+import ./helpers {
+  Cast, delete_topic, flags_of, passages_of, publish_draft, revise, signed_in, topic_called,
+  two_readers, write,
+}
 import ./main { play }
-import ./passages { passages_of, write }
 import ./people
-import ./publishing { publish_draft, revise }
-import ./reading { flags_of }
-import ./sample { topic_called }
-import ./topics { delete_topic }
+import ./topics
 
 with scenarios
 

@@ -3,16 +3,16 @@ import calls { Edit }
 import tasks
 import test_tabs { css }
 import server/scenarios { TestClient }
-import ./account { signed_in }
 import ./categories
-import ./acknowledging { Cast, draft_days, publish_days, two_readers }
-import ./employees { Details, change_employment, employment_at }
+import ./employees { Details }
+import ./helpers {
+  Cast, Invitee, all_sent_to, change_employment, choose_password, draft_days, employment_at,
+  flags_of, forecast, invitee, mend_sample, owner_of_sample, publish_days, publish_draft,
+  reset_password, signed_in, two_readers, version_of,
+}
 import ./main { play }
-import ./people { Invitee, choose_password, invitee, reset_password }
-import ./publishing { publish_draft, revise }
-import ./reading { all_sent_to, flags_of, version_of }
+import ./people
 import ./reset
-import ./sample { mend_sample, owner_of_sample }
 
 with scenarios
 
@@ -74,8 +74,7 @@ test "an edition counts for someone only if it comes out after they accept" with
     Cast { owner, ann, .. } = two_readers()
     hire = new_hire_at("London")
     draft_days(owner, 26)
-    expect owner.open_tab("/publish").texts(css(".impact p, .impact li"))
-      == ["The text changes for 1 of 2 people with a handbook.", "Leave: ann"]
+    expect forecast(owner) == ["The text changes for 1 of 2 people with a handbook.", "Leave: ann"]
 
     publish_draft(owner)
     choose_password(hire.code)

@@ -2,9 +2,10 @@
 import test_tabs { BrowserTab, css }
 import server/scenarios
 import ./categories
+import ./helpers { revise, sample_with_reader }
 import ./main { play }
 import ./people
-import ./publishing { revise, sample_with_reader }
+import ./publishing
 import ./topics
 
 with scenarios

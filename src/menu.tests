@@ -1,12 +1,11 @@
 // The main menu.
 import test_tabs { css }
 import server/scenarios
-import ./acknowledging { Cast, two_readers }
-import ./employees { change_employment, employment_at }
+import ./helpers {
+  Cast, acknowledge_now, change_employment, employment_at, owner_of_sample, two_readers,
+}
 import ./main { play }
 import ./people
-import ./reading { acknowledge_now }
-import ./sample { owner_of_sample }
 
 with scenarios
 

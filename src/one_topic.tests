@@ -2,30 +2,19 @@ import tasks
 import test_tabs { BrowserTab, css, in_row }
 import server/scenarios { TestClient, wait }
 import ../share/handbook { Conditions, only }
-import ./acknowledging { Cast, draft_days, retitle, two_readers }
-import ./categories { rename_category }
-import ./employees { change_employment, hired }
-import ./flags { mark_all_read, write_again }
-import ./handbook_mail { mailed_by }
+import ./categories
+import ./helpers {
+  Cast, add_topic, change_employment, delete_topic, draft_days, flags_of, hired, invited, mailed_by,
+  mark_all_read, publish_draft, publish_just, publishing_just, records_of, rename_category, retitle,
+  revise, rewriting, statuses, topic_called, two_readers, version_of, write, write_again,
+}
 import ./main { play }
-import ./passages { rewriting, write }
-import ./people { invited }
-import ./publishing { publish_draft, revise }
-import ./reading { acknowledge_now, flags_of, version_of }
-import ./readership { statuses }
-import ./records { records_of }
-import ./sample { topic_called }
-import ./topics { delete_topic }
+import ./passages
+import ./people
+import ./reading
+import ./topics
 
 with scenarios
-
-// The call that confirming would make, on the owner's page as it is now.
-pub fn publishing_just(owner: TestClient, title: Str) -> calls.ExportCall<Int> {
-  id = topic_called(owner, title).id
-  Server.one_topic.publish(id, Seen.of(owner.send(Server.one_topic.review(id)).stamp), "")
-}
-
-pub fn publish_just(owner: TestClient, title: Str) { _ = owner.send(publishing_just(owner, title)) }
 
 const new_expenses = "Send in your receipts within a month."
 
@@ -76,7 +65,7 @@ test "a topic that's unchanged, new, deleted or written again can't go out alone
     )
     write_again(owner, "Leave")
     expect owner.send(call) fails e and e.message == "That topic has been deleted."
-    write(owner, owner.send(Server.topics.add("Pets")), "Dogs are welcome.")
+    add_topic(owner, "Pets", "Dogs are welcome.")
     for title in ["Leave", "Pets"] {
       id = topic_called(owner, title).id
       expect owner.send(Server.one_topic.publish(id, Seen.of(stamp), "")) fails e
@@ -287,7 +276,7 @@ test "a topic that's new, deleted or written again isn't offered" with test_tabs
     draft_days(owner, 26)
     write_again(owner, "Leave")
     delete_topic(owner, "Expenses")
-    write(owner, owner.send(Server.topics.add("Pets")), "Dogs are welcome.")
+    add_topic(owner, "Pets", "Dogs are welcome.")
     tab = owner.open_tab("/publish")
     expect listed(tab) == ["Outline", "Leave", "Pets", "Leave", "Expenses"] and offered(tab) == []
   })

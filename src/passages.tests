@@ -1,28 +1,15 @@
 import tasks
 import test_tabs { BrowserTab, css, role }
-import server/scenarios { TestClient }
+import server/scenarios
 import ../share/handbook { all_but, only }
-import ./account { signed_in }
-import ./categories { set_up_company }
+import ./categories
+import ./helpers {
+  deleting_topic, invited, passages_of, rewriting, set_up_company, signed_in, write,
+}
 import ./main { play }
-import ./people { invited }
-import ./topics { deleting_topic }
+import ./topics
 
 with scenarios
-
-pub fn write(writer: TestClient, topic_id: Str, text: Str, conditions: Conditions = Conditions {}) {
-  writer.send(Server.passages.add(topic_id, Content { conditions, text }))
-}
-
-pub fn passages_of(writer: TestClient, topic_id: Str) -> List<Passage> {
-  writer.send(Server.topics.one(topic_id)).topic.passages
-}
-
-pub fn rewriting(topic_id: Str, seen: Passage, text: Str) -> calls.ExportCall<Content> {
-  Passage { id, conditions, .. } = seen
-  change = Edit.of(Content { conditions, text: seen.text }, Content { conditions, text })
-  Server.passages.update(topic_id, id, change)
-}
 
 test "a passage is saved with tidy text, and its locations in the company's order" {
   play(() => {

@@ -1,51 +1,13 @@
 import test_tabs { BrowserTab, css, open_tab }
-import server/scenarios { TestClient, anonymous, checkpoint, wait }
-import ../share/employment { Employment }
-import ./account { mailed_code, signed_in }
+import server/scenarios { anonymous, checkpoint, wait }
+import ./account
 import ./categories
-import ./employees { employment_at }
+import ./helpers {
+  choose_password, employment_at, id_of, invited, invitee, mailed_code, publish_draft, revise,
+  sample_with_reader, signed_in,
+}
 import ./main { play }
-import ./people
-import ./publishing { publish_draft, revise, sample_with_reader }
 import ./reset
-import ./roles { Role }
-
-// Returns someone who has accepted the owner's invitation, and their account's id.
-pub fn invited(
-  name: Str,
-  role: Role = :employee,
-  employment: Employment? = none,
-) -> (TestClient, Text) {
-  Invitee { id, code } = invitee(name, role: role, employment: employment)
-  choose_password(code)
-  (signed_in(name), id)
-}
-
-// Someone who has yet to accept, and the code in the link that they were mailed.
-pub data Invitee { id: Text, code: Text }
-
-pub fn invitee(name: Str, role: Role = :employee, employment: Employment? = none) -> Invitee {
-  (owner, since) = (signed_in("owner"), checkpoint())
-  owner.send(Server.people.invite(Details { name, employment }, "{name}@example.com", role))
-  Invitee { code: mailed_code(name, since), id: id_of(owner, name) }
-}
-
-// An invitee accepts by doing this.
-pub fn choose_password(code: Str) {
-  anonymous().send(Server.reset.set_password(code, "a-password"))
-}
-
-// Asks for a link, as someone who has forgotten their password would, and follows it.
-pub fn reset_password(name: Str) {
-  since = checkpoint()
-  anonymous().send(Server.reset.send_link("{name}@example.com"))
-  choose_password(mailed_code(name, since))
-}
-
-fn id_of(owner: TestClient, name: Str) -> Text {
-  everyone = owner.send(Server.people.list())
-  copy (everyone.first_where(it => it.email == "{name}@example.com") else panic("not listed")).id
-}
 
 test "an owner invites a writer, demotes them, and disables them" with scenarios, test_tabs {
   play(() => {

@@ -2,47 +2,17 @@ import tasks
 import test_tabs { css }
 import server/scenarios { TestClient, kill, start }
 import ../share/company { Kind }
-import ../share/handbook { Conditions, only }
-import ./account { signed_in }
-import ./categories { set_up_company }
-import ./employees { hired }
+import ../share/handbook { only }
+import ./categories
+import ./helpers {
+  delete_topic, invited, mend_sample, owner_of_first_edition, owner_of_sample, publish_draft,
+  publishing_now, revise, sample_with_reader, set_up_company, signed_in, topic_called, write,
+}
 import ./main { play }
-import ./passages { rewriting, write }
-import ./people { invited }
-import ./reading { acknowledge_now }
-import ./sample { mend_sample, owner_of_sample, topic_called }
-import ./topics { delete_topic }
+import ./passages
+import ./topics
 
 with scenarios
-
-pub fn publishing_now(writer: TestClient) -> calls.ExportCall<Int> {
-  Server.publishing.publish(Seen.of(writer.send(Server.publishing.review()).draft_revision), "")
-}
-
-pub fn publish_draft(owner: TestClient) { _ = owner.send(publishing_now(owner)) }
-
-// Returns the owner, who has mended the sample and published it.
-pub fn owner_of_first_edition() -> TestClient {
-  owner = owner_of_sample()
-  mend_sample(owner)
-  publish_draft(owner)
-  owner
-}
-
-// Returns that owner, and an employee called A with their id. A has been in London and Full-time
-// since 2025-04-10, and has acknowledged the sample.
-pub fn sample_with_reader() -> (TestClient, TestClient, Text) {
-  owner = owner_of_first_edition()
-  (reader, id) = hired("A", "London", "Full-time", "2025-04-10")
-  acknowledge_now(reader)
-  (owner, reader, id)
-}
-
-// Changes one passage of the draft, by its topic's title and its place.
-pub fn revise(writer: TestClient, title: Str, place: Int, text: Str) {
-  topic = topic_called(writer, title)
-  _ = writer.send(rewriting(topic.id, topic.passages[place], text))
-}
 
 fn edition_count(writer: TestClient) -> Int { writer.send(Server.publishing.history()).size }
 

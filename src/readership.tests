@@ -1,17 +1,16 @@
 import calls { Edit }
 import test_tabs { css }
 import server/scenarios { TestClient, wait }
-import ./account { signed_in }
-import ./acknowledging { Cast, anns_start, publish_days, two_readers }
 import ./categories
-import ./employees { change_employment, employment_at, hired }
-import ./flags { mark_all_read }
+import ./helpers {
+  Cast, acknowledge_now, anns_start, change_employment, choose_password, delete_topic,
+  employment_at, forecast, hired, invitee, mark_all_read, owner_of_first_edition, publish_days,
+  publish_draft, revise, sample_with_reader, signed_in, statuses, topic_called, two_readers,
+  version_of,
+}
 import ./main { play }
-import ./people { choose_password, invitee }
-import ./publishing { owner_of_first_edition, publish_draft, revise, sample_with_reader }
-import ./reading { acknowledge_now, version_of }
-import ./sample { topic_called }
-import ./topics { delete_topic }
+import ./people
+import ./topics
 
 with scenarios
 
@@ -50,7 +49,7 @@ test "nobody is named twice, or called a first-time reader after a move" with te
     id = topic_called(owner, "Sabbaticals").id
     _ = owner.send(Server.topics.rename(id, Edit.of("Sabbaticals", "Annual leave")))
 
-    expect owner.open_tab("/publish").texts(css(".impact p, .impact li")) == [
+    expect forecast(owner) == [
       "1 person with no handbook now will get one.",
       "The text changes for 1 of 1 person with a handbook.",
       "Annual leave: ann",
@@ -66,13 +65,13 @@ test "the owner is given up to seven names, and then six and a count" with test_
     }
 
     revise(owner, "Speaking up", 0, "Tell anyone.")
-    expect owner.open_tab("/publish").texts(css(".impact p, .impact li")) == [
+    expect forecast(owner) == [
       "The text changes for 7 of 7 people with a handbook.",
       "Speaking up: A, B, C, D, E, F and G",
     ]
 
     _ = hired("H", "Berlin", "Full-time", "2020-01-01")
-    expect owner.open_tab("/publish").texts(css(".impact p, .impact li")) == [
+    expect forecast(owner) == [
       "The text changes for 8 of 8 people with a handbook.",
       "Speaking up: A, B, C, D, E, F and 2 others",
     ]
@@ -150,14 +149,6 @@ test "the owner sees who has unread changes, and who has nothing to read" with t
     expect owner.open_tab("/people").texts(css(".people .status"))
       == ["Up to date", "Unread changes", "Up to date", "Not in this edition", "No details"]
   })
-}
-
-// The status and the date of the latest record that People shows for Ann, and then for Bo.
-pub fn statuses(owner: TestClient) -> List<Text> {
-  tab = owner.open_tab("/people")
-  found = tab.texts(css(".people tbody tr:nth-child(-n + 2) > :nth-last-child(-n + 2)"))
-  tab.close()
-  found
 }
 
 test "people are not acknowledged until they are, and again once their details are recorded afresh"

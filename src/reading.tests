@@ -3,52 +3,17 @@ import test_tabs { css }
 import server/scenarios { TestClient, wait }
 import ../share/company { Kind }
 import ../share/handbook { Handbook, Title }
-import ./acknowledging { Cast, two_readers }
-import ./employees { change_employment, employment_at, hired }
+import ./categories
+import ./helpers {
+  Cast, all_sent_to, change_employment, delete_topic, employment_at, flags_of, hired, invited,
+  mend_sample, owner_of_first_edition, owner_of_sample, publish_draft, rename_category, revise,
+  two_readers, version_of, write,
+}
 import ./main { play }
-import ./passages { write }
-import ./people { invited }
-import ./publishing { owner_of_first_edition, publish_draft, revise }
-import ./sample { mend_sample, owner_of_sample, topic_called }
-import ./topics { delete_topic }
-import ./categories { rename_category }
-import ./account
-import ./anniversaries
+import ./passages
+import ./topics
 
 with scenarios
-
-pub fn version_of(employee: TestClient) -> OwnVersion {
-  :ready(version) = employee.send(Server.reading.mine()) else panic("they have no handbook")
-  version
-}
-
-// The call that "I have read my handbook" would make, on their page as it is now.
-pub fn first_acknowledgement(employee: TestClient) -> calls.ExportCall<()> {
-  version = version_of(employee)
-  stamp = version.text_stamp else panic("they've acknowledged already")
-  Server.reading.acknowledge(Seen.of(stamp), version.version_key)
-}
-
-pub fn acknowledge_now(employee: TestClient) { employee.send(first_acknowledgement(employee)) }
-
-// The replies to all the queries that an employee's own screens make.
-pub fn all_sent_to(employee: TestClient) -> Text {
-  replies = [
-    employee.post_call(Server.account.me()),
-    employee.post_call(Server.reading.flag_count()),
-    employee.post_call(Server.reading.mine()),
-    employee.post_call(Server.anniversaries.mine()),
-  ]
-  expect replies.all(it => it.status() == 200)
-  replies.map(it => it.body).join("\n")
-}
-
-// Each of their flags, as its earlier words, today's words and its reason.
-pub fn flags_of(employee: TestClient) -> List<Text> {
-  version_of(employee).flags.map(flag => {
-    "{flag.change.before else "(new)"} > {flag.change.after else "(gone)"} ({flag.cause.name})"
-  })
-}
 
 // The first topic is Annual leave, which begins "You have 25 days".
 fn days_of_leave(employee: TestClient) -> Text {

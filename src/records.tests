@@ -1,29 +1,16 @@
 import calls { Edit }
 import test_tabs { css }
-import server/scenarios { TestClient, becomes_true, kill, start, wait }
-import ./account { signed_in }
-import ./acknowledging { Cast, anns_start, have_read, publish_days, retitle, two_readers }
-import ./categories { rename_category }
-import ./employees { Details, change_employment, employment_at }
-import ./flags { mark_all_read, marking_read }
+import server/scenarios { becomes_true, kill, start, wait }
+import ./employees { Details }
+import ./helpers {
+  Cast, acknowledge_now, anns_start, change_employment, employment_at, first_acknowledgement,
+  flags_of, have_read, invited, mark_all_read, marking_read, publish_days, publish_draft,
+  records_of, rename_category, retitle, sample_with_reader, signed_in, two_readers,
+}
 import ./main { play }
-import ./people { invited }
-import ./publishing { publish_draft, revise, sample_with_reader }
-import ./reading { acknowledge_now, first_acknowledgement, flags_of }
+import ./people
 
 with scenarios
-
-// Opens each of their own, newest first, and gives all of it but the time and the name.
-pub fn records_of(employee: TestClient) -> List<Text> {
-  list = employee.send(Server.records.mine())
-  list.records.map(listed => {
-    record = employee.send(Server.records.one(list.person_id, listed.number))
-    expect record.summary == listed
-    Profile { location, contract, years } = listed.profile
-    topics = record.sections.map(it => "{it.title}: {it.text}").join(" ")
-    "{listed.edition}, {location}, {contract}, {years}. {topics}"
-  })
-}
 
 const expenses = "Expenses: Keep your receipts."
 

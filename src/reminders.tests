@@ -1,21 +1,14 @@
 import tasks
 import test_tabs { css }
-import server/scenarios { TestClient, kill, set_peer, start, wait }
-import ./acknowledging { Cast, publish_days, two_readers }
-import ./employees { hired }
-import ./handbook_mail { add_absentees, bring_relay_back, mailed_by }
+import server/scenarios { kill, set_peer, start, wait }
+import ./helpers {
+  Cast, acknowledge_now, add_absentees, bring_relay_back, hired, invited, mailed_by, publish_days,
+  remind, two_readers,
+}
 import ./main { play }
-import ./people { invited }
-import ./reading { acknowledge_now }
+import ./people
 
 with scenarios
-
-// Returns how many the owner was told would go.
-pub fn remind(owner: TestClient) -> Int {
-  told = owner.send(Server.reminders.count())
-  owner.send(Server.reminders.send(Seen.of(told)))
-  told
-}
 
 test "reminders go to everyone with something to acknowledge, once in each UTC day" with test_tabs {
   play(() => {

@@ -1,25 +1,15 @@
 import test_tabs { css, role }
 import server/scenarios { TestClient, anonymous, kill, start }
-import ./main { play }
-import ./people { invited }
-import ./publishing { revise, sample_with_reader }
-import ./sample { owner_of_sample, topic_called }
 import ./categories
-import ./passages { write }
+import ./helpers { invited, owner_of_sample, revise, sample_with_reader, topic_called, write }
+import ./main { play }
+import ./passages
 
 with scenarios
 
 fn titles(writer: TestClient) -> List<Text> {
   writer.send(Server.topics.draft()).topics.map(it => Text(it.title))
 }
-
-// The call that the writer's page would make, as it is now.
-pub fn deleting_topic(writer: TestClient, title: Str) -> calls.ExportCall<()> {
-  id = topic_called(writer, title).id
-  Server.topics.remove(id, Seen.of(writer.send(Server.topics.one(id)).fingerprint))
-}
-
-pub fn delete_topic(writer: TestClient, title: Str) { writer.send(deleting_topic(writer, title)) }
 
 test "a writer adds a topic, renames it and deletes it" with test_tabs {
   play(() => {

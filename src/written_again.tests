@@ -1,17 +1,16 @@
 // Topics that are deleted and written again, as flags, mail and the Publish screen see them.
-import test_tabs { css }
+import test_tabs
 import server/scenarios { TestClient }
-import ../share/handbook { Conditions, Title }
+import ../share/handbook { Title }
 import ../share/versions { Section }
-import ./acknowledging { Cast, anns_start, draft_days, retitle, two_readers }
-import ./flags { mark_all_read }
-import ./handbook_mail { mailed_by }
+import ./helpers {
+  Cast, add_topic, anns_start, delete_topic, draft_days, flags_of, forecast, mailed_by,
+  mark_all_read, publish_draft, retitle, revise, statuses, two_readers, version_of, write_again,
+}
 import ./main { play }
-import ./passages { write }
-import ./publishing { publish_draft, revise }
-import ./readership { statuses }
-import ./reading { acknowledge_now, flags_of, version_of }
-import ./topics { delete_topic }
+import ./publishing
+import ./readership
+import ./topics
 
 with scenarios
 
@@ -22,21 +21,9 @@ fn alike_and_up_to_date() -> Cast {
   two_readers(bos_location: "London", bos_start: anns_start).up_to_date()
 }
 
-fn add_topic(writer: TestClient, title: Title, text: Str) {
-  write(writer, writer.send(Server.topics.add(title)), text)
-}
-
 fn replace_topic(writer: TestClient, title: Str, new_title: Title, text: Str) {
   delete_topic(writer, title)
   add_topic(writer, new_title, text)
-}
-
-// The Publish screen's figure, and then its names.
-fn forecast(owner: TestClient) -> List<Text> {
-  tab = owner.open_tab("/publish")
-  found = tab.texts(css(".impact p, .impact li"))
-  tab.close()
-  found
 }
 
 fn changes_for(count: Int) -> Text { "The text changes for {count} of 2 people with a handbook." }
