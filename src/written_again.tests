@@ -4,8 +4,9 @@ import server/scenarios { TestClient }
 import ../share/handbook { Title }
 import ../share/versions { Section }
 import ./helpers {
-  Cast, add_topic, anns_start, delete_topic, draft_days, flags_of, forecast, mailed_by,
-  mark_all_read, publish_draft, retitle, revise, statuses, two_readers, version_of, write_again,
+  Cast, add_topic, anns_start, delete_topic, draft_days, flagged, flags_of, forecast, hired,
+  mailed_by, mark_all_read, owner_of_first_edition, publish_draft, retitle, revise, statuses,
+  two_readers, version_of, write_again,
 }
 import ./main { play }
 import ./publishing
@@ -29,6 +30,36 @@ fn replace_topic(writer: TestClient, title: Str, new_title: Title, text: Str) {
 fn changes_for(count: Int) -> Text { "The text changes for {count} of 2 people with a handbook." }
 
 const more_leave = "You have 25 days. > You have 26 days. (revision)"
+
+test "a topic that's renamed in one edition and written again in another flags nobody" {
+  play(() => {
+    owner = owner_of_first_edition()
+    (ann, _) = hired("ann", "Berlin", "Full-time", "2020-01-01")
+    retitle(owner, "Speaking up", "Concerns")
+    write_again(owner, "Expenses")
+    publish_draft(owner)
+    write_again(owner, "Concerns")
+    retitle(owner, "Expenses", "Travel")
+    publish_draft(owner)
+    expect flagged(ann) == []
+  })
+}
+
+test "a topic that took a deleted one's title isn't flagged when it's written again" {
+  play(() => {
+    owner = owner_of_first_edition()
+    (ann, _) = hired("ann", "Berlin", "Full-time", "2020-01-01")
+    delete_topic(owner, "Annual leave")
+    retitle(owner, "Sabbaticals", "Annual leave")
+    publish_draft(owner)
+    [removal] = version_of(ann).flags else panic("only one topic has changed")
+    expect removal.change.title == "Annual leave" and removal.change.after is none
+
+    write_again(owner, "Annual leave")
+    publish_draft(owner)
+    expect version_of(ann).flags == [removal]
+  })
+}
 
 test "Publish counts a topic that's written again only for those to whom it's another topic"
     with test_tabs {
