@@ -10,7 +10,7 @@ from pathlib import Path
 
 sys.dont_write_bytecode = True
 sys.path.append(str(Path(__file__).parent.parent / "test"))
-import large_company as company
 import many_editions
+from helpers import run_on_server
 
-company.run_on_server(lambda: many_editions.check(people=3000, editions=int(sys.argv[1]), drawn=140))
+run_on_server(lambda: many_editions.check(people=3000, editions=int(sys.argv[1]), drawn=140))

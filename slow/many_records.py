@@ -11,33 +11,30 @@ from pathlib import Path
 
 sys.dont_write_bytecode = True
 sys.path.append(str(Path(__file__).parent.parent / "test"))
-import large_company as company
-from large_company import call, timed
+from helpers import (
+    accept_invitations, add_company, add_topic, call, delete_topic, invite_employees, mark_read,
+    publish, publish_just, regional_passages, reword, run_on_server, sign_in_and_acknowledge, timed,
+    wait_for_mail,
+)
 
-PEOPLE, RECORDS = 3000, 40
-
-
-def mark_read(browser):
-    version = call("reading/mine", browser)["ready"]
-    call("reading/mark_read", browser, seen=version["stamp"], shown=version["version_key"])
+PEOPLE, TOPICS, RECORDS = 3000, 40, 40
 
 
 def check():
-    locations, contracts = company.add_company()
-    for number in range(company.TOPICS):
-        company.add_topic(f"Topic {number}", locations)
-    news = call("topics/add", title="News")
-    call("passages/add", topic_id=news, content={"conditions": {}, "text": "Edition 1"})
-    company.publish()
-    company.invite_employees(PEOPLE, locations, contracts)
-    company.accept_invitations(PEOPLE)
+    locations, contracts = add_company()
+    for number in range(TOPICS):
+        add_topic(f"Topic {number}", *regional_passages(locations))
+    news = add_topic("News", ({}, "Edition 1"))
+    publish(timed)
+    invite_employees(PEOPLE, locations, contracts)
+    accept_invitations(PEOPLE)
     with ThreadPoolExecutor(8) as pool:
-        browsers = list(pool.map(company.sign_in_and_acknowledge, range(PEOPLE)))
+        browsers = list(pool.map(sign_in_and_acknowledge, range(PEOPLE)))
         for edition in range(2, RECORDS + 1):
-            company.reword(news, 0, f"Edition {edition}")
-            call("publishing/publish", seen=call("publishing/review")["draft_revision"], note="")
+            reword(news, 0, f"Edition {edition}")
+            publish()
             list(pool.map(mark_read, browsers))
-    company.wait_for_mail(PEOPLE * (RECORDS - 1))
+    wait_for_mail(PEOPLE * (RECORDS - 1))
 
     employees = [it for it in timed("people/list") if not it["is_me"]]
     assert all(it["standing"] == {"unread": 0} and it["acknowledged_on"] for it in employees)
@@ -47,18 +44,18 @@ def check():
     assert timed("records/one", person_id=person, number=7)["sections"][-1]["text"] == "Edition 7"
 
     # A topic that has gone is the slowest kind of change to work out, and mails everyone.
-    company.delete_topic(news)
-    company.publish()
+    delete_topic(news, timed)
+    publish(timed)
     assert sum(it["standing"] == {"unread": 1} for it in timed("people/list")) == PEOPLE
     assert timed("reminders/count") == PEOPLE
     timed("reminders/send", seen=PEOPLE)
-    company.wait_for_mail(PEOPLE * (RECORDS + 1))
+    wait_for_mail(PEOPLE * (RECORDS + 1))
 
     topic = call("topics/draft")["topics"][0]
     for place in range(len(topic["passages"])):
-        company.reword(topic["id"], place, "Put right.")
-    company.publish_just(topic["id"])
-    company.wait_for_mail(PEOPLE * (RECORDS + 2))
+        reword(topic["id"], place, "Put right.")
+    publish_just(topic["id"], timed)
+    wait_for_mail(PEOPLE * (RECORDS + 2))
 
 
-company.run_on_server(check)
+run_on_server(check)

@@ -11,14 +11,17 @@ from collections import Counter
 from concurrent.futures import ThreadPoolExecutor
 
 sys.dont_write_bytecode = True
-import large_company as company
-from large_company import call
+from helpers import (
+    LOCATIONS, accept_invitations, add_company, add_topic, call, delete_topic, invite_employees,
+    mark_read, owners_browser, publish, publish_just, reword, run_on_server, sign_in_and_acknowledge,
+    wait_for_mail,
+)
 
 TOPICS = 150
 slowest = Counter()
 
 
-def promptly(export, browser=company.owners_browser, /, **arguments):
+def promptly(export, browser=owners_browser, /, **arguments):
     start = time.monotonic()
     result = call(export, browser, **arguments)
     seconds = time.monotonic() - start
@@ -32,24 +35,15 @@ def passage(ending):
     return ending.rjust(800, "x")
 
 
-def add_topic(title, number, locations):
-    topic = call("topics/add", title=title)
-    for mode in ["only", "except"]:
-        content = {"conditions": {"locations": {"mode": mode, "ids": locations[:1]}}, "text": passage(f"{mode} {number}")}
-        call("passages/add", topic_id=topic, content=content)
-    return topic
+def two_passages(ending, locations):
+    """One for the first location, and one for everywhere else."""
+    return [({"locations": {"mode": mode, "ids": locations[:1]}}, passage(f"{mode} {ending}")) for mode in ["only", "except"]]
 
 
-def publish_just(topic):
-    return promptly("one_topic/publish", id=topic, seen=promptly("one_topic/review", id=topic)["stamp"], note="")
-
-
-def publish(changed):
-    """`changed` is how many people's text the Publish screen should say that it changes."""
-    revision = promptly("publishing/review")["draft_revision"]
+def forecast():
+    """How many people's text the Publish screen says that the draft changes."""
     promptly("publishing/history")
-    assert promptly("readership/impact")["changed"] == changed
-    return promptly("publishing/publish", seen=revision, note="")
+    return promptly("readership/impact")["changed"]
 
 
 def unread_counts():
@@ -60,21 +54,22 @@ def check_deleted_topic(topics, people, editions):
     """Each edition rewords a topic for the first location, and nobody marks anything as read."""
     for edition in range(2, editions + 1):
         topic = topics[(edition - 2) % (TOPICS - 1)]
-        company.reword(topic, 0, passage(f"edition {edition}"))
-        assert publish_just(topic) == edition
-    affected, reworded = people // company.LOCATIONS, min(editions - 1, TOPICS - 1)
+        reword(topic, 0, passage(f"edition {edition}"))
+        assert publish_just(topic, promptly) == edition
+    affected, reworded = people // LOCATIONS, min(editions - 1, TOPICS - 1)
     mails = affected * (editions - 1)
-    company.wait_for_mail(mails)
+    wait_for_mail(mails)
 
-    company.delete_topic(topics[-1])
+    delete_topic(topics[-1])
     assert unread_counts() == {0: people - affected, reworded: affected}
     assert promptly("reminders/count") == affected
-    assert publish(changed=people) == editions + 1
-    company.wait_for_mail(mails + people)
+    assert forecast() == people
+    assert publish(promptly) == editions + 1
+    wait_for_mail(mails + people)
     assert unread_counts() == {1: people - affected, reworded + 1: affected}
     assert promptly("reminders/count") == people
     promptly("reminders/send", seen=people)
-    company.wait_for_mail(mails + 2 * people)
+    wait_for_mail(mails + 2 * people)
 
 
 def edit_topic(kind, topic, name, locations):
@@ -83,15 +78,13 @@ def edit_topic(kind, topic, name, locations):
         call("topics/rename", id=topic["id"], title={"was": topic["title"], "now": name})
     elif kind == "reword":
         for place in range(2):
-            company.reword(topic["id"], place, passage(f"{place} {name}"))
+            reword(topic["id"], place, passage(f"{place} {name}"))
     else:
-        call("topics/remove", id=topic["id"], seen=call("topics/one", id=topic["id"])["fingerprint"])
+        delete_topic(topic["id"])
         if kind == "replace":
-            add_topic(name, name, locations)
+            add_topic(name, *two_passages(name, locations))
         else:
-            again = call("topics/add", title=topic["title"])
-            for it in topic["passages"]:
-                call("passages/add", topic_id=again, content={"conditions": it["conditions"], "text": it["text"]})
+            add_topic(topic["title"], *[(it["conditions"], it["text"]) for it in topic["passages"]])
 
 
 def check_drawn_editions(locations, browsers, count):
@@ -102,21 +95,21 @@ def check_drawn_editions(locations, browsers, count):
         kind = draws.choice(["rename", "reword", "replace", "write again"])
         for place, topic in enumerate(draws.sample(call("topics/draft")["topics"], draws.choice([1, 1, 10, TOPICS - 1]))):
             edit_topic(kind, topic, f"Topic {number}.{place}", locations)
-        publish(changed=len(browsers) if kind in ["reword", "replace"] else 0)
+        assert forecast() == (len(browsers) if kind in ["reword", "replace"] else 0)
+        publish(promptly)
         unread_counts()
         promptly("reminders/count")
-        version = promptly("reading/mine", browsers[number])["ready"]
-        promptly("reading/mark_read", browsers[number], seen=version["stamp"], shown=version["version_key"])
+        mark_read(browsers[number], promptly)
 
 
 def check(people, editions, drawn):
-    locations, contracts = company.add_company()
-    topics = [add_topic(f"Topic {number}", number, locations) for number in range(TOPICS)]
-    company.publish()
-    company.invite_employees(people, locations, contracts)
-    company.accept_invitations(people)
+    locations, contracts = add_company()
+    topics = [add_topic(f"Topic {number}", *two_passages(number, locations)) for number in range(TOPICS)]
+    publish()
+    invite_employees(people, locations, contracts)
+    accept_invitations(people)
     with ThreadPoolExecutor(4) as pool:
-        browsers = list(pool.map(company.sign_in_and_acknowledge, range(people)))
+        browsers = list(pool.map(sign_in_and_acknowledge, range(people)))
     check_deleted_topic(topics, people, editions)
     check_drawn_editions(locations, browsers, drawn)
     for export, seconds in slowest.items():
@@ -124,4 +117,4 @@ def check(people, editions, drawn):
 
 
 if __name__ == "__main__":
-    company.run_on_server(lambda: check(people=600, editions=110, drawn=12))
+    run_on_server(lambda: check(people=600, editions=110, drawn=12))

@@ -14,8 +14,7 @@ import time
 from datetime import date
 
 sys.dont_write_bytecode = True
-import large_company as company
-from large_company import call
+from helpers import acknowledge, add_topic, call, delete_topic, owners_browser, publish, reword, run_on_server
 
 # Each has its direction, and its pieces in the order in which they're drawn from its own side.
 TITLE = ("rtl", ["נסיעות ", "HR ", "לחול", "!"])
@@ -147,13 +146,6 @@ class Browser:
         self.process.wait()
 
 
-def add_topic(title, *passages):
-    topic = call("topics/add", title=title)
-    for conditions, words in passages:
-        call("passages/add", topic_id=topic, content={"conditions": conditions, "text": words})
-    return topic
-
-
 def check_screens(browser):
     faults = []
 
@@ -178,9 +170,9 @@ def check_screens(browser):
     careers = [({"under_years": 1}, PASSAGE), ({"min_years": 1, "under_years": 2}, PASSAGE + "\nMore."), ({"min_years": 2}, "Less.")]
     topic, other = add_topic(text(TITLE), *careers), add_topic(text(OTHER_TITLE), *careers)
     gone, renamed = add_topic(text(GONE_TITLE), ({}, PASSAGE)), add_topic("Expenses", ({}, f"HR {text(TURNED)}"))
-    company.publish()
-    company.acknowledge(company.owners_browser)
-    [cookies] = [it.cookiejar for it in company.owners_browser.handlers if hasattr(it, "cookiejar")]
+    publish()
+    acknowledge(owners_browser)
+    [cookies] = [it.cookiejar for it in owners_browser.handlers if hasattr(it, "cookiejar")]
     browser.send("Storage.setCookies", cookies=[{"name": it.name, "value": it.value, "url": os.environ["URL"]} for it in cookies])
 
     whole = [TITLE, PARAGRAPH, BULLET, ENGLISH, LATIN_FIRST, ENGLISH_BULLET]
@@ -216,15 +208,15 @@ def check_screens(browser):
         look("a refusal", OTHER_TITLE)
 
     call("passages/add", topic_id=other, content={"conditions": {"min_years": 2}, "text": "Less."})
-    company.reword(topic, 0, PASSAGE + "\nAnd more.")
-    company.reword(renamed, 0, f"מנהלים {text(TURNED)}\n{PASSAGE}")
-    company.delete_topic(gone)
+    reword(topic, 0, PASSAGE + "\nAnd more.")
+    reword(renamed, 0, f"מנהלים {text(TURNED)}\n{PASSAGE}")
+    delete_topic(gone)
     browser.visit("/publish")
     browser.wait_for(".impact li")
     look("/publish", *whole, GONE_TITLE, NEW_TITLE, TURNED)
     browser.visit(f"/publish/{renamed}")
     look("publishing one topic", *whole[1:], NEW_TITLE, TURNED)
-    company.publish()
+    publish()
     browser.visit("/")
     look("flags", *whole, GONE_TITLE, NEW_TITLE, TURNED)
     assert not faults, f"{len(faults)} faults:\n" + "\n".join(faults)
@@ -242,7 +234,7 @@ CHROMIUM = shutil.which("chromium") or shutil.which("chromium-browser") or shuti
 
 if __name__ == "__main__":
     if CHROMIUM:
-        company.run_on_server(check)
+        run_on_server(check)
     else:
         with open(os.environ["SKIP_FILE"], "w") as reason:
             reason.write("there's no Chromium")
