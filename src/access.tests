@@ -197,7 +197,8 @@ fn try_owners_calls(owner: TestClient, outsider: TestClient) {
 fn try_acknowledging(owner: TestClient, outsider: TestClient) {
   version = version_of(outsider)
   (own, seen) = (version.version_key, Seen.of(version.text_stamp else never))
-  londons = (own.0, Text(owner.send(Server.categories.list()).locations[0].id), own.2, 0)
+  (edition, _, contract, _) = own
+  londons = (edition, Text(owner.send(Server.categories.list()).locations[0].id), contract, 0)
   expect outsider.post_call(Server.reading.acknowledge(seen, londons)).status() == 400
   outsider.send(Server.reading.acknowledge(seen, own))
   stamp = FlagStamp { last_read: own, changed: londons, causes: [] }
