@@ -128,6 +128,10 @@ class Browser:
         self.send("Page.navigate", url=os.environ["URL"] + path)
         self.wait_for("main h1")
 
+        # The server draws the first screen, and a press can be lost while the script takes it over.
+        # Only the script opens the region for toasts.
+        self.wait_for("[aria-label=Notifications]:popover-open")
+
     def click(self, selector, words=""):
         self.wait_for(selector, words)
         x, y = self.run("""(selector, words) => {
